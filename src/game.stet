@@ -1,0 +1,85 @@
+// A game as the charity describes it, and the rule that says which tier a line wins.
+
+pub type Money = Decimal(2) where it >= 0
+pub type Percent = Decimal(4) where it >= 0
+
+// A sum that's given outright, or as a part of the takings.
+pub type Amount = money(Money) | of_takings(Percent)
+
+// A fixed prize is paid for each winning line. A shared one is paid once, if any line wins it.
+pub type Prize = fixed(Money) | shared(Amount)
+
+// A drum of numbered balls. A line picks some of the numbers. The draw takes out the main balls,
+// and then any bonus balls from those that are left.
+pub data Pool { name: Text, balls: Int, picks: Int, drawn: Int, bonus: Int }
+  where 1 <= picks <= balls, 1 <= drawn <= balls, 0 <= bonus <= balls - drawn
+
+// How many of a pool's main and bonus balls are among a player's numbers.
+pub data Hits { main: Int, bonus: Int }
+
+pub type Ball = main | bonus
+pub type Need = at_least(Int) | exactly(Int)
+
+// `pool` is a position in the game's pools.
+pub data Condition { pool: Size, ball: Ball, need: Need }
+pub data Tier { name: Text, conditions: List<Condition>, prize: Prize }
+
+// The tiers run from the highest to the lowest.
+pub data Game { name: Text?, price: Money, budget: Amount, pools: List<Pool>, tiers: List<Tier> }
+  where tiers.all(tier => tier.conditions.all(condition => condition.pool < pools.size))
+
+fn Condition.is_met(self, hits: [Hits]) -> Bool {
+  matched = match @ball {
+    :main => hits[@pool].main
+    :bonus => hits[@pool].bonus
+  }
+
+  match @need {
+    :at_least(count) => matched >= count
+    :exactly(count) => matched == count
+  }
+}
+
+// `hits` has an item for each pool.
+pub fn Tier.accepts(self, hits: [Hits]) -> Bool {
+  @conditions.all(condition => condition.is_met(hits))
+}
+
+// Returns the position of the one tier that a line wins, or none if it loses.
+pub fn Game.winning_tier(self, hits: [Hits]) -> Size? {
+  // A line qualifies for the tier that it wins, and for no higher one.
+  claim if result is some(won) {
+    won < @tiers.size
+      and @tiers[won].accepts(hits)
+      and every higher in 0..won { not @tiers[higher].accepts(hits) }
+  }
+
+  // A line that qualifies for something never goes without.
+  claim if result is none {
+    every tier in @tiers { not tier.accepts(hits) }
+  }
+
+  @tiers.find_where(tier => tier.accepts(hits))
+}
+
+test "a line wins the first tier that it qualifies for" {
+  three = Condition { pool: 0, ball: :main, need: :at_least(3) }
+  bonus = Condition { pool: 0, ball: :bonus, need: :at_least(1) }
+  nothing = Condition { pool: 0, ball: :main, need: :exactly(0) }
+  game = Game {
+    name: none,
+    price: 1,
+    budget: :of_takings(50),
+    pools: [Pool { name: "main", balls: 20, picks: 5, drawn: 5, bonus: 1 }],
+    tiers: [
+      Tier { name: "Three and bonus", conditions: [three, bonus], prize: :fixed(50) },
+      Tier { name: "Three", conditions: [three], prize: :fixed(10) },
+      Tier { name: "Nothing", conditions: [nothing], prize: :fixed(1) },
+    ],
+  }
+
+  expect game.winning_tier([Hits { main: 4, bonus: 1 }]) == 0
+  expect game.winning_tier([Hits { main: 3, bonus: 0 }]) == 1
+  expect game.winning_tier([Hits { main: 0, bonus: 1 }]) == 2
+  expect game.winning_tier([Hits { main: 2, bonus: 1 }]) is none
+}
