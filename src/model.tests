@@ -1,0 +1,94 @@
+// A slow, obvious model of a game, which lists every draw ball by ball. It uses no formula, and
+// calls none of the program's functions.
+import ./game { Condition, Game, Pool, Tier }
+
+// Every way to choose `size` of the numbers.
+pub fn subsets(numbers: [Int], size: Int) -> List<List<Int>> {
+  if size == 0 { return [[]] }
+  if numbers.is_empty() { return [] }
+  with_first = subsets(numbers[1..], size - 1).map(rest => rest + [numbers[0]])
+  with_first + subsets(numbers[1..], size)
+}
+
+pub fn numbers_up_to(last: Int) -> List<Int> { List.filled_by(last, index => index + 1) }
+
+// Every way to choose one item from each list.
+fn one_of_each<T: Copy>(choices: [List<T>]) -> List<List<T>> {
+  var all: List<List<T>> = [[]]
+  for choice in choices {
+    all = all.flat_map(earlier => choice.map(item => earlier + [item]))
+  }
+
+  all
+}
+
+pub data Drawn { main: List<Int>, bonus: List<Int> }
+
+// A draw has an item for each pool, as a line does.
+pub fn all_draws(game: Game) -> List<List<Drawn>> {
+  one_of_each(game.pools.map(pool => {
+    balls = numbers_up_to(pool.balls)
+    subsets(balls, pool.drawn).flat_map(main => {
+      left = balls.filter(ball => not main.has(ball))
+      subsets(left, pool.bonus).map(bonus => Drawn { main, bonus })
+    })
+  }))
+}
+
+pub fn qualifies(tier: Tier, line: [List<Int>], draw: [Drawn]) -> Bool {
+  tier.conditions.all(condition => {
+    drawn = draw[condition.pool]
+    balls = if condition.ball == :main { drawn.main } else { drawn.bonus }
+    matched = line[condition.pool].count(number => balls.has(number))
+    match condition.need {
+      :at_least(count) => matched >= count
+      :exactly(count) => matched == count
+    }
+  })
+}
+
+pub fn tier_won(game: Game, line: [List<Int>], draw: [Drawn]) -> Int? {
+  for position, tier in game.tiers {
+    if qualifies(tier, line, draw) { return position }
+  }
+
+  none
+}
+
+// Generated tests describe a small game with these. Any values make a valid game.
+pub data PoolSeed { balls: u8, picks: u8, drawn: u8, bonus: u8 }
+pub data ConditionSeed { pool: u8, is_bonus: Bool, is_exact: Bool, count: u8 }
+pub data TierSeed { first: ConditionSeed, second: ConditionSeed? }
+pub data GameSeed { first: PoolSeed, second: PoolSeed?, tiers: List<TierSeed> }
+
+fn PoolSeed.pool(self, name: Str, max_balls: Int) -> Pool {
+  balls = max_balls - Int(@balls) % max_balls
+  picks = 1 + Int(@picks) % balls
+  drawn = 1 + Int(@drawn) % balls
+  Pool { name, balls, picks, drawn, bonus: Int(@bonus) % (balls - drawn + 1) }
+}
+
+fn ConditionSeed.condition(self, pools: [Pool]) -> Condition {
+  pool = Int(@pool) % pools.size
+  most = if @is_bonus { pools[pool].bonus } else { pools[pool].picks }
+  count = most - Int(@count) % (most + 1)
+  Condition {
+    pool,
+    ball: if @is_bonus { :bonus } else { :main },
+    need: if @is_exact { :exactly(count) } else { :at_least(count) },
+  }
+}
+
+pub fn GameSeed.game(self, max_balls: Int) -> Game {
+  var pools: List<Pool> = [@first.pool("main", max_balls)]
+  if @second is some(seed) { pools.push(seed.pool("star", 3)) }
+
+  var tiers = List<Tier>()
+  for position, seed in @tiers.first_items(5) {
+    var conditions: List<Condition> = [seed.first.condition(pools)]
+    if seed.second is some(second) { conditions.push(second.condition(pools)) }
+    tiers.push(Tier { name: "Tier {position + 1}", conditions, prize: :fixed(1) })
+  }
+
+  Game { name: none, price: 1, budget: :of_takings(50), pools, tiers }
+}

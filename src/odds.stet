@@ -1,0 +1,91 @@
+// Counts the draws in which a line wins each tier. Draws that match the line equally well are
+// counted together, so the work depends on how many numbers are picked and not on the pools' sizes.
+import big { Integer }
+import ./counting { binomial, one, zero }
+import ./game { Game, Hits, Pool }
+
+// A count for each tier, and one for winning nothing.
+pub data Tally { by_tier: List<Integer>, losing: Integer }
+
+fn Tally.new(game: Game) -> Tally {
+  Tally { by_tier: List.filled(game.tiers.size, zero), losing: zero }
+}
+
+fn Tally.add(edit self, tier: Size?, count: Integer) {
+  if tier is some(won) {
+    @by_tier[won] = @by_tier[won].add(count)
+  } else {
+    @losing = @losing.add(count)
+  }
+}
+
+// How many ways there are to get these hits in one pool.
+data PoolMatch { hits: Hits, ways: Integer }
+
+// The same for all the pools at once.
+data Match { hits: List<Hits>, ways: Integer }
+
+// Two draws differ if they have different main balls or different bonus balls. Order is ignored.
+fn draws_of_pool(pool: Pool) -> Integer {
+  binomial(pool.balls, pool.drawn).mul(binomial(pool.balls - pool.drawn, pool.bonus))
+}
+
+fn possible_draws(pools: [Pool]) -> Integer {
+  var draws = one
+  for pool in pools { draws = draws.mul(draws_of_pool(pool)) }
+  draws
+}
+
+// The ways to take some balls so that exactly `hits` of them are among those that are held.
+fn ways_to_hit(balls: Int, held: Int, taken: Int, hits: Int) -> Integer {
+  binomial(held, hits).mul(binomial(balls - held, taken - hits))
+}
+
+// Sorts a pool's draws by their hits on a player who holds this many numbers.
+fn draws_by_hits(pool: Pool, held: Int) -> List<PoolMatch> {
+  var matches = List<PoolMatch>()
+  for main in 0..=min(held, pool.drawn) {
+    main_ways = ways_to_hit(pool.balls, held, pool.drawn, main)
+    for bonus in 0..=min(held - main, pool.bonus) {
+      ways = main_ways.mul(ways_to_hit(pool.balls - pool.drawn, held - main, pool.bonus, bonus))
+      if not ways.is_zero() { matches.push(PoolMatch { hits: Hits { main, bonus }, ways }) }
+    }
+  }
+
+  matches
+}
+
+// The pools are independent, so every match in one goes with every match in the others.
+fn across_pools(pools: [List<PoolMatch>]) -> List<Match> {
+  var matches: List<Match> = [Match { hits: [], ways: one }]
+  for pool in pools { matches = with_another_pool(matches, pool) }
+  matches
+}
+
+fn with_another_pool(matches: [Match], pool: [PoolMatch]) -> List<Match> {
+  var longer = List<Match>()
+  for earlier in matches {
+    for next in pool {
+      longer.push(Match { hits: earlier.hits + [next.hits], ways: earlier.ways.mul(next.ways) })
+    }
+  }
+
+  longer
+}
+
+fn tally_by_tier(game: Game, matches: [Match]) -> Tally {
+  var tally = Tally.new(game)
+  for each_match in matches {
+    tally.add(game.winning_tier(each_match.hits), each_match.ways)
+  }
+
+  tally
+}
+
+// `draws` says in how many of the possible draws a line wins each tier.
+pub data LineOdds { possible_draws: Integer, draws: Tally }
+
+pub fn of_line(game: Game) -> LineOdds {
+  matches = across_pools(game.pools.map(pool => draws_by_hits(pool, pool.picks)))
+  LineOdds { possible_draws: possible_draws(game.pools), draws: tally_by_tier(game, matches) }
+}
