@@ -1,7 +1,9 @@
 // A game as the charity describes it, and the rule that says which tier a line wins.
 
-pub type Money = Decimal(2) where it >= 0
-pub type Percent = Decimal(4) where it >= 0
+pub type TwoPlaces = Decimal(2)
+pub type FourPlaces = Decimal(4)
+pub type Money = TwoPlaces where it >= 0
+pub type Percent = FourPlaces where it >= 0
 
 // A sum that's given outright, or as a part of the takings.
 pub type Amount = money(Money) | of_takings(Percent)

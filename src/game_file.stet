@@ -1,0 +1,185 @@
+// Reads a game from its text, which has one setting, pool or tier on each line. README.md
+// describes the format.
+import ./game {
+  Amount, Ball, Condition, FourPlaces, Game, Money, Need, Pool, Prize, Tier, TwoPlaces,
+}
+
+// `line` is none if something is missing from the file as a whole.
+pub data Mistake { line: Int?, message: Text }
+
+type BadLine { message: Text }
+
+// What the lines so far have said.
+type Draft {
+  name: Text? = none,
+  price: Money? = none,
+  budget: Amount? = none,
+  pools: List<Pool> = [],
+  tiers: List<Tier> = [],
+}
+
+pub fn parse(text: Str) -> Game {
+  var draft = Draft {}
+  for index, untrimmed in text.trim_prefix("\u{FEFF}").lines() {
+    line = untrimmed.trim()
+    if line.is_empty() or line.starts_with("#") { continue }
+    draft.add_line(line) catch e { fail Mistake { line: index + 1, message: e.message } }
+  }
+
+  price = draft.price else fail missing("price: 2.00")
+  budget = draft.budget else fail missing("budget: 50%")
+  if draft.pools.is_empty() { fail missing("pool main: pick 6 of 49") }
+  if draft.tiers.is_empty() { fail missing("tier Third: 4 main pays 100") }
+  Game { name: draft.name, price, budget, pools: draft.pools, tiers: draft.tiers }
+}
+
+fn missing(example: Str) -> Mistake {
+  Mistake { line: none, message: "the game needs a line such as '{example}'" }
+}
+
+fn bad_line(message: Str) -> BadLine { BadLine { message } }
+
+fn Draft.add_line(edit self, line: Str) {
+  (label, some(untrimmed)) =
+    line.cut(':') else fail bad_line("expected a colon, as in 'price: 2.00'")
+
+  value = untrimmed.trim()
+  words = label.words().list()
+  match words {
+    ["name"] => set_once(edit @name, "name", copy value)
+    ["price"] => set_once(edit @price, "price", parse_money(value))
+    ["budget"] => set_once(edit @budget, "budget", parse_amount(value))
+    ["pool", name] => {
+      if @pools.any(pool => pool.name == name) { fail bad_line("two pools are named '{name}'") }
+      @pools.push(parse_pool(name, value))
+    }
+    ["pool", ..] => fail bad_line("a pool needs a name of one word, as in 'pool main:'")
+    ["tier", _, ..] => {
+      name = words[1..].join(" ")
+      if @tiers.any(tier => tier.name == name) { fail bad_line("two tiers are named '{name}'") }
+      @tiers.push(parse_tier(name, value, @pools))
+    }
+    ["tier"] => fail bad_line("a tier needs a name, as in 'tier Jackpot:'")
+    else => fail bad_line("expected name, price, budget, pool or tier, but found '{label}'")
+  }
+}
+
+fn set_once<T>(edit setting: T?, label: Str, take value: T) {
+  if setting is not none { fail bad_line("the {label} is given twice") }
+  setting = value
+}
+
+// Reads "pick 10 of 80, draw 20, bonus 1", of which only the first part is required.
+fn parse_pool(name: Str, text: Str) -> Pool {
+  parts = text.split(',').map(part => part.words().list())
+  ["pick", picks_word, "of", balls_word] = parts[0] else fail bad_line(pool_help)
+  picks = parse_count(picks_word)
+  balls = parse_count(balls_word)
+
+  var given_drawn: Int? = none, given_bonus: Int? = none
+  for part in parts[1..] {
+    match part {
+      ["draw", count] => set_once(edit given_drawn, "draw", parse_count(count))
+      ["bonus", count] => set_once(edit given_bonus, "bonus", parse_count(count))
+      else => fail bad_line(pool_help)
+    }
+  }
+
+  drawn = given_drawn else picks
+  bonus = given_bonus else 0
+  if not (1 <= picks <= balls) { fail bad_line("can't pick {picks} of {balls} balls") }
+  if not (1 <= drawn <= balls) { fail bad_line("can't draw {drawn} of {balls} balls") }
+  if bonus > balls - drawn {
+    fail bad_line("can't draw {bonus} bonus from the {balls - drawn} balls that are left")
+  }
+
+  Pool { name, balls, picks, drawn, bonus }
+}
+
+const pool_help = "expected a pool such as 'pick 6 of 49' or 'pick 10 of 80, draw 20, bonus 1'"
+
+// Reads "5 main and 1 main bonus pays 2,000".
+fn parse_tier(name: Str, text: Str, pools: [Pool]) -> Tier {
+  words = text.words().list()
+  last_two = words.last_items(2)
+  prize: Prize = match last_two {
+    ["pays", sum] => :fixed(parse_money(sum))
+    ["shares", sum] => :shared(parse_amount(sum))
+    else => fail bad_line("a tier ends with its prize, as in 'pays 10' or 'shares 20%'")
+  }
+
+  rule = words[..words.size - 2]
+  conditions = rule.split_where(word => word == "and").map(part => parse_condition(part, pools))
+  Tier { name, conditions, prize }
+}
+
+fn parse_condition(words: [Str], pools: [Pool]) -> Condition {
+  match words {
+    ["exactly", count, ..] => condition_on(words[2..], :exactly(parse_count(count)), pools)
+    ["at", "least", count, ..] => condition_on(words[3..], :at_least(parse_count(count)), pools)
+    [word, ..] => {
+      count = parse_count(word)
+
+      // Every line has at least 0 matches, which is seldom what a bare 0 is meant to say.
+      if count == 0 {
+        fail bad_line("0 is unclear here, so write 'exactly 0' or 'at least 0'")
+      }
+
+      condition_on(words[1..], :at_least(count), pools)
+    }
+    [] => fail bad_line(condition_help)
+  }
+}
+
+fn condition_on(words: [Str], need: Need, pools: [Pool]) -> Condition {
+  ball: Ball = match words {
+    [_] => :main
+    [_, "bonus"] => :bonus
+    else => fail bad_line(condition_help)
+  }
+
+  pool = pools.find_where(pool => pool.name == words[0]) else {
+    if words[0] == "bonus" {
+      fail bad_line("name the bonus ball's pool, as in '1 main bonus'")
+    }
+
+    fail bad_line("no pool above this line is named '{words[0]}'")
+  }
+
+  Condition { pool, ball, need }
+}
+
+const condition_help = "expected a rule such as '4 main' or 'exactly 5 main and 1 main bonus'"
+
+fn parse_count(word: Str) -> Int {
+  count = word.to_int()
+  if count is some(number) and word[0].is_digit() { return number }
+  fail bad_line("expected a number of balls, but found '{word}'")
+}
+
+fn parse_amount(word: Str) -> Amount {
+  number = word.strip_suffix("%") else return :money(parse_money(word))
+  if plain_number(number, 4) is some(digits) and FourPlaces.read(digits) is some(percent) {
+    return :of_takings(percent)
+  }
+
+  fail bad_line("expected a percentage with at most 4 decimal places, but found '{word}'")
+}
+
+fn parse_money(word: Str) -> Money {
+  if plain_number(word, 2) is some(digits) and TwoPlaces.read(digits) is some(money) {
+    return money
+  }
+
+  fail bad_line("expected a sum of money such as 2.50 or 1,000, but found '{word}'")
+}
+
+// Returns a number without its commas. Some countries write 1,50 for one and a half, and 1.000 for
+// a thousand. Those are refused, so that they can't be misread.
+fn plain_number(word: Str, max_places: Int) -> Text? {
+  plain = word.replace(",", "")
+  if word != plain and (word != plain.with_commas() or word.starts_with("0")) { return none }
+  if not plain.bytes.all(byte => byte.is_digit() or byte == '.') { return none }
+  if plain.cut('.') is (_, some(places)) and places.size > max_places { return none }
+  plain
+}

@@ -1,0 +1,107 @@
+const full_game = """
+  # A comment
+  name: Lotto: the #1 draw
+  price: 2.50
+  budget: 47.5%
+
+  pool main: pick 6 of 49, bonus 1
+  pool keno: pick 4 of 80, draw 20
+  tier Top  prize: 6 main and at least 0 keno shares 10,000
+  tier Second: 5 main and 1 main bonus shares 20%
+  tier Nothing: exactly 0 keno pays 1,000.5
+  """
+
+test "every part of a game is read" {
+  expect parse(full_game) == Game {
+    name: "Lotto: the #1 draw",
+    price: 2.50,
+    budget: :of_takings(47.5),
+    pools: [
+      Pool { name: "main", balls: 49, picks: 6, drawn: 6, bonus: 1 },
+      Pool { name: "keno", balls: 80, picks: 4, drawn: 20, bonus: 0 },
+    ],
+    tiers: [
+      Tier {
+        name: "Top prize",
+        conditions: [
+          Condition { pool: 0, ball: :main, need: :at_least(6) },
+          Condition { pool: 1, ball: :main, need: :at_least(0) },
+        ],
+        prize: :shared(:money(10_000)),
+      },
+      Tier {
+        name: "Second",
+        conditions: [
+          Condition { pool: 0, ball: :main, need: :at_least(5) },
+          Condition { pool: 0, ball: :bonus, need: :at_least(1) },
+        ],
+        prize: :shared(:of_takings(20)),
+      },
+      Tier {
+        name: "Nothing",
+        conditions: [Condition { pool: 1, ball: :main, need: :exactly(0) }],
+        prize: :fixed(1000.50),
+      },
+    ],
+  }
+}
+
+test "a file from a Windows editor reads the same" {
+  expect parse("\u{FEFF}" + full_game.replace("\n", "\r\n")) == parse(full_game)
+}
+
+const refusals: List<(Text, Text)> = [
+  ("price 2", "expected a colon"),
+  ("cost: 2", "but found 'cost'"),
+  ("budget: 1", "the budget is given twice"),
+  ("price:", "expected a sum of money"),
+  ("price: -1", "expected a sum of money"),
+  ("price: 1,50", "expected a sum of money"),
+  ("price: 0,500", "expected a sum of money"),
+  ("price: 1.000", "expected a sum of money"),
+  ("price: 1e3", "expected a sum of money"),
+  ("price: 99999999999999999999", "expected a sum of money"),
+  ("pool: pick 1 of 2", "a name of one word"),
+  ("pool main: pick 1 of 2", "two pools are named 'main'"),
+  ("pool star:", "expected a pool such as"),
+  ("pool star: pick 1 of 2, extra 1", "expected a pool such as"),
+  ("pool star: pick 0 of 2", "can't pick 0 of 2"),
+  ("pool star: pick 3 of 2", "can't pick 3 of 2"),
+  ("pool star: pick 1 of 2, draw 3", "can't draw 3 of 2"),
+  ("pool star: pick 1 of 2, draw 1, draw 1", "the draw is given twice"),
+  ("pool star: pick 1 of 2, bonus 2", "can't draw 2 bonus"),
+  ("pool star: pick 1 of 2, bonus -1", "expected a number of balls"),
+  ("tier: 1 main pays 1", "a tier needs a name"),
+  ("tier Top: 1 main pays 1", "two tiers are named 'Top'"),
+  ("tier Low: 1 main", "a tier ends with its prize"),
+  ("tier Low: pays 1", "expected a rule such as"),
+  ("tier Low: 1 main and pays 1", "expected a rule such as"),
+  ("tier Low: 0 main pays 1", "0 is unclear"),
+  ("tier Low: 1 star pays 1", "no pool above this line is named 'star'"),
+  ("tier Low: 1 bonus pays 1", "name the bonus ball's pool"),
+  ("tier Low: 1 main pays 5%", "expected a sum of money"),
+  ("tier Low: 1 main shares 0.00001%", "expected a percentage"),
+]
+
+test "a bad line is refused, with its number and the reason" {
+  (line, reason) = each(refusals)
+  _ = parse("budget: 5\npool main: pick 2 of 5\ntier Top: 2 main pays 1\n\n{line}") catch e {
+    expect e.line == 5
+    expect e.message.contains(reason)
+    return
+  }
+
+  panic("accepted: {line}")
+}
+
+test "a game needs a price, a budget, a pool and a tier" {
+  lines = ["price: 1", "budget: 1", "pool main: pick 1 of 2"]
+  expect parse(lines[..each(0..=3)].join("\n")) fails Mistake { line: none, .. }
+}
+
+test "a damaged file is read or refused, without a panic" (position: u16, new_byte: u8?) {
+  var bytes = copy full_game.bytes
+  index = Int(position) % bytes.size
+  if new_byte is some(byte) { bytes[index] = byte } else { bytes.truncate(index) }
+  _ = parse(bytes.utf8_lossy()) catch _ { return }
+}
