@@ -1,0 +1,36 @@
+// Writes numbers for people. This is the only module that rounds a result.
+import big { Integer }
+import ./fraction { Fraction }
+
+pub fn count(number: Integer) -> Text { "{number}".with_commas() }
+
+pub fn exact(value: Fraction) -> Text {
+  lowest = value.in_lowest_terms()
+  if lowest.bottom.to_int() == 1 { return count(lowest.top) }
+  "{count(lowest.top)}/{count(lowest.bottom)}"
+}
+
+pub fn decimal(value: Fraction, places: Size, rounding: Round) -> Text {
+  require value.top.sign() >= 0
+
+  digits = "{value.rounded(places, rounding)}".pad_start(places + 1, '0')
+  point = digits.size - places
+  whole = digits[..point].with_commas()
+  if places == 0 { whole } else { "{whole}.{digits[point..]}" }
+}
+
+// The odds of winning. Rounding up means that a prize never looks likelier than it is.
+pub fn odds(chance: Fraction) -> Text {
+  if chance.top.is_zero() { return "never" }
+  "1 in {decimal(chance.inverse(), 2, :ceiling)}"
+}
+
+expect exact(Fraction.of_ints(43, 601_304_088)) == "1/13,983,816"
+expect exact(Fraction.of_ints(0, 7)) == "0"
+expect decimal(Fraction.of_ints(1, 300), 2, :ceiling) == "0.01"
+expect decimal(Fraction.of_ints(1, 300), 2, :floor) == "0.00"
+expect decimal(Fraction.of_ints(12_345, 10), 0, :floor) == "1,234"
+expect odds(Fraction.of_ints(0, 3)) == "never"
+expect odds(Fraction.of_ints(3, 3)) == "1 in 1.00"
+expect odds(Fraction.of_ints(99_999, 100_000)) == "1 in 1.01"
+expect odds(Fraction.of_ints(3, 10_000)) == "1 in 3,333.34"
