@@ -25,13 +25,16 @@ fn print(text: Str) {
 fn run(options: Options) -> u8 {
   text = io.read_text(options.game.path()) catch e { fail Failure.bad_input("{e}") }
   game = game_file.parse(text) catch mistake {
-    place: Text = if mistake.line is some(line) { ":{line}" } else { "" }
+    place: Text = if mistake.line is some(number) { ":{number}" } else { "" }
     fail Failure.bad_input("{options.game.text()}{place}: {mistake.message}")
   }
 
   print(report.summary(game))
-  print("\n" + report.line_odds(game, odds.of_line(game)))
-  0
+  line = odds.of_line(game)
+  print("\n" + report.line_odds(game, line))
+  if not line.unwinnable.is_empty() { print("\n" + report.warnings(game, line.unwinnable)) }
+
+  if line.unwinnable.is_empty() { 0 } else { 1 }
 }
 
 // Prints the message on standard error, with any control characters escaped, and returns the code.

@@ -61,6 +61,20 @@ test "a game with two pools has its published odds" with scenarios {
   })
 }
 
+test "a tier that can never be won is flagged, with exit code 1" with scenarios {
+  late = "tier Late: 4 main and 1 main bonus pays 200"
+  full = "tier Full: 6 main and 1 main bonus pays 200"
+  with_game("{lotto}\n{late}\n{full}", () => {
+    run = run_command("game")
+    expect run.exit_code == 1
+    expect has_row(run.stdout, "Late 0 0 never")
+    expect run.stdout.lines().filter(line => line.starts_with("WARNING")) == [
+      "WARNING: 'Late' can never be won: every line that qualifies wins 'Bonus' or 'Four' instead.",
+      "WARNING: 'Full' can never be won: no draw gives a line what it needs.",
+    ]
+  })
+}
+
 test "bad input is reported with its place, and exit code 2" with scenarios {
   with_game("price: 1\nprice: 2", () => {
     expect run_command("game")

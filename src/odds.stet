@@ -82,10 +82,33 @@ fn tally_by_tier(game: Game, matches: [Match]) -> Tally {
   tally
 }
 
+// A tier that can never be won. `taken_by` has the higher tiers that its qualifying lines win
+// instead, and is empty if no line ever qualifies.
+pub data Unwinnable { tier: Size, taken_by: List<Size> }
+
+fn unwinnable_tiers(game: Game, matches: [Match], draws: Tally) -> List<Unwinnable> {
+  var flagged = List<Unwinnable>()
+  for position, tier in game.tiers {
+    if not draws.by_tier[position].is_zero() { continue }
+    var taken_by = List<Size>()
+    for each_match in matches {
+      if tier.accepts(each_match.hits) and game.winning_tier(each_match.hits) is some(higher) {
+        taken_by.push_unique(higher)
+      }
+    }
+
+    flagged.push(Unwinnable { tier: position, taken_by: taken_by.sorted() })
+  }
+
+  flagged
+}
+
 // `draws` says in how many of the possible draws a line wins each tier.
-pub data LineOdds { possible_draws: Integer, draws: Tally }
+pub data LineOdds { possible_draws: Integer, draws: Tally, unwinnable: List<Unwinnable> }
 
 pub fn of_line(game: Game) -> LineOdds {
   matches = across_pools(game.pools.map(pool => draws_by_hits(pool, pool.picks)))
-  LineOdds { possible_draws: possible_draws(game.pools), draws: tally_by_tier(game, matches) }
+  draws = tally_by_tier(game, matches)
+  unwinnable = unwinnable_tiers(game, matches, draws)
+  LineOdds { possible_draws: possible_draws(game.pools), draws, unwinnable }
 }

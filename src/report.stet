@@ -4,7 +4,7 @@ import unicode
 import ./figures
 import ./fraction { Fraction }
 import ./game { Amount, Condition, Game, Money, Pool, Prize }
-import ./odds { LineOdds }
+import ./odds { LineOdds, Unwinnable }
 
 fn money(sum: Money) -> Text { sum.text().with_commas() }
 
@@ -74,4 +74,17 @@ pub fn line_odds(game: Game, line: LineOdds) -> Text {
   rows.push(["All draws", figures.count(possible)])
   "Odds for one line, which wins only its highest tier (odds are rounded up)\n"
     + unicode.format_table(rows, [:left, :right, :right, :right])
+}
+
+pub fn warnings(game: Game, unwinnable: [Unwinnable]) -> Text {
+  plain_lines(unwinnable.map(flagged => {
+    higher = flagged.taken_by.map(tier => "'{game.tiers[tier].name}'").join(" or ")
+    reason: Text = if flagged.taken_by.is_empty() {
+      "no draw gives a line what it needs"
+    } else {
+      "every line that qualifies wins {higher} instead"
+    }
+
+    "WARNING: '{game.tiers[flagged.tier].name}' can never be won: {reason}."
+  }))
 }
