@@ -55,6 +55,21 @@ pub fn tier_won(game: Game, line: [List<Int>], draw: [Drawn]) -> Int? {
   none
 }
 
+// The lines that an entry plays, given its numbers in each pool.
+pub fn lines_of(game: Game, numbers: [List<Int>]) -> List<List<List<Int>>> {
+  one_of_each(List.filled_by(numbers.size, at => subsets(numbers[at], game.pools[at].picks)))
+}
+
+pub fn winners_by_tier(game: Game, lines: [List<List<Int>>], draw: [Drawn]) -> List<Int> {
+  won = lines.map(line => tier_won(game, line, draw))
+  List.filled_by(game.tiers.size, tier => won.count(each_won => each_won == tier))
+}
+
+// Turns any number into a valid count of numbers to hold in each pool.
+pub fn held_numbers(game: Game, extra: u8) -> List<Int> {
+  game.pools.map(pool => pool.picks + Int(extra) % (pool.balls - pool.picks + 1))
+}
+
 // Generated tests describe a small game with these. Any values make a valid game.
 pub data PoolSeed { balls: u8, picks: u8, drawn: u8, bonus: u8 }
 pub data ConditionSeed { pool: u8, is_bonus: Bool, is_exact: Bool, count: u8 }

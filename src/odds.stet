@@ -7,11 +7,11 @@ import ./game { Game, Hits, Pool }
 // A count for each tier, and one for winning nothing.
 pub data Tally { by_tier: List<Integer>, losing: Integer }
 
-fn Tally.new(game: Game) -> Tally {
+pub fn Tally.new(game: Game) -> Tally {
   Tally { by_tier: List.filled(game.tiers.size, zero), losing: zero }
 }
 
-fn Tally.add(edit self, tier: Size?, count: Integer) {
+pub fn Tally.add(edit self, tier: Size?, count: Integer) {
   if tier is some(won) {
     @by_tier[won] = @by_tier[won].add(count)
   } else {
@@ -20,29 +20,29 @@ fn Tally.add(edit self, tier: Size?, count: Integer) {
 }
 
 // How many ways there are to get these hits in one pool.
-data PoolMatch { hits: Hits, ways: Integer }
+pub data PoolMatch { hits: Hits, ways: Integer }
 
 // The same for all the pools at once.
-data Match { hits: List<Hits>, ways: Integer }
+pub data Match { hits: List<Hits>, ways: Integer }
 
 // Two draws differ if they have different main balls or different bonus balls. Order is ignored.
 fn draws_of_pool(pool: Pool) -> Integer {
   binomial(pool.balls, pool.drawn).mul(binomial(pool.balls - pool.drawn, pool.bonus))
 }
 
-fn possible_draws(pools: [Pool]) -> Integer {
+pub fn possible_draws(pools: [Pool]) -> Integer {
   var draws = one
   for pool in pools { draws = draws.mul(draws_of_pool(pool)) }
   draws
 }
 
 // The ways to take some balls so that exactly `hits` of them are among those that are held.
-fn ways_to_hit(balls: Int, held: Int, taken: Int, hits: Int) -> Integer {
+pub fn ways_to_hit(balls: Int, held: Int, taken: Int, hits: Int) -> Integer {
   binomial(held, hits).mul(binomial(balls - held, taken - hits))
 }
 
 // Sorts a pool's draws by their hits on a player who holds this many numbers.
-fn draws_by_hits(pool: Pool, held: Int) -> List<PoolMatch> {
+fn pool_draws_by_hits(pool: Pool, held: Int) -> List<PoolMatch> {
   var matches = List<PoolMatch>()
   for main in 0..=min(held, pool.drawn) {
     main_ways = ways_to_hit(pool.balls, held, pool.drawn, main)
@@ -56,7 +56,7 @@ fn draws_by_hits(pool: Pool, held: Int) -> List<PoolMatch> {
 }
 
 // The pools are independent, so every match in one goes with every match in the others.
-fn across_pools(pools: [List<PoolMatch>]) -> List<Match> {
+pub fn across_pools(pools: [List<PoolMatch>]) -> List<Match> {
   var matches: List<Match> = [Match { hits: [], ways: one }]
   for pool in pools { matches = with_another_pool(matches, pool) }
   matches
@@ -73,7 +73,12 @@ fn with_another_pool(matches: [Match], pool: [PoolMatch]) -> List<Match> {
   longer
 }
 
-fn tally_by_tier(game: Game, matches: [Match]) -> Tally {
+// Sorts all the draws by their hits on a player who holds so many numbers in each pool.
+pub fn draws_by_hits(pools: [Pool], held: [Int]) -> List<Match> {
+  across_pools(List.filled_by(pools.size, at => pool_draws_by_hits(pools[at], held[at])))
+}
+
+pub fn tally_by_tier(game: Game, matches: [Match]) -> Tally {
   var tally = Tally.new(game)
   for each_match in matches {
     tally.add(game.winning_tier(each_match.hits), each_match.ways)
@@ -107,7 +112,7 @@ fn unwinnable_tiers(game: Game, matches: [Match], draws: Tally) -> List<Unwinnab
 pub data LineOdds { possible_draws: Integer, draws: Tally, unwinnable: List<Unwinnable> }
 
 pub fn of_line(game: Game) -> LineOdds {
-  matches = across_pools(game.pools.map(pool => draws_by_hits(pool, pool.picks)))
+  matches = draws_by_hits(game.pools, game.pools.map(pool => pool.picks))
   draws = tally_by_tier(game, matches)
   unwinnable = unwinnable_tiers(game, matches, draws)
   LineOdds { possible_draws: possible_draws(game.pools), draws, unwinnable }

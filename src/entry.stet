@@ -1,0 +1,73 @@
+// Counts what an entry wins. An entry that covers extra numbers plays every line that can be made
+// from them, so it can win several tiers in one draw. A plain entry is one that has a single line.
+import big { Integer }
+import ./counting { binomial, one, zero }
+import ./game { Game, Hits, Pool }
+import ./odds { Match, PoolMatch, Tally }
+
+// In this many draws, the entry's numbers get these hits, and its lines then win these tiers.
+pub data Outcome { hits: List<Hits>, draws: Integer, lines: Tally }
+
+// `held` says how many numbers the entry has in each pool.
+pub data Entry { held: List<Int>, lines: Integer, possible_draws: Integer, outcomes: List<Outcome> }
+
+pub fn Entry.new(game: Game, held: [Int]) -> Entry {
+  require held.size == game.pools.size
+  require every at, pool in game.pools { pool.picks <= held[at] <= pool.balls }
+
+  var lines = one
+  for at, pool in game.pools { lines = lines.mul(binomial(held[at], pool.picks)) }
+
+  outcomes = odds.draws_by_hits(game.pools, held).map(draws => outcome_of(game, held, draws))
+  Entry { held, lines, possible_draws: odds.possible_draws(game.pools), outcomes }
+}
+
+fn outcome_of(game: Game, held: [Int], draws: Match) -> Outcome {
+  pools = List.filled_by(held.size, at => lines_by_hits(game.pools[at], held[at], draws.hits[at]))
+  lines = odds.tally_by_tier(game, odds.across_pools(pools))
+  Outcome { hits: draws.hits, draws: draws.ways, lines }
+}
+
+// Sorts an entry's lines by their own hits, given the hits on all the numbers that it holds.
+fn lines_by_hits(pool: Pool, held: Int, hits: Hits) -> List<PoolMatch> {
+  var matches = List<PoolMatch>()
+  for main in 0..=min(hits.main, pool.picks) {
+    main_ways = binomial(hits.main, main)
+    for bonus in 0..=min(hits.bonus, pool.picks - main) {
+      other_ways = odds.ways_to_hit(held - hits.main, hits.bonus, pool.picks - main, bonus)
+      ways = main_ways.mul(other_ways)
+      if not ways.is_zero() { matches.push(PoolMatch { hits: Hits { main, bonus }, ways }) }
+    }
+  }
+
+  matches
+}
+
+pub fn Outcome.best_tier(self) -> Size? { @lines.by_tier.find_where(lines => not lines.is_zero()) }
+
+// Counts each draw once, under the highest tier that any of the lines wins.
+pub fn Entry.draws_by_best_tier(self, game: Game) -> Tally {
+  var tally = Tally.new(game)
+  for outcome in @outcomes { tally.add(outcome.best_tier(), outcome.draws) }
+  tally
+}
+
+// The number of draws in which at least one of the lines wins this tier.
+pub fn Entry.draws_winning(self, tier: Size) -> Integer {
+  var draws = zero
+  for outcome in @outcomes {
+    if not outcome.lines.by_tier[tier].is_zero() { draws = draws.add(outcome.draws) }
+  }
+
+  draws
+}
+
+// The number of lines that win this tier, added up over every possible draw.
+pub fn Entry.lines_winning(self, tier: Size) -> Integer {
+  var lines = zero
+  for outcome in @outcomes {
+    lines = lines.add(outcome.draws.mul(outcome.lines.by_tier[tier]))
+  }
+
+  lines
+}
