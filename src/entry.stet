@@ -2,6 +2,7 @@
 // from them, so it can win several tiers in one draw. A plain entry is one that has a single line.
 import big { Integer }
 import ./counting { binomial, one, zero }
+import ./fraction { Fraction }
 import ./game { Game, Hits, Pool }
 import ./odds { Match, PoolMatch, Tally }
 
@@ -70,4 +71,9 @@ pub fn Entry.lines_winning(self, tier: Size) -> Integer {
   }
 
   lines
+}
+
+// Turns a count of draws into a chance, or a total over all the draws into an average.
+pub fn Entry.per_draw(self, take total: Integer) -> Fraction {
+  Fraction { top: total, bottom: @possible_draws }
 }

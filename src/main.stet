@@ -1,19 +1,22 @@
-// prizecheck GAME
+// prizecheck GAME [--cover POOL=N]...
 //
 // Reads the game's file and prints the report. Only this module does any input or output.
 import cli
 import io
 import system
+import ./cover
+import ./entry { Entry }
 import ./game_file
 import ./odds
 import ./report
 
 // Works out the exact odds of each prize tier in a number-drawing game.
 data Options {
-  game: cli.File,  // the file that describes the game
+  game: cli.File,     // the file that describes the game
+  cover: List<Text>,  // each entry holds N of this pool's numbers, and plays all their lines
 }
 
-Options is cli.Cli { game as "GAME" }
+Options is cli.Cli { game as "GAME", cover as "--cover POOL=N" }
 
 // The ways that a run can fail. Each one holds the message for the user.
 type Failure = bad_input(Text) | write_failed(Text)
@@ -29,10 +32,18 @@ fn run(options: Options) -> u8 {
     fail Failure.bad_input("{options.game.text()}{place}: {mistake.message}")
   }
 
+  held = cover.held_numbers(game.pools, options.cover) catch e { fail Failure.bad_input(e.message) }
+
   print(report.summary(game))
   line = odds.of_line(game)
   print("\n" + report.line_odds(game, line))
   if not line.unwinnable.is_empty() { print("\n" + report.warnings(game, line.unwinnable)) }
+
+  entry = Entry.new(game, held)
+  if entry.lines.to_int() != 1 {
+    print("\n" + report.entry_odds(game, entry))
+    print("\n" + report.entry_winnings(game, entry))
+  }
 
   if line.unwinnable.is_empty() { 0 } else { 1 }
 }

@@ -75,6 +75,20 @@ test "a tier that can never be won is flagged, with exit code 1" with scenarios 
   })
 }
 
+test "an entry of eight numbers plays 28 lines" with scenarios {
+  with_game(lotto, () => {
+    output = run_command("game --cover main=8").stdout
+    expect has_row(output, "Odds for an entry of 8 main numbers, which plays 28 lines")
+    expect has_row(output, "Six 1,204 1 in 499,422.00 1,204 1 in 499,422.00 1/499,422")
+    expect has_row(output, "6 main, 1 main bonus 56 1 6 6 15 0")
+    expect has_row(output, "3 main 22,684,480 0 0 0 0 10")
+    expect run_command("game --cover main=5") == CommandResult {
+      exit_code: 2,
+      stderr: "prizecheck: --cover main=5: an entry holds from 6 to 49 of that pool's numbers\n",
+    }
+  })
+}
+
 test "bad input is reported with its place, and exit code 2" with scenarios {
   with_game("price: 1\nprice: 2", () => {
     expect run_command("game")

@@ -1,9 +1,10 @@
 // Lays out the results as text.
 import big { Integer }
 import unicode
+import ./entry { Entry }
 import ./figures
 import ./fraction { Fraction }
-import ./game { Amount, Condition, Game, Money, Pool, Prize }
+import ./game { Amount, Condition, Game, Hits, Money, Pool, Prize }
 import ./odds { LineOdds, Unwinnable }
 
 fn money(sum: Money) -> Text { sum.text().with_commas() }
@@ -37,6 +38,13 @@ fn condition(needed: Condition, pools: [Pool]) -> Text {
 
 // Names come from the file, so all text goes through `format_table`, which makes it safe to print.
 fn plain_lines(lines: [Text]) -> Text { unicode.format_table(lines.map(line => [line]), []) }
+
+// A table whose first column has labels, and whose others have figures.
+fn figure_table(rows: [List<Text>]) -> Text {
+  var alignments = List.filled(rows[0].size, unicode.Align.right)
+  alignments[0] = :left
+  unicode.format_table(rows, alignments)
+}
 
 // Says back what the file was understood to mean.
 pub fn summary(game: Game) -> Text {
@@ -72,8 +80,7 @@ pub fn line_odds(game: Game, line: LineOdds) -> Text {
   rows.push(odds_row("Any prize", possible.sub(line.draws.losing), possible))
   rows.push(odds_row("No prize", line.draws.losing, possible))
   rows.push(["All draws", figures.count(possible)])
-  "Odds for one line, which wins only its highest tier (odds are rounded up)\n"
-    + unicode.format_table(rows, [:left, :right, :right, :right])
+  "Odds for one line, which wins only its highest tier (odds are rounded up)\n" + figure_table(rows)
 }
 
 pub fn warnings(game: Game, unwinnable: [Unwinnable]) -> Text {
@@ -87,4 +94,56 @@ pub fn warnings(game: Game, unwinnable: [Unwinnable]) -> Text {
 
     "WARNING: '{game.tiers[flagged.tier].name}' can never be won: {reason}."
   }))
+}
+
+// The odds for an entry that plays more than one line.
+pub fn entry_odds(game: Game, entry: Entry) -> Text {
+  best = entry.draws_by_best_tier(game)
+  var rows: List<List<Text>> = [
+    ["Tier", "Best in draws", "Odds as best", "Won in draws", "Odds of winning", "Average lines"],
+  ]
+  for position, tier in game.tiers {
+    rows.push(
+      [tier.name]
+        + count_and_odds(best.by_tier[position], entry)
+        + count_and_odds(entry.draws_winning(position), entry)
+        + [figures.exact(entry.per_draw(entry.lines_winning(position)))]
+    )
+  }
+
+  rows.push(["Any prize"] + count_and_odds(entry.possible_draws.sub(best.losing), entry))
+  rows.push(["No prize"] + count_and_odds(best.losing, entry))
+  rows.push(["All draws", figures.count(entry.possible_draws)])
+
+  held = List.filled_by(game.pools.size, at => "{entry.held[at]} {game.pools[at].name}")
+  title = "Odds for an entry of {held.join(" and ")} numbers, "
+    + "which plays {figures.count(entry.lines)} lines"
+  plain_lines([title]) + figure_table(rows)
+}
+
+fn count_and_odds(draws: Integer, entry: Entry) -> List<Text> {
+  [figures.count(draws), figures.odds(entry.per_draw(draws))]
+}
+
+// Shows how many of an entry's lines win each tier, for each way in which it can win.
+pub fn entry_winnings(game: Game, entry: Entry) -> Text {
+  var rows: List<List<Text>> = [["Entry matches", "Draws"]]
+  rows[0].append(game.tiers.map(tier => tier.name))
+  for _, outcome in reverse entry.outcomes {
+    if outcome.best_tier() is none { continue }
+    lines = outcome.lines.by_tier.map(count => figures.count(count))
+    rows.push([matched(outcome.hits, game.pools), figures.count(outcome.draws)] + lines)
+  }
+
+  "Winning lines in each tier for that entry\n" + figure_table(rows)
+}
+
+fn matched(hits: [Hits], pools: [Pool]) -> Text {
+  var parts = List<Text>()
+  for at, pool in pools {
+    parts.push("{hits[at].main} {pool.name}")
+    if hits[at].bonus > 0 { parts.push("{hits[at].bonus} {pool.name} bonus") }
+  }
+
+  parts.join(", ")
 }
