@@ -26,6 +26,11 @@ pub fn Fraction.mul(self, other: Fraction) -> Fraction {
   Fraction { top: @top.mul(other.top), bottom: @bottom.mul(other.bottom) }
 }
 
+// One minus this fraction.
+pub fn Fraction.complement(self) -> Fraction {
+  Fraction { top: @bottom.sub(@top), bottom: @bottom }
+}
+
 // One divided by this fraction, which has to be above 0.
 pub fn Fraction.inverse(self) -> Fraction { Fraction { top: @bottom, bottom: @top } }
 

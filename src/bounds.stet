@@ -1,0 +1,69 @@
+// A chance raised to the number of entries can have billions of digits. So it's held between two
+// shorter exact fractions, which are narrowed until they agree on the question that was asked.
+// With enough bits they are both the exact value, so even a tie is settled.
+import big { Integer }
+import ./counting { one }
+import ./fraction { Fraction, divided }
+
+pub data Bounds { low: Fraction, high: Fraction }
+
+pub const first_bits = 128
+
+pub fn Bounds.exact(value: Fraction) -> Bounds { Bounds { low: value, high: value } }
+
+pub fn Bounds.add(self, other: Bounds) -> Bounds {
+  Bounds { low: @low.add(other.low), high: @high.add(other.high) }
+}
+
+// Bounds on one minus the value.
+pub fn Bounds.complement(self) -> Bounds {
+  Bounds { low: @high.complement(), high: @low.complement() }
+}
+
+// `factor` mustn't be negative.
+pub fn Bounds.times(self, factor: Fraction) -> Bounds {
+  Bounds { low: @low.mul(factor), high: @high.mul(factor) }
+}
+
+// Neither argument may be negative.
+pub fn power(base: Fraction, exponent: Integer, bits: Size) -> Bounds {
+  if exponent.is_zero() { return Bounds.exact(Fraction.whole(one)) }
+  half = power(base, exponent.shr(1), bits)
+  squared = Bounds { low: half.low.mul(half.low), high: half.high.mul(half.high) }
+  whole = if exponent.magnitude.is_odd() { squared.times(base) } else { squared }
+  Bounds { low: shortened(whole.low, bits, :floor), high: shortened(whole.high, bits, :ceiling) }
+}
+
+// Rounds to so many binary places, unless the fraction is already that short.
+fn shortened(value: Fraction, bits: Size, rounding: Round) -> Fraction {
+  if value.bottom.magnitude.bit_length() <= bits { return value }
+  bottom = one.shl(bits)
+  Fraction { top: divided(value.top.mul(bottom), value.bottom, rounding), bottom }
+}
+
+// Returns what `answer` gives for the exact value. `bounds_at` takes a number of bits. `answer` has
+// to be like rounding: if it's the same for two values, it's the same for all those in between.
+pub fn settle<T: Equal + Owned>(bounds_at: fn(Size) -> Bounds, answer: fn(Fraction) -> T) -> T {
+  var bits: Size = first_bits
+  loop {
+    bounds = bounds_at(bits)
+    for_low = answer(bounds.low)
+    if for_low == answer(bounds.high) { return for_low }
+    bits *= 2
+  }
+}
+
+test "the bounds hold the power, and become exact" (top: u8, bottom: u8, exponent: u8, bits: u8) {
+  base = Fraction.of_ints(top, Int(bottom) + 1)
+  exact = Fraction { top: base.top.pow(exponent), bottom: base.bottom.pow(exponent) }
+  rough = power(base, Integer.from_int(exponent), bits)
+  expect rough.low.is_at_most(exact) and exact.is_at_most(rough.high)
+  expect power(base, Integer.from_int(exponent), 4096) == Bounds.exact(exact)
+}
+
+test "a tie is settled" {
+  third = Fraction.of_ints(1, 3)
+  exact = Fraction { top: one, bottom: Integer.from_int(3).pow(1000) }
+  expect settle(bits => power(third, Integer.from_int(1000), bits), it => it.is_at_most(exact))
+  expect settle(bits => power(third, Integer.from_int(1000), bits), it => exact.is_at_most(it))
+}
