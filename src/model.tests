@@ -1,6 +1,6 @@
 // A slow, obvious model of a game, which lists every draw ball by ball. It uses no formula, and
 // calls none of the program's functions.
-import ./game { Condition, Game, Pool, Tier }
+import ./game { Condition, FourPlaces, Game, Pool, Prize, Tier, TwoPlaces }
 
 // Every way to choose `size` of the numbers.
 pub fn subsets(numbers: [Int], size: Int) -> List<List<Int>> {
@@ -65,6 +65,43 @@ pub fn winners_by_tier(game: Game, lines: [List<List<Int>>], draw: [Drawn]) -> L
   List.filled_by(game.tiers.size, tier => won.count(each_won => each_won == tier))
 }
 
+// What one draw pays to all the entries, in pennies.
+pub data Payout { fixed: Int, shared: Int }
+
+pub fn takings_in_pennies(game: Game, held: [Int], entries: Int) -> Int {
+  entries * lines_of(game, held.map(count => numbers_up_to(count))).size * game.price.units
+}
+
+// Has an item for each draw and each choice of numbers by the entries, all equally likely.
+pub fn all_payouts(game: Game, held: [Int], entries: Int) -> List<Payout> {
+  takings = takings_in_pennies(game, held, entries)
+  choices = one_of_each(
+    List.filled_by(held.size, at => subsets(numbers_up_to(game.pools[at].balls), held[at]))
+  )
+
+  all_draws(game).flat_map(draw => {
+    wins = choices.map(numbers => winners_by_tier(game, lines_of(game, numbers), draw))
+    one_of_each(List.filled(entries, wins)).map(played => payout(game, played, takings))
+  })
+}
+
+fn payout(game: Game, wins_of_entries: [List<Int>], takings: Int) -> Payout {
+  var paid = Payout { fixed: 0, shared: 0 }
+  for position, tier in game.tiers {
+    winners = wins_of_entries.sum(wins => wins[position])
+    if winners == 0 { continue }
+    match tier.prize {
+      :fixed(prize) => paid.fixed += winners * prize.units
+      :shared(:money(prize)) => paid.shared += prize.units
+
+      // A generated game's prices and percentages are whole numbers, so this divides exactly.
+      :shared(:of_takings(percent)) => paid.shared += takings * percent.to_int(:down) / 100
+    }
+  }
+
+  paid
+}
+
 // Turns any number into a valid count of numbers to hold in each pool.
 pub fn held_numbers(game: Game, extra: u8) -> List<Int> {
   game.pools.map(pool => pool.picks + Int(extra) % (pool.balls - pool.picks + 1))
@@ -73,7 +110,8 @@ pub fn held_numbers(game: Game, extra: u8) -> List<Int> {
 // Generated tests describe a small game with these. Any values make a valid game.
 pub data PoolSeed { balls: u8, picks: u8, drawn: u8, bonus: u8 }
 pub data ConditionSeed { pool: u8, is_bonus: Bool, is_exact: Bool, count: u8 }
-pub data TierSeed { first: ConditionSeed, second: ConditionSeed? }
+pub type PrizeSeed = pounds(u8) | pennies(u8) | pot(u8) | percent(u8)
+pub data TierSeed { first: ConditionSeed, second: ConditionSeed?, prize: PrizeSeed }
 pub data GameSeed { first: PoolSeed, second: PoolSeed?, tiers: List<TierSeed> }
 
 fn PoolSeed.pool(self, name: Str, max_balls: Int) -> Pool {
@@ -94,6 +132,15 @@ fn ConditionSeed.condition(self, pools: [Pool]) -> Condition {
   }
 }
 
+fn PrizeSeed.prize(self) -> Prize {
+  match self {
+    :pounds(count) => :fixed(TwoPlaces.units(100 * (Int(count) % 8)))
+    :pennies(count) => :fixed(TwoPlaces.units(count))
+    :pot(count) => :shared(:money(TwoPlaces.units(count)))
+    :percent(count) => :shared(:of_takings(FourPlaces.units(10_000 * Int(count))))
+  }
+}
+
 pub fn GameSeed.game(self, max_balls: Int) -> Game {
   var pools: List<Pool> = [@first.pool("main", max_balls)]
   if @second is some(seed) { pools.push(seed.pool("star", 3)) }
@@ -102,7 +149,7 @@ pub fn GameSeed.game(self, max_balls: Int) -> Game {
   for position, seed in @tiers.first_items(5) {
     var conditions: List<Condition> = [seed.first.condition(pools)]
     if seed.second is some(second) { conditions.push(second.condition(pools)) }
-    tiers.push(Tier { name: "Tier {position + 1}", conditions, prize: :fixed(1) })
+    tiers.push(Tier { name: "Tier {position + 1}", conditions, prize: seed.prize.prize() })
   }
 
   Game { name: none, price: 1, budget: :of_takings(50), pools, tiers }
