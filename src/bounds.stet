@@ -15,6 +15,14 @@ pub fn Bounds.add(self, other: Bounds) -> Bounds {
   Bounds { low: @low.add(other.low), high: @high.add(other.high) }
 }
 
+pub fn Bounds.minus(self, value: Fraction) -> Bounds {
+  Bounds { low: @low.sub(value), high: @high.sub(value) }
+}
+
+pub fn Bounds.subtracted_from(self, value: Fraction) -> Bounds {
+  Bounds { low: value.sub(@high), high: value.sub(@low) }
+}
+
 // Bounds on one minus the value.
 pub fn Bounds.complement(self) -> Bounds {
   Bounds { low: @high.complement(), high: @low.complement() }

@@ -59,10 +59,12 @@ pub fn expected_payout(costs: [Cost], entries: EntryCount, bits: Size) -> Bounds
   total
 }
 
+pub fn Forecast.payout(self, bits: Size) -> Bounds { expected_payout(@costs, @entries, bits) }
+
 pub fn Forecast.is_within_budget(self) -> Bool {
   var bits: Size = bounds.first_bits
   loop {
-    payout = expected_payout(@costs, @entries, bits)
+    payout = @payout(bits)
     if payout.high.is_at_most(@budget) { return true }
     if not payout.low.is_at_most(@budget) { return false }
     bits *= 2

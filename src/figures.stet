@@ -1,5 +1,6 @@
 // Writes numbers for people. This is the only module that rounds a result.
 import big { Integer }
+import ./bounds { Bounds }
 import ./fraction { Fraction }
 
 pub fn count(number: Integer) -> Text { "{number}".with_commas() }
@@ -11,9 +12,26 @@ pub fn exact(value: Fraction) -> Text {
 }
 
 pub fn decimal(value: Fraction, places: Size, rounding: Round) -> Text {
-  require value.top.sign() >= 0
+  with_point(value.rounded(places, rounding), places)
+}
 
-  digits = "{value.rounded(places, rounding)}".pad_start(places + 1, '0')
+// The same, for a value that's known by its bounds. The result is that of the exact value.
+pub fn settled_decimal(bounds_at: fn(Size) -> Bounds, places: Size, rounding: Round) -> Text {
+  with_point(bounds.settle(bounds_at, value => value.rounded(places, rounding)), places)
+}
+
+// Keeps the whole part, and enough decimal places to show four significant digits.
+pub fn significant(value: Fraction, rounding: Round) -> Text {
+  if value.top.is_zero() { return "0" }
+  var places = 0
+  while value.rounded(places, :floor).compare(Integer.from_int(1000)) < 0 { places += 1 }
+  decimal(value, places, rounding).without_trailing_zeros()
+}
+
+fn with_point(units: Integer, places: Size) -> Text {
+  require units.sign() >= 0
+
+  digits = "{units}".pad_start(places + 1, '0')
   point = digits.size - places
   whole = digits[..point].with_commas()
   if places == 0 { whole } else { "{whole}.{digits[point..]}" }
@@ -30,6 +48,9 @@ expect exact(Fraction.of_ints(0, 7)) == "0"
 expect decimal(Fraction.of_ints(1, 300), 2, :ceiling) == "0.01"
 expect decimal(Fraction.of_ints(1, 300), 2, :floor) == "0.00"
 expect decimal(Fraction.of_ints(12_345, 10), 0, :floor) == "1,234"
+expect significant(Fraction.of_ints(1, 3000), :ceiling) == "0.0003334"
+expect significant(Fraction.of_ints(200_000, 3), :floor) == "66,666"
+expect significant(Fraction.of_ints(5, 2), :floor) == "2.5"
 expect odds(Fraction.of_ints(0, 3)) == "never"
 expect odds(Fraction.of_ints(3, 3)) == "1 in 1.00"
 expect odds(Fraction.of_ints(99_999, 100_000)) == "1 in 1.01"

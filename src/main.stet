@@ -1,22 +1,27 @@
-// prizecheck GAME [--cover POOL=N]...
+// prizecheck GAME --entries N [--cover POOL=N]...
 //
 // Reads the game's file and prints the report. Only this module does any input or output.
 import cli
 import io
 import system
+import ./budget { EntryCount, Forecast }
 import ./cover
 import ./entry { Entry }
 import ./game_file
 import ./odds
 import ./report
 
-// Works out the exact odds of each prize tier in a number-drawing game.
+// Works out the exact odds of each prize tier in a number-drawing game, and checks the prizes
+// against a payout budget.
 data Options {
-  game: cli.File,     // the file that describes the game
-  cover: List<Text>,  // each entry holds N of this pool's numbers, and plays all their lines
+  game: cli.File,       // the file that describes the game
+  entries: EntryCount,  // how many random entries are sold
+  cover: List<Text>,    // each entry holds N of this pool's numbers, and plays all their lines
 }
 
-Options is cli.Cli { game as "GAME", cover as "--cover POOL=N" }
+Options is cli.Cli {
+  game as "GAME", entries as "-n --entries N", cover as "--cover POOL=N"
+}
 
 // The ways that a run can fail. Each one holds the message for the user.
 type Failure = bad_input(Text) | write_failed(Text)
@@ -45,7 +50,12 @@ fn run(options: Options) -> u8 {
     print("\n" + report.entry_winnings(game, entry))
   }
 
-  if line.unwinnable.is_empty() { 0 } else { 1 }
+  forecast = Forecast.new(game, entry, options.entries)
+  is_within_budget = forecast.is_within_budget()
+  print("\n" + report.payouts(game, entry, forecast))
+  print("\n" + report.verdict(forecast, is_within_budget))
+
+  if is_within_budget and line.unwinnable.is_empty() { 0 } else { 1 }
 }
 
 // Prints the message on standard error, with any control characters escaped, and returns the code.

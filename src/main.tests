@@ -1,5 +1,5 @@
 // These tests run the real main on a simulated machine.
-import server/scenarios { CommandResult, run_command }
+import server/scenarios { CommandResult, run_command, write_file }
 
 // Runs a test's commands on a machine where the file "game" has this text.
 fn with_game(text: Str, scene: fn()) {
@@ -42,7 +42,7 @@ const powerball = """
 // main balls can be followed by any of 43 bonus balls.
 test "6 of 49 with a bonus ball has its published odds" with scenarios {
   with_game(lotto, () => {
-    output = run_command("game").stdout
+    output = run_command("game -n 100").stdout
     expect has_row(output, "Six 43 1/13,983,816 1 in 13,983,816.00")
     expect has_row(output, "Bonus 258 1/2,330,636 1 in 2,330,636.00")
     expect has_row(output, "Five 10,836 3/166,474 1 in 55,491.34")
@@ -54,7 +54,7 @@ test "6 of 49 with a bonus ball has its published odds" with scenarios {
 
 test "a game with two pools has its published odds" with scenarios {
   with_game(powerball, () => {
-    output = run_command("game").stdout
+    output = run_command("game -n 100").stdout
     expect has_row(output, "5+1 1 1/292,201,338 1 in 292,201,338.00")
     expect has_row(output, "5 25 25/292,201,338 1 in 11,688,053.52")
     expect has_row(output, "Any prize 11,750,538 1,958,423/48,700,223 1 in 24.87")
@@ -65,8 +65,8 @@ test "a tier that can never be won is flagged, with exit code 1" with scenarios 
   late = "tier Late: 4 main and 1 main bonus pays 200"
   full = "tier Full: 6 main and 1 main bonus pays 200"
   with_game("{lotto}\n{late}\n{full}", () => {
-    run = run_command("game")
-    expect run.exit_code == 1
+    run = run_command("game -n 100")
+    expect run.exit_code == 1 and run.stdout.contains("WITHIN BUDGET")
     expect has_row(run.stdout, "Late 0 0 never")
     expect run.stdout.lines().filter(line => line.starts_with("WARNING")) == [
       "WARNING: 'Late' can never be won: every line that qualifies wins 'Bonus' or 'Four' instead.",
@@ -77,23 +77,56 @@ test "a tier that can never be won is flagged, with exit code 1" with scenarios 
 
 test "an entry of eight numbers plays 28 lines" with scenarios {
   with_game(lotto, () => {
-    output = run_command("game --cover main=8").stdout
+    output = run_command("game -n 100 --cover main=8").stdout
     expect has_row(output, "Odds for an entry of 8 main numbers, which plays 28 lines")
     expect has_row(output, "Six 1,204 1 in 499,422.00 1,204 1 in 499,422.00 1/499,422")
     expect has_row(output, "6 main, 1 main bonus 56 1 6 6 15 0")
     expect has_row(output, "3 main 22,684,480 0 0 0 0 10")
-    expect run_command("game --cover main=5") == CommandResult {
+    expect run_command("game -n 100 --cover main=5") == CommandResult {
       exit_code: 2,
       stderr: "prizecheck: --cover main=5: an entry holds from 6 to 49 of that pool's numbers\n",
     }
   })
 }
 
+test "the number of entries is required, and is at least 1" with scenarios {
+  with_game(lotto, () => {
+    for arguments in ["game", "game -n 0", "game -n -1", "game -n 1.5"] {
+      run = run_command(arguments)
+      expect run.exit_code == 2 and run.stdout == "" and run.stderr.contains("--entries")
+    }
+  })
+}
+
+// Each of two entries wins one time in three, so somebody wins with a chance of 5/9.
+test "the verdict is exact, whatever the figures round to" with scenarios {
+  rules = "price: 1\npool main: pick 1 of 3\ntier Win: 1 main shares 1"
+  with_game("budget: 27.7778%\n{rules}", () => {
+    run = run_command("game -n 2")
+    expect run.exit_code == 0
+    expect has_row(run.stdout, "Win 0.6666 0.56 27.78%")
+    expect run.stdout.contains("WITHIN BUDGET: the expected payout leaves 0.00 ")
+
+    write_file("game", "budget: 27.7777%\n{rules}")
+    over = run_command("game -n 2")
+    expect over.exit_code == 1
+    expect over.stdout.contains("OVER BUDGET: the expected payout is 0.01 more ")
+  })
+}
+
+test "a free draw has no takings" with scenarios {
+  with_game("price: 0\nbudget: 20\npool main: pick 1 of 4\ntier Win: 1 main pays 2", () => {
+    run = run_command("game -n 10")
+    expect run.exit_code == 0
+    expect has_row(run.stdout, "Total 5.00 -")
+  })
+}
+
 test "bad input is reported with its place, and exit code 2" with scenarios {
   with_game("price: 1\nprice: 2", () => {
-    expect run_command("game")
+    expect run_command("game -n 100")
       == CommandResult { exit_code: 2, stderr: "prizecheck: game:2: the price is given twice\n" }
-    expect run_command("x")
+    expect run_command("x -n 100")
       == CommandResult { exit_code: 2, stderr: "prizecheck: \"x\": no such file or folder\n" }
     expect run_command("").exit_code == 2
   })
@@ -102,7 +135,7 @@ test "bad input is reported with its place, and exit code 2" with scenarios {
 test "a name can't send control characters to the terminal" with scenarios {
   game = "name: \u{1b}[2J\n{lotto}\ntier \u{1b}[2J: 2 main pays 1"
   with_game(game, () => {
-    output = run_command("game").stdout
+    output = run_command("game -n 100").stdout
     expect output.contains("[2J") and not output.contains("\u{1b}")
   })
 }

@@ -1,6 +1,7 @@
 // Lays out the results as text.
 import big { Integer }
 import unicode
+import ./budget { Cost, Forecast }
 import ./entry { Entry }
 import ./figures
 import ./fraction { Fraction }
@@ -146,4 +147,51 @@ fn matched(hits: [Hits], pools: [Pool]) -> Text {
   }
 
   parts.join(", ")
+}
+
+pub fn payouts(game: Game, entry: Entry, forecast: Forecast) -> Text {
+  var rows: List<List<Text>> = [["Tier", "Winning lines", "Payout", "Of takings"]]
+  for position, tier in game.tiers {
+    winners =
+      figures.significant(budget.expected_winners(entry, forecast.entries, position), :floor)
+    rows.push([tier.name, winners] + payout_cells([forecast.costs[position]], forecast))
+  }
+
+  rows.push(["Total", ""] + payout_cells(forecast.costs, forecast))
+  entries = forecast.entries.with_noun("random entry", "random entries")
+  takings = figures.decimal(forecast.takings, 2, :floor)
+  "Expected from {entries}, with takings of {takings} (payouts are rounded up)\n"
+    + figure_table(rows)
+}
+
+// The payout as money, and as a percentage of the takings if there are any.
+fn payout_cells(costs: [Cost], forecast: Forecast) -> List<Text> {
+  payout = scaled_payout(costs, forecast, Fraction.of_ints(1, 1))
+  if forecast.takings.top.is_zero() { return [payout, "-"] }
+  percent = scaled_payout(costs, forecast, forecast.takings.inverse().mul(Fraction.of_ints(100, 1)))
+  [payout, "{percent}%"]
+}
+
+fn scaled_payout(costs: [Cost], forecast: Forecast, scale: Fraction) -> Text {
+  figures.settled_decimal(
+    bits => budget.expected_payout(costs, forecast.entries, bits).times(scale),
+    2,
+    :ceiling,
+  )
+}
+
+pub fn verdict(forecast: Forecast, is_within: Bool) -> Text {
+  limit = figures.decimal(forecast.budget, 2, :floor)
+  if is_within {
+    spare = figures.settled_decimal(
+      bits => forecast.payout(bits).subtracted_from(forecast.budget),
+      2,
+      :floor,
+    )
+    "WITHIN BUDGET: the expected payout leaves {spare} of the budget of {limit}.\n"
+  } else {
+    excess =
+      figures.settled_decimal(bits => forecast.payout(bits).minus(forecast.budget), 2, :ceiling)
+    "OVER BUDGET: the expected payout is {excess} more than the budget of {limit}.\n"
+  }
 }

@@ -30,10 +30,10 @@ tier Four: 4 main pays 100
 tier Three: 3 main pays 25
 END
 
-expect_exit 0 "$PROGRAM" lotto
+expect_exit 0 "$PROGRAM" lotto --entries 10000
 expect_text out '1 in 13,983,816.00'
 
-expect_exit 2 "$PROGRAM" missing
+expect_exit 2 "$PROGRAM" missing --entries 1
 expect_text err 'no such file or folder'
 
 expect_exit 0 "$PROGRAM" --help
