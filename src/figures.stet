@@ -28,6 +28,14 @@ pub fn significant(value: Fraction, rounding: Round) -> Text {
   decimal(value, places, rounding).without_trailing_zeros()
 }
 
+// A chance of harm that's neither 0 nor 1. Rounding means that it never looks smaller than it is.
+pub fn risk(chance: Fraction) -> Text {
+  if not Fraction.of_ints(1, 1_000_000_000).is_at_most(chance) { return "less than 1 in a billion" }
+  if not chance.is_at_most(Fraction.of_ints(9999, 10_000)) { return "more than 99.99%" }
+  percent = significant(chance.mul(Fraction.of_ints(100, 1)), :ceiling)
+  "{percent}% (1 in {significant(chance.inverse(), :floor)})"
+}
+
 fn with_point(units: Integer, places: Size) -> Text {
   require units.sign() >= 0
 
@@ -55,3 +63,7 @@ expect odds(Fraction.of_ints(0, 3)) == "never"
 expect odds(Fraction.of_ints(3, 3)) == "1 in 1.00"
 expect odds(Fraction.of_ints(99_999, 100_000)) == "1 in 1.01"
 expect odds(Fraction.of_ints(3, 10_000)) == "1 in 3,333.34"
+expect risk(Fraction.of_ints(1, 3)) == "33.34% (1 in 3)"
+expect risk(Fraction.of_ints(3, 10_000)) == "0.03% (1 in 3,333)"
+expect risk(Fraction.of_ints(1, 1_000_000_001)) == "less than 1 in a billion"
+expect risk(Fraction.of_ints(99_991, 100_000)) == "more than 99.99%"

@@ -10,6 +10,7 @@ import ./entry { Entry }
 import ./game_file
 import ./odds
 import ./report
+import ./shortfall
 
 // Works out the exact odds of each prize tier in a number-drawing game, and checks the prizes
 // against a payout budget.
@@ -54,6 +55,9 @@ fn run(options: Options) -> u8 {
   is_within_budget = forecast.is_within_budget()
   print("\n" + report.payouts(game, entry, forecast))
   print("\n" + report.verdict(forecast, is_within_budget))
+
+  // This can take far longer than the rest, which has all been printed by now.
+  print(report.shortfall_chance(shortfall.risk(game, entry, options.entries)))
 
   if is_within_budget and line.unwinnable.is_empty() { 0 } else { 1 }
 }

@@ -114,6 +114,20 @@ test "the verdict is exact, whatever the figures round to" with scenarios {
   })
 }
 
+test "fixed prizes that just equal the takings don't exceed them" with scenarios {
+  rules = "price: 1\nbudget: 100%\npool main: pick 1 of 2\ntier Win: 1 main pays"
+  label = "Chance that fixed prizes exceed the takings:"
+  with_game("{rules} 2", () => {
+    expect has_row(run_command("game -n 2").stdout, "{label} 25% (1 in 4).")
+    write_file("game", "{rules} 2.01")
+    expect has_row(run_command("game -n 2").stdout, "{label} 75% (1 in 1.333).")
+    write_file("game", "{rules} 1")
+    expect run_command("game -n 2").stdout.contains("{label} none,")
+    write_file("game", "{rules} 2\ntier Lose: exactly 0 main pays 1.01")
+    expect run_command("game -n 2").stdout.contains("{label} 100%,")
+  })
+}
+
 test "a free draw has no takings" with scenarios {
   with_game("price: 0\nbudget: 20\npool main: pick 1 of 4\ntier Win: 1 main pays 2", () => {
     run = run_command("game -n 10")

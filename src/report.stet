@@ -7,6 +7,7 @@ import ./figures
 import ./fraction { Fraction }
 import ./game { Amount, Condition, Game, Hits, Money, Pool, Prize }
 import ./odds { LineOdds, Unwinnable }
+import ./shortfall { Risk }
 
 fn money(sum: Money) -> Text { sum.text().with_commas() }
 
@@ -194,4 +195,14 @@ pub fn verdict(forecast: Forecast, is_within: Bool) -> Text {
       figures.settled_decimal(bits => forecast.payout(bits).minus(forecast.budget), 2, :ceiling)
     "OVER BUDGET: the expected payout is {excess} more than the budget of {limit}.\n"
   }
+}
+
+pub fn shortfall_chance(risk: Risk) -> Text {
+  chance: Text = match risk {
+    :impossible => "none, since no entry can win more in fixed prizes than it costs"
+    :certain => "100%, since every entry wins more in fixed prizes than it costs"
+    :possible(stakes) => stakes.settle(figures.risk)
+  }
+
+  "Chance that fixed prizes exceed the takings: {chance}.\n"
 }
