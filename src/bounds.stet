@@ -43,7 +43,7 @@ pub fn power(base: Fraction, exponent: Integer, bits: Size) -> Bounds {
 }
 
 // Rounds to so many binary places, unless the fraction is already that short.
-fn shortened(value: Fraction, bits: Size, rounding: Round) -> Fraction {
+pub fn shortened(value: Fraction, bits: Size, rounding: Round) -> Fraction {
   if value.bottom.magnitude.bit_length() <= bits { return value }
   bottom = one.shl(bits)
   Fraction { top: divided(value.top.mul(bottom), value.bottom, rounding), bottom }

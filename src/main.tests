@@ -128,6 +128,19 @@ test "fixed prizes that just equal the takings don't exceed them" with scenarios
   })
 }
 
+test "the chance of a shortfall is found at once for any number of entries" with scenarios {
+  with_game(lotto, () => {
+    most = "game -n {Int.max_value()}"
+    expect run_command(most).stdout.ends_with("takings: less than 1 in a billion.\n")
+    write_file("game", lotto.replace("pays 25", "pays 250"))
+    expect run_command(most).stdout.ends_with("takings: more than 99.99%.\n")
+
+    // Only the jackpot can cause this one, and 1 - (1 - 1/13,983,816)^10,000,000 is 0.51086.
+    write_file("game", lotto.replace("shares 20%", "pays 25,000,000"))
+    expect run_command("game -n 10000000").stdout.ends_with("takings: 51.09% (1 in 1.957).\n")
+  })
+}
+
 test "a free draw has no takings" with scenarios {
   with_game("price: 0\nbudget: 20\npool main: pick 1 of 4\ntier Win: 1 main pays 2", () => {
     run = run_command("game -n 10")

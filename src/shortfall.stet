@@ -6,6 +6,7 @@ import ./counting { zero }
 import ./entry { Entry, Outcome }
 import ./fraction { Fraction }
 import ./game { Game }
+import ./shortcut
 import ./totals { Payout }
 
 // What one entry pays, and what it may be paid, in pennies. The smallest possible payout has been
@@ -58,6 +59,10 @@ fn Stakes.takings(self) -> Integer { @price.mul_int(@entries) }
 
 // Returns what `answer` gives for the exact chance of a shortfall, as `bounds.settle` does.
 pub fn Stakes.settle<T: Equal + Owned>(self, answer: fn(Fraction) -> T) -> T {
+  quick = shortcut.shortfall_bounds(@payouts, @price, @entries)
+  for_low = answer(quick.low)
+  if for_low == answer(quick.high) { return for_low }
+
   bounds.settle(
     bits => totals.chance_within(@payouts, @entries, @takings(), bits).complement(),
     answer,
