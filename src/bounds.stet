@@ -49,14 +49,18 @@ pub fn shortened(value: Fraction, bits: Size, rounding: Round) -> Fraction {
   Fraction { top: divided(value.top.mul(bottom), value.bottom, rounding), bottom }
 }
 
-// Returns what `answer` gives for the exact value. `bounds_at` takes a number of bits. `answer` has
-// to be like rounding: if it's the same for two values, it's the same for all those in between.
+// Returns what `answer` gives for the exact value, if the bounds are close enough to tell. `answer`
+// has to be like rounding: if it's the same for two values, it's the same for all those in between.
+pub fn Bounds.agreed<T: Equal + Owned>(self, answer: fn(Fraction) -> T) -> T? {
+  for_low = answer(@low)
+  if for_low == answer(@high) { for_low } else { none }
+}
+
+// Asks for bounds with more and more bits, until they agree on the answer.
 pub fn settle<T: Equal + Owned>(bounds_at: fn(Size) -> Bounds, answer: fn(Fraction) -> T) -> T {
   var bits: Size = first_bits
   loop {
-    bounds = bounds_at(bits)
-    for_low = answer(bounds.low)
-    if for_low == answer(bounds.high) { return for_low }
+    if bounds_at(bits).agreed(answer) is some(agreed) { return agreed }
     bits *= 2
   }
 }

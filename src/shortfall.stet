@@ -1,10 +1,10 @@
 // The chance of a shortfall, which is when the fixed prizes alone come to more than the takings.
 import big { Integer }
-import ./bounds
+import ./bounds { Bounds }
 import ./budget { EntryCount }
 import ./counting { zero }
 import ./entry { Entry, Outcome }
-import ./fraction { Fraction }
+import ./fraction { Fraction, divided }
 import ./game { Game }
 import ./shortcut
 import ./totals { Payout }
@@ -17,7 +17,10 @@ pub type Risk = impossible | certain | possible(Stakes)
 
 pub fn risk(game: Game, entry: Entry, entries: EntryCount) -> Risk {
   price = entry.lines.mul_int(game.price.units)
-  payouts = fixed_payouts(game, entry)
+  payouts = merged(entry.outcomes.map(outcome => {
+    Payout { pennies: fixed_prizes(game, outcome), draws: outcome.draws }
+  }))
+
   least = payouts[0].pennies
 
   // Any number of entries can hold the same numbers, so they can all win the most or the least.
@@ -31,17 +34,17 @@ pub fn risk(game: Game, entry: Entry, entries: EntryCount) -> Risk {
   })
 }
 
-// Each sum that an entry can win in fixed prizes, in rising order.
-fn fixed_payouts(game: Game, entry: Entry) -> List<Payout> {
+// Lists each sum of money once, in rising order.
+fn merged(payouts: [Payout]) -> List<Payout> {
   var draws_by_sum = Map<Integer, Integer>()
-  for outcome in entry.outcomes {
-    edit draws = draws_by_sum.get_or_insert(fixed_prizes(game, outcome), zero)
-    draws = draws.add(outcome.draws)
+  for payout in payouts {
+    edit draws = draws_by_sum.get_or_insert(payout.pennies, zero)
+    draws = draws.add(payout.draws)
   }
 
-  var payouts = draws_by_sum.map((pennies, draws) => Payout { pennies, draws })
-  payouts.sort_with((a, b) => a.pennies.compare(b.pennies) < 0)
-  payouts
+  var sums = draws_by_sum.map((pennies, draws) => Payout { pennies, draws })
+  sums.sort_with((a, b) => a.pennies.compare(b.pennies) < 0)
+  sums
 }
 
 fn fixed_prizes(game: Game, outcome: Outcome) -> Integer {
@@ -57,14 +60,50 @@ fn fixed_prizes(game: Game, outcome: Outcome) -> Integer {
 
 fn Stakes.takings(self) -> Integer { @price.mul_int(@entries) }
 
-// Returns what `answer` gives for the exact chance of a shortfall, as `bounds.settle` does.
+// Returns what `answer` gives for the exact chance of a shortfall, as `bounds.settle` does. It
+// tries the cheapest bounds first.
 pub fn Stakes.settle<T: Equal + Owned>(self, answer: fn(Fraction) -> T) -> T {
-  quick = shortcut.shortfall_bounds(@payouts, @price, @entries)
-  for_low = answer(quick.low)
-  if for_low == answer(quick.high) { return for_low }
+  if shortcut.shortfall_bounds(@payouts, @price, @entries).agreed(answer) is some(agreed) {
+    return agreed
+  }
 
-  bounds.settle(
-    bits => totals.chance_within(@payouts, @entries, @takings(), bits).complement(),
-    answer,
-  )
+  for unit in @coarse_units() {
+    if @chance_in_units(unit).agreed(answer) is some(agreed) { return agreed }
+  }
+
+  bounds.settle(bits => @chance_with(@payouts, bits), answer)
+}
+
+fn Stakes.chance_with(self, payouts: [Payout], bits: Size) -> Bounds {
+  totals.chance_within(payouts, @entries, @takings(), bits).complement()
+}
+
+// Smaller prizes can only make a shortfall less likely, and larger ones more. Prizes that are
+// multiples of a large unit have far fewer totals to count.
+fn Stakes.chance_in_units(self, unit: Integer) -> Bounds {
+  Bounds {
+    low: @chance_with(@payouts_in_units(unit, :floor), bounds.first_bits).low,
+    high: @chance_with(@payouts_in_units(unit, :ceiling), bounds.first_bits).high,
+  }
+}
+
+fn Stakes.payouts_in_units(self, unit: Integer, rounding: Round) -> List<Payout> {
+  merged(@payouts.map(payout => {
+    Payout { ..payout, pennies: divided(payout.pennies, unit, rounding).mul(unit) }
+  }))
+}
+
+// The units that are worth trying, largest first. Each is a tenth of the work of the next, or of
+// the exact count. One that cuts the takings into fewer than 1,000 parts would save too little.
+fn Stakes.coarse_units(self) -> List<Integer> {
+  var common = zero.magnitude
+  for payout in @payouts { common = common.gcd(payout.pennies.magnitude) }
+
+  var units = List<Integer>(), unit = common.to_integer().mul_int(10)
+  while unit.mul_int(1000).compare(@takings()) <= 0 {
+    units.push(copy unit)
+    unit = unit.mul_int(10)
+  }
+
+  units.reversed()
 }
