@@ -13,6 +13,11 @@ pub spec fn choose(n: Int, k: Int) -> Int {
   if k < 0 or k > n { 0 } else if k == 0 { 1 } else { choose(n - 1, k - 1) + choose(n - 1, k) }
 }
 
+pub spec fn product(factors: [Int]) -> Int {
+  last = factors.last() else return 1
+  product(factors[..factors.size - 1]) * last
+}
+
 pub fn binomial(n: Int, k: Int) -> Integer {
   claim result.value() == choose(n, k)
 
@@ -48,6 +53,48 @@ proof fn row_is_symmetric(n: Int, k: Int) {
   if n > 0 {
     row_is_symmetric(n - 1, k)
     row_is_symmetric(n - 1, k - 1)
+  }
+}
+
+// The ways to take k things from groups of a and b, with fewer than `limit` from the first group.
+pub spec fn split_choices(a: Int, b: Int, k: Int, limit: Int) -> Int {
+  decreases limit
+
+  if limit <= 0 { return 0 }
+  split_choices(a, b, k, limit - 1) + choose(a, limit - 1) * choose(b, k - (limit - 1))
+}
+
+// Vandermonde's identity: the ways to split a choice between two groups add up to all the choices.
+pub proof fn vandermonde(a: Int, b: Int, k: Int, limit: Int) {
+  require a >= 0, b >= 0, limit > min(a, k)
+  decreases a
+  claim split_choices(a, b, k, limit) == choose(a + b, k)
+
+  if a == 0 {
+    empty_first_group(b, k, limit)
+  } else {
+    one_more_in_first_group(a, b, k, limit)
+    vandermonde(a - 1, b, k, limit)
+    vandermonde(a - 1, b, k - 1, limit - 1)
+  }
+}
+
+proof fn empty_first_group(b: Int, k: Int, limit: Int) {
+  decreases limit
+  claim split_choices(0, b, k, limit) == if limit > 0 { choose(b, k) } else { 0 }
+
+  if limit > 0 { empty_first_group(b, k, limit - 1) }
+}
+
+proof fn one_more_in_first_group(a: Int, b: Int, k: Int, limit: Int) {
+  require a >= 1
+  decreases limit
+  claim split_choices(a, b, k, limit)
+    == split_choices(a - 1, b, k, limit) + split_choices(a - 1, b, k - 1, limit - 1)
+
+  if limit > 0 {
+    one_more_in_first_group(a, b, k, limit - 1)
+    prove choose(a, limit - 1) == choose(a - 1, limit - 1) + choose(a - 1, limit - 2)
   }
 }
 

@@ -24,9 +24,12 @@ pub fn Entry.new(game: Game, held: [Int]) -> Entry {
 }
 
 fn outcome_of(game: Game, held: [Int], draws: Match) -> Outcome {
-  pools = List.filled_by(held.size, at => lines_by_hits(game.pools[at], held[at], draws.hits[at]))
-  lines = odds.tally_by_tier(game, odds.across_pools(pools))
-  Outcome { hits: draws.hits, draws: draws.ways, lines }
+  var lines = odds.no_pools()
+  for at, pool in game.pools {
+    lines = odds.with_another_pool(lines, lines_by_hits(pool, held[at], draws.hits[at]))
+  }
+
+  Outcome { hits: draws.hits, draws: draws.ways, lines: odds.tally_by_tier(game, lines) }
 }
 
 // Sorts an entry's lines by their own hits, given the hits on all the numbers that it holds.
@@ -34,11 +37,9 @@ fn lines_by_hits(pool: Pool, held: Int, hits: Hits) -> List<PoolMatch> {
   var matches = List<PoolMatch>()
   for main in 0..=min(hits.main, pool.picks) {
     main_ways = binomial(hits.main, main)
-    for bonus in 0..=min(hits.bonus, pool.picks - main) {
-      other_ways = odds.ways_to_hit(held - hits.main, hits.bonus, pool.picks - main, bonus)
-      ways = main_ways.mul(other_ways)
-      if not ways.is_zero() { matches.push(PoolMatch { hits: Hits { main, bonus }, ways }) }
-    }
+    matches.append(
+      odds.with_bonus_hits(main, main_ways, held - hits.main, hits.bonus, pool.picks - main)
+    )
   }
 
   matches

@@ -1,17 +1,23 @@
 // Counts the draws in which a line wins each tier. Draws that match the line equally well are
 // counted together, so the work depends on how many numbers are picked and not on the pools' sizes.
 import big { Integer }
-import ./counting { binomial, one, zero }
+import ./counting { binomial, choose, one, product, split_choices, zero }
 import ./game { Game, Hits, Pool }
 
 // A count for each tier, and one for winning nothing.
 pub data Tally { by_tier: List<Integer>, losing: Integer }
 
+pub spec fn Tally.total(self) -> Int { @by_tier.sum(count => count.value()) + @losing.value() }
+
 pub fn Tally.new(game: Game) -> Tally {
+  claim result.total() == 0 and result.by_tier.size == game.tiers.size
+
   Tally { by_tier: List.filled(game.tiers.size, zero), losing: zero }
 }
 
 pub fn Tally.add(edit self, tier: Size?, count: Integer) {
+  claim @total() == old @total() + count.value()
+
   if tier is some(won) {
     @by_tier[won] = @by_tier[won].add(count)
   } else {
@@ -25,47 +31,101 @@ pub data PoolMatch { hits: Hits, ways: Integer }
 // The same for all the pools at once.
 pub data Match { hits: List<Hits>, ways: Integer }
 
+pub spec fn pool_ways(matches: [PoolMatch]) -> Int { matches.sum(item => item.ways.value()) }
+pub spec fn all_ways(matches: [Match]) -> Int { matches.sum(item => item.ways.value()) }
+
 // Two draws differ if they have different main balls or different bonus balls. Order is ignored.
-fn draws_of_pool(pool: Pool) -> Integer {
-  binomial(pool.balls, pool.drawn).mul(binomial(pool.balls - pool.drawn, pool.bonus))
+pub spec fn draws_of_pool(pool: Pool) -> Int {
+  choose(pool.balls, pool.drawn) * choose(pool.balls - pool.drawn, pool.bonus)
 }
 
+pub spec fn draws_of_game(pools: [Pool]) -> Int { product(pools.map(pool => draws_of_pool(pool))) }
+
 pub fn possible_draws(pools: [Pool]) -> Integer {
+  claim result.value() == draws_of_game(pools)
+
   var draws = one
-  for pool in pools { draws = draws.mul(draws_of_pool(pool)) }
+  for at, pool in pools {
+    invariant draws.value() == draws_of_game(pools[..at])
+
+    main_draws = binomial(pool.balls, pool.drawn)
+    draws = draws.mul(main_draws.mul(binomial(pool.balls - pool.drawn, pool.bonus)))
+  }
+
   draws
 }
 
-// The ways to take some balls so that exactly `hits` of them are among those that are held.
-pub fn ways_to_hit(balls: Int, held: Int, taken: Int, hits: Int) -> Integer {
-  binomial(held, hits).mul(binomial(balls - held, taken - hits))
+// The ways to take some balls so that exactly `hits` of them are among those that are marked.
+fn ways_to_hit(balls: Int, marked: Int, taken: Int, hits: Int) -> Integer {
+  claim result.value() == choose(marked, hits) * choose(balls - marked, taken - hits)
+
+  binomial(marked, hits).mul(binomial(balls - marked, taken - hits))
+}
+
+// Follows each of the ways to get `main` hits with each way to take some more balls, of which the
+// marked ones are bonus hits.
+pub fn with_bonus_hits(
+  main: Int,
+  main_ways: Integer,
+  balls: Int,
+  marked: Int,
+  taken: Int,
+) -> List<PoolMatch> {
+  require 0 <= marked <= balls, taken >= 0
+  claim pool_ways(result) == main_ways.value() * choose(balls, taken)
+
+  var matches = List<PoolMatch>()
+  for bonus in 0..min(marked, taken) + 1 {
+    invariant pool_ways(matches)
+      == main_ways.value() * split_choices(marked, balls - marked, taken, bonus)
+
+    ways = main_ways.mul(ways_to_hit(balls, marked, taken, bonus))
+    if not ways.is_zero() { matches.push(PoolMatch { hits: Hits { main, bonus }, ways }) }
+  }
+
+  proof counting.vandermonde(marked, balls - marked, taken, min(marked, taken) + 1)
+  matches
 }
 
 // Sorts a pool's draws by their hits on a player who holds this many numbers.
 fn pool_draws_by_hits(pool: Pool, held: Int) -> List<PoolMatch> {
+  require 0 <= held <= pool.balls
+  claim pool_ways(result) == draws_of_pool(pool)
+
+  left = pool.balls - pool.drawn
   var matches = List<PoolMatch>()
-  for main in 0..=min(held, pool.drawn) {
+  for main in 0..min(held, pool.drawn) + 1 {
+    invariant pool_ways(matches)
+      == split_choices(held, pool.balls - held, pool.drawn, main) * choose(left, pool.bonus)
+
     main_ways = ways_to_hit(pool.balls, held, pool.drawn, main)
-    for bonus in 0..=min(held - main, pool.bonus) {
-      ways = main_ways.mul(ways_to_hit(pool.balls - pool.drawn, held - main, pool.bonus, bonus))
-      if not ways.is_zero() { matches.push(PoolMatch { hits: Hits { main, bonus }, ways }) }
-    }
+    if main_ways.is_zero() { continue }
+    matches.append(with_bonus_hits(main, main_ways, left, held - main, pool.bonus))
   }
 
+  proof counting.vandermonde(held, pool.balls - held, pool.drawn, min(held, pool.drawn) + 1)
   matches
+}
+
+// The one way to match no pools at all, from which `with_another_pool` starts.
+pub fn no_pools() -> List<Match> {
+  claim all_ways(result) == 1
+
+  [Match { hits: [], ways: one }]
 }
 
 // The pools are independent, so every match in one goes with every match in the others.
-pub fn across_pools(pools: [List<PoolMatch>]) -> List<Match> {
-  var matches: List<Match> = [Match { hits: [], ways: one }]
-  for pool in pools { matches = with_another_pool(matches, pool) }
-  matches
-}
+pub fn with_another_pool(matches: [Match], pool: [PoolMatch]) -> List<Match> {
+  claim all_ways(result) == all_ways(matches) * pool_ways(pool)
 
-fn with_another_pool(matches: [Match], pool: [PoolMatch]) -> List<Match> {
   var longer = List<Match>()
-  for earlier in matches {
-    for next in pool {
+  for done, earlier in matches {
+    invariant all_ways(longer) == all_ways(matches[..done]) * pool_ways(pool)
+
+    spec before = all_ways(longer)
+    for at, next in pool {
+      invariant all_ways(longer) == before + earlier.ways.value() * pool_ways(pool[..at])
+
       longer.push(Match { hits: earlier.hits + [next.hits], ways: earlier.ways.mul(next.ways) })
     }
   }
@@ -75,12 +135,25 @@ fn with_another_pool(matches: [Match], pool: [PoolMatch]) -> List<Match> {
 
 // Sorts all the draws by their hits on a player who holds so many numbers in each pool.
 pub fn draws_by_hits(pools: [Pool], held: [Int]) -> List<Match> {
-  across_pools(List.filled_by(pools.size, at => pool_draws_by_hits(pools[at], held[at])))
+  claim all_ways(result) == draws_of_game(pools)
+
+  var matches = no_pools()
+  for at, pool in pools {
+    invariant all_ways(matches) == draws_of_game(pools[..at])
+
+    matches = with_another_pool(matches, pool_draws_by_hits(pool, held[at]))
+  }
+
+  matches
 }
 
 pub fn tally_by_tier(game: Game, matches: [Match]) -> Tally {
+  claim result.total() == all_ways(matches)
+
   var tally = Tally.new(game)
-  for each_match in matches {
+  for at, each_match in matches {
+    invariant tally.total() == all_ways(matches[..at])
+
     tally.add(game.winning_tier(each_match.hits), each_match.ways)
   }
 
@@ -112,6 +185,9 @@ fn unwinnable_tiers(game: Game, matches: [Match], draws: Tally) -> List<Unwinnab
 pub data LineOdds { possible_draws: Integer, draws: Tally, unwinnable: List<Unwinnable> }
 
 pub fn of_line(game: Game) -> LineOdds {
+  // The tiers' counts and the losing draws add up to all the possible draws.
+  claim result.draws.total() == result.possible_draws.value() == draws_of_game(game.pools)
+
   matches = draws_by_hits(game.pools, game.pools.map(pool => pool.picks))
   draws = tally_by_tier(game, matches)
   unwinnable = unwinnable_tiers(game, matches, draws)
