@@ -1,7 +1,7 @@
 // Counts what an entry wins. An entry that covers extra numbers plays every line that can be made
 // from them, so it can win several tiers in one draw. A plain entry is one that has a single line.
 import big { Integer }
-import ./counting { binomial, one, zero }
+import ./counting { binomial, choose, one, split_choices, zero }
 import ./fraction { Fraction }
 import ./game { Game, Hits, Pool }
 import ./odds { Match, PoolMatch, Tally }
@@ -10,22 +10,50 @@ import ./odds { Match, PoolMatch, Tally }
 pub data Outcome { hits: List<Hits>, draws: Integer, lines: Tally }
 
 // `held` says how many numbers the entry has in each pool.
-pub data Entry { held: List<Int>, lines: Integer, possible_draws: Integer, outcomes: List<Outcome> }
+pub type Entry {
+  pub readonly held: List<Int>,
+  pub readonly lines: Integer,
+  pub readonly possible_draws: Integer,
+  pub readonly outcomes: List<Outcome>,
+}
+  // Every draw is counted once, and in each of them so is every line.
+  claim @outcomes.sum(outcome => outcome.draws.value()) == @possible_draws.value()
+  claim every outcome in @outcomes { outcome.lines.total() == @lines.value() }
+
+// The number of lines that can be made from the numbers that are held in the first `count` pools.
+pub spec fn lines_from(pools: [Pool], held: [Int], count: Int) -> Int {
+  decreases count
+
+  if count <= 0 or count > pools.size or count > held.size { return 1 }
+  lines_from(pools, held, count - 1) * choose(held[count - 1], pools[count - 1].picks)
+}
 
 pub fn Entry.new(game: Game, held: [Int]) -> Entry {
   require held.size == game.pools.size
   require every at, pool in game.pools { pool.picks <= held[at] <= pool.balls }
+  claim result.possible_draws.value() == odds.draws_of_game(game.pools)
+  claim result.lines.value() == lines_from(game.pools, held, held.size)
 
   var lines = one
-  for at, pool in game.pools { lines = lines.mul(binomial(held[at], pool.picks)) }
+  for at, pool in game.pools {
+    invariant lines.value() == lines_from(game.pools, held, at)
+
+    lines = lines.mul(binomial(held[at], pool.picks))
+  }
 
   outcomes = odds.draws_by_hits(game.pools, held).map(draws => outcome_of(game, held, draws))
   Entry { held, lines, possible_draws: odds.possible_draws(game.pools), outcomes }
 }
 
 fn outcome_of(game: Game, held: [Int], draws: Match) -> Outcome {
+  require held.size == game.pools.size
+  claim result.draws == draws.ways
+  claim result.lines.total() == lines_from(game.pools, held, held.size)
+
   var lines = odds.no_pools()
   for at, pool in game.pools {
+    invariant odds.all_ways(lines) == lines_from(game.pools, held, at)
+
     lines = odds.with_another_pool(lines, lines_by_hits(pool, held[at], draws.hits[at]))
   }
 
@@ -34,14 +62,19 @@ fn outcome_of(game: Game, held: [Int], draws: Match) -> Outcome {
 
 // Sorts an entry's lines by their own hits, given the hits on all the numbers that it holds.
 fn lines_by_hits(pool: Pool, held: Int, hits: Hits) -> List<PoolMatch> {
+  require 0 <= hits.main <= held
+  claim odds.pool_ways(result) == choose(held, pool.picks)
+
+  others = held - hits.main
   var matches = List<PoolMatch>()
-  for main in 0..=min(hits.main, pool.picks) {
+  for main in 0..min(hits.main, pool.picks) + 1 {
+    invariant odds.pool_ways(matches) == split_choices(hits.main, others, pool.picks, main)
+
     main_ways = binomial(hits.main, main)
-    matches.append(
-      odds.with_bonus_hits(main, main_ways, held - hits.main, hits.bonus, pool.picks - main)
-    )
+    matches.append(odds.with_bonus_hits(main, main_ways, others, hits.bonus, pool.picks - main))
   }
 
+  proof counting.vandermonde(hits.main, others, pool.picks, min(hits.main, pool.picks) + 1)
   matches
 }
 
@@ -49,8 +82,15 @@ pub fn Outcome.best_tier(self) -> Size? { @lines.by_tier.find_where(lines => not
 
 // Counts each draw once, under the highest tier that any of the lines wins.
 pub fn Entry.draws_by_best_tier(self, game: Game) -> Tally {
+  claim result.total() == @possible_draws.value()
+
   var tally = Tally.new(game)
-  for outcome in @outcomes { tally.add(outcome.best_tier(), outcome.draws) }
+  for at, outcome in @outcomes {
+    invariant tally.total() == @outcomes[..at].sum(earlier => earlier.draws.value())
+
+    tally.add(outcome.best_tier(), outcome.draws)
+  }
+
   tally
 }
 

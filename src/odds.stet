@@ -148,7 +148,7 @@ pub fn draws_by_hits(pools: [Pool], held: [Int]) -> List<Match> {
 }
 
 pub fn tally_by_tier(game: Game, matches: [Match]) -> Tally {
-  claim result.total() == all_ways(matches)
+  claim result.total() == all_ways(matches) and result.by_tier.size == game.tiers.size
 
   var tally = Tally.new(game)
   for at, each_match in matches {
@@ -165,6 +165,11 @@ pub fn tally_by_tier(game: Game, matches: [Match]) -> Tally {
 pub data Unwinnable { tier: Size, taken_by: List<Size> }
 
 fn unwinnable_tiers(game: Game, matches: [Match], draws: Tally) -> List<Unwinnable> {
+  require draws.by_tier.size == game.tiers.size
+  claim every tier in 0..game.tiers.size {
+    result.any(item => item.tier == tier) == (draws.by_tier[tier].value() == 0)
+  }
+
   var flagged = List<Unwinnable>()
   for position, tier in game.tiers {
     if not draws.by_tier[position].is_zero() { continue }
@@ -187,6 +192,12 @@ pub data LineOdds { possible_draws: Integer, draws: Tally, unwinnable: List<Unwi
 pub fn of_line(game: Game) -> LineOdds {
   // The tiers' counts and the losing draws add up to all the possible draws.
   claim result.draws.total() == result.possible_draws.value() == draws_of_game(game.pools)
+
+  // A tier is flagged if it's won in no draw, and only then.
+  claim every tier in 0..game.tiers.size {
+    result.unwinnable.any(flagged => flagged.tier == tier)
+      == (result.draws.by_tier[tier].value() == 0)
+  }
 
   matches = draws_by_hits(game.pools, game.pools.map(pool => pool.picks))
   draws = tally_by_tier(game, matches)
