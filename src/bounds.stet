@@ -4,8 +4,13 @@
 import big { Integer }
 import ./counting { one }
 import ./fraction { Fraction, divided }
+import ./ratio { Ratio }
 
 pub data Bounds { low: Fraction, high: Fraction }
+
+pub spec fn Bounds.hold(self, exact: Ratio) -> Bool {
+  exact.bottom > 0 and @low.value().at_most(exact) and exact.at_most(@high.value())
+}
 
 pub const first_bits = 128
 
@@ -33,17 +38,47 @@ pub fn Bounds.times(self, factor: Fraction) -> Bounds {
   Bounds { low: @low.mul(factor), high: @high.mul(factor) }
 }
 
-// Neither argument may be negative.
 pub fn power(base: Fraction, exponent: Integer, bits: Size) -> Bounds {
+  require not base.top.negative, not exponent.negative
+  claim result.hold(base.value().to_the(exponent.value())) and result.low.top.value() >= 0
+
   if exponent.is_zero() { return Bounds.exact(Fraction.whole(one)) }
   half = power(base, exponent.shr(1), bits)
   squared = Bounds { low: half.low.mul(half.low), high: half.high.mul(half.high) }
   whole = if exponent.magnitude.is_odd() { squared.times(base) } else { squared }
-  Bounds { low: shortened(whole.low, bits, :floor), high: shortened(whole.high, bits, :ceiling) }
+
+  spec exact_half = base.value().to_the(exponent.value() / 2)
+  spec exact = base.value().to_the(exponent.value())
+  prove whole.hold(exact) by {
+    big.power_is_nonnegative(base.top.value(), exponent.value() / 2)
+    ratio.squares_keep_order(half.low.value(), exact_half)
+    ratio.squares_keep_order(exact_half, half.high.value())
+    ratio.scaling_keeps_order(
+      half.low.value().times(half.low.value()),
+      exact_half.times(exact_half),
+      base.value(),
+    )
+    ratio.scaling_keeps_order(
+      exact_half.times(exact_half),
+      half.high.value().times(half.high.value()),
+      base.value(),
+    )
+    ratio.power_by_squaring(base.value(), exponent.value())
+  }
+
+  low = shortened(whole.low, bits, :floor)
+  high = shortened(whole.high, bits, :ceiling)
+  proof ratio.order_is_transitive(low.value(), whole.low.value(), exact)
+  proof ratio.order_is_transitive(exact, whole.high.value(), high.value())
+  Bounds { low, high }
 }
 
 // Rounds to so many binary places, unless the fraction is already that short.
 pub fn shortened(value: Fraction, bits: Size, rounding: Round) -> Fraction {
+  claim if rounding == :floor { result.value().at_most(value.value()) }
+  claim if rounding == :ceiling { value.value().at_most(result.value()) }
+  claim if value.top.value() >= 0 { result.top.value() >= 0 }
+
   if value.bottom.magnitude.bit_length() <= bits { return value }
   bottom = one.shl(bits)
   Fraction { top: divided(value.top.mul(bottom), value.bottom, rounding), bottom }

@@ -9,12 +9,13 @@ import ./counting { zero }
 import ./entry { Entry }
 import ./fraction { Fraction }
 import ./game { Amount, Game, Money }
+import ./ratio { Ratio }
 
 pub type EntryCount = Int where it >= 1
 
 // What a tier is expected to cost: `sum`, unless every entry misses it, which each does with the
 // chance `miss`. A fixed tier's `sum` is already an average, so its `miss` is 0.
-pub data Cost { sum: Fraction, miss: Fraction }
+pub data Cost { sum: Fraction, miss: Fraction } where not sum.top.negative, not miss.top.negative
 
 pub data Forecast { entries: EntryCount, takings: Fraction, budget: Fraction, costs: List<Cost> }
 
@@ -48,12 +49,32 @@ fn worth(amount: Amount, takings: Fraction) -> Fraction {
   }
 }
 
-// Bounds on the expected payout of these tiers together.
+// The expected payout of these tiers together, with no rounding.
+pub spec fn exact_payout(costs: [Cost], entries: Int) -> Ratio {
+  last = costs.last() else return Ratio { top: 0, bottom: 1 }
+  somebody_wins = last.miss.value().to_the(entries).from_one()
+  exact_payout(costs[..costs.size - 1], entries).plus(somebody_wins.times(last.sum.value()))
+}
+
 pub fn expected_payout(costs: [Cost], entries: EntryCount, bits: Size) -> Bounds {
+  claim result.hold(exact_payout(costs, entries))
+
   var total = Bounds.exact(Fraction.whole(zero))
-  for cost in costs {
-    nobody_wins = bounds.power(cost.miss, Integer.from_int(entries), bits)
-    total = total.add(nobody_wins.complement().times(cost.sum))
+  for at, cost in costs {
+    invariant total.hold(exact_payout(costs[..at], entries))
+
+    somebody_wins = bounds.power(cost.miss, Integer.from_int(entries), bits).complement()
+    payout = somebody_wins.times(cost.sum)
+
+    spec chance = cost.miss.value().to_the(entries).from_one()
+    spec exact = chance.times(cost.sum.value())
+    spec earlier = exact_payout(costs[..at], entries)
+    prove somebody_wins.hold(chance)
+    proof ratio.scaling_keeps_order(somebody_wins.low.value(), chance, cost.sum.value())
+    proof ratio.scaling_keeps_order(chance, somebody_wins.high.value(), cost.sum.value())
+    proof ratio.sums_keep_order(total.low.value(), earlier, payout.low.value(), exact)
+    proof ratio.sums_keep_order(earlier, total.high.value(), exact, payout.high.value())
+    total = total.add(payout)
   }
 
   total
@@ -62,9 +83,14 @@ pub fn expected_payout(costs: [Cost], entries: EntryCount, bits: Size) -> Bounds
 pub fn Forecast.payout(self, bits: Size) -> Bounds { expected_payout(@costs, @entries, bits) }
 
 pub fn Forecast.is_within_budget(self) -> Bool {
+  spec exact = exact_payout(@costs, @entries)
+  claim result == exact.at_most(@budget.value())
+
   var bits: Size = bounds.first_bits
   loop {
     payout = @payout(bits)
+    proof ratio.order_is_transitive(exact, payout.high.value(), @budget.value())
+    proof ratio.order_is_transitive(payout.low.value(), exact, @budget.value())
     if payout.high.is_at_most(@budget) { return true }
     if not payout.low.is_at_most(@budget) { return false }
     bits *= 2

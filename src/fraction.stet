@@ -1,9 +1,16 @@
 // Exact fractions of any size.
 import big { Integer }
 import ./counting { one }
+import ./ratio { Ratio }
 
 // It needn't be in its lowest terms, so compare values with `is_at_most` and not with `==`.
 pub data Fraction { top: Integer, bottom: Integer } where bottom.sign() > 0
+
+pub spec fn Fraction.value(self) -> Ratio {
+  claim result.bottom > 0
+
+  Ratio { top: @top.value(), bottom: @bottom.value() }
+}
 
 pub fn Fraction.whole(take number: Integer) -> Fraction { Fraction { top: number, bottom: one } }
 
@@ -12,6 +19,8 @@ pub fn Fraction.of_ints(top: Int, bottom: Int) -> Fraction {
 }
 
 pub fn Fraction.add(self, other: Fraction) -> Fraction {
+  claim result.value() == @value().plus(other.value())
+
   Fraction {
     top: @top.mul(other.bottom).add(other.top.mul(@bottom)),
     bottom: @bottom.mul(other.bottom),
@@ -23,11 +32,15 @@ pub fn Fraction.sub(self, other: Fraction) -> Fraction {
 }
 
 pub fn Fraction.mul(self, other: Fraction) -> Fraction {
+  claim result.value() == @value().times(other.value())
+
   Fraction { top: @top.mul(other.top), bottom: @bottom.mul(other.bottom) }
 }
 
 // One minus this fraction.
 pub fn Fraction.complement(self) -> Fraction {
+  claim result.value() == @value().from_one()
+
   Fraction { top: @bottom.sub(@top), bottom: @bottom }
 }
 
@@ -35,7 +48,7 @@ pub fn Fraction.complement(self) -> Fraction {
 pub fn Fraction.inverse(self) -> Fraction { Fraction { top: @bottom, bottom: @top } }
 
 pub fn Fraction.is_at_most(self, other: Fraction) -> Bool {
-  claim result == (@top.value() * other.bottom.value() <= other.top.value() * @bottom.value())
+  claim result == @value().at_most(other.value())
 
   @top.mul(other.bottom).compare(other.top.mul(@bottom)) <= 0
 }
