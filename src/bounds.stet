@@ -50,17 +50,10 @@ pub fn power(base: Fraction, exponent: Integer, bits: Size) -> Bounds {
   spec exact_half = base.value().to_the(exponent.value() / 2)
   spec exact = base.value().to_the(exponent.value())
   prove whole.hold(exact) by {
-    big.power_is_nonnegative(base.top.value(), exponent.value() / 2)
-    ratio.squares_keep_order(half.low.value(), exact_half)
     ratio.squares_keep_order(exact_half, half.high.value())
     ratio.scaling_keeps_order(
       half.low.value().times(half.low.value()),
       exact_half.times(exact_half),
-      base.value(),
-    )
-    ratio.scaling_keeps_order(
-      exact_half.times(exact_half),
-      half.high.value().times(half.high.value()),
       base.value(),
     )
     ratio.power_by_squaring(base.value(), exponent.value())
@@ -68,8 +61,6 @@ pub fn power(base: Fraction, exponent: Integer, bits: Size) -> Bounds {
 
   low = shortened(whole.low, bits, :floor)
   high = shortened(whole.high, bits, :ceiling)
-  proof ratio.order_is_transitive(low.value(), whole.low.value(), exact)
-  proof ratio.order_is_transitive(exact, whole.high.value(), high.value())
   Bounds { low, high }
 }
 

@@ -71,7 +71,6 @@ pub fn expected_payout(costs: [Cost], entries: EntryCount, bits: Size) -> Bounds
     spec earlier = exact_payout(costs[..at], entries)
     prove somebody_wins.hold(chance)
     proof ratio.scaling_keeps_order(somebody_wins.low.value(), chance, cost.sum.value())
-    proof ratio.scaling_keeps_order(chance, somebody_wins.high.value(), cost.sum.value())
     proof ratio.sums_keep_order(total.low.value(), earlier, payout.low.value(), exact)
     proof ratio.sums_keep_order(earlier, total.high.value(), exact, payout.high.value())
     total = total.add(payout)
@@ -89,7 +88,11 @@ pub fn Forecast.is_within_budget(self) -> Bool {
   var bits: Size = bounds.first_bits
   loop {
     payout = @payout(bits)
+
+    // If the upper bound is within the budget, so is the exact payout.
     proof ratio.order_is_transitive(exact, payout.high.value(), @budget.value())
+
+    // If the exact payout is within the budget, so is the lower bound.
     proof ratio.order_is_transitive(payout.low.value(), exact, @budget.value())
     if payout.high.is_at_most(@budget) { return true }
     if not payout.low.is_at_most(@budget) { return false }

@@ -92,10 +92,7 @@ proof fn one_more_in_first_group(a: Int, b: Int, k: Int, limit: Int) {
   claim split_choices(a, b, k, limit)
     == split_choices(a - 1, b, k, limit) + split_choices(a - 1, b, k - 1, limit - 1)
 
-  if limit > 0 {
-    one_more_in_first_group(a, b, k, limit - 1)
-    prove choose(a, limit - 1) == choose(a - 1, limit - 1) + choose(a - 1, limit - 2)
-  }
+  if limit > 0 { one_more_in_first_group(a, b, k, limit - 1) }
 }
 
 expect "{binomial(49, 6)}" == "13983816"

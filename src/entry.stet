@@ -52,8 +52,6 @@ fn outcome_of(game: Game, held: [Int], draws: Match) -> Outcome {
 
   var lines = odds.no_pools()
   for at, pool in game.pools {
-    invariant odds.all_ways(lines) == lines_from(game.pools, held, at)
-
     lines = odds.with_another_pool(lines, lines_by_hits(pool, held[at], draws.hits[at]))
   }
 

@@ -119,9 +119,7 @@ pub fn with_another_pool(matches: [Match], pool: [PoolMatch]) -> List<Match> {
   claim all_ways(result) == all_ways(matches) * pool_ways(pool)
 
   var longer = List<Match>()
-  for done, earlier in matches {
-    invariant all_ways(longer) == all_ways(matches[..done]) * pool_ways(pool)
-
+  for earlier in matches {
     spec before = all_ways(longer)
     for at, next in pool {
       invariant all_ways(longer) == before + earlier.ways.value() * pool_ways(pool[..at])
@@ -139,8 +137,6 @@ pub fn draws_by_hits(pools: [Pool], held: [Int]) -> List<Match> {
 
   var matches = no_pools()
   for at, pool in pools {
-    invariant all_ways(matches) == draws_of_game(pools[..at])
-
     matches = with_another_pool(matches, pool_draws_by_hits(pool, held[at]))
   }
 

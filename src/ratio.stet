@@ -29,24 +29,16 @@ pub proof fn sums_keep_order(a: Ratio, b: Ratio, c: Ratio, d: Ratio) {
   require a.bottom > 0, b.bottom > 0, c.bottom > 0, d.bottom > 0
   require a.at_most(b), c.at_most(d)
   claim a.plus(c).at_most(b.plus(d))
-
-  prove a.top * b.bottom * (c.bottom * d.bottom) <= b.top * a.bottom * (c.bottom * d.bottom)
-  prove c.top * d.bottom * (a.bottom * b.bottom) <= d.top * c.bottom * (a.bottom * b.bottom)
 }
 
 pub proof fn scaling_keeps_order(a: Ratio, b: Ratio, factor: Ratio) {
   require a.at_most(b), factor.top >= 0, factor.bottom > 0
   claim a.times(factor).at_most(b.times(factor))
-
-  prove a.top * b.bottom * (factor.top * factor.bottom)
-    <= b.top * a.bottom * (factor.top * factor.bottom)
 }
 
 pub proof fn squares_keep_order(a: Ratio, b: Ratio) {
   require a.at_most(b), a.top >= 0, b.bottom > 0
   claim a.times(a).at_most(b.times(b))
-
-  prove (a.top * b.bottom) * (a.top * b.bottom) <= (b.top * a.bottom) * (b.top * a.bottom)
 }
 
 pub proof fn power_by_squaring(base: Ratio, exponent: Int) {
