@@ -151,9 +151,10 @@ fn condition_on(words: [Str], need: Need, pools: [Pool]) -> Condition {
 
 const condition_help = "expected a rule such as '4 main' or 'exactly 5 main and 1 main bonus'"
 
+// The largest Int is left out, since the counting goes one past a number of balls.
 fn parse_count(word: Str) -> Int {
   count = word.to_int()
-  if count is some(number) and word[0].is_digit() { return number }
+  if count is some(number) and word[0].is_digit() and number < Int.max_value() { return number }
   fail bad_line("expected a number of balls, but found '{word}'")
 }
 

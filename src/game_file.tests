@@ -71,6 +71,7 @@ const refusals: List<(Text, Text)> = [
   ("pool star: pick 1 of 2, draw 1, draw 1", "the draw is given twice"),
   ("pool star: pick 1 of 2, bonus 2", "can't draw 2 bonus"),
   ("pool star: pick 1 of 2, bonus -1", "expected a number of balls"),
+  ("pool star: pick 9223372036854775807 of 9223372036854775807", "expected a number of balls"),
   ("tier: 1 main pays 1", "a tier needs a name"),
   ("tier Top: 1 main pays 1", "two tiers are named 'Top'"),
   ("tier Low: 1 main", "a tier ends with its prize"),
