@@ -68,6 +68,7 @@ fn lines_by_hits(pool: Pool, held: Int, hits: Hits) -> List<PoolMatch> {
   for main in 0..min(hits.main, pool.picks) + 1 {
     invariant odds.pool_ways(matches) == split_choices(hits.main, others, pool.picks, main)
 
+    if pool.picks - main > others { continue }
     main_ways = binomial(hits.main, main)
     matches.append(odds.with_bonus_hits(main, main_ways, others, hits.bonus, pool.picks - main))
   }
