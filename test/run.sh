@@ -38,3 +38,12 @@ expect_text err 'no such file or folder'
 
 expect_exit 0 "$PROGRAM" --help
 expect_text out usage
+
+sed 's/50%/40%/; s/pays 25$/pays 50/' lotto > generous
+expect_exit 1 "$PROGRAM" generous --entries 10000
+expect_text out 'OVER BUDGET'
+
+if [ -w /dev/full ]; then
+  expect_exit 3 sh -c '"$PROGRAM" lotto --entries 1 > /dev/full'
+  expect_text err 'the output is incomplete'
+fi

@@ -1,0 +1,56 @@
+#!/bin/sh
+# Runs the built program, $PROGRAM, on games of a real size. The chances that are marked "checked"
+# were also worked out separately, by adding up the entries one at a time in floating point.
+set -e
+
+expect_line() {
+  expected=$1
+  shift
+  code=0
+  "$PROGRAM" "$@" > out || code=$?
+  if [ "$code" != "$expected_code" ] || ! grep -qF -- "$expected" out; then
+    echo "$*: expected '$expected' and exit code $expected_code, but got $code and: $(tail -n 2 out)"
+    exit 1
+  fi
+}
+
+cat > lotto <<'END'
+price: 2
+budget: 50%
+pool main: pick 6 of 49, bonus 1
+tier Six: 6 main shares 20%
+tier Bonus: 5 main and 1 main bonus pays 50,000
+tier Five: 5 main pays 1,500
+tier Four: 4 main pays 100
+tier Three: 3 main pays 25
+END
+
+expected_code=0
+expect_line 'takings: 0.4282% (1 in 233.5).' lotto -n 10000  # checked
+expect_line 'takings: less than 1 in a billion.' lotto -n 9223372036854775807
+expect_line 'which plays 38,760 lines' lotto -n 100 --cover main=20
+
+# An entry with every number is paid the same in any draw: 1 jackpot, and then 6, 252, 13,545 and
+# 246,820 fixed prizes, which come to 8,203,000. The jackpot is 20% of 27,967,632.
+expect_line '13,796,526.40' lotto -n 1 --cover main=49
+
+# Most lines win, and some win less than they cost, which is the hardest case for the precision.
+cat > keno <<'END'
+price: 1
+budget: 75%
+pool keno: pick 10 of 80, draw 20
+tier Ten: 10 keno pays 100,000
+tier Nine: 9 keno pays 5,000
+tier Eight: 8 keno pays 500
+tier Seven: 7 keno pays 50
+tier Six: 6 keno pays 15
+tier Five: 5 keno pays 2
+tier Three: 3 keno pays 0.50
+tier Two: 2 keno pays 0.25
+tier None: exactly 0 keno pays 5
+END
+
+expected_code=1
+expect_line 'takings: 19.03% (1 in 5.254).' keno -n 1000  # checked
+expect_line 'takings: 20.13% (1 in 4.968).' keno -n 10000
+expect_line '3,535,316,142,212,174,320' keno -n 10 --cover keno=20
