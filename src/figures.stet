@@ -45,10 +45,13 @@ fn with_point(units: Integer, places: Size) -> Text {
   if places == 0 { whole } else { "{whole}.{digits[point..]}" }
 }
 
-// The odds of winning. Rounding up means that a prize never looks likelier than it is.
-pub fn odds(chance: Fraction) -> Text {
+// Odds are rounded against the player: a win never looks likelier than it is, nor a loss rarer.
+pub fn winning_odds(chance: Fraction) -> Text { odds(chance, :ceiling) }
+pub fn losing_odds(chance: Fraction) -> Text { odds(chance, :floor) }
+
+fn odds(chance: Fraction, rounding: Round) -> Text {
   if chance.top.is_zero() { return "never" }
-  "1 in {decimal(chance.inverse(), 2, :ceiling)}"
+  "1 in {decimal(chance.inverse(), 2, rounding)}"
 }
 
 expect exact(Fraction.of_ints(43, 601_304_088)) == "1/13,983,816"
@@ -59,10 +62,11 @@ expect decimal(Fraction.of_ints(12_345, 10), 0, :floor) == "1,234"
 expect significant(Fraction.of_ints(1, 3000), :ceiling) == "0.0003334"
 expect significant(Fraction.of_ints(200_000, 3), :floor) == "66,666"
 expect significant(Fraction.of_ints(5, 2), :floor) == "2.5"
-expect odds(Fraction.of_ints(0, 3)) == "never"
-expect odds(Fraction.of_ints(3, 3)) == "1 in 1.00"
-expect odds(Fraction.of_ints(99_999, 100_000)) == "1 in 1.01"
-expect odds(Fraction.of_ints(3, 10_000)) == "1 in 3,333.34"
+expect winning_odds(Fraction.of_ints(0, 3)) == "never"
+expect winning_odds(Fraction.of_ints(3, 3)) == "1 in 1.00"
+expect winning_odds(Fraction.of_ints(99_999, 100_000)) == "1 in 1.01"
+expect winning_odds(Fraction.of_ints(3, 10_000)) == "1 in 3,333.34"
+expect losing_odds(Fraction.of_ints(99_999, 100_000)) == "1 in 1.00"
 expect risk(Fraction.of_ints(1, 3)) == "33.34% (1 in 3)"
 expect risk(Fraction.of_ints(3, 10_000)) == "0.03% (1 in 3,333)"
 expect risk(Fraction.of_ints(1, 1_000_000_001)) == "less than 1 in a billion"

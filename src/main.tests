@@ -48,6 +48,7 @@ test "6 of 49 with a bonus ball has its published odds" with scenarios {
     expect has_row(output, "Five 10,836 3/166,474 1 in 55,491.34")
     expect has_row(output, "Four 582,435 645/665,896 1 in 1,032.40")
     expect has_row(output, "Three 10,613,260 8,815/499,422 1 in 56.66")
+    expect has_row(output, "No prize 590,097,256 245,057/249,711 1 in 1.01")
     expect has_row(output, "All draws 601,304,088")
   })
 }

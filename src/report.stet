@@ -67,22 +67,28 @@ pub fn summary(game: Game) -> Text {
   plain_lines(lines) + "\n" + unicode.format_table(rows, [])
 }
 
-fn odds_row(label: Str, draws: Integer, possible: Integer) -> List<Text> {
+fn odds_row(
+  label: Str,
+  draws: Integer,
+  possible: Integer,
+  as_odds: fn(Fraction) -> Text,
+) -> List<Text> {
   chance = Fraction { top: draws, bottom: possible }
-  [copy label, figures.count(draws), figures.exact(chance), figures.odds(chance)]
+  [copy label, figures.count(draws), figures.exact(chance), as_odds(chance)]
 }
 
 pub fn line_odds(game: Game, line: LineOdds) -> Text {
   possible = line.possible_draws
   var rows: List<List<Text>> = [["Tier", "Draws", "Exact chance", "Odds"]]
   for position, tier in game.tiers {
-    rows.push(odds_row(tier.name, line.draws.by_tier[position], possible))
+    rows.push(odds_row(tier.name, line.draws.by_tier[position], possible, figures.winning_odds))
   }
 
-  rows.push(odds_row("Any prize", possible.sub(line.draws.losing), possible))
-  rows.push(odds_row("No prize", line.draws.losing, possible))
+  rows.push(odds_row("Any prize", possible.sub(line.draws.losing), possible, figures.winning_odds))
+  rows.push(odds_row("No prize", line.draws.losing, possible, figures.losing_odds))
   rows.push(["All draws", figures.count(possible)])
-  "Odds for one line, which wins only its highest tier (odds are rounded up)\n" + figure_table(rows)
+  "Odds for one line, which wins only its highest tier (rounded against the player)\n"
+    + figure_table(rows)
 }
 
 pub fn warnings(game: Game, unwinnable: [Unwinnable]) -> Text {
@@ -114,7 +120,11 @@ pub fn entry_odds(game: Game, entry: Entry) -> Text {
   }
 
   rows.push(["Any prize"] + count_and_odds(entry.possible_draws.sub(best.losing), entry))
-  rows.push(["No prize"] + count_and_odds(best.losing, entry))
+  rows.push([
+    "No prize",
+    figures.count(best.losing),
+    figures.losing_odds(entry.per_draw(best.losing)),
+  ])
   rows.push(["All draws", figures.count(entry.possible_draws)])
 
   held = List.filled_by(game.pools.size, at => "{entry.held[at]} {game.pools[at].name}")
@@ -124,7 +134,7 @@ pub fn entry_odds(game: Game, entry: Entry) -> Text {
 }
 
 fn count_and_odds(draws: Integer, entry: Entry) -> List<Text> {
-  [figures.count(draws), figures.odds(entry.per_draw(draws))]
+  [figures.count(draws), figures.winning_odds(entry.per_draw(draws))]
 }
 
 // Shows how many of an entry's lines win each tier, for each way in which it can win.
