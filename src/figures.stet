@@ -15,7 +15,15 @@ pub fn decimal(value: Fraction, places: Size, rounding: Round) -> Text {
   with_point(value.rounded(places, rounding), places)
 }
 
-// The same, for a value that's known by its bounds. The result is that of the exact value.
+// Writes a sum of money in full, with any part of a penny. Its decimal digits have to end, as those
+// of a percentage of the takings do.
+pub fn exact_money(value: Fraction) -> Text {
+  var places = 2
+  while value.rounded(places, :floor) != value.rounded(places, :ceiling) { places += 1 }
+  decimal(value, places, :floor)
+}
+
+// Like `decimal`, for a value that's known by its bounds. The result is that of the exact value.
 pub fn settled_decimal(bounds_at: fn(Size) -> Bounds, places: Size, rounding: Round) -> Text {
   with_point(bounds.settle(bounds_at, value => value.rounded(places, rounding)), places)
 }
@@ -59,6 +67,8 @@ expect exact(Fraction.of_ints(0, 7)) == "0"
 expect decimal(Fraction.of_ints(1, 300), 2, :ceiling) == "0.01"
 expect decimal(Fraction.of_ints(1, 300), 2, :floor) == "0.00"
 expect decimal(Fraction.of_ints(12_345, 10), 0, :floor) == "1,234"
+expect exact_money(Fraction.of_ints(1000, 1)) == "1,000.00"
+expect exact_money(Fraction.of_ints(1, 8)) == "0.125"
 expect significant(Fraction.of_ints(1, 3000), :ceiling) == "0.0003334"
 expect significant(Fraction.of_ints(200_000, 3), :floor) == "66,666"
 expect significant(Fraction.of_ints(5, 2), :floor) == "2.5"

@@ -106,7 +106,9 @@ test "the verdict is exact, whatever the figures round to" with scenarios {
     run = run_command("game -n 2")
     expect run.exit_code == 0
     expect has_row(run.stdout, "Win 0.6666 0.56 27.78%")
-    expect run.stdout.contains("WITHIN BUDGET: the expected payout leaves 0.00 ")
+    expect run.stdout.contains(
+      "WITHIN BUDGET: the expected payout leaves 0.00 of the budget of 0.555556."
+    )
 
     write_file("game", "budget: 27.7777%\n{rules}")
     over = run_command("game -n 2")

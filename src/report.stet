@@ -52,7 +52,7 @@ fn figure_table(rows: [List<Text>]) -> Text {
 pub fn summary(game: Game) -> Text {
   var lines = List<Text>()
   if game.name is some(name) { lines.push(name) }
-  lines.push("A line costs {money(game.price)}.")
+  lines.push("A line costs {money(game.price)}, and the payout budget is {amount(game.budget)}.")
   for pool in game.pools {
     bonus: Text = if pool.bonus > 0 { ", then {pool.bonus} bonus" } else { "" }
     lines.push("Pool {pool.name}: pick {pool.picks} of {pool.balls}; draw {pool.drawn}{bonus}.")
@@ -170,7 +170,7 @@ pub fn payouts(game: Game, entry: Entry, forecast: Forecast) -> Text {
 
   rows.push(["Total", ""] + payout_cells(forecast.costs, forecast))
   entries = forecast.entries.with_noun("random entry", "random entries")
-  takings = figures.decimal(forecast.takings, 2, :floor)
+  takings = figures.exact_money(forecast.takings)
   "Expected from {entries}, with takings of {takings} (payouts are rounded up)\n"
     + figure_table(rows)
 }
@@ -192,7 +192,7 @@ fn scaled_payout(costs: [Cost], forecast: Forecast, scale: Fraction) -> Text {
 }
 
 pub fn verdict(forecast: Forecast, is_within: Bool) -> Text {
-  limit = figures.decimal(forecast.budget, 2, :floor)
+  limit = figures.exact_money(forecast.budget)
   if is_within {
     spare = figures.settled_decimal(
       bits => forecast.payout(bits).subtracted_from(forecast.budget),
