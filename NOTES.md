@@ -15,8 +15,21 @@ Each has the answer that the program gives today.
 3. An entry with extra numbers wins just what its lines would win if they were played one by one.
 4. If a tier can never be won, I'm told, and I'm never told that of a tier that can.
 5. The budget verdict comes from exact fractions. Rounding never changes it.
-6. Rounding never flatters: no prize looks likelier, and no payout or risk smaller, than it is.
+6. Rounding never flatters: no prize looks likelier, and no loss, payout or risk smaller, than it is.
 
 ## Other rules that a user would notice
 - Every draw is equally likely. Each random entry picks its numbers evenly, and independently of
   the others, so two entries may hold the same numbers.
+- Two draws differ if their main balls or their bonus balls do. So 6 of 49 with a bonus ball has
+  43 times 13,983,816 draws, and the exact chances are the familiar ones.
+- Fixed prizes that equal the takings don't exceed them. Shared prizes don't count toward that chance,
+  and it has no part in the verdict or the exit code.
+- That chance has four significant digits, or is "less than 1 in a billion" or "more than 99.99%".
+  It's "none" or "100%" only when it's exactly so.
+- Each expected payout is rounded up to a penny by itself, so the rows may add up to more than the
+  total. A shared prize isn't rounded when it's divided among its winners.
+- Money has at most two decimal places, and a percentage four. Commas may only separate thousands,
+  so 1,50 and 1.000 are refused. A price or a prize may be 0, and a percentage may be above 100.
+- A bare `0 main` is refused, since it could mean exactly 0 or at least 0.
+- A rule that asks for more matches than there can be is flagged as never won, and isn't refused.
+- Two pools, or two tiers, can't have the same name. A comment is a whole line that begins with #.
