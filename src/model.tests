@@ -1,6 +1,6 @@
 // A slow, obvious model of a game, which lists every draw ball by ball. It uses no formula, and
 // calls none of the program's functions.
-import ./game { Condition, FourPlaces, Game, Pool, Prize, Tier, TwoPlaces }
+import ./game { Amount, Condition, FourPlaces, Game, Pool, Prize, Tier, TwoPlaces }
 
 // Every way to choose `size` of the numbers.
 pub fn subsets(numbers: [Int], size: Int) -> List<List<Int>> {
@@ -92,14 +92,54 @@ fn payout(game: Game, wins_of_entries: [List<Int>], takings: Int) -> Payout {
     if winners == 0 { continue }
     match tier.prize {
       :fixed(prize) => paid.fixed += winners * prize.units
-      :shared(:money(prize)) => paid.shared += prize.units
-
-      // A generated game's prices and percentages are whole numbers, so this divides exactly.
-      :shared(:of_takings(percent)) => paid.shared += takings * percent.to_int(:down) / 100
+      :shared(prize) => paid.shared += in_pennies(prize, takings)
     }
   }
 
   paid
+}
+
+pub fn in_pennies(amount: Amount, takings: Int) -> Int {
+  match amount {
+    :money(sum) => sum.units
+
+    // A generated game's prices and percentages are whole numbers, so this divides exactly.
+    :of_takings(percent) => takings * percent.to_int(:down) / 100
+  }
+}
+
+// Writes a game in the format that README.md describes.
+pub fn file_text(game: Game) -> Text {
+  var text = "price: {game.price}\nbudget: {amount_text(game.budget)}\n"
+  for pool in game.pools {
+    text.add("pool {pool.name}: pick {pool.picks} of {pool.balls}, ")
+    text.add("draw {pool.drawn}, bonus {pool.bonus}\n")
+  }
+
+  for tier in game.tiers {
+    rule = tier.conditions.map(condition => condition_text(condition, game.pools)).join(" and ")
+    text.add(match tier.prize {
+      :fixed(sum) => "tier {tier.name}: {rule} pays {sum}\n"
+      :shared(amount) => "tier {tier.name}: {rule} shares {amount_text(amount)}\n"
+    })
+  }
+
+  text
+}
+
+fn amount_text(amount: Amount) -> Text {
+  match amount {
+    :money(sum) => "{sum}"
+    :of_takings(percent) => "{percent}%"
+  }
+}
+
+fn condition_text(condition: Condition, pools: [Pool]) -> Text {
+  ball: Text = if condition.ball == :bonus { " bonus" } else { "" }
+  match condition.need {
+    :at_least(count) => "at least {count} {pools[condition.pool].name}{ball}"
+    :exactly(count) => "exactly {count} {pools[condition.pool].name}{ball}"
+  }
 }
 
 // Turns any number into a valid count of numbers to hold in each pool.

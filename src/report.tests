@@ -1,0 +1,228 @@
+// Reads each figure back from what the command prints, and compares it with the model's exact
+// count.
+import server/scenarios { run_command }
+import ./game { FourPlaces, TwoPlaces }
+import ./game_file
+import ./main
+import ./model { GameSeed }
+
+// A small game, and how it's played.
+data RunSeed { game: GameSeed, price: u8, budget: u8, is_percent: Bool, extra: u8, two: Bool }
+
+test "every printed figure is the model's, rounded the unflattering way" (seed: RunSeed)
+    with scenarios {
+  set_time_limit(120s)
+  budget: Amount = if seed.is_percent {
+    :of_takings(FourPlaces.units(10_000 * Int(seed.budget)))
+  } else {
+    :money(TwoPlaces.units(seed.budget))
+  }
+
+  price = TwoPlaces.units(100 * ((Int(seed.price) + 1) % 4))
+  game = Game { ..seed.game.game(max_balls: 5), price, budget }
+  if game.tiers.is_empty() { return }  // A file has to have a tier.
+  check_report(game, model.held_numbers(game, seed.extra), if seed.two { 2 } else { 1 })
+}
+
+// Generated games often have odds that come out even, which hides the direction of rounding.
+test "so is every figure of a game whose odds need rounding in each kind of row" with scenarios {
+  game = game_file.parse("""
+    price: 1
+    budget: {each("10%", "90%")}
+    pool main: pick 3 of 7, bonus 1
+    tier Top: 3 main shares 23%
+    tier Bonus: 2 main and 1 main bonus pays 7.01
+    tier Two: 2 main pays 1.37
+    """)
+
+  check_report(game, [each(3, 4)], 1)
+}
+
+fn check_report(game: Game, held: [Int], entries: Int) {
+  covers = List.filled_by(held.size, at => "--cover {game.pools[at].name}={held[at]}")
+  scenarios.run(main.main, autostart: false, files: [("game", model.file_text(game))], () => {
+    run = run_command("game -n {entries} {covers.join(" ")}")
+    can_win_all = check_line_odds(run.stdout, game)
+    check_entry_odds(run.stdout, game, held)
+    check_payouts(run.stdout, game, held, entries)
+
+    payouts = model.all_payouts(game, held, entries)
+    takings = model.takings_in_pennies(game, held, entries)
+    is_within = check_verdict(run.stdout, payouts, model.in_pennies(game.budget, takings))
+    check_shortfall(run.stdout, payouts.count(payout => payout.fixed > takings), payouts.size)
+    expect run.exit_code == if is_within and can_win_all { 0 } else { 1 }
+  })
+}
+
+// Returns whether every tier can be won.
+fn check_line_odds(output: Str, game: Game) -> Bool {
+  wins = winners_in_each_draw(game, game.pools.map(pool => pool.picks))
+  rows = table_rows(output, "Odds for one line")
+  for position, tier in game.tiers {
+    draws = wins.count(won => won[position] > 0)
+    check_odds(rows[tier.name][0], rows[tier.name][2], draws, wins.size, :up)
+    check_exact(rows[tier.name][1], draws, wins.size)
+    expect output.contains("WARNING: '{tier.name}' can never be won") == (draws == 0)
+  }
+
+  losing = wins.count(won => won.sum() == 0)
+  check_odds(rows["Any prize"][0], rows["Any prize"][2], wins.size - losing, wins.size, :up)
+  check_odds(rows["No prize"][0], rows["No prize"][2], losing, wins.size, :down)
+  check_exact(rows["All draws"][0], wins.size, 1)
+  not output.contains("WARNING")
+}
+
+fn check_entry_odds(output: Str, game: Game, held: [Int]) {
+  is_plain = held == game.pools.map(pool => pool.picks)
+  expect output.contains("Odds for an entry") == not is_plain
+  if is_plain { return }
+
+  wins = winners_in_each_draw(game, held)
+  rows = table_rows(output, "Odds for an entry")
+  for position, tier in game.tiers {
+    cells = rows[tier.name]
+    as_best = wins.count(won => won[position] > 0 and won[..position].sum() == 0)
+    check_odds(cells[0], cells[1], as_best, wins.size, :up)
+    check_odds(cells[2], cells[3], wins.count(won => won[position] > 0), wins.size, :up)
+    check_exact(cells[4], wins.sum(won => won[position]), wins.size)
+  }
+
+  losing = wins.count(won => won.sum() == 0)
+  check_odds(rows["Any prize"][0], rows["Any prize"][1], wins.size - losing, wins.size, :up)
+  check_odds(rows["No prize"][0], rows["No prize"][1], losing, wins.size, :down)
+  check_exact(rows["All draws"][0], wins.size, 1)
+
+  var listed = List<List<Int>>()
+  for _, cells in table_rows(output, "Winning lines in each tier") {
+    listed.grow_by(read(cells[0]).units, cells[1..].map(cell => read(cell).units))
+  }
+
+  expect listed.sorted() == wins.filter(won => won.sum() > 0).sorted()
+}
+
+fn check_payouts(output: Str, game: Game, held: [Int], entries: Int) {
+  wins = winners_in_each_draw(game, held)
+  takings = model.takings_in_pennies(game, held, entries)
+  expect read(word_after(output, "with takings of ")) == Printed { units: takings, scale: 100 }
+
+  rows = table_rows(output, "Expected from")
+  for position, tier in game.tiers {
+    winners = entries * wins.sum(won => won[position])
+    check_four_digits(rows[tier.name][0], winners, wins.size, :down)
+
+    // The same game, in which only this tier pays.
+    var alone = copy game
+    for other, edit unpaid in alone.tiers {
+      if other != position { unpaid.prize = :fixed(0) }
+    }
+
+    check_payout(rows[tier.name][1..], model.all_payouts(alone, held, entries), takings)
+  }
+
+  check_payout(rows["Total"], model.all_payouts(game, held, entries), takings)
+}
+
+fn check_payout(cells: [Text], payouts: [model.Payout], takings: Int) {
+  paid = payouts.sum(payout => payout.fixed + payout.shared)
+  check_two_places(cells[0], paid, 100 * payouts.size, :up)
+  if takings == 0 {
+    expect cells[1] == "-"
+  } else {
+    check_two_places(cells[1].trim_suffix("%"), 100 * paid, takings * payouts.size, :up)
+  }
+}
+
+// Returns whether the game is within its budget, which is in pennies.
+fn check_verdict(output: Str, payouts: [model.Payout], budget: Int) -> Bool {
+  expect read(word_after(output, " the budget of ")) == Printed { units: budget, scale: 100 }
+  excess = payouts.sum(payout => payout.fixed + payout.shared) - budget * payouts.size
+  if excess <= 0 {
+    spare = word_after(output, "WITHIN BUDGET: the expected payout leaves ")
+    check_two_places(spare, -excess, 100 * payouts.size, :down)
+  } else {
+    over = word_after(output, "OVER BUDGET: the expected payout is ")
+    check_two_places(over, excess, 100 * payouts.size, :up)
+  }
+
+  excess <= 0
+}
+
+fn check_shortfall(output: Str, short: Int, all: Int) {
+  chance = word_after(output, "exceed the takings: ")
+  if short == 0 {
+    expect chance == "none,"
+  } else if short == all {
+    expect chance == "100%,"
+  } else if short * 10_000 > all * 9999 {
+    expect output.ends_with("takings: more than 99.99%.\n")
+  } else {
+    check_four_digits(chance.trim_suffix("%"), 100 * short, all, :up)
+    check_four_digits(word_after(output, "% (1 in ").trim_suffix(")"), all, short, :down)
+  }
+}
+
+fn winners_in_each_draw(game: Game, held: [Int]) -> List<List<Int>> {
+  lines = model.lines_of(game, held.map(count => model.numbers_up_to(count)))
+  model.all_draws(game).map(draw => model.winners_by_tier(game, lines, draw))
+}
+
+// The cells of the table with this title, by the label of their row.
+fn table_rows(output: Str, title: Str) -> Map<Text, List<Text>> {
+  section = output.split_text("\n\n").first_where(part => part.starts_with(title))
+    else panic("no table is titled '{title}'")
+
+  var rows = Map<Text, List<Text>>()
+  for line in section.lines()[2..] {
+    cells: List<Text> =
+      line.split_text("  ").map(cell => "{cell.trim()}").filter(cell => cell != "")
+    expect rows.put(cells[0], copy cells[1..]) is none
+  }
+
+  rows
+}
+
+fn word_after(output: Str, words: Str) -> Text {
+  (_, some(rest)) = output.cut_text(words) else panic("'{words}' wasn't printed")
+  word = rest.words().first() else panic("nothing follows '{words}'")
+  copy word.trim_suffix(".")
+}
+
+// A printed number, whose value is units / scale.
+data Printed { units: Int, scale: Int }
+
+fn read(figure: Str) -> Printed {
+  units = figure.replace(",", "").replace(".", "").to_int() else panic("'{figure}' isn't a number")
+  Printed { units, scale: Int(10).pow((figure.cut('.').1 else "").size) }
+}
+
+type Direction = up | down
+
+// How far the figure is from top / bottom in that direction, in parts of 1 / (scale * bottom).
+fn Printed.error(self, top: Int, bottom: Int, direction: Direction) -> Int {
+  above = @units * bottom - top * @scale
+  if direction == :up { above } else { -above }
+}
+
+fn check_two_places(figure: Str, top: Int, bottom: Int, direction: Direction) {
+  expect read(figure).scale == 100
+  expect 0 <= read(figure).error(top, bottom, direction) < bottom
+}
+
+fn check_four_digits(figure: Str, top: Int, bottom: Int, direction: Direction) {
+  expect 0 <= 1000 * read(figure).error(top, bottom, direction) <= top * read(figure).scale
+}
+
+fn check_exact(figure: Str, top: Int, bottom: Int) {
+  (above, below) = figure.cut('/')
+  expect read(above).units * bottom == top * read(below else "1").units
+}
+
+// "1 in 3.34" makes a thing look rarer than 3 in 10, so a prize's odds go up and a loss's go down.
+fn check_odds(count: Str, odds: Str, draws: Int, all: Int, direction: Direction) {
+  check_exact(count, draws, 1)
+  if draws == 0 {
+    expect odds == "never"
+  } else {
+    check_two_places(word_after(odds, "1 in "), all, draws, direction)
+  }
+}
