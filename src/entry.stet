@@ -2,6 +2,7 @@
 // from them, so it can win several tiers in one draw. A plain entry is one that has a single line.
 import big { Integer }
 import ./counting { binomial, choose, one, split_choices, zero }
+import ./formulas
 import ./fraction { Fraction }
 import ./game { Game, Hits, Pool }
 import ./odds { Match, PoolMatch, Tally }
@@ -31,7 +32,7 @@ pub spec fn lines_from(pools: [Pool], held: [Int], count: Int) -> Int {
 pub fn Entry.new(game: Game, held: [Int]) -> Entry {
   require held.size == game.pools.size
   require every at, pool in game.pools { pool.picks <= held[at] <= pool.balls }
-  claim result.possible_draws.value() == odds.draws_of_game(game.pools)
+  claim result.possible_draws.value() == formulas.draws_of_game(game.pools)
   claim result.lines.value() == lines_from(game.pools, held, held.size)
 
   var lines = one

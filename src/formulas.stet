@@ -1,6 +1,6 @@
 // The products of binomials that the program works out, and the proofs that each is the number of
 // things in a ball-by-ball listing. None of this runs.
-import ./counting { choose }
+import ./counting { choose, product }
 import ./game { Pool }
 import ./listing { Fate, Matched, count_followed, pool_draws, pool_hits }
 
@@ -95,4 +95,34 @@ proof fn one_more_ball(n: Int, main: Int, bonus: Int) {
   require n >= 1
   claim deals(n, main, bonus)
     == deals(n - 1, main - 1, bonus) + deals(n - 1, main, bonus - 1) + deals(n - 1, main, bonus)
+}
+
+// Two draws differ if they have different main balls or different bonus balls. Order is ignored.
+pub spec fn draws_of_pool(pool: Pool) -> Int {
+  choose(pool.balls, pool.drawn) * choose(pool.balls - pool.drawn, pool.bonus)
+}
+
+pub spec fn draws_of_game(pools: [Pool]) -> Int { product(pools.map(pool => draws_of_pool(pool))) }
+
+pub proof fn total_matches_listing(pools: [Pool]) {
+  decreases pools.size
+  claim draws_of_game(pools) == listing.draws(pools).size
+
+  if pools.last() is some(pool) {
+    total_matches_listing(pools[..pools.size - 1])
+    pool_total_matches_listing(pool.balls, pool.drawn, pool.bonus)
+  }
+}
+
+proof fn pool_total_matches_listing(balls: Int, main: Int, bonus: Int) {
+  require balls >= 0
+  decreases balls
+  claim deals(balls, main, bonus) == pool_draws(balls, main, bonus).size
+
+  if balls > 0 {
+    pool_total_matches_listing(balls - 1, main - 1, bonus)
+    pool_total_matches_listing(balls - 1, main, bonus - 1)
+    pool_total_matches_listing(balls - 1, main, bonus)
+    one_more_ball(balls, main, bonus)
+  }
 }

@@ -1,4 +1,5 @@
 // A game as the charity describes it, and the rule that says which tier a line wins.
+import ./listing { Matched }
 
 pub type TwoPlaces = Decimal(2)
 pub type FourPlaces = Decimal(4)
@@ -19,6 +20,9 @@ pub data Pool { name: Text, balls: Int, picks: Int, drawn: Int, bonus: Int }
 // How many of a pool's main and bonus balls are among a player's numbers.
 pub data Hits { main: Int, bonus: Int }
 
+pub spec fn Hits.value(self) -> Matched { Matched { main: @main, bonus: @bonus } }
+pub spec fn values_of(hits: [Hits]) -> [Matched] { hits.map(in_pool => in_pool.value()) }
+
 pub type Ball = main | bonus
 pub type Need = at_least(Int) | exactly(Int)
 
@@ -31,6 +35,8 @@ pub data Game { name: Text?, price: Money, budget: Amount, pools: List<Pool>, ti
   where tiers.all(tier => tier.conditions.all(condition => condition.pool < pools.size))
 
 fn Condition.is_met(self, hits: [Hits]) -> Bool {
+  claim result == listing.meets(self, values_of(hits))
+
   matched = match @ball {
     :main => hits[@pool].main
     :bonus => hits[@pool].bonus
@@ -44,11 +50,15 @@ fn Condition.is_met(self, hits: [Hits]) -> Bool {
 
 // `hits` has an item for each pool.
 pub fn Tier.accepts(self, hits: [Hits]) -> Bool {
+  claim result == listing.qualifies(self, values_of(hits))
+
   @conditions.all(condition => condition.is_met(hits))
 }
 
 // Returns the position of the one tier that a line wins, or none if it loses.
 pub fn Game.winning_tier(self, hits: [Hits]) -> Size? {
+  claim result == listing.tier_for(self, values_of(hits))
+
   // A line qualifies for the tier that it wins, and for no higher one.
   claim if result is some(won) {
     won < @tiers.size

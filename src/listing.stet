@@ -1,5 +1,5 @@
 // Draws as claims speak of them: listed ball by ball, with no formula. None of this runs.
-import ./game { Pool }
+import ./game { Condition, Game, Pool, Tier }
 
 // What becomes of one ball in a draw.
 pub type Fate = main | bonus | left
@@ -37,6 +37,7 @@ pub spec fn is_draw(draw: [List<Fate>], pools: [Pool]) -> Bool {
 
 // Each of the lists, followed by each of the choices.
 pub spec fn extended<T: Exact>(lists: [List<T>], choices: [T]) -> [List<T>] {
+  claim result.size == lists.size * choices.size
   claim every list in result {
     list.size > 0 and lists.has(list[..list.size - 1]) and choices.has(list[list.size - 1])
   }
@@ -74,6 +75,49 @@ pub spec fn hits(numbers: [List<Bool>], draw: [List<Fate>]) -> [Matched] {
   pool_numbers = numbers.last() else return []
   pool_draw = draw.last() else return []
   hits(numbers[..numbers.size - 1], draw[..draw.size - 1]) + [pool_hits(pool_numbers, pool_draw)]
+}
+
+pub spec fn is_line(numbers: [List<Bool>], pools: [Pool]) -> Bool {
+  are_numbers(numbers, pools, pools.map(pool => pool.picks))
+}
+
+pub spec fn meets(condition: Condition, matched: [Matched]) -> Bool {
+  in_pool = matched.get(condition.pool) else return false
+  count = if condition.ball == :main { in_pool.main } else { in_pool.bonus }
+  match condition.need {
+    :at_least(least) => count >= least
+    :exactly(exact) => count == exact
+  }
+}
+
+pub spec fn qualifies(tier: Tier, matched: [Matched]) -> Bool {
+  every condition in tier.conditions { meets(condition, matched) }
+}
+
+// The highest tier that these hits qualify for, or none if they lose.
+pub spec fn tier_for(game: Game, matched: [Matched]) -> Size? {
+  opaque
+
+  claim if result is some(won) {
+    won < game.tiers.size
+      and qualifies(game.tiers[won], matched)
+      and every higher in 0..won { not qualifies(game.tiers[higher], matched) }
+  }
+
+  claim if result is none {
+    every tier in game.tiers { not qualifies(tier, matched) }
+  }
+
+  game.tiers.find_where(tier => qualifies(tier, matched))
+}
+
+pub spec fn tier_won(game: Game, line: [List<Bool>], draw: [List<Fate>]) -> Size? {
+  tier_for(game, hits(line, draw))
+}
+
+// The number of draws in which a line wins this tier, or loses if it's none.
+pub spec fn draws_won(game: Game, line: [List<Bool>], tier: Size?) -> Int {
+  draws(game.pools).count(draw => tier_won(game, line, draw) == tier)
 }
 
 // Every possible draw is listed, and none is listed twice.

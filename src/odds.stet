@@ -1,22 +1,37 @@
 // Counts the draws in which a line wins each tier. Draws that match the line equally well are
 // counted together, so the work depends on how many numbers are picked and not on the pools' sizes.
+part proofs/odds
+
 import big { Integer }
-import ./counting { binomial, choose, one, product, split_choices, zero }
-import ./game { Game, Hits, Pool }
+import ./counting { binomial, choose, one, split_choices, zero }
+import ./formulas { draws_of_game, draws_of_pool }
+import ./game { Game, Hits, Pool, values_of }
+import ./groups { Group }
+import ./listing { AllMatched, Matched, Numbers }
 
 // A count for each tier, and one for winning nothing.
 pub data Tally { by_tier: List<Integer>, losing: Integer }
 
 pub spec fn Tally.total(self) -> Int { @by_tier.sum(count => count.value()) + @losing.value() }
 
+// The count for a tier, or for losing if it's none.
+pub spec fn Tally.of(self, tier: Size?) -> Int {
+  won = tier else return @losing.value()
+  if won < @by_tier.size { @by_tier[won].value() } else { 0 }
+}
+
 pub fn Tally.new(game: Game) -> Tally {
   claim result.total() == 0 and result.by_tier.size == game.tiers.size
+  claim every tier: Size? { result.of(tier) == 0 }
 
   Tally { by_tier: List.filled(game.tiers.size, zero), losing: zero }
 }
 
 pub fn Tally.add(edit self, tier: Size?, count: Integer) {
   claim @total() == old @total() + count.value()
+  claim every other: Size? {
+    @of(other) == (old self).of(other) + if other == tier { count.value() } else { 0 }
+  }
 
   if tier is some(won) {
     @by_tier[won] = @by_tier[won].add(count)
@@ -26,20 +41,29 @@ pub fn Tally.add(edit self, tier: Size?, count: Integer) {
 }
 
 // How many ways there are to get these hits in one pool.
-pub data PoolMatch { hits: Hits, ways: Integer }
+pub data PoolMatch { hits: Hits, ways: Integer } where ways.sign() > 0
 
 // The same for all the pools at once.
-pub data Match { hits: List<Hits>, ways: Integer }
+pub data Match { hits: List<Hits>, ways: Integer } where ways.sign() > 0
 
 pub spec fn pool_ways(matches: [PoolMatch]) -> Int { matches.sum(item => item.ways.value()) }
 pub spec fn all_ways(matches: [Match]) -> Int { matches.sum(item => item.ways.value()) }
 
-// Two draws differ if they have different main balls or different bonus balls. Order is ignored.
-pub spec fn draws_of_pool(pool: Pool) -> Int {
-  choose(pool.balls, pool.drawn) * choose(pool.balls - pool.drawn, pool.bonus)
+// How many of the ways get these hits.
+pub spec fn pool_ways_with(matches: [PoolMatch], hits: Matched) -> Int {
+  matches.sum(item => if item.hits.value() == hits { item.ways.value() } else { 0 })
 }
 
-pub spec fn draws_of_game(pools: [Pool]) -> Int { product(pools.map(pool => draws_of_pool(pool))) }
+pub spec fn ways_with(matches: [Match], hits: [Matched]) -> Int {
+  matches.sum(item => if values_of(item.hits) == hits { item.ways.value() } else { 0 })
+}
+
+// How many of the ways win this tier, or lose if it's none.
+pub spec fn ways_winning(game: Game, matches: [Match], tier: Size?) -> Int {
+  matches.sum(item => {
+    if listing.tier_for(game, values_of(item.hits)) == tier { item.ways.value() } else { 0 }
+  })
+}
 
 pub fn possible_draws(pools: [Pool]) -> Integer {
   claim result.value() == draws_of_game(pools)
@@ -73,11 +97,28 @@ pub fn with_bonus_hits(
 ) -> List<PoolMatch> {
   require 0 <= marked <= balls, taken >= 0
   claim pool_ways(result) == main_ways.value() * choose(balls, taken)
+  claim every hits: Matched {
+    pool_ways_with(result, hits)
+      == if hits.main == main {
+        main_ways.value() * choose(marked, hits.bonus) * choose(balls - marked, taken - hits.bonus)
+      } else {
+        0
+      }
+  }
 
   var matches = List<PoolMatch>()
   for bonus in 0..min(marked, taken) + 1 {
     invariant pool_ways(matches)
       == main_ways.value() * split_choices(marked, balls - marked, taken, bonus)
+    invariant every hits: Matched {
+      pool_ways_with(matches, hits)
+        == if hits.main == main and hits.bonus < bonus {
+          main_ways.value() * choose(marked, hits.bonus)
+            * choose(balls - marked, taken - hits.bonus)
+        } else {
+          0
+        }
+    }
 
     ways = main_ways.mul(ways_to_hit(balls, marked, taken, bonus))
     if not ways.is_zero() { matches.push(PoolMatch { hits: Hits { main, bonus }, ways }) }
@@ -91,12 +132,24 @@ pub fn with_bonus_hits(
 fn pool_draws_by_hits(pool: Pool, held: Int) -> List<PoolMatch> {
   require 0 <= held <= pool.balls
   claim pool_ways(result) == draws_of_pool(pool)
+  claim every hits: Matched {
+    pool_ways_with(result, hits)
+      == formulas.pool_draws_with(pool.balls, pool.drawn, pool.bonus, held, hits)
+  }
 
   left = pool.balls - pool.drawn
   var matches = List<PoolMatch>()
   for main in 0..min(held, pool.drawn) + 1 {
     invariant pool_ways(matches)
       == split_choices(held, pool.balls - held, pool.drawn, main) * choose(left, pool.bonus)
+    invariant every hits: Matched {
+      pool_ways_with(matches, hits)
+        == if hits.main < main {
+          formulas.pool_draws_with(pool.balls, pool.drawn, pool.bonus, held, hits)
+        } else {
+          0
+        }
+    }
 
     main_ways = ways_to_hit(pool.balls, held, pool.drawn, main)
     if main_ways.is_zero() { continue }
@@ -110,19 +163,40 @@ fn pool_draws_by_hits(pool: Pool, held: Int) -> List<PoolMatch> {
 // The one way to match no pools at all, from which `with_another_pool` starts.
 pub fn no_pools() -> List<Match> {
   claim all_ways(result) == 1
+  claim every hits: AllMatched {
+    ways_with(result, hits.by_pool) == if hits.by_pool.is_empty() { 1 } else { 0 }
+  }
 
   [Match { hits: [], ways: one }]
+}
+
+// The ways to get the last of these hits in `pool`, and the others in `matches`.
+pub spec fn ways_with_both(matches: [Match], pool: [PoolMatch], hits: [Matched]) -> Int {
+  last = hits.last() else return 0
+  ways_with(matches, hits[..hits.size - 1]) * pool_ways_with(pool, last)
 }
 
 // The pools are independent, so every match in one goes with every match in the others.
 pub fn with_another_pool(matches: [Match], pool: [PoolMatch]) -> List<Match> {
   claim all_ways(result) == all_ways(matches) * pool_ways(pool)
+  claim every hits: AllMatched {
+    ways_with(result, hits.by_pool) == ways_with_both(matches, pool, hits.by_pool)
+  }
 
   var longer = List<Match>()
-  for earlier in matches {
-    spec before = all_ways(longer)
+  for done, earlier in matches {
+    invariant all_ways(longer) == all_ways(matches[..done]) * pool_ways(pool)
+    invariant every hits: AllMatched {
+      ways_with(longer, hits.by_pool) == ways_with_both(matches[..done], pool, hits.by_pool)
+    }
+
+    spec before = longer
     for at, next in pool {
-      invariant all_ways(longer) == before + earlier.ways.value() * pool_ways(pool[..at])
+      invariant all_ways(longer) == all_ways(before) + earlier.ways.value() * pool_ways(pool[..at])
+      invariant every hits: AllMatched {
+        ways_with(longer, hits.by_pool)
+          == ways_with(before, hits.by_pool) + ways_with_both([earlier], pool[..at], hits.by_pool)
+      }
 
       longer.push(Match { hits: earlier.hits + [next.hits], ways: earlier.ways.mul(next.ways) })
     }
@@ -133,11 +207,22 @@ pub fn with_another_pool(matches: [Match], pool: [PoolMatch]) -> List<Match> {
 
 // Sorts all the draws by their hits on a player who holds so many numbers in each pool.
 pub fn draws_by_hits(pools: [Pool], held: [Int]) -> List<Match> {
+  require held.size == pools.size
   claim all_ways(result) == draws_of_game(pools)
+  claim every hits: AllMatched {
+    ways_with(result, hits.by_pool) == formulas.draws_with(pools, held, hits.by_pool)
+  }
 
   var matches = no_pools()
   for at, pool in pools {
-    matches = with_another_pool(matches, pool_draws_by_hits(pool, held[at]))
+    invariant all_ways(matches) == draws_of_game(pools[..at])
+    invariant every hits: AllMatched {
+      ways_with(matches, hits.by_pool) == formulas.draws_with(pools[..at], held[..at], hits.by_pool)
+    }
+
+    in_pool = pool_draws_by_hits(pool, held[at])
+    proof one_more_pool(pools[..at + 1], held[..at + 1], matches, in_pool)
+    matches = with_another_pool(matches, in_pool)
   }
 
   matches
@@ -145,10 +230,12 @@ pub fn draws_by_hits(pools: [Pool], held: [Int]) -> List<Match> {
 
 pub fn tally_by_tier(game: Game, matches: [Match]) -> Tally {
   claim result.total() == all_ways(matches) and result.by_tier.size == game.tiers.size
+  claim every tier: Size? { result.of(tier) == ways_winning(game, matches, tier) }
 
   var tally = Tally.new(game)
   for at, each_match in matches {
     invariant tally.total() == all_ways(matches[..at])
+    invariant every tier: Size? { tally.of(tier) == ways_winning(game, matches[..at], tier) }
 
     tally.add(game.winning_tier(each_match.hits), each_match.ways)
   }
@@ -189,14 +276,48 @@ pub fn of_line(game: Game) -> LineOdds {
   // The tiers' counts and the losing draws add up to all the possible draws.
   claim result.draws.total() == result.possible_draws.value() == draws_of_game(game.pools)
 
+  claim result.possible_draws.value() == listing.draws(game.pools).size
+
+  // Whichever numbers a line picks, a tier's count is the number of draws in which that's the
+  // highest tier that the line qualifies for. The losing draws are those in which there's none.
+  claim every line: Numbers {
+    if listing.is_line(line.by_pool, game.pools) {
+      every tier: Size? {
+        result.draws.of(tier) == listing.draws_won(game, line.by_pool, tier)
+      }
+    }
+  }
+
+  // Whichever numbers it picks, a line wins a flagged tier in no draw, and any other in some draw.
+  claim every line: Numbers {
+    if listing.is_line(line.by_pool, game.pools) {
+      every tier in 0..game.tiers.size {
+        result.unwinnable.any(flagged => flagged.tier == tier)
+          == (listing.draws_won(game, line.by_pool, tier) == 0)
+      }
+    }
+  }
+
   // A tier is flagged if it's won in no draw, and only then.
   claim every tier in 0..game.tiers.size {
     result.unwinnable.any(flagged => flagged.tier == tier)
       == (result.draws.by_tier[tier].value() == 0)
   }
 
-  matches = draws_by_hits(game.pools, game.pools.map(pool => pool.picks))
+  picks = game.pools.map(pool => pool.picks)
+  matches = draws_by_hits(game.pools, picks)
   draws = tally_by_tier(game, matches)
+  proof formulas.total_matches_listing(game.pools)
+  prove every line: Numbers {
+    if listing.is_line(line.by_pool, game.pools) {
+      every tier: Size? {
+        draws.of(tier) == listing.draws_won(game, line.by_pool, tier)
+      }
+    }
+  } by {
+    line_matches_listing(game, matches, line.by_pool)
+  }
+
   unwinnable = unwinnable_tiers(game, matches, draws)
   LineOdds { possible_draws: possible_draws(game.pools), draws, unwinnable }
 }

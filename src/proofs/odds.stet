@@ -1,0 +1,92 @@
+// Why the counts by hits are those of the listed draws.
+part of odds
+
+// If the matches count a list of hits, they also count those of them that win each tier.
+pub proof fn ways_match_listing(
+  game: Game,
+  matches: [Match],
+  listed: [List<Matched>],
+  tier: Size?,
+) {
+  require every hits: AllMatched {
+    ways_with(matches, hits.by_pool) == listed.count(item => item == hits.by_pool)
+  }
+
+  claim ways_winning(game, matches, tier)
+    == listed.count(hits => listing.tier_for(game, hits) == tier)
+
+  grouped = matches.map(item => group_of(game, tier, values_of(item.hits), item.ways.value()))
+  single = listed.map(hits => group_of(game, tier, hits, 1))
+  prove every hits: AllMatched {
+    groups.size_of(grouped, hits) == ways_with(matches, hits.by_pool)
+  }
+
+  prove every hits: AllMatched {
+    groups.size_of(single, hits) == listed.count(item => item == hits.by_pool)
+  }
+
+  groups.regrouping(grouped, single)
+  prove groups.worth(grouped) == ways_winning(game, matches, tier)
+  prove groups.worth(single) == listed.count(hits => listing.tier_for(game, hits) == tier)
+}
+
+spec fn group_of(game: Game, tier: Size?, hits: [Matched], size: Int) -> Group<AllMatched> {
+  value = if listing.tier_for(game, hits) == tier { 1 } else { 0 }
+  Group { key: AllMatched { by_pool: hits }, size, value }
+}
+
+proof fn line_matches_listing(game: Game, matches: [Match], line: [List<Bool>]) {
+  spec picks = game.pools.map(pool => pool.picks)
+
+  require listing.is_line(line, game.pools)
+  require every hits: AllMatched {
+    ways_with(matches, hits.by_pool) == formulas.draws_with(game.pools, picks, hits.by_pool)
+  }
+
+  claim every tier: Size? {
+    ways_winning(game, matches, tier) == listing.draws_won(game, line, tier)
+  }
+
+  listed = listing.draws(game.pools).map(draw => listing.hits(line, draw))
+  prove every hits: AllMatched {
+    ways_with(matches, hits.by_pool) == listed.count(item => item == hits.by_pool)
+  } by {
+    formulas.draws_match_listing(game.pools, picks, line, hits.by_pool)
+  }
+
+  prove every tier: Size? {
+    ways_winning(game, matches, tier) == listing.draws_won(game, line, tier)
+  } by {
+    ways_match_listing(game, matches, listed, tier)
+  }
+}
+
+proof fn one_more_pool(pools: [Pool], held: [Int], matches: [Match], in_pool: [PoolMatch]) {
+  spec last = pools.size - 1
+
+  require held.size == pools.size > 0
+  require every hits: AllMatched {
+    ways_with(matches, hits.by_pool)
+      == formulas.draws_with(pools[..last], held[..last], hits.by_pool)
+  }
+
+  require every hits: Matched {
+    pool_ways_with(in_pool, hits) == formulas.pool_draws_with(
+      pools[last].balls,
+      pools[last].drawn,
+      pools[last].bonus,
+      held[last],
+      hits,
+    )
+  }
+
+  claim every hits: AllMatched {
+    ways_with_both(matches, in_pool, hits.by_pool) == formulas.draws_with(pools, held, hits.by_pool)
+  } by {
+    if hits.by_pool.size > 0 {
+      earlier = AllMatched { by_pool: hits.by_pool[..hits.by_pool.size - 1] }
+      prove ways_with(matches, earlier.by_pool)
+        == formulas.draws_with(pools[..last], held[..last], earlier.by_pool)
+    }
+  }
+}
