@@ -2,7 +2,7 @@
 // things in a ball-by-ball listing. None of this runs.
 import ./counting { choose, product }
 import ./game { Pool }
-import ./listing { Fate, Matched, count_followed, pool_draws, pool_hits }
+import ./listing { Fate, Matched, count_followed, pool_draws, pool_hits, pool_lines }
 
 // The ways to mark some of n balls as main, and then some of the others as bonus.
 pub spec fn deals(n: Int, main: Int, bonus: Int) -> Int {
@@ -125,4 +125,98 @@ proof fn pool_total_matches_listing(balls: Int, main: Int, bonus: Int) {
     pool_total_matches_listing(balls - 1, main, bonus)
     one_more_ball(balls, main, bonus)
   }
+}
+
+// The lines that get these hits in one pool, when all the numbers that an entry holds get `found`.
+pub spec fn pool_lines_with(picks: Int, held: Int, found: Matched, hits: Matched) -> Int {
+  choose(found.main, hits.main) * choose(found.bonus, hits.bonus)
+    * choose(held - found.main - found.bonus, picks - hits.main - hits.bonus)
+}
+
+pub spec fn lines_with(pools: [Pool], held: [Int], found: [Matched], hits: [Matched]) -> Int {
+  if not (pools.size == held.size == found.size == hits.size) { return 0 }
+  pool = pools.last() else return 1
+  last = pools.size - 1
+  lines_with(pools[..last], held[..last], found[..last], hits[..last])
+    * pool_lines_with(pool.picks, held[last], found[last], hits[last])
+}
+
+pub proof fn lines_match_listing(
+  pools: [Pool],
+  held: [Int],
+  numbers: [List<Bool>],
+  draw: [List<Fate>],
+  hits: [Matched],
+) {
+  require listing.are_numbers(numbers, pools, held), listing.is_draw(draw, pools)
+  decreases pools.size
+  claim lines_with(pools, held, listing.hits(numbers, draw), hits)
+    == listing.lines(numbers, pools).count(line => listing.hits(line, draw) == hits)
+
+  if hits.size == pools.size and pools.last() is some(pool) {
+    last = pools.size - 1
+    (earlier_draw, last_draw) = (draw[..last], draw[last])
+    (earlier_hits, last_hits) = (hits[..last], hits[last])
+    lines_match_listing(pools[..last], held[..last], numbers[..last], earlier_draw, earlier_hits)
+    pool_lines_match_listing(numbers[last], pool.picks, last_draw, last_hits)
+    listing.count_extended(
+      listing.lines(numbers[..last], pools[..last]),
+      pool_lines(numbers[last], pool.picks),
+      line => listing.hits(line, earlier_draw) == earlier_hits,
+      line => pool_hits(line, last_draw) == last_hits,
+      line => listing.hits(line, draw) == hits,
+    )
+  }
+}
+
+// A line either leaves the last ball out, or picks it and so gets any hit that it gives.
+proof fn pool_lines_match_listing(numbers: [Bool], picks: Int, draw: [Fate], hits: Matched) {
+  require draw.size == numbers.size
+  decreases numbers.size
+  claim pool_lines_with(picks, numbers.count_of(true), pool_hits(numbers, draw), hits)
+    == pool_lines(numbers, picks).count(line => pool_hits(line, draw) == hits)
+
+  if draw.last() is some(fate) {
+    earlier = numbers[..draw.size - 1]
+    fates = draw[..draw.size - 1]
+    pool_lines_match_listing(earlier, picks, fates, hits)
+    count_followed(
+      pool_lines(earlier, picks),
+      false,
+      line => pool_hits(line, fates) == hits,
+      line => pool_hits(line, draw) == hits,
+    )
+    if numbers[draw.size - 1] {
+      others = changed(hits, fate, -1)
+      pool_lines_match_listing(earlier, picks - 1, fates, others)
+      count_followed(
+        pool_lines(earlier, picks - 1),
+        true,
+        line => pool_hits(line, fates) == others,
+        line => pool_hits(line, draw) == hits,
+      )
+      hits_are_held(earlier, fates)
+      one_more_number(picks, earlier.count_of(true), pool_hits(earlier, fates), hits, fate)
+    }
+  }
+}
+
+spec fn changed(hits: Matched, fate: Fate, by: Int) -> Matched {
+  match fate {
+    :main => Matched { ..hits, main: hits.main + by }
+    :bonus => Matched { ..hits, bonus: hits.bonus + by }
+    :left => hits
+  }
+}
+
+proof fn hits_are_held(numbers: [Bool], draw: [Fate]) {
+  spec hits = pool_hits(numbers, draw)
+  claim hits.main >= 0 and hits.bonus >= 0 and hits.main + hits.bonus <= numbers.count_of(true)
+}
+
+proof fn one_more_number(picks: Int, held: Int, found: Matched, hits: Matched, fate: Fate) {
+  require found.main >= 0, found.bonus >= 0, found.main + found.bonus <= held
+  claim pool_lines_with(picks, held + 1, changed(found, fate, 1), hits)
+    == pool_lines_with(picks, held, found, hits)
+      + pool_lines_with(picks - 1, held, found, changed(hits, fate, -1))
 }

@@ -1,4 +1,6 @@
-// Draws as claims speak of them: listed ball by ball, with no formula. None of this runs.
+// Draws and lines as claims speak of them: listed ball by ball, with no formula. None of this runs.
+part proofs/listing
+
 import ./game { Condition, Game, Pool, Tier }
 
 // What becomes of one ball in a draw.
@@ -120,87 +122,43 @@ pub spec fn draws_won(game: Game, line: [List<Bool>], tier: Size?) -> Int {
   draws(game.pools).count(draw => tier_won(game, line, draw) == tier)
 }
 
-// Every possible draw is listed, and none is listed twice.
-pub proof fn each_draw_is_listed_once(draw: [List<Fate>], pools: [Pool]) {
-  require is_draw(draw, pools)
-  claim draws(pools).count(listed => listed == draw) == 1
+// Every line of so many picks that can be made from the numbers that are held in one pool.
+pub spec fn pool_lines(numbers: [Bool], picks: Int) -> [List<Bool>] {
+  claim every line in result { is_picked_from(line, numbers, picks) }
 
-  if pools.last() is some(pool) {
-    last = pools.size - 1
-    earlier = draw[..last]
-    fates = draw[last]
-    each_draw_is_listed_once(earlier, pools[..last])
-    pool_draw_is_listed_once(fates, pool.balls, pool.drawn, pool.bonus)
-    count_extended(
-      draws(pools[..last]),
-      pool_draws(pool.balls, pool.drawn, pool.bonus),
-      listed => listed == earlier,
-      listed => listed == fates,
-      listed => listed == draw,
-    )
-  }
+  is_held = numbers.last() else return if picks == 0 { [[]] } else { [] }
+  earlier = numbers[..numbers.size - 1]
+  without_last = pool_lines(earlier, picks).map(line => line + [false])
+  if not is_held { return without_last }
+  without_last + pool_lines(earlier, picks - 1).map(line => line + [true])
 }
 
-proof fn pool_draw_is_listed_once(draw: [Fate], balls: Int, main: Int, bonus: Int) {
-  require is_pool_draw(draw, balls, main, bonus)
-  decreases balls
-  claim pool_draws(balls, main, bonus).count(listed => listed == draw) == 1
-
-  if draw.last() is some(fate) {
-    earlier = draw[..balls - 1]
-    other_main = if fate == :main { main - 1 } else { main }
-    other_bonus = if fate == :bonus { bonus - 1 } else { bonus }
-    pool_draw_is_listed_once(earlier, balls - 1, other_main, other_bonus)
-    count_followed(
-      pool_draws(balls - 1, main - 1, bonus),
-      Fate.main,
-      listed => fate == :main and listed == earlier,
-      listed => listed == draw,
-    )
-    count_followed(
-      pool_draws(balls - 1, main, bonus - 1),
-      Fate.bonus,
-      listed => fate == :bonus and listed == earlier,
-      listed => listed == draw,
-    )
-    count_followed(
-      pool_draws(balls - 1, main, bonus),
-      Fate.left,
-      listed => fate == :left and listed == earlier,
-      listed => listed == draw,
-    )
-  }
+pub spec fn is_picked_from(line: [Bool], numbers: [Bool], picks: Int) -> Bool {
+  line.size == numbers.size
+    and line.count_of(true) == picks
+    and every ball, is_picked in line { numbers[ball] or not is_picked }
 }
 
-// Lists that all end with the same item can be counted by what comes before it.
-pub proof fn count_followed<T: Exact>(
-  lists: [List<T>],
-  last: T,
-  before: fn(List<T>) -> Bool,
-  whole: fn(List<T>) -> Bool,
-) {
-  require every list in lists { whole(list + [last]) == before(list) }
-  claim lists.map(list => list + [last]).count(whole) == lists.count(before)
+// Every line that an entry with these numbers plays.
+pub spec fn lines(numbers: [List<Bool>], pools: [Pool]) -> [List<List<Bool>>] {
+  claim if numbers.size == pools.size {
+    every line in result { is_line_of(line, numbers, pools) }
+  }
+
+  pool = pools.last() else return [[]]
+  held = numbers.last() else return [[]]
+  extended(
+    lines(numbers[..numbers.size - 1], pools[..pools.size - 1]),
+    pool_lines(held, pool.picks),
+  )
 }
 
-// Independent choices multiply.
-pub proof fn count_extended<T: Exact>(
-  lists: [List<T>],
-  choices: [T],
-  before: fn(List<T>) -> Bool,
-  last: fn(T) -> Bool,
-  whole: fn(List<T>) -> Bool,
-) {
-  require every list in lists {
-    every choice in choices { whole(list + [choice]) == (before(list) and last(choice)) }
-  }
+pub spec fn is_line_of(line: [List<Bool>], numbers: [List<Bool>], pools: [Pool]) -> Bool {
+  line.size == numbers.size == pools.size
+    and every at, pool in pools { is_picked_from(line[at], numbers[at], pool.picks) }
+}
 
-  decreases lists.size
-  claim extended(lists, choices).count(whole) == lists.count(before) * choices.count(last)
-
-  if lists.last() is some(list) {
-    count_extended(lists[..lists.size - 1], choices, before, last, whole)
-    prove choices.map(choice => list + [choice]).count(whole)
-      == if before(list) { choices.count(last) } else { 0 }
-  }
+// How many of an entry's lines win this tier in one draw, or lose if it's none.
+pub spec fn lines_won(game: Game, numbers: [List<Bool>], draw: [List<Fate>], tier: Size?) -> Int {
+  lines(numbers, game.pools).count(line => tier_won(game, line, draw) == tier)
 }
