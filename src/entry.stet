@@ -1,14 +1,17 @@
 // Counts what an entry wins. An entry that covers extra numbers plays every line that can be made
 // from them, so it can win several tiers in one draw. A plain entry is one that has a single line.
+part proofs/entry
+
 import big { Integer }
 import ./counting { binomial, choose, one, split_choices, zero }
 import ./formulas
 import ./fraction { Fraction }
-import ./game { Game, Hits, Pool }
+import ./game { Game, Hits, Pool, values_of }
+import ./listing { AllMatched, Fate, Matched, Numbers }
 import ./odds { Match, PoolMatch, Tally }
 
 // In this many draws, the entry's numbers get these hits, and its lines then win these tiers.
-pub data Outcome { hits: List<Hits>, draws: Integer, lines: Tally }
+pub data Outcome { hits: List<Hits>, draws: Integer, lines: Tally } where draws.sign() > 0
 
 // `held` says how many numbers the entry has in each pool.
 pub type Entry {
@@ -20,6 +23,39 @@ pub type Entry {
   // Every draw is counted once, and in each of them so is every line.
   claim @outcomes.sum(outcome => outcome.draws.value()) == @possible_draws.value()
   claim every outcome in @outcomes { outcome.lines.total() == @lines.value() }
+
+// How many of the draws give an entry's numbers these hits.
+pub spec fn draws_with(outcomes: [Outcome], hits: [Matched]) -> Int {
+  outcomes.sum(outcome => if values_of(outcome.hits) == hits { outcome.draws.value() } else { 0 })
+}
+
+// Whether the outcome has what the lines of these numbers win, played one by one in this draw.
+pub spec fn Outcome.tallies(self, game: Game, numbers: [List<Bool>], draw: [List<Fate>]) -> Bool {
+  @lines.by_tier.size == game.tiers.size and every tier: Size? {
+    @lines.of(tier) == listing.lines_won(game, numbers, draw, tier)
+  }
+}
+
+// Whether these are the counts for an entry with these numbers: each outcome has the draws that
+// give its hits, and what the lines win in every one of them.
+pub spec fn Entry.counts(self, game: Game, numbers: [List<Bool>]) -> Bool {
+  opaque
+
+  draws = listing.draws(game.pools)
+  @lines.value() == listing.lines(numbers, game.pools).size
+    and @possible_draws.value() == draws.size
+    and every hits: AllMatched {
+      draws_with(@outcomes, hits.by_pool)
+        == draws.count(draw => listing.hits(numbers, draw) == hits.by_pool)
+    }
+    and every outcome in @outcomes {
+      every draw in draws {
+        if listing.hits(numbers, draw) == values_of(outcome.hits) {
+          outcome.tallies(game, numbers, draw)
+        }
+      }
+    }
+}
 
 // The number of lines that can be made from the numbers that are held in the first `count` pools.
 pub spec fn lines_from(pools: [Pool], held: [Int], count: Int) -> Int {
@@ -35,6 +71,13 @@ pub fn Entry.new(game: Game, held: [Int]) -> Entry {
   claim result.possible_draws.value() == formulas.draws_of_game(game.pools)
   claim result.lines.value() == lines_from(game.pools, held, held.size)
 
+  // Whichever numbers it holds, an entry wins what its lines would win one by one, in every draw.
+  claim every numbers: Numbers {
+    if listing.are_numbers(numbers.by_pool, game.pools, held) {
+      result.counts(game, numbers.by_pool)
+    }
+  }
+
   var lines = one
   for at, pool in game.pools {
     invariant lines.value() == lines_from(game.pools, held, at)
@@ -42,20 +85,42 @@ pub fn Entry.new(game: Game, held: [Int]) -> Entry {
     lines = lines.mul(binomial(held[at], pool.picks))
   }
 
-  outcomes = odds.draws_by_hits(game.pools, held).map(draws => outcome_of(game, held, draws))
-  Entry { held, lines, possible_draws: odds.possible_draws(game.pools), outcomes }
+  matches = odds.draws_by_hits(game.pools, held)
+  outcomes = matches.map(draws => outcome_of(game, held, draws))
+  entry = Entry { held, lines, possible_draws: odds.possible_draws(game.pools), outcomes }
+  prove every hits: AllMatched {
+    draws_with(entry.outcomes, hits.by_pool) == odds.ways_with(matches, hits.by_pool)
+  }
+
+  prove every numbers: Numbers {
+    if listing.are_numbers(numbers.by_pool, game.pools, held) {
+      entry.counts(game, numbers.by_pool)
+    }
+  } by {
+    entry_matches_listing(entry, game, held, numbers.by_pool)
+  }
+
+  entry
 }
 
 fn outcome_of(game: Game, held: [Int], draws: Match) -> Outcome {
-  require held.size == game.pools.size
-  claim result.draws == draws.ways
+  require held.size == game.pools.size == draws.hits.size
+  claim result.draws == draws.ways and result.hits == draws.hits
   claim result.lines.total() == lines_from(game.pools, held, held.size)
+  claim is_always_right(result, game, held)
 
+  spec found = values_of(draws.hits)
   var lines = odds.no_pools()
   for at, pool in game.pools {
-    lines = odds.with_another_pool(lines, lines_by_hits(pool, held[at], draws.hits[at]))
+    invariant odds.all_ways(lines) == lines_from(game.pools, held, at)
+    invariant counts_lines(lines, game.pools[..at], held[..at], found[..at])
+
+    in_pool = lines_by_hits(pool, held[at], draws.hits[at])
+    proof one_more_pool(game.pools[..at + 1], held[..at + 1], found[..at + 1], lines, in_pool)
+    lines = odds.with_another_pool(lines, in_pool)
   }
 
+  proof lines_are_always_right(game, held, found, lines)
   Outcome { hits: draws.hits, draws: draws.ways, lines: odds.tally_by_tier(game, lines) }
 }
 
@@ -63,11 +128,23 @@ fn outcome_of(game: Game, held: [Int], draws: Match) -> Outcome {
 fn lines_by_hits(pool: Pool, held: Int, hits: Hits) -> List<PoolMatch> {
   require 0 <= hits.main <= held
   claim odds.pool_ways(result) == choose(held, pool.picks)
+  claim every line: Matched {
+    odds.pool_ways_with(result, line)
+      == formulas.pool_lines_with(pool.picks, held, hits.value(), line)
+  }
 
   others = held - hits.main
   var matches = List<PoolMatch>()
   for main in 0..min(hits.main, pool.picks) + 1 {
     invariant odds.pool_ways(matches) == split_choices(hits.main, others, pool.picks, main)
+    invariant every line: Matched {
+      odds.pool_ways_with(matches, line)
+        == if line.main < main {
+          formulas.pool_lines_with(pool.picks, held, hits.value(), line)
+        } else {
+          0
+        }
+    }
 
     if pool.picks - main > others { continue }
     main_ways = binomial(hits.main, main)

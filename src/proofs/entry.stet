@@ -1,0 +1,157 @@
+// Why an entry's outcomes are those of the listed draws and lines.
+part of entry
+
+spec fn counts_lines(lines: [Match], pools: [Pool], held: [Int], found: [Matched]) -> Bool {
+  every hits: AllMatched {
+    odds.ways_with(lines, hits.by_pool) == formulas.lines_with(pools, held, found, hits.by_pool)
+  }
+}
+
+proof fn one_more_pool(
+  pools: [Pool],
+  held: [Int],
+  found: [Matched],
+  lines: [Match],
+  in_pool: [PoolMatch],
+) {
+  spec last = pools.size - 1
+
+  require pools.size > 0, found.size == held.size == pools.size
+  require counts_lines(lines, pools[..last], held[..last], found[..last])
+  require every hits: Matched {
+    odds.pool_ways_with(in_pool, hits)
+      == formulas.pool_lines_with(pools[last].picks, held[last], found[last], hits)
+  }
+
+  claim every hits: AllMatched {
+    odds.ways_with_both(lines, in_pool, hits.by_pool)
+      == formulas.lines_with(pools, held, found, hits.by_pool)
+  } by {
+    if hits.by_pool.size > 0 {
+      earlier = AllMatched { by_pool: hits.by_pool[..hits.by_pool.size - 1] }
+      prove odds.ways_with(lines, earlier.by_pool)
+        == formulas.lines_with(pools[..last], held[..last], found[..last], earlier.by_pool)
+    }
+  }
+}
+
+// Whether the outcome is right for any numbers, in any draw that gives them its hits.
+spec fn is_always_right(outcome: Outcome, game: Game, held: [Int]) -> Bool {
+  every numbers: Numbers {
+    every draw in listing.draws(game.pools) {
+      if gives(game, held, numbers.by_pool, draw, values_of(outcome.hits)) {
+        outcome.tallies(game, numbers.by_pool, draw)
+      }
+    }
+  }
+}
+
+spec fn gives(
+  game: Game,
+  held: [Int],
+  numbers: [List<Bool>],
+  draw: [List<Fate>],
+  found: [Matched],
+) -> Bool {
+  listing.are_numbers(numbers, game.pools, held) and listing.hits(numbers, draw) == found
+}
+
+spec fn wins_alike(game: Game, lines: [Match], numbers: [List<Bool>], draw: [List<Fate>]) -> Bool {
+  every tier: Size? {
+    odds.ways_winning(game, lines, tier) == listing.lines_won(game, numbers, draw, tier)
+  }
+}
+
+proof fn lines_are_always_right(game: Game, held: [Int], found: [Matched], lines: [Match]) {
+  require counts_lines(lines, game.pools, held, found)
+  claim every numbers: Numbers {
+    every draw in listing.draws(game.pools) {
+      if gives(game, held, numbers.by_pool, draw, found) {
+        wins_alike(game, lines, numbers.by_pool, draw)
+      }
+    }
+  } by {
+    if gives(game, held, numbers.by_pool, draw, found) {
+      lines_match_listing(game, held, numbers.by_pool, draw, lines)
+    }
+  }
+}
+
+proof fn lines_match_listing(
+  game: Game,
+  held: [Int],
+  numbers: [List<Bool>],
+  draw: [List<Fate>],
+  lines: [Match],
+) {
+  require listing.are_numbers(numbers, game.pools, held), listing.is_draw(draw, game.pools)
+  require counts_lines(lines, game.pools, held, listing.hits(numbers, draw))
+  claim wins_alike(game, lines, numbers, draw)
+
+  listed = listing.lines(numbers, game.pools).map(line => listing.hits(line, draw))
+  prove every hits: AllMatched {
+    odds.ways_with(lines, hits.by_pool) == listed.count(item => item == hits.by_pool)
+  } by {
+    formulas.lines_match_listing(game.pools, held, numbers, draw, hits.by_pool)
+  }
+
+  prove every tier: Size? {
+    odds.ways_winning(game, lines, tier) == listing.lines_won(game, numbers, draw, tier)
+  } by {
+    odds.ways_match_listing(game, lines, listed, tier)
+  }
+}
+
+proof fn entry_matches_listing(entry: Entry, game: Game, held: [Int], numbers: [List<Bool>]) {
+  require listing.are_numbers(numbers, game.pools, held)
+  require entry.lines.value() == lines_from(game.pools, held, held.size)
+  require entry.possible_draws.value() == formulas.draws_of_game(game.pools)
+  require every hits: AllMatched {
+    draws_with(entry.outcomes, hits.by_pool) == formulas.draws_with(game.pools, held, hits.by_pool)
+  }
+
+  require every outcome in entry.outcomes { is_always_right(outcome, game, held) }
+  claim entry.counts(game, numbers)
+
+  draws = listing.draws(game.pools)
+  formulas.total_matches_listing(game.pools)
+  line_total_matches_listing(game.pools, held, numbers, held.size)
+  prove every hits: AllMatched {
+    draws_with(entry.outcomes, hits.by_pool)
+      == draws.count(draw => listing.hits(numbers, draw) == hits.by_pool)
+  } by {
+    formulas.draws_match_listing(game.pools, held, numbers, hits.by_pool)
+  }
+
+  player = Numbers { by_pool: numbers }
+  prove every outcome in entry.outcomes {
+    every draw in draws {
+      if gives(game, held, player.by_pool, draw, values_of(outcome.hits)) {
+        outcome.tallies(game, player.by_pool, draw)
+      }
+    }
+  }
+
+  unfold entry.counts(game, numbers)
+}
+
+proof fn line_total_matches_listing(pools: [Pool], held: [Int], numbers: [List<Bool>], count: Int) {
+  require listing.are_numbers(numbers, pools, held), 0 <= count <= pools.size
+  decreases count
+  claim lines_from(pools, held, count) == listing.lines(numbers[..count], pools[..count]).size
+
+  if count > 0 {
+    line_total_matches_listing(pools, held, numbers, count - 1)
+    pool_line_total(numbers[count - 1], pools[count - 1].picks)
+  }
+}
+
+proof fn pool_line_total(numbers: [Bool], picks: Int) {
+  decreases numbers.size
+  claim listing.pool_lines(numbers, picks).size == choose(numbers.count_of(true), picks)
+
+  if numbers.size > 0 {
+    pool_line_total(numbers[..numbers.size - 1], picks)
+    pool_line_total(numbers[..numbers.size - 1], picks - 1)
+  }
+}
