@@ -7,6 +7,7 @@ import ./counting { binomial, choose, one, split_choices, zero }
 import ./formulas
 import ./fraction { Fraction }
 import ./game { Game, Hits, Pool, values_of }
+import ./groups { Group }
 import ./listing { AllMatched, Fate, Matched, Numbers }
 import ./odds { Match, PoolMatch, Tally }
 
@@ -155,15 +156,37 @@ fn lines_by_hits(pool: Pool, held: Int, hits: Hits) -> List<PoolMatch> {
   matches
 }
 
-pub fn Outcome.best_tier(self) -> Size? { @lines.by_tier.find_where(lines => not lines.is_zero()) }
+pub fn Outcome.best_tier(self) -> Size? {
+  claim every tier: Size? { (result == tier) == @has_best(tier) }
+
+  @lines.by_tier.find_where(lines => not lines.is_zero())
+}
+
+// Whether this is the highest tier that any of the lines wins. If it's none, they all lose.
+pub spec fn Outcome.has_best(self, tier: Size?) -> Bool {
+  won = tier else return every lines in @lines.by_tier { lines.value() == 0 }
+  won < @lines.by_tier.size
+    and @lines.by_tier[won].value() != 0
+    and every higher in 0..won { @lines.by_tier[higher].value() == 0 }
+}
 
 // Counts each draw once, under the highest tier that any of the lines wins.
 pub fn Entry.draws_by_best_tier(self, game: Game) -> Tally {
   claim result.total() == @possible_draws.value()
+  claim every numbers: Numbers {
+    every tier: Size? {
+      if @counts(game, numbers.by_pool) {
+        result.of(tier) == listing.draws_with_best(game, numbers.by_pool, tier)
+      }
+    }
+  } by {
+    if @counts(game, numbers.by_pool) { best_matches_listing(self, game, numbers.by_pool, tier) }
+  }
 
   var tally = Tally.new(game)
   for at, outcome in @outcomes {
     invariant tally.total() == @outcomes[..at].sum(earlier => earlier.draws.value())
+    invariant every tier: Size? { tally.of(tier) == draws_with_best(@outcomes[..at], tier) }
 
     tally.add(outcome.best_tier(), outcome.draws)
   }
@@ -173,8 +196,20 @@ pub fn Entry.draws_by_best_tier(self, game: Game) -> Tally {
 
 // The number of draws in which at least one of the lines wins this tier.
 pub fn Entry.draws_winning(self, tier: Size) -> Integer {
+  claim every game: Game {
+    every numbers: Numbers {
+      if @counts(game, numbers.by_pool) {
+        result.value() == listing.draws_with_winner(game, numbers.by_pool, tier)
+      }
+    }
+  } by {
+    if @counts(game, numbers.by_pool) { wins_match_listing(self, game, numbers.by_pool, tier) }
+  }
+
   var draws = zero
-  for outcome in @outcomes {
+  for at, outcome in @outcomes {
+    invariant draws.value() == draws_with_winner(@outcomes[..at], tier)
+
     if not outcome.lines.by_tier[tier].is_zero() { draws = draws.add(outcome.draws) }
   }
 
@@ -183,8 +218,20 @@ pub fn Entry.draws_winning(self, tier: Size) -> Integer {
 
 // The number of lines that win this tier, added up over every possible draw.
 pub fn Entry.lines_winning(self, tier: Size) -> Integer {
+  claim every game: Game {
+    every numbers: Numbers {
+      if @counts(game, numbers.by_pool) {
+        result.value() == listing.winners(game, numbers.by_pool, tier)
+      }
+    }
+  } by {
+    if @counts(game, numbers.by_pool) { wins_match_listing(self, game, numbers.by_pool, tier) }
+  }
+
   var lines = zero
-  for outcome in @outcomes {
+  for at, outcome in @outcomes {
+    invariant lines.value() == winners(@outcomes[..at], tier)
+
     lines = lines.add(outcome.draws.mul(outcome.lines.by_tier[tier]))
   }
 

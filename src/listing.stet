@@ -162,3 +162,25 @@ pub spec fn is_line_of(line: [List<Bool>], numbers: [List<Bool>], pools: [Pool])
 pub spec fn lines_won(game: Game, numbers: [List<Bool>], draw: [List<Fate>], tier: Size?) -> Int {
   lines(numbers, game.pools).count(line => tier_won(game, line, draw) == tier)
 }
+
+// The number of draws in which at least one of an entry's lines wins this tier.
+pub spec fn draws_with_winner(game: Game, numbers: [List<Bool>], tier: Size) -> Int {
+  draws(game.pools).count(draw => lines_won(game, numbers, draw, tier) > 0)
+}
+
+// The number of an entry's lines that win this tier, added up over every draw.
+pub spec fn winners(game: Game, numbers: [List<Bool>], tier: Size) -> Int {
+  draws(game.pools).sum(draw => lines_won(game, numbers, draw, tier))
+}
+
+// Whether this is the highest tier that any of an entry's lines wins. If it's none, they all lose.
+pub spec fn is_best(game: Game, numbers: [List<Bool>], draw: [List<Fate>], tier: Size?) -> Bool {
+  best = tier
+    else return every lost in 0..game.tiers.size { lines_won(game, numbers, draw, lost) == 0 }
+  lines_won(game, numbers, draw, best) > 0
+    and every higher in 0..best { lines_won(game, numbers, draw, higher) == 0 }
+}
+
+pub spec fn draws_with_best(game: Game, numbers: [List<Bool>], tier: Size?) -> Int {
+  draws(game.pools).count(draw => is_best(game, numbers, draw, tier))
+}

@@ -155,3 +155,117 @@ proof fn pool_line_total(numbers: [Bool], picks: Int) {
     pool_line_total(numbers[..numbers.size - 1], picks - 1)
   }
 }
+
+spec fn draws_with_best(outcomes: [Outcome], tier: Size?) -> Int {
+  outcomes.sum(outcome => outcome.draws.value() * if outcome.has_best(tier) { 1 } else { 0 })
+}
+
+spec fn draws_with_winner(outcomes: [Outcome], tier: Size) -> Int {
+  outcomes.sum(outcome => outcome.draws.value() * if outcome.lines.of(tier) != 0 { 1 } else { 0 })
+}
+
+spec fn winners(outcomes: [Outcome], tier: Size) -> Int {
+  outcomes.sum(outcome => outcome.draws.value() * outcome.lines.of(tier))
+}
+
+// Anything that depends only on what the lines win can be added up by outcome, and not by draw.
+pub proof fn Entry.sum_over_draws(
+  self,
+  game: Game,
+  numbers: [List<Bool>],
+  in_outcome: fn(Outcome) -> Int,
+  in_draw: fn(List<List<Fate>>) -> Int,
+) {
+  require @counts(game, numbers)
+  require every outcome in @outcomes {
+    every draw in listing.draws(game.pools) {
+      if outcome.tallies(game, numbers, draw) { in_outcome(outcome) == in_draw(draw) }
+    }
+  }
+
+  claim @outcomes.sum(outcome => outcome.draws.value() * in_outcome(outcome))
+    == listing.draws(game.pools).sum(in_draw)
+
+  unfold @counts(game, numbers)
+  draws = listing.draws(game.pools)
+  grouped = @outcomes.map(
+    outcome => group_of(values_of(outcome.hits), outcome.draws.value(), in_outcome(outcome))
+  )
+  single = draws.map(draw => group_of(listing.hits(numbers, draw), 1, in_draw(draw)))
+  prove every hits: AllMatched {
+    groups.size_of(grouped, hits) == draws_with(@outcomes, hits.by_pool)
+  }
+
+  prove every hits: AllMatched {
+    groups.size_of(single, hits) == draws.count(draw => listing.hits(numbers, draw) == hits.by_pool)
+  }
+
+  groups.regrouping(grouped, single)
+  prove groups.worth(grouped)
+    == @outcomes.sum(outcome => outcome.draws.value() * in_outcome(outcome))
+  prove groups.worth(single) == draws.sum(in_draw)
+}
+
+spec fn group_of(hits: [Matched], size: Int, value: Int) -> Group<AllMatched> {
+  Group { key: AllMatched { by_pool: hits }, size, value }
+}
+
+proof fn wins_match_listing(entry: Entry, game: Game, numbers: [List<Bool>], tier: Size) {
+  require entry.counts(game, numbers)
+  claim winners(entry.outcomes, tier) == listing.winners(game, numbers, tier)
+  claim draws_with_winner(entry.outcomes, tier) == listing.draws_with_winner(game, numbers, tier)
+
+  entry.sum_over_draws(
+    game,
+    numbers,
+    outcome => outcome.lines.of(tier),
+    draw => listing.lines_won(game, numbers, draw, tier),
+  )
+  entry.sum_over_draws(
+    game,
+    numbers,
+    outcome => if outcome.lines.of(tier) != 0 { 1 } else { 0 },
+    draw => if listing.lines_won(game, numbers, draw, tier) > 0 { 1 } else { 0 },
+  )
+}
+
+proof fn best_matches_listing(entry: Entry, game: Game, numbers: [List<Bool>], tier: Size?) {
+  require entry.counts(game, numbers)
+  claim draws_with_best(entry.outcomes, tier) == listing.draws_with_best(game, numbers, tier)
+
+  prove every outcome in entry.outcomes {
+    every draw in listing.draws(game.pools) {
+      if outcome.tallies(game, numbers, draw) {
+        outcome.has_best(tier) == listing.is_best(game, numbers, draw, tier)
+      }
+    }
+  } by {
+    if outcome.tallies(game, numbers, draw) { same_best(outcome, game, numbers, draw, tier) }
+  }
+
+  entry.sum_over_draws(
+    game,
+    numbers,
+    outcome => if outcome.has_best(tier) { 1 } else { 0 },
+    draw => if listing.is_best(game, numbers, draw, tier) { 1 } else { 0 },
+  )
+}
+
+proof fn same_best(
+  outcome: Outcome,
+  game: Game,
+  numbers: [List<Bool>],
+  draw: [List<Fate>],
+  tier: Size?,
+) {
+  require outcome.tallies(game, numbers, draw)
+  claim outcome.has_best(tier) == listing.is_best(game, numbers, draw, tier)
+
+  prove every at, lines in outcome.lines.by_tier {
+    lines.value() == outcome.lines.of(at) == listing.lines_won(game, numbers, draw, at)
+  }
+
+  if tier is some(best) {
+    prove outcome.lines.of(best) == listing.lines_won(game, numbers, draw, best)
+  }
+}
