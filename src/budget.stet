@@ -9,6 +9,7 @@ import ./counting { zero }
 import ./entry { Entry }
 import ./fraction { Fraction }
 import ./game { Amount, Game, Money }
+import ./listing { Numbers }
 import ./ratio { Ratio }
 
 pub type EntryCount = Int where it >= 1
@@ -17,11 +18,94 @@ pub type EntryCount = Int where it >= 1
 // chance `miss`. A fixed tier's `sum` is already an average, so its `miss` is 0.
 pub data Cost { sum: Fraction, miss: Fraction } where not sum.top.negative, not miss.top.negative
 
+pub spec fn Cost.value(self, entries: Int) -> Ratio {
+  somebody_wins = @miss.value().to_the(entries).from_one()
+  somebody_wins.times(@sum.value())
+}
+
 pub data Forecast { entries: EntryCount, takings: Fraction, budget: Fraction, costs: List<Cost> }
 
+// What the rules say that the takings, the budget and the payouts come to, for so many entries like
+// one that holds these numbers.
+pub spec fn takings_of(game: Game, numbers: [List<Bool>], entries: Int) -> Ratio {
+  Ratio { top: game.price.units * listing.lines(numbers, game.pools).size * entries, bottom: 100 }
+}
+
+pub spec fn value_of(amount: Amount, takings: Ratio) -> Ratio {
+  match amount {
+    :money(money) => Ratio { top: money.units, bottom: 100 }
+    :of_takings(percent) => takings.times(Ratio { top: percent.units, bottom: 1_000_000 })
+  }
+}
+
+pub spec fn payout_of(game: Game, numbers: [List<Bool>], entries: Int, tier: Size) -> Ratio {
+  require tier < game.tiers.size
+
+  draws = listing.draws(game.pools).size
+  match game.tiers[tier].prize {
+    :fixed(prize) => Ratio {
+      top: prize.units * entries * listing.winners(game, numbers, tier),
+      bottom: 100 * draws,
+    }
+    :shared(prize) => {
+      one_wins = Ratio { top: listing.draws_with_winner(game, numbers, tier), bottom: draws }
+      nobody_wins = one_wins.from_one().to_the(entries)
+      nobody_wins.from_one().times(value_of(prize, takings_of(game, numbers, entries)))
+    }
+  }
+}
+
+// The same for the first `tiers` of the tiers together.
+pub spec fn total_payout_of(game: Game, numbers: [List<Bool>], entries: Int, tiers: Int) -> Ratio {
+  require tiers <= game.tiers.size
+  decreases tiers
+
+  if tiers <= 0 { return Ratio { top: 0, bottom: 1 } }
+  total_payout_of(game, numbers, entries, tiers - 1)
+    .plus(payout_of(game, numbers, entries, Size(tiers - 1)))
+}
+
+// Whether the forecast has those figures. `is_within_budget` compares the last two.
+pub spec fn Forecast.is_for(self, game: Game, numbers: [List<Bool>]) -> Bool {
+  takings = takings_of(game, numbers, @entries)
+  @takings.value() == takings
+    and @costs.size == game.tiers.size
+    and every tier, cost in @costs {
+      cost.value(@entries) == payout_of(game, numbers, @entries, tier)
+    }
+    and exact_payout(@costs, @entries) == total_payout_of(game, numbers, @entries, game.tiers.size)
+    and @budget.value() == value_of(game.budget, takings)
+}
+
 pub fn Forecast.new(game: Game, entry: Entry, entries: EntryCount) -> Forecast {
+  claim result.entries == entries
+  claim every numbers: Numbers {
+    if entry.counts(game, numbers.by_pool) { result.is_for(game, numbers.by_pool) }
+  } by {
+    if entry.counts(game, numbers.by_pool) {
+      unfold entry.counts(game, numbers.by_pool)
+      costs_add_up(result.costs, game, numbers.by_pool, entries, game.tiers.size)
+    }
+  }
+
   takings = exactly(game.price).mul(Fraction.whole(entry.lines.mul_int(entries)))
-  costs = List.filled_by(game.tiers.size, tier => match game.tiers[tier].prize {
+  costs = List.filled_by(game.tiers.size, tier => cost_of(game, entry, entries, takings, tier))
+  Forecast { entries, takings, budget: worth(game.budget, takings), costs }
+}
+
+fn cost_of(game: Game, entry: Entry, entries: EntryCount, takings: Fraction, tier: Size) -> Cost {
+  require tier < game.tiers.size
+  claim every numbers: Numbers {
+    if entry.counts(game, numbers.by_pool)
+        and takings.value() == takings_of(game, numbers.by_pool, entries) {
+      result.value(entries) == payout_of(game, numbers.by_pool, entries, tier)
+    }
+  } by {
+    unfold entry.counts(game, numbers.by_pool)
+    ratio.powers_of_zero_and_one(entries)
+  }
+
+  match game.tiers[tier].prize {
     :fixed(prize) => Cost {
       sum: exactly(prize).mul(expected_winners(entry, entries, tier)),
       miss: Fraction.whole(zero),
@@ -30,9 +114,19 @@ pub fn Forecast.new(game: Game, entry: Entry, entries: EntryCount) -> Forecast {
       sum: worth(prize, takings),
       miss: entry.per_draw(entry.draws_winning(tier)).complement(),
     }
-  })
+  }
+}
 
-  Forecast { entries, takings, budget: worth(game.budget, takings), costs }
+proof fn costs_add_up(costs: [Cost], game: Game, numbers: [List<Bool>], entries: Int, tiers: Int) {
+  require 0 <= tiers <= costs.size, costs.size == game.tiers.size
+  require every tier, cost in costs {
+    cost.value(entries) == payout_of(game, numbers, entries, tier)
+  }
+
+  decreases tiers
+  claim exact_payout(costs[..tiers], entries) == total_payout_of(game, numbers, entries, tiers)
+
+  if tiers > 0 { costs_add_up(costs, game, numbers, entries, tiers - 1) }
 }
 
 // The average number of lines that win a tier, among all the entries.
@@ -43,6 +137,8 @@ pub fn expected_winners(entry: Entry, entries: EntryCount, tier: Size) -> Fracti
 fn exactly(money: Money) -> Fraction { Fraction.of_ints(money.units, 100) }
 
 fn worth(amount: Amount, takings: Fraction) -> Fraction {
+  claim result.value() == value_of(amount, takings.value())
+
   match amount {
     :money(money) => exactly(money)
     :of_takings(percent) => takings.mul(Fraction.of_ints(percent.units, 100 * 10_000))
@@ -52,8 +148,7 @@ fn worth(amount: Amount, takings: Fraction) -> Fraction {
 // The expected payout of these tiers together, with no rounding.
 pub spec fn exact_payout(costs: [Cost], entries: Int) -> Ratio {
   last = costs.last() else return Ratio { top: 0, bottom: 1 }
-  somebody_wins = last.miss.value().to_the(entries).from_one()
-  exact_payout(costs[..costs.size - 1], entries).plus(somebody_wins.times(last.sum.value()))
+  exact_payout(costs[..costs.size - 1], entries).plus(last.value(entries))
 }
 
 pub fn expected_payout(costs: [Cost], entries: EntryCount, bits: Size) -> Bounds {

@@ -51,3 +51,8 @@ pub proof fn power_by_squaring(base: Ratio, exponent: Int) {
   big.exponents_add(base.top, exponent / 2, exponent / 2)
   big.exponents_add(base.bottom, exponent / 2, exponent / 2)
 }
+
+pub proof fn powers_of_zero_and_one(exponent: Int) {
+  require exponent >= 1
+  claim power(0, exponent) == 0 and power(1, exponent) == 1
+}
