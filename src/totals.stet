@@ -15,7 +15,7 @@ import ./counting { zero }
 import ./estimate { Estimate }
 
 // One entry is paid this many pennies in this many of the possible draws.
-pub data Payout { pennies: Integer, draws: Integer }
+pub data Payout { pennies: Integer, draws: Integer } where draws.sign() > 0
 
 // A term of the recurrence, which is waiting until the count reaches its total.
 type Term { total: Integer, ways: Estimate }

@@ -1,0 +1,113 @@
+// The ways in which independent entries can be paid, as claims speak of them. None of this runs.
+import big { power }
+import ./ratio { Ratio }
+import ./totals { Payout }
+
+pub spec fn all(payouts: [Payout]) -> Int {
+  claim result >= 0 and (result > 0) == (payouts.size > 0)
+
+  payouts.sum(payout => payout.draws.value())
+}
+
+// The ways for so many entries to be paid no more than a limit in all. Each of the first entry's
+// payouts leaves the others a smaller limit.
+pub spec fn within(payouts: [Payout], entries: Int, limit: Int) -> Int {
+  decreases entries
+
+  if entries <= 0 {
+    return if limit >= 0 { 1 } else { 0 }
+  }
+
+  payouts.sum(payout => {
+    payout.draws.value() * within(payouts, entries - 1, limit - payout.pennies.value())
+  })
+}
+
+pub spec fn chance_within(payouts: [Payout], entries: Int, limit: Int) -> Ratio {
+  Ratio { top: within(payouts, entries, limit), bottom: power(all(payouts), entries) }
+}
+
+// The same for a total that's met exactly.
+pub spec fn exactly(payouts: [Payout], entries: Int, total: Int) -> Int {
+  decreases entries
+
+  if entries <= 0 {
+    return if total == 0 { 1 } else { 0 }
+  }
+
+  payouts.sum(payout => {
+    payout.draws.value() * exactly(payouts, entries - 1, total - payout.pennies.value())
+  })
+}
+
+pub proof fn within_adds_up(payouts: [Payout], entries: Int, limit: Int) {
+  decreases entries
+  claim within(payouts, entries, limit)
+    == within(payouts, entries, limit - 1) + exactly(payouts, entries, limit)
+
+  if entries > 0 {
+    prove every payout in payouts {
+      within(payouts, entries - 1, limit - payout.pennies.value())
+        == within(payouts, entries - 1, limit - 1 - payout.pennies.value())
+          + exactly(payouts, entries - 1, limit - payout.pennies.value())
+    } by {
+      within_adds_up(payouts, entries - 1, limit - payout.pennies.value())
+    }
+  }
+}
+
+pub proof fn within_is_a_share(payouts: [Payout], entries: Int, limit: Int) {
+  decreases entries
+  claim 0 <= within(payouts, entries, limit) <= power(all(payouts), entries)
+
+  if entries > 0 {
+    prove every payout in payouts {
+      0
+        <= within(payouts, entries - 1, limit - payout.pennies.value())
+        <= power(all(payouts), entries - 1)
+    } by {
+      within_is_a_share(payouts, entries - 1, limit - payout.pennies.value())
+    }
+
+    weighted_order(
+      payouts,
+      _ => 0,
+      payout => within(payouts, entries - 1, limit - payout.pennies.value()),
+    )
+    most = power(all(payouts), entries - 1)
+    weighted_order(
+      payouts,
+      payout => within(payouts, entries - 1, limit - payout.pennies.value()),
+      _ => most,
+    )
+    weighted_constant(payouts, most)
+  }
+}
+
+pub proof fn weighted_order(payouts: [Payout], f: fn(Payout) -> Int, g: fn(Payout) -> Int) {
+  require every payout in payouts { f(payout) <= g(payout) }
+  claim payouts.sum(payout => payout.draws.value() * f(payout))
+    <= payouts.sum(payout => payout.draws.value() * g(payout))
+}
+
+pub proof fn weighted_constant(payouts: [Payout], value: Int) {
+  claim payouts.sum(payout => payout.draws.value() * value) == all(payouts) * value
+}
+
+pub spec fn are_prizes(payouts: [Payout]) -> Bool {
+  every payout in payouts { payout.pennies.value() >= 0 }
+}
+
+pub proof fn no_total_is_negative(payouts: [Payout], entries: Int, total: Int) {
+  require are_prizes(payouts), total < 0
+  decreases entries
+  claim within(payouts, entries, total) == 0
+
+  if entries > 0 {
+    prove every payout in payouts {
+      within(payouts, entries - 1, total - payout.pennies.value()) == 0
+    } by {
+      no_total_is_negative(payouts, entries - 1, total - payout.pennies.value())
+    }
+  }
+}
