@@ -9,10 +9,14 @@
 //
 // So the work grows with the number of different totals up to the limit, and not with the number
 // of ways to reach them.
+part proofs/totals
+
 import big { Integer }
 import ./bounds { Bounds }
 import ./counting { zero }
 import ./estimate { Estimate }
+import ./miller
+import ./ways
 
 // One entry is paid this many pennies in this many of the possible draws.
 pub data Payout { pennies: Integer, draws: Integer } where draws.sign() > 0
@@ -23,38 +27,95 @@ type Term { total: Integer, ways: Estimate }
 // A payout's terms, in order of their totals.
 type Waiting { payout: Payout, terms: Deque<Term> }
 
-// The first of the payouts has to be of 0 pennies, and the others of more. `limit` is at least 0.
 pub fn chance_within(payouts: [Payout], entries: Int, limit: Integer, bits: Size) -> Bounds {
+  require payouts.size > 0, payouts[0].pennies.is_zero()
+  require every at in 1..payouts.size { payouts[at].pennies.sign() > 0 }
+  require entries >= 0, not limit.negative
+  claim result.hold(ways.chance_within(payouts, entries, limit.value()))
+
+  spec run = Run { payouts, entries, limit: limit.value() }
   unpaid_draws = payouts[0].draws
   var queues = payouts[1..].map(payout => Waiting { payout, terms: Deque() })
-  var total = zero, ways = Estimate.power(unpaid_draws, entries, bits), within = ways
+  var total = zero, reached = Estimate.power(unpaid_draws, entries, bits), within = reached
+  proof first_total(run, queues)
   loop {
-    for edit queue in queues { queue.add_term(total, ways, entries, limit) }
-    total = next_total(queues) else break
-    ways = take_terms(edit queues, total).divided_by(total.mul(unpaid_draws)).shortened(bits)
-    within = within.add(ways)
+    invariant 0 <= total.value() <= limit.value()
+    invariant reached.value() == run.ways_to(total.value())
+    invariant within.value() == ways.within(payouts, entries, total.value())
+    invariant run.are_queued(queues, total.value(), total.value() - 1)
+
+    spec before = queues
+    add_terms(edit queues, total, reached, entries, limit)
+    proof after_adding(run, before, queues, total.value())
+
+    next = next_total(queues) else {
+      proof totals_are_skipped(run, queues, total.value(), limit.value() + 1)
+      break
+    }
+
+    spec waiting = queues
+    terms = take_terms(edit queues, next)
+    proof after_taking(run, waiting, queues, total.value(), next.value())
+    total = next
+    divisor = total.mul(unpaid_draws)
+    proof division_is_exact(terms.value(), divisor.value(), run.ways_to(total.value()))
+    reached = terms.divided_by(divisor).shortened(bits)
+    within = within.add(reached)
   }
 
+  proof ways.within_is_a_share(payouts, entries, limit.value())
   within.share_of(Estimate.power(all_draws(payouts), entries, bits))
 }
 
 pub fn all_draws(payouts: [Payout]) -> Integer {
+  claim result.value() == ways.all(payouts)
+
   var draws = zero
   for payout in payouts { draws = draws.add(payout.draws) }
   draws
 }
 
-// Queues what a(earlier), which is `ways`, adds to the total that's one payout larger.
-fn Waiting.add_term(edit self, earlier: Integer, ways: Estimate, entries: Int, limit: Integer) {
+// Queues what a(earlier), which is `reached`, adds to each total that's one payout larger.
+fn add_terms(
+  edit queues: [Waiting],
+  earlier: Integer,
+  reached: Estimate,
+  entries: Int,
+  limit: Integer,
+) {
+  claim every at, queue in queues {
+    has_added((old queues)[at], queue, earlier.value(), reached.value(), entries, limit.value())
+  }
+
+  for edit queue in queues { queue.add_term(earlier, reached, entries, limit) }
+}
+
+fn Waiting.add_term(edit self, earlier: Integer, reached: Estimate, entries: Int, limit: Integer) {
+  claim has_added(old self, self, earlier.value(), reached.value(), entries, limit.value())
+
   total = earlier.add(@payout.pennies)
-  if total.compare(limit) > 0 or ways.is_surely_zero() { return }
+  if total.compare(limit) > 0 or reached.is_surely_zero() { return }
   factor = @payout.pennies.mul_int(entries).sub(earlier).mul(@payout.draws)
-  @terms.push_back(Term { total, ways: ways.times(factor) })
+  @terms.push_back(Term { total, ways: reached.times(factor) })
 }
 
 fn next_total(queues: [Waiting]) -> Integer? {
+  claim if result is some(total) {
+    (every queue in queues { queue.waits_for(total.value()) })
+      and queues.any(queue => queue.is_due(total.value()))
+  } else {
+    every queue in queues { queue.terms.items().is_empty() }
+  }
+
   var least: Integer? = none
-  for queue in queues {
+  for at, queue in queues {
+    invariant if least is some(total) {
+      (every earlier in queues[..at] { earlier.waits_for(total.value()) })
+        and queues[..at].any(earlier => earlier.is_due(total.value()))
+    } else {
+      every earlier in queues[..at] { earlier.terms.items().is_empty() }
+    }
+
     term = queue.terms.first() else continue
     if least is some(total) and total.compare(term.total) <= 0 { continue }
     least = term.total
@@ -65,9 +126,16 @@ fn next_total(queues: [Waiting]) -> Integer? {
 
 // Removes the terms for this total, and returns their sum.
 fn take_terms(edit queues: [Waiting], total: Integer) -> Estimate {
+  claim result.value() == (old queues).sum(queue => queue.due(total.value()))
+  claim every at, queue in queues { has_taken((old queues)[at], queue, total.value()) }
+
   var sum = Estimate.exact(zero)
-  for edit queue in queues {
-    if queue.terms.first() is some(term) and term.total == total {
+  for at, edit queue in queues {
+    invariant sum.value() == (old queues)[..at].sum(earlier => earlier.due(total.value()))
+    invariant every done in 0..at { has_taken((old queues)[done], queues[done], total.value()) }
+    invariant every later in at..queues.size { identical(queues[later], (old queues)[later]) }
+
+    if queue.terms.first() is some(term) and term.total.compare(total) == 0 {
       sum = sum.add(term.ways)
       _ = queue.terms.pop_front()
     }
