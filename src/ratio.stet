@@ -36,6 +36,10 @@ pub proof fn scaling_keeps_order(a: Ratio, b: Ratio, factor: Ratio) {
   claim a.times(factor).at_most(b.times(factor))
 }
 
+pub proof fn from_one_reverses_order(a: Ratio, b: Ratio) {
+  claim a.at_most(b) == b.from_one().at_most(a.from_one())
+}
+
 pub proof fn squares_keep_order(a: Ratio, b: Ratio) {
   require a.at_most(b), a.top >= 0, b.bottom > 0
   claim a.times(a).at_most(b.times(b))

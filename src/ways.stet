@@ -72,22 +72,31 @@ pub proof fn within_is_a_share(payouts: [Payout], entries: Int, limit: Int) {
     weighted_order(
       payouts,
       _ => 0,
+      payouts,
       payout => within(payouts, entries - 1, limit - payout.pennies.value()),
     )
     most = power(all(payouts), entries - 1)
     weighted_order(
       payouts,
       payout => within(payouts, entries - 1, limit - payout.pennies.value()),
+      payouts,
       _ => most,
     )
     weighted_constant(payouts, most)
   }
 }
 
-pub proof fn weighted_order(payouts: [Payout], f: fn(Payout) -> Int, g: fn(Payout) -> Int) {
-  require every payout in payouts { f(payout) <= g(payout) }
-  claim payouts.sum(payout => payout.draws.value() * f(payout))
-    <= payouts.sum(payout => payout.draws.value() * g(payout))
+pub proof fn weighted_order(a: [Payout], f: fn(Payout) -> Int, b: [Payout], g: fn(Payout) -> Int) {
+  require a.size == b.size
+  require every at, payout in a {
+    payout.draws.value() == b[at].draws.value() and f(payout) <= g(b[at])
+  }
+
+  decreases a.size
+  claim a.sum(payout => payout.draws.value() * f(payout))
+    <= b.sum(payout => payout.draws.value() * g(payout))
+
+  if a.size > 0 { weighted_order(a[..a.size - 1], f, b[..a.size - 1], g) }
 }
 
 pub proof fn weighted_constant(payouts: [Payout], value: Int) {
@@ -110,4 +119,70 @@ pub proof fn no_total_is_negative(payouts: [Payout], entries: Int, total: Int) {
       no_total_is_negative(payouts, entries - 1, total - payout.pennies.value())
     }
   }
+}
+
+// Whether `larger` has the same draws as `smaller`, and pays at least `extra` more in each of them.
+pub spec fn pay_more(larger: [Payout], smaller: [Payout], extra: Int) -> Bool {
+  larger.size == smaller.size and every at, payout in larger {
+    payout.draws.value() == smaller[at].draws.value()
+      and payout.pennies.value() >= smaller[at].pennies.value() + extra
+  }
+}
+
+pub proof fn larger_payouts_fit_less(
+  larger: [Payout],
+  smaller: [Payout],
+  extra: Int,
+  entries: Int,
+  limit: Int,
+) {
+  require pay_more(larger, smaller, extra), entries >= 0
+  claim within(larger, entries, limit + extra * entries) <= within(smaller, entries, limit)
+
+  less_room_fits_less(larger, smaller, extra, entries, limit + extra * entries, limit)
+}
+
+proof fn less_room_fits_less(
+  larger: [Payout],
+  smaller: [Payout],
+  extra: Int,
+  entries: Int,
+  tight: Int,
+  loose: Int,
+) {
+  require pay_more(larger, smaller, extra), entries >= 0, tight <= loose + extra * entries
+  decreases entries
+  claim within(larger, entries, tight) <= within(smaller, entries, loose)
+
+  if entries > 0 {
+    others = entries - 1
+    prove every at, payout in larger {
+      within(larger, others, tight - payout.pennies.value())
+        <= within(smaller, others, loose - smaller[at].pennies.value())
+    } by {
+      less_room_fits_less(
+        larger,
+        smaller,
+        extra,
+        others,
+        tight - payout.pennies.value(),
+        loose - smaller[at].pennies.value(),
+      )
+    }
+
+    weighted_order(
+      larger,
+      payout => within(larger, others, tight - payout.pennies.value()),
+      smaller,
+      payout => within(smaller, others, loose - payout.pennies.value()),
+    )
+  }
+}
+
+pub proof fn same_draws(a: [Payout], b: [Payout]) {
+  require a.size == b.size, every at, payout in a { payout.draws.value() == b[at].draws.value() }
+  decreases a.size
+  claim all(a) == all(b)
+
+  if a.size > 0 { same_draws(a[..a.size - 1], b[..a.size - 1]) }
 }
