@@ -72,6 +72,7 @@ pub fn Fraction.rounded(self, places: Size, rounding: Round) -> Integer {
 
 pub fn divided(dividend: Integer, divisor: Integer, rounding: Round) -> Integer {
   require divisor.sign() > 0
+  claim big.is_rounded_quotient(result.value(), dividend.value(), divisor.value(), rounding)
 
   dividend.div_rounded(divisor, rounding) else panic("the divisor is above 0")
 }

@@ -1,13 +1,19 @@
 // The chance of a shortfall, which is when the fixed prizes alone come to more than the takings.
-import big { Integer }
+part proofs/shortfall
+
+import big { Integer, power }
 import ./bounds { Bounds }
 import ./budget { EntryCount }
 import ./counting { zero }
 import ./entry { Entry, Outcome }
 import ./fraction { Fraction, divided }
 import ./game { Game }
+import ./groups { Group }
+import ./listing { Fate, Numbers }
+import ./ratio { Ratio }
 import ./shortcut
 import ./totals { Payout }
+import ./ways
 
 // What one entry pays, and what it may be paid, in pennies. The smallest possible payout has been
 // taken off them all, so the first of the payouts is 0. They are in rising order.
@@ -15,41 +21,122 @@ pub type Stakes { price: Integer, payouts: List<Payout>, entries: EntryCount }
 
 pub type Risk = impossible | certain | possible(Stakes)
 
-pub fn risk(game: Game, entry: Entry, entries: EntryCount) -> Risk {
-  price = entry.lines.mul_int(game.price.units)
-  payouts = merged(entry.outcomes.map(outcome => {
-    Payout { pennies: fixed_prizes(game, outcome), draws: outcome.draws }
-  }))
+// What an entry with these numbers is paid in one draw, in pennies, by the fixed prizes among the
+// first `tiers` of the tiers.
+pub spec fn paid_in(game: Game, numbers: [List<Bool>], draw: [List<Fate>], tiers: Int) -> Int {
+  decreases tiers
 
+  if tiers <= 0 or tiers > game.tiers.size { return 0 }
+  earlier = paid_in(game, numbers, draw, tiers - 1)
+  :fixed(prize) = game.tiers[tiers - 1].prize else return earlier
+  earlier + prize.units * listing.lines_won(game, numbers, draw, Size(tiers - 1))
+}
+
+pub spec fn paid_in_each_draw(game: Game, numbers: [List<Bool>]) -> [Int] {
+  listing.draws(game.pools).map(draw => paid_in(game, numbers, draw, game.tiers.size))
+}
+
+// The ways to give each of the entries one of these sums, with no more than the limit in all.
+pub spec fn ways_within(paid: [Int], entries: Int, limit: Int) -> Int {
+  decreases entries
+
+  if entries <= 0 {
+    return if limit >= 0 { 1 } else { 0 }
+  }
+
+  paid.sum(pennies => ways_within(paid, entries - 1, limit - pennies))
+}
+
+// The chance of a shortfall, for so many independent entries like one that holds these numbers.
+pub spec fn chance_of(game: Game, numbers: [List<Bool>], entries: Int) -> Ratio {
+  paid = paid_in_each_draw(game, numbers)
+  takings = budget.takings_of(game, numbers, entries).top
+  Ratio { top: ways_within(paid, entries, takings), bottom: power(paid.size, entries) }.from_one()
+}
+
+pub spec fn Stakes.chance(self) -> Ratio { shortfall_with(@payouts, @entries, @price.value()) }
+
+spec fn shortfall_with(payouts: [Payout], entries: Int, price: Int) -> Ratio {
+  ways.chance_within(payouts, entries, price * entries).from_one()
+}
+
+// A shortfall is called impossible or certain only if it's exactly so, and possible only if not.
+pub spec fn Risk.has_chance(self, chance: Ratio) -> Bool {
+  match self {
+    :impossible => chance.top == 0
+    :certain => chance.top == chance.bottom
+    :possible(stakes) => stakes.chance() == chance and 0 < chance.top < chance.bottom
+  }
+}
+
+pub fn risk(game: Game, entry: Entry, entries: EntryCount) -> Risk {
+  claim every numbers: Numbers {
+    if entry.counts(game, numbers.by_pool) {
+      result.has_chance(chance_of(game, numbers.by_pool, entries))
+    }
+  }
+
+  price = entry.lines.mul_int(game.price.units)
+  payouts = entry.outcomes.map(outcome => {
+    Payout { pennies: fixed_prizes(game, outcome), draws: outcome.draws }
+  })
+
+  prove every numbers: Numbers {
+    if entry.counts(game, numbers.by_pool) {
+      shortfall_with(payouts, entries, price.value()) == chance_of(game, numbers.by_pool, entries)
+    }
+  } by {
+    chance_matches_listing(entry, game, numbers.by_pool, payouts, entries)
+  }
+
+  risk_of(payouts, price, entries)
+}
+
+fn risk_of(unsorted: [Payout], price: Integer, entries: EntryCount) -> Risk {
+  claim result.has_chance(shortfall_with(unsorted, entries, price.value()))
+
+  payouts = merged(unsorted)
   least = payouts[0].pennies
 
   // Any number of entries can hold the same numbers, so they can all win the most or the least.
+  proof merging_keeps_ways(payouts, unsorted, entries, price.value() * entries)
+  proof extremes_decide(payouts, entries, price.value())
   if payouts[payouts.size - 1].pennies.compare(price) <= 0 { return :impossible }
   if least.compare(price) > 0 { return :certain }
 
-  :possible(Stakes {
-    price: price.sub(least),
-    payouts: payouts.map(payout => Payout { ..payout, pennies: payout.pennies.sub(least) }),
-    entries,
-  })
+  lowered = payouts.map(payout => Payout { ..payout, pennies: payout.pennies.sub(least) })
+  proof lowering_keeps_chance(lowered, payouts, least.value(), entries, price.value())
+  :possible(Stakes { price: price.sub(least), payouts: lowered, entries })
 }
 
 // Lists each sum of money once, in rising order.
 fn merged(payouts: [Payout]) -> List<Payout> {
+  claim pay_alike(result, payouts) and are_rising(result)
+
   var draws_by_sum = Map<Integer, Integer>()
-  for payout in payouts {
+  for at, payout in payouts {
+    invariant every sum: Integer {
+      draws_by_sum.entry_list().sum(item => if item.key == sum { item.value.value() } else { 0 })
+        == draws_paying(payouts[..at], sum)
+    }
+
     edit draws = draws_by_sum.get_or_insert(payout.pennies, zero)
     draws = draws.add(payout.draws)
   }
 
   var sums = draws_by_sum.map((pennies, draws) => Payout { pennies, draws })
+  prove pay_alike(sums, payouts)
   sums.sort_with((a, b) => a.pennies.compare(b.pennies) < 0)
   sums
 }
 
 fn fixed_prizes(game: Game, outcome: Outcome) -> Integer {
+  claim result.value() == paid_for(game, outcome, game.tiers.size)
+
   var pennies = zero
   for position, tier in game.tiers {
+    invariant pennies.value() == paid_for(game, outcome, position)
+
     if tier.prize is :fixed(prize) {
       pennies = pennies.add(outcome.lines.by_tier[position].mul_int(prize.units))
     }
@@ -63,6 +150,10 @@ fn Stakes.takings(self) -> Integer { @price.mul_int(@entries) }
 // Returns what `answer` gives for the exact chance of a shortfall, as `bounds.settle` does. It
 // tries the cheapest bounds first.
 pub fn Stakes.settle<T: Equal + Owned>(self, answer: fn(Fraction) -> T) -> T {
+  claim any close: Bounds {
+    close.hold(@chance()) and answer(close.low) == result and answer(close.high) == result
+  }
+
   if shortcut.shortfall_bounds(@payouts, @price, @entries).agreed(answer) is some(agreed) {
     return agreed
   }
@@ -75,22 +166,48 @@ pub fn Stakes.settle<T: Equal + Owned>(self, answer: fn(Fraction) -> T) -> T {
 }
 
 fn Stakes.chance_with(self, payouts: [Payout], bits: Size) -> Bounds {
+  claim result.hold(shortfall_with(payouts, @entries, @price.value()))
+
   totals.chance_within(payouts, @entries, @takings(), bits).complement()
 }
 
 // Smaller prizes can only make a shortfall less likely, and larger ones more. Prizes that are
 // multiples of a large unit have far fewer totals to count.
 fn Stakes.chance_in_units(self, unit: Integer) -> Bounds {
-  Bounds {
-    low: @chance_with(@payouts_in_units(unit, :floor), bounds.first_bits).low,
-    high: @chance_with(@payouts_in_units(unit, :ceiling), bounds.first_bits).high,
-  }
+  claim result.hold(@chance())
+
+  low = @chance_with_rounded(unit, :floor).low
+  high = @chance_with_rounded(unit, :ceiling).high
+  Bounds { low, high }
 }
 
-fn Stakes.payouts_in_units(self, unit: Integer, rounding: Round) -> List<Payout> {
-  merged(@payouts.map(payout => {
+fn Stakes.chance_with_rounded(self, unit: Integer, rounding: Round) -> Bounds {
+  claim if rounding == :floor { result.low.value().at_most(@chance()) }
+  claim if rounding == :ceiling { @chance().at_most(result.high.value()) }
+  claim @chance().bottom > 0
+
+  rounded = @payouts.map(payout => {
     Payout { ..payout, pennies: divided(payout.pennies, unit, rounding).mul(unit) }
-  }))
+  })
+
+  payouts = merged(rounded)
+  chance = @chance_with(payouts, bounds.first_bits)
+
+  spec takings = @price.value() * @entries
+  spec exact = shortfall_with(payouts, @entries, @price.value())
+  proof {
+    merging_keeps_ways(payouts, rounded, @entries, takings)
+    ways.same_draws(rounded, @payouts)
+    if rounding == :floor {
+      ways.larger_payouts_fit_less(@payouts, rounded, 0, @entries, takings)
+      ratio.order_is_transitive(chance.low.value(), exact, @chance())
+    } else if rounding == :ceiling {
+      ways.larger_payouts_fit_less(rounded, @payouts, 0, @entries, takings)
+      ratio.order_is_transitive(@chance(), exact, chance.high.value())
+    }
+  }
+
+  chance
 }
 
 // The units that are worth trying, largest first. Each is a tenth of the work of the next, or of

@@ -1,0 +1,281 @@
+// Why the stakes have the same chance of a shortfall as the listed draws.
+part of shortfall
+
+spec fn paid_for(game: Game, outcome: Outcome, tiers: Int) -> Int {
+  decreases tiers
+
+  if tiers <= 0 or tiers > game.tiers.size { return 0 }
+  earlier = paid_for(game, outcome, tiers - 1)
+  :fixed(prize) = game.tiers[tiers - 1].prize else return earlier
+  earlier + prize.units * outcome.lines.of(Size(tiers - 1))
+}
+
+proof fn paid_alike(
+  game: Game,
+  numbers: [List<Bool>],
+  outcome: Outcome,
+  draw: [List<Fate>],
+  tiers: Int,
+) {
+  require outcome.tallies(game, numbers, draw), tiers <= game.tiers.size
+  decreases tiers
+  claim paid_for(game, outcome, tiers) == paid_in(game, numbers, draw, tiers)
+
+  if tiers > 0 { paid_alike(game, numbers, outcome, draw, tiers - 1) }
+}
+
+spec fn are_payouts_of(payouts: [Payout], entry: Entry, game: Game) -> Bool {
+  payouts.size == entry.outcomes.size and every at, outcome in entry.outcomes {
+    payouts[at].draws.value() == outcome.draws.value()
+      and payouts[at].pennies.value() == paid_for(game, outcome, game.tiers.size)
+  }
+}
+
+proof fn chance_matches_listing(
+  entry: Entry,
+  game: Game,
+  numbers: [List<Bool>],
+  payouts: [Payout],
+  entries: Int,
+) {
+  require entry.counts(game, numbers), are_payouts_of(payouts, entry, game)
+  claim shortfall_with(payouts, entries, entry.lines.value() * game.price.units)
+    == chance_of(game, numbers, entries)
+
+  unfold entry.counts(game, numbers)
+  ways_match_listing(
+    entry,
+    game,
+    numbers,
+    payouts,
+    entries,
+    budget.takings_of(game, numbers, entries).top,
+  )
+  sums_agree(
+    payouts,
+    payout => payout.draws.value(),
+    entry.outcomes,
+    outcome => outcome.draws.value(),
+  )
+}
+
+proof fn ways_match_listing(
+  entry: Entry,
+  game: Game,
+  numbers: [List<Bool>],
+  payouts: [Payout],
+  entries: Int,
+  limit: Int,
+) {
+  require entry.counts(game, numbers), are_payouts_of(payouts, entry, game)
+  decreases entries
+  claim ways.within(payouts, entries, limit)
+    == ways_within(paid_in_each_draw(game, numbers), entries, limit)
+
+  if entries > 0 {
+    others = entries - 1
+    paid = paid_in_each_draw(game, numbers)
+    prove every outcome in entry.outcomes {
+      every draw in listing.draws(game.pools) {
+        if outcome.tallies(game, numbers, draw) {
+          ways.within(payouts, others, limit - paid_for(game, outcome, game.tiers.size))
+            == ways_within(paid, others, limit - paid_in(game, numbers, draw, game.tiers.size))
+        }
+      }
+    } by {
+      if outcome.tallies(game, numbers, draw) {
+        paid_alike(game, numbers, outcome, draw, game.tiers.size)
+        ways_match_listing(
+          entry,
+          game,
+          numbers,
+          payouts,
+          others,
+          limit - paid_for(game, outcome, game.tiers.size),
+        )
+      }
+    }
+
+    entry.sum_over_draws(
+      game,
+      numbers,
+      outcome => ways.within(payouts, others, limit - paid_for(game, outcome, game.tiers.size)),
+      draw => ways_within(paid, others, limit - paid_in(game, numbers, draw, game.tiers.size)),
+    )
+    sums_agree(
+      payouts,
+      payout => payout.draws.value() * ways.within(payouts, others, limit - payout.pennies.value()),
+      entry.outcomes,
+      outcome => outcome.draws.value()
+        * ways.within(payouts, others, limit - paid_for(game, outcome, game.tiers.size)),
+    )
+  }
+}
+
+proof fn sums_agree(
+  payouts: [Payout],
+  f: fn(Payout) -> Int,
+  outcomes: [Outcome],
+  g: fn(Outcome) -> Int,
+) {
+  require payouts.size == outcomes.size,
+    every at, payout in payouts { f(payout) == g(outcomes[at]) }
+  decreases payouts.size
+  claim payouts.sum(f) == outcomes.sum(g)
+
+  if payouts.size > 0 {
+    sums_agree(payouts[..payouts.size - 1], f, outcomes[..payouts.size - 1], g)
+  }
+}
+
+spec fn draws_paying(payouts: [Payout], sum: Integer) -> Int {
+  payouts.sum(payout => if payout.pennies == sum { payout.draws.value() } else { 0 })
+}
+
+spec fn pay_alike(a: [Payout], b: [Payout]) -> Bool {
+  every sum: Integer { draws_paying(a, sum) == draws_paying(b, sum) }
+}
+
+spec fn are_rising(payouts: [Payout]) -> Bool {
+  every at, payout in payouts {
+    every later in at..payouts.size { payout.pennies.value() <= payouts[later].pennies.value() }
+  }
+}
+
+proof fn merging_keeps_ways(a: [Payout], b: [Payout], entries: Int, limit: Int) {
+  require pay_alike(a, b)
+  decreases entries
+  claim ways.within(a, entries, limit) == ways.within(b, entries, limit)
+    and ways.all(a) == ways.all(b)
+
+  merging_keeps_sum(a, _ => 1, b, _ => 1)
+  if entries > 0 {
+    others = entries - 1
+    prove every payout in a {
+      ways.within(a, others, limit - payout.pennies.value())
+        == ways.within(b, others, limit - payout.pennies.value())
+    } by {
+      merging_keeps_ways(a, b, others, limit - payout.pennies.value())
+    }
+
+    merging_keeps_sum(
+      a,
+      pennies => ways.within(a, others, limit - pennies),
+      b,
+      pennies => ways.within(b, others, limit - pennies),
+    )
+  }
+}
+
+proof fn merging_keeps_sum(a: [Payout], f: fn(Int) -> Int, b: [Payout], g: fn(Int) -> Int) {
+  require pay_alike(a, b),
+    every payout in a { f(payout.pennies.value()) == g(payout.pennies.value()) }
+  claim a.sum(payout => payout.draws.value() * f(payout.pennies.value()))
+    == b.sum(payout => payout.draws.value() * g(payout.pennies.value()))
+
+  a_groups = a.map(payout => group_of(payout, f(payout.pennies.value())))
+  b_groups = b.map(payout => group_of(payout, g(payout.pennies.value())))
+  prove every sum: Integer { groups.size_of(a_groups, sum) == draws_paying(a, sum) }
+  prove every sum: Integer { groups.size_of(b_groups, sum) == draws_paying(b, sum) }
+  groups.regrouping(a_groups, b_groups)
+  prove groups.worth(a_groups) == a.sum(payout => payout.draws.value() * f(payout.pennies.value()))
+  prove groups.worth(b_groups) == b.sum(payout => payout.draws.value() * g(payout.pennies.value()))
+}
+
+spec fn group_of(payout: Payout, value: Int) -> Group<Integer> {
+  Group { key: payout.pennies, size: payout.draws.value(), value }
+}
+
+proof fn lowering_keeps_chance(
+  lowered: [Payout],
+  payouts: [Payout],
+  by: Int,
+  entries: Int,
+  price: Int,
+) {
+  require entries >= 0, ways.pay_more(payouts, lowered, by), ways.pay_more(lowered, payouts, -by)
+  claim shortfall_with(lowered, entries, price - by) == shortfall_with(payouts, entries, price)
+
+  ways.same_draws(lowered, payouts)
+  ways.larger_payouts_fit_less(payouts, lowered, by, entries, (price - by) * entries)
+  ways.larger_payouts_fit_less(lowered, payouts, -by, entries, price * entries)
+}
+
+proof fn extremes_decide(payouts: [Payout], entries: Int, price: Int) {
+  spec within = ways.within(payouts, entries, price * entries)
+
+  require payouts.size > 0, are_rising(payouts), entries >= 1
+
+  claim (within > 0) == (payouts[0].pennies.value() <= price)
+  claim (within < power(ways.all(payouts), entries))
+    == (payouts[payouts.size - 1].pennies.value() > price)
+  claim 0 <= within <= power(ways.all(payouts), entries)
+
+  ways.within_is_a_share(payouts, entries, price * entries)
+  least_decides(payouts, 0, entries, price * entries)
+  most_decides(payouts, payouts.size - 1, entries, price * entries)
+}
+
+// There's a way to stay within the limit just if every entry can be paid the least.
+proof fn least_decides(payouts: [Payout], at: Int, entries: Int, limit: Int) {
+  require 0 <= at < payouts.size, entries >= 0
+  require every payout in payouts { payout.pennies.value() >= payouts[at].pennies.value() }
+  decreases entries
+  claim (ways.within(payouts, entries, limit) > 0)
+    == (payouts[at].pennies.value() * entries <= limit)
+
+  if entries > 0 {
+    others = entries - 1
+    least = payouts[at].pennies.value()
+    prove every payout in payouts {
+      ways.within(payouts, others, limit - payout.pennies.value()) >= 0
+        and (ways.within(payouts, others, limit - payout.pennies.value()) > 0)
+          == (least * others <= limit - payout.pennies.value())
+    } by {
+      least_decides(payouts, at, others, limit - payout.pennies.value())
+      ways.within_is_a_share(payouts, others, limit - payout.pennies.value())
+    }
+
+    one_term_decides(
+      payouts,
+      at,
+      payout => ways.within(payouts, others, limit - payout.pennies.value()),
+    )
+  }
+}
+
+// There's a way to go over the limit just if paying every entry the most does.
+proof fn most_decides(payouts: [Payout], at: Int, entries: Int, limit: Int) {
+  require 0 <= at < payouts.size, entries >= 0
+  require every payout in payouts { payout.pennies.value() <= payouts[at].pennies.value() }
+  decreases entries
+  claim (ways.within(payouts, entries, limit) < power(ways.all(payouts), entries))
+    == (payouts[at].pennies.value() * entries > limit)
+
+  if entries > 0 {
+    others = entries - 1
+    most = payouts[at].pennies.value()
+    all = power(ways.all(payouts), others)
+    prove every payout in payouts {
+      ways.within(payouts, others, limit - payout.pennies.value()) <= all
+        and (ways.within(payouts, others, limit - payout.pennies.value()) < all)
+          == (most * others > limit - payout.pennies.value())
+    } by {
+      most_decides(payouts, at, others, limit - payout.pennies.value())
+      ways.within_is_a_share(payouts, others, limit - payout.pennies.value())
+    }
+
+    one_term_decides(
+      payouts,
+      at,
+      payout => all - ways.within(payouts, others, limit - payout.pennies.value()),
+    )
+    ways.weighted_constant(payouts, all)
+  }
+}
+
+proof fn one_term_decides(payouts: [Payout], at: Int, f: fn(Payout) -> Int) {
+  require 0 <= at < payouts.size
+  require every payout in payouts { f(payout) >= 0 and (f(payout) == 0 or f(payouts[at]) > 0) }
+  claim (payouts.sum(payout => payout.draws.value() * f(payout)) > 0) == (f(payouts[at]) > 0)
+}
