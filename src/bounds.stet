@@ -21,10 +21,24 @@ pub fn Bounds.add(self, other: Bounds) -> Bounds {
 }
 
 pub fn Bounds.minus(self, value: Fraction) -> Bounds {
+  claim every exact: Ratio {
+    if @hold(exact) { result.hold(exact.minus(value.value())) }
+  } by {
+    ratio.subtracting_keeps_order(@low.value(), exact, value.value())
+    ratio.subtracting_keeps_order(exact, @high.value(), value.value())
+  }
+
   Bounds { low: @low.sub(value), high: @high.sub(value) }
 }
 
 pub fn Bounds.subtracted_from(self, value: Fraction) -> Bounds {
+  claim every exact: Ratio {
+    if @hold(exact) { result.hold(value.value().minus(exact)) }
+  } by {
+    ratio.subtracting_keeps_order(@low.value(), exact, value.value())
+    ratio.subtracting_keeps_order(exact, @high.value(), value.value())
+  }
+
   Bounds { low: value.sub(@high), high: value.sub(@low) }
 }
 
@@ -35,6 +49,15 @@ pub fn Bounds.complement(self) -> Bounds {
 
 // `factor` mustn't be negative.
 pub fn Bounds.times(self, factor: Fraction) -> Bounds {
+  claim every exact: Ratio {
+    if @hold(exact) and not factor.top.negative { result.hold(exact.times(factor.value())) }
+  } by {
+    if @hold(exact) and not factor.top.negative {
+      ratio.scaling_keeps_order(@low.value(), exact, factor.value())
+      ratio.scaling_keeps_order(exact, @high.value(), factor.value())
+    }
+  }
+
   Bounds { low: @low.mul(factor), high: @high.mul(factor) }
 }
 
@@ -82,11 +105,11 @@ pub fn Bounds.agreed<T: Equal + Owned>(self, answer: fn(Fraction) -> T) -> T? {
   if for_low == answer(@high) { for_low } else { none }
 }
 
-// Asks for bounds with more and more bits, until they agree on the answer.
-pub fn settle<T: Equal + Owned>(bounds_at: fn(Size) -> Bounds, answer: fn(Fraction) -> T) -> T {
+// Asks again with more and more bits, until the bounds are close enough to give an answer.
+pub fn settle<T: Owned>(answer_at: fn(Size) -> T?) -> T {
   var bits: Size = first_bits
   loop {
-    if bounds_at(bits).agreed(answer) is some(agreed) { return agreed }
+    if answer_at(bits) is some(answer) { return answer }
     bits *= 2
   }
 }
@@ -102,6 +125,10 @@ test "the bounds hold the power, and become exact" (top: u8, bottom: u8, exponen
 test "a tie is settled" {
   third = Fraction.of_ints(1, 3)
   exact = Fraction { top: one, bottom: Integer.from_int(3).pow(1000) }
-  expect settle(bits => power(third, Integer.from_int(1000), bits), it => it.is_at_most(exact))
-  expect settle(bits => power(third, Integer.from_int(1000), bits), it => exact.is_at_most(it))
+  expect settle(
+    bits => power(third, Integer.from_int(1000), bits).agreed(it => it.is_at_most(exact))
+  )
+  expect settle(
+    bits => power(third, Integer.from_int(1000), bits).agreed(it => exact.is_at_most(it))
+  )
 }

@@ -1,7 +1,44 @@
 // Writes numbers for people. This is the only module that rounds a result.
+part proofs/figures
+
 import big { Integer }
 import ./bounds { Bounds }
 import ./fraction { Fraction }
+import ./ratio { Ratio }
+
+// A rounded number, in units of the last of its decimal places.
+pub data Figure { units: Integer, places: Size }
+
+pub spec fn Figure.value(self) -> Ratio {
+  claim result.bottom > 0
+
+  Ratio { top: @units.value(), bottom: big.power(10, @places) }
+}
+
+// Whether it's less than one unit from the exact value, and on the side that `rounding` names.
+pub spec fn Figure.is_rounded(self, exact: Ratio, rounding: Round) -> Bool {
+  big.is_rounded_quotient(
+    @units.value(),
+    exact.top * big.power(10, @places),
+    exact.bottom,
+    rounding,
+  )
+}
+
+fn Figure.of(value: Fraction, places: Size, rounding: Round) -> Figure {
+  claim result.is_rounded(value.value(), rounding) and result.places == places
+
+  Figure { units: value.rounded(places, rounding), places }
+}
+
+pub fn Figure.text(self) -> Text {
+  require @units.sign() >= 0
+
+  digits = "{@units}".pad_start(@places + 1, '0')
+  point = digits.size - @places
+  whole = digits[..point].with_commas()
+  if @places == 0 { whole } else { "{whole}.{digits[point..]}" }
+}
 
 pub fn count(number: Integer) -> Text { "{number}".with_commas() }
 
@@ -12,7 +49,7 @@ pub fn exact(value: Fraction) -> Text {
 }
 
 pub fn decimal(value: Fraction, places: Size, rounding: Round) -> Text {
-  with_point(value.rounded(places, rounding), places)
+  Figure.of(value, places, rounding).text()
 }
 
 // Writes a sum of money in full, with any part of a penny. Its decimal digits have to end, as those
@@ -23,43 +60,119 @@ pub fn exact_money(value: Fraction) -> Text {
   decimal(value, places, :floor)
 }
 
-// Like `decimal`, for a value that's known by its bounds. The result is that of the exact value.
-pub fn settled_decimal(bounds_at: fn(Size) -> Bounds, places: Size, rounding: Round) -> Text {
-  with_point(bounds.settle(bounds_at, value => value.rounded(places, rounding)), places)
+// Rounds a value that's known by its bounds to two places. The result is that of the exact value.
+pub fn settled(bounds_at: fn(Size) -> Bounds, rounding: Round) -> Figure {
+  bounds.settle(bits => agreed_figure(bounds_at(bits), rounding))
 }
+
+fn agreed_figure(close: Bounds, rounding: Round) -> Figure? {
+  claim if result is some(figure) and rounding is :floor | :ceiling {
+    figure.places == 2 and every value: Ratio {
+      if close.hold(value) { figure.is_rounded(value, rounding) }
+    }
+  }
+
+  figure = try close.agreed(value => Figure.of(value, 2, rounding))
+  prove every value: Ratio {
+    if close.hold(value) and rounding is :floor | :ceiling { figure.is_rounded(value, rounding) }
+  } by {
+    if close.hold(value) and rounding is :floor | :ceiling {
+      rounds_alike_in_between(figure, close.low.value(), value, close.high.value(), rounding)
+    }
+  }
+
+  figure
+}
+
+pub fn significant(value: Fraction, rounding: Round) -> Text {
+  four_digits(value, rounding).short_text()
+}
+
+fn Figure.short_text(self) -> Text { @text().without_trailing_zeros() }
 
 // Keeps the whole part, and enough decimal places to show four significant digits.
-pub fn significant(value: Fraction, rounding: Round) -> Text {
-  if value.top.is_zero() { return "0" }
+fn four_digits(value: Fraction, rounding: Round) -> Figure {
+  claim result.is_rounded(value.value(), rounding)
+  claim value.top.is_zero() or result.units.value() >= 1000
+
+  if value.top.is_zero() { return Figure.of(value, 0, rounding) }
   var places = 0
   while value.rounded(places, :floor).compare(Integer.from_int(1000)) < 0 { places += 1 }
-  decimal(value, places, rounding).without_trailing_zeros()
+  Figure.of(value, places, rounding)
 }
 
-// A chance of harm that's neither 0 nor 1. Rounding means that it never looks smaller than it is.
-pub fn risk(chance: Fraction) -> Text {
-  if not Fraction.of_ints(1, 1_000_000_000).is_at_most(chance) { return "less than 1 in a billion" }
-  if not chance.is_at_most(Fraction.of_ints(9999, 10_000)) { return "more than 99.99%" }
-  percent = significant(chance.mul(Fraction.of_ints(100, 1)), :ceiling)
-  "{percent}% (1 in {significant(chance.inverse(), :floor)})"
+// A chance of harm that's neither 0 nor 1.
+pub type RiskFigure = tiny | near_certain | about(percent: Figure, one_in: Figure)
+
+// Whether what it says is true of this chance. A figure never makes the chance look smaller.
+pub spec fn RiskFigure.describes(self, chance: Ratio) -> Bool {
+  match self {
+    :tiny => not Ratio { top: 1, bottom: 1_000_000_000 }.at_most(chance)
+    :near_certain => not chance.at_most(Ratio { top: 9999, bottom: 10_000 })
+    :about(percent, one_in) => chance.top > 0
+      and percent.is_rounded(Ratio { ..chance, top: 100 * chance.top }, :ceiling)
+      and one_in.is_rounded(chance.inverse(), :floor)
+      and percent.units.value() >= 1000
+      and one_in.units.value() >= 1000
+  }
 }
 
-fn with_point(units: Integer, places: Size) -> Text {
-  require units.sign() >= 0
+fn RiskFigure.of(chance: Fraction) -> RiskFigure {
+  claim result.describes(chance.value())
 
-  digits = "{units}".pad_start(places + 1, '0')
-  point = digits.size - places
-  whole = digits[..point].with_commas()
-  if places == 0 { whole } else { "{whole}.{digits[point..]}" }
+  if not Fraction.of_ints(1, 1_000_000_000).is_at_most(chance) { return :tiny }
+  if not chance.is_at_most(Fraction.of_ints(9999, 10_000)) { return :near_certain }
+  percent = four_digits(chance.mul(Fraction.of_ints(100, 1)), :ceiling)
+  :about(percent, four_digits(chance.inverse(), :floor))
+}
+
+// Returns none unless the bounds are close enough to tell.
+pub fn RiskFigure.agreed(close: Bounds) -> RiskFigure? {
+  claim every chance: Ratio {
+    if result is some(figure) and close.hold(chance) { figure.describes(chance) }
+  } by {
+    if result is some(agreed) and close.hold(chance) { describes_in_between(agreed, close, chance) }
+  }
+
+  close.agreed(chance => RiskFigure.of(chance))
+}
+
+pub fn RiskFigure.text(self) -> Text {
+  match self {
+    :tiny => "less than 1 in a billion"
+    :near_certain => "more than 99.99%"
+    :about(percent, one_in) => "{percent.short_text()}% (1 in {one_in.short_text()})"
+  }
 }
 
 // Odds are rounded against the player: a win never looks likelier than it is, nor a loss rarer.
-pub fn winning_odds(chance: Fraction) -> Text { odds(chance, :ceiling) }
-pub fn losing_odds(chance: Fraction) -> Text { odds(chance, :floor) }
+pub fn winning_odds(chance: Fraction) -> Text { odds(wins_one_in(chance)) }
+pub fn losing_odds(chance: Fraction) -> Text { odds(loses_one_in(chance)) }
 
-fn odds(chance: Fraction, rounding: Round) -> Text {
-  if chance.top.is_zero() { return "never" }
-  "1 in {decimal(chance.inverse(), 2, rounding)}"
+fn wins_one_in(chance: Fraction) -> Figure? {
+  claim (result is none) == (chance.top.value() == 0)
+  claim if result is some(one_in) {
+    one_in.value().inverse().at_most(chance.value())
+      and one_in.is_rounded(chance.value().inverse(), :ceiling)
+  }
+
+  if chance.top.is_zero() { return none }
+  Figure.of(chance.inverse(), 2, :ceiling)
+}
+
+fn loses_one_in(chance: Fraction) -> Figure? {
+  claim (result is none) == (chance.top.value() == 0)
+  claim if result is some(one_in) {
+    chance.value().at_most(one_in.value().inverse())
+      and one_in.is_rounded(chance.value().inverse(), :floor)
+  }
+
+  if chance.top.is_zero() { return none }
+  Figure.of(chance.inverse(), 2, :floor)
+}
+
+fn odds(one_in: Figure?) -> Text {
+  if one_in is some(figure) { "1 in {figure.text()}" } else { "never" }
 }
 
 expect exact(Fraction.of_ints(43, 601_304_088)) == "1/13,983,816"
@@ -77,7 +190,7 @@ expect winning_odds(Fraction.of_ints(3, 3)) == "1 in 1.00"
 expect winning_odds(Fraction.of_ints(99_999, 100_000)) == "1 in 1.01"
 expect winning_odds(Fraction.of_ints(3, 10_000)) == "1 in 3,333.34"
 expect losing_odds(Fraction.of_ints(99_999, 100_000)) == "1 in 1.00"
-expect risk(Fraction.of_ints(1, 3)) == "33.34% (1 in 3)"
-expect risk(Fraction.of_ints(3, 10_000)) == "0.03% (1 in 3,333)"
-expect risk(Fraction.of_ints(1, 1_000_000_001)) == "less than 1 in a billion"
-expect risk(Fraction.of_ints(99_991, 100_000)) == "more than 99.99%"
+expect RiskFigure.of(Fraction.of_ints(1, 3)).text() == "33.34% (1 in 3)"
+expect RiskFigure.of(Fraction.of_ints(3, 10_000)).text() == "0.03% (1 in 3,333)"
+expect RiskFigure.of(Fraction.of_ints(1, 1_000_000_001)).text() == "less than 1 in a billion"
+expect RiskFigure.of(Fraction.of_ints(99_991, 100_000)).text() == "more than 99.99%"

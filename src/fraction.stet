@@ -28,6 +28,8 @@ pub fn Fraction.add(self, other: Fraction) -> Fraction {
 }
 
 pub fn Fraction.sub(self, other: Fraction) -> Fraction {
+  claim result.value() == @value().minus(other.value())
+
   @add(Fraction { top: other.top.neg(), bottom: other.bottom })
 }
 

@@ -12,6 +12,10 @@ pub spec fn Ratio.times(self, other: Ratio) -> Ratio {
   Ratio { top: @top * other.top, bottom: @bottom * other.bottom }
 }
 
+pub spec fn Ratio.minus(self, other: Ratio) -> Ratio { @plus(Ratio { ..other, top: -other.top }) }
+
+pub spec fn Ratio.inverse(self) -> Ratio { Ratio { top: @bottom, bottom: @top } }
+
 pub spec fn Ratio.from_one(self) -> Ratio { Ratio { top: @bottom - @top, bottom: @bottom } }
 
 pub spec fn Ratio.to_the(self, exponent: Int) -> Ratio {
@@ -29,6 +33,13 @@ pub proof fn sums_keep_order(a: Ratio, b: Ratio, c: Ratio, d: Ratio) {
   require a.bottom > 0, b.bottom > 0, c.bottom > 0, d.bottom > 0
   require a.at_most(b), c.at_most(d)
   claim a.plus(c).at_most(b.plus(d))
+}
+
+pub proof fn subtracting_keeps_order(a: Ratio, b: Ratio, c: Ratio) {
+  require c.bottom > 0
+  claim if a.at_most(b) {
+    a.minus(c).at_most(b.minus(c)) and c.minus(b).at_most(c.minus(a))
+  }
 }
 
 pub proof fn scaling_keeps_order(a: Ratio, b: Ratio, factor: Ratio) {

@@ -3,11 +3,11 @@ import big { Integer }
 import unicode
 import ./budget { Cost, Forecast }
 import ./entry { Entry }
-import ./figures
+import ./figures { Figure, RiskFigure }
 import ./fraction { Fraction }
 import ./game { Amount, Condition, Game, Hits, Money, Pool, Prize }
 import ./odds { LineOdds, Unwinnable }
-import ./shortfall { Risk }
+import ./shortfall { Risk, Stakes }
 
 fn money(sum: Money) -> Text { sum.text().with_commas() }
 
@@ -177,16 +177,21 @@ pub fn payouts(game: Game, entry: Entry, forecast: Forecast) -> Text {
 
 // The payout as money, and as a percentage of the takings if there are any.
 fn payout_cells(costs: [Cost], forecast: Forecast) -> List<Text> {
-  payout = scaled_payout(costs, forecast, Fraction.of_ints(1, 1))
+  payout = scaled_payout(costs, forecast, Fraction.of_ints(1, 1)).text()
   if forecast.takings.top.is_zero() { return [payout, "-"] }
   percent = scaled_payout(costs, forecast, forecast.takings.inverse().mul(Fraction.of_ints(100, 1)))
-  [payout, "{percent}%"]
+  [payout, "{percent.text()}%"]
 }
 
-fn scaled_payout(costs: [Cost], forecast: Forecast, scale: Fraction) -> Text {
-  figures.settled_decimal(
+fn scaled_payout(costs: [Cost], forecast: Forecast, scale: Fraction) -> Figure {
+  require not scale.top.negative
+
+  // A payout never looks smaller than it is.
+  spec exact = budget.exact_payout(costs, forecast.entries).times(scale.value())
+  claim exact.at_most(result.value()) and result.is_rounded(exact, :ceiling) and result.places == 2
+
+  figures.settled(
     bits => budget.expected_payout(costs, forecast.entries, bits).times(scale),
-    2,
     :ceiling,
   )
 }
@@ -194,25 +199,41 @@ fn scaled_payout(costs: [Cost], forecast: Forecast, scale: Fraction) -> Text {
 pub fn verdict(forecast: Forecast, is_within: Bool) -> Text {
   limit = figures.exact_money(forecast.budget)
   if is_within {
-    spare = figures.settled_decimal(
-      bits => forecast.payout(bits).subtracted_from(forecast.budget),
-      2,
-      :floor,
-    )
-    "WITHIN BUDGET: the expected payout leaves {spare} of the budget of {limit}.\n"
+    "WITHIN BUDGET: the expected payout leaves {spare(forecast).text()} of the budget of {limit}.\n"
   } else {
-    excess =
-      figures.settled_decimal(bits => forecast.payout(bits).minus(forecast.budget), 2, :ceiling)
-    "OVER BUDGET: the expected payout is {excess} more than the budget of {limit}.\n"
+    over = excess(forecast).text()
+    "OVER BUDGET: the expected payout is {over} more than the budget of {limit}.\n"
   }
+}
+
+fn spare(forecast: Forecast) -> Figure {
+  // What's left of the budget never looks larger than it is.
+  spec exact = forecast.budget.value().minus(budget.exact_payout(forecast.costs, forecast.entries))
+  claim result.value().at_most(exact) and result.is_rounded(exact, :floor) and result.places == 2
+
+  figures.settled(bits => forecast.payout(bits).subtracted_from(forecast.budget), :floor)
+}
+
+fn excess(forecast: Forecast) -> Figure {
+  // An overspend never looks smaller than it is.
+  spec exact = budget.exact_payout(forecast.costs, forecast.entries).minus(forecast.budget.value())
+  claim exact.at_most(result.value()) and result.is_rounded(exact, :ceiling) and result.places == 2
+
+  figures.settled(bits => forecast.payout(bits).minus(forecast.budget), :ceiling)
 }
 
 pub fn shortfall_chance(risk: Risk) -> Text {
   chance: Text = match risk {
     :impossible => "none, since no entry can win more in fixed prizes than it costs"
     :certain => "100%, since every entry wins more in fixed prizes than it costs"
-    :possible(stakes) => stakes.settle(figures.risk)
+    :possible(stakes) => risk_figure(stakes).text()
   }
 
   "Chance that fixed prizes exceed the takings: {chance}.\n"
+}
+
+fn risk_figure(stakes: Stakes) -> RiskFigure {
+  claim result.describes(stakes.chance())
+
+  stakes.settle(close => RiskFigure.agreed(close))
 }

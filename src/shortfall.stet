@@ -147,22 +147,15 @@ fn fixed_prizes(game: Game, outcome: Outcome) -> Integer {
 
 fn Stakes.takings(self) -> Integer { @price.mul_int(@entries) }
 
-// Returns what `answer` gives for the exact chance of a shortfall, as `bounds.settle` does. It
+// Gives `answer` closer and closer bounds on the chance of a shortfall, until it has an answer. It
 // tries the cheapest bounds first.
-pub fn Stakes.settle<T: Equal + Owned>(self, answer: fn(Fraction) -> T) -> T {
-  claim any close: Bounds {
-    close.hold(@chance()) and answer(close.low) == result and answer(close.high) == result
-  }
-
-  if shortcut.shortfall_bounds(@payouts, @price, @entries).agreed(answer) is some(agreed) {
-    return agreed
-  }
-
+pub fn Stakes.settle<T: Owned>(self, answer: fn(Bounds) -> T?) -> T {
+  if answer(shortcut.shortfall_bounds(@payouts, @price, @entries)) is some(found) { return found }
   for unit in @coarse_units() {
-    if @chance_in_units(unit).agreed(answer) is some(agreed) { return agreed }
+    if answer(@chance_in_units(unit)) is some(found) { return found }
   }
 
-  bounds.settle(bits => @chance_with(@payouts, bits), answer)
+  bounds.settle(bits => answer(@chance_with(@payouts, bits)))
 }
 
 fn Stakes.chance_with(self, payouts: [Payout], bits: Size) -> Bounds {

@@ -17,7 +17,7 @@ test "the chance of a shortfall is its share of every draw and every set of entr
     :certain => expect short == payouts.size
     :possible(stakes) => {
       expect 0 < short < payouts.size
-      expect stakes.settle(chance => chance.in_lowest_terms())
+      expect stakes.settle(close => close.agreed(chance => chance.in_lowest_terms()))
         == Fraction.of_ints(short, payouts.size).in_lowest_terms()
     }
   }
