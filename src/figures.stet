@@ -193,4 +193,24 @@ expect losing_odds(Fraction.of_ints(99_999, 100_000)) == "1 in 1.00"
 expect RiskFigure.of(Fraction.of_ints(1, 3)).text() == "33.34% (1 in 3)"
 expect RiskFigure.of(Fraction.of_ints(3, 10_000)).text() == "0.03% (1 in 3,333)"
 expect RiskFigure.of(Fraction.of_ints(1, 1_000_000_001)).text() == "less than 1 in a billion"
+expect RiskFigure.of(Fraction.of_ints(1, 1_000_000_000)).text() == "0.0000001% (1 in 1,000,000,000)"
+expect RiskFigure.of(Fraction.of_ints(9999, 10_000)).text() == "99.99% (1 in 1)"
 expect RiskFigure.of(Fraction.of_ints(99_991, 100_000)).text() == "more than 99.99%"
+
+test "a figure's text has all its digits, and its point in the right place" (
+  units: u64,
+  places: u8,
+) {
+  text = Figure { units: big.Nat.from_u64(units).to_integer(), places }.text()
+  (whole, decimals) = text.cut('.')
+  expect (decimals else "").size == Int(places) and whole.size > 0
+  expect text.replace(",", "").replace(".", "").to_u64() == units
+}
+
+test "an exact fraction keeps its value, in its lowest terms" (top: u32, below: u32, common: u16) {
+  (bottom, factor) = (Int(below) + 1, Int(common) + 1)
+  divisor = Int(top).gcd(bottom)
+  over: Text = if bottom == divisor { "" } else { "/{(bottom / divisor).with_commas()}" }
+  expect exact(Fraction.of_ints(factor * top, factor * bottom))
+    == "{(top / divisor).with_commas()}{over}"
+}

@@ -1,3 +1,5 @@
+import ./model { GameSeed }
+
 const full_game = """
   # A comment
   name: Lotto: the #1 draw
@@ -44,6 +46,11 @@ test "every part of a game is read" {
       },
     ],
   }
+}
+
+test "any game reads back as it was written" (seed: GameSeed, price: Money, budget: Amount) {
+  game = Game { ..seed.game(max_balls: 200), price, budget }
+  if not game.tiers.is_empty() { expect parse(model.file_text(game)) == game }
 }
 
 test "a file from a Windows editor reads the same" {

@@ -62,6 +62,67 @@ test "a game with two pools has its published odds" with scenarios {
   })
 }
 
+const village: [u8] = embed "../examples/village.game"
+
+const village_report = """
+  Village Hall Lotto
+  A line costs 2.00, and the payout budget is 50% of takings.
+  Pool main: pick 4 of 24; draw 4, then 1 bonus.
+
+  Tier             Needs                      Prize
+  Jackpot          4+ main                    shares 20% of takings
+  Three and bonus  3+ main and 1+ main bonus  500.00
+  Three            3+ main                    25.00
+  Two              2+ main                    2.00
+
+  Odds for one line, which wins only its highest tier (rounded against the player)
+  Tier               Draws  Exact chance            Odds
+  Jackpot               20      1/10,626  1 in 10,626.00
+  Three and bonus       80       2/5,313   1 in 2,656.50
+  Three              1,520      38/5,313     1 in 139.82
+  Two               22,800     190/1,771       1 in 9.33
+  Any prize         24,420        37/322       1 in 8.71
+  No prize         188,100       285/322       1 in 1.12
+  All draws        212,520
+
+  Odds for an entry of 6 main numbers, which plays 15 lines
+  Tier             Best in draws  Odds as best  Won in draws  Odds of winning  Average lines
+  Jackpot                    300   1 in 708.40           300      1 in 708.40        5/3,542
+  Three and bonus          1,080   1 in 196.78         1,110      1 in 191.46       10/1,771
+  Three                    6,120    1 in 34.73         7,500       1 in 28.34      190/1,771
+  Two                     45,900     1 in 4.64        53,400        1 in 3.98    2,850/1,771
+  Any prize               53,400     1 in 3.98
+  No prize               159,120     1 in 1.33
+  All draws              212,520
+
+  Winning lines in each tier for that entry
+  Entry matches          Draws  Jackpot  Three and bonus  Three  Two
+  4 main, 1 main bonus      30        1                4      4    6
+  4 main                   270        1                0      8    6
+  3 main, 1 main bonus   1,080        0                1      2    9
+  3 main                 6,120        0                0      3    9
+  2 main, 1 main bonus   9,180        0                0      0    6
+  2 main                36,720        0                0      0    6
+
+  Expected from 200 random entries, with takings of 6,000.00 (payouts are rounded up)
+  Tier             Winning lines    Payout  Of takings
+  Jackpot                 0.2823    295.35       4.93%
+  Three and bonus          1.129    564.66       9.42%
+  Three                    21.45    536.43       8.95%
+  Two                      321.8    643.71      10.73%
+  Total                           2,040.13      34.01%
+
+  WITHIN BUDGET: the expected payout leaves 959.87 of the budget of 3,000.00.
+  Chance that fixed prizes exceed the takings: 0.02235% (1 in 4,475).
+  """
+
+test "the sample game's whole report is as it should be" with scenarios {
+  with_game(village.utf8_lossy(), () => {
+    expect run_command("game --entries 200 --cover main=6")
+      == CommandResult { exit_code: 0, stdout: "{village_report}\n" }
+  })
+}
+
 test "a tier that can never be won is flagged, with exit code 1" with scenarios {
   late = "tier Late: 4 main and 1 main bonus pays 200"
   full = "tier Full: 6 main and 1 main bonus pays 200"

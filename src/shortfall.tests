@@ -40,3 +40,28 @@ test "bounds from rounded prizes hold the exact chance" (
   rough = stakes.chance_in_units(Integer.from_int(Int(unit) + 1))
   expect rough.low.is_at_most(exact.low) and exact.high.is_at_most(rough.high)
 }
+
+// The proofs don't say that an answer is ever found. These takings are large enough for the rounded
+// prizes to be tried first, and odd enough that they sometimes don't settle it.
+test "the chance is found for prizes of odd pennies" (
+  prizes: [u16; 3],
+  extra: u16,
+  more_entries: u8,
+) {
+  entries = 2 + Int(more_entries) % 4
+  price = 5000 + Int(extra) % 20_000
+  paid: List<Int> = [0, 1 + Int(prizes[0]), price + Int(prizes[1]), 2 * price + Int(prizes[2])]
+
+  var all_totals: List<Int> = [0]
+  for _ in 0..entries {
+    all_totals = all_totals.flat_map(total => paid.map(next => total + next))
+  }
+
+  short = all_totals.count(total => total > price * entries)
+
+  payouts =
+    paid.map(pennies => Payout { pennies: Integer.from_int(pennies), draws: zero.add_int(1) })
+  :possible(stakes) = risk_of(payouts, Integer.from_int(price), entries) else panic("it's possible")
+  expect stakes.settle(close => close.agreed(chance => chance.in_lowest_terms()))
+    == Fraction.of_ints(short, all_totals.size).in_lowest_terms()
+}
