@@ -54,7 +54,6 @@ pub fn Bounds.times(self, factor: Fraction) -> Bounds {
   } by {
     if @hold(exact) and not factor.top.negative {
       ratio.scaling_keeps_order(@low.value(), exact, factor.value())
-      ratio.scaling_keeps_order(exact, @high.value(), factor.value())
     }
   }
 

@@ -83,7 +83,6 @@ pub fn Forecast.new(game: Game, entry: Entry, entries: EntryCount) -> Forecast {
     if entry.counts(game, numbers.by_pool) { result.is_for(game, numbers.by_pool) }
   } by {
     if entry.counts(game, numbers.by_pool) {
-      unfold entry.counts(game, numbers.by_pool)
       costs_add_up(result.costs, game, numbers.by_pool, entries, game.tiers.size)
     }
   }
@@ -101,7 +100,6 @@ fn cost_of(game: Game, entry: Entry, entries: EntryCount, takings: Fraction, tie
       result.value(entries) == payout_of(game, numbers.by_pool, entries, tier)
     }
   } by {
-    unfold entry.counts(game, numbers.by_pool)
     ratio.powers_of_zero_and_one(entries)
   }
 
@@ -165,7 +163,6 @@ pub fn expected_payout(costs: [Cost], entries: EntryCount, bits: Size) -> Bounds
     spec exact = chance.times(cost.sum.value())
     spec earlier = exact_payout(costs[..at], entries)
     prove somebody_wins.hold(chance)
-    proof ratio.scaling_keeps_order(somebody_wins.low.value(), chance, cost.sum.value())
     proof ratio.sums_keep_order(total.low.value(), earlier, payout.low.value(), exact)
     proof ratio.sums_keep_order(earlier, total.high.value(), exact, payout.high.value())
     total = total.add(payout)

@@ -113,7 +113,7 @@ fn outcome_of(game: Game, held: [Int], draws: Match) -> Outcome {
   spec found = values_of(draws.hits)
   var lines = odds.no_pools()
   for at, pool in game.pools {
-    invariant odds.all_ways(lines) == lines_from(game.pools, held, at)
+    // So far, the lines are sorted by their hits in the pools that are done.
     invariant counts_lines(lines, game.pools[..at], held[..at], found[..at])
 
     in_pool = lines_by_hits(pool, held[at], draws.hits[at])

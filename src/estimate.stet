@@ -129,10 +129,6 @@ proof fn shifting_rounds_down(number: Int, kept: Int, dropped: Int, from: Int, t
   require kept * two_to(dropped) <= number
   require dropped == to - from or number < two_to(dropped)
   claim kept * two_to(to) <= number * two_to(from)
-
-  big.exponents_add(2, from, to - from)
-  big.power_of_two_is_monotonic(dropped, to - from)
-  prove kept * two_to(to - from) <= number
 }
 
 // Bounds on this count as a share of `whole`, of which it has to be a part.

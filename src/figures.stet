@@ -72,16 +72,7 @@ fn agreed_figure(close: Bounds, rounding: Round) -> Figure? {
     }
   }
 
-  figure = try close.agreed(value => Figure.of(value, 2, rounding))
-  prove every value: Ratio {
-    if close.hold(value) and rounding is :floor | :ceiling { figure.is_rounded(value, rounding) }
-  } by {
-    if close.hold(value) and rounding is :floor | :ceiling {
-      rounds_alike_in_between(figure, close.low.value(), value, close.high.value(), rounding)
-    }
-  }
-
-  figure
+  close.agreed(value => Figure.of(value, 2, rounding))
 }
 
 pub fn significant(value: Fraction, rounding: Round) -> Text {

@@ -123,7 +123,6 @@ proof fn pool_total_matches_listing(balls: Int, main: Int, bonus: Int) {
     pool_total_matches_listing(balls - 1, main - 1, bonus)
     pool_total_matches_listing(balls - 1, main, bonus - 1)
     pool_total_matches_listing(balls - 1, main, bonus)
-    one_more_ball(balls, main, bonus)
   }
 }
 

@@ -44,8 +44,6 @@ pub proof fn regrouping<K: Equal>(a: [Group<K>], b: [Group<K>]) {
 
       regrouping(other_a, other_b)
     }
-  } else if b.first() is some(y) {
-    key_is_used(b, y.key)
   }
 }
 

@@ -1,5 +1,4 @@
 // The proof of J. C. P. Miller's recurrence, which totals.stet describes. None of this runs.
-import big
 import ./totals { Payout }
 import ./ways { exactly }
 
@@ -21,7 +20,6 @@ pub proof fn recurrence(payouts: [Payout], entries: Int, total: Int) {
 
   terms_in_two_parts(payouts, payouts, entries, total)
   entries_are_paid_alike(payouts, entries + 1, total)
-  prove terms(payouts, payouts, entries, total) == 0
 }
 
 // The ways to reach a total with one more entry, which is paid one of `first`.
@@ -101,12 +99,6 @@ proof fn first_and_others(first: [Payout], payouts: [Payout], others: Int, total
 
   if first.last() is some(payout) {
     first_and_others(first[..first.size - 1], payouts, others, total)
-    left = total - payout.pennies.value()
-    big.multiply_both_sides(
-      payout.draws.value(),
-      left * exactly(payouts, others, left),
-      others * paid_first(payouts, payouts, others - 1, left),
-    )
   }
 }
 

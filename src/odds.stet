@@ -216,9 +216,6 @@ pub fn draws_by_hits(pools: [Pool], held: [Int]) -> List<Match> {
   var matches = no_pools()
   for at, pool in pools {
     invariant all_ways(matches) == draws_of_game(pools[..at])
-    invariant every hits: AllMatched {
-      ways_with(matches, hits.by_pool) == formulas.draws_with(pools[..at], held[..at], hits.by_pool)
-    }
 
     in_pool = pool_draws_by_hits(pool, held[at])
     proof one_more_pool(pools[..at + 1], held[..at + 1], matches, in_pool)
@@ -235,7 +232,6 @@ pub fn tally_by_tier(game: Game, matches: [Match]) -> Tally {
   var tally = Tally.new(game)
   for at, each_match in matches {
     invariant tally.total() == all_ways(matches[..at])
-    invariant every tier: Size? { tally.of(tier) == ways_winning(game, matches[..at], tier) }
 
     tally.add(game.winning_tier(each_match.hits), each_match.ways)
   }

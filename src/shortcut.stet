@@ -83,10 +83,7 @@ fn chernoff_bound(
   proof ways.within_is_a_share(steps, entries, 0)
   proof powers_grow(ways.all(steps), all_draws.value(), entries)
   if not best.is_at_most(Fraction.whole(one)) { return Fraction.whole(one) }
-
-  bound = bounds.power(best, Integer.from_int(entries), bits).high
-  proof ratio.order_is_transitive(chance, best.value().to_the(entries), bound.value())
-  bound
+  bounds.power(best, Integer.from_int(entries), bits).high
 }
 
 // An upper bound on the sum of chance / r^pennies.
@@ -104,11 +101,6 @@ fn weighted_sum(steps: [Payout], all_draws: Integer, r: Fraction, bits: Size) ->
 
     proof one_more_step(steps[..at + 1], all_draws.value(), r.value(), sum.value(), weight.value())
     sum = bounds.shortened(larger, bits, :ceiling)
-    proof ratio.order_is_transitive(
-      exact_sum(steps[..at + 1], all_draws.value(), r.value()),
-      larger.value(),
-      sum.value(),
-    )
   }
 
   sum

@@ -135,8 +135,6 @@ fn fixed_prizes(game: Game, outcome: Outcome) -> Integer {
 
   var pennies = zero
   for position, tier in game.tiers {
-    invariant pennies.value() == paid_for(game, outcome, position)
-
     if tier.prize is :fixed(prize) {
       pennies = pennies.add(outcome.lines.by_tier[position].mul_int(prize.units))
     }
@@ -187,16 +185,13 @@ fn Stakes.chance_with_rounded(self, unit: Integer, rounding: Round) -> Bounds {
   chance = @chance_with(payouts, bounds.first_bits)
 
   spec takings = @price.value() * @entries
-  spec exact = shortfall_with(payouts, @entries, @price.value())
   proof {
     merging_keeps_ways(payouts, rounded, @entries, takings)
     ways.same_draws(rounded, @payouts)
     if rounding == :floor {
       ways.larger_payouts_fit_less(@payouts, rounded, 0, @entries, takings)
-      ratio.order_is_transitive(chance.low.value(), exact, @chance())
     } else if rounding == :ceiling {
       ways.larger_payouts_fit_less(rounded, @payouts, 0, @entries, takings)
-      ratio.order_is_transitive(@chance(), exact, chance.high.value())
     }
   }
 

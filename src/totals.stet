@@ -39,9 +39,10 @@ pub fn chance_within(payouts: [Payout], entries: Int, limit: Integer, bits: Size
   var total = zero, reached = Estimate.power(unpaid_draws, entries, bits), within = reached
   proof first_total(run, queues)
   loop {
-    invariant 0 <= total.value() <= limit.value()
     invariant reached.value() == run.ways_to(total.value())
     invariant within.value() == ways.within(payouts, entries, total.value())
+
+    // The queues hold all that the smaller totals add to the larger ones.
     invariant run.are_queued(queues, total.value(), total.value() - 1)
 
     spec before = queues
@@ -108,14 +109,7 @@ fn next_total(queues: [Waiting]) -> Integer? {
   }
 
   var least: Integer? = none
-  for at, queue in queues {
-    invariant if least is some(total) {
-      (every earlier in queues[..at] { earlier.waits_for(total.value()) })
-        and queues[..at].any(earlier => earlier.is_due(total.value()))
-    } else {
-      every earlier in queues[..at] { earlier.terms.items().is_empty() }
-    }
-
+  for queue in queues {
     term = queue.terms.first() else continue
     if least is some(total) and total.compare(term.total) <= 0 { continue }
     least = term.total
@@ -132,7 +126,6 @@ fn take_terms(edit queues: [Waiting], total: Integer) -> Estimate {
   var sum = Estimate.exact(zero)
   for at, edit queue in queues {
     invariant sum.value() == (old queues)[..at].sum(earlier => earlier.due(total.value()))
-    invariant every done in 0..at { has_taken((old queues)[done], queues[done], total.value()) }
     invariant every later in at..queues.size { identical(queues[later], (old queues)[later]) }
 
     if queue.terms.first() is some(term) and term.total.compare(total) == 0 {

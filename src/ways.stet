@@ -82,7 +82,6 @@ pub proof fn within_is_a_share(payouts: [Payout], entries: Int, limit: Int) {
       payouts,
       _ => most,
     )
-    weighted_constant(payouts, most)
   }
 }
 
@@ -169,13 +168,6 @@ proof fn less_room_fits_less(
         loose - smaller[at].pennies.value(),
       )
     }
-
-    weighted_order(
-      larger,
-      payout => within(larger, others, tight - payout.pennies.value()),
-      smaller,
-      payout => within(smaller, others, loose - payout.pennies.value()),
-    )
   }
 }
 

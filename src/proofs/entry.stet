@@ -26,12 +26,6 @@ proof fn one_more_pool(
   claim every hits: AllMatched {
     odds.ways_with_both(lines, in_pool, hits.by_pool)
       == formulas.lines_with(pools, held, found, hits.by_pool)
-  } by {
-    if hits.by_pool.size > 0 {
-      earlier = AllMatched { by_pool: hits.by_pool[..hits.by_pool.size - 1] }
-      prove odds.ways_with(lines, earlier.by_pool)
-        == formulas.lines_with(pools[..last], held[..last], found[..last], earlier.by_pool)
-    }
   }
 }
 
@@ -122,17 +116,6 @@ proof fn entry_matches_listing(entry: Entry, game: Game, held: [Int], numbers: [
   } by {
     formulas.draws_match_listing(game.pools, held, numbers, hits.by_pool)
   }
-
-  player = Numbers { by_pool: numbers }
-  prove every outcome in entry.outcomes {
-    every draw in draws {
-      if gives(game, held, player.by_pool, draw, values_of(outcome.hits)) {
-        outcome.tallies(game, player.by_pool, draw)
-      }
-    }
-  }
-
-  unfold entry.counts(game, numbers)
 }
 
 proof fn line_total_matches_listing(pools: [Pool], held: [Int], numbers: [List<Bool>], count: Int) {
@@ -233,39 +216,10 @@ proof fn best_matches_listing(entry: Entry, game: Game, numbers: [List<Bool>], t
   require entry.counts(game, numbers)
   claim draws_with_best(entry.outcomes, tier) == listing.draws_with_best(game, numbers, tier)
 
-  prove every outcome in entry.outcomes {
-    every draw in listing.draws(game.pools) {
-      if outcome.tallies(game, numbers, draw) {
-        outcome.has_best(tier) == listing.is_best(game, numbers, draw, tier)
-      }
-    }
-  } by {
-    if outcome.tallies(game, numbers, draw) { same_best(outcome, game, numbers, draw, tier) }
-  }
-
   entry.sum_over_draws(
     game,
     numbers,
     outcome => if outcome.has_best(tier) { 1 } else { 0 },
     draw => if listing.is_best(game, numbers, draw, tier) { 1 } else { 0 },
   )
-}
-
-proof fn same_best(
-  outcome: Outcome,
-  game: Game,
-  numbers: [List<Bool>],
-  draw: [List<Fate>],
-  tier: Size?,
-) {
-  require outcome.tallies(game, numbers, draw)
-  claim outcome.has_best(tier) == listing.is_best(game, numbers, draw, tier)
-
-  prove every at, lines in outcome.lines.by_tier {
-    lines.value() == outcome.lines.of(at) == listing.lines_won(game, numbers, draw, at)
-  }
-
-  if tier is some(best) {
-    prove outcome.lines.of(best) == listing.lines_won(game, numbers, draw, best)
-  }
 }

@@ -13,15 +13,6 @@ proof fn rounds_alike_in_between(
     figure.is_rounded(low, rounding),
     figure.is_rounded(high, rounding)
   claim figure.is_rounded(value, rounding)
-
-  shown = figure.value()
-  if rounding == :floor {
-    ratio.order_is_transitive(shown, low, value)
-    ratio.order_is_transitive(Ratio { ..shown, top: shown.top + 1 }, value, high)
-  } else {
-    ratio.order_is_transitive(value, high, shown)
-    ratio.order_is_transitive(low, value, Ratio { ..shown, top: shown.top - 1 })
-  }
 }
 
 proof fn describes_in_between(figure: RiskFigure, close: Bounds, chance: Ratio) {
@@ -32,15 +23,7 @@ proof fn describes_in_between(figure: RiskFigure, close: Bounds, chance: Ratio) 
 
   (low, high) = (close.low.value(), close.high.value())
   ratio.order_is_transitive(Ratio { top: 1, bottom: 1_000_000_000 }, chance, high)
-  ratio.order_is_transitive(low, chance, Ratio { top: 9999, bottom: 10_000 })
   if figure is :about(percent, one_in) {
-    rounds_alike_in_between(
-      percent,
-      Ratio { ..low, top: 100 * low.top },
-      Ratio { ..chance, top: 100 * chance.top },
-      Ratio { ..high, top: 100 * high.top },
-      :ceiling,
-    )
     rounds_alike_in_between(one_in, high.inverse(), chance.inverse(), low.inverse(), :floor)
   }
 }

@@ -126,7 +126,5 @@ pub proof fn count_extended<T: Exact>(
 
   if lists.last() is some(list) {
     count_extended(lists[..lists.size - 1], choices, before, last, whole)
-    prove choices.map(choice => list + [choice]).count(whole)
-      == if before(list) { choices.count(last) } else { 0 }
   }
 }

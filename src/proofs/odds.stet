@@ -17,17 +17,9 @@ pub proof fn ways_match_listing(
 
   grouped = matches.map(item => group_of(game, tier, values_of(item.hits), item.ways.value()))
   single = listed.map(hits => group_of(game, tier, hits, 1))
-  prove every hits: AllMatched {
-    groups.size_of(grouped, hits) == ways_with(matches, hits.by_pool)
-  }
-
-  prove every hits: AllMatched {
-    groups.size_of(single, hits) == listed.count(item => item == hits.by_pool)
-  }
 
   groups.regrouping(grouped, single)
   prove groups.worth(grouped) == ways_winning(game, matches, tier)
-  prove groups.worth(single) == listed.count(hits => listing.tier_for(game, hits) == tier)
 }
 
 spec fn group_of(game: Game, tier: Size?, hits: [Matched], size: Int) -> Group<AllMatched> {

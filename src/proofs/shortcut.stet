@@ -82,15 +82,12 @@ proof fn chernoff(
       chernoff(steps, all_draws, r, base, entries - 1, limit - step.pennies.value())
     }
 
-    prove base.top >= 0
-    big.power_is_nonnegative(base.top, entries - 1)
     first_steps_are_bounded(steps, steps, all_draws, r, others, entries - 1, limit)
 
     factor = others.times(raised(r, limit))
     chance = Ratio { top: ways.within(steps, entries, limit), bottom: power(all_draws, entries) }
     sum = exact_sum(steps, all_draws, r)
     ratio.scaling_keeps_order(sum, base, factor)
-    prove chance.at_most(sum.times(factor))
     ratio.order_is_transitive(chance, sum.times(factor), base.times(factor))
     prove base.times(factor) == base.to_the(entries).times(raised(r, limit))
   }
@@ -164,7 +161,6 @@ proof fn regroup(small: Ratio, factor: Ratio, whole: Ratio, a: Ratio, b: Ratio) 
   claim small.at_most(b.times(factor.times(a)))
 
   ratio.scaling_keeps_order(whole, a.times(b), factor)
-  ratio.order_is_transitive(small, whole.times(factor), a.times(b).times(factor))
 }
 
 proof fn add_one_term(
@@ -193,16 +189,10 @@ proof fn add_one_term(
   earlier = Ratio { top: so_far, bottom }
   whole = Ratio { top: so_far + chance.top * rest.top, bottom }
   term = weight.times(chance).times(factor)
-  prove term == weight.times(factor).times(chance)
   factor_out(sum, weight.times(chance), factor)
   ratio.scaling_keeps_order(rest, weight.times(factor), chance)
   ratio.sums_keep_order(earlier, sum.times(factor), rest.times(chance), term)
   ratio.order_is_transitive(whole, earlier.plus(rest.times(chance)), sum.times(factor).plus(term))
-  ratio.order_is_transitive(
-    whole,
-    sum.times(factor).plus(term),
-    sum.plus(weight.times(chance)).times(factor),
-  )
 }
 
 proof fn factor_out(a: Ratio, b: Ratio, factor: Ratio) {
@@ -215,11 +205,6 @@ proof fn exponents_add(r: Ratio, m: Int, n: Int) {
 
   signed_exponents_add(r.top, m, n)
   signed_exponents_add(r.bottom, m, n)
-  big.multiply_both_sides(
-    power(r.bottom, -(m + n)) * power(r.bottom, m) * power(r.bottom, n),
-    power(r.top, m + n) * power(r.top, -m) * power(r.top, -n),
-    power(r.top, -(m + n)) * power(r.top, m) * power(r.top, n),
-  )
 }
 
 proof fn signed_exponents_add(base: Int, m: Int, n: Int) {
@@ -233,9 +218,6 @@ proof fn signed_exponents_add(base: Int, m: Int, n: Int) {
 proof fn three_exponents_add(base: Int, a: Int, b: Int, c: Int) {
   claim power(base, a) * power(base, b) * power(base, c)
     == power(base, max(a, 0) + max(b, 0) + max(c, 0))
-
-  big.exponents_add(base, max(a, 0), max(b, 0))
-  big.exponents_add(base, max(a, 0) + max(b, 0), max(c, 0))
 }
 
 proof fn powers_grow(smaller: Int, larger: Int, exponent: Int) {
@@ -267,13 +249,6 @@ proof fn large_payouts_are_ignored(payouts: [Payout], most: Int, entries: Int, l
       large_payouts_are_ignored(payouts, most, entries - 1, left)
       if left < 0 { ways.no_total_is_negative(payouts, entries - 1, left) }
     }
-
-    filter_sum(
-      payouts,
-      payout => payout.pennies.value() <= most,
-      payout => payout.draws.value()
-        * ways.within(small, entries - 1, limit - payout.pennies.value()),
-    )
   }
 }
 
@@ -315,7 +290,6 @@ proof fn one_limit_holds(
       profits,
       profit => ways.within(profits, others, left - profit.pennies.value()),
     )
-    ways.weighted_constant(payouts, all)
   }
 }
 
@@ -338,11 +312,8 @@ proof fn losses_and_profits(
   claim power(ways.all(affordable), entries) - ways.within(payouts, entries, takings)
     <= ways.within(profits, entries, 0)
 
-  ways.same_draws(losses, affordable)
-  ways.same_draws(profits, affordable)
   large_payouts_are_ignored(payouts, takings, entries, takings)
   ways.larger_payouts_fit_less(losses, affordable, -price, entries, takings)
-  ways.larger_payouts_fit_less(affordable, losses, price, entries, 0)
   one_limit_holds(affordable, profits, price, entries, takings)
 }
 

@@ -42,7 +42,6 @@ proof fn chance_matches_listing(
   claim shortfall_with(payouts, entries, entry.lines.value() * game.price.units)
     == chance_of(game, numbers, entries)
 
-  unfold entry.counts(game, numbers)
   ways_match_listing(
     entry,
     game,
@@ -50,12 +49,6 @@ proof fn chance_matches_listing(
     payouts,
     entries,
     budget.takings_of(game, numbers, entries).top,
-  )
-  sums_agree(
-    payouts,
-    payout => payout.draws.value(),
-    entry.outcomes,
-    outcome => outcome.draws.value(),
   )
 }
 
@@ -175,11 +168,8 @@ proof fn merging_keeps_sum(a: [Payout], f: fn(Int) -> Int, b: [Payout], g: fn(In
 
   a_groups = a.map(payout => group_of(payout, f(payout.pennies.value())))
   b_groups = b.map(payout => group_of(payout, g(payout.pennies.value())))
-  prove every sum: Integer { groups.size_of(a_groups, sum) == draws_paying(a, sum) }
-  prove every sum: Integer { groups.size_of(b_groups, sum) == draws_paying(b, sum) }
   groups.regrouping(a_groups, b_groups)
   prove groups.worth(a_groups) == a.sum(payout => payout.draws.value() * f(payout.pennies.value()))
-  prove groups.worth(b_groups) == b.sum(payout => payout.draws.value() * g(payout.pennies.value()))
 }
 
 spec fn group_of(payout: Payout, value: Int) -> Group<Integer> {
@@ -196,9 +186,7 @@ proof fn lowering_keeps_chance(
   require entries >= 0, ways.pay_more(payouts, lowered, by), ways.pay_more(lowered, payouts, -by)
   claim shortfall_with(lowered, entries, price - by) == shortfall_with(payouts, entries, price)
 
-  ways.same_draws(lowered, payouts)
   ways.larger_payouts_fit_less(payouts, lowered, by, entries, (price - by) * entries)
-  ways.larger_payouts_fit_less(lowered, payouts, -by, entries, price * entries)
 }
 
 proof fn extremes_decide(payouts: [Payout], entries: Int, price: Int) {
@@ -235,12 +223,6 @@ proof fn least_decides(payouts: [Payout], at: Int, entries: Int, limit: Int) {
       least_decides(payouts, at, others, limit - payout.pennies.value())
       ways.within_is_a_share(payouts, others, limit - payout.pennies.value())
     }
-
-    one_term_decides(
-      payouts,
-      at,
-      payout => ways.within(payouts, others, limit - payout.pennies.value()),
-    )
   }
 }
 

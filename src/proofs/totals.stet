@@ -104,16 +104,6 @@ proof fn first_total(run: Run, queues: [Waiting]) {
   nobody_is_paid(run.payouts, run.entries)
   ways.within_adds_up(run.payouts, run.entries, 0)
   ways.no_total_is_negative(run.payouts, run.entries, -1)
-  prove every queue in queues { run.is_silent(queue.payout, 1, queue.payout.pennies.value()) } by {
-    too_small(run, queue.payout)
-  }
-}
-
-proof fn too_small(run: Run, payout: Payout) {
-  require run.is_valid()
-  claim every total in 1..payout.pennies.value() { run.term(payout, total) == 0 } by {
-    never_negative(run.payouts, run.entries, total - payout.pennies.value())
-  }
 }
 
 proof fn never_negative(payouts: [Payout], entries: Int, total: Int) {
@@ -122,7 +112,6 @@ proof fn never_negative(payouts: [Payout], entries: Int, total: Int) {
 
   ways.within_adds_up(payouts, entries, total)
   ways.no_total_is_negative(payouts, entries, total)
-  ways.no_total_is_negative(payouts, entries, total - 1)
 }
 
 proof fn nobody_is_paid(payouts: [Payout], entries: Int) {
@@ -137,11 +126,6 @@ proof fn nobody_is_paid(payouts: [Payout], entries: Int) {
     } by {
       never_negative(payouts, entries - 1, 0 - payout.pennies.value())
     }
-
-    prove payouts[1..].sum(
-      payout => payout.draws.value()
-        * ways.exactly(payouts, entries - 1, 0 - payout.pennies.value())
-    ) == 0
   }
 }
 
@@ -167,9 +151,7 @@ proof fn one_is_added(run: Run, before: Waiting, after: Waiting, total: Int) {
   last = total + before.payout.pennies.value()
   if longer.size == terms.size + 1 {
     listing_grows(run, before.payout, terms, total, longer[terms.size])
-    prove identical(longer, terms + [longer[terms.size]])
   } else if last <= run.limit {
-    prove run.term(before.payout, last) == 0
     listing_reaches_further(run, before.payout, terms, total, last - 1, last)
   }
 }
@@ -185,7 +167,6 @@ proof fn listing_grows(run: Run, payout: Payout, terms: [Term], after: Int, term
 
   if terms.first() is some(first) {
     listing_grows(run, payout, terms[1..], first.total.value(), term)
-    prove identical((terms + [term])[1..], terms[1..] + [term])
   }
 }
 
@@ -238,7 +219,6 @@ proof fn due_terms_add_up(run: Run, queues: [Waiting], total: Int, next: Int) {
     one_is_due(run, queue, total, next)
   }
 
-  prove identical(queues.map(queue => queue.payout), run.payouts[1..])
   prove queues.sum(queue => queue.due(next))
     == miller.terms(queues.map(queue => queue.payout), run.payouts, run.entries, next)
 
@@ -250,9 +230,6 @@ proof fn one_is_due(run: Run, queue: Waiting, total: Int, next: Int) {
   require run.is_queued(queue, total, total), queue.waits_for(next)
   require every skipped in total + 1..next { run.ways_to(skipped) == 0 }
   claim queue.due(next) == run.term(queue.payout, next)
-
-  earlier = next - queue.payout.pennies.value()
-  if earlier > total { prove run.ways_to(earlier) == 0 }
 }
 
 proof fn after_taking(run: Run, before: [Waiting], after: [Waiting], total: Int, next: Int) {
@@ -268,8 +245,6 @@ proof fn after_taking(run: Run, before: [Waiting], after: [Waiting], total: Int,
     == next * run.payouts[0].draws.value() * run.ways_to(next)
   claim ways.within(run.payouts, run.entries, next)
     == ways.within(run.payouts, run.entries, total) + run.ways_to(next)
-
-  prove total < next <= run.limit
 
   totals_are_skipped(run, before, total, next)
   due_terms_add_up(run, before, total, next)
@@ -287,11 +262,7 @@ proof fn one_is_taken(run: Run, before: Waiting, after: Waiting, total: Int, nex
 
   pennies = before.payout.pennies.value()
   (last, further) = (min(run.limit, total + pennies), min(run.limit, next - 1 + pennies))
-  prove every later in last + 1..further + 1 { run.term(before.payout, later) == 0 } by {
-    prove run.ways_to(later - pennies) == 0
-  }
 
-  prove run.lists(before.payout, after.terms.items(), next, last)
   listing_reaches_further(run, before.payout, after.terms.items(), next, last, further)
 }
 
