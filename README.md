@@ -72,20 +72,40 @@ took 15 s and 230 MB, and a keno game with 25p prizes and 30,000 entries took 27
 Everything else is printed first. Each extra pool multiplies the work, and 16 pools take half a second.
 
 ## What's proved, and what's tested
-Proved, for every game on which the program gives an answer:
-- A line is given the first tier whose rule accepts it, and loses only if none does. What a rule
-  accepts is only tested.
-- A line's tier counts and its losing draws add up to the number of possible draws. So do the counts
-  by best tier for an entry with extra numbers, and in each draw its winning and losing lines add up
-  to all its lines. That each count is under the right tier is only tested.
-- A tier is flagged if its count is 0, and only then.
-- The verdict is "within budget" just when the unrounded expected payout is at most the budget.
-  The proof starts from the budget as a sum of money and from each tier's cost and chance, and
-  working those out is only tested.
+The claims speak of every draw and every line, listed ball by ball in src/listing.stet. Those lists
+are proved to hold each possible draw, and each of an entry's lines, exactly once.
+
+Proved, for every game on which the program gives an answer, and whichever numbers a player holds:
+- A line wins the first tier whose rule it meets, and loses only if it meets none.
+- A tier's count is the number of draws in which the line wins that tier, and the same goes for
+  losing. Together they add up to all the possible draws.
+- A tier is flagged if no draw wins it, and only then.
+- In every draw, an entry with extra numbers wins just what its lines would win one by one. Its counts
+  of draws by best tier, of draws that win each tier and of winning lines are right too.
+- The verdict is "within budget" just when the unrounded expected payout is at most the budget. That
+  includes working out the takings, the budget and each tier's cost from the game.
+- The chance that fixed prizes exceed the takings is the exact chance, rounded up to at least four
+  digits, whichever shortcut found it. "None" and "100%" are given just when they're exactly so, and
+  "less than 1 in a billion" and "more than 99.99%" only when they're true.
+- Payouts, an overspend and the odds of a win are rounded up, and what's left of the budget and the
+  odds of a loss are rounded down, each by less than one in its last digit.
+
+Where the proofs stop:
+- They take it that a random entry in the one real draw has the same chances as a fixed entry in a
+  random draw, independently of the other entries. The expected payout and the chance of exceeding the
+  takings are defined that way. That it's so is only tested, by listing every draw with every set of
+  up to three entries in small games.
+- They begin with the game as it was read, and end with the numbers before they're written out.
+- They don't say that an answer comes. Conditions inside the program, such as that payouts are in
+  order or a divisor is above 0, are checked at run time, and a failed one would stop it with exit
+  code 101. That the bounds on a chance close in on an answer is only tested.
 
 Only tested:
-- The counts, flags, expected payout and chance of exceeding the takings are compared with a model
-  that lists every draw and every entry of small games, and the odds with published ones.
-- For larger numbers, that chance is held between two fractions until they print alike. Those bounds
-  are compared with exact counting.
-- Reading the file and the options, the direction of rounding, and the report's layout.
+- Reading the file and the options. Generated games are written out and read back.
+- That each number goes in the right place in the report, with the right rounding for that place, and
+  the exit code. For generated small games, every count, chance and payout is read back from the
+  command's output and compared with a model that lists every draw and every entry. That includes the
+  "Any prize" rows, the percentages of the takings and the expected winning lines.
+- Writing numbers as text, putting a fraction in its lowest terms, and the report's layout.
+- The reason that a warning gives for a tier that can never be won.
+- Two real games have their published odds, and test/large.sh runs games of a real size.
