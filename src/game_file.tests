@@ -57,6 +57,11 @@ test "a file from a Windows editor reads the same" {
   expect parse("\u{FEFF}" + full_game.replace("\n", "\r\n")) == parse(full_game)
 }
 
+test "a tier isn't lost in a comment that ends with a lone carriage return" {
+  text = "{full_game}\n# The consolation prize\rtier Two: 2 main pays 100"
+  expect parse(text) fails Mistake { line: 11, .. }
+}
+
 const refusals: List<(Text, Text)> = [
   ("price 2", "expected a colon"),
   ("cost: 2", "but found 'cost'"),
