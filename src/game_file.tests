@@ -62,6 +62,21 @@ test "a tier isn't lost in a comment that ends with a lone carriage return" {
   expect parse(text) fails Mistake { line: 11, .. }
 }
 
+// Every character that Unicode says ends a line.
+const line_breaks: List<Text> = ["\n", "\r", "\u{b}", "\u{c}", "\u{85}", "\u{2028}", "\u{2029}"]
+
+test "however a line ends, the game is read in full or is refused" {
+  lines = "{full_game}\n# A comment\ntier Two: 2 main pays 100".lines()
+  at = each(1..lines.size)
+  text = lines[..at].join("\n") + each(line_breaks) + lines[at..].join("\n")
+  game = parse(text) catch e {
+    expect e.line == at
+    return
+  }
+
+  expect game == parse(lines.join("\n"))
+}
+
 const refusals: List<(Text, Text)> = [
   ("price 2", "expected a colon"),
   ("cost: 2", "but found 'cost'"),
