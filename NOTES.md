@@ -33,3 +33,4 @@ Each has the answer that the program gives today.
 - A bare `0 main` is refused, since it could mean exactly 0 or at least 0.
 - A rule that asks for more matches than there can be is flagged as never won, and isn't refused.
 - Two pools, or two tiers, can't have the same name. A comment is a whole line that begins with #.
+- Lines end with LF or CR LF. Any other line break inside one is refused, even in a comment.

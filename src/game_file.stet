@@ -22,6 +22,10 @@ pub fn parse(text: Str) -> Game {
   var draft = Draft {}
   for index, untrimmed in text.trim_prefix("\u{FEFF}").lines() {
     line = untrimmed.trim()
+    if line.char_list().any(char => may_end_line(char)) {
+      fail Mistake { line: index + 1, message: "this line has an unusual line break, so retype it" }
+    }
+
     if line.is_empty() or line.starts_with("#") { continue }
     draft.add_line(line) catch e { fail Mistake { line: index + 1, message: e.message } }
   }
@@ -31,6 +35,12 @@ pub fn parse(text: Str) -> Game {
   if draft.pools.is_empty() { fail missing("pool main: pick 6 of 49") }
   if draft.tiers.is_empty() { fail missing("tier Third: 4 main pays 100") }
   Game { name: draft.name, price, budget, pools: draft.pools, tiers: draft.tiers }
+}
+
+// Some editors start a new line at these and others don't, so what follows one in a comment or a
+// name may or may not be meant as a line of its own.
+fn may_end_line(char: Char) -> Bool {
+  char is '\r' | '\u{b}' | '\u{c}' | '\u{85}' | '\u{2028}' | '\u{2029}'
 }
 
 fn missing(example: Str) -> Mistake {
