@@ -85,6 +85,8 @@ fn Figure.short_text(self) -> Text { @text().without_trailing_zeros() }
 fn four_digits(value: Fraction, rounding: Round) -> Figure {
   claim result.is_rounded(value.value(), rounding)
   claim value.top.is_zero() or result.units.value() >= 1000
+  claim value.top.is_zero()
+    or 1000 * value.bottom.value() <= value.top.value() * big.power(10, result.places)
 
   if value.top.is_zero() { return Figure.of(value, 0, rounding) }
   var places = 0
@@ -95,7 +97,8 @@ fn four_digits(value: Fraction, rounding: Round) -> Figure {
 // A chance of harm that's neither 0 nor 1.
 pub type RiskFigure = tiny | near_certain | about(percent: Figure, one_in: Figure)
 
-// Whether what it says is true of this chance. A figure never makes the chance look smaller.
+// Whether what it says is true of this chance. A figure never makes the chance look smaller, and
+// is never rounded up to 100%.
 pub spec fn RiskFigure.describes(self, chance: Ratio) -> Bool {
   match self {
     :tiny => not Ratio { top: 1, bottom: 1_000_000_000 }.at_most(chance)
@@ -103,7 +106,7 @@ pub spec fn RiskFigure.describes(self, chance: Ratio) -> Bool {
     :about(percent, one_in) => chance.top > 0
       and percent.is_rounded(Ratio { ..chance, top: 100 * chance.top }, :ceiling)
       and one_in.is_rounded(chance.inverse(), :floor)
-      and percent.units.value() >= 1000
+      and 1000 <= percent.units.value() < 100 * percent.value().bottom
       and one_in.units.value() >= 1000
   }
 }
@@ -114,6 +117,7 @@ fn RiskFigure.of(chance: Fraction) -> RiskFigure {
   if not Fraction.of_ints(1, 1_000_000_000).is_at_most(chance) { return :tiny }
   if not chance.is_at_most(Fraction.of_ints(9999, 10_000)) { return :near_certain }
   percent = four_digits(chance.mul(Fraction.of_ints(100, 1)), :ceiling)
+  proof stays_below_a_hundred(percent, chance.value())
   :about(percent, four_digits(chance.inverse(), :floor))
 }
 

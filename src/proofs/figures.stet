@@ -27,3 +27,18 @@ proof fn describes_in_between(figure: RiskFigure, close: Bounds, chance: Ratio) 
     rounds_alike_in_between(one_in, high.inverse(), chance.inverse(), low.inverse(), :floor)
   }
 }
+
+// With four digits, a percentage has at least two places, so it can't be rounded up past 99.99.
+proof fn stays_below_a_hundred(percent: Figure, chance: Ratio) {
+  spec scale = big.power(10, percent.places)
+
+  require chance.bottom > 0, chance.at_most(Ratio { top: 9999, bottom: 10_000 })
+  require percent.is_rounded(Ratio { ..chance, top: 100 * chance.top }, :ceiling)
+  require 1000 * chance.bottom <= 100 * chance.top * scale
+
+  claim percent.units.value() < 100 * scale
+
+  prove scale > 10
+  prove scale >= 100
+  prove 100 * chance.top * scale <= (100 * scale - 1) * chance.bottom
+}
