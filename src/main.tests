@@ -123,6 +123,32 @@ test "the sample game's whole report is as it should be" with scenarios {
   })
 }
 
+test "a game is said back as it was written" with scenarios {
+  game = """
+    price: 0.50
+    budget: 1,200
+    pool keno: pick 10 of 80, draw 20
+    pool star: pick 12 of 30, bonus 2
+    tier Top: exactly 1 star bonus and 9 keno shares 300
+    tier Miss: exactly 0 keno and at least 3 star pays 1
+    """
+
+  with_game(game, () => {
+    output = run_command("game -n 1234 --cover star=13").stdout
+    expect output.starts_with("""
+      A line costs 0.50, and the payout budget is 1,200.00.
+      Pool keno: pick 10 of 80; draw 20.
+      Pool star: pick 12 of 30; draw 12, then 2 bonus.
+
+      Tier  Needs                             Prize
+      Top   exactly 1 star bonus and 9+ keno  shares 300.00
+      Miss  exactly 0 keno and 3+ star        1.00
+      """)
+    expect has_row(output, "Odds for an entry of 10 keno and 13 star numbers, which plays 13 lines")
+    expect output.contains("Expected from 1,234 random entries, with takings of 8,021.00 ")
+  })
+}
+
 test "a tier that can never be won is flagged, with exit code 1" with scenarios {
   late = "tier Late: 4 main and 1 main bonus pays 200"
   full = "tier Full: 6 main and 1 main bonus pays 200"

@@ -68,6 +68,8 @@ fn check_line_odds(output: Str, game: Game) -> Bool {
   losing = wins.count(won => won.sum() == 0)
   check_odds(rows["Any prize"][0], rows["Any prize"][2], wins.size - losing, wins.size, :up)
   check_odds(rows["No prize"][0], rows["No prize"][2], losing, wins.size, :down)
+  check_exact(rows["Any prize"][1], wins.size - losing, wins.size)
+  check_exact(rows["No prize"][1], losing, wins.size)
   check_exact(rows["All draws"][0], wins.size, 1)
   not output.contains("WARNING")
 }
@@ -91,13 +93,35 @@ fn check_entry_odds(output: Str, game: Game, held: [Int]) {
   check_odds(rows["Any prize"][0], rows["Any prize"][1], wins.size - losing, wins.size, :up)
   check_odds(rows["No prize"][0], rows["No prize"][1], losing, wins.size, :down)
   check_exact(rows["All draws"][0], wins.size, 1)
+  check_entry_winnings(output, game, held)
+}
 
-  var listed = List<List<Int>>()
-  for _, cells in table_rows(output, "Winning lines in each tier") {
-    listed.grow_by(read(cells[0]).units, cells[1..].map(cell => read(cell).units))
+// Each draw that wins something is counted in the row that's labeled with its matches.
+fn check_entry_winnings(output: Str, game: Game, held: [Int]) {
+  numbers = held.map(count => model.numbers_up_to(count))
+  lines = model.lines_of(game, numbers)
+  rows = table_rows(output, "Winning lines in each tier")
+  var draws_by_label = Map<Text, Int>()
+  for draw in model.all_draws(game) {
+    won = model.winners_by_tier(game, lines, draw)
+    if won.sum() == 0 { continue }
+    label = matches_label(game, numbers, draw)
+    expect rows[label][1..].map(cell => read(cell).units) == won
+    draws_by_label.increment(label)
   }
 
-  expect listed.sorted() == wins.filter(won => won.sum() > 0).sorted()
+  expect Map.of_pairs(rows.map((label, cells) => (label, read(cells[0]).units))) == draws_by_label
+}
+
+fn matches_label(game: Game, numbers: [List<Int>], draw: [model.Drawn]) -> Text {
+  var parts = List<Text>()
+  for at, pool in game.pools {
+    parts.push("{draw[at].main.count(ball => numbers[at].has(ball))} {pool.name}")
+    bonus = draw[at].bonus.count(ball => numbers[at].has(ball))
+    if bonus > 0 { parts.push("{bonus} {pool.name} bonus") }
+  }
+
+  parts.join(", ")
 }
 
 fn check_payouts(output: Str, game: Game, held: [Int], entries: Int) {
