@@ -7,6 +7,8 @@ Each has the answer that the program gives today.
 - **Which tier is the highest?** The one that's listed first, whatever it pays. A rule such as
   "3 main" means at least 3, so a tier that's listed too early takes the winners of later ones.
 - **What happens to a shared prize that nobody wins?** It isn't paid, and doesn't roll over or down.
+- **Is a tier that pays 0 a prize?** Yes, since it may stand for a donated one. So its draws count
+  toward "Any prize", which would flatter the odds if the tier was only there to shut lines out.
 - **Can one run mix kinds of entry?** No. All of its entries cover as many numbers as each other.
 
 ## Rules that must always hold
