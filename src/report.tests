@@ -250,3 +250,14 @@ fn check_odds(count: Str, odds: Str, draws: Int, all: Int, direction: Direction)
     check_two_places(word_after(odds, "1 in "), all, draws, direction)
   }
 }
+
+test "the chance of a shortfall comes to an end, whatever the prizes and the number of entries" (
+  seed: GameSeed,
+  extra: u8,
+  entries: budget.EntryCount,
+) {
+  game = seed.game(max_balls: 12)
+  entry = Entry.new(game, model.held_numbers(game, extra))
+  :possible(stakes) = shortfall.risk(game, entry, entries) else return
+  _ = risk_figure(stakes)
+}
