@@ -7,6 +7,8 @@ Each has the answer that the program gives today.
 - **Which tier is the highest?** The one that's listed first, whatever it pays. A rule such as
   "3 main" means at least 3, so a tier that's listed too early takes the winners of later ones.
 - **What happens to a shared prize that nobody wins?** It isn't paid, and doesn't roll over or down.
+- **How long may the chance of a shortfall take?** About a minute, unless `--effort` says otherwise.
+  After that it's a range, which can be too wide to be of use when most entries win something.
 - **Is a tier that pays 0 a prize?** Yes, since it may stand for a donated one. So its draws count
   toward "Any prize", which would flatter the odds if the tier was only there to shut lines out.
 - **Can one run mix kinds of entry?** No. All of its entries cover as many numbers as each other.
@@ -26,8 +28,8 @@ Each has the answer that the program gives today.
   43 times 13,983,816 draws, and the exact chances are the familiar ones.
 - Fixed prizes that equal the takings don't exceed them. Shared prizes don't count toward that chance,
   and it has no part in the verdict or the exit code.
-- That chance has four significant digits, or is "less than 1 in a billion" or "more than 99.99%".
-  It's "none" or "100%" only when it's exactly so.
+- That chance has at least four significant digits, less any trailing zeros, or is "less than 1 in a
+  billion", "more than 99.99%" or a range. It's "none" or "100%" only when it's exactly so.
 - Each expected payout is rounded up to a penny by itself, so the rows may add up to more than the
   total. A shared prize isn't rounded when it's divided among its winners.
 - Money has at most two decimal places, and a percentage four. Commas may only separate thousands,

@@ -67,9 +67,16 @@ List the tiers after the pools, from the highest down. A rule is one or more con
 ## How long it takes
 The odds and the verdict take a moment, for any number of entries. The last line can take longer,
 when the chance is neither tiny nor near certain: its work grows with the takings divided by the
-prizes' common unit. A 6-of-49 game takes under a second. Powerball's prizes with 3 million entries
-took 15 s and 230 MB, and a keno game with 25p prizes and 30,000 entries took 27 s and 400 MB.
-Everything else is printed first. Each extra pool multiplies the work, and 16 pools take half a second.
+prizes' common unit, so a prize of 24.99 is far more work than one of 25. Most games take under a
+second. Powerball's prizes with 3 million entries took 15 s and 230 MB, and a keno game with 25p
+prizes and 30,000 entries took 27 s and 400 MB. Everything else is printed first.
+
+That work stops after about a minute or 1.3 GB, and the chance is then given as a range, such as
+"between 49.99% and 50.01%". The range can be wide. `--effort N` allows about N seconds and 20N MB,
+and is 60 unless you give it. It counts steps, so every machine gives the same answer.
+
+Each extra pool multiplies the work on the odds, which has no such limit. 16 pools take half a
+second, or 13 s if an entry covers an extra number in each.
 
 ## What's proved, and what's tested
 The claims speak of every draw and every line, listed ball by ball in src/listing.stet. Those lists
@@ -86,7 +93,8 @@ Proved, for every game on which the program gives an answer, and whichever numbe
   includes working out the takings, the budget and each tier's cost from the game.
 - The chance that fixed prizes exceed the takings is the exact chance, rounded up to at least four
   digits, whichever shortcut found it. "None" and "100%" are given just when they're exactly so, and
-  "less than 1 in a billion" and "more than 99.99%" only when they're true.
+  "less than 1 in a billion" and "more than 99.99%" only when they're true. Or else it's a range that
+  holds the exact chance, which is given only once the effort is spent.
 - Payouts, an overspend and the odds of a win are rounded up, and what's left of the budget and the
   odds of a loss are rounded down, each by less than one in its last digit.
 
@@ -98,7 +106,8 @@ Where the proofs stop:
 - They begin with the game as it was read, and end with the numbers before they're written out.
 - They don't say that an answer comes. Conditions inside the program, such as that payouts are in
   order or a divisor is above 0, are checked at run time, and a failed one would stop it with exit
-  code 101. That the bounds on a chance close in on an answer is only tested.
+  code 101. That the bounds on a chance close in on an answer, and how the effort is counted, are only
+  tested.
 
 Only tested:
 - Reading the file and the options. Generated games are written out and read back.
@@ -109,3 +118,4 @@ Only tested:
 - Writing numbers as text, putting a fraction in its lowest terms, and the report's layout.
 - The reason that a warning gives for a tier that can never be won.
 - Two real games have their published odds, and test/large.sh runs games of a real size.
+  slow/hard_chances.sh runs two that use up the effort.

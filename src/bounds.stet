@@ -16,6 +16,23 @@ pub const first_bits = 128
 
 pub fn Bounds.exact(value: Fraction) -> Bounds { Bounds { low: value, high: value } }
 
+// What's known of a chance before any work is done.
+pub fn Bounds.any_chance() -> Bounds {
+  Bounds { low: Fraction.of_ints(0, 1), high: Fraction.of_ints(1, 1) }
+}
+
+// The closer of each end, from two bounds on the same value.
+pub fn Bounds.narrowed(take self, other: Bounds) -> Bounds {
+  claim every exact: Ratio {
+    if (old self).hold(exact) and other.hold(exact) { result.hold(exact) }
+  }
+
+  Bounds {
+    low: if @low.is_at_most(other.low) { other.low } else { @low },
+    high: if @high.is_at_most(other.high) { @high } else { other.high },
+  }
+}
+
 pub fn Bounds.add(self, other: Bounds) -> Bounds {
   Bounds { low: @low.add(other.low), high: @high.add(other.high) }
 }

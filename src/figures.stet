@@ -132,6 +132,32 @@ pub fn RiskFigure.agreed(close: Bounds) -> RiskFigure? {
   close.agreed(chance => RiskFigure.of(chance))
 }
 
+// Two percentages, for a chance whose bounds aren't close enough to give a RiskFigure.
+pub data RiskRange { low: Figure, high: Figure }
+
+pub spec fn RiskRange.holds(self, chance: Ratio) -> Bool {
+  percent = Ratio { ..chance, top: 100 * chance.top }
+  @low.value().at_most(percent) and percent.at_most(@high.value())
+}
+
+pub fn RiskRange.of(close: Bounds) -> RiskRange {
+  claim every chance: Ratio {
+    if close.hold(chance) and 0 <= chance.top <= chance.bottom { result.holds(chance) }
+  }
+
+  known = close.narrowed(Bounds.any_chance())
+  low = if RiskFigure.of(known.low) is :tiny { Fraction.of_ints(0, 1) } else { known.low }
+  RiskRange { low: percentage(low, :floor), high: percentage(known.high, :ceiling) }
+}
+
+fn percentage(chance: Fraction, rounding: Round) -> Figure {
+  claim result.is_rounded(Ratio { ..chance.value(), top: 100 * chance.top.value() }, rounding)
+
+  four_digits(chance.mul(Fraction.of_ints(100, 1)), rounding)
+}
+
+pub fn RiskRange.text(self) -> Text { "between {@low.short_text()}% and {@high.short_text()}%" }
+
 pub fn RiskFigure.text(self) -> Text {
   match self {
     :tiny => "less than 1 in a billion"
@@ -191,6 +217,9 @@ expect RiskFigure.of(Fraction.of_ints(1, 1_000_000_001)).text() == "less than 1 
 expect RiskFigure.of(Fraction.of_ints(1, 1_000_000_000)).text() == "0.0000001% (1 in 1,000,000,000)"
 expect RiskFigure.of(Fraction.of_ints(9999, 10_000)).text() == "99.99% (1 in 1)"
 expect RiskFigure.of(Fraction.of_ints(99_991, 100_000)).text() == "more than 99.99%"
+
+expect RiskRange.of(Bounds { low: Fraction.of_ints(1, 3), high: Fraction.of_ints(2, 3) }).text()
+  == "between 33.33% and 66.67%"
 
 test "a figure's text has all its digits, and its point in the right place" (
   units: u64,

@@ -1,4 +1,4 @@
-// prizecheck GAME --entries N [--cover POOL=N]...
+// prizecheck GAME --entries N [--cover POOL=N]... [--effort N]
 //
 // Reads the game's file and prints the report. Only this module does any input or output.
 import cli
@@ -6,6 +6,7 @@ import io
 import system
 import ./budget { EntryCount, Forecast }
 import ./cover
+import ./effort { Level }
 import ./entry { Entry }
 import ./game_file
 import ./odds
@@ -18,10 +19,11 @@ data Options {
   game: cli.File,       // the file that describes the game
   entries: EntryCount,  // how many random entries are sold
   cover: List<Text>,    // each entry holds N of this pool's numbers, and plays all their lines
+  effort: Level = 60,   // spend up to about N seconds and 20N MB on the last line's chance
 }
 
 Options is cli.Cli {
-  game as "GAME", entries as "-n --entries N", cover as "--cover POOL=N"
+  game as "GAME", entries as "-n --entries N", cover as "--cover POOL=N", effort as "--effort N"
 }
 
 // The ways that a run can fail. Each one holds the message for the user.
@@ -57,7 +59,8 @@ fn run(options: Options) -> u8 {
   print("\n" + report.verdict(forecast, is_within_budget))
 
   // This can take far longer than the rest, which has all been printed by now.
-  print(report.shortfall_chance(shortfall.risk(game, entry, options.entries)))
+  risk = shortfall.risk(game, entry, options.entries)
+  print(report.shortfall_chance(risk, options.effort))
 
   if is_within_budget and line.unwinnable.is_empty() { 0 } else { 1 }
 }

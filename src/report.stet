@@ -2,8 +2,9 @@
 import big { Integer }
 import unicode
 import ./budget { Cost, Forecast }
+import ./effort { Effort, Level }
 import ./entry { Entry }
-import ./figures { Figure, RiskFigure }
+import ./figures { Figure, RiskFigure, RiskRange }
 import ./fraction { Fraction }
 import ./game { Amount, Condition, Game, Hits, Money, Pool, Prize }
 import ./odds { LineOdds, Unwinnable }
@@ -222,18 +223,35 @@ fn excess(forecast: Forecast) -> Figure {
   figures.settled(bits => forecast.payout(bits).minus(forecast.budget), :ceiling)
 }
 
-pub fn shortfall_chance(risk: Risk) -> Text {
+pub fn shortfall_chance(risk: Risk, level: Level) -> Text {
+  var effort = Effort.new(level)
   chance: Text = match risk {
     :impossible => "none, since no entry can win more in fixed prizes than it costs"
     :certain => "100%, since every entry wins more in fixed prizes than it costs"
-    :possible(stakes) => risk_figure(stakes).text()
+    :possible(stakes) => match risk_answer(stakes, edit effort) {
+      :settled(figure) => figure.text()
+      :unsettled(range) => "{range.text()} (a higher --effort may narrow that)"
+    }
   }
 
   "Chance that fixed prizes exceed the takings: {chance}.\n"
 }
 
-fn risk_figure(stakes: Stakes) -> RiskFigure {
-  claim result.describes(stakes.chance())
+type RiskAnswer = settled(RiskFigure) | unsettled(RiskRange)
 
-  stakes.settle(close => RiskFigure.agreed(close))
+fn risk_answer(stakes: Stakes, edit effort: Effort) -> RiskAnswer {
+  claim if result is :settled(figure) { figure.describes(stakes.chance()) }
+  claim if result is :unsettled(range) and 0 <= stakes.chance().top <= stakes.chance().bottom {
+    range.holds(stakes.chance())
+  }
+
+  // A range is never given while there's effort left to narrow it.
+  claim if result is :unsettled(_) { effort.is_spent() }
+
+  close = stakes.narrow(edit effort, known => RiskFigure.agreed(known) is not none)
+  if RiskFigure.agreed(close) is some(figure) {
+    :settled(figure)
+  } else {
+    :unsettled(RiskRange.of(close))
+  }
 }

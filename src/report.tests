@@ -259,5 +259,17 @@ test "the chance of a shortfall comes to an end, whatever the prizes and the num
   game = seed.game(max_balls: 12)
   entry = Entry.new(game, model.held_numbers(game, extra))
   :possible(stakes) = shortfall.risk(game, entry, entries) else return
-  _ = risk_figure(stakes)
+  var effort = Effort.of_words(work: 20_000, memory: 20_000)
+  _ = risk_answer(stakes, edit effort)
+}
+
+// Eleven entries win more than they paid just when most of them win, which is half the time.
+test "a chance is given as a range when the work or the memory runs out" {
+  game = game_file.parse("price: 1\nbudget: 1\npool main: pick 1 of 2\ntier Win: 1 main pays 2")
+  :possible(stakes) = shortfall.risk(game, Entry.new(game, [1]), 11) else panic("it's possible")
+  (work, memory) = each((1, 10_000), (10_000, 1))
+  var little = Effort.of_words(work, memory), enough = Effort.of_words(10_000, 10_000)
+  expect risk_answer(stakes, edit little) is :unsettled(range)
+    and range.text() == "between 0% and 100%"
+  expect risk_answer(stakes, edit enough) is :settled(figure) and figure.text() == "50% (1 in 2)"
 }

@@ -5,6 +5,7 @@ part proofs/shortcut
 import big { Integer, power }
 import ./bounds { Bounds }
 import ./counting { one, zero }
+import ./effort { Effort }
 import ./fraction { Fraction }
 import ./ratio { Ratio }
 import ./totals { Payout }
@@ -119,7 +120,9 @@ test "the shortcut's bounds hold the exact chance" (
 
   entries = 1 + Int(more_entries) % 100
   each_pays = Integer.from_int(Int(price) % 20)
-  exact = totals.chance_within(payouts, entries, each_pays.mul_int(entries), 4096).complement()
+  var effort = Effort.new(60)
+  exact = totals.chance_within(payouts, entries, each_pays.mul_int(entries), 4096, edit effort)
+    .complement()
   quick = shortfall_bounds(payouts, each_pays, entries)
   expect quick.low.is_at_most(exact.low) and exact.high.is_at_most(quick.high)
 }

@@ -5,6 +5,7 @@ import big { Integer, power }
 import ./bounds { Bounds }
 import ./budget { EntryCount }
 import ./counting { zero }
+import ./effort { Effort }
 import ./entry { Entry, Outcome }
 import ./fraction { Fraction, divided }
 import ./game { Game }
@@ -145,34 +146,46 @@ fn fixed_prizes(game: Game, outcome: Outcome) -> Integer {
 
 fn Stakes.takings(self) -> Integer { @price.mul_int(@entries) }
 
-// Gives `answer` closer and closer bounds on the chance of a shortfall, until it has an answer. It
-// tries the cheapest bounds first.
-pub fn Stakes.settle<T: Owned>(self, answer: fn(Bounds) -> T?) -> T {
-  if answer(shortcut.shortfall_bounds(@payouts, @price, @entries)) is some(found) { return found }
+// Narrows the bounds on the chance of a shortfall until they're close enough, or the effort is
+// spent. It tries the cheapest bounds first.
+pub fn Stakes.narrow(self, edit effort: Effort, is_close_enough: fn(Bounds) -> Bool) -> Bounds {
+  claim result.hold(@chance())
+
+  var known = shortcut.shortfall_bounds(@payouts, @price, @entries)
   for unit in @coarse_units() {
-    if answer(@chance_in_units(unit)) is some(found) { return found }
+    invariant known.hold(@chance())
+
+    if is_close_enough(known) or effort.is_spent() { return known }
+    known = known.narrowed(@chance_in_units(unit, edit effort))
   }
 
-  bounds.settle(bits => answer(@chance_with(@payouts, bits)))
+  var bits: Size = bounds.first_bits
+  loop {
+    invariant known.hold(@chance())
+
+    if is_close_enough(known) or effort.is_spent() { return known }
+    known = known.narrowed(@chance_with(@payouts, bits, edit effort))
+    bits *= 2
+  }
 }
 
-fn Stakes.chance_with(self, payouts: [Payout], bits: Size) -> Bounds {
+fn Stakes.chance_with(self, payouts: [Payout], bits: Size, edit effort: Effort) -> Bounds {
   claim result.hold(shortfall_with(payouts, @entries, @price.value()))
 
-  totals.chance_within(payouts, @entries, @takings(), bits).complement()
+  totals.chance_within(payouts, @entries, @takings(), bits, edit effort).complement()
 }
 
 // Smaller prizes can only make a shortfall less likely, and larger ones more. Prizes that are
 // multiples of a large unit have far fewer totals to count.
-fn Stakes.chance_in_units(self, unit: Integer) -> Bounds {
+fn Stakes.chance_in_units(self, unit: Integer, edit effort: Effort) -> Bounds {
   claim result.hold(@chance())
 
-  low = @chance_with_rounded(unit, :floor).low
-  high = @chance_with_rounded(unit, :ceiling).high
+  low = @chance_with_rounded(unit, :floor, edit effort).low
+  high = @chance_with_rounded(unit, :ceiling, edit effort).high
   Bounds { low, high }
 }
 
-fn Stakes.chance_with_rounded(self, unit: Integer, rounding: Round) -> Bounds {
+fn Stakes.chance_with_rounded(self, unit: Integer, rounding: Round, edit effort: Effort) -> Bounds {
   claim if rounding == :floor { result.low.value().at_most(@chance()) }
   claim if rounding == :ceiling { @chance().at_most(result.high.value()) }
   claim @chance().bottom > 0
@@ -182,7 +195,7 @@ fn Stakes.chance_with_rounded(self, unit: Integer, rounding: Round) -> Bounds {
   })
 
   payouts = merged(rounded)
-  chance = @chance_with(payouts, bounds.first_bits)
+  chance = @chance_with(payouts, bounds.first_bits, edit effort)
 
   spec takings = @price.value() * @entries
   proof {

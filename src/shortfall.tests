@@ -1,5 +1,11 @@
 import ./model { GameSeed }
 
+fn exact_chance(stakes: Stakes) -> Fraction? {
+  var effort = Effort.new(60)
+  close = stakes.narrow(edit effort, known => known.high.is_at_most(known.low))
+  close.agreed(chance => chance.in_lowest_terms())
+}
+
 test "the chance of a shortfall is its share of every draw and every set of entries" (
   seed: GameSeed,
   extra: u8,
@@ -17,8 +23,7 @@ test "the chance of a shortfall is its share of every draw and every set of entr
     :certain => expect short == payouts.size
     :possible(stakes) => {
       expect 0 < short < payouts.size
-      expect stakes.settle(close => close.agreed(chance => chance.in_lowest_terms()))
-        == Fraction.of_ints(short, payouts.size).in_lowest_terms()
+      expect exact_chance(stakes) == Fraction.of_ints(short, payouts.size).in_lowest_terms()
     }
   }
 }
@@ -36,8 +41,9 @@ test "bounds from rounded prizes hold the exact chance" (
 
   entries = 1 + Int(more_entries) % 20
   stakes = Stakes { price: Integer.from_int(price), payouts: merged(payouts), entries }
-  exact = stakes.chance_with(stakes.payouts, 4096)
-  rough = stakes.chance_in_units(Integer.from_int(Int(unit) + 1))
+  var effort = Effort.new(60)
+  exact = stakes.chance_with(stakes.payouts, 4096, edit effort)
+  rough = stakes.chance_in_units(Integer.from_int(Int(unit) + 1), edit effort)
   expect rough.low.is_at_most(exact.low) and exact.high.is_at_most(rough.high)
 }
 
@@ -62,6 +68,5 @@ test "the chance is found for prizes of odd pennies" (
   payouts =
     paid.map(pennies => Payout { pennies: Integer.from_int(pennies), draws: zero.add_int(1) })
   :possible(stakes) = risk_of(payouts, Integer.from_int(price), entries) else panic("it's possible")
-  expect stakes.settle(close => close.agreed(chance => chance.in_lowest_terms()))
-    == Fraction.of_ints(short, all_totals.size).in_lowest_terms()
+  expect exact_chance(stakes) == Fraction.of_ints(short, all_totals.size).in_lowest_terms()
 }

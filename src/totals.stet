@@ -14,6 +14,7 @@ part proofs/totals
 import big { Integer }
 import ./bounds { Bounds }
 import ./counting { zero }
+import ./effort { Effort }
 import ./estimate { Estimate }
 import ./miller
 import ./ways
@@ -27,7 +28,14 @@ type Term { total: Integer, ways: Estimate }
 // A payout's terms, in order of their totals.
 type Waiting { payout: Payout, terms: Deque<Term> }
 
-pub fn chance_within(payouts: [Payout], entries: Int, limit: Integer, bits: Size) -> Bounds {
+// If the effort runs out first, the bounds are just 0 and 1.
+pub fn chance_within(
+  payouts: [Payout],
+  entries: Int,
+  limit: Integer,
+  bits: Size,
+  edit effort: Effort,
+) -> Bounds {
   require payouts.size > 0, payouts[0].pennies.is_zero()
   require every at in 1..payouts.size { payouts[at].pennies.sign() > 0 }
   require entries >= 0, not limit.negative
@@ -38,6 +46,7 @@ pub fn chance_within(payouts: [Payout], entries: Int, limit: Integer, bits: Size
   var queues = payouts[1..].map(payout => Waiting { payout, terms: Deque() })
   var total = zero, reached = Estimate.power(unpaid_draws, entries, bits), within = reached
   proof first_total(run, queues)
+  proof ways.within_is_a_share(payouts, entries, limit.value())
   loop {
     invariant reached.value() == run.ways_to(total.value())
     invariant within.value() == ways.within(payouts, entries, total.value())
@@ -48,6 +57,9 @@ pub fn chance_within(payouts: [Payout], entries: Int, limit: Integer, bits: Size
     spec before = queues
     add_terms(edit queues, total, reached, entries, limit)
     proof after_adding(run, before, queues, total.value())
+
+    effort.spend(handled: payouts.size, kept: queues.sum(queue => queue.terms.size), bits: bits)
+    if effort.is_spent() { return Bounds.any_chance() }
 
     next = next_total(queues) else {
       proof totals_are_skipped(run, queues, total.value(), limit.value() + 1)
@@ -64,7 +76,6 @@ pub fn chance_within(payouts: [Payout], entries: Int, limit: Integer, bits: Size
     within = within.add(reached)
   }
 
-  proof ways.within_is_a_share(payouts, entries, limit.value())
   within.share_of(Estimate.power(all_draws(payouts), entries, bits))
 }
 

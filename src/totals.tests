@@ -40,7 +40,8 @@ test "the bounds hold the chance that plain counting gives, and close in on it" 
   })
 
   for bits in [8, 128, 2048] {
-    chance = chance_within(payouts, entries, Integer.from_int(limit), bits)
+    var effort = Effort.new(60)
+    chance = chance_within(payouts, entries, Integer.from_int(limit), bits, edit effort)
     expect chance.low.is_at_most(exact) and exact.is_at_most(chance.high)
     if bits == 2048 { expect chance.high.is_at_most(chance.low) }
   }
