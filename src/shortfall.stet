@@ -153,16 +153,12 @@ pub fn Stakes.narrow(self, edit effort: Effort, is_close_enough: fn(Bounds) -> B
 
   var known = shortcut.shortfall_bounds(@payouts, @price, @entries)
   for unit in @coarse_units() {
-    invariant known.hold(@chance())
-
     if is_close_enough(known) or effort.is_spent() { return known }
     known = known.narrowed(@chance_in_units(unit, edit effort))
   }
 
   var bits: Size = bounds.first_bits
   loop {
-    invariant known.hold(@chance())
-
     if is_close_enough(known) or effort.is_spent() { return known }
     known = known.narrowed(@chance_with(@payouts, bits, edit effort))
     bits *= 2

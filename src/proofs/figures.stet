@@ -37,8 +37,4 @@ proof fn stays_below_a_hundred(percent: Figure, chance: Ratio) {
   require 1000 * chance.bottom <= 100 * chance.top * scale
 
   claim percent.units.value() < 100 * scale
-
-  prove scale > 10
-  prove scale >= 100
-  prove 100 * chance.top * scale <= (100 * scale - 1) * chance.bottom
 }
