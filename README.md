@@ -71,8 +71,8 @@ prizes' common unit, so a prize of 24.99 is far more work than one of 25. Most g
 second. Powerball's prizes with 3 million entries took 15 s and 230 MB, and a keno game with 25p
 prizes and 30,000 entries took 27 s and 400 MB. Everything else is printed first.
 
-That work stops after about a minute or 1.3 GB, and the chance is then given as a range, such as
-"between 49.99% and 50.01%". The range can be wide. `--effort N` allows about N seconds and 20N MB,
+That work stops after about a minute or 1.5 GB, and the chance is then given as a range, such as
+"between 49.99% and 50.01%". The range can be wide. `--effort N` allows about N seconds and 25N MB,
 and is 60 unless you give it. It counts steps, so every machine gives the same answer.
 
 Each extra pool multiplies the work on the odds, which has no such limit. 16 pools take half a

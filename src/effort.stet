@@ -1,7 +1,7 @@
 // Limits the work and the memory that go into the chance of a shortfall, which would otherwise grow
 // with the takings. It counts steps and not seconds, so every machine gives the same answer.
 
-// Each level allows up to about a second and 20 MB.
+// Each level allows up to about a second and 25 MB.
 pub type Level = Int where 1 <= it <= 1_000_000
 
 const work_per_level = 100_000_000

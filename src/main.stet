@@ -19,7 +19,7 @@ data Options {
   game: cli.File,       // the file that describes the game
   entries: EntryCount,  // how many random entries are sold
   cover: List<Text>,    // each entry holds N of this pool's numbers, and plays all their lines
-  effort: Level = 60,   // spend up to about N seconds and 20N MB on the last line's chance
+  effort: Level = 60,   // spend up to about N seconds and 25N MB on the last line's chance
 }
 
 Options is cli.Cli {
