@@ -1,17 +1,7 @@
 # Notes
 
 ## Open questions about the spec
-Each has the answer that the program gives today.
-- **What is checked against the budget?** The expected payout of all the entries, fixed and shared
-  prizes together. It isn't the worst case. A payout that equals the budget is within it.
-- **Which tier is the highest?** The one that's listed first, whatever it pays. A rule such as
-  "3 main" means at least 3, so a tier that's listed too early takes the winners of later ones.
-- **What happens to a shared prize that nobody wins?** It isn't paid, and doesn't roll over or down.
-- **How long may the chance of a shortfall take?** About a minute, unless `--effort` says otherwise.
-  After that it's a range, which can be too wide to be of use when most entries win something.
-- **Is a tier that pays 0 a prize?** Yes, since it may stand for a donated one. So its draws count
-  toward "Any prize", which would flatter the odds if the tier was only there to shut lines out.
-- **Can one run mix kinds of entry?** No. All of its entries cover as many numbers as each other.
+None.
 
 ## Rules that must always hold
 1. A line wins one tier at most, and it's the highest that it qualifies for.
@@ -22,6 +12,14 @@ Each has the answer that the program gives today.
 6. Rounding never flatters: no prize looks likelier, and no loss, payout or risk smaller, than it is.
 
 ## Other rules that a user would notice
+- The budget is checked against the expected payout of all the entries, fixed and shared prizes
+  together, and not against the worst case. A payout that equals the budget is within it.
+- The highest tier is the one that's listed first, whatever it pays. A rule such as "3 main" means
+  at least 3, so a tier that's listed too early takes the winners of later ones.
+- A shared prize that nobody wins isn't paid, and doesn't roll over or down.
+- Once the effort is spent, a range is an acceptable chance of a shortfall, even a wide one.
+- All of a run's entries cover as many numbers as each other.
+- A tier that pays 0 counts toward "Any prize", since it may stand for a donated prize.
 - Every draw is equally likely. Each random entry picks its numbers evenly, and independently of
   the others, so two entries may hold the same numbers.
 - Two draws differ if their main balls or their bonus balls do. So 6 of 49 with a bonus ball has
