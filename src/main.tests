@@ -256,3 +256,49 @@ test "a name can't send control characters to the terminal" with scenarios {
     expect output.contains("[2J") and not output.contains("\u{1b}")
   })
 }
+
+test "a tier that pays 0 doesn't hide the odds of winning money" with scenarios {
+  game = """
+    price: 1.00
+    budget: 50%
+    pool main: pick 4 of 20
+    tier Jackpot: 4 main pays 1,000.00
+    tier Three: 3 main pays 10.00
+    tier Hard luck: at least 0 main pays 0.00
+    """
+
+  expected = """
+    A line costs 1.00, and the payout budget is 50% of takings.
+    Pool main: pick 4 of 20; draw 4.
+
+    Tier       Needs    Prize
+    Jackpot    4+ main  1,000.00
+    Three      3+ main  10.00
+    Hard luck  0+ main  0.00
+
+    Odds for one line, which wins only its highest tier (rounded against the player)
+    Tier            Draws  Exact chance           Odds
+    Jackpot             1       1/4,845  1 in 4,845.00
+    Three              64      64/4,845     1 in 75.71
+    Hard luck       4,780       956/969      1 in 1.02
+    Any prize       4,845             1      1 in 1.00
+    Any cash prize     65        13/969     1 in 74.54
+    No prize            0             0          never
+    All draws       4,845
+
+    Expected from 500 random entries, with takings of 500.00 (payouts are rounded up)
+    Tier       Winning lines  Payout  Of takings
+    Jackpot           0.1031  103.20      20.64%
+    Three              6.604   66.05      13.21%
+    Hard luck          493.2    0.00       0.00%
+    Total                     169.25      33.85%
+
+    WITHIN BUDGET: the expected payout leaves 80.75 of the budget of 250.00.
+    Chance that fixed prizes exceed the takings: 9.807% (1 in 10.19).
+    """
+
+  with_game(game, () => {
+    expect run_command("game --entries 500")
+      == CommandResult { exit_code: 0, stdout: "{expected}\n" }
+  })
+}
