@@ -99,6 +99,12 @@ fn payout(game: Game, wins_of_entries: [List<Int>], takings: Int) -> Payout {
   paid
 }
 
+// Whether an entry is paid anything, if it has so many winning lines in each tier.
+pub fn is_paid(game: Game, wins: [Int], takings: Int) -> Bool {
+  paid = payout(game, [copy wins], takings)
+  paid.fixed + paid.shared > 0
+}
+
 pub fn in_pennies(amount: Amount, takings: Int) -> Int {
   match amount {
     :money(sum) => sum.units

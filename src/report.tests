@@ -38,6 +38,24 @@ test "so is every figure of a game whose odds need rounding in each kind of row"
   check_report(game, [each(3, 4)], 1)
 }
 
+const prizes: List<Text> = [
+  "pays 0", "pays 0.01", "shares 0", "shares 0.01", "shares 0%", "shares 1%",
+]
+
+// An entry of three numbers that wins Top also wins Low, so either may be the one that pays it.
+test "so is every figure for each kind of prize, with or without money in it" with scenarios {
+  set_time_limit(120s)
+  game = game_file.parse("""
+    price: {each(0, 1)}
+    budget: 1
+    pool main: pick 2 of 6
+    tier Top: 2 main {each(prizes)}
+    tier Low: 1 main {each(prizes)}
+    """)
+
+  check_report(game, [3], 1)
+}
+
 fn check_report(game: Game, held: [Int], entries: Int) {
   covers = List.filled_by(held.size, at => "--cover {game.pools[at].name}={held[at]}")
   scenarios.run(main.main, autostart: false, files: [("game", model.file_text(game))], () => {
@@ -71,6 +89,11 @@ fn check_line_odds(output: Str, game: Game) -> Bool {
   check_exact(rows["Any prize"][1], wins.size - losing, wins.size)
   check_exact(rows["No prize"][1], losing, wins.size)
   check_exact(rows["All draws"][0], wins.size, 1)
+
+  cash = cash_row(rows)
+  paid = paid_draws(game, wins)
+  check_odds(cash[0], cash[2], paid, wins.size, :up)
+  check_exact(cash[1], paid, wins.size)
   not output.contains("WARNING")
 }
 
@@ -93,7 +116,20 @@ fn check_entry_odds(output: Str, game: Game, held: [Int]) {
   check_odds(rows["Any prize"][0], rows["Any prize"][1], wins.size - losing, wins.size, :up)
   check_odds(rows["No prize"][0], rows["No prize"][1], losing, wins.size, :down)
   check_exact(rows["All draws"][0], wins.size, 1)
+
+  cash = cash_row(rows)
+  check_odds(cash[0], cash[1], paid_draws(game, wins), wins.size, :up)
   check_entry_winnings(output, game, held)
+}
+
+// The row that a player would take for the odds of winning money.
+fn cash_row(rows: Map<Text, List<Text>>) -> List<Text> {
+  rows.get("Any cash prize") else rows["Any prize"]
+}
+
+// The takings are at least the price of the line that won.
+fn paid_draws(game: Game, wins: [List<Int>]) -> Int {
+  wins.count(won => model.is_paid(game, won, game.price.units))
 }
 
 // Each draw that wins something is counted in the row that's labeled with its matches.
