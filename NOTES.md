@@ -10,6 +10,8 @@ None.
 4. If a tier can never be won, I'm told, and I'm never told that of a tier that can.
 5. The budget verdict comes from exact fractions. Rounding never changes it.
 6. Rounding never flatters: no prize looks likelier, and no loss, payout or risk smaller, than it is.
+7. The report always gives the true odds of winning money, as "Any cash prize" or, if that row is
+   absent, as "Any prize". They never look better than they are.
 
 ## Other rules that a user would notice
 - The budget is checked against the expected payout of all the entries, fixed and shared prizes
@@ -19,7 +21,6 @@ None.
 - A shared prize that nobody wins isn't paid, and doesn't roll over or down.
 - Once the effort is spent, a range is an acceptable chance of a shortfall, even a wide one.
 - All of a run's entries cover as many numbers as each other.
-- A tier that pays 0 counts toward "Any prize", since it may stand for a donated prize.
 - Every draw is equally likely. Each random entry picks its numbers evenly, and independently of
   the others, so two entries may hold the same numbers.
 - Two draws differ if their main balls or their bonus balls do. So 6 of 49 with a bonus ball has

@@ -35,6 +35,12 @@ The first example says the game back, and then prints:
     WITHIN BUDGET: the expected payout leaves 382.47 of the budget of 1,000.00.
     Chance that fixed prizes exceed the takings: 0.102% (1 in 980.5).
 
+A tier pays no money if it `pays 0`, `shares 0` or `shares 0%`, or shares a percentage when the price
+is 0. It may stand for a donated prize, so it counts toward "Any prize". If a game has such a tier,
+even one that can never be won, the next row is "Any cash prize". That counts the draws in which the
+line wins a tier that pays money, or in which at least one of an entry's lines does, whatever the
+entry's best tier is.
+
 It exits with 0 if the game passes, 1 if it's over budget or has a tier that can never be won, 2 for
 a mistake in the file or the options, and 3 if the output was lost.
 

@@ -216,6 +216,16 @@ pub fn Entry.draws_winning(self, tier: Size) -> Integer {
   draws
 }
 
+// The number of draws in which at least one of the lines wins money, whichever tier is the best.
+pub fn Entry.draws_winning_cash(self, game: Game) -> Integer {
+  var draws = zero
+  for outcome in @outcomes {
+    if not outcome.lines.with_cash(game).is_zero() { draws = draws.add(outcome.draws) }
+  }
+
+  draws
+}
+
 // The number of lines that win this tier, added up over every possible draw.
 pub fn Entry.lines_winning(self, tier: Size) -> Integer {
   claim every game: Game {

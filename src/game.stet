@@ -74,6 +74,16 @@ pub fn Game.winning_tier(self, hits: [Hits]) -> Size? {
   @tiers.find_where(tier => tier.accepts(hits))
 }
 
+// A tier that pays no money may still be a prize, such as a donated one.
+pub fn Game.pays_money(self, tier: Tier) -> Bool {
+  match tier.prize {
+    :fixed(sum) | :shared(:money(sum)) => sum > 0
+    :shared(:of_takings(percent)) => percent > 0 and @price > 0
+  }
+}
+
+pub fn Game.has_cashless_tier(self) -> Bool { @tiers.any(tier => not @pays_money(tier)) }
+
 test "a line wins the first tier that it qualifies for" {
   three = Condition { pool: 0, ball: :main, need: :at_least(3) }
   bonus = Condition { pool: 0, ball: :bonus, need: :at_least(1) }

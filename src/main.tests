@@ -302,3 +302,151 @@ test "a tier that pays 0 doesn't hide the odds of winning money" with scenarios 
       == CommandResult { exit_code: 0, stdout: "{expected}\n" }
   })
 }
+
+test "an entry wins money if any of its lines does, whatever its best tier is" with scenarios {
+  game = """
+    price: 1.00
+    budget: 50%
+    pool main: pick 4 of 20
+    tier Hamper: 4 main pays 0.00
+    tier Three: 3 main pays 10.00
+    tier Badge: 2 main shares 0.00
+    """
+
+  expected = """
+    A line costs 1.00, and the payout budget is 50% of takings.
+    Pool main: pick 4 of 20; draw 4.
+
+    Tier    Needs    Prize
+    Hamper  4+ main  0.00
+    Three   3+ main  10.00
+    Badge   2+ main  shares 0.00
+
+    Odds for one line, which wins only its highest tier (rounded against the player)
+    Tier            Draws  Exact chance           Odds
+    Hamper              1       1/4,845  1 in 4,845.00
+    Three              64      64/4,845     1 in 75.71
+    Badge             720        48/323      1 in 6.73
+    Any prize         785       157/969      1 in 6.18
+    Any cash prize     64      64/4,845     1 in 75.71
+    No prize        4,060       812/969      1 in 1.19
+    All draws       4,845
+
+    Odds for an entry of 5 main numbers, which plays 5 lines
+    Tier            Best in draws  Odds as best  Won in draws  Odds of winning  Average lines
+    Hamper                      5   1 in 969.00             5      1 in 969.00          1/969
+    Three                     150    1 in 32.30           155       1 in 31.26         64/969
+    Badge                   1,050     1 in 4.62         1,200        1 in 4.04        240/323
+    Any prize               1,205     1 in 4.03
+    Any cash prize            155    1 in 31.26
+    No prize                3,640     1 in 1.33
+    All draws               4,845
+
+    Winning lines in each tier for that entry
+    Entry matches  Draws  Hamper  Three  Badge
+    4 main             5       1      4      0
+    3 main           150       0      2      3
+    2 main         1,050       0      0      3
+
+    Expected from 10 random entries, with takings of 50.00 (payouts are rounded up)
+    Tier    Winning lines  Payout  Of takings
+    Hamper        0.01031    0.00       0.00%
+    Three          0.6604    6.61      13.21%
+    Badge            7.43    0.00       0.00%
+    Total                    6.61      13.21%
+
+    WITHIN BUDGET: the expected payout leaves 18.39 of the budget of 25.00.
+    Chance that fixed prizes exceed the takings: 0.5572% (1 in 179.4).
+    """
+
+  with_game(game, () => {
+    expect run_command("game --entries 10 --cover main=5")
+      == CommandResult { exit_code: 0, stdout: "{expected}\n" }
+  })
+}
+
+test "a share of a free draw's takings isn't money" with scenarios {
+  game = """
+    price: 0.00
+    budget: 100.00
+    pool main: pick 4 of 20
+    tier Jackpot: 4 main shares 20%
+    """
+
+  expected = """
+    A line costs 0.00, and the payout budget is 100.00.
+    Pool main: pick 4 of 20; draw 4.
+
+    Tier     Needs    Prize
+    Jackpot  4+ main  shares 20% of takings
+
+    Odds for one line, which wins only its highest tier (rounded against the player)
+    Tier            Draws  Exact chance           Odds
+    Jackpot             1       1/4,845  1 in 4,845.00
+    Any prize           1       1/4,845  1 in 4,845.00
+    Any cash prize      0             0          never
+    No prize        4,844   4,844/4,845      1 in 1.00
+    All draws       4,845
+
+    Expected from 10 random entries, with takings of 0.00 (payouts are rounded up)
+    Tier     Winning lines  Payout  Of takings
+    Jackpot       0.002063    0.00           -
+    Total                     0.00           -
+
+    WITHIN BUDGET: the expected payout leaves 100.00 of the budget of 100.00.
+    Chance that fixed prizes exceed the takings: none, since no entry can win more in fixed prizes than it costs.
+    """
+
+  with_game(game, () => {
+    expect run_command("game --entries 10")
+      == CommandResult { exit_code: 0, stdout: "{expected}\n" }
+  })
+}
+
+test "a tier that pays no money adds the row, even if it can never be won" with scenarios {
+  game = """
+    price: 1.00
+    budget: 50%
+    pool main: pick 4 of 20
+    tier Jackpot: 4 main pays 1,000.00
+    tier Three: 3 main pays 10.00
+    tier Hamper: 4 main shares 0%
+    """
+
+  expected = """
+    A line costs 1.00, and the payout budget is 50% of takings.
+    Pool main: pick 4 of 20; draw 4.
+
+    Tier     Needs    Prize
+    Jackpot  4+ main  1,000.00
+    Three    3+ main  10.00
+    Hamper   4+ main  shares 0% of takings
+
+    Odds for one line, which wins only its highest tier (rounded against the player)
+    Tier            Draws  Exact chance           Odds
+    Jackpot             1       1/4,845  1 in 4,845.00
+    Three              64      64/4,845     1 in 75.71
+    Hamper              0             0          never
+    Any prize          65        13/969     1 in 74.54
+    Any cash prize     65        13/969     1 in 74.54
+    No prize        4,780       956/969      1 in 1.01
+    All draws       4,845
+
+    WARNING: 'Hamper' can never be won: every line that qualifies wins 'Jackpot' instead.
+
+    Expected from 100 random entries, with takings of 100.00 (payouts are rounded up)
+    Tier     Winning lines  Payout  Of takings
+    Jackpot        0.02063   20.64      20.64%
+    Three             1.32   13.21      13.21%
+    Hamper               0    0.00       0.00%
+    Total                    33.85      33.85%
+
+    WITHIN BUDGET: the expected payout leaves 16.15 of the budget of 50.00.
+    Chance that fixed prizes exceed the takings: 2.044% (1 in 48.94).
+    """
+
+  with_game(game, () => {
+    expect run_command("game --entries 100")
+      == CommandResult { exit_code: 1, stdout: "{expected}\n" }
+  })
+}

@@ -40,6 +40,16 @@ pub fn Tally.add(edit self, tier: Size?, count: Integer) {
   }
 }
 
+// The counts of the tiers that pay money, added up.
+pub fn Tally.with_cash(self, game: Game) -> Integer {
+  var count = zero
+  for position, tier in game.tiers {
+    if game.pays_money(tier) { count = count.add(@by_tier[position]) }
+  }
+
+  count
+}
+
 // How many ways there are to get these hits in one pool.
 pub data PoolMatch { hits: Hits, ways: Integer } where ways.sign() > 0
 

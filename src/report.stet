@@ -86,6 +86,11 @@ pub fn line_odds(game: Game, line: LineOdds) -> Text {
   }
 
   rows.push(odds_row("Any prize", possible.sub(line.draws.losing), possible, figures.winning_odds))
+  if game.has_cashless_tier() {
+    cash = line.draws.with_cash(game)
+    rows.push(odds_row("Any cash prize", cash, possible, figures.winning_odds))
+  }
+
   rows.push(odds_row("No prize", line.draws.losing, possible, figures.losing_odds))
   rows.push(["All draws", figures.count(possible)])
   "Odds for one line, which wins only its highest tier (rounded against the player)\n"
@@ -121,6 +126,10 @@ pub fn entry_odds(game: Game, entry: Entry) -> Text {
   }
 
   rows.push(["Any prize"] + count_and_odds(entry.possible_draws.sub(best.losing), entry))
+  if game.has_cashless_tier() {
+    rows.push(["Any cash prize"] + count_and_odds(entry.draws_winning_cash(game), entry))
+  }
+
   rows.push([
     "No prize",
     figures.count(best.losing),

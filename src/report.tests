@@ -90,6 +90,7 @@ fn check_line_odds(output: Str, game: Game) -> Bool {
   check_exact(rows["No prize"][1], losing, wins.size)
   check_exact(rows["All draws"][0], wins.size, 1)
 
+  check_labels(rows.keys(), game)
   cash = cash_row(rows)
   paid = paid_draws(game, wins)
   check_odds(cash[0], cash[2], paid, wins.size, :up)
@@ -117,9 +118,21 @@ fn check_entry_odds(output: Str, game: Game, held: [Int]) {
   check_odds(rows["No prize"][0], rows["No prize"][1], losing, wins.size, :down)
   check_exact(rows["All draws"][0], wins.size, 1)
 
+  check_labels(rows.keys(), game)
   cash = cash_row(rows)
   check_odds(cash[0], cash[1], paid_draws(game, wins), wins.size, :up)
   check_entry_winnings(output, game, held)
+}
+
+// "Any cash prize" is there just when some tier would pay its winner nothing.
+fn check_labels(labels: [Text], game: Game) {
+  var expected = game.tiers.map(tier => tier.name) + ["Any prize"]
+  alone = game.tiers.map(tier => Game { ..game, tiers: [tier] })
+  if alone.any(single => not model.is_paid(single, [1], game.price.units)) {
+    expected.push("Any cash prize")
+  }
+
+  expect labels == expected + ["No prize", "All draws"]
 }
 
 // The row that a player would take for the odds of winning money.
