@@ -450,3 +450,67 @@ test "a tier that pays no money adds the row, even if it can never be won" with 
       == CommandResult { exit_code: 1, stdout: "{expected}\n" }
   })
 }
+
+const club = "price: 1.00\nbudget: 50%\npool main: pick 4 of 20"
+
+test "a tier with a summary row's name is refused" with scenarios {
+  tiers = "tier Jackpot: 4 main pays 1,000.00\ntier Three: 3 main pays 10.00"
+  reason = "like one of the report's summary rows"
+  with_game("{club}\n{tiers}\ntier No prize: at least 0 main pays 0.00", () => {
+    expect run_command("game --entries 100") == CommandResult {
+      exit_code: 2,
+      stderr: "prizecheck: game:6: a tier can't be named 'No prize', {reason}\n",
+    }
+
+    write_file("game", "{club}\ntier ANY  cash Prize: 4 main pays 1,000.00")
+    expect run_command("game --entries 100") == CommandResult {
+      exit_code: 2,
+      stderr: "prizecheck: game:4: a tier can't be named 'ANY cash Prize', {reason}\n",
+    }
+  })
+}
+
+test "a tier's name may begin with a summary row's" with scenarios {
+  game = """
+    price: 1.00
+    budget: 50%
+    pool main: pick 4 of 20
+    tier Jackpot: 4 main pays 1,000.00
+    tier Three: 3 main pays 10.00
+    tier Total wipeout: exactly 0 main pays 0.25
+    """
+
+  expected = """
+    A line costs 1.00, and the payout budget is 50% of takings.
+    Pool main: pick 4 of 20; draw 4.
+
+    Tier           Needs           Prize
+    Jackpot        4+ main         1,000.00
+    Three          3+ main         10.00
+    Total wipeout  exactly 0 main  0.25
+
+    Odds for one line, which wins only its highest tier (rounded against the player)
+    Tier           Draws  Exact chance           Odds
+    Jackpot            1       1/4,845  1 in 4,845.00
+    Three             64      64/4,845     1 in 75.71
+    Total wipeout  1,820       364/969      1 in 2.67
+    Any prize      1,885       377/969      1 in 2.58
+    No prize       2,960       592/969      1 in 1.63
+    All draws      4,845
+
+    Expected from 20 random entries, with takings of 20.00 (payouts are rounded up)
+    Tier           Winning lines  Payout  Of takings
+    Jackpot             0.004127    4.13      20.64%
+    Three                 0.2641    2.65      13.21%
+    Total wipeout          7.512    1.88       9.40%
+    Total                           8.65      43.25%
+
+    WITHIN BUDGET: the expected payout leaves 1.35 of the budget of 10.00.
+    Chance that fixed prizes exceed the takings: 3.233% (1 in 30.93).
+    """
+
+  with_game(game, () => {
+    expect run_command("game --entries 20")
+      == CommandResult { exit_code: 0, stdout: "{expected}\n" }
+  })
+}
