@@ -300,6 +300,51 @@ fn check_odds(count: Str, odds: Str, draws: Int, all: Int, direction: Direction)
   }
 }
 
+// The labels of the rows that aren't a tier's, in a report that has them all.
+fn summary_labels(game: Game) -> List<Text> {
+  entry = Entry.new(game, game.pools.map(pool => pool.balls))
+  tables = [
+    line_odds(game, odds.of_line(game)),
+    entry_odds(game, entry),
+    payouts(game, entry, Forecast.new(game, entry, 1)),
+  ]
+
+  tables.flat_map(text => copy table_rows(text, "").keys()[game.tiers.size..])
+}
+
+// Text that's pasted from a document may have any of these spaces, and of these unseen marks.
+const spaces: List<Text> = [" ", "  ", "\t", "\u{a0}", " \u{2009}", "\u{202f}", "\u{3000}"]
+const marks: List<Text> = ["", "\u{ad}", "\u{61c}", "\u{200b}", "\u{200e}", "\u{200f}", "\u{feff}"]
+
+// How one character is typed.
+data KeySeed { is_capital: Bool, space: u8, mark: u8 }
+
+fn retyped(text: Str, keys: [KeySeed]) -> Text {
+  var typed = ""
+  for at, char in text.char_list() {
+    key = keys[at % keys.size]
+    letter = if key.is_capital { "{char}".upper_ascii() } else { "{char}".lower_ascii() }
+    typed.add(if char == ' ' { spaces[Int(key.space) % spaces.size] } else { letter })
+    typed.add(marks[Int(key.mark) % marks.size])
+  }
+
+  typed
+}
+
+test "no tier can have the name of any summary row, however it's typed" (keys: [KeySeed; 16]) {
+  start = "price: 1\nbudget: 1\npool main: pick 2 of 4\ntier Hamper: 2 main pays 0"
+  labels = summary_labels(game_file.parse(start))
+  expect Set.of(labels).size == 5
+  for label in labels {
+    name = retyped(" {label} ", keys)
+    text = "{start}\ntier {name}: 1 main pays 1"
+    expect game_file.parse(text) fails game_file.Mistake { line: 5, .. }
+    for longer in ["{name} wipeout", "Grand {name}"] {
+      expect game_file.parse("{start}\ntier {longer}: 1 main pays 1").tiers.size == 2
+    }
+  }
+}
+
 test "the chance of a shortfall comes to an end, whatever the prizes and the number of entries" (
   seed: GameSeed,
   extra: u8,
