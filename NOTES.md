@@ -12,6 +12,7 @@ None.
 6. Rounding never flatters: no prize looks likelier, and no loss, payout or risk smaller, than it is.
 7. The report always gives the true odds of winning money, as "Any cash prize" or, if that row is
    absent, as "Any prize". They never look better than they are.
+8. No tier's row has the name of a summary row.
 
 ## Other rules that a user would notice
 - The budget is checked against the expected payout of all the entries, fixed and shared prizes
@@ -36,4 +37,6 @@ None.
 - A bare `0 main` is refused, since it could mean exactly 0 or at least 0.
 - A rule that asks for more matches than there can be is flagged as never won, and isn't refused.
 - Two pools, or two tiers, can't have the same name. A comment is a whole line that begins with #.
+- When a tier's name is compared with a summary row's, any Unicode space parts two words, and
+  invisible characters are ignored. "Noprize" is another word, and is allowed.
 - Lines end with LF or CR LF. Any other line break inside one is refused, even in a comment.

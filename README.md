@@ -70,6 +70,9 @@ List the tiers after the pools, from the highest down. A rule is one or more con
 `and`. For a pool named main, `3 main` or `at least 3 main` needs three or more of its main balls,
 `exactly 3 main` needs just three, and `1 main bonus` needs one of its bonus balls.
 
+A tier can't be named "Any prize", "Any cash prize", "No prize", "All draws" or "Total", with any
+capitals or spacing, since those are the report's summary rows.
+
 ## How long it takes
 The odds and the verdict take a moment, for any number of entries. The last line can take longer,
 when the chance is neither tiny nor near certain: its work grows with the takings divided by the

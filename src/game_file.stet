@@ -1,5 +1,6 @@
 // Reads a game from its text, which has one setting, pool or tier on each line. README.md
 // describes the format.
+import unicode
 import ./game {
   Amount, Ball, Condition, FourPlaces, Game, Money, Need, Pool, Prize, Tier, TwoPlaces,
 }
@@ -66,12 +67,30 @@ fn Draft.add_line(edit self, line: Str) {
     ["pool", ..] => fail bad_line("a pool needs a name of one word, as in 'pool main:'")
     ["tier", _, ..] => {
       name = words[1..].join(" ")
+      if is_summary_label(name) {
+        fail bad_line("a tier can't be named '{name}', like one of the report's summary rows")
+      }
+
       if @tiers.any(tier => tier.name == name) { fail bad_line("two tiers are named '{name}'") }
       @tiers.push(parse_tier(name, value, @pools))
     }
     ["tier"] => fail bad_line("a tier needs a name, as in 'tier Jackpot:'")
     else => fail bad_line("expected name, price, budget, pool or tier, but found '{label}'")
   }
+}
+
+const summary_labels: List<Text> = ["Any prize", "Any cash prize", "No prize", "All draws", "Total"]
+
+// Goes by how the name looks in print, where any kind of space parts two words and some characters
+// don't show at all.
+fn is_summary_label(name: Str) -> Bool {
+  var visible = ""
+  for char in name.chars {
+    if not unicode.is_default_ignorable(char) { visible.push_char(char) }
+  }
+
+  spaced = unicode.words(visible).join(" ")
+  summary_labels.any(label => unicode.equals_no_case(label, spaced))
 }
 
 fn set_once<T>(edit setting: T?, label: Str, take value: T) {
