@@ -514,3 +514,20 @@ test "a tier's name may begin with a summary row's" with scenarios {
       == CommandResult { exit_code: 0, stdout: "{expected}\n" }
   })
 }
+
+test "a pool named 'and' is refused on its own line" with scenarios {
+  game = """
+    price: 1.00
+    budget: 50%
+    pool and: pick 4 of 20
+    tier Jackpot: 4 and pays 1,000.00
+    tier Three: 3 and pays 10.00
+    """
+
+  with_game(game, () => {
+    expect run_command("game --entries 100") == CommandResult {
+      exit_code: 2,
+      stderr: "prizecheck: game:3: a pool can't be named 'and', which joins a rule's conditions\n",
+    }
+  })
+}
