@@ -77,6 +77,20 @@ test "however a line ends, the game is read in full or is refused" {
   expect game == parse(lines.join("\n"))
 }
 
+// The names are all the words of the format, and others that a game's file has.
+test "a pool's name is refused on its own line, or works in every kind of condition" {
+  word = each(Set.of(full_game.replace(":", "").words().list()).keys())
+  name = each(copy word, word.upper_ascii())
+  rule = "2 POOL and exactly 1 POOL bonus and at least 0 POOL"
+  text = "price: 1\nbudget: 1\npool POOL: pick 4 of 20, bonus 1\ntier Top: {rule} pays 1"
+  game = parse(text.replace("POOL", name)) catch e {
+    expect e.line == 3 and name == "and"
+    return
+  }
+
+  expect game.pools[0].name == name and game.tiers == parse(text).tiers
+}
+
 const refusals: List<(Text, Text)> = [
   ("price 2", "expected a colon"),
   ("cost: 2", "but found 'cost'"),
