@@ -71,7 +71,7 @@ List the tiers after the pools, from the highest down. A rule is one or more con
 `exactly 3 main` needs just three, and `1 main bonus` needs one of its bonus balls.
 
 A tier can't be named "Any prize", "Any cash prize", "No prize", "All draws" or "Total", with any
-capitals or spacing, since those are the report's summary rows.
+capitals or spacing, since those are the report's summary rows. A pool can't be named `and`.
 
 ## How long it takes
 The odds and the verdict take a moment, for any number of entries. The last line can take longer,

@@ -61,6 +61,10 @@ fn Draft.add_line(edit self, line: Str) {
     ["price"] => set_once(edit @price, "price", parse_money(value))
     ["budget"] => set_once(edit @budget, "budget", parse_amount(value))
     ["pool", name] => {
+      if name == "and" {
+        fail bad_line("a pool can't be named 'and', which joins a rule's conditions")
+      }
+
       if @pools.any(pool => pool.name == name) { fail bad_line("two pools are named '{name}'") }
       @pools.push(parse_pool(name, value))
     }
