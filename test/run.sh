@@ -46,4 +46,5 @@ expect_text out 'OVER BUDGET'
 if [ -w /dev/full ]; then
   expect_exit 3 sh -c '"$PROGRAM" lotto --entries 1 > /dev/full'
   expect_text err 'the output is incomplete'
+  expect_exit 3 sh -c '"$PROGRAM" --help > /dev/full'
 fi
