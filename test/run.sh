@@ -43,8 +43,12 @@ sed 's/50%/40%/; s/pays 25$/pays 50/' lotto > generous
 expect_exit 1 "$PROGRAM" generous --entries 10000
 expect_text out 'OVER BUDGET'
 
-if [ -w /dev/full ]; then
-  expect_exit 3 sh -c '"$PROGRAM" lotto --entries 1 > /dev/full'
+# Whatever was to be printed, losing it gives exit code 3.
+for arguments in 'lotto -n 1' 'generous -n 1' --help -h 'lotto -n 1 --help'; do
+  expect_exit 3 sh -c '"$PROGRAM" "$@" >&-' sh $arguments
   expect_text err 'the output is incomplete'
-  expect_exit 3 sh -c '"$PROGRAM" --help > /dev/full'
-fi
+  if [ -w /dev/full ]; then
+    expect_exit 3 sh -c '"$PROGRAM" "$@" > /dev/full' sh $arguments
+    expect_text err 'the output is incomplete'
+  fi
+done
