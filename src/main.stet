@@ -33,7 +33,14 @@ fn print(text: Str) {
   io.write_stdout(text) catch e { fail Failure.write_failed("the output is incomplete: {e}") }
 }
 
-fn run(options: Options) -> u8 {
+fn run() -> u8 {
+  // The help goes through `print` too, so that losing it is reported in the same way.
+  options = cli.read<Options>("prizecheck", prints_help: false) catch e {
+    if e.reason is not :help { return cli.report(e) }
+    print(e.help.map(line => "{line}\n").join(""))
+    return 0
+  }
+
   text = io.read_text(options.game.path()) catch e { fail Failure.bad_input("{e}") }
   game = game_file.parse(text) catch mistake {
     place: Text = if mistake.line is some(number) { ":{number}" } else { "" }
@@ -71,8 +78,7 @@ fn report_error(exit_code: u8, message: Str) -> u8 {
 }
 
 fn main() -> u8 {
-  options = cli.read<Options>("prizecheck") catch e { return cli.report(e) }
-  run(options) catch failure {
+  run() catch failure {
     match failure {
       :bad_input(message) => report_error(2, message)
       :write_failed(message) => report_error(3, message)
