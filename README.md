@@ -98,7 +98,10 @@ Proved, for every game on which the program gives an answer, and whichever numbe
 - A tier is flagged if no draw wins it, and only then.
 - In every draw, an entry with extra numbers wins just what its lines would win one by one. Its counts
   of draws by best tier, of draws that win each tier and of winning lines are right too.
-- The verdict is "within budget" just when the unrounded expected payout is at most the budget. That
+- The "Any cash prize" count is the number of draws in which a line, or at least one of an entry's
+  lines, wins a prize that's worth more than 0. If every tier pays money, those are just the draws
+  that win any prize.
+ budget" just when the unrounded expected payout is at most the budget. That
   includes working out the takings, the budget and each tier's cost from the game.
 - The chance that fixed prizes exceed the takings is the exact chance, rounded up to at least four
   digits, whichever shortcut found it. "None" and "100%" are given just when they're exactly so, and
@@ -119,11 +122,13 @@ Where the proofs stop:
   tested.
 
 Only tested:
-- Reading the file and the options. Generated games are written out and read back.
+- Reading the file and the options. Generated games are written out and read back. Each summary row's
+  name is tried as a tier's, with generated capitals and spacing.
 - That each number goes in the right place in the report, with the right rounding for that place, and
   the exit code. For generated small games, every count, chance and payout is read back from the
   command's output and compared with a model that lists every draw and every entry. That includes the
-  "Any prize" rows, the percentages of the takings and the expected winning lines.
+  "Any prize" rows, when and where "Any cash prize" is printed, the percentages of the takings and
+  the expected winning lines.
 - Writing numbers as text, putting a fraction in its lowest terms, and the report's layout.
 - The reason that a warning gives for a tier that can never be won.
 - Two real games have their published odds, and test/large.sh runs games of a real size.

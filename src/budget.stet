@@ -8,7 +8,7 @@ import ./bounds { Bounds }
 import ./counting { zero }
 import ./entry { Entry }
 import ./fraction { Fraction }
-import ./game { Amount, Game, Money }
+import ./game { Amount, Game, Money, Prize }
 import ./listing { Numbers }
 import ./ratio { Ratio }
 
@@ -52,6 +52,19 @@ pub spec fn payout_of(game: Game, numbers: [List<Bool>], entries: Int, tier: Siz
       nobody_wins = one_wins.from_one().to_the(entries)
       nobody_wins.from_one().times(value_of(prize, takings_of(game, numbers, entries)))
     }
+  }
+}
+
+// What the odds call a cash prize is worth something, and any other prize is worth nothing, however
+// many lines are sold.
+pub proof fn only_cash_is_worth_something(prize: Prize, price: Money, lines: Int) {
+  spec takings = Ratio { top: price.units * lines, bottom: 100 }
+
+  require lines >= 1
+
+  claim (not listing.is_cashless(prize, price)) == match prize {
+    :fixed(sum) => sum.units > 0
+    :shared(sum) => value_of(sum, takings).top > 0
   }
 }
 

@@ -218,8 +218,18 @@ pub fn Entry.draws_winning(self, tier: Size) -> Integer {
 
 // The number of draws in which at least one of the lines wins money, whichever tier is the best.
 pub fn Entry.draws_winning_cash(self, game: Game) -> Integer {
+  claim every numbers: Numbers {
+    if @counts(game, numbers.by_pool) {
+      result.value() == listing.draws_with_cash_winner(game, numbers.by_pool)
+    }
+  } by {
+    if @counts(game, numbers.by_pool) { cash_matches_listing(self, game, numbers.by_pool) }
+  }
+
   var draws = zero
-  for outcome in @outcomes {
+  for at, outcome in @outcomes {
+    invariant draws.value() == draws_with_cash_winner(@outcomes[..at], game)
+
     if not outcome.lines.with_cash(game).is_zero() { draws = draws.add(outcome.draws) }
   }
 

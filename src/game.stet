@@ -76,6 +76,8 @@ pub fn Game.winning_tier(self, hits: [Hits]) -> Size? {
 
 // A tier that pays no money may still be a prize, such as a donated one.
 pub fn Game.pays_money(self, tier: Tier) -> Bool {
+  claim result == not listing.is_cashless(tier.prize, @price)
+
   match tier.prize {
     :fixed(sum) | :shared(:money(sum)) => sum > 0
     :shared(:of_takings(percent)) => percent > 0 and @price > 0

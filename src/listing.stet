@@ -1,7 +1,7 @@
 // Draws and lines as claims speak of them: listed ball by ball, with no formula. None of this runs.
 part proofs/listing
 
-import ./game { Condition, Game, Pool, Tier }
+import ./game { Condition, Game, Money, Pool, Prize, Tier }
 
 // What becomes of one ball in a draw.
 pub type Fate = main | bonus | left
@@ -183,4 +183,32 @@ pub spec fn is_best(game: Game, numbers: [List<Bool>], draw: [List<Fate>], tier:
 
 pub spec fn draws_with_best(game: Game, numbers: [List<Bool>], tier: Size?) -> Int {
   draws(game.pools).count(draw => is_best(game, numbers, draw, tier))
+}
+
+// Whether a line that wins this tier gets money. A losing line doesn't.
+pub spec fn is_cash(game: Game, tier: Size?) -> Bool {
+  won = tier else return false
+  won < game.tiers.size and not is_cashless(game.tiers[won].prize, game.price)
+}
+
+pub spec fn is_cashless(prize: Prize, price: Money) -> Bool {
+  match prize {
+    :fixed(sum) | :shared(:money(sum)) => sum.units == 0
+    :shared(:of_takings(percent)) => percent.units == 0 or price.units == 0
+  }
+}
+
+// The number of draws in which the tier that a line wins pays money.
+pub spec fn draws_won_cash(game: Game, line: [List<Bool>]) -> Int {
+  draws(game.pools).count(draw => is_cash(game, tier_won(game, line, draw)))
+}
+
+// How many of an entry's lines win money in one draw.
+pub spec fn lines_won_cash(game: Game, numbers: [List<Bool>], draw: [List<Fate>]) -> Int {
+  lines(numbers, game.pools).count(line => is_cash(game, tier_won(game, line, draw)))
+}
+
+// The number of draws in which at least one of an entry's lines wins money.
+pub spec fn draws_with_cash_winner(game: Game, numbers: [List<Bool>]) -> Int {
+  draws(game.pools).count(draw => lines_won_cash(game, numbers, draw) > 0)
 }

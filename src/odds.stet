@@ -40,10 +40,24 @@ pub fn Tally.add(edit self, tier: Size?, count: Integer) {
   }
 }
 
-// The counts of the tiers that pay money, added up.
+// The counts of those of the first `tiers` tiers that pay money, added up.
+pub spec fn Tally.cash(self, game: Game, tiers: Int) -> Int {
+  require tiers <= game.tiers.size
+  decreases tiers
+
+  if tiers <= 0 { return 0 }
+  last = Size(tiers - 1)
+  @cash(game, last) + if listing.is_cash(game, last) { @of(last) } else { 0 }
+}
+
+// The same for all the tiers.
 pub fn Tally.with_cash(self, game: Game) -> Integer {
+  claim result.value() == @cash(game, game.tiers.size)
+
   var count = zero
   for position, tier in game.tiers {
+    invariant count.value() == @cash(game, position)
+
     if game.pays_money(tier) { count = count.add(@by_tier[position]) }
   }
 
@@ -291,6 +305,21 @@ pub fn of_line(game: Game) -> LineOdds {
       every tier: Size? {
         result.draws.of(tier) == listing.draws_won(game, line.by_pool, tier)
       }
+    }
+  }
+
+  // The tiers that pay money count just the draws in which a line wins money. If every tier pays,
+  // those are all the draws that don't lose.
+  claim every line: Numbers {
+    if listing.is_line(line.by_pool, game.pools) {
+      paid = listing.draws_won_cash(game, line.by_pool)
+      winning = result.possible_draws.value() - result.draws.losing.value()
+      result.draws.cash(game, game.tiers.size) == paid
+        and (game.has_cashless_tier() or winning == paid)
+    }
+  } by {
+    if listing.is_line(line.by_pool, game.pools) {
+      line_cash_matches_listing(game, result.draws, line.by_pool)
     }
   }
 

@@ -223,3 +223,73 @@ proof fn best_matches_listing(entry: Entry, game: Game, numbers: [List<Bool>], t
     draw => if listing.is_best(game, numbers, draw, tier) { 1 } else { 0 },
   )
 }
+
+spec fn draws_with_cash_winner(outcomes: [Outcome], game: Game) -> Int {
+  outcomes.sum(outcome => outcome.draws.value() * if outcome.has_cash(game) { 1 } else { 0 })
+}
+
+spec fn Outcome.has_cash(self, game: Game) -> Bool { @lines.cash(game, game.tiers.size) != 0 }
+
+proof fn cash_matches_listing(entry: Entry, game: Game, numbers: [List<Bool>]) {
+  require entry.counts(game, numbers)
+  claim draws_with_cash_winner(entry.outcomes, game)
+    == listing.draws_with_cash_winner(game, numbers)
+
+  prove every outcome in entry.outcomes {
+    every draw in listing.draws(game.pools) {
+      if outcome.tallies(game, numbers, draw) {
+        outcome.has_cash(game) == (listing.lines_won_cash(game, numbers, draw) > 0)
+      }
+    }
+  } by {
+    if outcome.tallies(game, numbers, draw) {
+      cash_lines_match_listing(outcome, game, numbers, draw)
+    }
+  }
+
+  entry.sum_over_draws(
+    game,
+    numbers,
+    outcome => if outcome.has_cash(game) { 1 } else { 0 },
+    draw => if listing.lines_won_cash(game, numbers, draw) > 0 { 1 } else { 0 },
+  )
+}
+
+proof fn cash_lines_match_listing(
+  outcome: Outcome,
+  game: Game,
+  numbers: [List<Bool>],
+  draw: [List<Fate>],
+) {
+  require outcome.tallies(game, numbers, draw)
+  claim outcome.lines.cash(game, game.tiers.size) == listing.lines_won_cash(game, numbers, draw)
+
+  wins = listing.lines(numbers, game.pools).map(line => listing.tier_won(game, line, draw))
+  odds.cash_matches_listing(game, outcome.lines, wins, game.tiers.size)
+}
+
+// If every tier pays, an entry wins money in each draw that has a best tier, so "Any prize" is
+// enough.
+pub proof fn any_prize_is_cash(game: Game, numbers: [List<Bool>]) {
+  require not game.has_cashless_tier()
+  claim listing.draws(game.pools).size - listing.draws_with_best(game, numbers, none)
+    == listing.draws_with_cash_winner(game, numbers)
+
+  prove every draw in listing.draws(game.pools) {
+    listing.is_best(game, numbers, draw, none) == (listing.lines_won_cash(game, numbers, draw) == 0)
+  } by {
+    only_losers_are_unpaid(game, numbers, draw)
+  }
+}
+
+proof fn only_losers_are_unpaid(game: Game, numbers: [List<Bool>], draw: [List<Fate>]) {
+  require not game.has_cashless_tier()
+  claim listing.is_best(game, numbers, draw, none)
+    == (listing.lines_won_cash(game, numbers, draw) == 0)
+
+  lines = listing.lines(numbers, game.pools)
+  paid = lines.first_where(line => listing.is_cash(game, listing.tier_won(game, line, draw)))
+  if paid is some(line) and listing.tier_won(game, line, draw) is some(tier) {
+    prove listing.lines_won(game, numbers, draw, tier) > 0
+  }
+}

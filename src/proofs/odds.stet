@@ -82,3 +82,26 @@ proof fn one_more_pool(pools: [Pool], held: [Int], matches: [Match], in_pool: [P
     }
   }
 }
+
+// If a tally counts a list of wins by tier, it also counts those of them that pay money.
+pub proof fn cash_matches_listing(game: Game, tally: Tally, wins: [Size?], tiers: Int) {
+  require 0 <= tiers <= game.tiers.size
+  require every tier: Size? { tally.of(tier) == wins.count(won => won == tier) }
+  decreases tiers
+  claim tally.cash(game, tiers)
+    == wins.count(won => listing.is_cash(game, won) and won is some(tier) and tier < tiers)
+
+  if tiers > 0 { cash_matches_listing(game, tally, wins, tiers - 1) }
+}
+
+proof fn line_cash_matches_listing(game: Game, tally: Tally, line: [List<Bool>]) {
+  spec paid = listing.draws_won_cash(game, line)
+
+  require every tier: Size? { tally.of(tier) == listing.draws_won(game, line, tier) }
+
+  claim tally.cash(game, game.tiers.size) == paid
+  claim game.has_cashless_tier() or listing.draws(game.pools).size - tally.of(none) == paid
+
+  wins = listing.draws(game.pools).map(draw => listing.tier_won(game, line, draw))
+  cash_matches_listing(game, tally, wins, game.tiers.size)
+}
