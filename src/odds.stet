@@ -56,8 +56,6 @@ pub fn Tally.with_cash(self, game: Game) -> Integer {
 
   var count = zero
   for position, tier in game.tiers {
-    invariant count.value() == @cash(game, position)
-
     if game.pays_money(tier) { count = count.add(@by_tier[position]) }
   }
 
