@@ -101,7 +101,7 @@ Proved, for every game on which the program gives an answer, and whichever numbe
 - The "Any cash prize" count is the number of draws in which a line, or at least one of an entry's
   lines, wins a prize that's worth more than 0. If every tier pays money, those are just the draws
   that win any prize.
- budget" just when the unrounded expected payout is at most the budget. That
+- The verdict is "within budget" just when the unrounded expected payout is at most the budget. That
   includes working out the takings, the budget and each tier's cost from the game.
 - The chance that fixed prizes exceed the takings is the exact chance, rounded up to at least four
   digits, whichever shortcut found it. "None" and "100%" are given just when they're exactly so, and
