@@ -13,6 +13,11 @@ None.
 7. The report always gives the true odds of winning money, as "Any cash prize" or, if that row is
    absent, as "Any prize". They never look better than they are.
 8. No tier's row has the name of a summary row.
+9. The reserve needed, when it's one sum, keeps the exact chance of running short within the risk at
+   every number of entries asked about, and no smaller reserve does. When it's a range, that holds the
+   true sum.
+10. I'm never told "ENOUGH RESERVE" or "NOT ENOUGH RESERVE" wrongly, whatever the rounding or the
+    effort.
 
 ## Other rules that a user would notice
 - The budget is checked against the expected payout of all the entries, fixed and shared prizes
@@ -28,8 +33,18 @@ None.
   43 times 13,983,816 draws, and the exact chances are the familiar ones.
 - Fixed prizes that equal the takings don't exceed them. Shared prizes don't count toward that chance,
   and it has no part in the verdict or the exit code.
-- That chance has at least four significant digits, less any trailing zeros, or is "less than 1 in a
-  billion", "more than 99.99%" or a range. It's "none" or "100%" only when it's exactly so.
+- That chance, like the chance of running short, has at least four significant digits, less any
+  trailing zeros, or is "less than 1 in a billion", "more than 99.99%" or a range. It's "none" or
+  "100%" only when it's exactly so.
+- We run short when all the prizes paid exceed the takings plus the reserve, by even a part of a penny.
+  Equal isn't short, and a chance that equals the risk is within it.
+- A shared prize is paid once, unrounded, if any line wins it. One entry with extra numbers may win
+  several shared prizes together.
+- With `--fewest`, each number of entries has its own takings, and so its own shares of them. If no
+  number needs a reserve, the one that's named is the fewest.
+- If the effort is spent when the sum is known but the number of entries that needs it isn't, the
+  reserve needed is a range whose two ends are the same.
+- A `reserve` line needs a `risk` line even if it's 0.
 - Each expected payout is rounded up to a penny by itself, so the rows may add up to more than the
   total. A shared prize isn't rounded when it's divided among its winners.
 - Money has at most two decimal places, and a percentage four. Commas may only separate thousands,
