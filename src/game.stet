@@ -30,9 +30,21 @@ pub type Need = at_least(Int) | exactly(Int)
 pub data Condition { pool: Size, ball: Ball, need: Need }
 pub data Tier { name: Text, conditions: List<Condition>, prize: Prize }
 
-// The tiers run from the highest to the lowest.
-pub data Game { name: Text?, price: Money, budget: Amount, pools: List<Pool>, tiers: List<Tier> }
-  where tiers.all(tier => tier.conditions.all(condition => condition.pool < pools.size))
+// The largest chance of running short that the charity accepts.
+pub type RiskLimit = percent(RiskPercent) | one_in(RiskOdds)
+pub type RiskPercent = FourPlaces where 0 <= it < 100
+pub type RiskOdds = Int where 2 <= it <= 1_000_000_000
+
+// The tiers run from the highest to the lowest. The reserve is the sum that's held back.
+pub data Game {
+  name: Text?,
+  price: Money,
+  budget: Amount,
+  pools: List<Pool>,
+  tiers: List<Tier>,
+  risk: RiskLimit? = none,
+  reserve: Money = 0,
+} where tiers.all(tier => tier.conditions.all(condition => condition.pool < pools.size))
 
 fn Condition.is_met(self, hits: [Hits]) -> Bool {
   claim result == listing.meets(self, values_of(hits))

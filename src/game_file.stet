@@ -2,7 +2,8 @@
 // describes the format.
 import unicode
 import ./game {
-  Amount, Ball, Condition, FourPlaces, Game, Money, Need, Pool, Prize, Tier, TwoPlaces,
+  Amount, Ball, Condition, FourPlaces, Game, Money, Need, Pool, Prize, RiskLimit, RiskOdds,
+  RiskPercent, Tier, TwoPlaces,
 }
 
 // `line` is none if something is missing from the file as a whole.
@@ -10,11 +11,16 @@ pub data Mistake { line: Int?, message: Text }
 
 type BadLine { message: Text }
 
+// Whether a reserve's line is a mistake depends on the lines after it, so its number is kept.
+type Reserve { sum: Money, line: Int }
+
 // What the lines so far have said.
 type Draft {
   name: Text? = none,
   price: Money? = none,
   budget: Amount? = none,
+  risk: RiskLimit? = none,
+  reserve: Reserve? = none,
   pools: List<Pool> = [],
   tiers: List<Tier> = [],
 }
@@ -28,14 +34,26 @@ pub fn parse(text: Str) -> Game {
     }
 
     if line.is_empty() or line.starts_with("#") { continue }
-    draft.add_line(line) catch e { fail Mistake { line: index + 1, message: e.message } }
+    draft.add_line(line, index + 1) catch e { fail Mistake { line: index + 1, message: e.message } }
+  }
+
+  if draft.reserve is some(reserve) and draft.risk is none {
+    fail Mistake { line: reserve.line, message: "a reserve needs a line such as 'risk: 1%'" }
   }
 
   price = draft.price else fail missing("price: 2.00")
   budget = draft.budget else fail missing("budget: 50%")
   if draft.pools.is_empty() { fail missing("pool main: pick 6 of 49") }
   if draft.tiers.is_empty() { fail missing("tier Third: 4 main pays 100") }
-  Game { name: draft.name, price, budget, pools: draft.pools, tiers: draft.tiers }
+  Game {
+    name: draft.name,
+    price,
+    budget,
+    pools: draft.pools,
+    tiers: draft.tiers,
+    risk: draft.risk,
+    reserve: draft.reserve?.sum else 0,
+  }
 }
 
 // Some editors start a new line at these and others don't, so what follows one in a comment or a
@@ -50,7 +68,7 @@ fn missing(example: Str) -> Mistake {
 
 fn bad_line(message: Str) -> BadLine { BadLine { message } }
 
-fn Draft.add_line(edit self, line: Str) {
+fn Draft.add_line(edit self, line: Str, number: Int) {
   (label, some(untrimmed)) =
     line.cut(':') else fail bad_line("expected a colon, as in 'price: 2.00'")
 
@@ -60,6 +78,9 @@ fn Draft.add_line(edit self, line: Str) {
     ["name"] => set_once(edit @name, "name", copy value)
     ["price"] => set_once(edit @price, "price", parse_money(value))
     ["budget"] => set_once(edit @budget, "budget", parse_amount(value))
+    ["risk"] => set_once(edit @risk, "risk", parse_risk(value))
+    ["reserve"] =>
+      set_once(edit @reserve, "reserve", Reserve { sum: parse_money(value), line: number })
     ["pool", name] => {
       if name == "and" {
         fail bad_line("a pool can't be named 'and', which joins a rule's conditions")
@@ -79,7 +100,9 @@ fn Draft.add_line(edit self, line: Str) {
       @tiers.push(parse_tier(name, value, @pools))
     }
     ["tier"] => fail bad_line("a tier needs a name, as in 'tier Jackpot:'")
-    else => fail bad_line("expected name, price, budget, pool or tier, but found '{label}'")
+    else => fail bad_line(
+      "expected name, price, budget, risk, reserve, pool or tier, but found '{label}'"
+    )
   }
 }
 
@@ -198,6 +221,23 @@ fn parse_amount(word: Str) -> Amount {
   }
 
   fail bad_line("expected a percentage with at most 4 decimal places, but found '{word}'")
+}
+
+// Reads "1%" or "1 in 1,000".
+fn parse_risk(text: Str) -> RiskLimit {
+  if text.words().list() is ["1", "in", word] {
+    if plain_number(word, 0)?.to_int() is some(number) and RiskOdds.of(number) is some(odds) {
+      return :one_in(odds)
+    }
+
+    fail bad_line("expected 1 in a whole number from 2 to 1,000,000,000, but found '{text}'")
+  }
+
+  if text.ends_with("%") and parse_amount(text) is :of_takings(percent) {
+    return :percent(RiskPercent.of(percent) else fail bad_line("the risk has to be below 100%"))
+  }
+
+  fail bad_line("expected a risk such as '1%' or '1 in 1,000', but found '{text}'")
 }
 
 fn parse_money(word: Str) -> Money {

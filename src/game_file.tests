@@ -53,6 +53,22 @@ test "any game reads back as it was written" (seed: GameSeed, price: Money, budg
   if not game.tiers.is_empty() { expect parse(model.file_text(game)) == game }
 }
 
+test "so does any risk and reserve" (risk: RiskLimit, reserve: Money) {
+  game = Game { ..parse(full_game), name: none, risk, reserve }
+  expect parse(model.file_text(game)) == game
+}
+
+test "a risk and a reserve may each go on any line, but only once" {
+  lines = full_game.lines()
+  at = each(0..=lines.size)
+  (before, after) = (lines[..at].join("\n"), lines[at..].join("\n"))
+  text = "{before}\nreserve: 1,250.5\n{after}\nrisk: 1  in 1,000"
+  expect parse(text) == Game { ..parse(full_game), risk: :one_in(1000), reserve: 1250.50 }
+  expect parse("{before}\nrisk: 0%\n{after}") == Game { ..parse(full_game), risk: :percent(0) }
+  expect parse("{text}\n{each("risk: 1%", "reserve: 1")}") fails Mistake { message, .. }
+    and message.ends_with("is given twice")
+}
+
 test "a file from a Windows editor reads the same" {
   expect parse("\u{FEFF}" + full_game.replace("\n", "\r\n")) == parse(full_game)
 }
@@ -102,6 +118,22 @@ const refusals: List<(Text, Text)> = [
   ("price: 1.000", "expected a sum of money"),
   ("price: 1e3", "expected a sum of money"),
   ("price: 99999999999999999999", "expected a sum of money"),
+  ("risk:", "expected a risk such as"),
+  ("risk: 0.01", "expected a risk such as"),
+  ("risk: 2 in 100", "expected a risk such as"),
+  ("risk: 100%", "below 100%"),
+  ("risk: -1%", "expected a percentage"),
+  ("risk: 0.00001%", "expected a percentage"),
+  ("risk: 1 in 1", "from 2 to 1,000,000,000"),
+  ("risk: 1 in 1,000,000,001", "from 2 to 1,000,000,000"),
+  ("risk: 1 in 99999999999999999999", "from 2 to 1,000,000,000"),
+  ("risk: 1 in 1.000", "a whole number"),
+  ("risk: 1 in 10.", "a whole number"),
+  ("risk: 1 in 10,00", "a whole number"),
+  ("risk: 1 in +10", "a whole number"),
+  ("reserve: 5%", "expected a sum of money"),
+  ("reserve: -5", "expected a sum of money"),
+  ("reserve: 0", "a reserve needs a line such as 'risk: 1%'"),
   ("pool: pick 1 of 2", "a name of one word"),
   ("pool main: pick 1 of 2", "two pools are named 'main'"),
   ("pool star:", "expected a pool such as"),

@@ -117,6 +117,12 @@ pub fn in_pennies(amount: Amount, takings: Int) -> Int {
 // Writes a game in the format that README.md describes.
 pub fn file_text(game: Game) -> Text {
   var text = "price: {game.price}\nbudget: {amount_text(game.budget)}\n"
+  match game.risk {
+    some(:percent(percent)) => text.add("reserve: {game.reserve}\nrisk: {percent}%\n")
+    some(:one_in(odds)) => text.add("risk: 1 in {odds}\nreserve: {game.reserve}\n")
+    none => {}
+  }
+
   for pool in game.pools {
     text.add("pool {pool.name}: pick {pool.picks} of {pool.balls}, ")
     text.add("draw {pool.drawn}, bonus {pool.bonus}\n")
