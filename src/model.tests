@@ -1,5 +1,6 @@
 // A slow, obvious model of a game, which lists every draw ball by ball. It uses no formula, and
 // calls none of the program's functions.
+import big { Integer }
 import ./game { Amount, Condition, FourPlaces, Game, Pool, Prize, Tier, TwoPlaces }
 
 // Every way to choose `size` of the numbers.
@@ -97,6 +98,73 @@ fn payout(game: Game, wins_of_entries: [List<Int>], takings: Int) -> Payout {
   }
 
   paid
+}
+
+// The fixed prizes so far, in pennies, and whether each tier's shared prize has a winner yet.
+data Owed { fixed: Int, is_shared: List<Bool> }
+
+// What all the prizes can come to, in millionths of a penny, and in how many ways. It adds entries
+// one at a time, so it can take more of them than `all_payouts`, and a test compares the two.
+pub fn costs(game: Game, held: [Int], entries: Int) -> Map<Int, Integer> {
+  lines = lines_of(game, held.map(count => numbers_up_to(count)))
+  var draws_by_wins = Map<List<Int>, Int>()
+  for draw in all_draws(game) { draws_by_wins.increment(winners_by_tier(game, lines, draw)) }
+
+  nothing = Owed { fixed: 0, is_shared: List.filled(game.tiers.size, false) }
+  var ways_by_owed = Map.of_pairs([(nothing, Integer.from_int(1))])
+  for _ in 0..entries {
+    var next = Map<Owed, Integer>()
+    for owed, ways in ways_by_owed {
+      for wins, draws in draws_by_wins {
+        add_ways(edit next, owed.after(game, wins), ways.mul_int(draws))
+      }
+    }
+
+    ways_by_owed = next
+  }
+
+  takings = takings_in_pennies(game, held, entries)
+  var ways_by_cost = Map<Int, Integer>()
+  for owed, ways in ways_by_owed { add_ways(edit ways_by_cost, owed.cost(game, takings), ways) }
+  ways_by_cost
+}
+
+fn add_ways<K: Key + Copy + Owned>(edit ways_by_key: Map<K, Integer>, key: K, more: Integer) {
+  edit ways = ways_by_key.get_or_insert(key, Integer.from_int(0))
+  ways = ways.add(more)
+}
+
+fn Owed.after(self, game: Game, wins: [Int]) -> Owed {
+  var owed = copy self
+  for position, tier in game.tiers {
+    match tier.prize {
+      :fixed(prize) => owed.fixed += wins[position] * prize.units
+      :shared(_) => if wins[position] > 0 { owed.is_shared[position] = true }
+    }
+  }
+
+  owed
+}
+
+fn Owed.cost(self, game: Game, takings: Int) -> Int {
+  var millionths = 1_000_000 * @fixed
+  for position, tier in game.tiers {
+    if not @is_shared[position] { continue }
+    if tier.prize is :shared(:money(sum)) { millionths += 1_000_000 * sum.units }
+    if tier.prize is :shared(:of_takings(percent)) { millionths += takings * percent.units }
+  }
+
+  millionths
+}
+
+// The ways in which the prizes cost more than so many millionths of a penny.
+pub fn ways_above(ways_by_cost: Map<Int, Integer>, limit: Int) -> Integer {
+  var above = Integer.from_int(0)
+  for cost, ways in ways_by_cost {
+    if cost > limit { above = above.add(ways) }
+  }
+
+  above
 }
 
 // Whether an entry is paid anything, if it has so many winning lines in each tier.

@@ -131,7 +131,7 @@ fn merged(payouts: [Payout]) -> List<Payout> {
   sums
 }
 
-fn fixed_prizes(game: Game, outcome: Outcome) -> Integer {
+pub fn fixed_prizes(game: Game, outcome: Outcome) -> Integer {
   claim result.value() == paid_for(game, outcome, game.tiers.size)
 
   var pennies = zero

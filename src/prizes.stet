@@ -1,0 +1,94 @@
+// What a game's prizes cost, fixed and shared together. A shared prize isn't rounded, so sums are
+// counted in *parts*, which are millionths of a penny.
+import big { Integer }
+import ./counting { zero }
+import ./entry { Entry, Outcome }
+import ./game { Amount, Game }
+import ./shortfall
+import ./totals { Payout }
+
+// A percentage has four decimal places, so a share of the takings is a whole number of parts.
+pub const parts_per_penny = 1_000_000
+
+// What one entry wins: fixed prizes that come to so many pennies, and these tiers' shared prizes.
+pub data Win { pennies: Integer, shared: List<Size> } where not pennies.negative
+
+pub data WinCount { win: Win, draws: Integer } where draws.sign() > 0
+
+// A tier's shared prize, in parts: a sum, and so much more for each entry that's sold.
+pub data Pot { tier: Size, sum: Integer, per_entry: Integer }
+  where not sum.negative, not per_entry.negative
+
+// `price` is what an entry pays, in pennies.
+pub data Prizes { price: Integer, wins: List<WinCount>, pots: List<Pot> }
+  where not price.negative, wins.size > 0
+
+pub fn Prizes.new(game: Game, entry: Entry) -> Prizes {
+  price = entry.lines.mul_int(game.price.units)
+  wins =
+    entry.outcomes.map(outcome => WinCount { win: win_of(game, outcome), draws: outcome.draws })
+  Prizes { price, wins: merged(wins), pots: pots_of(game, price) }
+}
+
+fn win_of(game: Game, outcome: Outcome) -> Win {
+  var shared = List<Size>()
+  for position, tier in game.tiers {
+    if tier.prize is :shared(_) and outcome.lines.by_tier[position].sign() > 0 {
+      shared.push(position)
+    }
+  }
+
+  Win { pennies: shortfall.fixed_prizes(game, outcome), shared }
+}
+
+// Lists each win once.
+fn merged(wins: [WinCount]) -> List<WinCount> {
+  var draws_by_win = Map<Win, Integer>()
+  for count in wins {
+    edit draws = draws_by_win.get_or_insert(count.win, zero)
+    draws = draws.add(count.draws)
+  }
+
+  draws_by_win.map((win, draws) => WinCount { win, draws })
+}
+
+fn pots_of(game: Game, price: Integer) -> List<Pot> {
+  var pots = List<Pot>()
+  for position, tier in game.tiers {
+    if tier.prize is :shared(amount) { pots.push(pot_of(position, amount, price)) }
+  }
+
+  pots
+}
+
+fn pot_of(tier: Size, amount: Amount, price: Integer) -> Pot {
+  match amount {
+    :money(money) => Pot { tier, sum: in_parts(Integer.from_int(money.units)), per_entry: zero }
+    :of_takings(percent) => Pot { tier, sum: zero, per_entry: price.mul_int(percent.units) }
+  }
+}
+
+pub fn in_parts(pennies: Integer) -> Integer { pennies.mul_int(parts_per_penny) }
+
+pub fn Pot.worth(self, sold: Int) -> Integer { @per_entry.mul_int(sold).add(@sum) }
+
+pub fn worth_of(pots: [Pot], sold: Int) -> Integer {
+  var parts = zero
+  for pot in pots { parts = parts.add(pot.worth(sold)) }
+  parts
+}
+
+// The takings plus the reserve, in parts.
+pub fn Prizes.funds(self, sold: Int, reserve: Integer) -> Integer {
+  in_parts(@price.mul_int(sold).add(reserve))
+}
+
+// The most that one entry can win in fixed prizes, in pennies.
+pub fn Prizes.top_prize(self) -> Integer {
+  var top = @wins[0].win.pennies
+  for count in @wins {
+    if count.win.pennies.compare(top) > 0 { top = count.win.pennies }
+  }
+
+  top
+}
