@@ -30,3 +30,6 @@ pub fn Effort.spend(edit self, handled: Int, kept: Int, bits: Size) {
   @work_left -= (work_per_count + words) * handled
   if (words_per_count + 2 * words) * kept > @max_words { @work_left = 0 }
 }
+
+// Sets aside the memory for one more count of so many bits.
+pub fn Effort.keep(edit self, bits: Size) { @max_words -= words_per_count + 2 * (bits / 64) }

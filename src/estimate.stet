@@ -6,7 +6,7 @@ import ./counting { one }
 import ./fraction { Fraction, divided }
 import ./ratio { Ratio }
 
-spec data Count { value: Int }
+pub spec data Count { value: Int }
 
 // Only proofs know the exact count.
 pub type Estimate { low: Integer, high: Integer, shift: i128, count: ProofOnly<Count> }
@@ -78,6 +78,26 @@ pub fn Estimate.add(self, other: Estimate) -> Estimate {
     shift: @shift,
     count: proof_only(Count { value: @value() + other.value() }),
   }
+}
+
+pub fn Estimate.sub(self, other: Estimate) -> Estimate {
+  claim result.value() == @value() - other.value()
+
+  count: ProofOnly<Count> = proof_only(Count { value: -other.value() })
+  @add(Estimate { low: other.high.neg(), high: other.low.neg(), shift: other.shift, count })
+}
+
+pub fn Estimate.is_surely_at_most(self, other: Estimate) -> Bool {
+  not other.sub(self).low.negative
+}
+
+// A count of which it's only known that it lies between two others.
+pub fn Estimate.between(least: Estimate, most: Estimate, count: ProofOnly<Count>) -> Estimate {
+  proved require least.value() <= count.value <= most.value()
+  claim result.value() == count.value
+
+  shift = max(least.shift, most.shift)
+  Estimate { low: least.coarsened(shift).low, high: most.coarsened(shift).high, shift, count }
 }
 
 pub fn Estimate.divided_by(self, divisor: Integer) -> Estimate {

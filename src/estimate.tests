@@ -2,7 +2,7 @@ fn Estimate.holds(self, count: Integer) -> Bool {
   @low.shl(Size(@shift)).compare(count) <= 0 and count.compare(@high.shl(Size(@shift))) <= 0
 }
 
-type Step = add(base: u8, exponent: u8) | times(i32) | multiply_and_divide(u32)
+type Step = add(base: u8, exponent: u8) | sub(u64) | times(i32) | multiply_and_divide(u32)
 
 test "an estimate always holds the exact count" (steps: List<Step>, bits: u8) {
   var count = one, estimate = Estimate.exact(one)
@@ -11,6 +11,11 @@ test "an estimate always holds the exact count" (steps: List<Step>, bits: u8) {
       :add(base, exponent) => {
         count = count.add(Integer.from_int(base).pow(exponent))
         estimate = estimate.add(Estimate.power(Integer.from_int(base), exponent, bits))
+      }
+      :sub(number) => {
+        taken = big.Nat.from_u64(number).to_integer()
+        count = count.sub(taken)
+        estimate = estimate.sub(Estimate.exact(taken).shortened(bits))
       }
       :times(factor) => {
         count = count.mul_int(factor)

@@ -15,7 +15,7 @@ import big { Integer }
 import ./bounds { Bounds }
 import ./counting { zero }
 import ./effort { Effort }
-import ./estimate { Estimate }
+import ./estimate { Count, Estimate }
 import ./miller
 import ./ways
 
@@ -28,6 +28,24 @@ type Term { total: Integer, ways: Estimate }
 // A payout's terms, in order of their totals.
 type Waiting { payout: Payout, terms: Deque<Term> }
 
+// The ways to stay within each limit that's above the last of the row before, and up to `last`.
+type Row { last: Integer, ways: Estimate }
+
+// The ways for so many entries to stay within each limit from `first` on, as far as they've been
+// counted. `all` is the ways for them to be paid at all.
+pub type Table {
+  pub readonly payouts: List<Payout>,
+  pub readonly entries: Int,
+  first: Integer,
+  rows: List<Row>,
+  all: Estimate,
+}
+  claim @all.value() == big.power(ways.all(@payouts), @entries)
+  claim are_counted(@rows, @payouts, @entries, @first.value())
+
+// The limits to count for. The count also stops once the ways that are left are `negligible`.
+pub data Reach { first: Integer, last: Integer, negligible: Estimate? = none }
+
 // If the effort runs out first, the bounds are just 0 and 1.
 pub fn chance_within(
   payouts: [Payout],
@@ -36,17 +54,35 @@ pub fn chance_within(
   bits: Size,
   edit effort: Effort,
 ) -> Bounds {
-  require payouts.size > 0, payouts[0].pennies.is_zero()
-  require every at in 1..payouts.size { payouts[at].pennies.sign() > 0 }
-  require entries >= 0, not limit.negative
   claim result.hold(ways.chance_within(payouts, entries, limit.value()))
 
+  table = Table.new(payouts, entries, Reach { first: limit, last: limit }, bits, edit effort)
+  proof ways.within_is_a_share(payouts, entries, limit.value())
+  table.within(limit).share_of(table.all)
+}
+
+// If the effort runs out, the table ends early.
+pub fn Table.new(
+  payouts: [Payout],
+  entries: Int,
+  reach: Reach,
+  bits: Size,
+  edit effort: Effort,
+) -> Table {
+  require payouts.size > 0, payouts[0].pennies.is_zero()
+  require every at in 1..payouts.size { payouts[at].pennies.sign() > 0 }
+  require entries >= 0, not reach.last.negative
+  claim result.payouts == payouts and result.entries == entries
+
+  limit = reach.last
   spec run = Run { payouts, entries, limit: limit.value() }
+  all = Estimate.power(all_draws(payouts), entries, bits)
+  plenty = reach.negligible.map(rest => all.sub(rest))
   unpaid_draws = payouts[0].draws
   var queues = payouts[1..].map(payout => Waiting { payout, terms: Deque() })
   var total = zero, reached = Estimate.power(unpaid_draws, entries, bits), within = reached
+  var rows = List<Row>()
   proof first_total(run, queues)
-  proof ways.within_is_a_share(payouts, entries, limit.value())
   loop {
     invariant reached.value() == run.ways_to(total.value())
     invariant within.value() == ways.within(payouts, entries, total.value())
@@ -59,16 +95,26 @@ pub fn chance_within(
     proof after_adding(run, before, queues, total.value())
 
     effort.spend(handled: payouts.size, kept: queues.sum(queue => queue.terms.size), bits: bits)
-    if effort.is_spent() { return Bounds.any_chance() }
+    if effort.is_spent() { break }
+    if plenty is some(enough) and enough.is_surely_at_most(within) {
+      rows.push(Row { last: total, ways: within })
+      break
+    }
 
     next = next_total(queues) else {
       proof totals_are_skipped(run, queues, total.value(), limit.value() + 1)
+      rows.push(Row { last: limit, ways: within })
       break
     }
 
     spec waiting = queues
     terms = take_terms(edit queues, next)
     proof after_taking(run, waiting, queues, total.value(), next.value())
+    if next.compare(reach.first) > 0 {
+      effort.keep(bits)
+      rows.push(Row { last: next.sub_int(1), ways: within })
+    }
+
     total = next
     divisor = total.mul(unpaid_draws)
     proof division_is_exact(terms.value(), divisor.value(), run.ways_to(total.value()))
@@ -76,7 +122,20 @@ pub fn chance_within(
     within = within.add(reached)
   }
 
-  within.share_of(Estimate.power(all_draws(payouts), entries, bits))
+  Table { payouts, entries, first: reach.first, rows, all }
+}
+
+// A limit that's outside the table gets the wider bounds that its nearest row gives.
+pub fn Table.within(self, limit: Integer) -> Estimate {
+  spec exact = ways.within(@payouts, @entries, limit.value())
+  claim result.value() == exact
+
+  at = @rows.partition_point(row => row.last.compare(limit) < 0)
+  if at < @rows.size and limit.compare(@first) >= 0 { return @rows[at].ways }
+
+  least = if at > 0 { @rows[at - 1].ways } else { Estimate.exact(zero) }
+  most = if at < @rows.size { @rows[at].ways } else { @all }
+  Estimate.between(least, most, proof_only(Count { value: exact }))
 }
 
 pub fn all_draws(payouts: [Payout]) -> Integer {

@@ -46,3 +46,38 @@ test "the bounds hold the chance that plain counting gives, and close in on it" 
     if bits == 2048 { expect chance.high.is_at_most(chance.low) }
   }
 }
+
+test "a table holds the chance for every limit, and is exact for those that it reaches" (
+  prizes: List<(u8, u8)>,
+  more_entries: u8,
+  ends: (u8, u8),
+  negligible: u16?,
+) {
+  var plain: List<(Int, Int)> = [(0, 5)]
+  for (pennies, draws) in prizes.first_items(3) {
+    plain.push((1 + Int(pennies) % 10, 1 + Int(draws) % 9))
+  }
+
+  payouts = plain.map(((pennies, draws)) => Payout {
+    pennies: Integer.from_int(pennies),
+    draws: Integer.from_int(draws),
+  })
+
+  (entries, first, last) = (1 + Int(more_entries) % 5, Int(ends.0) % 20, Int(ends.1) % 30)
+  reach = Reach {
+    first: Integer.from_int(first),
+    last: Integer.from_int(last),
+    negligible: negligible.map(count => Estimate.exact(Integer.from_int(count))),
+  }
+
+  var effort = Effort.new(60)
+  table = Table.new(payouts, entries, reach, 128, edit effort)
+  for limit in 0..35 {
+    exact = plain_chance(plain, entries, limit)
+    chance = table.within(Integer.from_int(limit)).share_of(table.all)
+    expect chance.low.is_at_most(exact) and exact.is_at_most(chance.high)
+
+    slack = Fraction { top: Integer.from_int(negligible else 0), bottom: exact.bottom }
+    if first <= limit <= last { expect chance.high.is_at_most(chance.low.add(slack)) }
+  }
+}

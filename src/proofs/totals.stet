@@ -49,6 +49,16 @@ spec fn Run.are_queued(self, queues: [Waiting], total: Int, known: Int) -> Bool 
   }
 }
 
+// Whether each row has the ways to stay within both the least and the last of its limits.
+spec fn are_counted(rows: [Row], payouts: [Payout], entries: Int, first: Int) -> Bool {
+  every at, row in rows {
+    least = if at == 0 { first } else { rows[at - 1].last.value() + 1 }
+    ways.within(payouts, entries, row.last.value())
+      == row.ways.value()
+      <= ways.within(payouts, entries, least)
+  }
+}
+
 spec fn has_added(
   before: Waiting,
   after: Waiting,
