@@ -1,4 +1,4 @@
-// Limits the work and the memory that go into the chance of a shortfall, which would otherwise grow
+// Limits the work and the memory that go into a chance or a reserve, which would otherwise grow
 // with the takings. It counts steps and not seconds, so every machine gives the same answer.
 
 // Each level allows up to about a second and 25 MB.
@@ -11,7 +11,7 @@ const words_per_level = 2_000_000
 const work_per_count = 50
 const words_per_count = 16
 
-pub type Effort { work_left: i128, max_words: i128 }
+pub type Effort { work: i128, work_left: i128, max_words: i128 }
 
 pub fn Effort.new(level: Level) -> Effort {
   Effort.of_words(level * work_per_level, level * words_per_level)
@@ -19,7 +19,7 @@ pub fn Effort.new(level: Level) -> Effort {
 
 // `work` is how many 64-bit words of digits may be handled, and `memory` how many kept at once.
 pub fn Effort.of_words(work: Int, memory: Int) -> Effort {
-  Effort { work_left: work, max_words: memory }
+  Effort { work, work_left: work, max_words: memory }
 }
 
 pub fn Effort.is_spent(self) -> Bool { @work_left <= 0 }
@@ -33,3 +33,10 @@ pub fn Effort.spend(edit self, handled: Int, kept: Int, bits: Size) {
 
 // Sets aside the memory for one more count of so many bits.
 pub fn Effort.keep(edit self, bits: Size) { @max_words -= words_per_count + 2 * (bits / 64) }
+
+// The effort for a job that frees its memory when it ends. Pass it to `pay_for` afterward.
+pub fn Effort.share(self) -> Effort {
+  Effort { work: @work_left, work_left: @work_left, max_words: @max_words }
+}
+
+pub fn Effort.pay_for(edit self, share: Effort) { @work_left -= share.work - share.work_left }

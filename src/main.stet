@@ -10,6 +10,7 @@ import ./effort { Level }
 import ./entry { Entry }
 import ./game_file
 import ./odds
+import ./prizes { Prizes }
 import ./report
 import ./shortfall
 
@@ -68,6 +69,11 @@ fn run() -> u8 {
   // This can take far longer than the rest, which has all been printed by now.
   risk = shortfall.risk(game, entry, options.entries)
   print(report.shortfall_chance(risk, options.effort))
+
+  if game.risk is not none {
+    prizes = Prizes.new(game, entry)
+    print("\n" + report.running_short_chance(prizes, options.entries, game.reserve, options.effort))
+  }
 
   if is_within_budget and line.unwinnable.is_empty() { 0 } else { 1 }
 }

@@ -3,6 +3,7 @@
 import big { Integer }
 import ./counting { zero }
 import ./entry { Entry, Outcome }
+import ./fraction { divided }
 import ./game { Amount, Game }
 import ./shortfall
 import ./totals { Payout }
@@ -18,6 +19,8 @@ pub data WinCount { win: Win, draws: Integer } where draws.sign() > 0
 // A tier's shared prize, in parts: a sum, and so much more for each entry that's sold.
 pub data Pot { tier: Size, sum: Integer, per_entry: Integer }
   where not sum.negative, not per_entry.negative
+
+pub spec fn Pot.value(self, sold: Int) -> Int { @sum.value() + @per_entry.value() * sold }
 
 // `price` is what an entry pays, in pennies.
 pub data Prizes { price: Integer, wins: List<WinCount>, pots: List<Pot> }
@@ -70,6 +73,11 @@ fn pot_of(tier: Size, amount: Amount, price: Integer) -> Pot {
 
 pub fn in_parts(pennies: Integer) -> Integer { pennies.mul_int(parts_per_penny) }
 
+// The most pennies that fit in so many parts.
+pub fn whole_pennies(parts: Integer) -> Integer {
+  divided(parts, Integer.from_int(parts_per_penny), :floor)
+}
+
 pub fn Pot.worth(self, sold: Int) -> Integer { @per_entry.mul_int(sold).add(@sum) }
 
 pub fn worth_of(pots: [Pot], sold: Int) -> Integer {
@@ -91,4 +99,11 @@ pub fn Prizes.top_prize(self) -> Integer {
   }
 
   top
+}
+
+// The fixed prizes of an entry that wins none of these tiers.
+pub fn Prizes.payouts_missing(self, tiers: [Size]) -> List<Payout> {
+  @wins
+    .filter(count => not tiers.any(tier => count.win.shared.has(tier)))
+    .map(count => Payout { pennies: count.win.pennies, draws: count.draws })
 }

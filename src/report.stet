@@ -1,13 +1,16 @@
 // Lays out the results as text.
 import big { Integer }
 import unicode
-import ./budget { Cost, Forecast }
+import ./bounds { Bounds }
+import ./budget { Cost, EntryCount, Forecast }
 import ./effort { Effort, Level }
 import ./entry { Entry }
 import ./figures { Figure, RiskFigure, RiskRange }
 import ./fraction { Fraction }
 import ./game { Amount, Condition, Game, Hits, Money, Pool, Prize }
 import ./odds { LineOdds, Unwinnable }
+import ./prizes { Prizes }
+import ./running_short
 import ./shortfall { Risk, Stakes }
 
 fn money(sum: Money) -> Text { sum.text().with_commas() }
@@ -237,10 +240,7 @@ pub fn shortfall_chance(risk: Risk, level: Level) -> Text {
   chance: Text = match risk {
     :impossible => "none, since no entry can win more in fixed prizes than it costs"
     :certain => "100%, since every entry wins more in fixed prizes than it costs"
-    :possible(stakes) => match risk_answer(stakes, edit effort) {
-      :settled(figure) => figure.text()
-      :unsettled(range) => "{range.text()} (a higher --effort may narrow that)"
-    }
+    :possible(stakes) => risk_answer(stakes, edit effort).text()
   }
 
   "Chance that fixed prizes exceed the takings: {chance}.\n"
@@ -257,10 +257,56 @@ fn risk_answer(stakes: Stakes, edit effort: Effort) -> RiskAnswer {
   // A range is never given while there's effort left to narrow it.
   claim if result is :unsettled(_) { effort.is_spent() }
 
-  close = stakes.narrow(edit effort, known => RiskFigure.agreed(known) is not none)
+  RiskAnswer.of(stakes.narrow(edit effort, known => RiskFigure.agreed(known) is not none))
+}
+
+fn RiskAnswer.of(close: Bounds) -> RiskAnswer {
   if RiskFigure.agreed(close) is some(figure) {
     :settled(figure)
   } else {
     :unsettled(RiskRange.of(close))
+  }
+}
+
+fn RiskAnswer.text(self) -> Text {
+  match self {
+    :settled(figure) => figure.text()
+    :unsettled(range) => "{range.text()} (a higher --effort may narrow that)"
+  }
+}
+
+pub fn running_short_chance(
+  prizes: Prizes,
+  entries: EntryCount,
+  reserve: Money,
+  level: Level,
+) -> Text {
+  var effort = Effort.new(level)
+  chance: Text = match short_answer(prizes, entries, reserve, edit effort) {
+    :impossible => "none"
+    :certain => "100%"
+    :possible(answer) => answer.text()
+  }
+
+  "Chance that all prizes exceed the takings plus the reserve of {money(reserve)}: {chance}.\n"
+}
+
+type ShortAnswer = impossible | certain | possible(RiskAnswer)
+
+fn short_answer(
+  prizes: Prizes,
+  entries: EntryCount,
+  reserve: Money,
+  edit effort: Effort,
+) -> ShortAnswer {
+  pennies = Integer.from_int(reserve.units)
+  chance = running_short.chance(prizes, entries, pennies, edit effort, known => {
+    RiskFigure.agreed(known) is not none
+  })
+
+  match chance {
+    :impossible => :impossible
+    :certain => :certain
+    :bounded(close) => :possible(RiskAnswer.of(close))
   }
 }

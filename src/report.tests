@@ -38,7 +38,7 @@ test "so is every figure of a game whose odds need rounding in each kind of row"
   check_report(game, [each(3, 4)], 1)
 }
 
-const prizes: List<Text> = [
+const prize_kinds: List<Text> = [
   "pays 0", "pays 0.01", "shares 0", "shares 0.01", "shares 0%", "shares 1%",
 ]
 
@@ -49,8 +49,8 @@ test "so is every figure for each kind of prize, with or without money in it" wi
     price: {each(0, 1)}
     budget: 1
     pool main: pick 2 of 6
-    tier Top: 2 main {each(prizes)}
-    tier Low: 1 main {each(prizes)}
+    tier Top: 2 main {each(prize_kinds)}
+    tier Low: 1 main {each(prize_kinds)}
     """)
 
   check_report(game, [3], 1)
@@ -226,11 +226,54 @@ fn check_shortfall(output: Str, short: Int, all: Int) {
     expect chance == "none,"
   } else if short == all {
     expect chance == "100%,"
-  } else if short * 10_000 > all * 9999 {
-    expect output.ends_with("takings: more than 99.99%.\n")
   } else {
-    check_four_digits(chance.trim_suffix("%"), 100 * short, all, :up)
+    check_chance(output, "exceed the takings: ", short, all)
+  }
+}
+
+// Checks a chance that's neither 0 nor 1, and ends the output.
+fn check_chance(output: Str, label: Str, short: Int, all: Int) {
+  if short * 10_000 > all * 9999 {
+    expect output.ends_with("{label}more than 99.99%.\n")
+  } else {
+    check_four_digits(word_after(output, label).trim_suffix("%"), 100 * short, all, :up)
     check_four_digits(word_after(output, "% (1 in ").trim_suffix(")"), all, short, :down)
+  }
+}
+
+test "a risk leaves the report as it was, and adds the model's figures" (seed: RunSeed, reserve: u8)
+    with scenarios {
+  set_time_limit(120s)
+  plain = Game {
+    ..seed.game.game(max_balls: 4),
+    price: TwoPlaces.units(100 * (Int(seed.price) % 3)),
+  }
+
+  if plain.tiers.is_empty() { return }  // A file has to have a tier.
+  game = Game { ..plain, risk: :percent(10), reserve: TwoPlaces.units(reserve) }
+  held = model.held_numbers(game, seed.extra)
+  entries = if seed.two { 2 } else { 1 }
+  covers = List.filled_by(held.size, at => "--cover {game.pools[at].name}={held[at]}")
+  scenarios.run(main.main, autostart: false, files: [("game", model.file_text(plain))], () => {
+    before = run_command("game -n {entries} {covers.join(" ")}")
+    scenarios.write_file("game", model.file_text(game))
+    run = run_command("game -n {entries} {covers.join(" ")}")
+    added = run.stdout.strip_prefix("{before.stdout}\n") else panic("the report has changed")
+    check_running_short("{added.lines()[0]}\n", game, held, entries)
+  })
+}
+
+fn check_running_short(line: Str, game: Game, held: [Int], entries: Int) {
+  label = "Chance that all prizes exceed the takings plus the reserve of {game.reserve}: "
+  payouts = model.all_payouts(game, held, entries)
+  funds = model.takings_in_pennies(game, held, entries) + game.reserve.units
+  short = payouts.count(payout => payout.fixed + payout.shared > funds)
+  if short == 0 {
+    expect line == "{label}none.\n"
+  } else if short == payouts.size {
+    expect line == "{label}100%.\n"
+  } else {
+    check_chance(line, label, short, payouts.size)
   }
 }
 

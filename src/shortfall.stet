@@ -111,7 +111,7 @@ fn risk_of(unsorted: [Payout], price: Integer, entries: EntryCount) -> Risk {
 }
 
 // Lists each sum of money once, in rising order.
-fn merged(payouts: [Payout]) -> List<Payout> {
+pub fn merged(payouts: [Payout]) -> List<Payout> {
   claim pay_alike(result, payouts) and are_rising(result)
 
   var draws_by_sum = Map<Integer, Integer>()

@@ -41,7 +41,7 @@ pub type Table {
   all: Estimate,
 }
   claim @all.value() == big.power(ways.all(@payouts), @entries)
-  claim are_counted(@rows, @payouts, @entries, @first.value())
+  claim ways.are_prizes(@payouts) and are_counted(@rows, @payouts, @entries, @first.value())
 
 // The limits to count for. The count also stops once the ways that are left are `negligible`.
 pub data Reach { first: Integer, last: Integer, negligible: Estimate? = none }
@@ -71,7 +71,7 @@ pub fn Table.new(
 ) -> Table {
   require payouts.size > 0, payouts[0].pennies.is_zero()
   require every at in 1..payouts.size { payouts[at].pennies.sign() > 0 }
-  require entries >= 0, not reach.last.negative
+  require entries >= 0, not reach.first.negative, not reach.last.negative
   claim result.payouts == payouts and result.entries == entries
 
   limit = reach.last
@@ -130,6 +130,7 @@ pub fn Table.within(self, limit: Integer) -> Estimate {
   spec exact = ways.within(@payouts, @entries, limit.value())
   claim result.value() == exact
 
+  if limit.negative { return Estimate.exact(zero) }
   at = @rows.partition_point(row => row.last.compare(limit) < 0)
   if at < @rows.size and limit.compare(@first) >= 0 { return @rows[at].ways }
 

@@ -1,0 +1,127 @@
+// Counts the ways in which all the prizes stay within a limit, for one number of entries.
+//
+// totals.stet counts fixed prizes, and the shared ones are taken away one at a time. Every way
+// stays within the limit that would do so with the pot paid. So do those in which nobody wins it,
+// and the other prizes lie in the pot's width just below the limit:
+//
+//     within(limit) = others(limit - pot) + unwon(limit) - unwon(limit - pot)
+//
+// Here `unwon` counts only entries that miss the pot. So each set of missed pots needs a table of
+// fixed prizes, which is made when it's first asked for.
+import big { Integer }
+import ./bounds { Bounds }
+import ./counting { one, zero }
+import ./effort { Effort }
+import ./estimate { Count, Estimate }
+import ./paying
+import ./prizes { Pot, Prizes, whole_pennies, worth_of }
+import ./shortfall
+import ./totals { Payout, Reach, Table }
+
+// `least` is what the entries are paid at least, which has been taken off the table's limits.
+// There's no table if every entry wins one of the pots.
+type Fixed { least: Integer, table: Table? }
+
+// The tables reach from `first` to `last` pennies.
+pub type Counter {
+  pub readonly prizes: Prizes,
+  pub readonly entries: Int,
+  bits: Size,
+  first: Integer,
+  last: Integer,
+  all: Estimate,
+  negligible: Estimate,
+  by_missed: Map<List<Size>, Fixed> = Map(),
+}
+
+// The counter gives close bounds for limits from `first` to `last`, and wider ones for others.
+pub fn Counter.new(
+  prizes: Prizes,
+  entries: Int,
+  first: Integer,
+  last: Integer,
+  bits: Size,
+) -> Counter {
+  all = Estimate.power(totals.all_draws(prizes.payouts_missing([])), entries, bits)
+  Counter {
+    prizes,
+    entries,
+    bits,
+    first: whole_pennies(first.sub(worth_of(prizes.pots, entries))),
+    last: whole_pennies(last),
+    all,
+
+    // With enough bits this is 0, so that even a tie is settled.
+    negligible: all.divided_by(one.shl(bits / 2)),
+  }
+}
+
+// The chance that the prizes exceed the limit, if the pots are worth what they would be with `sold`
+// entries.
+pub fn Counter.chance_above(edit self, sold: Int, limit: Integer, edit effort: Effort) -> Bounds {
+  @within([], @prizes.pots, sold, limit, edit effort).share_of(@all).complement()
+}
+
+// The ways to stay within the limit while paying only `pots`, if nobody wins the `missed` tiers.
+fn Counter.within(
+  edit self,
+  missed: [Size],
+  pots: [Pot],
+  sold: Int,
+  limit: Integer,
+  edit effort: Effort,
+) -> Estimate {
+  spec exact =
+    paying.within(paying.avoiding(@prizes.wins, missed), @entries, [], pots, sold, limit.value())
+
+  none_paid = @fixed_within(missed, limit, edit effort)
+  if pots.is_empty() { return none_paid }
+
+  all_paid = @fixed_within(missed, limit.sub(worth_of(pots, sold)), edit effort)
+  if effort.is_spent() or none_paid.sub(all_paid).is_surely_at_most(@negligible) {
+    return Estimate.between(all_paid, none_paid, proof_only(Count { value: exact }))
+  }
+
+  (pot, rest) = (pots[0], pots[1..])
+  left = limit.sub(pot.worth(sold))
+  unwon = missed + [pot.tier]
+  @within(missed, rest, sold, left, edit effort)
+    .add(@within(unwon, rest, sold, limit, edit effort))
+    .sub(@within(unwon, rest, sold, left, edit effort))
+}
+
+fn Counter.fixed_within(
+  edit self,
+  missed: [Size],
+  limit: Integer,
+  edit effort: Effort,
+) -> Estimate {
+  effort.spend(handled: 3 + @prizes.pots.size / 8, kept: 0, bits: @bits)
+  if not @by_missed.has(missed) { @by_missed[missed] = @count_fixed(missed, edit effort) }
+
+  fixed = @by_missed[missed]
+  table = fixed.table else return Estimate.exact(zero)
+  table.within(whole_pennies(limit).sub(fixed.least))
+}
+
+fn Counter.count_fixed(self, missed: [Size], edit effort: Effort) -> Fixed {
+  // Setting a table up takes two powers, and its payouts are kept with it.
+  effort.spend(handled: 50 + @prizes.wins.size, kept: 0, bits: @bits)
+  payouts = shortfall.merged(@prizes.payouts_missing(missed))
+  for _ in 0..payouts.size + 3 { effort.keep(@bits) }
+
+  each_least = payouts.first()?.pennies else return Fixed { least: zero, table: none }
+  least = each_least.mul_int(@entries)
+  lowered = payouts.map(payout => Payout { ..payout, pennies: payout.pennies.sub(each_least) })
+  reach = Reach {
+    first: at_least_zero(@first.sub(least)),
+    last: at_least_zero(@last.sub(least)),
+    negligible: @negligible,
+  }
+
+  Fixed { least, table: Table.new(lowered, @entries, reach, @bits, edit effort) }
+}
+
+fn at_least_zero(take number: Integer) -> Integer {
+  if number.negative { zero } else { number }
+}
