@@ -167,6 +167,35 @@ pub fn ways_above(ways_by_cost: Map<Int, Integer>, limit: Int) -> Integer {
   above
 }
 
+// The largest reserve that any of these numbers of entries needs for a risk of top / bottom, in
+// pennies, and the fewest entries that need it.
+pub fn largest_need(
+  game: Game,
+  held: [Int],
+  top: Integer,
+  bottom: Integer,
+  fewest: Int,
+  most: Int,
+) -> (Int, Int) {
+  var largest = (0, fewest)
+  for entries in fewest..=most {
+    ways_by_cost = costs(game, held, entries)
+    allowed = ways_above(ways_by_cost, -1).mul(top)
+
+    // Going down from the dearest, this stops at the first cost that can't be left unpaid.
+    var unpaid = Integer.from_int(0)
+    for cost in ways_by_cost.keys().sorted().reversed() {
+      unpaid = unpaid.add(ways_by_cost[cost])
+      if unpaid.mul(bottom).compare(allowed) <= 0 { continue }
+      need = cost.ceil_div(1_000_000) - takings_in_pennies(game, held, entries)
+      if need > largest.0 { largest = (need, entries) }
+      break
+    }
+  }
+
+  largest
+}
+
 // Whether an entry is paid anything, if it has so many winning lines in each tier.
 pub fn is_paid(game: Game, wins: [Int], takings: Int) -> Bool {
   paid = payout(game, [copy wins], takings)

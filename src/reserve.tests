@@ -1,0 +1,77 @@
+import ./entry { Entry }
+import ./game { FourPlaces, Game, RiskLimit, TwoPlaces }
+import ./game_file
+import ./model { GameSeed }
+
+// Round risks often equal a small game's chances exactly.
+type RiskSeed = none_at_all | percent(u8) | one_in(u8) | rare(u16)
+
+fn RiskSeed.fraction(self) -> Fraction {
+  match self {
+    :none_at_all => Fraction.of_ints(0, 1)
+    :percent(count) => Fraction.of_ints(Int(count) % 100, 100)
+    :one_in(count) => Fraction.of_ints(1, 2 + Int(count) % 8)
+    :rare(count) => Fraction.of_ints(1, 2 + 15_000 * Int(count))
+  }
+}
+
+data SearchSeed { game: GameSeed, price: u8, extra: u8, risk: RiskSeed, fewest: u8, more: u8 }
+
+test "the need is the model's, and is within the bounds whenever the effort runs out" (
+  seed: SearchSeed,
+) {
+  set_time_limit(120s)
+  game = Game { ..seed.game.game(max_balls: 6), price: TwoPlaces.units(seed.price) }
+  fewest = 1 + Int(seed.fewest) % 4
+  sales = Sales { fewest, most: fewest + Int(seed.more) % 8 }
+  check_need(game, model.held_numbers(game, seed.extra), seed.risk.fraction(), sales)
+}
+
+const tiers: List<(Text, Text, Text)> = [
+  ("shares 30", "pays 4", "pays 0"),
+  ("pays 40", "shares 12.3457%", "pays 0.50"),
+  ("shares 250%", "shares 5", "pays 1"),
+  ("shares 60%", "shares 40%", "shares 0.01"),
+]
+
+// These have counts that outgrow the first precision, and needs that rise, fall and stay level.
+test "so it is over a longer range" {
+  set_time_limit(120s)
+  (top, middle, low) = each(tiers)
+  game = game_file.parse("""
+    price: 1
+    budget: 1
+    pool main: pick 3 of 10
+    tier Top: 3 main {top}
+    tier Middle: 2 main {middle}
+    tier Low: exactly 0 main {low}
+    """)
+
+  check_need(game, [3], Fraction.of_ints(each(0, 1, 10), 100), Sales { fewest: 1, most: 30 })
+}
+
+fn check_need(game: Game, held: [Int], risk: Fraction, sales: Sales) {
+  (pennies, at) = model.largest_need(game, held, risk.top, risk.bottom, sales.fewest, sales.most)
+  sum = Integer.from_int(pennies)
+  prizes = Prizes.new(game, Entry.new(game, held))
+  var effort = Effort.new(60)
+  expect needed(prizes, risk, sales, edit effort) == :exactly(sum, at)
+
+  for work in [1, 300, 3000, 10_000, 30_000, 100_000] {
+    var little = Effort.of_words(work, memory: 1000 + work / 10)
+    found = needed(prizes, risk, sales, edit little)
+    if found is :between(low, high) {
+      expect little.is_spent() and low.compare(sum) <= 0 and sum.compare(high) <= 0
+    } else {
+      expect found == :exactly(sum, at)
+    }
+
+    expect found.verdict(sum) != :not_enough and found.verdict(sum.sub_int(1)) != :enough
+  }
+}
+
+test "the verdict is open just when the reserve is between the bounds" {
+  range = Needed.between(Integer.from_int(5), Integer.from_int(7))
+  verdicts = [4, 5, 6, 7].map(reserve => range.verdict(Integer.from_int(reserve)))
+  expect verdicts == [:not_enough, :unsettled, :unsettled, :enough]
+}
