@@ -1,4 +1,5 @@
 // A game as the charity describes it, and the rule that says which tier a line wins.
+import ./fraction { Fraction }
 import ./listing { Matched }
 
 pub type TwoPlaces = Decimal(2)
@@ -34,6 +35,13 @@ pub data Tier { name: Text, conditions: List<Condition>, prize: Prize }
 pub type RiskLimit = percent(RiskPercent) | one_in(RiskOdds)
 pub type RiskPercent = FourPlaces where 0 <= it < 100
 pub type RiskOdds = Int where 2 <= it <= 1_000_000_000
+
+pub fn RiskLimit.chance(self) -> Fraction {
+  match self {
+    :percent(percent) => Fraction.of_ints(percent.units, 100 * 10_000)
+    :one_in(odds) => Fraction.of_ints(1, odds)
+  }
+}
 
 // The tiers run from the highest to the lowest. The reserve is the sum that's held back.
 pub data Game {

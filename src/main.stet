@@ -1,17 +1,20 @@
-// prizecheck GAME --entries N [--cover POOL=N]... [--effort N]
+// prizecheck GAME --entries N [--fewest M] [--cover POOL=N]... [--effort N]
 //
 // Reads the game's file and prints the report. Only this module does any input or output.
+import big { Integer }
 import cli
 import io
 import system
 import ./budget { EntryCount, Forecast }
 import ./cover
-import ./effort { Level }
+import ./effort { Effort, Level }
 import ./entry { Entry }
+import ./game { Game, RiskLimit }
 import ./game_file
 import ./odds
 import ./prizes { Prizes }
 import ./report
+import ./reserve { Sales }
 import ./shortfall
 
 // Works out the exact odds of each prize tier in a number-drawing game, and checks the prizes
@@ -19,12 +22,17 @@ import ./shortfall
 data Options {
   game: cli.File,       // the file that describes the game
   entries: EntryCount,  // how many random entries are sold
+  fewest: EntryCount?,  // find the reserve for any number of entries from M up to --entries
   cover: List<Text>,    // each entry holds N of this pool's numbers, and plays all their lines
-  effort: Level = 60,   // spend up to about N seconds and 25N MB on the last line's chance
+  effort: Level = 60,   // spend up to about N seconds and 25N MB on each chance, and on the reserve
 }
 
 Options is cli.Cli {
-  game as "GAME", entries as "-n --entries N", cover as "--cover POOL=N", effort as "--effort N"
+  game as "GAME",
+  entries as "-n --entries N",
+  fewest as "--fewest M",
+  cover as "--cover POOL=N",
+  effort as "--effort N"
 }
 
 // The ways that a run can fail. Each one holds the message for the user.
@@ -50,6 +58,16 @@ fn run() -> u8 {
 
   held = cover.held_numbers(game.pools, options.cover) catch e { fail Failure.bad_input(e.message) }
 
+  if options.fewest is some(fewest) {
+    if fewest > options.entries {
+      fail Failure.bad_input("--fewest {fewest}: that's more than --entries")
+    }
+
+    if game.risk is none {
+      fail Failure.bad_input("--fewest {fewest}: the game needs a line such as 'risk: 1%'")
+    }
+  }
+
   print(report.summary(game))
   line = odds.of_line(game)
   print("\n" + report.line_odds(game, line))
@@ -70,12 +88,28 @@ fn run() -> u8 {
   risk = shortfall.risk(game, entry, options.entries)
   print(report.shortfall_chance(risk, options.effort))
 
-  if game.risk is not none {
-    prizes = Prizes.new(game, entry)
-    print("\n" + report.running_short_chance(prizes, options.entries, game.reserve, options.effort))
+  has_enough = if game.risk is some(limit) {
+    check_reserve(game, entry, limit, options)
+  } else {
+    true
   }
 
-  if is_within_budget and line.unwinnable.is_empty() { 0 } else { 1 }
+  if is_within_budget and line.unwinnable.is_empty() and has_enough { 0 } else { 1 }
+}
+
+// Prints the lines about the reserve, and returns whether it's known to be enough.
+fn check_reserve(game: Game, entry: Entry, risk: RiskLimit, options: Options) -> Bool {
+  prizes = Prizes.new(game, entry)
+  print("\n" + report.running_short_chance(prizes, options.entries, game.reserve, options.effort))
+
+  sales = Sales { fewest: options.fewest else options.entries, most: options.entries }
+  var effort = Effort.new(options.effort)
+  needed = reserve.needed(prizes, risk.chance(), sales, edit effort)
+  print(report.reserve_needed(needed, risk, if options.fewest is none { none } else { sales }))
+
+  verdict = needed.verdict(Integer.from_int(game.reserve.units))
+  print(report.reserve_verdict(verdict))
+  verdict == :enough
 }
 
 // Prints the message on standard error, with any control characters escaped, and returns the code.

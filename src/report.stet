@@ -7,9 +7,10 @@ import ./effort { Effort, Level }
 import ./entry { Entry }
 import ./figures { Figure, RiskFigure, RiskRange }
 import ./fraction { Fraction }
-import ./game { Amount, Condition, Game, Hits, Money, Pool, Prize }
+import ./game { Amount, Condition, Game, Hits, Money, Pool, Prize, RiskLimit }
 import ./odds { LineOdds, Unwinnable }
 import ./prizes { Prizes }
+import ./reserve { Needed, Sales, Verdict }
 import ./running_short
 import ./shortfall { Risk, Stakes }
 
@@ -309,4 +310,34 @@ fn short_answer(
     :certain => :certain
     :bounded(close) => :possible(RiskAnswer.of(close))
   }
+}
+
+// `sales` is none unless a range was asked for.
+pub fn reserve_needed(needed: Needed, risk: RiskLimit, sales: Sales?) -> Text {
+  limit: Text = match risk {
+    :percent(percent) => "{percent.text().without_trailing_zeros()}%"
+    :one_in(odds) => "1 in {odds.with_commas()}"
+  }
+
+  range: Text = if sales is some(asked) {
+    " with {asked.fewest.with_commas()} to {asked.most.with_commas()} entries"
+  } else {
+    ""
+  }
+
+  answer: Text = match needed {
+    :exactly(sum, _) if sales is none => in_money(sum)
+    :exactly(sum, at) => "{in_money(sum)}, at {at.with_noun("entry", "entries")}"
+    :between(low, high) => "between {in_money(low)} and {in_money(high)}"
+  }
+
+  "Reserve needed for a risk of at most {limit}{range}: {answer}.\n"
+}
+
+fn in_money(pennies: Integer) -> Text { Figure { units: pennies, places: 2 }.text() }
+
+pub table reserve_verdict(verdict: Verdict) -> Str {
+  :enough     => "ENOUGH RESERVE.\n"
+  :not_enough => "NOT ENOUGH RESERVE.\n"
+  :unsettled  => "RESERVE NOT SETTLED: allow more effort.\n"
 }

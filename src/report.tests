@@ -259,7 +259,17 @@ test "a risk leaves the report as it was, and adds the model's figures" (seed: R
     scenarios.write_file("game", model.file_text(game))
     run = run_command("game -n {entries} {covers.join(" ")}")
     added = run.stdout.strip_prefix("{before.stdout}\n") else panic("the report has changed")
-    check_running_short("{added.lines()[0]}\n", game, held, entries)
+    lines = added.lines()
+    check_running_short("{lines[0]}\n", game, held, entries)
+
+    (top, bottom) = (Integer.from_int(1), Integer.from_int(10))
+    (need, _) = model.largest_need(game, held, top, bottom, entries, entries)
+    is_enough = game.reserve.units >= need
+    expect lines[1..] == [
+      "Reserve needed for a risk of at most 10%: {TwoPlaces.units(need)}.",
+      if is_enough { "ENOUGH RESERVE." } else { "NOT ENOUGH RESERVE." },
+    ]
+    expect run.exit_code == if is_enough { before.exit_code } else { 1 }
   })
 }
 
