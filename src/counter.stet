@@ -42,7 +42,7 @@ pub fn Counter.new(
   last: Integer,
   bits: Size,
 ) -> Counter {
-  all = Estimate.power(totals.all_draws(prizes.payouts_missing([])), entries, bits)
+  all = prizes.ways_missing([], entries, bits)
   Counter {
     prizes,
     entries,
@@ -96,7 +96,7 @@ fn Counter.fixed_within(
   limit: Integer,
   edit effort: Effort,
 ) -> Estimate {
-  effort.spend(handled: 3 + @prizes.pots.size / 8, kept: 0, bits: @bits)
+  effort.spend(handled: 2 + @prizes.pots.size / 16, kept: 0, bits: @bits)
   if not @by_missed.has(missed) { @by_missed[missed] = @count_fixed(missed, edit effort) }
 
   fixed = @by_missed[missed]

@@ -39,4 +39,10 @@ pub fn Effort.share(self) -> Effort {
   Effort { work: @work_left, work_left: @work_left, max_words: @max_words }
 }
 
+// The same for a job that's given up after about a tenth of a second.
+pub fn Effort.trial(self) -> Effort {
+  work = min(@work_left, i128(work_per_level / 10))
+  Effort { work, work_left: work, max_words: @max_words }
+}
+
 pub fn Effort.pay_for(edit self, share: Effort) { @work_left -= share.work - share.work_left }

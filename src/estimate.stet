@@ -112,6 +112,16 @@ pub fn Estimate.divided_by(self, divisor: Integer) -> Estimate {
   Estimate { low, high, shift: @shift, count: proof_only(Count { value: quotient }) }
 }
 
+// A count whose share of this one is within the bounds.
+pub fn Estimate.part(self, share: Bounds, count: ProofOnly<Count>) -> Estimate {
+  proved require share.hold(Ratio { top: count.value, bottom: @value() })
+  claim result.value() == count.value
+
+  least = @times(share.low.top).divided_by(share.low.bottom)
+  most = @times(share.high.top).divided_by(share.high.bottom)
+  Estimate.between(least, most, count)
+}
+
 // Drops whole words, so that neighboring counts mostly have the same shift and add up cheaply.
 pub fn Estimate.shortened(take self, bits: Size) -> Estimate {
   claim result.value() == (old self).value()

@@ -10,9 +10,10 @@ import ./effort { Effort }
 import ./extremes
 import ./fraction { Fraction }
 import ./prizes { Prizes, in_parts }
+import ./rough
 
 // `extremes` is for a risk of 0, where any chance is too much.
-pub type Method = extremes | counting(Counter)
+pub type Method = extremes | rough | counting(Counter)
 
 pub data Gauge { prizes: Prizes, risk: Fraction, entries: EntryCount, method: Method }
 
@@ -25,19 +26,23 @@ pub fn Gauge.shows(edit self, finding: Finding, reserve: Integer, edit effort: E
   if effort.is_spent() { return false }
   sold = if finding is :enough_from(fewest) { fewest } else { @entries }
   funds = least_funds(@prizes, sold, @entries, reserve)
-  match edit @method {
+  chance = match edit @method {
     :extremes => {
       may_exceed = extremes.may_exceed(@prizes, @entries, sold, funds, edit effort)
-      if finding is :too_small { may_exceed and not effort.is_spent() } else { not may_exceed }
-    }
-    :counting(counter) => {
-      chance = counter.chance_above(sold, funds, edit effort)
-      if finding is :too_small {
-        not chance.low.is_at_most(@risk)
+      return if finding is :too_small {
+        may_exceed and not effort.is_spent()
       } else {
-        chance.high.is_at_most(@risk)
+        not may_exceed
       }
     }
+    :rough => rough.chance_above(@prizes, @entries, sold, funds, edit effort)
+    :counting(counter) => counter.chance_above(sold, funds, edit effort)
+  }
+
+  if finding is :too_small {
+    not chance.low.is_at_most(@risk)
+  } else {
+    chance.high.is_at_most(@risk)
   }
 }
 

@@ -678,3 +678,28 @@ test "a reserve or --fewest needs a risk, and --fewest is from 1 to --entries" w
     }
   })
 }
+
+test "a safe game needs no reserve, which is found at once for any number of entries"
+    with scenarios {
+  expect_ending(
+    "{lotto}\nrisk: 1 in 1,000,000,000",
+    "game -n {Int.max_value()}",
+    exit_code: 0,
+    ending: """
+      Chance that all prizes exceed the takings plus the reserve of 0.00: less than 1 in a billion.
+      Reserve needed for a risk of at most 1 in 1,000,000,000: 0.00.
+      ENOUGH RESERVE.
+      """,
+  )
+}
+
+// The worst case pays 50,000 to every entry but the one that wins 20% of the takings.
+test "so is the worst case, however large the sum" with scenarios {
+  arguments = "game -n 1000000000000000000 --fewest 1"
+  entries = "1,000,000,000,000,000,000 entries"
+  expect_ending("{lotto}\nrisk: 0%", arguments, exit_code: 1, ending: """
+    Chance that all prizes exceed the takings plus the reserve of 0.00: less than 1 in a billion.
+    Reserve needed for a risk of at most 0% with 1 to {entries}: 49,998,399,999,999,999,950,000.00, at {entries}.
+    NOT ENOUGH RESERVE.
+    """)
+}

@@ -3,6 +3,7 @@
 import big { Integer }
 import ./counting { zero }
 import ./entry { Entry, Outcome }
+import ./estimate { Estimate }
 import ./fraction { divided }
 import ./game { Amount, Game }
 import ./shortfall
@@ -106,4 +107,9 @@ pub fn Prizes.payouts_missing(self, tiers: [Size]) -> List<Payout> {
   @wins
     .filter(count => not tiers.any(tier => count.win.shared.has(tier)))
     .map(count => Payout { pennies: count.win.pennies, draws: count.draws })
+}
+
+// The ways for so many entries to win none of these tiers.
+pub fn Prizes.ways_missing(self, tiers: [Size], entries: Int, bits: Size) -> Estimate {
+  Estimate.power(totals.all_draws(@payouts_missing(tiers)), entries, bits)
 }

@@ -10,7 +10,7 @@ import ./counter { Counter }
 import ./counting { zero }
 import ./effort { Effort }
 import ./fraction { Fraction, divided }
-import ./gauge { Gauge, least_funds }
+import ./gauge { Finding, Gauge, Method, least_funds }
 import ./prizes { Prizes, in_parts, parts_per_penny, worth_of }
 
 pub data Sales { fewest: EntryCount, most: EntryCount } where fewest <= most
@@ -31,7 +31,8 @@ pub fn Needed.verdict(self, reserve: Integer) -> Verdict {
 }
 
 // `high` is enough for every number of entries from the first to the last.
-type Span { first: EntryCount, last: EntryCount, high: Integer } where first <= last
+type Span { first: EntryCount, last: EntryCount, high: Integer, has_rough_bound: Bool = false }
+  where first <= last
 
 // On a tie the fewer entries go first, since they're quicker to count, and win a tie in the end.
 fn goes_first(a: Span, b: Span) -> Bool {
@@ -49,17 +50,28 @@ fn Need.allows(self, entries: EntryCount) -> Integer {
 
 fn Need.outranks(self, span: Span) -> Bool { span.high.compare(@allows(span.first)) <= 0 }
 
-type Search { prizes: Prizes, risk: Fraction, largest: Need, bits: Size = bounds.first_bits }
+// `long_from` is the fewest entries whose count has turned out to be long.
+type Search {
+  prizes: Prizes,
+  risk: Fraction,
+  largest: Need,
+  bits: Size = bounds.first_bits,
+  long_from: EntryCount = Int.max_value(),
+}
 
 pub fn needed(prizes: Prizes, risk: Fraction, sales: Sales, edit effort: Effort) -> Needed {
   var search = Search { prizes, risk, largest: Need { sum: zero, at: sales.fewest } }
+  search.run(sales, edit effort)
+}
+
+fn Search.run(edit self, sales: Sales, edit effort: Effort) -> Needed {
   var open = Heap<Span>()
-  open.push(whole_span(prizes, sales), goes_first)
+  open.push(whole_span(@prizes, sales), goes_first)
   loop {
-    span = open.pop(goes_first) else return :exactly(search.largest.sum, search.largest.at)
-    if search.largest.outranks(span) { continue }
-    if effort.is_spent() { return :between(search.largest.sum, span.high) }
-    for piece in take search.examine(span, edit effort) { open.push(piece, goes_first) }
+    span = open.pop(goes_first) else return :exactly(@largest.sum, @largest.at)
+    if @largest.outranks(span) { continue }
+    if effort.is_spent() { return :between(@largest.sum, span.high) }
+    for piece in take @examine(span, edit effort) { open.push(piece, goes_first) }
   }
 }
 
@@ -82,30 +94,55 @@ fn Search.examine(edit self, span: Span, edit effort: Effort) -> List<Span> {
   if span.last / 2 > span.first { return span.cut_after(2 * span.first) }
 
   if @risk.top.is_zero() {
-    var gauge = Gauge { prizes: @prizes, risk: @risk, entries: span.last, method: :extremes }
-    return @sift(span, edit gauge, edit effort) else [span]
+    var gauge = @gauge(span, :extremes)
+    return @sift(span, span.high, edit gauge, edit effort) else [span]
   }
 
-  var share = effort.share()
+  is_long = span.last >= @long_from
+  if is_long and @avoid_count(span, edit effort) is some(pieces) { return pieces }
+
+  var share = if is_long { effort.share() } else { effort.trial() }
   pieces = @count(span, edit share)
   effort.pay_for(share)
+  if share.is_spent() { @long_from = min(@long_from, span.last) }
   pieces
 }
+
+fn Search.gauge(self, span: Span, take method: Method) -> Gauge {
+  Gauge { prizes: @prizes, risk: @risk, entries: span.last, method }
+}
+
+// Returns none if rough bounds have nothing more to tell.
+fn Search.avoid_count(edit self, span: Span, edit effort: Effort) -> List<Span>? {
+  var gauge = @gauge(span, :rough)
+  if gauge.shows(:enough_from(span.first), @largest.allows(span.first), edit effort) { return [] }
+  if span.first < span.last
+      and gauge.shows(:enough_from(span.last), @largest.allows(span.last), edit effort) {
+    return span.cut_after(span.middle())
+  }
+
+  // These bounds are the answer if the effort runs out in the count.
+  if span.has_rough_bound { return none }
+  bounded = @narrowed(span, span.high, edit gauge, edit effort)
+  @raise(bounded, edit gauge, edit effort)
+  [Span { ..bounded, has_rough_bound: true }]
+}
+
+fn Span.middle(self) -> EntryCount { @first + (@last - @first) / 2 }
 
 fn Span.cut_after(self, entries: EntryCount) -> List<Span> {
   [Span { ..self, last: entries }, Span { ..self, first: entries + 1 }]
 }
 
 fn Search.count(edit self, span: Span, edit effort: Effort) -> List<Span> {
-  // The span's bound may be far above its need, so the count only goes to twice what's known.
+  // The span's bound may be far above its need, so the count goes only some way past what's known.
   known = @largest.sum
-  twice = if known.is_zero() { zero } else { @prizes.price.mul_int(span.last).add(known.shl(1)) }
-  reach = if twice.compare(span.high) < 0 { twice } else { span.high }
+  reach = smaller(span.high, known.shl(1).add(@prizes.price.mul_int(span.last).shr(2)))
 
   first = least_funds(@prizes, span.first, span.last, known.sub_int(1))
   counter = Counter.new(@prizes, span.last, first, @prizes.funds(span.last, reach), @bits)
-  var gauge = Gauge { prizes: @prizes, risk: @risk, entries: span.last, method: :counting(counter) }
-  if @sift(span, edit gauge, edit effort) is some(pieces) { return pieces }
+  var gauge = @gauge(span, :counting(counter))
+  if @sift(span, reach, edit gauge, edit effort) is some(pieces) { return pieces }
 
   // The count either stopped short of the need, or was too rough to find it.
   if @largest.sum.compare(reach) <= 0 and not effort.is_spent() { @bits *= 2 }
@@ -114,32 +151,53 @@ fn Search.count(edit self, span: Span, edit effort: Effort) -> List<Span> {
 
 // Settles the span's last number of entries, and bounds the others in pieces that get shorter
 // toward it. Returns none if the gauge can't settle it.
-fn Search.sift(edit self, span: Span, edit gauge: Gauge, edit effort: Effort) -> List<Span>? {
-  last = @narrowed(Span { ..span, first: span.last }, edit gauge, edit effort)
+fn Search.sift(
+  edit self,
+  span: Span,
+  reach: Integer,
+  edit gauge: Gauge,
+  edit effort: Effort,
+) -> List<Span>? {
+  last = @narrowed(Span { ..span, first: span.last }, reach, edit gauge, edit effort)
   @raise(last, edit gauge, edit effort)
   if not @largest.outranks(last) { return none }
 
   var pieces = List<Span>(), first = span.first
   while first < span.last {
-    rest = @narrowed(Span { ..span, first }, edit gauge, edit effort)
+    rest = @narrowed(Span { ..span, first }, reach, edit gauge, edit effort)
     if @largest.outranks(rest) { break }
-    middle = first + (span.last - first) / 2
-    pieces.push(Span { ..rest, last: middle })
-    first = middle + 1
+    pieces.push(Span { ..rest, last: rest.middle() })
+    first = rest.middle() + 1
   }
 
   pieces
 }
 
-// Lowers the span's bound. The takings vary across a long span, so pennies hardly matter there.
-fn Search.narrowed(self, span: Span, edit gauge: Gauge, edit effort: Effort) -> Span {
+// Lowers the span's bound. The gauge is close for reserves up to `reach` at the span's last number
+// of entries, and may be no use above that, so the search starts there.
+fn Search.narrowed(
+  self,
+  span: Span,
+  reach: Integer,
+  edit gauge: Gauge,
+  edit effort: Effort,
+) -> Span {
   if @largest.outranks(span) { return span }
-  slack = @prizes.price.mul_int((span.last - span.first) / 8)
-  goal = @largest.allows(span.first)
+  finding = Finding.enough_from(span.first)
+  spread = @prizes.price.mul_int(span.last - span.first)
+  start = smaller(span.high, reach.add(spread))
+  if start != span.high and not gauge.shows(finding, start, edit effort) { return span }
+
+  // Where the takings vary, the last few pennies aren't worth finding.
+  slack = spread.shr(3)
   Span {
     ..span,
-    high: gauge.nearest(:enough_from(span.first), span.high, goal, slack, edit effort),
+    high: gauge.nearest(finding, start, @largest.allows(span.first), slack, edit effort),
   }
+}
+
+fn smaller(a: Integer, b: Integer) -> Integer {
+  if a.compare(b) <= 0 { a } else { b }
 }
 
 // Makes the span's last number of entries the largest need, if the gauge shows that it should be.

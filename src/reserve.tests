@@ -75,3 +75,15 @@ test "the verdict is open just when the reserve is between the bounds" {
   verdicts = [4, 5, 6, 7].map(reserve => range.verdict(Integer.from_int(reserve)))
   expect verdicts == [:not_enough, :unsettled, :unsettled, :enough]
 }
+
+// Small games never have a long count, so this starts as if one had been met.
+test "the need is still the model's when rough bounds are tried first" (seed: SearchSeed) {
+  game = Game { ..seed.game.game(max_balls: 5), price: TwoPlaces.units(seed.price) }
+  held = model.held_numbers(game, seed.extra)
+  (risk, sales) = (seed.risk.fraction(), Sales { fewest: 3, most: 3 + Int(seed.more) % 4 })
+  (pennies, at) = model.largest_need(game, held, risk.top, risk.bottom, sales.fewest, sales.most)
+  prizes = Prizes.new(game, Entry.new(game, held))
+  var search = Search { prizes, risk, largest: Need { sum: zero, at: sales.fewest }, long_from: 1 }
+  var effort = Effort.new(60)
+  expect search.run(sales, edit effort) == :exactly(Integer.from_int(pennies), at)
+}

@@ -7,6 +7,7 @@ import ./counter { Counter }
 import ./effort { Effort }
 import ./extremes
 import ./prizes { Prizes }
+import ./rough
 
 pub type Chance = impossible | certain | bounded(Bounds)
 
@@ -22,7 +23,8 @@ pub fn chance(
   if extremes.must_exceed(prizes, entries, funds) { return :certain }
   if not extremes.may_exceed(prizes, entries, entries, funds, edit effort) { return :impossible }
 
-  var known = Bounds.any_chance(), bits: Size = bounds.first_bits
+  var known = rough.chance_above(prizes, entries, entries, funds, edit effort)
+  var bits: Size = bounds.first_bits
   loop {
     if is_close_enough(known) or effort.is_spent() { return :bounded(known) }
     var counter = Counter.new(prizes, entries, funds, funds, bits), share = effort.share()
