@@ -113,3 +113,13 @@ pub fn Prizes.payouts_missing(self, tiers: [Size]) -> List<Payout> {
 pub fn Prizes.ways_missing(self, tiers: [Size], entries: Int, bits: Size) -> Estimate {
   Estimate.power(totals.all_draws(@payouts_missing(tiers)), entries, bits)
 }
+
+// The same game, in which what an entry wins in fixed prizes is a multiple of the unit.
+pub fn Prizes.rounded(self, unit: Integer, rounding: Round) -> Prizes {
+  wins = @wins.map(count => {
+    pennies = divided(count.win.pennies, unit, rounding).mul(unit)
+    WinCount { ..count, win: Win { ..count.win, pennies } }
+  })
+
+  Prizes { ..self, wins }
+}

@@ -6,8 +6,9 @@ import ./budget { EntryCount }
 import ./counter { Counter }
 import ./effort { Effort }
 import ./extremes
-import ./prizes { Prizes }
+import ./prizes { Prizes, whole_pennies }
 import ./rough
+import ./shortfall
 
 pub type Chance = impossible | certain | bounded(Bounds)
 
@@ -24,12 +25,44 @@ pub fn chance(
   if not extremes.may_exceed(prizes, entries, entries, funds, edit effort) { return :impossible }
 
   var known = rough.chance_above(prizes, entries, entries, funds, edit effort)
+
+  // Prizes that are multiples of a large unit have far fewer totals to count.
+  for unit in shortfall.coarse_units(prizes.payouts_missing([]), whole_pennies(funds)) {
+    if is_close_enough(known) or effort.is_spent() { return :bounded(known) }
+    known = known.narrowed(counted_in_units(prizes, entries, funds, unit, edit effort))
+  }
+
   var bits: Size = bounds.first_bits
   loop {
     if is_close_enough(known) or effort.is_spent() { return :bounded(known) }
-    var counter = Counter.new(prizes, entries, funds, funds, bits), share = effort.share()
-    known = known.narrowed(counter.chance_above(entries, funds, edit share))
-    effort.pay_for(share)
+    known = known.narrowed(counted(prizes, entries, funds, bits, edit effort))
     bits *= 2
   }
+}
+
+fn counted(
+  prizes: Prizes,
+  entries: EntryCount,
+  funds: Integer,
+  bits: Size,
+  edit effort: Effort,
+) -> Bounds {
+  var counter = Counter.new(prizes, entries, funds, funds, bits), share = effort.share()
+  chance = counter.chance_above(entries, funds, edit share)
+  effort.pay_for(share)
+  chance
+}
+
+// Smaller prizes can only make running short less likely, and larger ones more.
+fn counted_in_units(
+  prizes: Prizes,
+  entries: EntryCount,
+  funds: Integer,
+  unit: Integer,
+  edit effort: Effort,
+) -> Bounds {
+  (smaller, larger) = (prizes.rounded(unit, :floor), prizes.rounded(unit, :ceiling))
+  low = counted(smaller, entries, funds, bounds.first_bits, edit effort).low
+  high = counted(larger, entries, funds, bounds.first_bits, edit effort).high
+  Bounds { low, high }
 }

@@ -152,7 +152,7 @@ pub fn Stakes.narrow(self, edit effort: Effort, is_close_enough: fn(Bounds) -> B
   claim result.hold(@chance())
 
   var known = shortcut.shortfall_bounds(@payouts, @price, @entries)
-  for unit in @coarse_units() {
+  for unit in coarse_units(@payouts, @takings()) {
     if is_close_enough(known) or effort.is_spent() { return known }
     known = known.narrowed(@chance_in_units(unit, edit effort))
   }
@@ -208,13 +208,14 @@ fn Stakes.chance_with_rounded(self, unit: Integer, rounding: Round, edit effort:
 }
 
 // The units that are worth trying, largest first. Each is a tenth of the work of the next, or of
-// the exact count. One that cuts the takings into fewer than 1,000 parts would save too little.
-fn Stakes.coarse_units(self) -> List<Integer> {
+// the exact count. One that cuts the limit into fewer than 1,000 parts would save too little.
+pub fn coarse_units(payouts: [Payout], limit: Integer) -> List<Integer> {
   var common = zero.magnitude
-  for payout in @payouts { common = common.gcd(payout.pennies.magnitude) }
+  for payout in payouts { common = common.gcd(payout.pennies.magnitude) }
+  if common.is_zero() { return [] }
 
   var units = List<Integer>(), unit = common.to_integer().mul_int(10)
-  while unit.mul_int(1000).compare(@takings()) <= 0 {
+  while unit.mul_int(1000).compare(limit) <= 0 {
     units.push(copy unit)
     unit = unit.mul_int(10)
   }
