@@ -12,8 +12,9 @@ import ./fraction { Fraction }
 import ./prizes { Prizes, in_parts }
 import ./rough
 
-// `extremes` is for a risk of 0, where any chance is too much.
-pub type Method = extremes | rough | counting(Counter)
+// `extremes` is for a risk of 0, where any chance is too much. `rounded` counts prizes that have
+// been rounded down and up.
+pub type Method = extremes | rough | rounded(smaller: Counter, larger: Counter) | counting(Counter)
 
 pub data Gauge { prizes: Prizes, risk: Fraction, entries: EntryCount, method: Method }
 
@@ -36,6 +37,8 @@ pub fn Gauge.shows(edit self, finding: Finding, reserve: Integer, edit effort: E
       }
     }
     :rough => rough.chance_above(@prizes, @entries, sold, funds, edit effort)
+    :rounded(smaller, _) if finding is :too_small => smaller.chance_above(sold, funds, edit effort)
+    :rounded(_, larger) => larger.chance_above(sold, funds, edit effort)
     :counting(counter) => counter.chance_above(sold, funds, edit effort)
   }
 

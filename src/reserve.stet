@@ -12,6 +12,7 @@ import ./effort { Effort }
 import ./fraction { Fraction, divided }
 import ./gauge { Finding, Gauge, Method, least_funds }
 import ./prizes { Prizes, in_parts, parts_per_penny, worth_of }
+import ./shortfall
 
 pub data Sales { fewest: EntryCount, most: EntryCount } where fewest <= most
 
@@ -123,9 +124,29 @@ fn Search.avoid_count(edit self, span: Span, edit effort: Effort) -> List<Span>?
 
   // These bounds are the answer if the effort runs out in the count.
   if span.has_rough_bound { return none }
-  bounded = @narrowed(span, span.high, edit gauge, edit effort)
-  @raise(bounded, edit gauge, edit effort)
+  var bounded = @bound(span, :rough, edit effort)
+  takings = @prizes.price.mul_int(span.last)
+  for unit in shortfall.coarse_units(@prizes.payouts_missing([]), takings) {
+    smaller = @counter(@prizes.rounded(unit, :floor), span, bounded.high)
+    larger = @counter(@prizes.rounded(unit, :ceiling), span, bounded.high)
+    bounded = @bound(bounded, :rounded(smaller, larger), edit effort)
+  }
+
   [Span { ..bounded, has_rough_bound: true }]
+}
+
+fn Search.bound(edit self, span: Span, take method: Method, edit effort: Effort) -> Span {
+  var gauge = @gauge(span, method), share = effort.share()
+  bounded = @narrowed(span, span.high, edit gauge, edit share)
+  @raise(bounded, edit gauge, edit share)
+  effort.pay_for(share)
+  bounded
+}
+
+// A counter for the span, and for reserves from the largest need up to `reach`.
+fn Search.counter(self, prizes: Prizes, span: Span, reach: Integer) -> Counter {
+  first = least_funds(prizes, span.first, span.last, @largest.sum.sub_int(1))
+  Counter.new(prizes, span.last, first, prizes.funds(span.last, reach), @bits)
 }
 
 fn Span.middle(self) -> EntryCount { @first + (@last - @first) / 2 }
@@ -137,11 +158,9 @@ fn Span.cut_after(self, entries: EntryCount) -> List<Span> {
 fn Search.count(edit self, span: Span, edit effort: Effort) -> List<Span> {
   // The span's bound may be far above its need, so the count goes only some way past what's known.
   known = @largest.sum
-  reach = smaller(span.high, known.shl(1).add(@prizes.price.mul_int(span.last).shr(2)))
+  reach = lesser(span.high, known.shl(1).add(@prizes.price.mul_int(span.last).shr(2)))
 
-  first = least_funds(@prizes, span.first, span.last, known.sub_int(1))
-  counter = Counter.new(@prizes, span.last, first, @prizes.funds(span.last, reach), @bits)
-  var gauge = @gauge(span, :counting(counter))
+  var gauge = @gauge(span, :counting(@counter(@prizes, span, reach)))
   if @sift(span, reach, edit gauge, edit effort) is some(pieces) { return pieces }
 
   // The count either stopped short of the need, or was too rough to find it.
@@ -185,7 +204,7 @@ fn Search.narrowed(
   if @largest.outranks(span) { return span }
   finding = Finding.enough_from(span.first)
   spread = @prizes.price.mul_int(span.last - span.first)
-  start = smaller(span.high, reach.add(spread))
+  start = lesser(span.high, reach.add(spread))
   if start != span.high and not gauge.shows(finding, start, edit effort) { return span }
 
   // Where the takings vary, the last few pennies aren't worth finding.
@@ -196,7 +215,7 @@ fn Search.narrowed(
   }
 }
 
-fn smaller(a: Integer, b: Integer) -> Integer {
+fn lesser(a: Integer, b: Integer) -> Integer {
   if a.compare(b) <= 0 { a } else { b }
 }
 
