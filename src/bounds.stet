@@ -61,6 +61,8 @@ pub fn Bounds.subtracted_from(self, value: Fraction) -> Bounds {
 
 // Bounds on one minus the value.
 pub fn Bounds.complement(self) -> Bounds {
+  claim every exact: Ratio { result.hold(exact.from_one()) == @hold(exact) }
+
   Bounds { low: @high.complement(), high: @low.complement() }
 }
 

@@ -8,15 +8,20 @@
 //
 // Here `unwon` counts only entries that miss the pot. So each set of missed pots needs a table of
 // fixed prizes, which is made when it's first asked for.
+part proofs/counter
+
 import big { Integer }
 import ./bounds { Bounds }
+import ./budget { EntryCount }
 import ./counting { one, zero }
 import ./effort { Effort }
 import ./estimate { Count, Estimate }
 import ./paying
-import ./prizes { Pot, Prizes, whole_pennies, worth_of }
+import ./prizes { Pot, Prizes, WinCount, whole_pennies, worth_of }
+import ./ratio { Ratio }
 import ./shortfall
 import ./totals { Payout, Reach, Table }
+import ./ways
 
 // `least` is what the entries are paid at least, which has been taken off the table's limits.
 // There's no table if every entry wins one of the pots.
@@ -25,7 +30,7 @@ type Fixed { least: Integer, table: Table? }
 // The tables reach from `first` to `last` pennies.
 pub type Counter {
   pub readonly prizes: Prizes,
-  pub readonly entries: Int,
+  pub readonly entries: EntryCount,
   bits: Size,
   first: Integer,
   last: Integer,
@@ -33,15 +38,26 @@ pub type Counter {
   negligible: Estimate,
   by_missed: Map<List<Size>, Fixed> = Map(),
 }
+  claim @all.value() == big.power(paying.all(@prizes.wins), @entries)
+  claim every missed, fixed in @by_missed {
+    fixed.counts(paying.avoiding(@prizes.wins, missed), @entries)
+  }
+
+spec fn Counter.is_like(self, other: Counter) -> Bool {
+  @prizes == other.prizes and @entries == other.entries
+}
 
 // The counter gives close bounds for limits from `first` to `last`, and wider ones for others.
 pub fn Counter.new(
   prizes: Prizes,
-  entries: Int,
+  entries: EntryCount,
   first: Integer,
   last: Integer,
   bits: Size,
 ) -> Counter {
+  claim result.prizes == prizes and result.entries == entries
+
+  proof paying.avoiding_nothing(prizes.wins)
   all = prizes.ways_missing([], entries, bits)
   Counter {
     prizes,
@@ -58,8 +74,20 @@ pub fn Counter.new(
 
 // The chance that the prizes exceed the limit, if the pots are worth what they would be with `sold`
 // entries.
-pub fn Counter.chance_above(edit self, sold: Int, limit: Integer, edit effort: Effort) -> Bounds {
-  @within([], @prizes.pots, sold, limit, edit effort).share_of(@all).complement()
+pub fn Counter.chance_above(
+  edit self,
+  sold: EntryCount,
+  limit: Integer,
+  edit effort: Effort,
+) -> Bounds {
+  claim @is_like(old self) and result.hold(@prizes.chance_above(@entries, sold, limit.value()))
+
+  proof paying.avoiding_nothing(@prizes.wins)
+  proof paying.within_is_a_share(@prizes.wins, @entries, [], @prizes.pots, sold, limit.value())
+  within = @within([], @prizes.pots, sold, limit, edit effort)
+  spec chance = Ratio { top: within.value(), bottom: @all.value() }
+  prove chance.from_one() == @prizes.chance_above(@entries, sold, limit.value())
+  within.share_of(@all).complement()
 }
 
 // The ways to stay within the limit while paying only `pots`, if nobody wins the `missed` tiers.
@@ -67,13 +95,15 @@ fn Counter.within(
   edit self,
   missed: [Size],
   pots: [Pot],
-  sold: Int,
+  sold: EntryCount,
   limit: Integer,
   edit effort: Effort,
 ) -> Estimate {
-  spec exact =
-    paying.within(paying.avoiding(@prizes.wins, missed), @entries, [], pots, sold, limit.value())
+  spec wins = paying.avoiding((old @prizes).wins, missed)
+  spec exact = paying.within(wins, old @entries, [], pots, sold, limit.value())
+  claim @is_like(old self) and result.value() == exact
 
+  proof paying.pots_are_bounded(wins, @entries, [], pots, sold, limit.value())
   none_paid = @fixed_within(missed, limit, edit effort)
   if pots.is_empty() { return none_paid }
 
@@ -85,6 +115,8 @@ fn Counter.within(
   (pot, rest) = (pots[0], pots[1..])
   left = limit.sub(pot.worth(sold))
   unwon = missed + [pot.tier]
+  proof paying.avoiding_one_more(@prizes.wins, missed, pot.tier)
+  proof paying.split_on_pot(wins, @entries, [], pots, sold, limit.value())
   @within(missed, rest, sold, left, edit effort)
     .add(@within(unwon, rest, sold, limit, edit effort))
     .sub(@within(unwon, rest, sold, left, edit effort))
@@ -96,21 +128,36 @@ fn Counter.fixed_within(
   limit: Integer,
   edit effort: Effort,
 ) -> Estimate {
+  spec wins = paying.avoiding((old @prizes).wins, missed)
+  claim @is_like(old self)
+  claim result.value() == paying.within(wins, @entries, [], [], 0, limit.value())
+
   effort.spend(handled: 2 + @prizes.pots.size / 16, kept: 0, bits: @bits)
   if not @by_missed.has(missed) { @by_missed[missed] = @count_fixed(missed, edit effort) }
 
   fixed = @by_missed[missed]
+  proof fixed.counts_at(wins, @entries, Count { value: limit.value() })
   table = fixed.table else return Estimate.exact(zero)
   table.within(whole_pennies(limit).sub(fixed.least))
 }
 
 fn Counter.count_fixed(self, missed: [Size], edit effort: Effort) -> Fixed {
+  claim result.counts(paying.avoiding(@prizes.wins, missed), @entries)
+
   // Setting a table up takes two powers, and its payouts are kept with it.
   effort.spend(handled: 50 + @prizes.wins.size, kept: 0, bits: @bits)
-  payouts = shortfall.merged(@prizes.payouts_missing(missed))
+  unsorted = @prizes.payouts_missing(missed)
+  payouts = shortfall.merged(unsorted)
   for _ in 0..payouts.size + 3 { effort.keep(@bits) }
 
-  each_least = payouts.first()?.pennies else return Fixed { least: zero, table: none }
+  spec wins = paying.avoiding(@prizes.wins, missed)
+  if unsorted.is_empty() {
+    nobody = Fixed { least: zero, table: none }
+    proof nobody.counts_no_wins(wins, @entries)
+    return nobody
+  }
+
+  each_least = payouts[0].pennies
   least = each_least.mul_int(@entries)
   lowered = payouts.map(payout => Payout { ..payout, pennies: payout.pennies.sub(each_least) })
   reach = Reach {
@@ -119,7 +166,9 @@ fn Counter.count_fixed(self, missed: [Size], edit effort: Effort) -> Fixed {
     negligible: @negligible,
   }
 
-  Fixed { least, table: Table.new(lowered, @entries, reach, @bits, edit effort) }
+  fixed = Fixed { least, table: Table.new(lowered, @entries, reach, @bits, edit effort) }
+  proof fixed.counts_lowered(wins, @entries, unsorted, payouts, each_least.value())
+  fixed
 }
 
 fn at_least_zero(take number: Integer) -> Integer {

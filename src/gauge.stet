@@ -56,7 +56,7 @@ pub fn least_funds(prizes: Prizes, fewest: Int, most: Int, reserve: Integer) -> 
   for pot in prizes.pots { excess = excess.add(pot.per_entry) }
 
   funds = prizes.funds(fewest, reserve)
-  if excess.negative { funds } else { funds.sub(excess.mul_int(most - fewest)) }
+  if excess.compare(zero) < 0 { funds } else { funds.sub(excess.mul_int(most - fewest)) }
 }
 
 // Returns the reserve nearest to `goal` of which the finding is shown, give or take `slack`. If

@@ -6,6 +6,8 @@ import ./entry { Entry, Outcome }
 import ./estimate { Estimate }
 import ./fraction { divided }
 import ./game { Amount, Game }
+import ./paying
+import ./ratio { Ratio }
 import ./shortfall
 import ./totals { Payout }
 
@@ -26,6 +28,12 @@ pub spec fn Pot.value(self, sold: Int) -> Int { @sum.value() + @per_entry.value(
 // `price` is what an entry pays, in pennies.
 pub data Prizes { price: Integer, wins: List<WinCount>, pots: List<Pot> }
   where not price.negative, wins.size > 0
+
+pub spec fn Prizes.chance_above(self, entries: Int, sold: Int, limit: Int) -> Ratio {
+  claim result.bottom > 0
+
+  paying.chance_above(@wins, entries, @pots, sold, limit)
+}
 
 pub fn Prizes.new(game: Game, entry: Entry) -> Prizes {
   price = entry.lines.mul_int(game.price.units)
@@ -72,16 +80,24 @@ fn pot_of(tier: Size, amount: Amount, price: Integer) -> Pot {
   }
 }
 
-pub fn in_parts(pennies: Integer) -> Integer { pennies.mul_int(parts_per_penny) }
+pub fn in_parts(pennies: Integer) -> Integer {
+  claim result.value() == 1_000_000 * pennies.value()
+
+  pennies.mul_int(parts_per_penny)
+}
 
 // The most pennies that fit in so many parts.
 pub fn whole_pennies(parts: Integer) -> Integer {
+  claim result.value() == parts.value().floor_div(1_000_000)
+
   divided(parts, Integer.from_int(parts_per_penny), :floor)
 }
 
 pub fn Pot.worth(self, sold: Int) -> Integer { @per_entry.mul_int(sold).add(@sum) }
 
 pub fn worth_of(pots: [Pot], sold: Int) -> Integer {
+  claim result.value() == paying.worth(pots, sold)
+
   var parts = zero
   for pot in pots { parts = parts.add(pot.worth(sold)) }
   parts
@@ -104,6 +120,8 @@ pub fn Prizes.top_prize(self) -> Integer {
 
 // The fixed prizes of an entry that wins none of these tiers.
 pub fn Prizes.payouts_missing(self, tiers: [Size]) -> List<Payout> {
+  claim paying.are_fixed_prizes(result, paying.avoiding(@wins, tiers), 1)
+
   @wins
     .filter(count => not tiers.any(tier => count.win.shared.has(tier)))
     .map(count => Payout { pennies: count.win.pennies, draws: count.draws })
@@ -111,7 +129,11 @@ pub fn Prizes.payouts_missing(self, tiers: [Size]) -> List<Payout> {
 
 // The ways for so many entries to win none of these tiers.
 pub fn Prizes.ways_missing(self, tiers: [Size], entries: Int, bits: Size) -> Estimate {
-  Estimate.power(totals.all_draws(@payouts_missing(tiers)), entries, bits)
+  claim result.value() == big.power(paying.all(paying.avoiding(@wins, tiers)), entries)
+
+  payouts = @payouts_missing(tiers)
+  proof paying.sums_agree(payouts, _ => 1, paying.avoiding(@wins, tiers), _ => 1)
+  Estimate.power(totals.all_draws(payouts), entries, bits)
 }
 
 // The same game, in which what an entry wins in fixed prizes is a multiple of the unit.

@@ -41,7 +41,8 @@ pub type Table {
   all: Estimate,
 }
   claim @all.value() == big.power(ways.all(@payouts), @entries)
-  claim ways.are_prizes(@payouts) and are_counted(@rows, @payouts, @entries, @first.value())
+  claim @entries >= 0 and ways.are_prizes(@payouts)
+  claim are_counted(@rows, @payouts, @entries, @first.value())
 
 // The limits to count for. The count also stops once the ways that are left are `negligible`.
 pub data Reach { first: Integer, last: Integer, negligible: Estimate? = none }
@@ -89,6 +90,9 @@ pub fn Table.new(
 
     // The queues hold all that the smaller totals add to the larger ones.
     invariant run.are_queued(queues, total.value(), total.value() - 1)
+    invariant are_counted(rows, payouts, entries, reach.first.value())
+    invariant total.value() <= start_of(rows, rows.size, reach.first.value())
+    invariant rows.is_empty() or reach.first.value() < total.value()
 
     spec before = queues
     add_terms(edit queues, total, reached, entries, limit)
@@ -97,22 +101,29 @@ pub fn Table.new(
     effort.spend(handled: payouts.size, kept: queues.sum(queue => queue.terms.size), bits: bits)
     if effort.is_spent() { break }
     if plenty is some(enough) and enough.is_surely_at_most(within) {
-      rows.push(Row { last: total, ways: within })
+      row = Row { last: copy total, ways: within }
+      proof one_more_row(run, rows, reach.first.value(), total.value(), row)
+      rows.push(row)
       break
     }
 
     next = next_total(queues) else {
       proof totals_are_skipped(run, queues, total.value(), limit.value() + 1)
-      rows.push(Row { last: limit, ways: within })
+      row = Row { last: limit, ways: within }
+      proof one_more_row(run, rows, reach.first.value(), total.value(), row)
+      rows.push(row)
       break
     }
 
     spec waiting = queues
     terms = take_terms(edit queues, next)
     proof after_taking(run, waiting, queues, total.value(), next.value())
+    proof ways.within_adds_up(payouts, entries, next.value())
     if next.compare(reach.first) > 0 {
       effort.keep(bits)
-      rows.push(Row { last: next.sub_int(1), ways: within })
+      row = Row { last: next.sub_int(1), ways: within }
+      proof one_more_row(run, rows, reach.first.value(), total.value(), row)
+      rows.push(row)
     }
 
     total = next
@@ -130,8 +141,9 @@ pub fn Table.within(self, limit: Integer) -> Estimate {
   spec exact = ways.within(@payouts, @entries, limit.value())
   claim result.value() == exact
 
-  if limit.negative { return Estimate.exact(zero) }
   at = @rows.partition_point(row => row.last.compare(limit) < 0)
+  proof @rows_hold(at, limit.value())
+  if limit.compare(zero) < 0 { return Estimate.exact(zero) }
   if at < @rows.size and limit.compare(@first) >= 0 { return @rows[at].ways }
 
   least = if at > 0 { @rows[at - 1].ways } else { Estimate.exact(zero) }

@@ -178,3 +178,14 @@ pub proof fn same_draws(a: [Payout], b: [Payout]) {
 
   if a.size > 0 { same_draws(a[..a.size - 1], b[..a.size - 1]) }
 }
+
+pub proof fn more_room_fits_more(payouts: [Payout], entries: Int, tight: Int, loose: Int) {
+  require entries >= 0
+  claim if tight <= loose {
+    within(payouts, entries, tight) <= within(payouts, entries, loose)
+  }
+
+  if tight <= loose {
+    less_room_fits_less(payouts, payouts, 0, entries, tight, loose)
+  }
+}

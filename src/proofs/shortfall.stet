@@ -125,17 +125,17 @@ spec fn draws_paying(payouts: [Payout], sum: Integer) -> Int {
   payouts.sum(payout => if payout.pennies == sum { payout.draws.value() } else { 0 })
 }
 
-spec fn pay_alike(a: [Payout], b: [Payout]) -> Bool {
+pub spec fn pay_alike(a: [Payout], b: [Payout]) -> Bool {
   every sum: Integer { draws_paying(a, sum) == draws_paying(b, sum) }
 }
 
-spec fn are_rising(payouts: [Payout]) -> Bool {
+pub spec fn are_rising(payouts: [Payout]) -> Bool {
   every at, payout in payouts {
     every later in at..payouts.size { payout.pennies.value() <= payouts[later].pennies.value() }
   }
 }
 
-proof fn merging_keeps_ways(a: [Payout], b: [Payout], entries: Int, limit: Int) {
+pub proof fn merging_keeps_ways(a: [Payout], b: [Payout], entries: Int, limit: Int) {
   require pay_alike(a, b)
   decreases entries
   claim ways.within(a, entries, limit) == ways.within(b, entries, limit)

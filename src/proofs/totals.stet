@@ -1,7 +1,7 @@
 // Why the queues hold every term of the recurrence that isn't 0, and no total is missed.
 part of totals
 
-// The arguments of one call of `chance_within`.
+// The arguments of one call of `Table.new`.
 spec data Run { payouts: List<Payout>, entries: Int, limit: Int }
 
 spec fn Run.is_valid(self) -> Bool {
@@ -49,13 +49,52 @@ spec fn Run.are_queued(self, queues: [Waiting], total: Int, known: Int) -> Bool 
   }
 }
 
+// The least of a row's limits.
+spec fn start_of(rows: [Row], at: Int, first: Int) -> Int {
+  if 0 < at <= rows.size { rows[at - 1].last.value() + 1 } else { first }
+}
+
 // Whether each row has the ways to stay within both the least and the last of its limits.
 spec fn are_counted(rows: [Row], payouts: [Payout], entries: Int, first: Int) -> Bool {
   every at, row in rows {
-    least = if at == 0 { first } else { rows[at - 1].last.value() + 1 }
     ways.within(payouts, entries, row.last.value())
       == row.ways.value()
-      <= ways.within(payouts, entries, least)
+      <= ways.within(payouts, entries, start_of(rows, at, first))
+  }
+}
+
+// No total after `total` and up to the row's last can be reached.
+proof fn one_more_row(run: Run, rows: [Row], first: Int, total: Int, row: Row) {
+  require run.entries >= 0, are_counted(rows, run.payouts, run.entries, first)
+  require total <= start_of(rows, rows.size, first)
+  require row.ways.value() == ways.within(run.payouts, run.entries, total)
+  require row.ways.value() == ways.within(run.payouts, run.entries, row.last.value())
+  claim are_counted(rows + [row], run.payouts, run.entries, first)
+
+  ways.more_room_fits_more(run.payouts, run.entries, total, start_of(rows, rows.size, first))
+}
+
+proof fn Table.rows_hold(self, at: Int, limit: Int) {
+  spec exact = ways.within(@payouts, @entries, limit)
+
+  require 0 <= at <= @rows.size
+  require at == 0 or @rows[at - 1].last.value() < limit
+  require at == @rows.size or limit <= @rows[at].last.value()
+
+  claim 0 <= exact <= @all.value() and (limit >= 0 or exact == 0)
+  claim if at > 0 { @rows[at - 1].ways.value() <= exact }
+  claim if at < @rows.size { exact <= @rows[at].ways.value() }
+  claim if at < @rows.size and limit >= @first.value() { exact == @rows[at].ways.value() }
+
+  ways.within_is_a_share(@payouts, @entries, limit)
+  if limit < 0 { ways.no_total_is_negative(@payouts, @entries, limit) }
+  if at > 0 {
+    ways.more_room_fits_more(@payouts, @entries, @rows[at - 1].last.value(), limit)
+  }
+
+  if at < @rows.size {
+    ways.more_room_fits_more(@payouts, @entries, limit, @rows[at].last.value())
+    ways.more_room_fits_more(@payouts, @entries, start_of(@rows, at, @first.value()), limit)
   }
 }
 
