@@ -108,8 +108,15 @@ pub fn Prizes.funds(self, sold: Int, reserve: Integer) -> Integer {
   in_parts(@price.mul_int(sold).add(reserve))
 }
 
+pub spec fn Prizes.has_top_prize(self, top: Int) -> Bool {
+  @wins.any(count => count.win.pennies.value() == top)
+    and every count in @wins { count.win.pennies.value() <= top }
+}
+
 // The most that one entry can win in fixed prizes, in pennies.
 pub fn Prizes.top_prize(self) -> Integer {
+  claim @has_top_prize(result.value())
+
   var top = @wins[0].win.pennies
   for count in @wins {
     if count.win.pennies.compare(top) > 0 { top = count.win.pennies }

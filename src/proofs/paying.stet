@@ -201,14 +201,18 @@ pub proof fn more_room_fits_more(
   )
 }
 
-pub spec fn won_more(dearer: [Win], cheaper: [Win]) -> Bool {
-  fixed(dearer) >= fixed(cheaper) and every tier: Size {
+pub spec fn keep_pots(dearer: [Win], cheaper: [Win]) -> Bool {
+  every tier: Size {
     if has_winner(cheaper, tier) { has_winner(dearer, tier) }
   }
 }
 
-proof fn winning_more_costs_more(dearer: [Win], cheaper: [Win], pots: [Pot], sold: Int) {
-  require won_more(dearer, cheaper), sold >= 0
+pub spec fn won_more(dearer: [Win], cheaper: [Win]) -> Bool {
+  fixed(dearer) >= fixed(cheaper) and keep_pots(dearer, cheaper)
+}
+
+pub proof fn winning_more_costs_more(dearer: [Win], cheaper: [Win], pots: [Pot], sold: Int) {
+  require keep_pots(dearer, cheaper), sold >= 0
   decreases pots.size
   claim shared(dearer, pots, sold) >= shared(cheaper, pots, sold)
 
