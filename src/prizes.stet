@@ -1,13 +1,19 @@
 // What a game's prizes cost, fixed and shared together. A shared prize isn't rounded, so sums are
 // counted in *parts*, which are millionths of a penny.
+part proofs/prizes
+
 import big { Integer }
+import ./budget { EntryCount }
 import ./counting { zero }
 import ./entry { Entry, Outcome }
-import ./estimate { Estimate }
+import ./estimate { Count, Estimate }
 import ./fraction { divided }
 import ./game { Amount, Game }
+import ./groups { Group }
+import ./listing { Fate, Numbers }
 import ./paying
 import ./ratio { Ratio }
+import ./running_short
 import ./shortfall
 import ./totals { Payout }
 
@@ -35,17 +41,49 @@ pub spec fn Prizes.chance_above(self, entries: Int, sold: Int, limit: Int) -> Ra
   paying.chance_above(@wins, entries, @pots, sold, limit)
 }
 
+pub spec fn Prizes.short_chance(self, entries: Int, reserve: Int) -> Ratio {
+  @chance_above(entries, entries, 1_000_000 * (@price.value() * entries + reserve))
+}
+
+// Whether they give the chance of running short that the rules do, for any sales and any reserve.
+pub spec fn Prizes.are_for(self, game: Game, numbers: [List<Bool>]) -> Bool {
+  every entries: EntryCount {
+    every reserve: Count {
+      @short_chance(entries, reserve.value)
+        == running_short.chance_of(game, numbers, entries, reserve.value)
+    }
+  }
+}
+
 pub fn Prizes.new(game: Game, entry: Entry) -> Prizes {
+  claim every numbers: Numbers {
+    if entry.counts(game, numbers.by_pool) { result.are_for(game, numbers.by_pool) }
+  }
+
   price = entry.lines.mul_int(game.price.units)
   wins =
     entry.outcomes.map(outcome => WinCount { win: win_of(game, outcome), draws: outcome.draws })
-  Prizes { price, wins: merged(wins), pots: pots_of(game, price) }
+  prizes = Prizes { price, wins: merged(wins), pots: pots_of(game, price) }
+  prove every numbers: Numbers {
+    if entry.counts(game, numbers.by_pool) { prizes.are_for(game, numbers.by_pool) }
+  } by {
+    prizes.matches_listing(game, numbers.by_pool, entry, wins)
+  }
+
+  prizes
 }
 
 fn win_of(game: Game, outcome: Outcome) -> Win {
+  claim is_win_of(result, game, outcome)
+
   var shared = List<Size>()
   for position, tier in game.tiers {
-    if tier.prize is :shared(_) and outcome.lines.by_tier[position].sign() > 0 {
+    invariant every other: Size {
+      shared.has(other)
+        == (other < position and is_shared(game, other) and outcome.lines.of(other) > 0)
+    }
+
+    if tier.prize is :shared(_) and outcome.lines.by_tier[position].compare(zero) > 0 {
       shared.push(position)
     }
   }
@@ -55,8 +93,15 @@ fn win_of(game: Game, outcome: Outcome) -> Win {
 
 // Lists each win once.
 fn merged(wins: [WinCount]) -> List<WinCount> {
+  claim win_alike(result, wins)
+
   var draws_by_win = Map<Win, Integer>()
-  for count in wins {
+  for at, count in wins {
+    invariant every win: Win {
+      draws_by_win.entry_list().sum(item => if item.key == win { item.value.value() } else { 0 })
+        == draws_winning(wins[..at], win)
+    }
+
     edit draws = draws_by_win.get_or_insert(count.win, zero)
     draws = draws.add(count.draws)
   }
@@ -65,8 +110,12 @@ fn merged(wins: [WinCount]) -> List<WinCount> {
 }
 
 fn pots_of(game: Game, price: Integer) -> List<Pot> {
+  claim are_pots_of(result, game, price.value(), game.tiers.size)
+
   var pots = List<Pot>()
   for position, tier in game.tiers {
+    invariant are_pots_of(pots, game, price.value(), position)
+
     if tier.prize is :shared(amount) { pots.push(pot_of(position, amount, price)) }
   }
 
@@ -145,6 +194,10 @@ pub fn Prizes.ways_missing(self, tiers: [Size], entries: Int, bits: Size) -> Est
 
 // The same game, in which what an entry wins in fixed prizes is a multiple of the unit.
 pub fn Prizes.rounded(self, unit: Integer, rounding: Round) -> Prizes {
+  claim result.pots == @pots
+  claim if rounding == :floor { paying.pay_more(@wins, result.wins) }
+  claim if rounding == :ceiling { paying.pay_more(result.wins, @wins) }
+
   wins = @wins.map(count => {
     pennies = divided(count.win.pennies, unit, rounding).mul(unit)
     WinCount { ..count, win: Win { ..count.win, pennies } }

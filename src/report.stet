@@ -300,6 +300,19 @@ fn short_answer(
   reserve: Money,
   edit effort: Effort,
 ) -> ShortAnswer {
+  spec exact = prizes.short_chance(entries, reserve.units)
+  claim match result {
+    :impossible => exact.top == 0
+    :certain => exact.top == exact.bottom
+    :possible(:settled(figure)) => figure.describes(exact)
+    :possible(:unsettled(range)) => range.holds(exact) and effort.is_spent()
+  }
+
+  // "100%" is given whenever it's so, and so is "none" unless the effort runs out.
+  claim if result is :possible(_) {
+    exact.top < exact.bottom and (exact.top > 0 or effort.is_spent())
+  }
+
   pennies = Integer.from_int(reserve.units)
   chance = running_short.chance(prizes, entries, pennies, edit effort, known => {
     RiskFigure.agreed(known) is not none

@@ -22,6 +22,7 @@ pub fn chance_above(
 ) -> Bounds {
   spec exact = paying.within(prizes.wins, entries, [], prizes.pots, sold, limit.value())
   claim result.hold(prizes.chance_above(entries, sold, limit.value()))
+  claim if (old effort).is_spent() { effort.is_spent() }
 
   // Each payout takes a power for each bit of the limit.
   bits = limit.magnitude.bit_length()

@@ -6,9 +6,66 @@ import ./budget { EntryCount }
 import ./counter { Counter }
 import ./effort { Effort }
 import ./extremes
+import ./game { Game }
+import ./listing { Fate }
+import ./paying
 import ./prizes { Prizes, whole_pennies }
+import ./ratio { Ratio }
 import ./rough
 import ./shortfall
+
+// What the shared prizes among the first `tiers` of the tiers cost, in millionths of a penny. Each
+// of `played` is the draw as one entry with these numbers meets it, and the takings are in pennies.
+pub spec fn shared_in(
+  game: Game,
+  numbers: [List<Bool>],
+  played: [List<List<Fate>>],
+  takings: Int,
+  tiers: Int,
+) -> Int {
+  decreases tiers
+
+  if tiers <= 0 or tiers > game.tiers.size { return 0 }
+  earlier = shared_in(game, numbers, played, takings, tiers - 1)
+  :shared(prize) = game.tiers[tiers - 1].prize else return earlier
+  if not played.any(draw => listing.lines_won(game, numbers, draw, Size(tiers - 1)) > 0) {
+    return earlier
+  }
+
+  match prize {
+    :money(sum) => earlier + 1_000_000 * sum.units
+    :of_takings(percent) => earlier + takings * percent.units
+  }
+}
+
+// The ways for so many more entries to follow, with all the prizes no more than the funds.
+pub spec fn ways_within(
+  game: Game,
+  numbers: [List<Bool>],
+  entries: Int,
+  played: [List<List<Fate>>],
+  takings: Int,
+  funds: Int,
+) -> Int {
+  decreases entries
+
+  if entries > 0 {
+    return listing.draws(game.pools)
+      .sum(draw => ways_within(game, numbers, entries - 1, played + [draw], takings, funds))
+  }
+
+  fixed = played.sum(draw => shortfall.paid_in(game, numbers, draw, game.tiers.size))
+  shared = shared_in(game, numbers, played, takings, game.tiers.size)
+  if 1_000_000 * fixed + shared <= funds { 1 } else { 0 }
+}
+
+// The chance of running short with a reserve of so many pennies, for so many independent entries
+// like one that holds these numbers.
+pub spec fn chance_of(game: Game, numbers: [List<Bool>], entries: Int, reserve: Int) -> Ratio {
+  takings = budget.takings_of(game, numbers, entries).top
+  within = ways_within(game, numbers, entries, [], takings, 1_000_000 * (takings + reserve))
+  Ratio { top: within, bottom: big.power(listing.draws(game.pools).size, entries) }.from_one()
+}
 
 pub type Chance = impossible | certain | bounded(Bounds)
 
@@ -20,7 +77,18 @@ pub fn chance(
   edit effort: Effort,
   is_close_enough: fn(Bounds) -> Bool,
 ) -> Chance {
+  spec exact = prizes.short_chance(entries, reserve.value())
+  claim match result {
+    :impossible => exact.top == 0
+    :certain => exact.top == exact.bottom
+    :bounded(known) => known.hold(exact) and 0 <= exact.top < exact.bottom
+  }
+
+  // It takes effort to tell that there's no chance at all.
+  claim if result is :bounded(_) { exact.top > 0 or effort.is_spent() }
+
   funds = prizes.funds(entries, reserve)
+  proof paying.within_is_a_share(prizes.wins, entries, [], prizes.pots, entries, funds.value())
   if extremes.must_exceed(prizes, entries, funds) { return :certain }
   if not extremes.may_exceed(prizes, entries, entries, funds, edit effort) { return :impossible }
 
@@ -47,6 +115,8 @@ fn counted(
   bits: Size,
   edit effort: Effort,
 ) -> Bounds {
+  claim result.hold(prizes.chance_above(entries, entries, funds.value()))
+
   var counter = Counter.new(prizes, entries, funds, funds, bits), share = effort.share()
   chance = counter.chance_above(entries, funds, edit share)
   effort.pay_for(share)
@@ -61,7 +131,25 @@ fn counted_in_units(
   unit: Integer,
   edit effort: Effort,
 ) -> Bounds {
+  claim result.hold(prizes.chance_above(entries, entries, funds.value()))
+
   (smaller, larger) = (prizes.rounded(unit, :floor), prizes.rounded(unit, :ceiling))
+  proof paying.dearer_wins_are_riskier(
+    prizes.wins,
+    smaller.wins,
+    entries,
+    prizes.pots,
+    entries,
+    funds.value(),
+  )
+  proof paying.dearer_wins_are_riskier(
+    larger.wins,
+    prizes.wins,
+    entries,
+    prizes.pots,
+    entries,
+    funds.value(),
+  )
   low = counted(smaller, entries, funds, bounds.first_bits, edit effort).low
   high = counted(larger, entries, funds, bounds.first_bits, edit effort).high
   Bounds { low, high }

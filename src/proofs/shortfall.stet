@@ -1,7 +1,7 @@
 // Why the stakes have the same chance of a shortfall as the listed draws.
 part of shortfall
 
-spec fn paid_for(game: Game, outcome: Outcome, tiers: Int) -> Int {
+pub spec fn paid_for(game: Game, outcome: Outcome, tiers: Int) -> Int {
   decreases tiers
 
   if tiers <= 0 or tiers > game.tiers.size { return 0 }
@@ -10,7 +10,7 @@ spec fn paid_for(game: Game, outcome: Outcome, tiers: Int) -> Int {
   earlier + prize.units * outcome.lines.of(Size(tiers - 1))
 }
 
-proof fn paid_alike(
+pub proof fn paid_alike(
   game: Game,
   numbers: [List<Bool>],
   outcome: Outcome,
