@@ -43,7 +43,7 @@ pub type Counter {
     fixed.counts(paying.avoiding(@prizes.wins, missed), @entries)
   }
 
-spec fn Counter.is_like(self, other: Counter) -> Bool {
+pub spec fn Counter.is_like(self, other: Counter) -> Bool {
   @prizes == other.prizes and @entries == other.entries
 }
 

@@ -1,6 +1,7 @@
 // A game as the charity describes it, and the rule that says which tier a line wins.
 import ./fraction { Fraction }
 import ./listing { Matched }
+import ./ratio { Ratio }
 
 pub type TwoPlaces = Decimal(2)
 pub type FourPlaces = Decimal(4)
@@ -37,6 +38,11 @@ pub type RiskPercent = FourPlaces where 0 <= it < 100
 pub type RiskOdds = Int where 2 <= it <= 1_000_000_000
 
 pub fn RiskLimit.chance(self) -> Fraction {
+  claim result.value() == match self {
+    :percent(percent) => Ratio { top: percent.units, bottom: 1_000_000 }
+    :one_in(odds) => Ratio { top: 1, bottom: odds }
+  }
+
   match self {
     :percent(percent) => Fraction.of_ints(percent.units, 100 * 10_000)
     :one_in(odds) => Fraction.of_ints(1, odds)

@@ -3,6 +3,8 @@
 // The need isn't smooth, so no sample of the range would do. The search keeps the largest need that
 // it has shown, and the spans of the range that may still need more. It examines the span with the
 // highest bound, which leaves shorter spans with lower bounds, until none is left.
+part proofs/reserve
+
 import big { Integer }
 import ./bounds
 import ./budget { EntryCount }
@@ -10,14 +12,41 @@ import ./counter { Counter }
 import ./counting { zero }
 import ./effort { Effort }
 import ./fraction { Fraction, divided }
-import ./gauge { Finding, Gauge, Method, least_funds }
-import ./prizes { Prizes, in_parts, parts_per_penny, worth_of }
+import ./gauge { Finding, Gauge, Method, covers, is_enough, least_funds }
+import ./prizes { Prizes, parts_per_penny, worth_of }
 import ./shortfall
 
 pub data Sales { fewest: EntryCount, most: EntryCount } where fewest <= most
 
 // Sums are in pennies.
 pub type Needed = exactly(sum: Integer, at: EntryCount) | between(low: Integer, high: Integer)
+
+// Whether `high` is enough for all these sales, and any reserve that's below `low` isn't.
+pub spec fn is_between(prizes: Prizes, risk: Fraction, sales: Sales, low: Int, high: Int) -> Bool {
+  0 <= low <= high
+    and covers(prizes, risk, sales.fewest, sales.most, high)
+    and (low == 0 or not covers(prizes, risk, sales.fewest, sales.most, low - 1))
+}
+
+// Whether that's the least reserve for all these sales, and `at` is the fewest entries that need
+// it.
+pub spec fn is_needed_at(prizes: Prizes, risk: Fraction, sales: Sales, sum: Int, at: Int) -> Bool {
+  is_between(prizes, risk, sales, sum, sum)
+    and sales.fewest <= at <= sales.most
+    and if sum == 0 {
+      at == sales.fewest
+    } else {
+      not is_enough(prizes, risk, at, sum - 1)
+        and covers(prizes, risk, sales.fewest, at - 1, sum - 1)
+    }
+}
+
+pub spec fn Needed.is_right(self, prizes: Prizes, risk: Fraction, sales: Sales) -> Bool {
+  match self {
+    :exactly(sum, at) => is_needed_at(prizes, risk, sales, sum.value(), at)
+    :between(low, high) => is_between(prizes, risk, sales, low.value(), high.value())
+  }
+}
 
 pub type Verdict = enough | not_enough | unsettled
 
@@ -29,6 +58,33 @@ pub fn Needed.verdict(self, reserve: Integer) -> Verdict {
 
   if reserve.compare(high) >= 0 { return :enough }
   if reserve.compare(low) < 0 { :not_enough } else { :unsettled }
+}
+
+// Whatever the effort, a reserve that's called enough keeps every number of entries within the
+// risk, and one that's called not enough doesn't. Only a range can leave that open.
+pub proof fn verdict_is_true(
+  needed: Needed,
+  prizes: Prizes,
+  risk: Fraction,
+  sales: Sales,
+  reserve: Integer,
+) {
+  require needed.is_right(prizes, risk, sales), reserve.value() >= 0
+
+  spec is_safe = covers(prizes, risk, sales.fewest, sales.most, reserve.value())
+  claim match needed.verdict(reserve) {
+    :enough => is_safe
+    :not_enough => not is_safe
+    :unsettled => needed is :between(low, high) and low.value() <= reserve.value() < high.value()
+  }
+
+  (least, most) = match needed {
+    :exactly(sum, _) => (sum.value(), sum.value())
+    :between(low, high) => (low.value(), high.value())
+  }
+
+  gauge.more_covers(prizes, risk, sales.fewest, sales.most, most, reserve.value())
+  gauge.more_covers(prizes, risk, sales.fewest, sales.most, reserve.value(), least - 1)
 }
 
 // `high` is enough for every number of entries from the first to the last.
@@ -55,42 +111,95 @@ fn Need.outranks(self, span: Span) -> Bool { span.high.compare(@allows(span.firs
 type Search {
   prizes: Prizes,
   risk: Fraction,
+  sales: Sales,
   largest: Need,
   bits: Size = bounds.first_bits,
   long_from: EntryCount = Int.max_value(),
 }
+  claim @risk.top.value() >= 0 and @sales.fewest <= @largest.at <= @sales.most
+  claim if @largest.sum.value() == 0 {
+    @largest.at == @sales.fewest
+  } else {
+    @largest.sum.value() > 0
+      and not is_enough(@prizes, @risk, @largest.at, @largest.sum.value() - 1)
+  }
 
 pub fn needed(prizes: Prizes, risk: Fraction, sales: Sales, edit effort: Effort) -> Needed {
-  var search = Search { prizes, risk, largest: Need { sum: zero, at: sales.fewest } }
-  search.run(sales, edit effort)
+  require not risk.top.negative
+  claim result.is_right(prizes, risk, sales)
+
+  // A range is never given while there's effort left to narrow it.
+  claim if result is :between(_, _) { effort.is_spent() }
+
+  var search = Search { prizes, risk, sales, largest: Need { sum: zero, at: sales.fewest } }
+  search.run(edit effort)
 }
 
-fn Search.run(edit self, sales: Sales, edit effort: Effort) -> Needed {
+fn Search.run(edit self, edit effort: Effort) -> Needed {
+  claim @follows(old self) and result.is_right(@prizes, @risk, @sales)
+  claim if result is :between(_, _) { effort.is_spent() }
+
   var open = Heap<Span>()
-  open.push(whole_span(@prizes, sales), goes_first)
+  open.push(@whole_span(), goes_first)
   loop {
-    span = open.pop(goes_first) else return :exactly(@largest.sum, @largest.at)
+    invariant @follows(old self) and is_heap(open.items(), goes_first)
+    invariant @accounts_for(@sales.fewest, @sales.most, open.items())
+
+    spec spans = open.items()
+    span = open.pop(goes_first) else {
+      proof @is_finished()
+      return :exactly(@largest.sum, @largest.at)
+    }
+
+    proof @settles(span.first, span.last, span.high.value())
     if @largest.outranks(span) { continue }
-    if effort.is_spent() { return :between(@largest.sum, span.high) }
-    for piece in take @examine(span, edit effort) { open.push(piece, goes_first) }
+    if effort.is_spent() {
+      proof @is_bounded(spans, span.high.value())
+      return :between(@largest.sum, span.high)
+    }
+
+    spec before = self
+    pieces = @examine(span, edit effort)
+    proof @stays_settled(before)
+    for at, piece in pieces {
+      invariant is_heap(open.items(), goes_first)
+      invariant @accounts_for(@sales.fewest, @sales.most, open.items() + pieces[at..])
+
+      open.push(piece, goes_first)
+    }
   }
 }
 
 // The loss is at most what it would be if every pot were paid, and every entry won the top prize.
 // That's a straight line, so it's largest at one end of the range.
-fn whole_span(prizes: Prizes, sales: Sales) -> Span {
-  var high = zero
-  for entries in [sales.fewest, sales.most] {
-    pots = divided(worth_of(prizes.pots, entries), Integer.from_int(parts_per_penny), :ceiling)
-    loss = prizes.top_prize().sub(prizes.price).mul_int(entries).add(pots)
-    if loss.compare(high) > 0 { high = loss }
-  }
+fn Search.whole_span(self) -> Span {
+  claim result.first == @sales.fewest and result.last == @sales.most and @holds(result)
 
-  Span { first: sales.fewest, last: sales.most, high }
+  top = @prizes.top_prize()
+  high = greater(zero, greater(@worst_loss(top, @sales.fewest), @worst_loss(top, @sales.most)))
+  proof gauge.worst_case_is_covered(
+    @prizes,
+    @risk,
+    top.value(),
+    @sales.fewest,
+    @sales.most,
+    high.value(),
+  )
+  Span { first: @sales.fewest, last: @sales.most, high }
+}
+
+fn Search.worst_loss(self, top_prize: Integer, entries: EntryCount) -> Integer {
+  claim gauge.worst_loss(@prizes, top_prize.value(), entries) <= 1_000_000 * result.value()
+
+  pots = divided(worth_of(@prizes.pots, entries), Integer.from_int(parts_per_penny), :ceiling)
+  top_prize.sub(@prizes.price).mul_int(entries).add(pots)
 }
 
 // Returns the parts of the span that may still need more than the largest need.
 fn Search.examine(edit self, span: Span, edit effort: Effort) -> List<Span> {
+  proved require @holds(span)
+  claim @follows(old self) and @accounts_for(span.first, span.last, result)
+
   // This has the small numbers counted first, so that what they need can rule out the large ones.
   if span.last / 2 > span.first { return span.cut_after(2 * span.first) }
 
@@ -110,12 +219,19 @@ fn Search.examine(edit self, span: Span, edit effort: Effort) -> List<Span> {
 }
 
 fn Search.gauge(self, span: Span, take method: Method) -> Gauge {
-  Gauge { prizes: @prizes, risk: @risk, entries: span.last, method }
+  proved require method.suits(@prizes, @risk, span.last)
+
+  Gauge.new(@prizes, @risk, span.last, method)
 }
 
 // Returns none if rough bounds have nothing more to tell.
 fn Search.avoid_count(edit self, span: Span, edit effort: Effort) -> List<Span>? {
+  proved require @holds(span)
+  claim @follows(old self)
+  claim if result is some(pieces) { @accounts_for(span.first, span.last, pieces) }
+
   var gauge = @gauge(span, :rough)
+  proof @settles(span.first, span.last, @largest.most_for(span.first))
   if gauge.shows(:enough_from(span.first), @largest.allows(span.first), edit effort) { return [] }
   if span.first < span.last
       and gauge.shows(:enough_from(span.last), @largest.allows(span.last), edit effort) {
@@ -127,6 +243,9 @@ fn Search.avoid_count(edit self, span: Span, edit effort: Effort) -> List<Span>?
   var bounded = @bound(span, :rough, edit effort)
   takings = @prizes.price.mul_int(span.last)
   for unit in shortfall.coarse_units(@prizes.payouts_missing([]), takings) {
+    invariant @follows(old self) and @holds(bounded)
+    invariant bounded.first == span.first and bounded.last == span.last
+
     smaller = @counter(@prizes.rounded(unit, :floor), span, bounded.high)
     larger = @counter(@prizes.rounded(unit, :ceiling), span, bounded.high)
     bounded = @bound(bounded, :rounded(smaller, larger), edit effort)
@@ -136,6 +255,12 @@ fn Search.avoid_count(edit self, span: Span, edit effort: Effort) -> List<Span>?
 }
 
 fn Search.bound(edit self, span: Span, take method: Method, edit effort: Effort) -> Span {
+  proved require @holds(span), method.suits(@prizes, @risk, span.last)
+  claim @follows(old self)
+    and @holds(result)
+    and result.first == span.first
+    and result.last == span.last
+
   var gauge = @gauge(span, method), share = effort.share()
   bounded = @narrowed(span, span.high, edit gauge, edit share)
   @raise(bounded, edit gauge, edit share)
@@ -156,6 +281,9 @@ fn Span.cut_after(self, entries: EntryCount) -> List<Span> {
 }
 
 fn Search.count(edit self, span: Span, edit effort: Effort) -> List<Span> {
+  proved require @holds(span)
+  claim @follows(old self) and @accounts_for(span.first, span.last, result)
+
   // The span's bound may be far above its need, so the count goes only some way past what's known.
   known = @largest.sum
   reach = lesser(span.high, known.shl(1).add(@prizes.price.mul_int(span.last).shr(2)))
@@ -177,13 +305,22 @@ fn Search.sift(
   edit gauge: Gauge,
   edit effort: Effort,
 ) -> List<Span>? {
+  proved require @holds(span), @suits(gauge, span)
+  claim @follows(old self)
+  claim if result is some(pieces) { @accounts_for(span.first, span.last, pieces) }
+
   last = @narrowed(Span { ..span, first: span.last }, reach, edit gauge, edit effort)
   @raise(last, edit gauge, edit effort)
   if not @largest.outranks(last) { return none }
 
+  proof @settles(last.first, last.last, last.high.value())
   var pieces = List<Span>(), first = span.first
   while first < span.last {
+    invariant span.first <= first <= span.last and @suits(gauge, span)
+    invariant @accounts_for(span.first, first - 1, pieces)
+
     rest = @narrowed(Span { ..span, first }, reach, edit gauge, edit effort)
+    proof @settles(rest.first, rest.last, rest.high.value())
     if @largest.outranks(rest) { break }
     pieces.push(Span { ..rest, last: rest.middle() })
     first = rest.middle() + 1
@@ -201,11 +338,15 @@ fn Search.narrowed(
   edit gauge: Gauge,
   edit effort: Effort,
 ) -> Span {
+  proved require @holds(span), @suits(gauge, span)
+  claim @holds(result) and result.first == span.first and result.last == span.last
+  claim gauge.is_like(old gauge)
+
   if @largest.outranks(span) { return span }
   finding = Finding.enough_from(span.first)
   spread = @prizes.price.mul_int(span.last - span.first)
   start = lesser(span.high, reach.add(spread))
-  if start != span.high and not gauge.shows(finding, start, edit effort) { return span }
+  if start.compare(span.high) != 0 and not gauge.shows(finding, start, edit effort) { return span }
 
   // Where the takings vary, the last few pennies aren't worth finding.
   slack = spread.shr(3)
@@ -219,8 +360,15 @@ fn lesser(a: Integer, b: Integer) -> Integer {
   if a.compare(b) <= 0 { a } else { b }
 }
 
+fn greater(a: Integer, b: Integer) -> Integer {
+  if a.compare(b) >= 0 { a } else { b }
+}
+
 // Makes the span's last number of entries the largest need, if the gauge shows that it should be.
 fn Search.raise(edit self, span: Span, edit gauge: Gauge, edit effort: Effort) {
+  proved require @holds(span), @suits(gauge, span)
+  claim @follows(old self) and gauge.is_like(old gauge)
+
   allowed = @largest.allows(span.last)
   if span.high.compare(allowed) <= 0 { return }
   short = gauge.nearest(:too_small, allowed.sub_int(1), span.high.sub_int(1), zero, edit effort)

@@ -101,7 +101,14 @@ test "so it is for prizes of odd pennies" (prizes: [u16; 3], risk: RiskSeed, mor
 fn check_long_search(game: Game, held: [Int], risk: Fraction, sales: Sales) {
   (pennies, at) = model.largest_need(game, held, risk.top, risk.bottom, sales.fewest, sales.most)
   prizes = Prizes.new(game, Entry.new(game, held))
-  var search = Search { prizes, risk, largest: Need { sum: zero, at: sales.fewest }, long_from: 1 }
+  var search = Search {
+    prizes,
+    risk,
+    sales,
+    largest: Need { sum: zero, at: sales.fewest },
+    long_from: 1,
+  }
+
   var effort = Effort.new(60)
-  expect search.run(sales, edit effort) == :exactly(Integer.from_int(pennies), at)
+  expect search.run(edit effort) == :exactly(Integer.from_int(pennies), at)
 }

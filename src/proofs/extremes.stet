@@ -2,7 +2,7 @@
 part of extremes
 
 // Whether the cost stays within the limit, whatever so many more entries win.
-spec fn always_fits(wins: [WinCount], entries: Int, played: [Win], terms: Terms) -> Bool {
+pub spec fn always_fits(wins: [WinCount], entries: Int, played: [Win], terms: Terms) -> Bool {
   paying.within(wins, entries, played, terms.pots, terms.sold, terms.limit)
     == big.power(paying.all(wins), entries)
 }
@@ -46,7 +46,13 @@ proof fn fits_after_each(wins: [WinCount], entries: Int, played: [Win], terms: T
 }
 
 // Giving every other entry the top prize costs the most in fixed prizes.
-proof fn top_prize_decides(prizes: Prizes, top: Int, entries: Int, played: [Win], terms: Terms) {
+pub proof fn top_prize_decides(
+  prizes: Prizes,
+  top: Int,
+  entries: Int,
+  played: [Win],
+  terms: Terms,
+) {
   spec fixed = 1_000_000 * (paying.fixed(played) + top * entries)
 
   require prizes.has_top_prize(top), entries >= 0, terms.sold >= 0

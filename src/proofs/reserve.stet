@@ -1,0 +1,95 @@
+// Why no number of entries is lost from the search until it's known to need no more than the
+// largest.
+part of reserve
+
+spec fn Need.most_for(self, entries: Int) -> Int {
+  if entries < @at { @sum.value() - 1 } else { @sum.value() }
+}
+
+spec fn Need.is_at_least(self, other: Need) -> Bool {
+  @sum.value() > other.sum.value() or (@sum.value() == other.sum.value() and @at <= other.at)
+}
+
+// Whether it's the same search, and has lost nothing that it knew.
+spec fn Search.follows(self, before: Search) -> Bool {
+  @prizes == before.prizes
+    and @risk == before.risk
+    and @sales == before.sales
+    and @largest.is_at_least(before.largest)
+}
+
+spec fn Search.holds(self, span: Span) -> Bool {
+  @sales.fewest <= span.first
+    and span.last <= @sales.most
+    and covers(@prizes, @risk, span.first, span.last, span.high.value())
+}
+
+spec fn Search.suits(self, gauge: Gauge, span: Span) -> Bool {
+  gauge.prizes == @prizes and gauge.risk == @risk and gauge.entries == span.last
+}
+
+spec fn Search.is_settled(self, entries: Int) -> Bool {
+  is_enough(@prizes, @risk, entries, @largest.most_for(entries))
+}
+
+// Whether each number of entries from the first to the last is settled, or is in one of the pieces.
+spec fn Search.accounts_for(self, first: Int, last: Int, pieces: [Span]) -> Bool {
+  (every piece in pieces { @holds(piece) }) and every entries in first..last + 1 {
+    @is_settled(entries) or pieces.any(piece => piece.first <= entries <= piece.last)
+  }
+}
+
+proof fn Search.settles(self, first: Int, last: Int, high: Int) {
+  claim if covers(@prizes, @risk, first, last, high) and high <= @largest.most_for(first) {
+    every entries in first..last + 1 { @is_settled(entries) }
+  }
+
+  if covers(@prizes, @risk, first, last, high) and high <= @largest.most_for(first) {
+    prove every entries in first..last + 1 { @is_settled(entries) } by {
+      gauge.more_is_enough(@prizes, @risk, entries, high, @largest.most_for(entries))
+    }
+  }
+}
+
+proof fn Search.stays_settled(self, before: Search) {
+  require @follows(before)
+  claim every entries in @sales.fewest..@sales.most + 1 {
+    if before.is_settled(entries) { @is_settled(entries) }
+  }
+
+  prove every entries in @sales.fewest..@sales.most + 1 {
+    if before.is_settled(entries) { @is_settled(entries) }
+  } by {
+    gauge.more_is_enough(
+      @prizes,
+      @risk,
+      entries,
+      before.largest.most_for(entries),
+      @largest.most_for(entries),
+    )
+  }
+}
+
+proof fn Search.is_finished(self) {
+  require @accounts_for(@sales.fewest, @sales.most, [])
+  claim is_needed_at(@prizes, @risk, @sales, @largest.sum.value(), @largest.at)
+
+  @is_bounded([], @largest.sum.value())
+  prove every entries in @sales.fewest..@largest.at { @is_settled(entries) }
+}
+
+proof fn Search.is_bounded(self, open: [Span], high: Int) {
+  require @accounts_for(@sales.fewest, @sales.most, open)
+  require @largest.sum.value() <= high, every span in open { span.high.value() <= high }
+  claim is_between(@prizes, @risk, @sales, @largest.sum.value(), high)
+
+  prove every entries in @sales.fewest..@sales.most + 1 {
+    is_enough(@prizes, @risk, entries, high)
+  } by {
+    if open.first_where(piece => piece.first <= entries <= piece.last) is some(span) {
+      gauge.more_is_enough(@prizes, @risk, entries, span.high.value(), high)
+    } else {
+      gauge.more_is_enough(@prizes, @risk, entries, @largest.most_for(entries), high)
+    }
+  }
+}
