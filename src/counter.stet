@@ -18,7 +18,6 @@ import ./effort { Effort }
 import ./estimate { Count, Estimate }
 import ./paying
 import ./prizes { Pot, Prizes, WinCount, whole_pennies, worth_of }
-import ./ratio { Ratio }
 import ./shortfall
 import ./totals { Payout, Reach, Table }
 import ./ways
@@ -57,7 +56,6 @@ pub fn Counter.new(
 ) -> Counter {
   claim result.prizes == prizes and result.entries == entries
 
-  proof paying.avoiding_nothing(prizes.wins)
   all = prizes.ways_missing([], entries, bits)
   Counter {
     prizes,
@@ -84,10 +82,7 @@ pub fn Counter.chance_above(
 
   proof paying.avoiding_nothing(@prizes.wins)
   proof paying.within_is_a_share(@prizes.wins, @entries, [], @prizes.pots, sold, limit.value())
-  within = @within([], @prizes.pots, sold, limit, edit effort)
-  spec chance = Ratio { top: within.value(), bottom: @all.value() }
-  prove chance.from_one() == @prizes.chance_above(@entries, sold, limit.value())
-  within.share_of(@all).complement()
+  @within([], @prizes.pots, sold, limit, edit effort).share_of(@all).complement()
 }
 
 // The ways to stay within the limit while paying only `pots`, if nobody wins the `missed` tiers.
@@ -150,12 +145,7 @@ fn Counter.count_fixed(self, missed: [Size], edit effort: Effort) -> Fixed {
   payouts = shortfall.merged(unsorted)
   for _ in 0..payouts.size + 3 { effort.keep(@bits) }
 
-  spec wins = paying.avoiding(@prizes.wins, missed)
-  if unsorted.is_empty() {
-    nobody = Fixed { least: zero, table: none }
-    proof nobody.counts_no_wins(wins, @entries)
-    return nobody
-  }
+  if unsorted.is_empty() { return Fixed { least: zero, table: none } }
 
   each_least = payouts[0].pennies
   least = each_least.mul_int(@entries)
@@ -167,7 +157,13 @@ fn Counter.count_fixed(self, missed: [Size], edit effort: Effort) -> Fixed {
   }
 
   fixed = Fixed { least, table: Table.new(lowered, @entries, reach, @bits, edit effort) }
-  proof fixed.counts_lowered(wins, @entries, unsorted, payouts, each_least.value())
+  proof fixed.counts_lowered(
+    paying.avoiding(@prizes.wins, missed),
+    @entries,
+    unsorted,
+    payouts,
+    each_least.value(),
+  )
   fixed
 }
 

@@ -123,11 +123,9 @@ pub fn Gauge.shows(edit self, finding: Finding, reserve: Integer, edit effort: E
 
   if finding is :too_small {
     prove chance.low.value().at_most(exact)
-    proof ratio.order_is_transitive(chance.low.value(), exact, @risk.value())
     not chance.low.is_at_most(@risk)
   } else {
     prove exact.at_most(chance.high.value())
-    proof ratio.order_is_transitive(exact, chance.high.value(), @risk.value())
     chance.high.is_at_most(@risk)
   }
 }
@@ -166,9 +164,6 @@ pub fn Gauge.nearest(
 
   var shown = copy start, unshown = copy goal
   while shown.sub(unshown).abs().compare(slack.add_int(1)) > 0 {
-    invariant @is_like(old self)
-    invariant shown.value() == start.value() or @is_true(finding, shown.value())
-
     middle = shown.add(unshown).shr(1)
     if @shows(finding, middle, edit effort) { shown = middle } else { unshown = middle }
   }

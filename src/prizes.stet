@@ -78,11 +78,6 @@ fn win_of(game: Game, outcome: Outcome) -> Win {
 
   var shared = List<Size>()
   for position, tier in game.tiers {
-    invariant every other: Size {
-      shared.has(other)
-        == (other < position and is_shared(game, other) and outcome.lines.of(other) > 0)
-    }
-
     if tier.prize is :shared(_) and outcome.lines.by_tier[position].compare(zero) > 0 {
       shared.push(position)
     }
@@ -114,8 +109,6 @@ fn pots_of(game: Game, price: Integer) -> List<Pot> {
 
   var pots = List<Pot>()
   for position, tier in game.tiers {
-    invariant are_pots_of(pots, game, price.value(), position)
-
     if tier.prize is :shared(amount) { pots.push(pot_of(position, amount, price)) }
   }
 

@@ -83,6 +83,7 @@ pub proof fn verdict_is_true(
     :between(low, high) => (low.value(), high.value())
   }
 
+  // A larger reserve covers whatever a smaller one does, which settles each end.
   gauge.more_covers(prizes, risk, sales.fewest, sales.most, most, reserve.value())
   gauge.more_covers(prizes, risk, sales.fewest, sales.most, reserve.value(), least - 1)
 }
@@ -231,7 +232,6 @@ fn Search.avoid_count(edit self, span: Span, edit effort: Effort) -> List<Span>?
   claim if result is some(pieces) { @accounts_for(span.first, span.last, pieces) }
 
   var gauge = @gauge(span, :rough)
-  proof @settles(span.first, span.last, @largest.most_for(span.first))
   if gauge.shows(:enough_from(span.first), @largest.allows(span.first), edit effort) { return [] }
   if span.first < span.last
       and gauge.shows(:enough_from(span.last), @largest.allows(span.last), edit effort) {
@@ -243,9 +243,6 @@ fn Search.avoid_count(edit self, span: Span, edit effort: Effort) -> List<Span>?
   var bounded = @bound(span, :rough, edit effort)
   takings = @prizes.price.mul_int(span.last)
   for unit in shortfall.coarse_units(@prizes.payouts_missing([]), takings) {
-    invariant @follows(old self) and @holds(bounded)
-    invariant bounded.first == span.first and bounded.last == span.last
-
     smaller = @counter(@prizes.rounded(unit, :floor), span, bounded.high)
     larger = @counter(@prizes.rounded(unit, :ceiling), span, bounded.high)
     bounded = @bound(bounded, :rounded(smaller, larger), edit effort)
@@ -316,7 +313,6 @@ fn Search.sift(
   proof @settles(last.first, last.last, last.high.value())
   var pieces = List<Span>(), first = span.first
   while first < span.last {
-    invariant span.first <= first <= span.last and @suits(gauge, span)
     invariant @accounts_for(span.first, first - 1, pieces)
 
     rest = @narrowed(Span { ..span, first }, reach, edit gauge, edit effort)

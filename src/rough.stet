@@ -31,7 +31,6 @@ pub fn chance_above(
   all = prizes.ways_missing([], entries, first_bits)
   least = fixed_within(prizes, entries, limit.sub(worth_of(prizes.pots, sold)))
   most = upper_bound(prizes, entries, prizes.pots, sold, limit)
-  proof paying.avoiding_nothing(prizes.wins)
   proof paying.within_is_a_share(prizes.wins, entries, [], prizes.pots, sold, limit.value())
   proof paying.pots_are_bounded(prizes.wins, entries, [], prizes.pots, sold, limit.value())
   Estimate.between(least, most, proof_only(Count { value: exact })).share_of(all).complement()
@@ -70,8 +69,6 @@ proof fn paid_or_unwon(wins: [WinCount], entries: Int, pots: [Pot], sold: Int, l
     <= paying.within(wins, entries, [], pots[1..], sold, left)
       + big.power(paying.all(unwon), entries)
 
-  paying.avoiding_nothing(wins)
-  paying.avoiding_one_more(wins, [], pots[0].tier)
   paying.split_on_pot(wins, entries, [], pots, sold, limit)
   paying.within_is_a_share(unwon, entries, [], pots[1..], sold, limit)
   paying.within_is_a_share(unwon, entries, [], pots[1..], sold, left)

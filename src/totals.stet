@@ -86,12 +86,12 @@ pub fn Table.new(
   proof first_total(run, queues)
   loop {
     invariant reached.value() == run.ways_to(total.value())
+
+    // `within` adds up the ways to every total so far, so it's what the next row holds.
     invariant within.value() == ways.within(payouts, entries, total.value())
 
     // The queues hold all that the smaller totals add to the larger ones.
     invariant run.are_queued(queues, total.value(), total.value() - 1)
-    invariant are_counted(rows, payouts, entries, reach.first.value())
-    invariant total.value() <= start_of(rows, rows.size, reach.first.value())
     invariant rows.is_empty() or reach.first.value() < total.value()
 
     spec before = queues

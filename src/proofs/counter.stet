@@ -18,15 +18,6 @@ spec fn Fixed.counts(self, wins: [WinCount], entries: Int) -> Bool {
 proof fn Fixed.counts_at(self, wins: [WinCount], entries: Int, limit: Count) {
   require @counts(wins, entries)
   claim @within(limit.value) == paying.within(wins, entries, [], [], 0, limit.value)
-
-  unfold @counts(wins, entries)
-}
-
-proof fn Fixed.counts_no_wins(self, wins: [WinCount], entries: Int) {
-  require @table is none, wins.is_empty(), entries > 0
-  claim @counts(wins, entries)
-
-  unfold @counts(wins, entries)
 }
 
 proof fn Fixed.counts_lowered(
@@ -47,7 +38,6 @@ proof fn Fixed.counts_lowered(
     and ways.pay_more(table.payouts, payouts, -by)
   claim @counts(wins, entries)
 
-  unfold @counts(wins, entries)
   if @table is some(counted) {
     prove every limit: Count {
       @within(limit.value) == paying.within(wins, entries, [], [], 0, limit.value)
@@ -55,7 +45,6 @@ proof fn Fixed.counts_lowered(
       pennies = limit.value.floor_div(1_000_000)
       paying.fixed_prizes_alone(unsorted, wins, 1, entries, [], 0, limit.value)
       shortfall.merging_keeps_ways(payouts, unsorted, entries, pennies)
-      ways.larger_payouts_fit_less(payouts, counted.payouts, by, entries, pennies - by * entries)
       ways.larger_payouts_fit_less(counted.payouts, payouts, -by, entries, pennies)
     }
   }

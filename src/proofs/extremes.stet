@@ -63,9 +63,7 @@ pub proof fn top_prize_decides(
     always_fits(prizes.wins, entries, played, terms)
   }
 
-  if entries == 0 {
-    paying.shared_is_bounded(played, terms.pots, terms.sold)
-  } else {
+  if entries > 0 {
     fits_after_each(prizes.wins, entries, played, terms)
     prove every count in prizes.wins {
       after = fixed + 1_000_000 * (count.win.pennies.value() - top)
@@ -73,7 +71,6 @@ pub proof fn top_prize_decides(
       (after <= terms.limit or not fits)
         and (after + paying.worth(terms.pots, terms.sold) > terms.limit or fits)
     } by {
-      paying.one_more_win(played, count.win)
       top_prize_decides(prizes, top, entries - 1, played + [count.win], terms)
     }
   }
@@ -119,10 +116,6 @@ proof fn order_is_ignored(
   require terms.sold >= 0, always_fits(wins, entries, played + [a] + [b], terms)
   claim always_fits(wins, entries, played + [b] + [a], terms)
 
-  paying.one_more_win(played, a)
-  paying.one_more_win(played, b)
-  paying.one_more_win(played + [a], b)
-  paying.one_more_win(played + [b], a)
   paying.dearer_wins_fit_less(wins, wins, entries, played + [a] + [b], played + [b] + [a], terms)
   paying.within_is_a_share(wins, entries, played + [b] + [a], terms.pots, terms.sold, terms.limit)
 }
@@ -159,9 +152,7 @@ proof fn winner_goes_first(wins: [WinCount], entries: Int, played: [Win], terms:
 
   tier = terms.pots[0].tier
   dropped = first_pot_dropped(terms)
-  if entries <= 0 {
-    paying.first_pot_apart(played, terms.pots, terms.sold)
-  } else {
+  if entries > 0 {
     fits_after_each(wins, entries, played, terms)
     prove every count in wins {
       if count.win.shared.has(tier) {
@@ -169,7 +160,6 @@ proof fn winner_goes_first(wins: [WinCount], entries: Int, played: [Win], terms:
           == always_fits(wins, entries - 1, played + [count.win], first_pot_paid(terms))
       }
     } by {
-      paying.one_more_win(played, count.win)
       won_pot_is_paid(wins, entries - 1, played + [count.win], terms)
     }
 
@@ -183,7 +173,6 @@ proof fn winner_goes_first(wins: [WinCount], entries: Int, played: [Win], terms:
         always_fits(wins, entries - 1, played + [count.win], terms)
       } by {
         if not count.win.shared.has(tier) {
-          paying.one_more_win(played, count.win)
           winners_fit_later(wins, entries, played, terms, at)
           winner_goes_first(wins, entries - 1, played + [count.win], terms)
         }
@@ -254,14 +243,10 @@ proof fn cheapest_could_repeat(
 
   claim never_fits(wins, entries, played, terms)
 
-  if entries == 0 {
-    paying.winning_more_costs_more(played, [cheapest], terms.pots, terms.sold)
-  } else {
+  if entries > 0 {
     exceeds_after_each(wins, entries, played, terms)
     prove every count in wins { never_fits(wins, entries - 1, played + [count.win], terms) } by {
-      paying.one_more_win(played, count.win)
       next = if count.win.pennies.value() < cheapest.pennies.value() { count.win } else { cheapest }
-      prove next.pennies.value() * played.size <= cheapest.pennies.value() * played.size
       cheapest_could_repeat(wins, entries - 1, played + [count.win], terms, next)
     }
   }
@@ -281,11 +266,8 @@ proof fn repeating_fits(wins: [WinCount], entries: Int, played: [Win], terms: Te
 
   claim not never_fits(wins, entries, played, terms)
 
-  if entries == 0 {
-    paying.winning_more_costs_more([win], played, terms.pots, terms.sold)
-  } else {
+  if entries > 0 {
     exceeds_after_each(wins, entries, played, terms)
-    paying.one_more_win(played, win)
     repeating_fits(wins, entries - 1, played + [win], terms, at)
   }
 }

@@ -12,8 +12,6 @@ pub proof fn more_is_enough(
     is_enough(prizes, risk, entries, larger)
   }
 
-  unfold is_enough(prizes, risk, entries, smaller)
-  unfold is_enough(prizes, risk, entries, larger)
   if smaller <= larger {
     takings = prizes.price.value() * entries
     paying.more_room_fits_more(
@@ -24,12 +22,6 @@ pub proof fn more_is_enough(
       1_000_000 * (takings + smaller),
       0,
       1_000_000 * (takings + larger),
-    )
-    prove prizes.short_chance(entries, larger).at_most(prizes.short_chance(entries, smaller))
-    ratio.order_is_transitive(
-      prizes.short_chance(entries, larger),
-      prizes.short_chance(entries, smaller),
-      risk.value(),
     )
   }
 }
@@ -66,12 +58,6 @@ proof fn span_is_safer(prizes: Prizes, fewest: Int, entries: Int, most: Int, res
   claim prizes.short_chance(entries, reserve).at_most(prizes.chance_above(most, fewest, funds))
 
   own = 1_000_000 * (prizes.price.value() * entries + reserve)
-  excess_is_paid(
-    paying.growth(prizes.pots),
-    1_000_000 * prizes.price.value(),
-    entries - fewest,
-    most - fewest,
-  )
   paying.more_room_fits_more(
     prizes.wins,
     entries,
@@ -90,11 +76,6 @@ proof fn span_is_safer(prizes: Prizes, fewest: Int, entries: Int, most: Int, res
   )
 }
 
-proof fn excess_is_paid(growth: Int, price: Int, more: Int, most: Int) {
-  require 0 <= more <= most
-  claim growth * more <= price * more + max(growth - price, 0) * most
-}
-
 // A gauge looks at just one chance, which is `exact`.
 proof fn Gauge.chance_decides(self, finding: Finding, reserve: Int) {
   spec sold = if finding is :enough_from(fewest) { fewest } else { @entries }
@@ -105,9 +86,7 @@ proof fn Gauge.chance_decides(self, finding: Finding, reserve: Int) {
 
   claim if exact.at_most(@risk.value()) != (finding is :too_small) { @is_true(finding, reserve) }
 
-  if finding is :too_small {
-    unfold is_enough(@prizes, @risk, @entries, reserve)
-  } else if exact.at_most(@risk.value()) {
+  if finding is not :too_small and exact.at_most(@risk.value()) {
     prove every entries in sold..@entries + 1 { is_enough(@prizes, @risk, entries, reserve) } by {
       unfold is_enough(@prizes, @risk, entries, reserve)
       span_is_safer(@prizes, sold, entries, @entries, reserve)
@@ -135,20 +114,12 @@ pub proof fn worst_case_is_covered(
     worth_is_straight(prizes.pots, fewest)
     worth_is_straight(prizes.pots, entries)
     worth_is_straight(prizes.pots, most)
-    ends_bound_a_line(
-      1_000_000 * (top - prizes.price.value()) + paying.growth(prizes.pots),
-      fewest,
-      entries,
-      most,
-    )
     limit = 1_000_000 * (prizes.price.value() * entries + reserve)
     extremes.top_prize_decides(prizes, top, entries, [], paying.Terms {
       pots: prizes.pots,
       sold: entries,
       limit,
     })
-
-    prove prizes.short_chance(entries, reserve).top == 0
   }
 }
 
@@ -161,9 +132,4 @@ proof fn worth_is_straight(pots: [Pot], sold: Int) {
   claim paying.worth(pots, sold) == paying.worth(pots, 0) + paying.growth(pots) * sold
 
   if pots.size > 0 { worth_is_straight(pots[..pots.size - 1], sold) }
-}
-
-proof fn ends_bound_a_line(slope: Int, first: Int, between: Int, last: Int) {
-  require first <= between <= last
-  claim slope * between <= max(slope * first, slope * last)
 }

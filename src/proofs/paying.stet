@@ -52,7 +52,6 @@ pub proof fn within_is_a_share(
       wins,
       _ => most,
     )
-    weighted_constant(wins, most)
   }
 }
 
@@ -76,10 +75,7 @@ proof fn looser_terms_fit_more(
   claim within(wins, entries, played, tight.pots, tight.sold, tight.limit)
     <= within(wins, entries, played, loose.pots, loose.sold, loose.limit)
 
-  if entries <= 0 {
-    plays = Plays { wins: played }
-    prove if tight.allow(plays.wins) { loose.allow(plays.wins) }
-  } else {
+  if entries > 0 {
     others = entries - 1
     prove every count in wins {
       within(wins, others, played + [count.win], tight.pots, tight.sold, tight.limit)
@@ -87,22 +83,7 @@ proof fn looser_terms_fit_more(
     } by {
       looser_terms_fit_more(wins, others, played + [count.win], tight, loose)
     }
-
-    weighted_order(
-      wins,
-      win => within(wins, others, played + [win], tight.pots, tight.sold, tight.limit),
-      wins,
-      win => within(wins, others, played + [win], loose.pots, loose.sold, loose.limit),
-    )
   }
-}
-
-pub proof fn shared_is_bounded(played: [Win], pots: [Pot], sold: Int) {
-  require sold >= 0
-  decreases pots.size
-  claim 0 <= shared(played, pots, sold) <= worth(pots, sold)
-
-  if pots.size > 0 { shared_is_bounded(played, pots[..pots.size - 1], sold) }
 }
 
 // The pots cost somewhere from nothing to all that they're worth.
@@ -118,10 +99,6 @@ pub proof fn pots_are_bounded(
   claim within(wins, entries, played, [], 0, limit - worth(pots, sold))
     <= within(wins, entries, played, pots, sold, limit)
     <= within(wins, entries, played, [], 0, limit)
-
-  prove every plays: Plays { 0 <= shared(plays.wins, pots, sold) <= worth(pots, sold) } by {
-    shared_is_bounded(plays.wins, pots, sold)
-  }
 
   terms = Terms { pots, sold, limit }
   looser_terms_fit_more(
@@ -146,12 +123,6 @@ pub proof fn first_pot_costs_something(
   require sold >= 0, pots.size > 0
   claim within(wins, entries, played, pots, sold, limit)
     <= within(wins, entries, played, pots[1..], sold, limit)
-
-  prove every plays: Plays {
-    shared(plays.wins, pots[1..], sold) <= shared(plays.wins, pots, sold)
-  } by {
-    first_pot_apart(plays.wins, pots, sold)
-  }
 
   looser_terms_fit_more(
     wins,
@@ -211,16 +182,6 @@ pub spec fn won_more(dearer: [Win], cheaper: [Win]) -> Bool {
   fixed(dearer) >= fixed(cheaper) and keep_pots(dearer, cheaper)
 }
 
-pub proof fn winning_more_costs_more(dearer: [Win], cheaper: [Win], pots: [Pot], sold: Int) {
-  require keep_pots(dearer, cheaper), sold >= 0
-  decreases pots.size
-  claim shared(dearer, pots, sold) >= shared(cheaper, pots, sold)
-
-  if pots.size > 0 {
-    winning_more_costs_more(dearer, cheaper, pots[..pots.size - 1], sold)
-  }
-}
-
 pub proof fn one_more_win(played: [Win], win: Win) {
   claim fixed(played + [win]) == fixed(played) + win.pennies.value()
   claim every tier: Size {
@@ -241,16 +202,12 @@ pub proof fn dearer_wins_fit_less(
   claim within(dearer, entries, more, terms.pots, terms.sold, terms.limit)
     <= within(cheaper, entries, less, terms.pots, terms.sold, terms.limit)
 
-  if entries <= 0 {
-    winning_more_costs_more(more, less, terms.pots, terms.sold)
-  } else {
+  if entries > 0 {
     others = entries - 1
     prove every at, count in dearer {
       within(dearer, others, more + [count.win], terms.pots, terms.sold, terms.limit)
         <= within(cheaper, others, less + [cheaper[at].win], terms.pots, terms.sold, terms.limit)
     } by {
-      one_more_win(more, count.win)
-      one_more_win(less, cheaper[at].win)
       dearer_wins_fit_less(
         dearer,
         cheaper,
@@ -260,22 +217,7 @@ pub proof fn dearer_wins_fit_less(
         terms,
       )
     }
-
-    weighted_order(
-      dearer,
-      win => within(dearer, others, more + [win], terms.pots, terms.sold, terms.limit),
-      cheaper,
-      win => within(cheaper, others, less + [win], terms.pots, terms.sold, terms.limit),
-    )
   }
-}
-
-pub proof fn same_draws(a: [WinCount], b: [WinCount]) {
-  require pay_more(a, b)
-  decreases a.size
-  claim all(a) == all(b)
-
-  if a.size > 0 { same_draws(a[..a.size - 1], b[..a.size - 1]) }
 }
 
 pub proof fn dearer_wins_are_riskier(
@@ -293,7 +235,6 @@ pub proof fn dearer_wins_are_riskier(
 
   claim low.top <= high.top and low.bottom == high.bottom
 
-  same_draws(dearer, cheaper)
   dearer_wins_fit_less(dearer, cheaper, entries, [], [], Terms { pots, sold, limit })
 }
 
@@ -319,12 +260,6 @@ pub proof fn fewer_entries_are_safer(
       dearer_wins_fit_less(wins, wins, others, [] + [count.win], [], Terms { pots, sold, limit })
     }
 
-    weighted_order(
-      wins,
-      win => within(wins, others, [] + [win], pots, sold, limit),
-      wins,
-      _ => before,
-    )
     weighted_constant(wins, before)
     one_more_factor(
       within(wins, entries, [], pots, sold, limit),
@@ -483,7 +418,6 @@ pub proof fn fixed_prizes_alone(
     == ways.within(payouts, entries, (pennies - fixed(played)) * scale)
   claim all(wins) == ways.all(payouts)
 
-  sums_agree(payouts, _ => 1, wins, _ => 1)
   if entries > 0 {
     others = entries - 1
     left = (pennies - fixed(played)) * scale
@@ -491,16 +425,8 @@ pub proof fn fixed_prizes_alone(
       within(wins, others, played + [count.win], [], sold, limit)
         == ways.within(payouts, others, left - payouts[at].pennies.value())
     } by {
-      one_more_win(played, count.win)
       fixed_prizes_alone(payouts, wins, scale, others, played + [count.win], sold, limit)
     }
-
-    sums_agree(
-      payouts,
-      payout => ways.within(payouts, others, left - payout.pennies.value()),
-      wins,
-      win => within(wins, others, played + [win], [], sold, limit),
-    )
   }
 }
 

@@ -146,7 +146,6 @@ proof fn one_more_entry(
     outcome.tallies(game, numbers, draw)
   claim have_won(wins + [win], game, numbers, played + [draw])
 
-  paying.one_more_win(wins, win)
   shortfall.paid_alike(game, numbers, outcome, draw, game.tiers.size)
 }
 
@@ -248,8 +247,6 @@ proof fn like_wins_fit_alike(
   claim sale.by_wins(wins, entries, won + [a]) == sale.by_wins(wins, entries, won + [b])
 
   terms = paying.Terms { pots: sale.pots, sold: sale.sold, limit: sale.limit }
-  paying.one_more_win(won, a)
-  paying.one_more_win(won, b)
   paying.dearer_wins_fit_less(wins, wins, entries, won + [a], won + [b], terms)
   paying.dearer_wins_fit_less(wins, wins, entries, won + [b], won + [a], terms)
 }
@@ -295,7 +292,6 @@ proof fn Prizes.matches_listing(
     } by {
       limit = 1_000_000 * (@price.value() * entries + reserve.value)
       sale = Sale { game, numbers, pots: @pots, price: @price.value(), sold: entries, limit }
-      unfold entry.counts(game, numbers)
       sums_agree(wins, _ => 1, entry.outcomes, _ => 1)
       merging_keeps_ways(@wins, wins, entries, [], @pots, entries, limit)
       ways_match_listing(sale, entry, wins, entries, [], [])

@@ -75,7 +75,6 @@ proof fn Search.is_finished(self) {
   claim is_needed_at(@prizes, @risk, @sales, @largest.sum.value(), @largest.at)
 
   @is_bounded([], @largest.sum.value())
-  prove every entries in @sales.fewest..@largest.at { @is_settled(entries) }
 }
 
 proof fn Search.is_bounded(self, open: [Span], high: Int) {
@@ -88,8 +87,6 @@ proof fn Search.is_bounded(self, open: [Span], high: Int) {
   } by {
     if open.first_where(piece => piece.first <= entries <= piece.last) is some(span) {
       gauge.more_is_enough(@prizes, @risk, entries, span.high.value(), high)
-    } else {
-      gauge.more_is_enough(@prizes, @risk, entries, @largest.most_for(entries), high)
     }
   }
 }
