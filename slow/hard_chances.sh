@@ -1,5 +1,5 @@
 #!/bin/sh
-# Checks that $PROGRAM finishes on games whose chance of a shortfall is hard to find. It takes a
+# Checks that $PROGRAM finishes on games whose chance or reserve is hard to find. It takes a
 # few minutes, so the gate doesn't run it: PROGRAM=$PWD/tmp/main slow/hard_chances.sh
 set -e
 folder=$(mktemp -d)
@@ -40,3 +40,12 @@ tier Win: 1 main pays 2
 END
 
 expect_chance 'between 49.99% and 50.01%' coin -n 1000001
+
+# The odd penny makes each count of this range long, so the search uses up its effort.
+(cat odd; echo 'risk: 0.1%') > risky
+code=0
+STET_MEMORY=2G timeout 200 "$PROGRAM" risky -n 20000 --fewest 1000 > out || code=$?
+if [ "$code" != 1 ] || ! grep -qF 'with 1,000 to 20,000 entries: between ' out; then
+  echo "risky: expected a range, but got exit code $code and: $(tail -n 2 out)"
+  exit 1
+fi

@@ -420,3 +420,27 @@ test "a chance is given as a range when the work or the memory runs out" {
     and range.text() == "between 0% and 100%"
   expect risk_answer(stakes, edit enough) is :settled(figure) and figure.text() == "50% (1 in 2)"
 }
+
+test "the reserve's figures come to an end, whatever the sums and the number of entries" (
+  seed: GameSeed,
+  extra: u8,
+  sums: (Money, Money, Prize),
+  risk: RiskLimit,
+  ends: (EntryCount, EntryCount),
+) {
+  var game = Game { ..seed.game(max_balls: 12), price: sums.0 }
+  if not game.tiers.is_empty() { game.tiers[0].prize = sums.2 }
+  prizes = Prizes.new(game, Entry.new(game, model.held_numbers(game, extra)))
+  sales = Sales { fewest: min(ends.0, ends.1), most: max(ends.0, ends.1) }
+  var for_chance = Effort.of_words(work: 300_000, memory: 20_000)
+  var for_reserve = Effort.of_words(work: 300_000, memory: 20_000)
+  _ = short_answer(prizes, sales.most, sums.1, edit for_chance)
+  _ = reserve_needed(reserve.needed(prizes, risk.chance(), sales, edit for_reserve), risk, sales)
+}
+
+test "a reserve that isn't settled is a range, with no number of entries" {
+  needed = Needed.between(Integer.from_int(120_000), Integer.from_int(150_000))
+  expect reserve_needed(needed, :percent(1), Sales { fewest: 100, most: 1000 })
+    == "Reserve needed for a risk of at most 1% with 100 to 1,000 entries: "
+      + "between 1,200.00 and 1,500.00.\n"
+}

@@ -59,3 +59,31 @@ expect_line '3,535,316,142,212,174,320' keno -n 10 --cover keno=20
 printf 'price: 1\nbudget: 100%%\npool main: pick 1 of 2\ntier Win: 1 main pays 2\n' > coin
 expected_code=0
 expect_line 'takings: between 49.99% and 50.01% (a higher --effort' coin -n 1000001 --effort 5
+
+cat > shared <<'END'
+price: 1.00
+budget: 50%
+risk: 0.1%
+pool main: pick 6 of 49, bonus 1
+tier Six: 6 main shares 25,000
+tier Bonus: 5 main and 1 main bonus pays 2,000
+tier Five: 5 main pays 250
+tier Four: 4 main pays 25
+tier Three: 3 main pays 5
+END
+
+expected_code=1
+expect_line '20,000 entries: 12,244.00, at 14,031 entries.' shared -n 20000 --fewest 1000
+expect_line ': 12,244.00, at 14,031 entries.' shared -n 9223372036854775807 --fewest 1
+
+# The need is about 10,002,349,611, by the normal distribution, and is far too long a count.
+for case in '0 1 NOT ENOUGH RESERVE.' '10,002,349,611 1 RESERVE NOT SETTLED: allow more effort.' \
+    '11,000,000,000 0 ENOUGH RESERVE.'; do
+  set -- $case
+  printf 'price: 1\nbudget: 200%%\nrisk: 1%%\nreserve: %s\n' "$1" > held
+  printf 'pool main: pick 1 of 2\ntier Win: 1 main pays 2.02\n' >> held
+  expected_code=$2
+  shift 2
+  expect_line '1%: between ' held -n 1000000000000 --effort 1
+  [ "$(tail -n 1 out)" = "$*" ] || { echo "expected '$*', but got: $(tail -n 2 out)"; exit 1; }
+done
