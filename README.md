@@ -1,7 +1,8 @@
 # Prize Table Checker
 
 Works out the exact odds of every tier of a number-drawing game, and checks the prizes against a
-payout budget. It also gives the chance that fixed prizes alone exceed the takings.
+payout budget. It also gives the chance that fixed prizes alone exceed the takings, and how large a
+reserve the draw needs.
 
 ## Running it
     stet build    # writes tmp/main, which calls itself prizecheck
@@ -41,8 +42,9 @@ even one that can never be won, the next row is "Any cash prize". That counts th
 line wins a tier that pays money, or in which at least one of an entry's lines does, whatever the
 entry's best tier is.
 
-It exits with 0 if the game passes, 1 if it's over budget or has a tier that can never be won, 2 for
-a mistake in the file or the options, and 3 if the output was lost.
+It exits with 0 if the game passes, 1 if it's over budget, has a tier that can never be won or has a
+risk and isn't told "ENOUGH RESERVE", 2 for a mistake in the file or the options, and 3 if the
+output was lost.
 
 ## Describing a game
     # Pick four numbers out of 24. Four main balls are drawn, and then a bonus ball.
@@ -62,6 +64,8 @@ a mistake in the file or the options, and 3 if the output was lost.
 | `name: TEXT` | An optional title. |
 | `price: 2.00` | What one line costs. |
 | `budget: 50%` or `budget: 1,000` | The most that the expected payout may be, as a part of the takings or as a sum. |
+| `risk: 1%` or `risk: 1 in 1,000` | Optional. The largest chance of running short that you accept: from 0% to below 100%, or from 1 in 2 to 1 in 1,000,000,000. |
+| `reserve: 500` | Optional, and needs a risk. The sum that's held back, which is 0 unless you give it. |
 | `pool NAME: pick 6 of 49` | A drum of balls. Add `, draw 20` if the draw takes more or fewer than a line picks, and `, bonus 1` for bonus balls from those that are left. A special ball from its own drum is another pool, such as `pool red: pick 1 of 26`. |
 | `tier NAME: RULE pays 25` | A fixed prize for each winning line. |
 | `tier NAME: RULE shares 500` or `shares 20%` | A sum, or a part of the takings, that the winners share. |
@@ -73,16 +77,36 @@ List the tiers after the pools, from the highest down. A rule is one or more con
 A tier can't be named "Any prize", "Any cash prize", "No prize", "All draws" or "Total", with any
 capitals or spacing, since those are the report's summary rows. A pool can't be named `and`.
 
+## The reserve
+The draw runs short when all its prizes, fixed and shared, exceed the takings plus the reserve. If
+the game has a risk, the report ends with that chance, the least reserve that keeps it within the
+risk, and whether yours is enough. If sales are uncertain, `--fewest M` asks for a reserve that does
+for every number of entries from M to `--entries`, and names the fewest entries that need all of it.
+Every other figure is for `--entries` alone. `--fewest` needs a risk.
+
+    tmp/main examples/club.game --entries 1000 --fewest 100
+
+    Chance that all prizes exceed the takings plus the reserve of 1,250.00: 0.5617% (1 in 178).
+    Reserve needed for a risk of at most 1% with 100 to 1,000 entries: 1,389.40, at 734 entries.
+    NOT ENOUGH RESERVE.
+
 ## How long it takes
-The odds and the verdict take a moment, for any number of entries. The last line can take longer,
-when the chance is neither tiny nor near certain: its work grows with the takings divided by the
+The odds and the verdict take a moment, for any number of entries. The chance for fixed prizes can
+take longer, when it's neither tiny nor near certain: its work grows with the takings divided by the
 prizes' common unit, so a prize of 24.99 is far more work than one of 25. Most games take under a
 second. Powerball's prizes with 3 million entries took 15 s and 230 MB, and a keno game with 25p
-prizes and 30,000 entries took 27 s and 400 MB. Everything else is printed first.
+prizes and 30,000 entries took 27 s and 400 MB. Everything above it is printed first.
 
 That work stops after about a minute or 1.5 GB, and the chance is then given as a range, such as
 "between 49.99% and 50.01%". The range can be wide. `--effort N` allows about N seconds and 25N MB,
 and is 60 unless you give it. It counts steps, so every machine gives the same answer.
+
+With a risk, the chance of running short and the reserve needed may each take as much effort again.
+A 6 from 49 game with a shared jackpot took half a second for 1,000 to 20,000 entries. Large fixed
+prizes, odd pennies and a wide range all add work, and each shared tier can triple it. Once the
+effort is spent, the reserve needed is a range, such as "between 1,200.00 and 1,500.00", which can
+be wide too. If your reserve may or may not be enough, the last line is "RESERVE NOT SETTLED: allow
+more effort."
 
 Each extra pool multiplies the work on the odds, which has no such limit. 16 pools take half a
 second, or 13 s if an entry covers an extra number in each.
@@ -107,19 +131,28 @@ Proved, for every game on which the program gives an answer, and whichever numbe
   digits, whichever shortcut found it. "None" and "100%" are given just when they're exactly so, and
   "less than 1 in a billion" and "more than 99.99%" only when they're true. Or else it's a range that
   holds the exact chance, which is given only once the effort is spent.
+- The chance of running short is the exact chance in the same way, with each shared prize paid once
+  and unrounded if any line wins it. "None" and "100%" are only given when they're exactly so.
+  "100%" is always given then, and so is "none" unless the effort is spent.
+- The reserve needed, when it's one sum, keeps the exact chance of running short within the risk at
+  every number of entries asked about, and no smaller reserve does. The number of entries that's
+  named is the fewest that need it all. Or else it's a range that holds the true sum, which is given
+  only once the effort is spent.
+- A reserve that's called enough is enough, and one that's called not enough isn't. It's left
+  unsettled only when it lies within that range.
 - Payouts, an overspend and the odds of a win are rounded up, and what's left of the budget and the
   odds of a loss are rounded down, each by less than one in its last digit.
 
 Where the proofs stop:
 - They take it that a random entry in the one real draw has the same chances as a fixed entry in a
-  random draw, independently of the other entries. The expected payout and the chance of exceeding the
-  takings are defined that way. That it's so is only tested, by listing every draw with every set of
-  up to three entries in small games.
+  random draw, independently of the other entries. The expected payout and the chances of exceeding
+  the takings and of running short are defined that way. That it's so is only tested, by listing
+  every draw with every set of up to three entries in small games.
 - They begin with the game as it was read, and end with the numbers before they're written out.
 - They don't say that an answer comes. Conditions inside the program, such as that payouts are in
   order or a divisor is above 0, are checked at run time, and a failed one would stop it with exit
-  code 101. That the bounds on a chance close in on an answer, and how the effort is counted, are only
-  tested.
+  code 101. That the bounds on a chance or a reserve close in on an answer, and how the effort is
+  counted, are only tested.
 
 Only tested:
 - Reading the file and the options. Generated games are written out and read back. Each summary row's
@@ -129,7 +162,10 @@ Only tested:
   command's output and compared with a model that lists every draw and every entry. That includes the
   "Any prize" rows, when and where "Any cash prize" is printed, the percentages of the takings and
   the expected winning lines.
+- That the game's reserve and risk, and the range of entries, are what the reserve's three lines are
+  worked out from. Those lines and the exit code are read back and compared with the model for
+  generated games, and with worked examples for `--fewest`.
 - Writing numbers as text, putting a fraction in its lowest terms, and the report's layout.
 - The reason that a warning gives for a tier that can never be won.
 - Two real games have their published odds, and test/large.sh runs games of a real size.
-  slow/hard_chances.sh runs two that use up the effort.
+  slow/hard_chances.sh runs three that use up the effort.
