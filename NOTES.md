@@ -1,7 +1,11 @@
 # Notes
 
 ## Open questions about the spec
-None.
+- Is it all right that the poster's odds are always rounded up? The ticket says "tidied to whole
+  numbers", and its examples fit either that or the nearest number. The nearest would break rule 6,
+  so 1 in 9.32 is "1 in 10", and a win that's likely but not certain is "1 in 2".
+- May the poster have an "Any cash prize" row when a tier pays no money? The ticket's table ends at
+  "Any prize", but that alone would break rule 7, so the row is there, as it is in the report.
 
 ## Rules that must always hold
 1. A line wins one tier at most, and it's the highest that it qualifies for.
@@ -10,14 +14,16 @@ None.
 4. If a tier can never be won, I'm told, and I'm never told that of a tier that can.
 5. The budget verdict comes from exact fractions. Rounding never changes it.
 6. Rounding never flatters: no prize looks likelier, and no loss, payout or risk smaller, than it is.
-7. The report always gives the true odds of winning money, as "Any cash prize" or, if that row is
-   absent, as "Any prize". They never look better than they are.
+7. The report and the poster always give the true odds of winning money, as "Any cash prize" or, if
+   that row is absent, as "Any prize". They never look better than they are.
 8. No tier's row has the name of a summary row.
 9. The reserve needed, when it's one sum, keeps the exact chance of running short within the risk at
    every number of entries asked about, and no smaller reserve does. When it's a range, that holds the
    true sum.
 10. I'm never told "ENOUGH RESERVE" or "NOT ENOUGH RESERVE" wrongly, whatever the rounding or the
     effort.
+11. The poster's odds come from the same exact counts as the report's.
+12. The poster shows nothing of the budget, the risk or the reserve.
 
 ## Other rules that a user would notice
 - The budget is checked against the expected payout of all the entries, fixed and shared prizes
@@ -44,6 +50,10 @@ None.
   number needs a reserve, the one that's named is the fewest.
 - If the effort is spent when the sum is known but the number of entries that needs it isn't, the
   reserve needed is a range whose two ends are the same.
+- A poster is still printed if a tier can never be won, and that tier's odds are "never". The warning
+  goes to standard error, since it isn't for the players, and the exit code is 1.
+- `--poster` refuses `--entries`, `--fewest`, `--cover` and `--effort` even with their usual values,
+  as in `--effort 60`. The message names each one that was given, before the game's file is read.
 - A `reserve` line needs a `risk` line even if it's 0.
 - Each expected payout is rounded up to a penny by itself, so the rows may add up to more than the
   total. A shared prize isn't rounded when it's divided among its winners.
