@@ -7,7 +7,7 @@ import ./effort { Effort, Level }
 import ./entry { Entry }
 import ./figures { Figure, RiskFigure, RiskRange }
 import ./fraction { Fraction }
-import ./game { Amount, Condition, Game, Hits, Money, Pool, Prize, RiskLimit }
+import ./game { Amount, Condition, Game, Hits, Money, Pool, Prize, RiskLimit, Tier }
 import ./odds { LineOdds, Unwinnable }
 import ./prizes { Prizes }
 import ./reserve { Needed, Sales, Verdict }
@@ -53,23 +53,39 @@ fn figure_table(rows: [List<Text>]) -> Text {
   unicode.format_table(rows, alignments)
 }
 
-// Says back what the file was understood to mean.
-pub fn summary(game: Game) -> Text {
+fn pool_line(pool: Pool) -> Text {
+  bonus: Text = if pool.bonus > 0 { ", then {pool.bonus} bonus" } else { "" }
+  "Pool {pool.name}: pick {pool.picks} of {pool.balls}; draw {pool.drawn}{bonus}."
+}
+
+// The lines that open the output: the game's name, then `terms`, and then its pools.
+fn heading(game: Game, take terms: Text) -> Text {
   var lines = List<Text>()
   if game.name is some(name) { lines.push(name) }
-  lines.push("A line costs {money(game.price)}, and the payout budget is {amount(game.budget)}.")
-  for pool in game.pools {
-    bonus: Text = if pool.bonus > 0 { ", then {pool.bonus} bonus" } else { "" }
-    lines.push("Pool {pool.name}: pick {pool.picks} of {pool.balls}; draw {pool.drawn}{bonus}.")
-  }
+  lines.push(terms)
+  plain_lines(lines + game.pools.map(pool => pool_line(pool)))
+}
 
+fn needs_and_prize(tier: Tier, pools: [Pool]) -> List<Text> {
+  [tier.conditions.map(needed => condition(needed, pools)).join(" and "), prize(tier.prize)]
+}
+
+// Says back what the file was understood to mean.
+pub fn summary(game: Game) -> Text {
   var rows: List<List<Text>> = [["Tier", "Needs", "Prize"]]
-  for tier in game.tiers {
-    needs = tier.conditions.map(needed => condition(needed, game.pools)).join(" and ")
-    rows.push([tier.name, needs, prize(tier.prize)])
-  }
+  for tier in game.tiers { rows.push([tier.name] + needs_and_prize(tier, game.pools)) }
 
-  plain_lines(lines) + "\n" + unicode.format_table(rows, [])
+  terms = "A line costs {money(game.price)}, and the payout budget is {amount(game.budget)}."
+  heading(game, terms) + "\n" + unicode.format_table(rows, [])
+}
+
+// A row that sums up the tiers, and the number of draws in which a line wins what it names.
+data Overall { label: Text, draws: Integer }
+
+fn overall_wins(game: Game, line: LineOdds) -> List<Overall> {
+  any_prize = Overall { label: "Any prize", draws: line.possible_draws.sub(line.draws.losing) }
+  if not game.has_cashless_tier() { return [any_prize] }
+  [any_prize, Overall { label: "Any cash prize", draws: line.draws.with_cash(game) }]
 }
 
 fn odds_row(
@@ -89,10 +105,8 @@ pub fn line_odds(game: Game, line: LineOdds) -> Text {
     rows.push(odds_row(tier.name, line.draws.by_tier[position], possible, figures.winning_odds))
   }
 
-  rows.push(odds_row("Any prize", possible.sub(line.draws.losing), possible, figures.winning_odds))
-  if game.has_cashless_tier() {
-    cash = line.draws.with_cash(game)
-    rows.push(odds_row("Any cash prize", cash, possible, figures.winning_odds))
+  for overall in overall_wins(game, line) {
+    rows.push(odds_row(overall.label, overall.draws, possible, figures.winning_odds))
   }
 
   rows.push(odds_row("No prize", line.draws.losing, possible, figures.losing_odds))
