@@ -167,10 +167,11 @@ pub fn RiskFigure.text(self) -> Text {
 }
 
 // Odds are rounded against the player: a win never looks likelier than it is, nor a loss rarer.
-pub fn winning_odds(chance: Fraction) -> Text { odds(wins_one_in(chance)) }
+pub fn winning_odds(chance: Fraction) -> Text { odds(wins_one_in(chance, 2)) }
+pub fn whole_winning_odds(chance: Fraction) -> Text { odds(wins_one_in(chance, 0)) }
 pub fn losing_odds(chance: Fraction) -> Text { odds(loses_one_in(chance)) }
 
-fn wins_one_in(chance: Fraction) -> Figure? {
+fn wins_one_in(chance: Fraction, places: Size) -> Figure? {
   claim (result is none) == (chance.top.value() == 0)
   claim if result is some(one_in) {
     one_in.value().inverse().at_most(chance.value())
@@ -178,7 +179,7 @@ fn wins_one_in(chance: Fraction) -> Figure? {
   }
 
   if chance.top.is_zero() { return none }
-  Figure.of(chance.inverse(), 2, :ceiling)
+  Figure.of(chance.inverse(), places, :ceiling)
 }
 
 fn loses_one_in(chance: Fraction) -> Figure? {
@@ -210,6 +211,10 @@ expect winning_odds(Fraction.of_ints(0, 3)) == "never"
 expect winning_odds(Fraction.of_ints(3, 3)) == "1 in 1.00"
 expect winning_odds(Fraction.of_ints(99_999, 100_000)) == "1 in 1.01"
 expect winning_odds(Fraction.of_ints(3, 10_000)) == "1 in 3,333.34"
+expect whole_winning_odds(Fraction.of_ints(0, 3)) == "never"
+expect whole_winning_odds(Fraction.of_ints(3, 3)) == "1 in 1"
+expect whole_winning_odds(Fraction.of_ints(99_999, 100_000)) == "1 in 2"
+expect whole_winning_odds(Fraction.of_ints(3, 10_000)) == "1 in 3,334"
 expect losing_odds(Fraction.of_ints(99_999, 100_000)) == "1 in 1.00"
 expect RiskFigure.of(Fraction.of_ints(1, 3)).text() == "33.34% (1 in 3)"
 expect RiskFigure.of(Fraction.of_ints(3, 10_000)).text() == "0.03% (1 in 3,333)"

@@ -1,6 +1,8 @@
 // prizecheck GAME --entries N [--fewest M] [--cover POOL=N]... [--effort N]
+// prizecheck GAME --poster
 //
-// Reads the game's file and prints the report. Only this module does any input or output.
+// Reads the game's file and prints the report or the poster. Only this module does any input or
+// output.
 import big { Integer }
 import cli
 import io
@@ -20,11 +22,13 @@ import ./shortfall
 // Works out the exact odds of each prize tier in a number-drawing game, and checks the prizes
 // against a payout budget.
 data Options {
-  game: cli.File,       // the file that describes the game
-  entries: EntryCount,  // how many random entries are sold
-  fewest: EntryCount?,  // find the reserve for any number of entries from M up to --entries
-  cover: List<Text>,    // each entry holds N of this pool's numbers, and plays all their lines
-  effort: Level = 60,   // spend up to about N seconds and 25N MB on each chance, and on the reserve
+  game: cli.File,        // the file that describes the game
+  entries: EntryCount?,  // how many random entries are sold (required, except with --poster)
+  fewest: EntryCount?,   // find the reserve for any number of entries from M up to --entries
+  cover: List<Text>,     // each entry holds N of this pool's numbers, and plays all their lines
+  // spend up to about N seconds and 25N MB on each chance, and on the reserve (60 by default)
+  effort: Level?,
+  poster: Bool,  // print only the odds, for players, in place of the report
 }
 
 Options is cli.Cli {
@@ -33,6 +37,19 @@ Options is cli.Cli {
   fewest as "--fewest M",
   cover as "--cover POOL=N",
   effort as "--effort N"
+}
+
+// It isn't the field's default, because --poster has to know whether --effort was given.
+fn Options.effort_level(self) -> Level { @effort else 60 }
+
+// The options that were given and that only the report takes.
+fn Options.report_only(self) -> List<Text> {
+  var given = List<Text>()
+  if @entries is not none { given.push("--entries") }
+  if @fewest is not none { given.push("--fewest") }
+  if not @cover.is_empty() { given.push("--cover") }
+  if @effort is not none { given.push("--effort") }
+  given
 }
 
 // The ways that a run can fail. Each one holds the message for the user.
@@ -50,16 +67,37 @@ fn run() -> u8 {
     return 0
   }
 
+  if options.poster { print_poster(options) } else { print_report(options) }
+}
+
+fn read_game(options: Options) -> Game {
   text = io.read_text(options.game.path()) catch e { fail Failure.bad_input("{e}") }
-  game = game_file.parse(text) catch mistake {
+  game_file.parse(text) catch mistake {
     place: Text = if mistake.line is some(number) { ":{number}" } else { "" }
     fail Failure.bad_input("{options.game.text()}{place}: {mistake.message}")
   }
+}
 
+// Returns the exit code.
+fn print_poster(options: Options) -> u8 {
+  refused = options.report_only()
+  if not refused.is_empty() {
+    fail Failure.bad_input("--poster can't be used with {refused.join(" or ")}")
+  }
+
+  game = read_game(options)
+  print(report.poster(game, odds.of_line(game)))
+  0
+}
+
+// Returns the exit code.
+fn print_report(options: Options) -> u8 {
+  entries = options.entries else fail Failure.bad_input("--entries is needed (see --help)")
+  game = read_game(options)
   held = cover.held_numbers(game.pools, options.cover) catch e { fail Failure.bad_input(e.message) }
 
   if options.fewest is some(fewest) {
-    if fewest > options.entries {
+    if fewest > entries {
       fail Failure.bad_input("--fewest {fewest}: that's more than --entries")
     }
 
@@ -79,17 +117,17 @@ fn run() -> u8 {
     print("\n" + report.entry_winnings(game, entry))
   }
 
-  forecast = Forecast.new(game, entry, options.entries)
+  forecast = Forecast.new(game, entry, entries)
   is_within_budget = forecast.is_within_budget()
   print("\n" + report.payouts(game, entry, forecast))
   print("\n" + report.verdict(forecast, is_within_budget))
 
   // This can take far longer than the rest, which has all been printed by now.
-  risk = shortfall.risk(game, entry, options.entries)
-  print(report.shortfall_chance(risk, options.effort))
+  risk = shortfall.risk(game, entry, entries)
+  print(report.shortfall_chance(risk, options.effort_level()))
 
   has_enough = if game.risk is some(limit) {
-    check_reserve(game, entry, limit, options)
+    check_reserve(game, entry, entries, limit, options)
   } else {
     true
   }
@@ -98,12 +136,19 @@ fn run() -> u8 {
 }
 
 // Prints the lines about the reserve, and returns whether it's known to be enough.
-fn check_reserve(game: Game, entry: Entry, risk: RiskLimit, options: Options) -> Bool {
+fn check_reserve(
+  game: Game,
+  entry: Entry,
+  entries: EntryCount,
+  risk: RiskLimit,
+  options: Options,
+) -> Bool {
   prizes = Prizes.new(game, entry)
-  print("\n" + report.running_short_chance(prizes, options.entries, game.reserve, options.effort))
+  level = options.effort_level()
+  print("\n" + report.running_short_chance(prizes, entries, game.reserve, level))
 
-  sales = Sales { fewest: options.fewest else options.entries, most: options.entries }
-  var effort = Effort.new(options.effort)
+  sales = Sales { fewest: options.fewest else entries, most: entries }
+  var effort = Effort.new(level)
   needed = reserve.needed(prizes, risk.chance(), sales, edit effort)
   print(report.reserve_needed(needed, risk, if options.fewest is none { none } else { sales }))
 

@@ -115,6 +115,26 @@ pub fn line_odds(game: Game, line: LineOdds) -> Text {
     + figure_table(rows)
 }
 
+// What the players are shown, in place of the report.
+pub fn poster(game: Game, line: LineOdds) -> Text {
+  var rows: List<List<Text>> = [["Tier", "Needs", "Prize", "Odds"]]
+  for position, tier in game.tiers {
+    tier_odds = poster_odds(line.draws.by_tier[position], line)
+    rows.push([tier.name] + needs_and_prize(tier, game.pools) + [tier_odds])
+  }
+
+  for overall in overall_wins(game, line) {
+    rows.push([overall.label, "", "", poster_odds(overall.draws, line)])
+  }
+
+  heading(game, "A line costs {money(game.price)}.")
+    + "\n{unicode.format_table(rows, [])}\nA line wins only its highest tier.\n"
+}
+
+fn poster_odds(draws: Integer, line: LineOdds) -> Text {
+  figures.whole_winning_odds(Fraction { top: draws, bottom: line.possible_draws })
+}
+
 pub fn warnings(game: Game, unwinnable: [Unwinnable]) -> Text {
   plain_lines(unwinnable.map(flagged => {
     higher = flagged.taken_by.map(tier => "'{game.tiers[tier].name}'").join(" or ")

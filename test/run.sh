@@ -33,6 +33,9 @@ END
 expect_exit 0 "$PROGRAM" lotto --entries 10000
 expect_text out '1 in 13,983,816.00'
 
+expect_exit 0 "$PROGRAM" lotto --poster
+expect_text out '1 in 55,492'
+
 expect_exit 2 "$PROGRAM" missing --entries 1
 expect_text err 'no such file or folder'
 
@@ -44,7 +47,7 @@ expect_exit 1 "$PROGRAM" generous --entries 10000
 expect_text out 'OVER BUDGET'
 
 # Whatever was to be printed, losing it gives exit code 3.
-for arguments in 'lotto -n 1' 'generous -n 1' --help -h 'lotto -n 1 --help'; do
+for arguments in 'lotto -n 1' 'generous -n 1' 'lotto --poster' --help -h 'lotto -n 1 --help'; do
   expect_exit 3 sh -c '"$PROGRAM" "$@" >&-' sh $arguments
   expect_text err 'the output is incomplete'
   if [ -w /dev/full ]; then
