@@ -86,8 +86,13 @@ fn print_poster(options: Options) -> u8 {
   }
 
   game = read_game(options)
-  print(report.poster(game, odds.of_line(game)))
-  0
+  line = odds.of_line(game)
+  print(report.poster(game, line))
+  if line.unwinnable.is_empty() { return 0 }
+
+  // The warnings are for the charity, so they stay off the poster.
+  io.print_error(report.warnings(game, line.unwinnable).trim_end())
+  1
 }
 
 // Returns the exit code.

@@ -860,3 +860,26 @@ test "a mistake in the file is refused for a poster as it is for a report" with 
     expect run == run_command("game -n 1")
   })
 }
+
+test "a tier that can never be won is flagged beside the poster, with exit code 1" with scenarios {
+  with_game("{hall}\ntier Late: 4 main pays 9\ntier Five: 5 main pays 9", () => {
+    run = run_command("game --poster")
+    expect run.exit_code == 1 and not run.stdout.contains("WARNING")
+    expect has_row(run.stdout, "Late 4+ main 9.00 never")
+    expect has_row(run.stdout, "Any prize 1 in 115")
+    expect run.stderr == """
+      WARNING: 'Late' can never be won: every line that qualifies wins 'Jackpot' instead.
+      WARNING: 'Five' can never be won: no draw gives a line what it needs.\n
+      """
+  })
+}
+
+test "a name can't send control characters to the terminal by a poster or its warning"
+    with scenarios {
+  with_game("name: \u{1b}[1m\n{lotto}\ntier \u{1b}[1m: 7 main pays 1", () => {
+    run = run_command("game --poster")
+    for output in [run.stdout, run.stderr] {
+      expect output.contains("[1m") and not output.contains("\u{1b}")
+    }
+  })
+}
