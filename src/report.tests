@@ -90,7 +90,7 @@ fn check_line_odds(output: Str, game: Game) -> Bool {
   check_exact(rows["No prize"][1], losing, wins.size)
   check_exact(rows["All draws"][0], wins.size, 1)
 
-  check_labels(rows.keys(), game)
+  expect rows.keys() == winning_labels(game) + ["No prize", "All draws"]
   cash = cash_row(rows)
   paid = paid_draws(game, wins)
   check_odds(cash[0], cash[2], paid, wins.size, :up)
@@ -118,21 +118,21 @@ fn check_entry_odds(output: Str, game: Game, held: [Int]) {
   check_odds(rows["No prize"][0], rows["No prize"][1], losing, wins.size, :down)
   check_exact(rows["All draws"][0], wins.size, 1)
 
-  check_labels(rows.keys(), game)
+  expect rows.keys() == winning_labels(game) + ["No prize", "All draws"]
   cash = cash_row(rows)
   check_odds(cash[0], cash[1], paid_draws(game, wins), wins.size, :up)
   check_entry_winnings(output, game, held)
 }
 
 // "Any cash prize" is there just when some tier would pay its winner nothing.
-fn check_labels(labels: [Text], game: Game) {
+fn winning_labels(game: Game) -> List<Text> {
   var expected = game.tiers.map(tier => tier.name) + ["Any prize"]
   alone = game.tiers.map(tier => Game { ..game, tiers: [tier] })
   if alone.any(single => not model.is_paid(single, [1], game.price.units)) {
     expected.push("Any cash prize")
   }
 
-  expect labels == expected + ["No prize", "All draws"]
+  expected
 }
 
 // The row that a player would take for the odds of winning money.
@@ -287,18 +287,60 @@ fn check_running_short(line: Str, game: Game, held: [Int], entries: Int) {
   }
 }
 
+test "a poster has the model's odds, rounded up to whole numbers" (seed: GameSeed, is_free: Bool)
+    with scenarios {
+  set_time_limit(120s)
+  game = Game { ..seed.game(max_balls: 7), price: if is_free { 0 } else { 1 } }
+  if game.tiers.is_empty() { return }  // A file has to have a tier.
+  wins = winners_in_each_draw(game, game.pools.map(pool => pool.picks))
+  scenarios.run(main.main, autostart: false, files: [("game", model.file_text(game))], () => {
+    run = run_command("game --poster")
+    rows = table_rows(run.stdout, "Tier", heading_lines: 1)
+    expect rows.keys() == winning_labels(game)
+    for position, tier in game.tiers {
+      draws = wins.count(won => won[position] > 0)
+      expect rows[tier.name][2] == whole_odds(draws, wins.size)
+      expect run.stderr.contains("WARNING: '{tier.name}' can never be won") == (draws == 0)
+    }
+
+    expect rows["Any prize"] == [whole_odds(wins.count(won => won.sum() > 0), wins.size)]
+    expect cash_row(rows) == [whole_odds(paid_draws(game, wins), wins.size)]
+    expect run.exit_code == if run.stderr.is_empty() { 0 } else { 1 }
+  })
+}
+
+fn whole_odds(draws: Int, all: Int) -> Text {
+  if draws == 0 { "never" } else { "1 in {all.ceil_div(draws).with_commas()}" }
+}
+
+test "the budget, the risk and the reserve make no difference to a poster or its exit code" (
+  seed: GameSeed,
+  budget: Amount,
+  risk: RiskLimit,
+  reserve: Money,
+) with scenarios {
+  set_time_limit(120s)
+  plain = seed.game(max_balls: 12)
+  if plain.tiers.is_empty() { return }  // A file has to have a tier.
+  scenarios.run(main.main, autostart: false, files: [("game", model.file_text(plain))], () => {
+    before = run_command("game --poster")
+    scenarios.write_file("game", model.file_text(Game { ..plain, budget, risk, reserve }))
+    expect before.exit_code <= 1 and run_command("game --poster") == before
+  })
+}
+
 fn winners_in_each_draw(game: Game, held: [Int]) -> List<List<Int>> {
   lines = model.lines_of(game, held.map(count => model.numbers_up_to(count)))
   model.all_draws(game).map(draw => model.winners_by_tier(game, lines, draw))
 }
 
 // The cells of the table with this title, by the label of their row.
-fn table_rows(output: Str, title: Str) -> Map<Text, List<Text>> {
+fn table_rows(output: Str, title: Str, heading_lines: Size = 2) -> Map<Text, List<Text>> {
   section = output.split_text("\n\n").first_where(part => part.starts_with(title))
     else panic("no table is titled '{title}'")
 
   var rows = Map<Text, List<Text>>()
-  for line in section.lines()[2..] {
+  for line in section.lines()[heading_lines..] {
     cells: List<Text> =
       line.split_text("  ").map(cell => "{cell.trim()}").filter(cell => cell != "")
     expect rows.put(cells[0], copy cells[1..]) is none
