@@ -176,6 +176,12 @@ fn wins_one_in(chance: Fraction, places: Size) -> Figure? {
   claim if result is some(one_in) {
     one_in.value().inverse().at_most(chance.value())
       and one_in.is_rounded(chance.value().inverse(), :ceiling)
+      and one_in.places == places
+  }
+
+  // However few the places, a player is promised "1 in 1" just when the win is certain.
+  claim if result is some(one_in) and 0 < chance.top.value() <= chance.bottom.value() {
+    (one_in.value().top == one_in.value().bottom) == (chance.top.value() == chance.bottom.value())
   }
 
   if chance.top.is_zero() { return none }

@@ -131,6 +131,13 @@ pub fn poster(game: Game, line: LineOdds) -> Text {
     + "\n{unicode.format_table(rows, [])}\nA line wins only its highest tier.\n"
 }
 
+// The poster can't give away the budget, the risk or the reserve, since it's the same for any.
+pub proof fn poster_hides_finances(game: Game, other: Game) {
+  require other.name == game.name, other.price == game.price
+  require other.pools == game.pools, other.tiers == game.tiers
+  claim poster(other, odds.of_line(other)) == poster(game, odds.of_line(game))
+}
+
 fn poster_odds(draws: Integer, line: LineOdds) -> Text {
   figures.whole_winning_odds(Fraction { top: draws, bottom: line.possible_draws })
 }
