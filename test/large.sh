@@ -55,6 +55,10 @@ expect_line 'takings: 19.03% (1 in 5.254).' keno -n 1000  # checked
 expect_line 'takings: 20.13% (1 in 4.968).' keno -n 10000
 expect_line '3,535,316,142,212,174,320' keno -n 10 --cover keno=20
 
+# Ten is 1 in 8,911,711.18. The game is over its budget, which a poster doesn't check.
+expected_code=0
+expect_line '1 in 8,911,712' keno --poster
+
 # This chance is exactly 50%, and would take minutes to settle.
 printf 'price: 1\nbudget: 100%%\npool main: pick 1 of 2\ntier Win: 1 main pays 2\n' > coin
 expected_code=0
