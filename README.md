@@ -2,12 +2,13 @@
 
 Works out the exact odds of every tier of a number-drawing game, and checks the prizes against a
 payout budget. It also gives the chance that fixed prizes alone exceed the takings, and how large a
-reserve the draw needs.
+reserve the draw needs, and it prints the odds for a poster.
 
 ## Running it
     stet build    # writes tmp/main, which calls itself prizecheck
     tmp/main examples/village.game --entries 1000
     tmp/main examples/village.game --entries 200 --cover main=6
+    tmp/main examples/village.game --poster
 
 `--entries` is the number of random entries sold. With `--cover POOL=N`, each entry holds N of that
 pool's numbers, and pays for and plays every line that can be made from them. The report then counts
@@ -90,6 +91,30 @@ Every other figure is for `--entries` alone. `--fewest` needs a risk.
     Reserve needed for a risk of at most 1% with 100 to 1,000 entries: 1,389.40, at 734 entries.
     NOT ENOUGH RESERVE.
 
+## The poster
+`--poster` prints the odds of one plain line for the players, in place of the report:
+
+    Village Hall Lotto
+    A line costs 2.00.
+    Pool main: pick 4 of 24; draw 4, then 1 bonus.
+
+    Tier             Needs                      Prize                  Odds
+    Jackpot          4+ main                    shares 20% of takings  1 in 10,626
+    Three and bonus  3+ main and 1+ main bonus  500.00                 1 in 2,657
+    Three            3+ main                    25.00                  1 in 140
+    Two              2+ main                    2.00                   1 in 10
+    Any prize                                                          1 in 9
+
+    A line wins only its highest tier.
+
+The odds are rounded up to whole numbers, so that no prize looks likelier than it is: 1 in 9.32
+becomes 1 in 10, and only a certain win is "1 in 1". If a tier pays no money, the last row is "Any
+cash prize", as in the report.
+
+A poster needs no `--entries`, and refuses that, `--fewest`, `--cover` and `--effort` with exit code
+2. It neither shows nor checks the budget, the risk or the reserve. It exits with 1 only if a tier
+can never be won. That tier's odds are then "never", and the warning goes to standard error.
+
 ## How long it takes
 The odds and the verdict take a moment, for any number of entries. The chance for fixed prizes can
 take longer, when it's neither tiny nor near certain: its work grows with the takings divided by the
@@ -141,14 +166,17 @@ Proved, for every game on which the program gives an answer, and whichever numbe
 - A reserve that's called enough is enough, and one that's called not enough isn't. It's left
   unsettled only when it lies within that range.
 - Payouts, an overspend and the odds of a win are rounded up, and what's left of the budget and the
-  odds of a loss are rounded down, each by less than one in its last digit.
+  odds of a loss are rounded down, each by less than one in its last digit. That goes for odds in
+  whole numbers too, which come to 1 in 1 just when the win is certain.
+- A poster's text is the same whatever the game's budget, risk and reserve are.
 
 Where the proofs stop:
 - They take it that a random entry in the one real draw has the same chances as a fixed entry in a
   random draw, independently of the other entries. The expected payout and the chances of exceeding
   the takings and of running short are defined that way. That it's so is only tested, by listing
   every draw with every set of up to three entries in small games.
-- They begin with the game as it was read, and end with the numbers before they're written out.
+- They begin with the game as it was read and, apart from that last rule, end with the numbers before
+  they're written out.
 - They don't say that an answer comes. Conditions inside the program, such as that payouts are in
   order or a divisor is above 0, are checked at run time, and a failed one would stop it with exit
   code 101. That the bounds on a chance or a reserve close in on an answer, and how the effort is
@@ -165,7 +193,11 @@ Only tested:
 - That the game's reserve and risk, and the range of entries, are what the reserve's three lines are
   worked out from. Those lines and the exit code are read back and compared with the model for
   generated games, and with worked examples for `--fewest`.
-- Writing numbers as text, putting a fraction in its lowest terms, and the report's layout.
+- That the poster has the right odds in each row, its warnings and its exit code. They're read back
+  and compared with the model for generated small games. Generated budgets, risks and reserves leave
+  its exit code as it was.
+- Writing numbers as text, putting a fraction in its lowest terms, and the layout of the report and
+  the poster.
 - The reason that a warning gives for a tier that can never be won.
 - Two real games have their published odds, and test/large.sh runs games of a real size.
   slow/hard_chances.sh runs three that use up the effort.
