@@ -153,34 +153,36 @@ Proved, for every game on which the program gives an answer, and whichever numbe
 - The verdict is "within budget" just when the unrounded expected payout is at most the budget. That
   includes working out the takings, the budget and each tier's cost from the game.
 - The chance that fixed prizes exceed the takings is the exact chance, rounded up to at least four
-  digits, whichever shortcut found it. "None" and "100%" are given just when they're exactly so, and
-  "less than 1 in a billion" and "more than 99.99%" only when they're true. Or else it's a range that
-  holds the exact chance, which is given only once the effort is spent.
-- The chance of running short is the exact chance in the same way, with each shared prize paid once
-  and unrounded if any line wins it. "None" and "100%" are only given when they're exactly so.
-  "100%" is always given then, and so is "none" unless the effort is spent.
+  digits. So is the chance of running short, in which each shared prize is paid once, unrounded, if
+  any line wins it.
+- For either chance, "none", "100%", "less than 1 in a billion" and "more than 99.99%" are only said
+  when they're true. A certainty is always "100%". An impossibility is always "none", unless the
+  effort runs out on the chance of running short.
 - The reserve needed, when it's one sum, keeps the exact chance of running short within the risk at
   every number of entries asked about, and no smaller reserve does. The number of entries that's
-  named is the fewest that need it all. Or else it's a range that holds the true sum, which is given
-  only once the effort is spent.
+  named is the fewest that need it all.
+- A chance or a reserve is given as a range only once the effort is spent, and the range holds the
+  true figure.
 - A reserve that's called enough is enough, and one that's called not enough isn't. It's left
-  unsettled only when it lies within that range.
-- Payouts, an overspend and the odds of a win are rounded up, and what's left of the budget and the
-  odds of a loss are rounded down, each by less than one in its last digit. That goes for odds in
-  whole numbers too, which come to 1 in 1 just when the win is certain.
+  unsettled only when it lies within the range given for the reserve needed.
+- Payouts, an overspend and the odds of a win are rounded up. What's left of the budget and the odds
+  of a loss are rounded down. Each moves by less than one in its last digit.
+- Odds that are rounded up to a whole number come to 1 in 1 just when the win is certain.
 - A poster's text is the same whatever the game's budget, risk and reserve are.
 
 Where the proofs stop:
-- They take it that a random entry in the one real draw has the same chances as a fixed entry in a
-  random draw, independently of the other entries. The expected payout and the chances of exceeding
-  the takings and of running short are defined that way. That it's so is only tested, by listing
-  every draw with every set of up to three entries in small games.
-- They begin with the game as it was read and, apart from that last rule, end with the numbers before
-  they're written out.
-- They don't say that an answer comes. Conditions inside the program, such as that payouts are in
-  order or a divisor is above 0, are checked at run time, and a failed one would stop it with exit
-  code 101. That the bounds on a chance or a reserve close in on an answer, and how the effort is
-  counted, are only tested.
+- They're about entries whose numbers are picked at random. If players favour the same numbers, the
+  odds of a line still hold, but the expected payout, both chances and the reserve may not.
+- They assume that random entries in the one real draw win independently, each with the chances that
+  a fixed entry has in a random draw. That's only tested, by listing every draw with every set of up
+  to three entries in small games.
+- They cover the working out. Reading the game and the options, handing them to the proved code, and
+  printing its figures and verdicts are only tested. The one proof about printed text is that the
+  poster doesn't depend on the budget, the risk or the reserve.
+- They don't say how narrow a range is, or how soon the effort is spent. "Between 0% and 100%" would
+  satisfy them. That you usually get one figure and a settled verdict is only tested.
+- They don't say that an answer comes. Conditions inside the program, such as that a divisor is above
+  0, are checked at run time, and a failed one would stop it with exit code 101.
 
 Only tested:
 - Reading the file and the options. Generated games are written out and read back. Each summary row's
@@ -193,9 +195,9 @@ Only tested:
 - That the game's reserve and risk, and the range of entries, are what the reserve's three lines are
   worked out from. Those lines and the exit code are read back and compared with the model for
   generated games, and with worked examples for `--fewest`.
-- That the poster has the right odds in each row, its warnings and its exit code. They're read back
-  and compared with the model for generated small games. Generated budgets, risks and reserves leave
-  its exit code as it was.
+- That each row of the poster has the right odds, rounded up, and the poster's warnings and exit code.
+  They're read back and compared with the model for generated small games. Generated budgets, risks
+  and reserves leave its exit code as it was.
 - Writing numbers as text, putting a fraction in its lowest terms, and the layout of the report and
   the poster.
 - The reason that a warning gives for a tier that can never be won.
