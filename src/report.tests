@@ -83,6 +83,8 @@ fn check_line_odds(output: Str, game: Game) -> Bool {
     expect output.contains("WARNING: '{tier.name}' can never be won") == (draws == 0)
   }
 
+  check_order_warnings(output, game)
+
   losing = wins.count(won => won.sum() == 0)
   check_odds(rows["Any prize"][0], rows["Any prize"][2], wins.size - losing, wins.size, :up)
   check_odds(rows["No prize"][0], rows["No prize"][2], losing, wins.size, :down)
@@ -95,7 +97,32 @@ fn check_line_odds(output: Str, game: Game) -> Bool {
   paid = paid_draws(game, wins)
   check_odds(cash[0], cash[2], paid, wins.size, :up)
   check_exact(cash[1], paid, wins.size)
-  not output.contains("WARNING")
+  not output.contains("can never be won")
+}
+
+// The warnings end with one for each pair of tiers in which a line wins the smaller fixed prize.
+fn check_order_warnings(output: Str, game: Game) {
+  line = game.pools.map(pool => model.numbers_up_to(pool.picks))
+  draws = model.all_draws(game)
+  var expected = List<Text>()
+  for first_at, first in game.tiers {
+    :fixed(paid) = first.prize else continue
+    taken = draws.filter(draw => model.tier_won(game, line, draw) == first_at)
+    for later_at, later in game.tiers {
+      :fixed(missed) = later.prize else continue
+      if 0 < paid < missed
+          and taken.any(draw => model.qualifies(later, line, draw))
+          and draws.any(draw => model.tier_won(game, line, draw) == later_at) {
+        expected.push(
+          "WARNING: '{first.name}' pays {paid}, but takes lines that qualify for '{later.name}', "
+            + "which pays {missed}."
+        )
+      }
+    }
+  }
+
+  printed: List<Text> = output.lines().filter(row => row.starts_with("WARNING")).map(row => "{row}")
+  expect printed[printed.count(row => row.contains("can never be won"))..] == expected
 }
 
 fn check_entry_odds(output: Str, game: Game, held: [Int]) {
@@ -305,7 +332,41 @@ test "a poster has the model's odds, rounded up to whole numbers" (seed: GameSee
 
     expect rows["Any prize"] == [whole_odds(wins.count(won => won.sum() > 0), wins.size)]
     expect cash_row(rows) == [whole_odds(paid_draws(game, wins), wins.size)]
-    expect run.exit_code == if run.stderr.is_empty() { 0 } else { 1 }
+    check_order_warnings(run.stderr, game)
+    expect run.exit_code == if run.stderr.contains("can never be won") { 1 } else { 0 }
+  })
+}
+
+const overlapping_rules: List<Text> = [
+  "1 main bonus",
+  "3 main",
+  "2 main",
+  "exactly 2 main",
+  "1 main",
+  "exactly 0 main",
+  "1 main and 1 main bonus",
+]
+
+const ranked_prizes: List<Text> = [
+  "pays 0", "pays 0.01", "pays 2", "pays 2.01", "pays 25", "shares 1", "shares 30", "shares 50%",
+]
+
+// Few generated games have several fixed prizes whose rules overlap.
+test "every pair of tiers that's out of order is flagged, and no other" (seeds: [(u8, u8); 5])
+    with scenarios {
+  set_time_limit(120s)
+  var text = "price: 1\nbudget: 100\npool main: pick 3 of 7, bonus 1\n"
+  for at, (rule, paid) in seeds {
+    text.add("tier T{at}: {overlapping_rules[Int(rule) % overlapping_rules.size]} ")
+    text.add("{ranked_prizes[Int(paid) % ranked_prizes.size]}\n")
+  }
+
+  game = game_file.parse(text)
+  scenarios.run(main.main, autostart: false, files: [("game", text)], () => {
+    (full, for_players) = (run_command("game -n 1"), run_command("game --poster"))
+    exit_code = if check_line_odds(full.stdout, game) { 0 } else { 1 }
+    check_order_warnings(for_players.stderr, game)
+    expect full.exit_code == exit_code and for_players.exit_code == exit_code
   })
 }
 
