@@ -24,12 +24,16 @@
     effort.
 11. The poster's odds come from the same exact counts as the report's.
 12. The poster shows nothing of the budget, the risk or the reserve.
+13. I'm warned of every pair of tiers where a line can win the first, whose fixed prize is above 0,
+    and qualify for the later one, whose fixed prize is larger and can be won. I'm warned of no other
+    pair.
 
 ## Other rules that a user would notice
 - The budget is checked against the expected payout of all the entries, fixed and shared prizes
   together, and not against the worst case. A payout that equals the budget is within it.
 - The highest tier is the one that's listed first, whatever it pays. A rule such as "3 main" means
   at least 3, so a tier that's listed too early takes the winners of later ones.
+- Warnings about the tiers' order are sorted by the first tier, and then by the later one.
 - A shared prize that nobody wins isn't paid, and doesn't roll over or down.
 - Once the effort is spent, a range is an acceptable chance of a shortfall, even a wide one.
 - All of a run's entries cover as many numbers as each other.

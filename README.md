@@ -75,6 +75,15 @@ List the tiers after the pools, from the highest down. A rule is one or more con
 `and`. For a pool named main, `3 main` or `at least 3 main` needs three or more of its main balls,
 `exactly 3 main` needs just three, and `1 main bonus` needs one of its bonus balls.
 
+The report and the poster warn of each pair of tiers in which a line can win the first, whose fixed
+prize is above 0, though it also qualifies for the later one, whose fixed prize is larger:
+
+    WARNING: 'Bonus' pays 2.00, but takes lines that qualify for 'Three', which pays 25.00.
+
+Shared prizes aren't compared. A later tier that can never be won has only its own warning, which
+comes before these. You may mean the order, so these warnings change neither the odds nor the exit
+code.
+
 A tier can't be named "Any prize", "Any cash prize", "No prize", "All draws" or "Total", with any
 capitals or spacing, since those are the report's summary rows. A pool can't be named `and`.
 
@@ -113,7 +122,7 @@ cash prize", as in the report.
 
 A poster needs no `--entries`, and refuses that, `--fewest`, `--cover` and `--effort` with exit code
 2. It neither shows nor checks the budget, the risk or the reserve. It exits with 1 only if a tier
-can never be won. That tier's odds are then "never", and the warning goes to standard error.
+can never be won. That tier's odds are then "never". All warnings go to standard error.
 
 ## How long it takes
 The odds and the verdict take a moment, for any number of entries. The chance for fixed prizes can
@@ -145,6 +154,8 @@ Proved, for every game on which the program gives an answer, and whichever numbe
 - A tier's count is the number of draws in which the line wins that tier, and the same goes for
   losing. Together they add up to all the possible draws.
 - A tier is flagged if no draw wins it, and only then.
+- A pair of tiers is flagged as out of order just if some draw gives a line the first one's fixed
+  prize, which is above 0, when it qualifies for the other's larger one, and the other can be won.
 - In every draw, an entry with extra numbers wins just what its lines would win one by one. Its counts
   of draws by best tier, of draws that win each tier and of winning lines are right too.
 - The "Any cash prize" count is the number of draws in which a line, or at least one of an entry's
@@ -201,5 +212,7 @@ Only tested:
 - Writing numbers as text, putting a fraction in its lowest terms, and the layout of the report and
   the poster.
 - The reason that a warning gives for a tier that can never be won.
+- That each pair of tiers that's out of order is printed once, in the right place. Those warnings are
+  compared with the model's for generated games.
 - Two real games have their published odds, and test/large.sh runs games of a real size.
   slow/hard_chances.sh runs three that use up the effort.

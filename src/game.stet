@@ -81,6 +81,11 @@ pub fn Tier.accepts(self, hits: [Hits]) -> Bool {
   @conditions.all(condition => condition.is_met(hits))
 }
 
+// Only fixed prizes are compared, and not one of 0, which may stand for a donated prize.
+pub fn Tier.pays_less_than(self, other: Tier) -> Bool {
+  @prize is :fixed(sum) and other.prize is :fixed(larger) and 0 < sum < larger
+}
+
 // Returns the position of the one tier that a line wins, or none if it loses.
 pub fn Game.winning_tier(self, hits: [Hits]) -> Size? {
   claim result == listing.tier_for(self, values_of(hits))

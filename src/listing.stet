@@ -122,6 +122,23 @@ pub spec fn draws_won(game: Game, line: [List<Bool>], tier: Size?) -> Int {
   draws(game.pools).count(draw => tier_won(game, line, draw) == tier)
 }
 
+// Whether these hits win `tier`, whose fixed prize is above 0, and qualify for a larger fixed prize
+// in `other`.
+pub spec fn misses_more(game: Game, matched: [Matched], tier: Size, other: Size) -> Bool {
+  tier_for(game, matched) == tier
+    and other < game.tiers.size
+    and qualifies(game.tiers[other], matched)
+    and game.tiers[tier].prize is :fixed(paid)
+    and game.tiers[other].prize is :fixed(missed)
+    and 0 < paid.units < missed.units
+}
+
+// Whether that happens to a line in some draw, though it can win `other`.
+pub spec fn is_misordered(game: Game, line: [List<Bool>], tier: Size, other: Size) -> Bool {
+  draws(game.pools).any(draw => misses_more(game, hits(line, draw), tier, other))
+    and draws_won(game, line, other) > 0
+}
+
 // Every line of so many picks that can be made from the numbers that are held in one pool.
 pub spec fn pool_lines(numbers: [Bool], picks: Int) -> [List<Bool>] {
   claim every line in result { is_picked_from(line, numbers, picks) }

@@ -88,11 +88,11 @@ fn print_poster(options: Options) -> u8 {
   game = read_game(options)
   line = odds.of_line(game)
   print(report.poster(game, line))
-  if line.unwinnable.is_empty() { return 0 }
 
   // The warnings are for the charity, so they stay off the poster.
-  io.print_error(report.warnings(game, line.unwinnable).trim_end())
-  1
+  warnings = report.warnings(game, line)
+  if not warnings.is_empty() { io.print_error(warnings.trim_end()) }
+  if line.unwinnable.is_empty() { 0 } else { 1 }
 }
 
 // Returns the exit code.
@@ -114,7 +114,8 @@ fn print_report(options: Options) -> u8 {
   print(report.summary(game))
   line = odds.of_line(game)
   print("\n" + report.line_odds(game, line))
-  if not line.unwinnable.is_empty() { print("\n" + report.warnings(game, line.unwinnable)) }
+  warnings = report.warnings(game, line)
+  if not warnings.is_empty() { print("\n" + warnings) }
 
   entry = Entry.new(game, held)
   if entry.lines.to_int() != 1 {

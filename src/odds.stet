@@ -287,8 +287,50 @@ fn unwinnable_tiers(game: Game, matches: [Match], draws: Tally) -> List<Unwinnab
   flagged
 }
 
+// A tier that takes lines from a later one, whose fixed prize is larger.
+pub data Misorder { tier: Size, later: Size }
+
+fn misordered_tiers(game: Game, matches: [Match], draws: Tally) -> List<Misorder> {
+  require draws.by_tier.size == game.tiers.size
+  claim every pair: Misorder {
+    result.has(pair) == matches.any(item => is_misordered(game, draws, values_of(item.hits), pair))
+  }
+
+  var flagged = Set<Misorder>()
+  for done, each_match in matches {
+    invariant every pair: Misorder {
+      flagged.has(pair)
+        == matches[..done].any(item => is_misordered(game, draws, values_of(item.hits), pair))
+    }
+
+    tier = game.winning_tier(each_match.hits) else continue
+    spec before = flagged
+    for later in tier + 1..game.tiers.size {
+      invariant every pair: Misorder {
+        flagged.has(pair)
+          == (before.has(pair)
+            or (pair.later < later
+              and is_misordered(game, draws, values_of(each_match.hits), pair)))
+      }
+
+      if game.tiers[tier].pays_less_than(game.tiers[later])
+          and not draws.by_tier[later].is_zero()
+          and game.tiers[later].accepts(each_match.hits) {
+        flagged.add(Misorder { tier, later })
+      }
+    }
+  }
+
+  flagged.keys().sorted_by(pair => (pair.tier, pair.later))
+}
+
 // `draws` says in how many of the possible draws a line wins each tier.
-pub data LineOdds { possible_draws: Integer, draws: Tally, unwinnable: List<Unwinnable> }
+pub data LineOdds {
+  possible_draws: Integer,
+  draws: Tally,
+  unwinnable: List<Unwinnable>,
+  misordered: List<Misorder>,
+}
 
 pub fn of_line(game: Game) -> LineOdds {
   // The tiers' counts and the losing draws add up to all the possible draws.
@@ -337,6 +379,17 @@ pub fn of_line(game: Game) -> LineOdds {
       == (result.draws.by_tier[tier].value() == 0)
   }
 
+  // Whichever numbers it picks, a pair of tiers is flagged just if some draw gives a line the
+  // smaller prize when it qualifies for the larger, and some draw gives it the larger.
+  claim every line: Numbers {
+    if listing.is_line(line.by_pool, game.pools) {
+      every pair: Misorder {
+        result.misordered.has(pair)
+          == listing.is_misordered(game, line.by_pool, pair.tier, pair.later)
+      }
+    }
+  }
+
   picks = game.pools.map(pool => pool.picks)
   matches = draws_by_hits(game.pools, picks)
   draws = tally_by_tier(game, matches)
@@ -352,5 +405,18 @@ pub fn of_line(game: Game) -> LineOdds {
   }
 
   unwinnable = unwinnable_tiers(game, matches, draws)
-  LineOdds { possible_draws: possible_draws(game.pools), draws, unwinnable }
+  misordered = misordered_tiers(game, matches, draws)
+  prove every line: Numbers {
+    if listing.is_line(line.by_pool, game.pools) {
+      every pair: Misorder {
+        misordered.has(pair) == listing.is_misordered(game, line.by_pool, pair.tier, pair.later)
+      }
+    }
+  } by {
+    if listing.is_line(line.by_pool, game.pools) {
+      misorders_match_listing(game, matches, draws, line.by_pool)
+    }
+  }
+
+  LineOdds { possible_draws: possible_draws(game.pools), draws, unwinnable, misordered }
 }

@@ -8,7 +8,7 @@ import ./entry { Entry }
 import ./figures { Figure, RiskFigure, RiskRange }
 import ./fraction { Fraction }
 import ./game { Amount, Condition, Game, Hits, Money, Pool, Prize, RiskLimit, Tier }
-import ./odds { LineOdds, Unwinnable }
+import ./odds { LineOdds, Misorder, Unwinnable }
 import ./prizes { Prizes }
 import ./reserve { Needed, Sales, Verdict }
 import ./running_short
@@ -142,17 +142,29 @@ fn poster_odds(draws: Integer, line: LineOdds) -> Text {
   figures.whole_winning_odds(Fraction { top: draws, bottom: line.possible_draws })
 }
 
-pub fn warnings(game: Game, unwinnable: [Unwinnable]) -> Text {
-  plain_lines(unwinnable.map(flagged => {
-    higher = flagged.taken_by.map(tier => "'{game.tiers[tier].name}'").join(" or ")
-    reason: Text = if flagged.taken_by.is_empty() {
-      "no draw gives a line what it needs"
-    } else {
-      "every line that qualifies wins {higher} instead"
-    }
+// It's empty if there's nothing to warn of.
+pub fn warnings(game: Game, line: LineOdds) -> Text {
+  plain_lines(
+    line.unwinnable.map(flagged => unwinnable_warning(game, flagged))
+      + line.misordered.map(pair => order_warning(game, pair))
+  )
+}
 
-    "WARNING: '{game.tiers[flagged.tier].name}' can never be won: {reason}."
-  }))
+fn unwinnable_warning(game: Game, flagged: Unwinnable) -> Text {
+  higher = flagged.taken_by.map(tier => "'{game.tiers[tier].name}'").join(" or ")
+  reason: Text = if flagged.taken_by.is_empty() {
+    "no draw gives a line what it needs"
+  } else {
+    "every line that qualifies wins {higher} instead"
+  }
+
+  "WARNING: '{game.tiers[flagged.tier].name}' can never be won: {reason}."
+}
+
+fn order_warning(game: Game, pair: Misorder) -> Text {
+  (first, later) = (game.tiers[pair.tier], game.tiers[pair.later])
+  "WARNING: '{first.name}' pays {prize(first.prize)}, "
+    + "but takes lines that qualify for '{later.name}', which pays {prize(later.prize)}."
 }
 
 // The odds for an entry that plays more than one line.

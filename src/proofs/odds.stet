@@ -105,3 +105,59 @@ proof fn line_cash_matches_listing(game: Game, tally: Tally, line: [List<Bool>])
   wins = listing.draws(game.pools).map(draw => listing.tier_won(game, line, draw))
   cash_matches_listing(game, tally, wins, game.tiers.size)
 }
+
+// Whether a line with these hits shows that the pair is out of order.
+spec fn is_misordered(game: Game, draws: Tally, hits: [Matched], pair: Misorder) -> Bool {
+  listing.misses_more(game, hits, pair.tier, pair.later) and draws.of(pair.later) != 0
+}
+
+proof fn misorders_match_listing(game: Game, matches: [Match], draws: Tally, line: [List<Bool>]) {
+  spec picks = game.pools.map(pool => pool.picks)
+
+  require listing.is_line(line, game.pools)
+  require every hits: AllMatched {
+    ways_with(matches, hits.by_pool) == formulas.draws_with(game.pools, picks, hits.by_pool)
+  }
+
+  require every tier: Size? { draws.of(tier) == listing.draws_won(game, line, tier) }
+
+  claim every pair: Misorder {
+    matches.any(item => is_misordered(game, draws, values_of(item.hits), pair))
+      == listing.is_misordered(game, line, pair.tier, pair.later)
+  }
+
+  listed = listing.draws(game.pools).map(draw => listing.hits(line, draw))
+  prove every hits: AllMatched {
+    ways_with(matches, hits.by_pool) == listed.count(item => item == hits.by_pool)
+  } by {
+    formulas.draws_match_listing(game.pools, picks, line, hits.by_pool)
+  }
+
+  prove every pair: Misorder {
+    matches.any(item => is_misordered(game, draws, values_of(item.hits), pair))
+      == listing.is_misordered(game, line, pair.tier, pair.later)
+  } by {
+    same_hits(matches, listed, hits => listing.misses_more(game, hits, pair.tier, pair.later))
+  }
+}
+
+// If the matches count a list of hits, they have the same hits as it does.
+proof fn same_hits(matches: [Match], listed: [List<Matched>], is_wanted: fn([Matched]) -> Bool) {
+  require every hits: AllMatched {
+    ways_with(matches, hits.by_pool) == listed.count(item => item == hits.by_pool)
+  }
+
+  claim matches.any(item => is_wanted(values_of(item.hits))) == listed.any(hits => is_wanted(hits))
+
+  if matches.first_where(item => is_wanted(values_of(item.hits))) is some(found) {
+    hits = AllMatched { by_pool: values_of(found.hits) }
+    prove ways_with(matches, hits.by_pool) > 0
+    prove listed.has(hits.by_pool)
+  }
+
+  if listed.first_where(hits => is_wanted(hits)) is some(found) {
+    hits = AllMatched { by_pool: found }
+    prove ways_with(matches, hits.by_pool) > 0
+    prove matches.any(item => values_of(item.hits) == hits.by_pool)
+  }
+}
