@@ -979,3 +979,47 @@ test "there's no such warning for a prize of 0, a shared one, or a tier that sha
     expect run.exit_code == 0 and not run.stdout.contains("WARNING")
   })
 }
+
+test "a comment after the game's name is refused, so it can't reach the poster" with scenarios {
+  with_game("name: Lotto # budget is 50%\n{club}\ntier Four: 4 main pays 500.00", () => {
+    expect run_command(each("game --poster", "game -n 1")) == CommandResult {
+      exit_code: 2,
+      stderr: "prizecheck: game:1: a comment needs its own line, so # can't stand alone in the name\n",
+    }
+  })
+}
+
+test "a tier is refused if a no-break space is all that sets its name apart" with scenarios {
+  tiers = "tier Match 3: 4 main pays 500.00\ntier Match\u{a0}3: 3 main pays 10.00"
+  with_game("{club}\n{tiers}", () => {
+    expect run_command(each("game --poster", "game --entries 100")) == CommandResult {
+      exit_code: 2,
+      stderr: "prizecheck: game:5: two tiers are named 'Match 3'\n",
+    }
+  })
+}
+
+test "capitals do set a tier's name apart" with scenarios {
+  tiers = "tier Top prize: 4 main pays 500.00\ntier Top Prize: 3 main pays 10.00"
+  expect_poster(
+    "{club}\n{tiers}",
+    """
+      A line costs 1.00.
+      Pool main: pick 4 of 20; draw 4.
+
+      Tier       Needs    Prize   Odds
+      Top prize  4+ main  500.00  1 in 4,845
+      Top Prize  3+ main  10.00   1 in 76
+      Any prize                   1 in 75
+
+      A line wins only its highest tier.
+      """,
+  )
+}
+
+test "each tab in the game's name prints as one space" with scenarios {
+  with_game("name: Spring\tDraw\t\t#3\n{lotto}", () => {
+    run = run_command(each("game --poster", "game -n 1"))
+    expect run.exit_code == 0 and run.stdout.starts_with("Spring Draw  #3\nA line costs")
+  })
+}
