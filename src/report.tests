@@ -478,9 +478,19 @@ data KeySeed { is_capital: Bool, space: u8, mark: u8 }
 fn retyped(text: Str, keys: [KeySeed]) -> Text {
   var typed = ""
   for at, char in text.char_list() {
+    is_capital = keys[at % keys.size].is_capital
+    typed.add(if is_capital { "{char}".upper_ascii() } else { "{char}".lower_ascii() })
+  }
+
+  respaced(typed, keys)
+}
+
+// Changes only the spacing and the unseen marks.
+fn respaced(text: Str, keys: [KeySeed]) -> Text {
+  var typed = ""
+  for at, char in text.char_list() {
     key = keys[at % keys.size]
-    letter = if key.is_capital { "{char}".upper_ascii() } else { "{char}".lower_ascii() }
-    typed.add(if char == ' ' { spaces[Int(key.space) % spaces.size] } else { letter })
+    typed.add(if char == ' ' { spaces[Int(key.space) % spaces.size] } else { "{char}" })
     typed.add(marks[Int(key.mark) % marks.size])
   }
 
@@ -498,6 +508,48 @@ test "no tier can have the name of any summary row, however it's typed" (keys: [
     for longer in ["{name} wipeout", "Grand {name}"] {
       expect game_file.parse("{start}\ntier {longer}: 1 main pays 1").tiers.size == 2
     }
+  }
+}
+
+const distinct_names: List<Text> = ["Match 3", "match 3", "Match3", "Match 3 b", "Mat ch 3"]
+
+test "two tiers are refused just when their names look the same, however they're spaced" (
+  keys: ([KeySeed; 16], [KeySeed; 16]),
+) {
+  start = "price: 1\nbudget: 1\npool main: pick 2 of 4"
+  for first in distinct_names {
+    for second in distinct_names {
+      text = """
+        {start}
+        tier {respaced(" {first} ", keys.0)}: 2 main pays 2
+        tier Between: 1 main pays 1
+        tier {respaced(" {second} ", keys.1)}: exactly 0 main pays 1
+        """
+
+      if first == second {
+        expect game_file.parse(text) fails game_file.Mistake { line: 6, .. }
+      } else {
+        expect game_file.parse(text).tiers.size == 3
+      }
+    }
+  }
+}
+
+const title_words: List<Text> = ["Lotto", "#", "#3", "C#", "##", "50%"]
+
+test "a title is refused just when # is one of its words, however it's spaced" (
+  picks: [u8; 3],
+  more: u8,
+  keys: [KeySeed; 16],
+) {
+  words = picks[..1 + Int(more) % 3].map(pick => title_words[Int(pick) % title_words.size])
+  name = respaced(words.join(" "), keys)
+  text = "price: 1\nname: {name}\nbudget: 1\npool main: pick 2 of 4\ntier Top: 2 main pays 1"
+  if words.has("#") {
+    expect game_file.parse(text) fails game_file.Mistake { line: 2, .. }
+  } else {
+    game = game_file.parse(text)
+    expect not (summary(game) + poster(game, odds.of_line(game))).contains("\u{FFFD}")
   }
 }
 
