@@ -27,6 +27,7 @@
 13. I'm warned of every pair of tiers where a line can win the first, whose fixed prize is above 0,
     and qualify for the later one, whose fixed prize is larger and can be won. I'm warned of no other
     pair.
+14. No two tiers' names differ only in spacing or invisible characters.
 
 ## Other rules that a user would notice
 - The budget is checked against the expected payout of all the entries, fixed and shared prizes
@@ -66,6 +67,7 @@
 - A bare `0 main` is refused, since it could mean exactly 0 or at least 0.
 - A rule that asks for more matches than there can be is flagged as never won, and isn't refused.
 - Two pools, or two tiers, can't have the same name. A comment is a whole line that begins with #.
-- When a tier's name is compared with a summary row's, any Unicode space parts two words, and
-  invisible characters are ignored. "Noprize" is another word, and is allowed.
+- When a tier's name is compared with another's or a summary row's, any Unicode space parts two words,
+  and invisible characters are ignored. "Noprize" is another word, and is allowed, as "Match3" is
+  beside "Match 3". A # that stands alone in the game's name is found in the same way.
 - Lines end with LF or CR LF. Any other line break inside one is refused, even in a comment.

@@ -62,7 +62,7 @@ output was lost.
 
 | Line | Meaning |
 |-|-|
-| `name: TEXT` | An optional title. |
+| `name: TEXT` | An optional title. `#` can't stand alone as a word in it, since a comment needs its own line, but "Draw #3" is allowed. A tab prints as one space. |
 | `price: 2.00` | What one line costs. |
 | `budget: 50%` or `budget: 1,000` | The most that the expected payout may be, as a part of the takings or as a sum. |
 | `risk: 1%` or `risk: 1 in 1,000` | Optional. The largest chance of running short that you accept: from 0% to below 100%, or from 1 in 2 to 1 in 1,000,000,000. |
@@ -85,7 +85,9 @@ comes before these. You may mean the order, so these warnings change neither the
 code.
 
 A tier can't be named "Any prize", "Any cash prize", "No prize", "All draws" or "Total", with any
-capitals or spacing, since those are the report's summary rows. A pool can't be named `and`.
+capitals or spacing, since those are the report's summary rows. Two tiers' names have to differ in
+more than spacing or invisible characters, and different capitals are enough. A pool can't be named
+`and`.
 
 ## The reserve
 The draw runs short when all its prizes, fixed and shared, exceed the takings plus the reserve. If
@@ -197,7 +199,8 @@ Where the proofs stop:
 
 Only tested:
 - Reading the file and the options. Generated games are written out and read back. Each summary row's
-  name is tried as a tier's, with generated capitals and spacing.
+  name is tried as a tier's, with generated capitals and spacing. Titles and pairs of tiers' names
+  are tried with generated spacing and invisible characters.
 - That each number goes in the right place in the report, with the right rounding for that place, and
   the exit code. For generated small games, every count, chance and payout is read back from the
   command's output and compared with a model that lists every draw and every entry. That includes the

@@ -23,6 +23,7 @@ type Draft {
   reserve: Reserve? = none,
   pools: List<Pool> = [],
   tiers: List<Tier> = [],
+  tier_names: Set<Text> = Set(),  // as they're seen in print
 }
 
 pub fn parse(text: Str) -> Game {
@@ -75,7 +76,7 @@ fn Draft.add_line(edit self, line: Str, number: Int) {
   value = untrimmed.trim()
   words = label.words().list()
   match words {
-    ["name"] => set_once(edit @name, "name", copy value)
+    ["name"] => set_once(edit @name, "name", parse_name(value))
     ["price"] => set_once(edit @price, "price", parse_money(value))
     ["budget"] => set_once(edit @budget, "budget", parse_amount(value))
     ["risk"] => set_once(edit @risk, "risk", parse_risk(value))
@@ -92,11 +93,13 @@ fn Draft.add_line(edit self, line: Str, number: Int) {
     ["pool", ..] => fail bad_line("a pool needs a name of one word, as in 'pool main:'")
     ["tier", _, ..] => {
       name = words[1..].join(" ")
-      if is_summary_label(name) {
+      seen = as_seen(name)
+      if summary_labels.any(summary => unicode.equals_no_case(summary, seen)) {
         fail bad_line("a tier can't be named '{name}', like one of the report's summary rows")
       }
 
-      if @tiers.any(tier => tier.name == name) { fail bad_line("two tiers are named '{name}'") }
+      if @tier_names.has(seen) { fail bad_line("two tiers are named '{seen}'") }
+      @tier_names.add(seen)
       @tiers.push(parse_tier(name, value, @pools))
     }
     ["tier"] => fail bad_line("a tier needs a name, as in 'tier Jackpot:'")
@@ -108,16 +111,24 @@ fn Draft.add_line(edit self, line: Str, number: Int) {
 
 const summary_labels: List<Text> = ["Any prize", "Any cash prize", "No prize", "All draws", "Total"]
 
-// Goes by how the name looks in print, where any kind of space parts two words and some characters
-// don't show at all.
-fn is_summary_label(name: Str) -> Bool {
+// How the name looks in print, where any kind of space parts two words and some characters don't
+// show at all.
+fn as_seen(name: Str) -> Text {
   var visible = ""
   for char in name.chars {
     if not unicode.is_default_ignorable(char) { visible.push_char(char) }
   }
 
-  spaced = unicode.words(visible).join(" ")
-  summary_labels.any(label => unicode.equals_no_case(label, spaced))
+  unicode.words(visible).join(" ")
+}
+
+fn parse_name(text: Str) -> Text {
+  if as_seen(text).words().has("#") {
+    fail bad_line("a comment needs its own line, so # can't stand alone in the name")
+  }
+
+  // A tab would print as a garbled character.
+  text.replace("\t", " ")
 }
 
 fn set_once<T>(edit setting: T?, label: Str, take value: T) {
