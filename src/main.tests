@@ -1023,3 +1023,34 @@ test "each tab in the game's name prints as one space" with scenarios {
     expect run.exit_code == 0 and run.stdout.starts_with("Spring Draw  #3\nA line costs")
   })
 }
+
+test "a prize that isn't money is 'no cash' on a poster, and the report keeps its wording"
+    with scenarios {
+  tiers = """
+    tier Hamper: 4 main pays 0.00
+    tier Three: 3 main pays 10.00
+    tier Badge: 2 main shares 0%
+    """
+
+  poster = """
+    Spring Draw #3
+    A line costs 1.00.
+    Pool main: pick 4 of 20; draw 4.
+
+    Tier            Needs    Prize    Odds
+    Hamper          4+ main  no cash  1 in 4,845
+    Three           3+ main  10.00    1 in 76
+    Badge           2+ main  no cash  1 in 7
+    Any prize                         1 in 7
+    Any cash prize                    1 in 76
+
+    A line wins only its highest tier.
+    """
+
+  with_game("name: Spring\tDraw #3\n{club}\n{tiers}", () => {
+    expect run_command("game --poster") == CommandResult { exit_code: 0, stdout: "{poster}\n" }
+    output = run_command("game -n 1").stdout
+    expect has_row(output, "Hamper 4+ main 0.00")
+    expect has_row(output, "Badge 2+ main shares 0% of takings")
+  })
+}
