@@ -154,12 +154,12 @@ fn check_entry_odds(output: Str, game: Game, held: [Int]) {
 // "Any cash prize" is there just when some tier would pay its winner nothing.
 fn winning_labels(game: Game) -> List<Text> {
   var expected = game.tiers.map(tier => tier.name) + ["Any prize"]
-  alone = game.tiers.map(tier => Game { ..game, tiers: [tier] })
-  if alone.any(single => not model.is_paid(single, [1], game.price.units)) {
-    expected.push("Any cash prize")
-  }
-
+  if game.tiers.any(tier => pays_nothing(game, tier)) { expected.push("Any cash prize") }
   expected
+}
+
+fn pays_nothing(game: Game, tier: Tier) -> Bool {
+  not model.is_paid(Game { ..game, tiers: [tier] }, [1], game.price.units)
 }
 
 // The row that a player would take for the odds of winning money.
@@ -326,6 +326,7 @@ test "a poster has the model's odds, rounded up to whole numbers" (seed: GameSee
     expect rows.keys() == winning_labels(game)
     for position, tier in game.tiers {
       draws = wins.count(won => won[position] > 0)
+      expect (rows[tier.name][1] == "no cash") == pays_nothing(game, tier)
       expect rows[tier.name][2] == whole_odds(draws, wins.size)
       expect run.stderr.contains("WARNING: '{tier.name}' can never be won") == (draws == 0)
     }
@@ -368,6 +369,20 @@ test "every pair of tiers that's out of order is flagged, and no other" (seeds: 
     check_order_warnings(for_players.stderr, game)
     expect full.exit_code == exit_code and for_players.exit_code == exit_code
   })
+}
+
+test "a poster says 'no cash' just when a prize has no money in it, and else what the report does" {
+  game = game_file.parse("""
+    price: {each(0, 1)}
+    budget: 1
+    pool main: pick 2 of 6
+    tier Top: {each(2, 3)} main {each(prize_kinds)}
+    """)
+
+  reported = table_rows(summary(game), "Tier", heading_lines: 1)["Top"][1]
+  shown = table_rows(poster(game, odds.of_line(game)), "Tier", heading_lines: 1)["Top"][1]
+  expect reported != "no cash"
+  expect shown == if pays_nothing(game, game.tiers[0]) { "no cash" } else { reported }
 }
 
 fn whole_odds(draws: Int, all: Int) -> Text {
