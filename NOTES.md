@@ -1,11 +1,7 @@
 # Notes
 
 ## Open questions about the spec
-- Is it all right that the poster's odds are always rounded up? The ticket says "tidied to whole
-  numbers", and its examples fit either that or the nearest number. The nearest would break rule 6,
-  so 1 in 9.32 is "1 in 10", and a win that's likely but not certain is "1 in 2".
-- May the poster have an "Any cash prize" row when a tier pays no money? The ticket's table ends at
-  "Any prize", but that alone would break rule 7, so the row is there, as it is in the report.
+None.
 
 ## Rules that must always hold
 1. A line wins one tier at most, and it's the highest that it qualifies for.

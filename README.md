@@ -119,8 +119,8 @@ Every other figure is for `--entries` alone. `--fewest` needs a risk.
     A line wins only its highest tier.
 
 The odds are rounded up to whole numbers, so that no prize looks likelier than it is: 1 in 9.32
-becomes 1 in 10, and only a certain win is "1 in 1". If a tier pays no money, the last row is "Any
-cash prize", as in the report.
+becomes 1 in 10, and only a certain win is "1 in 1". If a tier pays no money, its prize reads "no
+cash", and the last row is "Any cash prize", as in the report.
 
 A poster needs no `--entries`, and refuses that, `--fewest`, `--cover` and `--effort` with exit code
 2. It neither shows nor checks the budget, the risk or the reserve. It exits with 1 only if a tier
@@ -209,9 +209,9 @@ Only tested:
 - That the game's reserve and risk, and the range of entries, are what the reserve's three lines are
   worked out from. Those lines and the exit code are read back and compared with the model for
   generated games, and with worked examples for `--fewest`.
-- That each row of the poster has the right odds, rounded up, and the poster's warnings and exit code.
-  They're read back and compared with the model for generated small games. Generated budgets, risks
-  and reserves leave its exit code as it was.
+- That each row of the poster has the right odds, rounded up, which rows say "no cash", and the
+  poster's warnings and exit code. They're read back and compared with the model for generated small
+  games. Generated budgets, risks and reserves leave its exit code as it was.
 - Writing numbers as text, putting a fraction in its lowest terms, and the layout of the report and
   the poster.
 - The reason that a warning gives for a tier that can never be won.

@@ -892,11 +892,11 @@ test "a tier that pays 0 doesn't hide the odds of winning money on a poster" wit
       A line costs 1.00.
       Pool main: pick 4 of 20; draw 4.
 
-      Tier            Needs    Prize  Odds
-      Three           3+ main  10.00  1 in 75
-      Hard luck       0+ main  0.00   1 in 2
-      Any prize                       1 in 1
-      Any cash prize                  1 in 75
+      Tier            Needs    Prize    Odds
+      Three           3+ main  10.00    1 in 75
+      Hard luck       0+ main  no cash  1 in 2
+      Any prize                         1 in 1
+      Any cash prize                    1 in 75
 
       A line wins only its highest tier.
       """,

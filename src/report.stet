@@ -66,14 +66,16 @@ fn heading(game: Game, take terms: Text) -> Text {
   plain_lines(lines + game.pools.map(pool => pool_line(pool)))
 }
 
-fn needs_and_prize(tier: Tier, pools: [Pool]) -> List<Text> {
-  [tier.conditions.map(needed => condition(needed, pools)).join(" and "), prize(tier.prize)]
+fn needs(tier: Tier, pools: [Pool]) -> Text {
+  tier.conditions.map(needed => condition(needed, pools)).join(" and ")
 }
 
 // Says back what the file was understood to mean.
 pub fn summary(game: Game) -> Text {
   var rows: List<List<Text>> = [["Tier", "Needs", "Prize"]]
-  for tier in game.tiers { rows.push([tier.name] + needs_and_prize(tier, game.pools)) }
+  for tier in game.tiers {
+    rows.push([tier.name, needs(tier, game.pools), prize(tier.prize)])
+  }
 
   terms = "A line costs {money(game.price)}, and the payout budget is {amount(game.budget)}."
   heading(game, terms) + "\n" + unicode.format_table(rows, [])
@@ -119,8 +121,9 @@ pub fn line_odds(game: Game, line: LineOdds) -> Text {
 pub fn poster(game: Game, line: LineOdds) -> Text {
   var rows: List<List<Text>> = [["Tier", "Needs", "Prize", "Odds"]]
   for position, tier in game.tiers {
+    paid: Text = if game.pays_money(tier) { prize(tier.prize) } else { "no cash" }
     tier_odds = poster_odds(line.draws.by_tier[position], line)
-    rows.push([tier.name] + needs_and_prize(tier, game.pools) + [tier_odds])
+    rows.push([tier.name, needs(tier, game.pools), paid, tier_odds])
   }
 
   for overall in overall_wins(game, line) {
