@@ -16,7 +16,7 @@ import ./game_file
 import ./odds
 import ./prizes { Prizes }
 import ./report
-import ./reserve { Sales }
+import ./reserve { Held, Sales }
 import ./shortfall
 
 // Works out the exact odds of each prize tier in a number-drawing game, and checks the prizes
@@ -151,14 +151,16 @@ fn check_reserve(
 ) -> Bool {
   prizes = Prizes.new(game, entry)
   level = options.effort_level()
-  print("\n" + report.running_short_chance(prizes, entries, game.reserve, level))
+  (chance_line, chance) = report.running_short_chance(prizes, entries, game.reserve, level)
+  print("\n" + chance_line)
 
   sales = Sales { fewest: options.fewest else entries, most: entries }
+  held = Held { reserve: Integer.from_int(game.reserve.units), chance }
   var effort = Effort.new(level)
-  needed = reserve.needed(prizes, risk.chance(), sales, edit effort)
+  needed = reserve.needed(prizes, risk.chance(), sales, held, edit effort)
   print(report.reserve_needed(needed, risk, if options.fewest is none { none } else { sales }))
 
-  verdict = needed.verdict(Integer.from_int(game.reserve.units))
+  verdict = needed.verdict(held.reserve)
   print(report.reserve_verdict(verdict))
   verdict == :enough
 }

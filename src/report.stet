@@ -10,6 +10,7 @@ import ./fraction { Fraction }
 import ./game { Amount, Condition, Game, Hits, Money, Pool, Prize, RiskLimit, Tier }
 import ./odds { LineOdds, Misorder, Unwinnable }
 import ./prizes { Prizes }
+import ./ratio { Ratio }
 import ./reserve { Needed, Sales, Verdict }
 import ./running_short
 import ./shortfall { Risk, Stakes }
@@ -332,41 +333,57 @@ fn RiskAnswer.text(self) -> Text {
   }
 }
 
+// Returns the line, and the bounds that its chance is rounded from.
 pub fn running_short_chance(
   prizes: Prizes,
   entries: EntryCount,
   reserve: Money,
   level: Level,
-) -> Text {
+) -> (Text, Bounds) {
+  claim result.1.hold(prizes.short_chance(entries, reserve.units))
+
   var effort = Effort.new(level)
-  chance: Text = match short_answer(prizes, entries, reserve, edit effort) {
+  (shown, known) = short_answer(prizes, entries, reserve, edit effort)
+  chance: Text = match shown {
     :impossible => "none"
     :certain => "100%"
     :possible(answer) => answer.text()
   }
 
-  "Chance that all prizes exceed the takings plus the reserve of {money(reserve)}: {chance}.\n"
+  label = "Chance that all prizes exceed the takings plus the reserve of {money(reserve)}"
+  ("{label}: {chance}.\n", known)
 }
 
 type ShortAnswer = impossible | certain | possible(RiskAnswer)
+
+spec fn ShortAnswer.describes(self, chance: Ratio) -> Bool {
+  match self {
+    :impossible => chance.top == 0
+    :certain => chance.top == chance.bottom
+    :possible(:settled(figure)) => figure.describes(chance)
+    :possible(:unsettled(range)) => range.holds(chance)
+  }
+}
 
 fn short_answer(
   prizes: Prizes,
   entries: EntryCount,
   reserve: Money,
   edit effort: Effort,
-) -> ShortAnswer {
+) -> (ShortAnswer, Bounds) {
   spec exact = prizes.short_chance(entries, reserve.units)
-  claim match result {
-    :impossible => exact.top == 0
-    :certain => exact.top == exact.bottom
-    :possible(:settled(figure)) => figure.describes(exact)
-    :possible(:unsettled(range)) => range.holds(exact) and effort.is_spent()
-  }
+  claim result.0.describes(exact) and result.1.hold(exact)
+  claim if result.0 is :possible(:unsettled(_)) { effort.is_spent() }
 
   // "100%" is given whenever it's so, and so is "none" unless the effort runs out.
-  claim if result is :possible(_) {
+  claim if result.0 is :possible(_) {
     exact.top < exact.bottom and (exact.top > 0 or effort.is_spent())
+  }
+
+  // The answer rules out no chance that the bounds allow. So if it's surely on one side of the
+  // risk, they are too.
+  claim every allowed: Ratio {
+    if result.1.hold(allowed) and 0 <= allowed.top <= allowed.bottom { result.0.describes(allowed) }
   }
 
   pennies = Integer.from_int(reserve.units)
@@ -375,9 +392,9 @@ fn short_answer(
   })
 
   match chance {
-    :impossible => :impossible
-    :certain => :certain
-    :bounded(close) => :possible(RiskAnswer.of(close))
+    :impossible => (:impossible, Bounds.exact(Fraction.of_ints(0, 1)))
+    :certain => (:certain, Bounds.exact(Fraction.of_ints(1, 1)))
+    :bounded(close) => (:possible(RiskAnswer.of(close)), close)
   }
 }
 

@@ -604,8 +604,10 @@ test "the reserve's figures come to an end, whatever the sums and the number of 
   sales = Sales { fewest: min(ends.0, ends.1), most: max(ends.0, ends.1) }
   var for_chance = Effort.of_words(work: 300_000, memory: 20_000)
   var for_reserve = Effort.of_words(work: 300_000, memory: 20_000)
-  _ = short_answer(prizes, sales.most, sums.1, edit for_chance)
-  _ = reserve_needed(reserve.needed(prizes, risk.chance(), sales, edit for_reserve), risk, sales)
+  (_, chance) = short_answer(prizes, sales.most, sums.1, edit for_chance)
+  held = reserve.Held { reserve: Integer.from_int(sums.1.units), chance }
+  needed = reserve.needed(prizes, risk.chance(), sales, held, edit for_reserve)
+  _ = reserve_needed(needed, risk, sales)
 }
 
 test "a reserve that isn't settled is a range, with no number of entries" {

@@ -6,7 +6,7 @@
 part proofs/reserve
 
 import big { Integer }
-import ./bounds
+import ./bounds { Bounds }
 import ./budget { EntryCount }
 import ./counter { Counter }
 import ./counting { zero }
@@ -125,9 +125,29 @@ type Search {
       and not is_enough(@prizes, @risk, @largest.at, @largest.sum.value() - 1)
   }
 
-pub fn needed(prizes: Prizes, risk: Fraction, sales: Sales, edit effort: Effort) -> Needed {
+// The reserve that's held back, and what's known of the chance that it runs short with the most
+// entries.
+pub data Held { reserve: Integer, chance: Bounds } where not reserve.negative
+
+pub fn needed(
+  prizes: Prizes,
+  risk: Fraction,
+  sales: Sales,
+  held: Held,
+  edit effort: Effort,
+) -> Needed {
   require not risk.top.negative
+  proved require held.chance.hold(prizes.short_chance(sales.most, held.reserve.value()))
   claim result.is_right(prizes, risk, sales)
+
+  // Whatever the effort, the verdict is settled if that chance is enough to settle it.
+  claim if not held.chance.low.value().at_most(risk.value()) {
+    result.verdict(held.reserve) == :not_enough
+  }
+
+  claim if held.chance.high.value().at_most(risk.value()) and sales.fewest == sales.most {
+    result.verdict(held.reserve) == :enough
+  }
 
   // A range is never given while there's effort left to narrow it.
   claim if result is :between(_, _) { effort.is_spent() }

@@ -54,12 +54,13 @@ fn check_need(game: Game, held: [Int], risk: Fraction, sales: Sales) {
   (pennies, at) = model.largest_need(game, held, risk.top, risk.bottom, sales.fewest, sales.most)
   sum = Integer.from_int(pennies)
   prizes = Prizes.new(game, Entry.new(game, held))
+  unknown = Held { reserve: zero, chance: Bounds.any_chance() }
   var effort = Effort.new(60)
-  expect needed(prizes, risk, sales, edit effort) == :exactly(sum, at)
+  expect needed(prizes, risk, sales, unknown, edit effort) == :exactly(sum, at)
 
   for work in [1, 300, 3000, 10_000, 30_000, 100_000] {
     var little = Effort.of_words(work, memory: 1000 + work / 10)
-    found = needed(prizes, risk, sales, edit little)
+    found = needed(prizes, risk, sales, unknown, edit little)
     if found is :between(low, high) {
       expect little.is_spent() and low.compare(sum) <= 0 and sum.compare(high) <= 0
     } else {
@@ -67,6 +68,41 @@ fn check_need(game: Game, held: [Int], risk: Fraction, sales: Sales) {
     }
 
     expect found.verdict(sum) != :not_enough and found.verdict(sum.sub_int(1)) != :enough
+  }
+}
+
+test "with any effort, the need is bounded as the chance for the reserve that's held would have it" (
+  seed: SearchSeed,
+) {
+  set_time_limit(120s)
+  game = Game { ..seed.game.game(max_balls: 5), price: TwoPlaces.units(seed.price) }
+  (numbers, risk) = (model.held_numbers(game, seed.extra), seed.risk.fraction())
+  fewest = 1 + Int(seed.fewest) % 4
+  sales = Sales { fewest, most: fewest + Int(seed.more) % 3 }
+  (need, at) = model.largest_need(game, numbers, risk.top, risk.bottom, fewest, sales.most)
+  sum = Integer.from_int(need)
+
+  prizes = Prizes.new(game, Entry.new(game, numbers))
+  costs = model.costs(game, numbers, sales.most)
+  for pennies in [0, need / 2, max(need - 1, 0), need, need + 1] {
+    funds = 1_000_000 * (model.takings_in_pennies(game, numbers, sales.most) + pennies)
+    chance = Fraction { top: model.ways_above(costs, funds), bottom: model.ways_above(costs, -1) }
+    held = Held { reserve: Integer.from_int(pennies), chance: Bounds.exact(chance) }
+    for work in [0, 3000, 30_000] {
+      var little = Effort.of_words(work, memory: 10_000)
+      found = needed(prizes, risk, sales, held, edit little)
+      if found is :between(low, high) {
+        expect low.compare(sum) <= 0 and sum.compare(high) <= 0
+      } else {
+        expect found == :exactly(sum, at)
+      }
+
+      if not chance.is_at_most(risk) {
+        expect found.verdict(held.reserve) == :not_enough
+      } else if fewest == sales.most {
+        expect found.verdict(held.reserve) == :enough
+      }
+    }
   }
 }
 
