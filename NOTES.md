@@ -24,6 +24,9 @@ None.
     and qualify for the later one, whose fixed prize is larger and can be won. I'm warned of no other
     pair.
 14. No two tiers' names differ only in spacing or invisible characters.
+15. The reserve's three lines never contradict each other. If the printed chance is surely above the
+    risk, the reserve is not enough. If it's surely within the risk, and only one number of entries is
+    asked about, the reserve is enough. A range for the reserve needed agrees with the verdict.
 
 ## Other rules that a user would notice
 - The budget is checked against the expected payout of all the entries, fixed and shared prizes
@@ -51,6 +54,7 @@ None.
   number needs a reserve, the one that's named is the fewest.
 - If the effort is spent when the sum is known but the number of entries that needs it isn't, the
   reserve needed is a range whose two ends are the same.
+- `--fewest` that equals `--entries` asks about only one number of entries.
 - A poster is still printed if a tier can never be won, and that tier's odds are "never". The warning
   goes to standard error, since it isn't for the players, and the exit code is 1.
 - `--poster` refuses `--entries`, `--fewest`, `--cover` and `--effort` even with their usual values,

@@ -141,8 +141,10 @@ With a risk, the chance of running short and the reserve needed may each take as
 A 6 from 49 game with a shared jackpot took half a second for 1,000 to 20,000 entries. Large fixed
 prizes, odd pennies and a wide range all add work, and each shared tier can triple it. Once the
 effort is spent, the reserve needed is a range, such as "between 1,200.00 and 1,500.00", which can
-be wide too. If your reserve may or may not be enough, the last line is "RESERVE NOT SETTLED: allow
-more effort."
+be wide too. The chance of running short can still settle the verdict: the reserve isn't enough if
+that's surely above the risk, and is enough if it's surely within it and only one number of entries
+is asked about. The range then agrees. If your reserve may or may not be enough, the last line is
+"RESERVE NOT SETTLED: allow more effort."
 
 Each extra pool multiplies the work on the odds, which has no such limit. 16 pools take half a
 second, or 13 s if an entry covers an extra number in each.
@@ -178,6 +180,9 @@ Proved, for every game on which the program gives an answer, and whichever numbe
   true figure.
 - A reserve that's called enough is enough, and one that's called not enough isn't. It's left
   unsettled only when it lies within the range given for the reserve needed.
+- At any effort, the reserve is called not enough if the chance of running short that's given is
+  surely above the risk. It's called enough if that's surely within the risk, and only one number of
+  entries is asked about. The reserve needed agrees with either verdict.
 - Payouts, an overspend and the odds of a win are rounded up. What's left of the budget and the odds
   of a loss are rounded down. Each moves by less than one in its last digit.
 - Odds that are rounded up to a whole number come to 1 in 1 just when the win is certain.

@@ -14,6 +14,7 @@ import ./effort { Effort }
 import ./fraction { Fraction, divided }
 import ./gauge { Finding, Gauge, Method, covers, is_enough, least_funds }
 import ./prizes { Prizes, parts_per_penny, worth_of }
+import ./ratio
 import ./shortfall
 
 pub data Sales { fewest: EntryCount, most: EntryCount } where fewest <= most
@@ -153,7 +154,29 @@ pub fn needed(
   claim if result is :between(_, _) { effort.is_spent() }
 
   var search = Search { prizes, risk, sales, largest: Need { sum: zero, at: sales.fewest } }
-  search.run(edit effort)
+  found = search.run(edit effort)
+  proof held.chance_decides(prizes, risk, sales)
+  proof verdict_is_true(found, prizes, risk, sales, held.reserve)
+  :between(low, high) = found else return found
+
+  if not held.chance.low.is_at_most(risk) {
+    return sales.needing(greater(low, held.reserve.add_int(1)), high)
+  }
+
+  if held.chance.high.is_at_most(risk) and sales.fewest == sales.most {
+    return sales.needing(low, lesser(high, held.reserve))
+  }
+
+  found
+}
+
+// Bounds that meet give the sum, but they don't say which of several numbers of entries needs it.
+fn Sales.needing(self, take low: Integer, take high: Integer) -> Needed {
+  if low.compare(high) == 0 and @fewest == @most {
+    :exactly(low, @most)
+  } else {
+    :between(low, high)
+  }
 }
 
 fn Search.run(edit self, edit effort: Effort) -> Needed {
