@@ -91,23 +91,3 @@ for case in '0 1 NOT ENOUGH RESERVE.' '10,002,349,611 1 RESERVE NOT SETTLED: all
   expect_line '1%: between ' held -n 1000000000000 --effort 1
   [ "$(tail -n 1 out)" = "$*" ] || { echo "expected '$*', but got: $(tail -n 2 out)"; exit 1; }
 done
-
-cat > odd <<'END'
-price: 5
-budget: 90%
-risk: 1%
-reserve: 10,000
-pool main: pick 4 of 24
-tier Four: 4 main pays 10,000
-tier Three: 3 main pays 150
-tier Two: 2 main pays 9.99
-tier One: 1 main pays 1
-END
-
-# The effort runs out on the reserve needed, but the chance of running short settles the verdict.
-sed 's/reserve: 10,000/reserve: 9,500/' odd > thin
-expected_code=1
-expect_line 'NOT ENOUGH RESERVE.' thin -n 150 --fewest 1 --effort 10
-grep -qF 'reserve of 9,500.00: 1.06% (1 in 94.37).' out
-expected_code=0
-expect_line 'ENOUGH RESERVE.' odd -n 110 --effort 1

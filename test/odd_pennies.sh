@@ -1,0 +1,38 @@
+#!/bin/sh
+# Runs the built program, $PROGRAM, on a small draw whose prize of 9.99 makes each exact count long.
+set -e
+
+expect_line() {
+  expected=$1
+  shift
+  code=0
+  "$PROGRAM" "$@" > out || code=$?
+  if [ "$code" != "$expected_code" ] || ! grep -qF -- "$expected" out; then
+    echo "$*: expected '$expected' and exit code $expected_code, but got $code and: $(tail -n 2 out)"
+    exit 1
+  fi
+}
+
+cat > odd <<'END'
+price: 5
+budget: 90%
+risk: 1%
+reserve: 10,000
+pool main: pick 4 of 24
+tier Four: 4 main pays 10,000
+tier Three: 3 main pays 150
+tier Two: 2 main pays 9.99
+tier One: 1 main pays 1
+END
+
+# The effort runs out on the reserve needed, but the chance of running short settles the verdict.
+sed 's/reserve: 10,000/reserve: 9,500/' odd > thin
+expected_code=1
+expect_line 'NOT ENOUGH RESERVE.' thin -n 150 --fewest 1 --effort 10
+grep -qF 'reserve of 9,500.00: 1.06% (1 in 94.37).' out
+expected_code=0
+expect_line 'ENOUGH RESERVE.' odd -n 110 --effort 1
+
+# The usual effort finds the reserve needed.
+expect_line '1 to 500 entries: 9,569.92, at 110 entries.' odd -n 500 --fewest 1
+[ "$(tail -n 1 out)" = 'ENOUGH RESERVE.' ]
