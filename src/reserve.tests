@@ -148,3 +148,33 @@ fn check_long_search(game: Game, held: [Int], risk: Fraction, sales: Sales) {
   var effort = Effort.new(60)
   expect search.run(edit effort) == :exactly(Integer.from_int(pennies), at)
 }
+
+const odd_prizes: List<(Text, Text, Text)> = [
+  ("19.99", "3", "0.50"),
+  ("20", "2.99", "0.50"),
+  ("20", "3.01", "0.50"),
+  ("20", "2.63", "0.50"),
+  ("20", "3", "0.49"),
+  ("19.99", "2.99", "0.49"),
+]
+
+// This draw is a tenth of a usual one's size, and gets a fifteenth of the usual effort.
+test "a small draw's need is found, whichever of its prizes have odd pennies" {
+  set_time_limit(120s)
+  (three, two, one) = each(odd_prizes)
+  game = game_file.parse("""
+    price: 2
+    budget: 1
+    pool main: pick 4 of 18
+    tier Four: 4 main pays 1,000
+    tier Three: 3 main pays {three}
+    tier Two: 2 main pays {two}
+    tier One: 1 main pays {one}
+    """)
+
+  prizes = Prizes.new(game, Entry.new(game, [4]))
+  (risk, sales) = (Fraction.of_ints(1, 100), Sales { fewest: 1, most: 150 })
+  unknown = Held { reserve: zero, chance: Bounds.any_chance() }
+  var effort = Effort.new(4)
+  expect needed(prizes, risk, sales, unknown, edit effort) is :exactly(_, _)
+}
