@@ -48,6 +48,9 @@ pub type Gauge {
   pub readonly risk: Fraction,
   pub readonly entries: EntryCount,
   method: Method,
+
+  // Whether its bounds on a chance have ever been too wide to tell it from the risk.
+  pub readonly was_vague: Bool = false,
 }
   claim @method.suits(@prizes, @risk, @entries)
 
@@ -121,6 +124,7 @@ pub fn Gauge.shows(edit self, finding: Finding, reserve: Integer, edit effort: E
     :counting(counter) => counter.chance_above(sold, funds, edit effort)
   }
 
+  if chance.low.is_at_most(@risk) and not chance.high.is_at_most(@risk) { @was_vague = true }
   if finding is :too_small {
     prove chance.low.value().at_most(exact)
     not chance.low.is_at_most(@risk)

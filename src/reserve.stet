@@ -89,9 +89,15 @@ pub proof fn verdict_is_true(
   gauge.more_covers(prizes, risk, sales.fewest, sales.most, reserve.value(), least - 1)
 }
 
-// `high` is enough for every number of entries from the first to the last.
-type Span { first: EntryCount, last: EntryCount, high: Integer, has_rough_bound: Bool = false }
-  where first <= last
+// `high` is enough for every number of entries from the first to the last. Prizes that are rounded
+// to `tried_unit`, or to a larger one, have nothing more to tell of them.
+type Span {
+  first: EntryCount,
+  last: EntryCount,
+  high: Integer,
+  has_rough_bound: Bool = false,
+  tried_unit: Integer? = none,
+} where first <= last
 
 // On a tie the fewer entries go first, since they're quicker to count, and win a tie in the end.
 fn goes_first(a: Span, b: Span) -> Bool {
@@ -268,7 +274,7 @@ fn Search.gauge(self, span: Span, take method: Method) -> Gauge {
   Gauge.new(@prizes, @risk, span.last, method)
 }
 
-// Returns none if rough bounds have nothing more to tell.
+// Returns none if rough bounds and rounded prizes have nothing more to tell.
 fn Search.avoid_count(edit self, span: Span, edit effort: Effort) -> List<Span>? {
   proved require @holds(span)
   claim @follows(old self)
@@ -282,31 +288,54 @@ fn Search.avoid_count(edit self, span: Span, edit effort: Effort) -> List<Span>?
   }
 
   // These bounds are the answer if the effort runs out in the count.
-  if span.has_rough_bound { return none }
-  var bounded = @bound(span, :rough, edit effort)
-  takings = @prizes.price.mul_int(span.last)
-  for unit in shortfall.coarse_units(@prizes.payouts_missing([]), takings) {
-    smaller = @counter(@prizes.rounded(unit, :floor), span, bounded.high)
-    larger = @counter(@prizes.rounded(unit, :ceiling), span, bounded.high)
-    bounded = @bound(bounded, :rounded(smaller, larger), edit effort)
+  if not span.has_rough_bound {
+    bounded = @narrowed(span, span.high, edit gauge, edit effort)
+    @raise(bounded, edit gauge, edit effort)
+    return [Span { ..bounded, has_rough_bound: true }]
   }
 
-  [Span { ..bounded, has_rough_bound: true }]
-}
+  funds = @prizes.price.mul_int(span.last).add(span.high)
+  units = shortfall.coarse_units(@prizes.payouts_missing([]), funds)
+  unit = try units.first_where(coarse => span.is_untried(coarse))
 
-fn Search.bound(edit self, span: Span, take method: Method, edit effort: Effort) -> Span {
-  proved require @holds(span), method.suits(@prizes, @risk, span.last)
-  claim @follows(old self)
-    and @holds(result)
-    and result.first == span.first
-    and result.last == span.last
-
-  var gauge = @gauge(span, method), share = effort.share()
-  bounded = @narrowed(span, span.high, edit gauge, edit share)
-  @raise(bounded, edit gauge, edit share)
+  var share = effort.share()
+  pieces = @count_rounded(span, unit, edit share)
   effort.pay_for(share)
-  bounded
+  pieces
 }
+
+fn Span.is_untried(self, unit: Integer) -> Bool {
+  tried = @tried_unit else return true
+  unit.compare(tried) < 0
+}
+
+// Prizes that are rounded to the unit have far fewer totals to count. They rule out most numbers of
+// entries, so that only those that come close to the largest need are left for a finer count.
+fn Search.count_rounded(edit self, span: Span, unit: Integer, edit effort: Effort) -> List<Span> {
+  proved require @holds(span)
+  claim @follows(old self) and @accounts_for(span.first, span.last, result)
+
+  smaller = @counter(@prizes.rounded(unit, :floor), span, span.high)
+  larger = @counter(@prizes.rounded(unit, :ceiling), span, span.high)
+  var gauge = @gauge(span, :rounded(smaller, larger))
+  whole = @narrowed(span, span.high, edit gauge, edit effort)
+  last = @narrowed(Span { ..whole, first: span.last }, span.high, edit gauge, edit effort)
+  @raise(last, edit gauge, edit effort)
+  if gauge.was_vague and not effort.is_spent() {
+    @bits *= 2
+    return [whole]
+  }
+
+  // Cutting the span is no help once the rounding hides more than its takings vary.
+  if @spread(span).compare(last.high.sub(@largest.sum)) <= 0 {
+    return [Span { ..whole, tried_unit: unit }]
+  }
+
+  @before_last(whole, span.high, edit gauge, edit effort) + [Span { ..last, tried_unit: unit }]
+}
+
+// How much the takings vary in the span.
+fn Search.spread(self, span: Span) -> Integer { @prizes.price.mul_int(span.last - span.first) }
 
 // A counter for the span, and for reserves from the largest need up to `reach`.
 fn Search.counter(self, prizes: Prizes, span: Span, reach: Integer) -> Counter {
@@ -336,8 +365,8 @@ fn Search.count(edit self, span: Span, edit effort: Effort) -> List<Span> {
   [span]
 }
 
-// Settles the span's last number of entries, and bounds the others in pieces that get shorter
-// toward it. Returns none if the gauge can't settle it.
+// Settles the span's last number of entries, and bounds the others. Returns none if the gauge can't
+// settle it.
 fn Search.sift(
   edit self,
   span: Span,
@@ -354,6 +383,20 @@ fn Search.sift(
   if not @largest.outranks(last) { return none }
 
   proof @settles(last.first, last.last, last.high.value())
+  @before_last(span, reach, edit gauge, edit effort)
+}
+
+// Bounds all but the span's last number of entries, in pieces that get shorter toward it.
+fn Search.before_last(
+  self,
+  span: Span,
+  reach: Integer,
+  edit gauge: Gauge,
+  edit effort: Effort,
+) -> List<Span> {
+  proved require @holds(span), @suits(gauge, span)
+  claim @accounts_for(span.first, span.last - 1, result)
+
   var pieces = List<Span>(), first = span.first
   while first < span.last {
     invariant @accounts_for(span.first, first - 1, pieces)
@@ -383,7 +426,7 @@ fn Search.narrowed(
 
   if @largest.outranks(span) { return span }
   finding = Finding.enough_from(span.first)
-  spread = @prizes.price.mul_int(span.last - span.first)
+  spread = @spread(span)
   start = lesser(span.high, reach.add(spread))
   if start.compare(span.high) != 0 and not gauge.shows(finding, start, edit effort) { return span }
 
