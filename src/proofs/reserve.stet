@@ -100,10 +100,5 @@ proof fn Held.chance_decides(self, prizes: Prizes, risk: Fraction, sales: Sales)
   claim if not @chance.low.value().at_most(risk.value()) { not is_safe }
   claim if @chance.high.value().at_most(risk.value()) and sales.fewest == sales.most { is_safe }
 
-  prove is_enough(prizes, risk, sales.most, @reserve.value()) == exact.at_most(risk.value()) by {
-    unfold is_enough(prizes, risk, sales.most, @reserve.value())
-  }
-
-  ratio.order_is_transitive(@chance.low.value(), exact, risk.value())
-  ratio.order_is_transitive(exact, @chance.high.value(), risk.value())
+  prove is_enough(prizes, risk, sales.most, @reserve.value()) == exact.at_most(risk.value())
 }
