@@ -141,14 +141,14 @@ With a risk, the chance of running short and the reserve needed may each take as
 A 6 from 49 game with a shared jackpot took half a second for 1,000 to 20,000 entries. Large fixed
 prizes, odd pennies and a wide range all add work, and each shared tier can triple it. Odd pennies
 are counted exactly only for the numbers of entries that rounded prizes can't rule out. A 4 from 24
-game with prizes of 10,000 and 9.99 took 13 s in all for 1 to 500 entries. With thousands of entries,
+game with prizes of 10,000 and 9.99 took 11 s in all for 1 to 500 entries. With thousands of entries,
 such a game may still use up the effort.
 
 Once the effort is spent, the reserve needed is a range, such as "between 1,200.00 and 1,500.00",
-which can be wide too. The chance of running short can still settle the verdict: the reserve isn't enough if
-that's surely above the risk, and is enough if it's surely within it and only one number of entries
-is asked about. The range then agrees. If your reserve may or may not be enough, the last line is
-"RESERVE NOT SETTLED: allow more effort."
+which can be wide too. The chance of running short can still settle the verdict: the reserve isn't
+enough if that's surely above the risk, and is enough if it's surely within it and only one number
+of entries is asked about. The range then agrees. If your reserve may or may not be enough, the last
+line is "RESERVE NOT SETTLED: allow more effort."
 
 Each extra pool multiplies the work on the odds, which has no such limit. 16 pools take half a
 second, or 13 s if an entry covers an extra number in each.
@@ -227,5 +227,5 @@ Only tested:
 - That each pair of tiers that's out of order is printed once, in the right place. Those warnings are
   compared with the model's for generated games.
 - Two real games have their published odds, and test/large.sh runs games of a real size.
-  test/odd_pennies.sh runs a small draw with a prize of 9.99, and slow/hard_chances.sh runs three
-  games that use up the effort.
+  test/odd_pennies.sh runs small draws with prizes such as 9.99, and slow/hard_chances.sh runs
+  three games that use up the effort.

@@ -115,13 +115,16 @@ fn Need.allows(self, entries: EntryCount) -> Integer {
 
 fn Need.outranks(self, span: Span) -> Bool { span.high.compare(@allows(span.first)) <= 0 }
 
-// `long_from` is the fewest entries whose count has turned out to be long.
+// `long_from` is the fewest entries whose count has turned out to be long. `bits` is the precision
+// of an exact count, and of one in the finest unit, which is a cheap way to find what it needs.
+// Coarser counts have their own, since they go much further past the need, and so may take more.
 type Search {
   prizes: Prizes,
   risk: Fraction,
   sales: Sales,
   largest: Need,
   bits: Size = bounds.first_bits,
+  coarse_bits: Size = bounds.first_bits,
   long_from: EntryCount = Int.max_value(),
 }
   claim @risk.top.value() >= 0 and @sales.fewest <= @largest.at <= @sales.most
@@ -296,10 +299,10 @@ fn Search.avoid_count(edit self, span: Span, edit effort: Effort) -> List<Span>?
 
   funds = @prizes.price.mul_int(span.last).add(span.high)
   units = shortfall.coarse_units(@prizes.payouts_missing([]), funds)
-  unit = try units.first_where(coarse => span.is_untried(coarse))
+  at = try units.find_where(unit => span.is_untried(unit))
 
   var share = effort.share()
-  pieces = @count_rounded(span, unit, edit share)
+  pieces = @count_rounded(span, units[at], is_finest: at == units.size - 1, edit share)
   effort.pay_for(share)
   pieces
 }
@@ -311,18 +314,25 @@ fn Span.is_untried(self, unit: Integer) -> Bool {
 
 // Prizes that are rounded to the unit have far fewer totals to count. They rule out most numbers of
 // entries, so that only those that come close to the largest need are left for a finer count.
-fn Search.count_rounded(edit self, span: Span, unit: Integer, edit effort: Effort) -> List<Span> {
+fn Search.count_rounded(
+  edit self,
+  span: Span,
+  unit: Integer,
+  is_finest: Bool,
+  edit effort: Effort,
+) -> List<Span> {
   proved require @holds(span)
   claim @follows(old self) and @accounts_for(span.first, span.last, result)
 
-  smaller = @counter(@prizes.rounded(unit, :floor), span, span.high)
-  larger = @counter(@prizes.rounded(unit, :ceiling), span, span.high)
+  bits = if is_finest { @bits } else { @coarse_bits }
+  smaller = @counter(@prizes.rounded(unit, :floor), span, span.high, bits)
+  larger = @counter(@prizes.rounded(unit, :ceiling), span, span.high, bits)
   var gauge = @gauge(span, :rounded(smaller, larger))
   whole = @narrowed(span, span.high, edit gauge, edit effort)
   last = @narrowed(Span { ..whole, first: span.last }, span.high, edit gauge, edit effort)
   @raise(last, edit gauge, edit effort)
   if gauge.was_vague and not effort.is_spent() {
-    @bits *= 2
+    if is_finest { @bits *= 2 } else { @coarse_bits *= 2 }
     return [whole]
   }
 
@@ -338,9 +348,9 @@ fn Search.count_rounded(edit self, span: Span, unit: Integer, edit effort: Effor
 fn Search.spread(self, span: Span) -> Integer { @prizes.price.mul_int(span.last - span.first) }
 
 // A counter for the span, and for reserves from the largest need up to `reach`.
-fn Search.counter(self, prizes: Prizes, span: Span, reach: Integer) -> Counter {
+fn Search.counter(self, prizes: Prizes, span: Span, reach: Integer, bits: Size) -> Counter {
   first = least_funds(prizes, span.first, span.last, @largest.sum.sub_int(1))
-  Counter.new(prizes, span.last, first, prizes.funds(span.last, reach), @bits)
+  Counter.new(prizes, span.last, first, prizes.funds(span.last, reach), bits)
 }
 
 fn Span.middle(self) -> EntryCount { @first + (@last - @first) / 2 }
@@ -357,7 +367,7 @@ fn Search.count(edit self, span: Span, edit effort: Effort) -> List<Span> {
   known = @largest.sum
   reach = lesser(span.high, known.shl(1).add(@prizes.price.mul_int(span.last).shr(2)))
 
-  var gauge = @gauge(span, :counting(@counter(@prizes, span, reach)))
+  var gauge = @gauge(span, :counting(@counter(@prizes, span, reach, @bits)))
   if @sift(span, reach, edit gauge, edit effort) is some(pieces) { return pieces }
 
   // The count either stopped short of the need, or was too rough to find it.

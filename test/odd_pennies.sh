@@ -1,5 +1,5 @@
 #!/bin/sh
-# Runs the built program, $PROGRAM, on a small draw whose prize of 9.99 makes each exact count long.
+# Runs the built program, $PROGRAM, on small draws whose odd pennies make each exact count long.
 set -e
 
 expect_line() {
@@ -36,3 +36,18 @@ expect_line 'ENOUGH RESERVE.' odd -n 110 --effort 1
 # The usual effort finds the reserve needed.
 expect_line '1 to 500 entries: 9,569.92, at 110 entries.' odd -n 500 --fewest 1
 [ "$(tail -n 1 out)" = 'ENOUGH RESERVE.' ]
+
+# Coarsely rounded prizes need 2,048 bits here. An exact count with that many wouldn't fit in memory.
+cat > steep <<'END'
+price: 2.50
+budget: 90%
+risk: 0.5%
+pool main: pick 4 of 22
+tier Four: 4 main pays 5,000
+tier Three: 3 main pays 50
+tier Two: 2 main pays 2.99
+tier One: 1 main pays 1
+END
+
+expected_code=1
+expect_line 'at most 0.5%: 8,776.96.' steep -n 1000 --effort 20
