@@ -1,42 +1,7 @@
 // These tests run the real main on a simulated machine.
 import server/scenarios { CommandResult, run_command, write_file }
-
-// Runs a test's commands on a machine where the file "game" has this text.
-fn with_game(text: Str, scene: fn()) {
-  scenarios.run(main, autostart: false, files: [("game", text)], scene)
-}
-
-// Whether the output has this line, however its columns are spaced.
-fn has_row(output: Str, row: Str) -> Bool {
-  output.lines().any(line => line.words().list().join(" ") == row)
-}
-
-const lotto = """
-  price: 2
-  budget: 50%
-  pool main: pick 6 of 49, bonus 1
-  tier Six: 6 main shares 20%
-  tier Bonus: 5 main and 1 main bonus pays 50,000
-  tier Five: 5 main pays 1,500
-  tier Four: 4 main pays 100
-  tier Three: 3 main pays 25
-  """
-
-const powerball = """
-  price: 2
-  budget: 50%
-  pool white: pick 5 of 69
-  pool red: pick 1 of 26
-  tier 5+1: 5 white and 1 red shares 34%
-  tier 5: 5 white pays 1,000,000
-  tier 4+1: 4 white and 1 red pays 50,000
-  tier 4: 4 white pays 100
-  tier 3+1: 3 white and 1 red pays 100
-  tier 3: 3 white pays 7
-  tier 2+1: 2 white and 1 red pays 7
-  tier 1+1: 1 white and 1 red pays 4
-  tier 0+1: 1 red pays 4
-  """
+import ./command/games { four_of_twenty, hall, lotto, one_of_ten, powerball, village }
+import ./command/helpers { has_row, with_game }
 
 // The well-known counts out of 13,983,816 are 1, 6, 252, 13,545 and 246,820. Each of those sets of
 // main balls can be followed by any of 43 bonus balls.
@@ -61,8 +26,6 @@ test "a game with two pools has its published odds" with scenarios {
     expect has_row(output, "Any prize 11,750,538 1,958,423/48,700,223 1 in 24.87")
   })
 }
-
-const village: [u8] = embed "../examples/village.game"
 
 const village_report = """
   Village Hall Lotto
@@ -451,18 +414,16 @@ test "a tier that pays no money adds the row, even if it can never be won" with 
   })
 }
 
-const club = "price: 1.00\nbudget: 50%\npool main: pick 4 of 20"
-
 test "a tier with a summary row's name is refused" with scenarios {
   tiers = "tier Jackpot: 4 main pays 1,000.00\ntier Three: 3 main pays 10.00"
   reason = "like one of the report's summary rows"
-  with_game("{club}\n{tiers}\ntier No prize: at least 0 main pays 0.00", () => {
+  with_game("{four_of_twenty}\n{tiers}\ntier No prize: at least 0 main pays 0.00", () => {
     expect run_command("game --entries 100") == CommandResult {
       exit_code: 2,
       stderr: "prizecheck: game:6: a tier can't be named 'No prize', {reason}\n",
     }
 
-    write_file("game", "{club}\ntier ANY  cash Prize: 4 main pays 1,000.00")
+    write_file("game", "{four_of_twenty}\ntier ANY  cash Prize: 4 main pays 1,000.00")
     expect run_command("game --entries 100") == CommandResult {
       exit_code: 2,
       stderr: "prizecheck: game:4: a tier can't be named 'ANY cash Prize', {reason}\n",
@@ -648,10 +609,8 @@ test "a range that needs no reserve names its fewest entries" with scenarios {
     """)
 }
 
-const ten = "price: 1\nbudget: 50%\npool main: pick 1 of 10\ntier Win: 1 main pays 5"
-
 test "--fewest is said back even if it equals --entries" with scenarios {
-  expect_ending("{ten}\nrisk: 0.50%", "game -n 1 --fewest 1", exit_code: 1, ending: """
+  expect_ending("{one_of_ten}\nrisk: 0.50%", "game -n 1 --fewest 1", exit_code: 1, ending: """
     Chance that all prizes exceed the takings plus the reserve of 0.00: 10% (1 in 10).
     Reserve needed for a risk of at most 0.5% with 1 to 1 entries: 4.00, at 1 entry.
     NOT ENOUGH RESERVE.
@@ -659,19 +618,19 @@ test "--fewest is said back even if it equals --entries" with scenarios {
 }
 
 test "a reserve or --fewest needs a risk, and --fewest is from 1 to --entries" with scenarios {
-  with_game("{ten}\nreserve: 1,250.00", () => {
+  with_game("{one_of_ten}\nreserve: 1,250.00", () => {
     expect run_command("game -n 500") == CommandResult {
       exit_code: 2,
       stderr: "prizecheck: game:5: a reserve needs a line such as 'risk: 1%'\n",
     }
 
-    write_file("game", ten)
+    write_file("game", one_of_ten)
     expect run_command("game -n 500 --fewest 500") == CommandResult {
       exit_code: 2,
       stderr: "prizecheck: --fewest 500: the game needs a line such as 'risk: 1%'\n",
     }
 
-    write_file("game", "{ten}\nrisk: 1%")
+    write_file("game", "{one_of_ten}\nrisk: 1%")
     for fewest in ["501", "0", "-1", "1.5", "x", ""] {
       run = run_command("game -n 500 --fewest {fewest}")
       expect run.exit_code == 2 and run.stdout == "" and run.stderr.contains("--fewest")
@@ -710,16 +669,6 @@ fn expect_poster(game: Str, poster: Str) {
       == CommandResult { exit_code: 0, stdout: "{poster}\n" }
   })
 }
-
-const hall = """
-  name: Village Hall Lotto
-  price: 2.00
-  budget: 50%
-  pool main: pick 4 of 23, bonus 1
-  tier Jackpot: 4 main shares 20%
-  tier Three and bonus: 3 main and 1 main bonus pays 500.00
-  tier Three: 3 main pays 25.00
-  """
 
 test "a poster has the odds in whole numbers, and needs no --entries" with scenarios {
   expect_poster(hall, """
@@ -887,7 +836,7 @@ test "a name can't send control characters to the terminal by a poster or its wa
 test "a tier that pays 0 doesn't hide the odds of winning money on a poster" with scenarios {
   tiers = "tier Three: 3 main pays 10\ntier Hard luck: at least 0 main pays 0"
   expect_poster(
-    "{club}\n{tiers}",
+    "{four_of_twenty}\n{tiers}",
     """
       A line costs 1.00.
       Pool main: pick 4 of 20; draw 4.
@@ -981,7 +930,7 @@ test "there's no such warning for a prize of 0, a shared one, or a tier that sha
 }
 
 test "a comment after the game's name is refused, so it can't reach the poster" with scenarios {
-  with_game("name: Lotto # budget is 50%\n{club}\ntier Four: 4 main pays 500.00", () => {
+  with_game("name: Lotto # budget is 50%\n{four_of_twenty}\ntier Four: 4 main pays 500.00", () => {
     expect run_command(each("game --poster", "game -n 1")) == CommandResult {
       exit_code: 2,
       stderr: "prizecheck: game:1: a comment needs its own line, so # can't stand alone in the name\n",
@@ -991,7 +940,7 @@ test "a comment after the game's name is refused, so it can't reach the poster" 
 
 test "a tier is refused if a no-break space is all that sets its name apart" with scenarios {
   tiers = "tier Match 3: 4 main pays 500.00\ntier Match\u{a0}3: 3 main pays 10.00"
-  with_game("{club}\n{tiers}", () => {
+  with_game("{four_of_twenty}\n{tiers}", () => {
     expect run_command(each("game --poster", "game --entries 100")) == CommandResult {
       exit_code: 2,
       stderr: "prizecheck: game:5: two tiers are named 'Match 3'\n",
@@ -1002,7 +951,7 @@ test "a tier is refused if a no-break space is all that sets its name apart" wit
 test "capitals do set a tier's name apart" with scenarios {
   tiers = "tier Top prize: 4 main pays 500.00\ntier Top Prize: 3 main pays 10.00"
   expect_poster(
-    "{club}\n{tiers}",
+    "{four_of_twenty}\n{tiers}",
     """
       A line costs 1.00.
       Pool main: pick 4 of 20; draw 4.
@@ -1047,7 +996,7 @@ test "a prize that isn't money is 'no cash' on a poster, and the report keeps it
     A line wins only its highest tier.
     """
 
-  with_game("name: Spring\tDraw #3\n{club}\n{tiers}", () => {
+  with_game("name: Spring\tDraw #3\n{four_of_twenty}\n{tiers}", () => {
     expect run_command("game --poster") == CommandResult { exit_code: 0, stdout: "{poster}\n" }
     output = run_command("game -n 1").stdout
     expect has_row(output, "Hamper 4+ main 0.00")

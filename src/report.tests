@@ -1,9 +1,13 @@
 // Reads each figure back from what the command prints, and compares it with the model's exact
 // count.
-import server/scenarios { run_command }
+import server/scenarios { run_command, write_file }
+import ./command/helpers { with_game }
+import ./command/printed {
+  Printed, check_exact, check_four_digits, check_odds, check_two_places, read, table_rows,
+  word_after,
+}
 import ./game { FourPlaces, TwoPlaces }
 import ./game_file
-import ./main
 import ./model { GameSeed }
 
 // A small game, and how it's played.
@@ -58,7 +62,7 @@ test "so is every figure for each kind of prize, with or without money in it" wi
 
 fn check_report(game: Game, held: [Int], entries: Int) {
   covers = List.filled_by(held.size, at => "--cover {game.pools[at].name}={held[at]}")
-  scenarios.run(main.main, autostart: false, files: [("game", model.file_text(game))], () => {
+  with_game(model.file_text(game), () => {
     run = run_command("game -n {entries} {covers.join(" ")}")
     can_win_all = check_line_odds(run.stdout, game)
     check_entry_odds(run.stdout, game, held)
@@ -281,9 +285,9 @@ test "a risk leaves the report as it was, and adds the model's figures" (seed: R
   held = model.held_numbers(game, seed.extra)
   entries = if seed.two { 2 } else { 1 }
   covers = List.filled_by(held.size, at => "--cover {game.pools[at].name}={held[at]}")
-  scenarios.run(main.main, autostart: false, files: [("game", model.file_text(plain))], () => {
+  with_game(model.file_text(plain), () => {
     before = run_command("game -n {entries} {covers.join(" ")}")
-    scenarios.write_file("game", model.file_text(game))
+    write_file("game", model.file_text(game))
     run = run_command("game -n {entries} {covers.join(" ")}")
     added = run.stdout.strip_prefix("{before.stdout}\n") else panic("the report has changed")
     lines = added.lines()
@@ -320,7 +324,7 @@ test "a poster has the model's odds, rounded up to whole numbers" (seed: GameSee
   game = Game { ..seed.game(max_balls: 7), price: if is_free { 0 } else { 1 } }
   if game.tiers.is_empty() { return }  // A file has to have a tier.
   wins = winners_in_each_draw(game, game.pools.map(pool => pool.picks))
-  scenarios.run(main.main, autostart: false, files: [("game", model.file_text(game))], () => {
+  with_game(model.file_text(game), () => {
     run = run_command("game --poster")
     rows = table_rows(run.stdout, "Tier", heading_lines: 1)
     expect rows.keys() == winning_labels(game)
@@ -363,7 +367,7 @@ test "every pair of tiers that's out of order is flagged, and no other" (seeds: 
   }
 
   game = game_file.parse(text)
-  scenarios.run(main.main, autostart: false, files: [("game", text)], () => {
+  with_game(text, () => {
     (full, for_players) = (run_command("game -n 1"), run_command("game --poster"))
     exit_code = if check_line_odds(full.stdout, game) { 0 } else { 1 }
     check_order_warnings(for_players.stderr, game)
@@ -398,9 +402,9 @@ test "the budget, the risk and the reserve make no difference to a poster or its
   set_time_limit(120s)
   plain = seed.game(max_balls: 12)
   if plain.tiers.is_empty() { return }  // A file has to have a tier.
-  scenarios.run(main.main, autostart: false, files: [("game", model.file_text(plain))], () => {
+  with_game(model.file_text(plain), () => {
     before = run_command("game --poster")
-    scenarios.write_file("game", model.file_text(Game { ..plain, budget, risk, reserve }))
+    write_file("game", model.file_text(Game { ..plain, budget, risk, reserve }))
     expect before.exit_code <= 1 and run_command("game --poster") == before
   })
 }
@@ -408,67 +412,6 @@ test "the budget, the risk and the reserve make no difference to a poster or its
 fn winners_in_each_draw(game: Game, held: [Int]) -> List<List<Int>> {
   lines = model.lines_of(game, held.map(count => model.numbers_up_to(count)))
   model.all_draws(game).map(draw => model.winners_by_tier(game, lines, draw))
-}
-
-// The cells of the table with this title, by the label of their row.
-fn table_rows(output: Str, title: Str, heading_lines: Size = 2) -> Map<Text, List<Text>> {
-  section = output.split_text("\n\n").first_where(part => part.starts_with(title))
-    else panic("no table is titled '{title}'")
-
-  var rows = Map<Text, List<Text>>()
-  for line in section.lines()[heading_lines..] {
-    cells: List<Text> =
-      line.split_text("  ").map(cell => "{cell.trim()}").filter(cell => cell != "")
-    expect rows.put(cells[0], copy cells[1..]) is none
-  }
-
-  rows
-}
-
-fn word_after(output: Str, words: Str) -> Text {
-  (_, some(rest)) = output.cut_text(words) else panic("'{words}' wasn't printed")
-  word = rest.words().first() else panic("nothing follows '{words}'")
-  copy word.trim_suffix(".")
-}
-
-// A printed number, whose value is units / scale.
-data Printed { units: Int, scale: Int }
-
-fn read(figure: Str) -> Printed {
-  units = figure.replace(",", "").replace(".", "").to_int() else panic("'{figure}' isn't a number")
-  Printed { units, scale: Int(10).pow((figure.cut('.').1 else "").size) }
-}
-
-type Direction = up | down
-
-// How far the figure is from top / bottom in that direction, in parts of 1 / (scale * bottom).
-fn Printed.error(self, top: Int, bottom: Int, direction: Direction) -> Int {
-  above = @units * bottom - top * @scale
-  if direction == :up { above } else { -above }
-}
-
-fn check_two_places(figure: Str, top: Int, bottom: Int, direction: Direction) {
-  expect read(figure).scale == 100
-  expect 0 <= read(figure).error(top, bottom, direction) < bottom
-}
-
-fn check_four_digits(figure: Str, top: Int, bottom: Int, direction: Direction) {
-  expect 0 <= 1000 * read(figure).error(top, bottom, direction) <= top * read(figure).scale
-}
-
-fn check_exact(figure: Str, top: Int, bottom: Int) {
-  (above, below) = figure.cut('/')
-  expect read(above).units * bottom == top * read(below else "1").units
-}
-
-// "1 in 3.34" makes a thing look rarer than 3 in 10, so a prize's odds go up and a loss's go down.
-fn check_odds(count: Str, odds: Str, draws: Int, all: Int, direction: Direction) {
-  check_exact(count, draws, 1)
-  if draws == 0 {
-    expect odds == "never"
-  } else {
-    check_two_places(word_after(odds, "1 in "), all, draws, direction)
-  }
 }
 
 // The labels of the rows that aren't a tier's, in a report that has them all.

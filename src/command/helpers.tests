@@ -1,0 +1,14 @@
+// The tests in this folder run the real main on a simulated machine, and have a file for each
+// subject. These are the helpers that they share.
+import server/scenarios
+import ../main
+
+// Runs a test's commands on a machine where the file "game" has this text.
+pub fn with_game(text: Str, scene: fn()) {
+  scenarios.run(main.main, autostart: false, files: [("game", text)], scene)
+}
+
+// Whether the output has this line, however its columns are spaced.
+pub fn has_row(output: Str, row: Str) -> Bool {
+  output.lines().any(line => line.words().list().join(" ") == row)
+}
