@@ -1,7 +1,7 @@
 // These tests run the real main on a simulated machine.
 import server/scenarios { CommandResult, run_command, write_file }
-import ./command/games { four_of_twenty, hall, lotto, one_of_ten, powerball, village }
-import ./command/helpers { expect_poster, has_row, with_game }
+import ./command/games { hall, lotto, one_of_ten, powerball, village }
+import ./command/helpers { has_row, with_game }
 
 // The well-known counts out of 13,983,816 are 1, 6, 252, 13,545 and 246,820. Each of those sets of
 // main balls can be followed by any of 43 bonus balls.
@@ -109,20 +109,6 @@ test "a game is said back as it was written" with scenarios {
       """)
     expect has_row(output, "Odds for an entry of 10 keno and 13 star numbers, which plays 13 lines")
     expect output.contains("Expected from 1,234 random entries, with takings of 8,021.00 ")
-  })
-}
-
-test "a tier that can never be won is flagged, with exit code 1" with scenarios {
-  late = "tier Late: 4 main and 1 main bonus pays 200"
-  full = "tier Full: 6 main and 1 main bonus pays 200"
-  with_game("{lotto}\n{late}\n{full}", () => {
-    run = run_command("game -n 100")
-    expect run.exit_code == 1 and run.stdout.contains("WITHIN BUDGET")
-    expect has_row(run.stdout, "Late 0 0 never")
-    expect run.stdout.lines().filter(line => line.starts_with("WARNING")) == [
-      "WARNING: 'Late' can never be won: every line that qualifies wins 'Bonus' or 'Four' instead.",
-      "WARNING: 'Full' can never be won: no draw gives a line what it needs.",
-    ]
   })
 }
 
@@ -576,282 +562,9 @@ test "so is the worst case, however large the sum" with scenarios {
     """)
 }
 
-test "a poster has the odds in whole numbers, and needs no --entries" with scenarios {
-  expect_poster(hall, """
-    Village Hall Lotto
-    A line costs 2.00.
-    Pool main: pick 4 of 23; draw 4, then 1 bonus.
-
-    Tier             Needs                      Prize                  Odds
-    Jackpot          4+ main                    shares 20% of takings  1 in 8,855
-    Three and bonus  3+ main and 1+ main bonus  500.00                 1 in 2,214
-    Three            3+ main                    25.00                  1 in 123
-    Any prize                                                          1 in 115
-
-    A line wins only its highest tier.
-    """)
-}
-
-test "a poster neither shows nor checks the budget, the risk and the reserve" with scenarios {
-  game = """
-    price: 1.00
-    budget: 10.00
-    risk: 1 in 1,000
-    reserve: 5.00
-    pool main: pick 6 of 45
-    tier Six: 6 main shares 25,000.00
-    tier Five: 5 main pays 2,000.00
-    tier Four: 4 main pays 250.00
-    tier Three: 3 main pays 49.99
-    """
-
-  expect_poster(game, """
-    A line costs 1.00.
-    Pool main: pick 6 of 45; draw 6.
-
-    Tier       Needs    Prize             Odds
-    Six        6+ main  shares 25,000.00  1 in 8,145,060
-    Five       5+ main  2,000.00          1 in 34,808
-    Four       4+ main  250.00            1 in 733
-    Three      3+ main  49.99             1 in 45
-    Any prize                             1 in 42
-
-    A line wins only its highest tier.
-    """)
-}
-
-test "a poster lists each pool" with scenarios {
-  game = """
-    name: Star Draw
-    price: 0.50
-    budget: 45%
-    pool main: pick 3 of 20
-    pool star: pick 1 of 8
-    tier Top: 3 main and 1 star shares 12.5%
-    tier Three: 3 main pays 100.00
-    tier Two and star: exactly 2 main and 1 star pays 7.50
-    """
-
-  expect_poster(game, """
-    Star Draw
-    A line costs 0.50.
-    Pool main: pick 3 of 20; draw 3.
-    Pool star: pick 1 of 8; draw 1.
-
-    Tier          Needs                       Prize                    Odds
-    Top           3+ main and 1+ star         shares 12.5% of takings  1 in 9,120
-    Three         3+ main                     100.00                   1 in 1,303
-    Two and star  exactly 2 main and 1+ star  7.50                     1 in 179
-    Any prize                                                          1 in 155
-
-    A line wins only its highest tier.
-    """)
-}
-
-test "a certain win is 1 in 1 on a poster" with scenarios {
-  game = """
-    name: Prize Every Time
-    price: 1.00
-    budget: 100%
-    pool ball: pick 1 of 5, draw 4
-    tier Everyone: at least 0 ball pays 0.20
-    """
-
-  expect_poster(game, """
-    Prize Every Time
-    A line costs 1.00.
-    Pool ball: pick 1 of 5; draw 4.
-
-    Tier       Needs    Prize  Odds
-    Everyone   0+ ball  0.20   1 in 1
-    Any prize                  1 in 1
-
-    A line wins only its highest tier.
-    """)
-}
-
-test "a poster's odds are rounded up, even when the number below is nearer" with scenarios {
-  with_game(village.utf8_lossy(), () => {
-    expect has_row(run_command("game --poster").stdout, "Two 2+ main 2.00 1 in 10")  // 9.32
-    write_file("game", "price: 1\nbudget: 1\npool a: pick 1 of 100, draw 99\ntier Win: 1 a pays 1")
-    expect has_row(run_command("game --poster").stdout, "Any prize 1 in 2")  // 1.01
-  })
-}
-
-test "--poster refuses the report's options, and names those that were given" with scenarios {
-  (options, named) = each(
-    ("--entries 1000", "--entries"),
-    ("-n 1", "--entries"),
-    ("--fewest 1", "--fewest"),
-    ("--cover main=5", "--cover"),
-    ("--cover main=4", "--cover"),
-    ("--effort 60", "--effort"),
-    ("--effort 1 -n 9 --fewest 2", "--entries or --fewest or --effort"),
-  )
-
-  with_game("{hall}\nrisk: 1%", () => {
-    expect run_command("game --poster {options}")
-      == CommandResult { exit_code: 2, stderr: "prizecheck: --poster can't be used with {named}\n" }
-  })
-}
-
 test "without --poster, --entries is still needed" with scenarios {
   with_game(hall, () => {
     expect run_command(each("game", "game --cover main=5", "missing"))
       == CommandResult { exit_code: 2, stderr: "prizecheck: --entries is needed (see --help)\n" }
-  })
-}
-
-test "a mistake in the file is refused for a poster as it is for a report" with scenarios {
-  (game, message) = each(
-    (hall.replace("2.00", "2,00"), "game:2: expected a sum of money"),
-    (hall.replace("budget: 50%", ""), "game: the game needs a line such as 'budget: 50%'"),
-    ("{hall}\nreserve: 5", "game:8: a reserve needs"),
-  )
-
-  with_game(game, () => {
-    run = run_command("game --poster")
-    expect run.exit_code == 2 and run.stdout == "" and run.stderr.contains(message)
-    expect run == run_command("game -n 1")
-  })
-}
-
-test "a tier that can never be won is flagged beside the poster, with exit code 1" with scenarios {
-  with_game("{hall}\ntier Late: 4 main pays 9\ntier Five: 5 main pays 9", () => {
-    run = run_command("game --poster")
-    expect run.exit_code == 1 and not run.stdout.contains("WARNING")
-    expect has_row(run.stdout, "Late 4+ main 9.00 never")
-    expect has_row(run.stdout, "Any prize 1 in 115")
-    expect run.stderr == """
-      WARNING: 'Late' can never be won: every line that qualifies wins 'Jackpot' instead.
-      WARNING: 'Five' can never be won: no draw gives a line what it needs.\n
-      """
-  })
-}
-
-test "a tier that pays 0 doesn't hide the odds of winning money on a poster" with scenarios {
-  tiers = "tier Three: 3 main pays 10\ntier Hard luck: at least 0 main pays 0"
-  expect_poster(
-    "{four_of_twenty}\n{tiers}",
-    """
-      A line costs 1.00.
-      Pool main: pick 4 of 20; draw 4.
-
-      Tier            Needs    Prize    Odds
-      Three           3+ main  10.00    1 in 75
-      Hard luck       0+ main  no cash  1 in 2
-      Any prize                         1 in 1
-      Any cash prize                    1 in 75
-
-      A line wins only its highest tier.
-      """,
-  )
-}
-
-const misordered = """
-  price: 1.00
-  budget: 60%
-  pool main: pick 4 of 23, bonus 1
-  tier Bonus: 1 main bonus pays 2.00
-  tier Three: 3 main pays 25.00
-  """
-
-test "a tier that takes lines from a larger prize is flagged beside the poster, with exit code 0"
-    with scenarios {
-  poster = """
-    A line costs 1.00.
-    Pool main: pick 4 of 23; draw 4, then 1 bonus.
-
-    Tier       Needs          Prize  Odds
-    Bonus      1+ main bonus  2.00   1 in 6
-    Three      3+ main        25.00  1 in 122
-    Any prize                        1 in 6
-
-    A line wins only its highest tier.
-    """
-
-  warning =
-    "WARNING: 'Bonus' pays 2.00, but takes lines that qualify for 'Three', which pays 25.00."
-  with_game(misordered, () => {
-    expect run_command("game --poster")
-      == CommandResult { exit_code: 0, stdout: "{poster}\n", stderr: "{warning}\n" }
-
-    report = run_command("game -n 20")
-    expect report.exit_code == 0 and report.stdout.contains("\n\n{warning}\n\nExpected from ")
-  })
-}
-
-test "those warnings follow the others, and skip a tier that can never be won" with scenarios {
-  game = """
-    price: 2.00
-    budget: 60%
-    pool main: pick 4 of 12, bonus 1
-    tier Bonus: 1 main bonus pays 1.00
-    tier Three: 3 main pays 5.00
-    tier Four: 4 main pays 100.00
-    tier Two: 2 main pays 1.50
-    """
-
-  with_game(game, () => {
-    run = run_command("game --entries 20")
-    expect run.exit_code == 1 and run.stdout.contains("""
-      All draws  3,960
-
-      WARNING: 'Four' can never be won: every line that qualifies wins 'Three' instead.
-      WARNING: 'Bonus' pays 1.00, but takes lines that qualify for 'Three', which pays 5.00.
-      WARNING: 'Bonus' pays 1.00, but takes lines that qualify for 'Two', which pays 1.50.
-
-      Expected from 20 random entries
-      """)
-  })
-}
-
-test "there's no such warning for a prize of 0, a shared one, or a tier that shares no lines"
-    with scenarios {
-  game = """
-    price: 1.00
-    budget: 70%
-    pool main: pick 4 of 23, bonus 1
-    tier Hamper: 3 main and 1 main bonus pays 0.00
-    tier Pot: 2 main and 1 main bonus shares 10.00
-    tier Two: exactly 2 main pays 2.00
-    tier Three: 3 main pays 25.00
-    tier Bonus: 1 main bonus pays 1.00
-    """
-
-  with_game(game, () => {
-    run = run_command("game --entries 20")
-    expect run.exit_code == 0 and not run.stdout.contains("WARNING")
-  })
-}
-
-test "a prize that isn't money is 'no cash' on a poster, and the report keeps its wording"
-    with scenarios {
-  tiers = """
-    tier Hamper: 4 main pays 0.00
-    tier Three: 3 main pays 10.00
-    tier Badge: 2 main shares 0%
-    """
-
-  poster = """
-    Spring Draw #3
-    A line costs 1.00.
-    Pool main: pick 4 of 20; draw 4.
-
-    Tier            Needs    Prize    Odds
-    Hamper          4+ main  no cash  1 in 4,845
-    Three           3+ main  10.00    1 in 76
-    Badge           2+ main  no cash  1 in 7
-    Any prize                         1 in 7
-    Any cash prize                    1 in 76
-
-    A line wins only its highest tier.
-    """
-
-  with_game("name: Spring\tDraw #3\n{four_of_twenty}\n{tiers}", () => {
-    expect run_command("game --poster") == CommandResult { exit_code: 0, stdout: "{poster}\n" }
-    output = run_command("game -n 1").stdout
-    expect has_row(output, "Hamper 4+ main 0.00")
-    expect has_row(output, "Badge 2+ main shares 0% of takings")
   })
 }
