@@ -1,6 +1,7 @@
 // The games that several tests share.
 
 pub const village: [u8] = embed "../../examples/village.game"
+pub const club: [u8] = embed "../../examples/club.game"
 
 pub const lotto = """
   price: 2
@@ -11,22 +12,6 @@ pub const lotto = """
   tier Five: 5 main pays 1,500
   tier Four: 4 main pays 100
   tier Three: 3 main pays 25
-  """
-
-pub const powerball = """
-  price: 2
-  budget: 50%
-  pool white: pick 5 of 69
-  pool red: pick 1 of 26
-  tier 5+1: 5 white and 1 red shares 34%
-  tier 5: 5 white pays 1,000,000
-  tier 4+1: 4 white and 1 red pays 50,000
-  tier 4: 4 white pays 100
-  tier 3+1: 3 white and 1 red pays 100
-  tier 3: 3 white pays 7
-  tier 2+1: 2 white and 1 red pays 7
-  tier 1+1: 1 white and 1 red pays 4
-  tier 0+1: 1 red pays 4
   """
 
 pub const hall = """

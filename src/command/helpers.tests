@@ -19,3 +19,10 @@ pub fn expect_poster(game: Str, poster: Str) {
       == CommandResult { exit_code: 0, stdout: "{poster}\n" }
   })
 }
+
+// The command prints just this report, and nothing on standard error.
+pub fn expect_report(game: Str, arguments: Str, exit_code: Int, report: Str) {
+  with_game(game, () => {
+    expect run_command(arguments) == CommandResult { exit_code, stdout: "{report}\n" }
+  })
+}

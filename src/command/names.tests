@@ -1,7 +1,7 @@
 // The names of the game, its pools and its tiers: which are refused, and how the others print.
 import server/scenarios { CommandResult, run_command, write_file }
 import ./games { four_of_twenty, lotto }
-import ./helpers { expect_poster, with_game }
+import ./helpers { expect_poster, expect_report, with_game }
 
 test "a tier with a summary row's name is refused" with scenarios {
   tiers = "tier Jackpot: 4 main pays 1,000.00\ntier Three: 3 main pays 10.00"
@@ -59,10 +59,7 @@ test "a tier's name may begin with a summary row's" with scenarios {
     Chance that fixed prizes exceed the takings: 3.233% (1 in 30.93).
     """
 
-  with_game(game, () => {
-    expect run_command("game --entries 20")
-      == CommandResult { exit_code: 0, stdout: "{expected}\n" }
-  })
+  expect_report(game, "game --entries 20", exit_code: 0, report: expected)
 }
 
 test "a tier is refused if a no-break space is all that sets its name apart" with scenarios {

@@ -1,6 +1,6 @@
 // The three lines that a risk adds to the report, and --fewest.
 import server/scenarios { CommandResult, run_command, write_file }
-import ./games { lotto, one_of_ten }
+import ./games { club, lotto, one_of_ten }
 import ./helpers { with_game }
 
 // Checks the lines that a risk adds to the report.
@@ -66,17 +66,7 @@ test "one entry can win several shared prizes, which aren't rounded" with scenar
 }
 
 test "the reserve for a range may be needed at no round number" with scenarios {
-  game = """
-    price: 1.00
-    budget: 50%
-    risk: 1%
-    reserve: 1,250.00
-    pool main: pick 4 of 20
-    tier Jackpot: 4 main pays 1,000.00
-    tier Three: 3 main pays 10.00
-    tier Two: 2 main shares 10%
-    """
-
+  game = club.utf8_lossy()
   expect_ending(game, "game --entries 1000 --fewest 100", exit_code: 1, ending: """
     Chance that all prizes exceed the takings plus the reserve of 1,250.00: 0.5617% (1 in 178).
     Reserve needed for a risk of at most 1% with 100 to 1,000 entries: 1,389.40, at 734 entries.
