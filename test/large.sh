@@ -1,38 +1,17 @@
 #!/bin/sh
 # Runs the built program, $PROGRAM, on games of a real size. The chances that are marked "checked"
 # were also worked out separately, by adding up the entries one at a time in floating point.
-set -e
+set -eu
+. "$(dirname "$0")/helpers.sh"
 
-expect_line() {
-  expected=$1
-  shift
-  code=0
-  "$PROGRAM" "$@" > out || code=$?
-  if [ "$code" != "$expected_code" ] || ! grep -qF -- "$expected" out; then
-    echo "$*: expected '$expected' and exit code $expected_code, but got $code and: $(tail -n 2 out)"
-    exit 1
-  fi
-}
-
-cat > lotto <<'END'
-price: 2
-budget: 50%
-pool main: pick 6 of 49, bonus 1
-tier Six: 6 main shares 20%
-tier Bonus: 5 main and 1 main bonus pays 50,000
-tier Five: 5 main pays 1,500
-tier Four: 4 main pays 100
-tier Three: 3 main pays 25
-END
-
-expected_code=0
-expect_line 'takings: 0.4282% (1 in 233.5).' lotto -n 10000  # checked
-expect_line 'takings: less than 1 in a billion.' lotto -n 9223372036854775807
-expect_line 'which plays 38,760 lines' lotto -n 100 --cover main=20
+write_lotto
+expect_line 0 'takings: 0.4282% (1 in 233.5).' lotto -n 10000  # checked
+expect_line 0 'takings: less than 1 in a billion.' lotto -n 9223372036854775807
+expect_line 0 'which plays 38,760 lines' lotto -n 100 --cover main=20
 
 # An entry with every number is paid the same in any draw: 1 jackpot, and then 6, 252, 13,545 and
 # 246,820 fixed prizes, which come to 8,203,000. The jackpot is 20% of 27,967,632.
-expect_line '13,796,526.40' lotto -n 1 --cover main=49
+expect_line 0 '13,796,526.40' lotto -n 1 --cover main=49
 
 # Most lines win, and some win less than they cost, which is the hardest case for the precision.
 cat > keno <<'END'
@@ -50,19 +29,16 @@ tier Two: 2 keno pays 0.25
 tier None: exactly 0 keno pays 5
 END
 
-expected_code=1
-expect_line 'takings: 19.03% (1 in 5.254).' keno -n 1000  # checked
-expect_line 'takings: 20.13% (1 in 4.968).' keno -n 10000
-expect_line '3,535,316,142,212,174,320' keno -n 10 --cover keno=20
+expect_line 1 'takings: 19.03% (1 in 5.254).' keno -n 1000  # checked
+expect_line 1 'takings: 20.13% (1 in 4.968).' keno -n 10000
+expect_line 1 '3,535,316,142,212,174,320' keno -n 10 --cover keno=20
 
 # Ten is 1 in 8,911,711.18. The game is over its budget, which a poster doesn't check.
-expected_code=0
-expect_line '1 in 8,911,712' keno --poster
+expect_line 0 '1 in 8,911,712' keno --poster
 
 # This chance is exactly 50%, and would take minutes to settle.
 printf 'price: 1\nbudget: 100%%\npool main: pick 1 of 2\ntier Win: 1 main pays 2\n' > coin
-expected_code=0
-expect_line 'takings: between 49.99% and 50.01% (a higher --effort' coin -n 1000001 --effort 5
+expect_line 0 'takings: between 49.99% and 50.01% (a higher --effort' coin -n 1000001 --effort 5
 
 cat > shared <<'END'
 price: 1.00
@@ -76,18 +52,23 @@ tier Four: 4 main pays 25
 tier Three: 3 main pays 5
 END
 
-expected_code=1
-expect_line '20,000 entries: 12,244.00, at 14,031 entries.' shared -n 20000 --fewest 1000
-expect_line ': 12,244.00, at 14,031 entries.' shared -n 9223372036854775807 --fewest 1
+expect_line 1 '20,000 entries: 12,244.00, at 14,031 entries.' shared -n 20000 --fewest 1000
+expect_line 1 ': 12,244.00, at 14,031 entries.' shared -n 9223372036854775807 --fewest 1
 
 # The need is about 10,002,349,611, by the normal distribution, and is far too long a count.
-for case in '0 1 NOT ENOUGH RESERVE.' '10,002,349,611 1 RESERVE NOT SETTLED: allow more effort.' \
-    '11,000,000,000 0 ENOUGH RESERVE.'; do
-  set -- $case
-  printf 'price: 1\nbudget: 200%%\nrisk: 1%%\nreserve: %s\n' "$1" > held
-  printf 'pool main: pick 1 of 2\ntier Win: 1 main pays 2.02\n' >> held
-  expected_code=$2
-  shift 2
-  expect_line '1%: between ' held -n 1000000000000 --effort 1
-  [ "$(tail -n 1 out)" = "$*" ] || { echo "expected '$*', but got: $(tail -n 2 out)"; exit 1; }
-done
+write_coin_with_reserve() {
+  printf 'price: 1\nbudget: 200%%\nrisk: 1%%\nreserve: %s\n' "$1" > coin
+  printf 'pool main: pick 1 of 2\ntier Win: 1 main pays 2.02\n' >> coin
+}
+
+write_coin_with_reserve 0
+expect_line 1 '1%: between ' coin -n 1000000000000 --effort 1
+expect_last_line 'NOT ENOUGH RESERVE.'
+
+write_coin_with_reserve 10,002,349,611
+expect_line 1 '1%: between ' coin -n 1000000000000 --effort 1
+expect_last_line 'RESERVE NOT SETTLED: allow more effort.'
+
+write_coin_with_reserve 11,000,000,000
+expect_line 0 '1%: between ' coin -n 1000000000000 --effort 1
+expect_last_line 'ENOUGH RESERVE.'

@@ -1,17 +1,7 @@
 #!/bin/sh
 # Runs the built program, $PROGRAM, on small draws whose odd pennies make each exact count long.
-set -e
-
-expect_line() {
-  expected=$1
-  shift
-  code=0
-  "$PROGRAM" "$@" > out || code=$?
-  if [ "$code" != "$expected_code" ] || ! grep -qF -- "$expected" out; then
-    echo "$*: expected '$expected' and exit code $expected_code, but got $code and: $(tail -n 2 out)"
-    exit 1
-  fi
-}
+set -eu
+. "$(dirname "$0")/helpers.sh"
 
 cat > odd <<'END'
 price: 5
@@ -27,15 +17,13 @@ END
 
 # The effort runs out on the reserve needed, but the chance of running short settles the verdict.
 sed 's/reserve: 10,000/reserve: 9,500/' odd > thin
-expected_code=1
-expect_line 'NOT ENOUGH RESERVE.' thin -n 150 --fewest 1 --effort 10
-grep -qF 'reserve of 9,500.00: 1.06% (1 in 94.37).' out
-expected_code=0
-expect_line 'ENOUGH RESERVE.' odd -n 110 --effort 1
+expect_line 1 'NOT ENOUGH RESERVE.' thin -n 150 --fewest 1 --effort 10
+expect_text out 'reserve of 9,500.00: 1.06% (1 in 94.37).'
+expect_line 0 'ENOUGH RESERVE.' odd -n 110 --effort 1
 
 # The usual effort finds the reserve needed.
-expect_line '1 to 500 entries: 9,569.92, at 110 entries.' odd -n 500 --fewest 1
-[ "$(tail -n 1 out)" = 'ENOUGH RESERVE.' ]
+expect_line 0 '1 to 500 entries: 9,569.92, at 110 entries.' odd -n 500 --fewest 1
+expect_last_line 'ENOUGH RESERVE.'
 
 # Coarsely rounded prizes need 2,048 bits here. An exact count with that many wouldn't fit in memory.
 cat > steep <<'END'
@@ -49,5 +37,4 @@ tier Two: 2 main pays 2.99
 tier One: 1 main pays 1
 END
 
-expected_code=1
-expect_line 'at most 0.5%: 8,776.96.' steep -n 1000 --effort 20
+expect_line 1 'at most 0.5%: 8,776.96.' steep -n 1000 --effort 20
