@@ -1,7 +1,7 @@
 // The report as a whole, and mistakes in how the command is run. The tests of each subject are in
 // command/.
 import server/scenarios { CommandResult, run_command }
-import ./command/games { hall, lotto, village }
+import ./command/games { four_of_twenty, hall, lotto, village }
 import ./command/helpers { expect_report, has_row, with_game }
 
 const village_report = """
@@ -114,5 +114,17 @@ test "bad input is reported with its place, and exit code 2" with scenarios {
     expect run_command("x -n 100")
       == CommandResult { exit_code: 2, stderr: "prizecheck: \"x\": no such file or folder\n" }
     expect run_command("").exit_code == 2
+  })
+}
+
+test "a mistake in a cover or in a rule is refused before anything is printed" with scenarios {
+  (tier, options, message) = each(
+    ("", "--cover main=3", "--cover main=3: an entry holds from 4 to 20"),
+    ("tier Blank: 0 main pays 1.00\n", "", "game:5: 0 is unclear"),
+  )
+
+  with_game("{four_of_twenty}\ntier Four: 4 main pays 500.00\n{tier}", () => {
+    run = run_command("game --entries 10 {options}")
+    expect run.exit_code == 2 and run.stdout == "" and run.stderr.contains(message)
   })
 }

@@ -21,6 +21,13 @@ expect_line 1 'NOT ENOUGH RESERVE.' thin -n 150 --fewest 1 --effort 10
 expect_text out 'reserve of 9,500.00: 1.06% (1 in 94.37).'
 expect_line 0 'ENOUGH RESERVE.' odd -n 110 --effort 1
 
+# This reserve is so near the need that the same effort can't settle it.
+sed 's/reserve: 10,000/reserve: 9,565/' odd > near
+expect_line 1 'at most 1%: between 9,562.00 and 9,570.00.' near -n 110 --effort 1
+expect_text out 'takings: 6.072% (1 in 16.47).'
+expect_text out '9,565.00: between 0.5803% and 1.03% (a higher --effort may narrow that).'
+expect_last_line 'RESERVE NOT SETTLED: allow more effort.'
+
 # The usual effort finds the reserve needed.
 expect_line 0 '1 to 500 entries: 9,569.92, at 110 entries.' odd -n 500 --fewest 1
 expect_last_line 'ENOUGH RESERVE.'

@@ -1,7 +1,7 @@
 // The expected payout, the budget verdict, and the chance that fixed prizes exceed the takings.
 import server/scenarios { run_command, write_file }
 import ./games { lotto }
-import ./helpers { has_row, with_game }
+import ./helpers { expect_report, has_row, with_game }
 
 // Each of two entries wins one time in three, so somebody wins with a chance of 5/9.
 test "the verdict is exact, whatever the figures round to" with scenarios {
@@ -19,6 +19,43 @@ test "the verdict is exact, whatever the figures round to" with scenarios {
     expect over.exit_code == 1
     expect over.stdout.contains("OVER BUDGET: the expected payout is 0.01 more ")
   })
+}
+
+test "a payout that equals the budget is within it, in a file from Windows" with scenarios {
+  lines = [
+    "\u{FEFF}# Saved on Windows",
+    "",
+    "price: 1.00",
+    "budget: 15.00",
+    "pool main: pick 1 of 3",
+    "tier Win: 1 main pays 1.50",
+  ]
+
+  game = lines.map(line => "{line}\r\n").join("")
+  expected = """
+    A line costs 1.00, and the payout budget is 15.00.
+    Pool main: pick 1 of 3; draw 1.
+
+    Tier  Needs    Prize
+    Win   1+ main  1.50
+
+    Odds for one line, which wins only its highest tier (rounded against the player)
+    Tier       Draws  Exact chance       Odds
+    Win            1           1/3  1 in 3.00
+    Any prize      1           1/3  1 in 3.00
+    No prize       2           2/3  1 in 1.50
+    All draws      3
+
+    Expected from 30 random entries, with takings of 30.00 (payouts are rounded up)
+    Tier   Winning lines  Payout  Of takings
+    Win               10   15.00      50.00%
+    Total                  15.00      50.00%
+
+    WITHIN BUDGET: the expected payout leaves 0.00 of the budget of 15.00.
+    Chance that fixed prizes exceed the takings: 0.004434% (1 in 22,557).
+    """
+
+  expect_report(game, "game --entries 30", exit_code: 0, report: expected)
 }
 
 test "a free draw has no takings" with scenarios {

@@ -58,6 +58,67 @@ test "an entry of eight numbers plays 28 lines" with scenarios {
   })
 }
 
+test "an entry may cover extra numbers in two pools" with scenarios {
+  game = """
+    name: Star Draw
+    price: 0.50
+    budget: 60%
+    pool main: pick 3 of 10
+    pool star: pick 1 of 4
+    tier Top: 3 main and 1 star shares 25%
+    tier Three: 3 main pays 12.00
+    tier Two and star: exactly 2 main and 1 star pays 2.50
+    """
+
+  expected = """
+    Star Draw
+    A line costs 0.50, and the payout budget is 60% of takings.
+    Pool main: pick 3 of 10; draw 3.
+    Pool star: pick 1 of 4; draw 1.
+
+    Tier          Needs                       Prize
+    Top           3+ main and 1+ star         shares 25% of takings
+    Three         3+ main                     12.00
+    Two and star  exactly 2 main and 1+ star  2.50
+
+    Odds for one line, which wins only its highest tier (rounded against the player)
+    Tier          Draws  Exact chance         Odds
+    Top               1         1/480  1 in 480.00
+    Three             3         1/160  1 in 160.00
+    Two and star     21         7/160   1 in 22.86
+    Any prize        25          5/96   1 in 19.20
+    No prize        455         91/96    1 in 1.05
+    All draws       480
+
+    Odds for an entry of 4 main and 2 star numbers, which plays 8 lines
+    Tier          Best in draws  Odds as best  Won in draws  Odds of winning  Average lines
+    Top                       8    1 in 60.00             8       1 in 60.00           1/60
+    Three                     8    1 in 60.00            16       1 in 30.00           1/20
+    Two and star             72     1 in 6.67            80        1 in 6.00           7/20
+    Any prize                88     1 in 5.46
+    No prize                392     1 in 1.22
+    All draws               480
+
+    Winning lines in each tier for that entry
+    Entry matches   Draws  Top  Three  Two and star
+    3 main, 1 star      8    1      1             3
+    3 main, 0 star      8    0      2             0
+    2 main, 1 star     72    0      0             2
+
+    Expected from 12 random entries, with takings of 48.00 (payouts are rounded up)
+    Tier          Winning lines  Payout  Of takings
+    Top                     0.2    2.20       4.57%
+    Three                   0.6    7.20      15.00%
+    Two and star            4.2   10.50      21.88%
+    Total                         19.90      41.45%
+
+    WITHIN BUDGET: the expected payout leaves 8.90 of the budget of 28.80.
+    Chance that fixed prizes exceed the takings: 4.759% (1 in 21.01).
+    """
+
+  expect_report(game, "game -n 12 --cover star=2 --cover main=4", exit_code: 0, report: expected)
+}
+
 test "a tier that pays 0 doesn't hide the odds of winning money" with scenarios {
   game = """
     price: 1.00

@@ -1,7 +1,7 @@
 // The three lines that a risk adds to the report, and --fewest.
 import server/scenarios { CommandResult, run_command, write_file }
 import ./games { club, lotto, one_of_ten }
-import ./helpers { with_game }
+import ./helpers { expect_report, with_game }
 
 // Checks the lines that a risk adds to the report.
 fn expect_ending(game: Str, arguments: Str, exit_code: Int, ending: Str) {
@@ -46,6 +46,50 @@ test "a chance that equals the risk is within it, and so is a cost that equals t
     """)
 }
 
+test "both chances are 100% when even the least prizes cost too much" with scenarios {
+  game = """
+    price: 1.00
+    budget: 200%
+    risk: 1 in 2
+    reserve: 0.03
+    pool main: pick 1 of 2
+    tier Win: 1 main pays 2.00
+    tier Miss: exactly 0 main pays 1.01
+    """
+
+  expected = """
+    A line costs 1.00, and the payout budget is 200% of takings.
+    Pool main: pick 1 of 2; draw 1.
+
+    Tier  Needs           Prize
+    Win   1+ main         2.00
+    Miss  exactly 0 main  1.01
+
+    Odds for one line, which wins only its highest tier (rounded against the player)
+    Tier       Draws  Exact chance       Odds
+    Win            1           1/2  1 in 2.00
+    Miss           1           1/2  1 in 2.00
+    Any prize      2             1  1 in 1.00
+    No prize       0             0      never
+    All draws      2
+
+    Expected from 4 random entries, with takings of 4.00 (payouts are rounded up)
+    Tier   Winning lines  Payout  Of takings
+    Win                2    4.00     100.00%
+    Miss               2    2.02      50.50%
+    Total                   6.02     150.50%
+
+    WITHIN BUDGET: the expected payout leaves 1.98 of the budget of 8.00.
+    Chance that fixed prizes exceed the takings: 100%, since every entry wins more in fixed prizes than it costs.
+
+    Chance that all prizes exceed the takings plus the reserve of 0.03: 100%.
+    Reserve needed for a risk of at most 1 in 2: 2.02.
+    NOT ENOUGH RESERVE.
+    """
+
+  expect_report(game, "game --entries 4", exit_code: 1, report: expected)
+}
+
 test "one entry can win several shared prizes, which aren't rounded" with scenarios {
   game = """
     price: 0.50
@@ -72,6 +116,49 @@ test "the reserve for a range may be needed at no round number" with scenarios {
     Reserve needed for a risk of at most 1% with 100 to 1,000 entries: 1,389.40, at 734 entries.
     NOT ENOUGH RESERVE.
     """)
+}
+
+test "a share above 100% needs its largest reserve at the most entries" with scenarios {
+  game = """
+    price: 1.00
+    budget: 100%
+    risk: 5%
+    pool main: pick 1 of 2
+    tier Win: 1 main shares 120%
+    tier Miss: exactly 0 main pays 0.10
+    """
+
+  expected = """
+    A line costs 1.00, and the payout budget is 100% of takings.
+    Pool main: pick 1 of 2; draw 1.
+
+    Tier  Needs           Prize
+    Win   1+ main         shares 120% of takings
+    Miss  exactly 0 main  0.10
+
+    Odds for one line, which wins only its highest tier (rounded against the player)
+    Tier       Draws  Exact chance       Odds
+    Win            1           1/2  1 in 2.00
+    Miss           1           1/2  1 in 2.00
+    Any prize      2             1  1 in 1.00
+    No prize       0             0      never
+    All draws      2
+
+    Expected from 20 random entries, with takings of 20.00 (payouts are rounded up)
+    Tier   Winning lines  Payout  Of takings
+    Win               10   24.00     120.00%
+    Miss              10    1.00       5.00%
+    Total                  25.00     125.00%
+
+    OVER BUDGET: the expected payout is 5.00 more than the budget of 20.00.
+    Chance that fixed prizes exceed the takings: none, since no entry can win more in fixed prizes than it costs.
+
+    Chance that all prizes exceed the takings plus the reserve of 0.00: more than 99.99%.
+    Reserve needed for a risk of at most 5% with 15 to 20 entries: 5.40, at 20 entries.
+    NOT ENOUGH RESERVE.
+    """
+
+  expect_report(game, "game --entries 20 --fewest 15", exit_code: 1, report: expected)
 }
 
 test "a risk of 0 needs the worst case, and a tie goes to the fewest entries" with scenarios {

@@ -31,6 +31,41 @@ test "a tier that can never be won is flagged beside the poster, with exit code 
   })
 }
 
+test "so is one that asks for more matches than a line has numbers" with scenarios {
+  game = """
+    name: Keno Night
+    price: 1.00
+    budget: 70%
+    pool keno: pick 4 of 80, draw 20
+    tier Five: 5 keno pays 500.00
+    tier Four: 4 keno pays 100.00
+    tier Three: 3 keno pays 4.00
+    tier Blank: exactly 0 keno shares 0.00
+    """
+
+  poster = """
+    Keno Night
+    A line costs 1.00.
+    Pool keno: pick 4 of 80; draw 20.
+
+    Tier            Needs           Prize    Odds
+    Five            5+ keno         500.00   never
+    Four            4+ keno         100.00   1 in 327
+    Three           3+ keno         4.00     1 in 24
+    Blank           exactly 0 keno  no cash  1 in 4
+    Any prize                                1 in 3
+    Any cash prize                           1 in 22
+
+    A line wins only its highest tier.
+    """
+
+  warning = "WARNING: 'Five' can never be won: no draw gives a line what it needs."
+  with_game(game, () => {
+    expect run_command("game --poster")
+      == CommandResult { exit_code: 1, stdout: "{poster}\n", stderr: "{warning}\n" }
+  })
+}
+
 const misordered = """
   price: 1.00
   budget: 60%
