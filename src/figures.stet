@@ -95,11 +95,11 @@ fn four_digits(value: Fraction, rounding: Round) -> Figure {
 }
 
 // A chance of harm that's neither 0 nor 1.
-pub type RiskFigure = tiny | near_certain | about(percent: Figure, one_in: Figure)
+pub type ChanceFigure = tiny | near_certain | about(percent: Figure, one_in: Figure)
 
 // Whether what it says is true of this chance. A figure never makes the chance look smaller, and
 // is never rounded up to 100%.
-pub spec fn RiskFigure.describes(self, chance: Ratio) -> Bool {
+pub spec fn ChanceFigure.describes(self, chance: Ratio) -> Bool {
   match self {
     :tiny => not Ratio { top: 1, bottom: 1_000_000_000 }.at_most(chance)
     :near_certain => not chance.at_most(Ratio { top: 9999, bottom: 10_000 })
@@ -111,7 +111,7 @@ pub spec fn RiskFigure.describes(self, chance: Ratio) -> Bool {
   }
 }
 
-fn RiskFigure.of(chance: Fraction) -> RiskFigure {
+fn ChanceFigure.of(chance: Fraction) -> ChanceFigure {
   claim result.describes(chance.value())
 
   if not Fraction.of_ints(1, 1_000_000_000).is_at_most(chance) { return :tiny }
@@ -122,32 +122,32 @@ fn RiskFigure.of(chance: Fraction) -> RiskFigure {
 }
 
 // Returns none unless the bounds are close enough to tell.
-pub fn RiskFigure.agreed(close: Bounds) -> RiskFigure? {
+pub fn ChanceFigure.agreed(close: Bounds) -> ChanceFigure? {
   claim every chance: Ratio {
     if result is some(figure) and close.hold(chance) { figure.describes(chance) }
   } by {
     if result is some(agreed) and close.hold(chance) { describes_in_between(agreed, close, chance) }
   }
 
-  close.agreed(chance => RiskFigure.of(chance))
+  close.agreed(chance => ChanceFigure.of(chance))
 }
 
-// Two percentages, for a chance whose bounds aren't close enough to give a RiskFigure.
-pub data RiskRange { low: Figure, high: Figure }
+// Two percentages, for a chance whose bounds aren't close enough to give a ChanceFigure.
+pub data ChanceRange { low: Figure, high: Figure }
 
-pub spec fn RiskRange.holds(self, chance: Ratio) -> Bool {
+pub spec fn ChanceRange.holds(self, chance: Ratio) -> Bool {
   percent = Ratio { ..chance, top: 100 * chance.top }
   @low.value().at_most(percent) and percent.at_most(@high.value())
 }
 
-pub fn RiskRange.of(close: Bounds) -> RiskRange {
+pub fn ChanceRange.of(close: Bounds) -> ChanceRange {
   claim every chance: Ratio {
     if close.hold(chance) and 0 <= chance.top <= chance.bottom { result.holds(chance) }
   }
 
   known = close.narrowed(Bounds.any_chance())
-  low = if RiskFigure.of(known.low) is :tiny { Fraction.of_ints(0, 1) } else { known.low }
-  RiskRange { low: percentage(low, :floor), high: percentage(known.high, :ceiling) }
+  low = if ChanceFigure.of(known.low) is :tiny { Fraction.of_ints(0, 1) } else { known.low }
+  ChanceRange { low: percentage(low, :floor), high: percentage(known.high, :ceiling) }
 }
 
 fn percentage(chance: Fraction, rounding: Round) -> Figure {
@@ -156,9 +156,9 @@ fn percentage(chance: Fraction, rounding: Round) -> Figure {
   four_digits(chance.mul(Fraction.of_ints(100, 1)), rounding)
 }
 
-pub fn RiskRange.text(self) -> Text { "between {@low.short_text()}% and {@high.short_text()}%" }
+pub fn ChanceRange.text(self) -> Text { "between {@low.short_text()}% and {@high.short_text()}%" }
 
-pub fn RiskFigure.text(self) -> Text {
+pub fn ChanceFigure.text(self) -> Text {
   match self {
     :tiny => "less than 1 in a billion"
     :near_certain => "more than 99.99%"
@@ -222,14 +222,17 @@ expect whole_winning_odds(Fraction.of_ints(3, 3)) == "1 in 1"
 expect whole_winning_odds(Fraction.of_ints(99_999, 100_000)) == "1 in 2"
 expect whole_winning_odds(Fraction.of_ints(3, 10_000)) == "1 in 3,334"
 expect losing_odds(Fraction.of_ints(99_999, 100_000)) == "1 in 1.00"
-expect RiskFigure.of(Fraction.of_ints(1, 3)).text() == "33.34% (1 in 3)"
-expect RiskFigure.of(Fraction.of_ints(3, 10_000)).text() == "0.03% (1 in 3,333)"
-expect RiskFigure.of(Fraction.of_ints(1, 1_000_000_001)).text() == "less than 1 in a billion"
-expect RiskFigure.of(Fraction.of_ints(1, 1_000_000_000)).text() == "0.0000001% (1 in 1,000,000,000)"
-expect RiskFigure.of(Fraction.of_ints(9999, 10_000)).text() == "99.99% (1 in 1)"
-expect RiskFigure.of(Fraction.of_ints(99_991, 100_000)).text() == "more than 99.99%"
+expect ChanceFigure.of(Fraction.of_ints(1, 3)).text() == "33.34% (1 in 3)"
+expect ChanceFigure.of(Fraction.of_ints(3, 10_000)).text() == "0.03% (1 in 3,333)"
+expect ChanceFigure.of(Fraction.of_ints(1, 1_000_000_001)).text() == "less than 1 in a billion"
 
-expect RiskRange.of(Bounds { low: Fraction.of_ints(1, 3), high: Fraction.of_ints(2, 3) }).text()
+expect ChanceFigure.of(Fraction.of_ints(1, 1_000_000_000)).text()
+  == "0.0000001% (1 in 1,000,000,000)"
+
+expect ChanceFigure.of(Fraction.of_ints(9999, 10_000)).text() == "99.99% (1 in 1)"
+expect ChanceFigure.of(Fraction.of_ints(99_991, 100_000)).text() == "more than 99.99%"
+
+expect ChanceRange.of(Bounds { low: Fraction.of_ints(1, 3), high: Fraction.of_ints(2, 3) }).text()
   == "between 33.33% and 66.67%"
 
 test "a figure's text has all its digits, and its point in the right place" (

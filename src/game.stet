@@ -26,10 +26,12 @@ pub spec fn Hits.value(self) -> Matched { Matched { main: @main, bonus: @bonus }
 pub spec fn values_of(hits: [Hits]) -> [Matched] { hits.map(in_pool => in_pool.value()) }
 
 pub type Ball = main | bonus
-pub type Need = at_least(Int) | exactly(Int)
+
+// How many of those balls a rule asks for.
+pub type HitCount = at_least(Int) | exactly(Int)
 
 // `pool` is a position in the game's pools.
-pub data Condition { pool: Size, ball: Ball, need: Need }
+pub data Condition { pool: Size, ball: Ball, count: HitCount }
 pub data Tier { name: Text, conditions: List<Condition>, prize: Prize }
 
 // The largest chance of running short that the charity accepts.
@@ -68,7 +70,7 @@ fn Condition.is_met(self, hits: [Hits]) -> Bool {
     :bonus => hits[@pool].bonus
   }
 
-  match @need {
+  match @count {
     :at_least(count) => matched >= count
     :exactly(count) => matched == count
   }
@@ -118,9 +120,9 @@ pub fn Game.pays_money(self, tier: Tier) -> Bool {
 pub fn Game.has_cashless_tier(self) -> Bool { @tiers.any(tier => not @pays_money(tier)) }
 
 test "a line wins the first tier that it qualifies for" {
-  three = Condition { pool: 0, ball: :main, need: :at_least(3) }
-  bonus = Condition { pool: 0, ball: :bonus, need: :at_least(1) }
-  nothing = Condition { pool: 0, ball: :main, need: :exactly(0) }
+  three = Condition { pool: 0, ball: :main, count: :at_least(3) }
+  bonus = Condition { pool: 0, ball: :bonus, count: :at_least(1) }
+  nothing = Condition { pool: 0, ball: :main, count: :exactly(0) }
   game = Game {
     name: none,
     price: 1,

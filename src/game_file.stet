@@ -2,7 +2,7 @@
 // describes the format.
 import unicode
 import ./game {
-  Amount, Ball, Condition, FourPlaces, Game, Money, Need, Pool, Prize, RiskLimit, RiskOdds,
+  Amount, Ball, Condition, FourPlaces, Game, HitCount, Money, Pool, Prize, RiskLimit, RiskOdds,
   RiskPercent, Tier, TwoPlaces,
 }
 
@@ -12,7 +12,7 @@ pub data Mistake { line: Int?, message: Text }
 type BadLine { message: Text }
 
 // Whether a reserve's line is a mistake depends on the lines after it, so its number is kept.
-type Reserve { sum: Money, line: Int }
+type ReserveLine { sum: Money, line: Int }
 
 // What the lines so far have said.
 type Draft {
@@ -20,7 +20,7 @@ type Draft {
   price: Money? = none,
   budget: Amount? = none,
   risk: RiskLimit? = none,
-  reserve: Reserve? = none,
+  reserve: ReserveLine? = none,
   pools: List<Pool> = [],
   tiers: List<Tier> = [],
   tier_names: Set<Text> = Set(),  // as they're seen in print
@@ -81,7 +81,7 @@ fn Draft.add_line(edit self, line: Str, number: Int) {
     ["budget"] => set_once(edit @budget, "budget", parse_amount(value))
     ["risk"] => set_once(edit @risk, "risk", parse_risk(value))
     ["reserve"] =>
-      set_once(edit @reserve, "reserve", Reserve { sum: parse_money(value), line: number })
+      set_once(edit @reserve, "reserve", ReserveLine { sum: parse_money(value), line: number })
     ["pool", name] => {
       if name == "and" {
         fail bad_line("a pool can't be named 'and', which joins a rule's conditions")
@@ -198,7 +198,7 @@ fn parse_condition(words: [Str], pools: [Pool]) -> Condition {
   }
 }
 
-fn condition_on(words: [Str], need: Need, pools: [Pool]) -> Condition {
+fn condition_on(words: [Str], count: HitCount, pools: [Pool]) -> Condition {
   ball: Ball = match words {
     [_] => :main
     [_, "bonus"] => :bonus
@@ -213,7 +213,7 @@ fn condition_on(words: [Str], need: Need, pools: [Pool]) -> Condition {
     fail bad_line("no pool above this line is named '{words[0]}'")
   }
 
-  Condition { pool, ball, need }
+  Condition { pool, ball, count }
 }
 
 const condition_help = "expected a rule such as '4 main' or 'exactly 5 main and 1 main bonus'"

@@ -31,22 +31,22 @@ test "every part of a game is read" {
       Tier {
         name: "Top prize",
         conditions: [
-          Condition { pool: 0, ball: :main, need: :at_least(6) },
-          Condition { pool: 1, ball: :main, need: :at_least(0) },
+          Condition { pool: 0, ball: :main, count: :at_least(6) },
+          Condition { pool: 1, ball: :main, count: :at_least(0) },
         ],
         prize: :shared(:money(10_000)),
       },
       Tier {
         name: "Second",
         conditions: [
-          Condition { pool: 0, ball: :main, need: :at_least(5) },
-          Condition { pool: 0, ball: :bonus, need: :at_least(1) },
+          Condition { pool: 0, ball: :main, count: :at_least(5) },
+          Condition { pool: 0, ball: :bonus, count: :at_least(1) },
         ],
         prize: :shared(:of_takings(20)),
       },
       Tier {
         name: "Nothing",
-        conditions: [Condition { pool: 1, ball: :main, need: :exactly(0) }],
+        conditions: [Condition { pool: 1, ball: :main, count: :exactly(0) }],
         prize: :fixed(1000.50),
       },
     ],

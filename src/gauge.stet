@@ -100,7 +100,7 @@ pub fn Gauge.shows(edit self, finding: Finding, reserve: Integer, edit effort: E
     }
     :rough => rough.chance_above(@prizes, @entries, sold, funds, edit effort)
     :rounded(smaller, _) if finding is :too_small => {
-      proof paying.dearer_wins_are_riskier(
+      proof paying.dearer_wins_exceed_more_often(
         @prizes.wins,
         smaller.prizes.wins,
         @entries,
@@ -111,7 +111,7 @@ pub fn Gauge.shows(edit self, finding: Finding, reserve: Integer, edit effort: E
       smaller.chance_above(sold, funds, edit effort)
     }
     :rounded(_, larger) => {
-      proof paying.dearer_wins_are_riskier(
+      proof paying.dearer_wins_exceed_more_often(
         larger.prizes.wins,
         @prizes.wins,
         @entries,

@@ -86,7 +86,7 @@ pub spec fn is_line(numbers: [List<Bool>], pools: [Pool]) -> Bool {
 pub spec fn meets(condition: Condition, matched: [Matched]) -> Bool {
   in_pool = matched.get(condition.pool) else return false
   count = if condition.ball == :main { in_pool.main } else { in_pool.bonus }
-  match condition.need {
+  match condition.count {
     :at_least(least) => count >= least
     :exactly(exact) => count == exact
   }

@@ -16,7 +16,7 @@ import ./game_file
 import ./odds
 import ./prizes { Prizes }
 import ./report
-import ./reserve { Held, Sales }
+import ./reserve { Reserve, Sales }
 import ./shortfall
 
 // Works out the exact odds of each prize tier in a number-drawing game, and checks the prizes
@@ -126,7 +126,7 @@ fn print_report(options: Options) -> u8 {
   forecast = Forecast.new(game, entry, entries)
   is_within_budget = forecast.is_within_budget()
   print("\n" + report.payouts(game, entry, forecast))
-  print("\n" + report.verdict(forecast, is_within_budget))
+  print("\n" + report.budget_verdict(forecast, is_within_budget))
 
   // This can take far longer than the rest, which has all been printed by now.
   risk = shortfall.risk(game, entry, entries)
@@ -155,12 +155,12 @@ fn check_reserve(
   print("\n" + chance_line)
 
   sales = Sales { fewest: options.fewest else entries, most: entries }
-  held = Held { reserve: Integer.from_int(game.reserve.units), chance }
+  set_aside = Reserve { sum: Integer.from_int(game.reserve.units), short_chance: chance }
   var effort = Effort.new(level)
-  needed = reserve.needed(prizes, risk.chance(), sales, held, edit effort)
+  needed = reserve.needed(prizes, risk.chance(), sales, set_aside, edit effort)
   print(report.reserve_needed(needed, risk, if options.fewest is none { none } else { sales }))
 
-  verdict = needed.verdict(held.reserve)
+  verdict = needed.verdict(set_aside.sum)
   print(report.reserve_verdict(verdict))
   verdict == :enough
 }

@@ -41,7 +41,7 @@ pub fn qualifies(tier: Tier, line: [List<Int>], draw: [Drawn]) -> Bool {
     drawn = draw[condition.pool]
     balls = if condition.ball == :main { drawn.main } else { drawn.bonus }
     matched = line[condition.pool].count(number => balls.has(number))
-    match condition.need {
+    match condition.count {
       :at_least(count) => matched >= count
       :exactly(count) => matched == count
     }
@@ -245,7 +245,7 @@ fn amount_text(amount: Amount) -> Text {
 
 fn condition_text(condition: Condition, pools: [Pool]) -> Text {
   ball: Text = if condition.ball == :bonus { " bonus" } else { "" }
-  match condition.need {
+  match condition.count {
     :at_least(count) => "at least {count} {pools[condition.pool].name}{ball}"
     :exactly(count) => "exactly {count} {pools[condition.pool].name}{ball}"
   }
@@ -277,7 +277,7 @@ fn ConditionSeed.condition(self, pools: [Pool]) -> Condition {
   Condition {
     pool,
     ball: if @is_bonus { :bonus } else { :main },
-    need: if @is_exact { :exactly(count) } else { :at_least(count) },
+    count: if @is_exact { :exactly(count) } else { :at_least(count) },
   }
 }
 

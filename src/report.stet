@@ -5,7 +5,7 @@ import ./bounds { Bounds }
 import ./budget { Cost, EntryCount, Forecast }
 import ./effort { Effort, Level }
 import ./entry { Entry }
-import ./figures { Figure, RiskFigure, RiskRange }
+import ./figures { Figure, ChanceFigure, ChanceRange }
 import ./fraction { Fraction }
 import ./game { Amount, Condition, Game, Hits, Money, Pool, Prize, RiskLimit, Tier }
 import ./odds { LineOdds, Misorder, Unwinnable }
@@ -31,14 +31,14 @@ fn prize(paid: Prize) -> Text {
   }
 }
 
-fn condition(needed: Condition, pools: [Pool]) -> Text {
-  count: Text = match needed.need {
+fn condition_text(condition: Condition, pools: [Pool]) -> Text {
+  count: Text = match condition.count {
     :at_least(least) => "{least}+"
     :exactly(exact) => "exactly {exact}"
   }
 
-  pool = pools[needed.pool].name
-  match needed.ball {
+  pool = pools[condition.pool].name
+  match condition.ball {
     :main => "{count} {pool}"
     :bonus => "{count} {pool} bonus"
   }
@@ -67,15 +67,15 @@ fn heading(game: Game, take terms: Text) -> Text {
   plain_lines(lines + game.pools.map(pool => pool_line(pool)))
 }
 
-fn needs(tier: Tier, pools: [Pool]) -> Text {
-  tier.conditions.map(needed => condition(needed, pools)).join(" and ")
+fn rule_text(tier: Tier, pools: [Pool]) -> Text {
+  tier.conditions.map(condition => condition_text(condition, pools)).join(" and ")
 }
 
 // Says back what the file was understood to mean.
 pub fn summary(game: Game) -> Text {
   var rows: List<List<Text>> = [["Tier", "Needs", "Prize"]]
   for tier in game.tiers {
-    rows.push([tier.name, needs(tier, game.pools), prize(tier.prize)])
+    rows.push([tier.name, rule_text(tier, game.pools), prize(tier.prize)])
   }
 
   terms = "A line costs {money(game.price)}, and the payout budget is {amount(game.budget)}."
@@ -124,7 +124,7 @@ pub fn poster(game: Game, line: LineOdds) -> Text {
   for position, tier in game.tiers {
     paid: Text = if game.pays_money(tier) { prize(tier.prize) } else { "no cash" }
     tier_odds = poster_odds(line.draws.by_tier[position], line)
-    rows.push([tier.name, needs(tier, game.pools), paid, tier_odds])
+    rows.push([tier.name, rule_text(tier, game.pools), paid, tier_odds])
   }
 
   for overall in overall_wins(game, line) {
@@ -267,7 +267,7 @@ fn scaled_payout(costs: [Cost], forecast: Forecast, scale: Fraction) -> Figure {
   )
 }
 
-pub fn verdict(forecast: Forecast, is_within: Bool) -> Text {
+pub fn budget_verdict(forecast: Forecast, is_within: Bool) -> Text {
   limit = figures.exact_money(forecast.budget)
   if is_within {
     "WITHIN BUDGET: the expected payout leaves {spare(forecast).text()} of the budget of {limit}.\n"
@@ -298,15 +298,15 @@ pub fn shortfall_chance(risk: Risk, level: Level) -> Text {
   chance: Text = match risk {
     :impossible => "none, since no entry can win more in fixed prizes than it costs"
     :certain => "100%, since every entry wins more in fixed prizes than it costs"
-    :possible(stakes) => risk_answer(stakes, edit effort).text()
+    :possible(stakes) => chance_answer(stakes, edit effort).text()
   }
 
   "Chance that fixed prizes exceed the takings: {chance}.\n"
 }
 
-type RiskAnswer = settled(RiskFigure) | unsettled(RiskRange)
+type ChanceAnswer = settled(ChanceFigure) | unsettled(ChanceRange)
 
-fn risk_answer(stakes: Stakes, edit effort: Effort) -> RiskAnswer {
+fn chance_answer(stakes: Stakes, edit effort: Effort) -> ChanceAnswer {
   claim if result is :settled(figure) { figure.describes(stakes.chance()) }
   claim if result is :unsettled(range) and 0 <= stakes.chance().top <= stakes.chance().bottom {
     range.holds(stakes.chance())
@@ -315,18 +315,18 @@ fn risk_answer(stakes: Stakes, edit effort: Effort) -> RiskAnswer {
   // A range is never given while there's effort left to narrow it.
   claim if result is :unsettled(_) { effort.is_spent() }
 
-  RiskAnswer.of(stakes.narrow(edit effort, known => RiskFigure.agreed(known) is not none))
+  ChanceAnswer.of(stakes.narrow(edit effort, known => ChanceFigure.agreed(known) is not none))
 }
 
-fn RiskAnswer.of(close: Bounds) -> RiskAnswer {
-  if RiskFigure.agreed(close) is some(figure) {
+fn ChanceAnswer.of(close: Bounds) -> ChanceAnswer {
+  if ChanceFigure.agreed(close) is some(figure) {
     :settled(figure)
   } else {
-    :unsettled(RiskRange.of(close))
+    :unsettled(ChanceRange.of(close))
   }
 }
 
-fn RiskAnswer.text(self) -> Text {
+fn ChanceAnswer.text(self) -> Text {
   match self {
     :settled(figure) => figure.text()
     :unsettled(range) => "{range.text()} (a higher --effort may narrow that)"
@@ -354,7 +354,7 @@ pub fn running_short_chance(
   ("{label}: {chance}.\n", known)
 }
 
-type ShortAnswer = impossible | certain | possible(RiskAnswer)
+type ShortAnswer = impossible | certain | possible(ChanceAnswer)
 
 spec fn ShortAnswer.describes(self, chance: Ratio) -> Bool {
   match self {
@@ -388,13 +388,13 @@ fn short_answer(
 
   pennies = Integer.from_int(reserve.units)
   chance = running_short.chance(prizes, entries, pennies, edit effort, known => {
-    RiskFigure.agreed(known) is not none
+    ChanceFigure.agreed(known) is not none
   })
 
   match chance {
     :impossible => (:impossible, Bounds.exact(Fraction.of_ints(0, 1)))
     :certain => (:certain, Bounds.exact(Fraction.of_ints(1, 1)))
-    :bounded(close) => (:possible(RiskAnswer.of(close)), close)
+    :bounded(close) => (:possible(ChanceAnswer.of(close)), close)
   }
 }
 

@@ -423,7 +423,7 @@ test "the chance of a shortfall comes to an end, whatever the prizes and the num
   entry = Entry.new(game, model.held_numbers(game, extra))
   :possible(stakes) = shortfall.risk(game, entry, entries) else return
   var effort = Effort.of_words(work: 20_000, memory: 20_000)
-  _ = risk_answer(stakes, edit effort)
+  _ = chance_answer(stakes, edit effort)
 }
 
 // Eleven entries win more than they paid just when most of them win, which is half the time.
@@ -432,9 +432,9 @@ test "a chance is given as a range when the work or the memory runs out" {
   :possible(stakes) = shortfall.risk(game, Entry.new(game, [1]), 11) else panic("it's possible")
   (work, memory) = each((1, 10_000), (10_000, 1))
   var little = Effort.of_words(work, memory), enough = Effort.of_words(10_000, 10_000)
-  expect risk_answer(stakes, edit little) is :unsettled(range)
+  expect chance_answer(stakes, edit little) is :unsettled(range)
     and range.text() == "between 0% and 100%"
-  expect risk_answer(stakes, edit enough) is :settled(figure) and figure.text() == "50% (1 in 2)"
+  expect chance_answer(stakes, edit enough) is :settled(figure) and figure.text() == "50% (1 in 2)"
 }
 
 test "the reserve's figures come to an end, whatever the sums and the number of entries" (
@@ -451,8 +451,8 @@ test "the reserve's figures come to an end, whatever the sums and the number of 
   var for_chance = Effort.of_words(work: 300_000, memory: 20_000)
   var for_reserve = Effort.of_words(work: 300_000, memory: 20_000)
   (_, chance) = short_answer(prizes, sales.most, sums.1, edit for_chance)
-  held = reserve.Held { reserve: Integer.from_int(sums.1.units), chance }
-  needed = reserve.needed(prizes, risk.chance(), sales, held, edit for_reserve)
+  set_aside = reserve.Reserve { sum: Integer.from_int(sums.1.units), short_chance: chance }
+  needed = reserve.needed(prizes, risk.chance(), sales, set_aside, edit for_reserve)
   _ = reserve_needed(needed, risk, sales)
 }
 

@@ -105,15 +105,15 @@ fn goes_first(a: Span, b: Span) -> Bool {
   order > 0 or (order == 0 and a.first < b.first)
 }
 
-// So many entries need at least this sum.
-type Need { sum: Integer, at: EntryCount }
+// The largest need that has been shown: so many entries need at least this sum.
+type Peak { sum: Integer, at: EntryCount }
 
-// The most that this many entries could need without taking this need's place.
-fn Need.allows(self, entries: EntryCount) -> Integer {
+// The most that this many entries could need without becoming the peak.
+fn Peak.allows(self, entries: EntryCount) -> Integer {
   if entries < @at { @sum.sub_int(1) } else { @sum }
 }
 
-fn Need.outranks(self, span: Span) -> Bool { span.high.compare(@allows(span.first)) <= 0 }
+fn Peak.outranks(self, span: Span) -> Bool { span.high.compare(@allows(span.first)) <= 0 }
 
 // `long_from` is the fewest entries whose count has turned out to be long. `bits` is the precision
 // of an exact count, and of one in the finest unit, which is a cheap way to find what it needs.
@@ -122,58 +122,58 @@ type Search {
   prizes: Prizes,
   risk: Fraction,
   sales: Sales,
-  largest: Need,
+  peak: Peak,
   bits: Size = bounds.first_bits,
   coarse_bits: Size = bounds.first_bits,
   long_from: EntryCount = Int.max_value(),
 }
-  claim @risk.top.value() >= 0 and @sales.fewest <= @largest.at <= @sales.most
-  claim if @largest.sum.value() == 0 {
-    @largest.at == @sales.fewest
+  claim @risk.top.value() >= 0 and @sales.fewest <= @peak.at <= @sales.most
+  claim if @peak.sum.value() == 0 {
+    @peak.at == @sales.fewest
   } else {
-    @largest.sum.value() > 0
-      and not is_enough(@prizes, @risk, @largest.at, @largest.sum.value() - 1)
+    @peak.sum.value() > 0 and not is_enough(@prizes, @risk, @peak.at, @peak.sum.value() - 1)
   }
 
 // The reserve that's held back, and what's known of the chance that it runs short with the most
 // entries.
-pub data Held { reserve: Integer, chance: Bounds } where not reserve.negative
+pub data Reserve { sum: Integer, short_chance: Bounds } where not sum.negative
 
 pub fn needed(
   prizes: Prizes,
   risk: Fraction,
   sales: Sales,
-  held: Held,
+  set_aside: Reserve,
   edit effort: Effort,
 ) -> Needed {
   require not risk.top.negative
-  proved require held.chance.hold(prizes.short_chance(sales.most, held.reserve.value()))
+  proved require set_aside.short_chance.hold(prizes.short_chance(sales.most, set_aside.sum.value()))
   claim result.is_right(prizes, risk, sales)
 
   // Whatever the effort, the verdict is settled if that chance is enough to settle it.
-  claim if not held.chance.low.value().at_most(risk.value()) {
-    result.verdict(held.reserve) == :not_enough
+  claim if not set_aside.short_chance.low.value().at_most(risk.value()) {
+    result.verdict(set_aside.sum) == :not_enough
   }
 
-  claim if held.chance.high.value().at_most(risk.value()) and sales.fewest == sales.most {
-    result.verdict(held.reserve) == :enough
+  claim if set_aside.short_chance.high.value().at_most(risk.value())
+      and sales.fewest == sales.most {
+    result.verdict(set_aside.sum) == :enough
   }
 
   // A range is never given while there's effort left to narrow it.
   claim if result is :between(_, _) { effort.is_spent() }
 
-  var search = Search { prizes, risk, sales, largest: Need { sum: zero, at: sales.fewest } }
+  var search = Search { prizes, risk, sales, peak: Peak { sum: zero, at: sales.fewest } }
   found = search.run(edit effort)
-  proof held.chance_decides(prizes, risk, sales)
-  proof verdict_is_true(found, prizes, risk, sales, held.reserve)
+  proof set_aside.chance_decides(prizes, risk, sales)
+  proof verdict_is_true(found, prizes, risk, sales, set_aside.sum)
   :between(low, high) = found else return found
 
-  if not held.chance.low.is_at_most(risk) {
-    return sales.needing(greater(low, held.reserve.add_int(1)), high)
+  if not set_aside.short_chance.low.is_at_most(risk) {
+    return sales.needing(greater(low, set_aside.sum.add_int(1)), high)
   }
 
-  if held.chance.high.is_at_most(risk) and sales.fewest == sales.most {
-    return sales.needing(low, lesser(high, held.reserve))
+  if set_aside.short_chance.high.is_at_most(risk) and sales.fewest == sales.most {
+    return sales.needing(low, lesser(high, set_aside.sum))
   }
 
   found
@@ -201,14 +201,14 @@ fn Search.run(edit self, edit effort: Effort) -> Needed {
     spec spans = open.items()
     span = open.pop(goes_first) else {
       proof @is_finished()
-      return :exactly(@largest.sum, @largest.at)
+      return :exactly(@peak.sum, @peak.at)
     }
 
     proof @settles(span.first, span.last, span.high.value())
-    if @largest.outranks(span) { continue }
+    if @peak.outranks(span) { continue }
     if effort.is_spent() {
       proof @is_bounded(spans, span.high.value())
-      return :between(@largest.sum, span.high)
+      return :between(@peak.sum, span.high)
     }
 
     spec before = self
@@ -284,9 +284,9 @@ fn Search.avoid_count(edit self, span: Span, edit effort: Effort) -> List<Span>?
   claim if result is some(pieces) { @accounts_for(span.first, span.last, pieces) }
 
   var gauge = @gauge(span, :rough)
-  if gauge.shows(:enough_from(span.first), @largest.allows(span.first), edit effort) { return [] }
+  if gauge.shows(:enough_from(span.first), @peak.allows(span.first), edit effort) { return [] }
   if span.first < span.last
-      and gauge.shows(:enough_from(span.last), @largest.allows(span.last), edit effort) {
+      and gauge.shows(:enough_from(span.last), @peak.allows(span.last), edit effort) {
     return span.cut_after(span.middle())
   }
 
@@ -337,7 +337,7 @@ fn Search.count_rounded(
   }
 
   // Cutting the span is no help once the rounding hides more than its takings vary.
-  if @spread(span).compare(last.high.sub(@largest.sum)) <= 0 {
+  if @spread(span).compare(last.high.sub(@peak.sum)) <= 0 {
     return [Span { ..whole, tried_unit: unit }]
   }
 
@@ -349,7 +349,7 @@ fn Search.spread(self, span: Span) -> Integer { @prizes.price.mul_int(span.last 
 
 // A counter for the span, and for reserves from the largest need up to `reach`.
 fn Search.counter(self, prizes: Prizes, span: Span, reach: Integer, bits: Size) -> Counter {
-  first = least_funds(prizes, span.first, span.last, @largest.sum.sub_int(1))
+  first = least_funds(prizes, span.first, span.last, @peak.sum.sub_int(1))
   Counter.new(prizes, span.last, first, prizes.funds(span.last, reach), bits)
 }
 
@@ -364,14 +364,14 @@ fn Search.count(edit self, span: Span, edit effort: Effort) -> List<Span> {
   claim @follows(old self) and @accounts_for(span.first, span.last, result)
 
   // The span's bound may be far above its need, so the count goes only some way past what's known.
-  known = @largest.sum
+  known = @peak.sum
   reach = lesser(span.high, known.shl(1).add(@prizes.price.mul_int(span.last).shr(2)))
 
   var gauge = @gauge(span, :counting(@counter(@prizes, span, reach, @bits)))
   if @sift(span, reach, edit gauge, edit effort) is some(pieces) { return pieces }
 
   // The count either stopped short of the need, or was too rough to find it.
-  if @largest.sum.compare(reach) <= 0 and not effort.is_spent() { @bits *= 2 }
+  if @peak.sum.compare(reach) <= 0 and not effort.is_spent() { @bits *= 2 }
   [span]
 }
 
@@ -390,7 +390,7 @@ fn Search.sift(
 
   last = @narrowed(Span { ..span, first: span.last }, reach, edit gauge, edit effort)
   @raise(last, edit gauge, edit effort)
-  if not @largest.outranks(last) { return none }
+  if not @peak.outranks(last) { return none }
 
   proof @settles(last.first, last.last, last.high.value())
   @before_last(span, reach, edit gauge, edit effort)
@@ -413,7 +413,7 @@ fn Search.before_last(
 
     rest = @narrowed(Span { ..span, first }, reach, edit gauge, edit effort)
     proof @settles(rest.first, rest.last, rest.high.value())
-    if @largest.outranks(rest) { break }
+    if @peak.outranks(rest) { break }
     pieces.push(Span { ..rest, last: rest.middle() })
     first = rest.middle() + 1
   }
@@ -434,7 +434,7 @@ fn Search.narrowed(
   claim @holds(result) and result.first == span.first and result.last == span.last
   claim gauge.is_like(old gauge)
 
-  if @largest.outranks(span) { return span }
+  if @peak.outranks(span) { return span }
   finding = Finding.enough_from(span.first)
   spread = @spread(span)
   start = lesser(span.high, reach.add(spread))
@@ -442,10 +442,7 @@ fn Search.narrowed(
 
   // Where the takings vary, the last few pennies aren't worth finding.
   slack = spread.shr(3)
-  Span {
-    ..span,
-    high: gauge.nearest(finding, start, @largest.allows(span.first), slack, edit effort),
-  }
+  Span { ..span, high: gauge.nearest(finding, start, @peak.allows(span.first), slack, edit effort) }
 }
 
 fn lesser(a: Integer, b: Integer) -> Integer {
@@ -461,8 +458,8 @@ fn Search.raise(edit self, span: Span, edit gauge: Gauge, edit effort: Effort) {
   proved require @holds(span), @suits(gauge, span)
   claim @follows(old self) and gauge.is_like(old gauge)
 
-  allowed = @largest.allows(span.last)
+  allowed = @peak.allows(span.last)
   if span.high.compare(allowed) <= 0 { return }
   short = gauge.nearest(:too_small, allowed.sub_int(1), span.high.sub_int(1), zero, edit effort)
-  if short.compare(allowed) >= 0 { @largest = Need { sum: short.add_int(1), at: span.last } }
+  if short.compare(allowed) >= 0 { @peak = Peak { sum: short.add_int(1), at: span.last } }
 }

@@ -54,7 +54,7 @@ fn check_need(game: Game, held: [Int], risk: Fraction, sales: Sales) {
   (pennies, at) = model.largest_need(game, held, risk.top, risk.bottom, sales.fewest, sales.most)
   sum = Integer.from_int(pennies)
   prizes = Prizes.new(game, Entry.new(game, held))
-  unknown = Held { reserve: zero, chance: Bounds.any_chance() }
+  unknown = Reserve { sum: zero, short_chance: Bounds.any_chance() }
   var effort = Effort.new(60)
   expect needed(prizes, risk, sales, unknown, edit effort) == :exactly(sum, at)
 
@@ -87,10 +87,10 @@ test "with any effort, the need is bounded as the chance for the reserve that's 
   for pennies in [0, need / 2, max(need - 1, 0), need, need + 1] {
     funds = 1_000_000 * (model.takings_in_pennies(game, numbers, sales.most) + pennies)
     chance = Fraction { top: model.ways_above(costs, funds), bottom: model.ways_above(costs, -1) }
-    held = Held { reserve: Integer.from_int(pennies), chance: Bounds.exact(chance) }
+    set_aside = Reserve { sum: Integer.from_int(pennies), short_chance: Bounds.exact(chance) }
     for work in [0, 3000, 30_000] {
       var little = Effort.of_words(work, memory: 10_000)
-      found = needed(prizes, risk, sales, held, edit little)
+      found = needed(prizes, risk, sales, set_aside, edit little)
       if found is :between(low, high) {
         expect low.compare(sum) <= 0 and sum.compare(high) <= 0
       } else {
@@ -98,9 +98,9 @@ test "with any effort, the need is bounded as the chance for the reserve that's 
       }
 
       if not chance.is_at_most(risk) {
-        expect found.verdict(held.reserve) == :not_enough
+        expect found.verdict(set_aside.sum) == :not_enough
       } else if fewest == sales.most {
-        expect found.verdict(held.reserve) == :enough
+        expect found.verdict(set_aside.sum) == :enough
       }
     }
   }
@@ -141,7 +141,7 @@ fn check_long_search(game: Game, held: [Int], risk: Fraction, sales: Sales) {
     prizes,
     risk,
     sales,
-    largest: Need { sum: zero, at: sales.fewest },
+    peak: Peak { sum: zero, at: sales.fewest },
     long_from: 1,
   }
 
@@ -174,7 +174,7 @@ test "a small draw's need is found, whichever of its prizes have odd pennies" {
 
   prizes = Prizes.new(game, Entry.new(game, [4]))
   (risk, sales) = (Fraction.of_ints(1, 100), Sales { fewest: 1, most: 150 })
-  unknown = Held { reserve: zero, chance: Bounds.any_chance() }
+  unknown = Reserve { sum: zero, short_chance: Bounds.any_chance() }
   var effort = Effort.new(4)
   expect needed(prizes, risk, sales, unknown, edit effort) is :exactly(_, _)
 }

@@ -134,7 +134,7 @@ fn counted_in_units(
   claim result.hold(prizes.chance_above(entries, entries, funds.value()))
 
   (smaller, larger) = (prizes.rounded(unit, :floor), prizes.rounded(unit, :ceiling))
-  proof paying.dearer_wins_are_riskier(
+  proof paying.dearer_wins_exceed_more_often(
     prizes.wins,
     smaller.wins,
     entries,
@@ -142,7 +142,7 @@ fn counted_in_units(
     entries,
     funds.value(),
   )
-  proof paying.dearer_wins_are_riskier(
+  proof paying.dearer_wins_exceed_more_often(
     larger.wins,
     prizes.wins,
     entries,

@@ -15,7 +15,7 @@ proof fn rounds_alike_in_between(
   claim figure.is_rounded(value, rounding)
 }
 
-proof fn describes_in_between(figure: RiskFigure, close: Bounds, chance: Ratio) {
+proof fn describes_in_between(figure: ChanceFigure, close: Bounds, chance: Ratio) {
   require close.hold(chance),
     figure.describes(close.low.value()),
     figure.describes(close.high.value())

@@ -220,7 +220,7 @@ pub proof fn dearer_wins_fit_less(
   }
 }
 
-pub proof fn dearer_wins_are_riskier(
+pub proof fn dearer_wins_exceed_more_often(
   dearer: [WinCount],
   cheaper: [WinCount],
   entries: Int,

@@ -2,11 +2,11 @@
 // largest.
 part of reserve
 
-spec fn Need.most_for(self, entries: Int) -> Int {
+spec fn Peak.most_for(self, entries: Int) -> Int {
   if entries < @at { @sum.value() - 1 } else { @sum.value() }
 }
 
-spec fn Need.is_at_least(self, other: Need) -> Bool {
+spec fn Peak.is_at_least(self, other: Peak) -> Bool {
   @sum.value() > other.sum.value() or (@sum.value() == other.sum.value() and @at <= other.at)
 }
 
@@ -15,7 +15,7 @@ spec fn Search.follows(self, before: Search) -> Bool {
   @prizes == before.prizes
     and @risk == before.risk
     and @sales == before.sales
-    and @largest.is_at_least(before.largest)
+    and @peak.is_at_least(before.peak)
 }
 
 spec fn Search.holds(self, span: Span) -> Bool {
@@ -29,7 +29,7 @@ spec fn Search.suits(self, gauge: Gauge, span: Span) -> Bool {
 }
 
 spec fn Search.is_settled(self, entries: Int) -> Bool {
-  is_enough(@prizes, @risk, entries, @largest.most_for(entries))
+  is_enough(@prizes, @risk, entries, @peak.most_for(entries))
 }
 
 // Whether each number of entries from the first to the last is settled, or is in one of the pieces.
@@ -40,13 +40,13 @@ spec fn Search.accounts_for(self, first: Int, last: Int, pieces: [Span]) -> Bool
 }
 
 proof fn Search.settles(self, first: Int, last: Int, high: Int) {
-  claim if covers(@prizes, @risk, first, last, high) and high <= @largest.most_for(first) {
+  claim if covers(@prizes, @risk, first, last, high) and high <= @peak.most_for(first) {
     every entries in first..last + 1 { @is_settled(entries) }
   }
 
-  if covers(@prizes, @risk, first, last, high) and high <= @largest.most_for(first) {
+  if covers(@prizes, @risk, first, last, high) and high <= @peak.most_for(first) {
     prove every entries in first..last + 1 { @is_settled(entries) } by {
-      gauge.more_is_enough(@prizes, @risk, entries, high, @largest.most_for(entries))
+      gauge.more_is_enough(@prizes, @risk, entries, high, @peak.most_for(entries))
     }
   }
 }
@@ -64,23 +64,23 @@ proof fn Search.stays_settled(self, before: Search) {
       @prizes,
       @risk,
       entries,
-      before.largest.most_for(entries),
-      @largest.most_for(entries),
+      before.peak.most_for(entries),
+      @peak.most_for(entries),
     )
   }
 }
 
 proof fn Search.is_finished(self) {
   require @accounts_for(@sales.fewest, @sales.most, [])
-  claim is_needed_at(@prizes, @risk, @sales, @largest.sum.value(), @largest.at)
+  claim is_needed_at(@prizes, @risk, @sales, @peak.sum.value(), @peak.at)
 
-  @is_bounded([], @largest.sum.value())
+  @is_bounded([], @peak.sum.value())
 }
 
 proof fn Search.is_bounded(self, open: [Span], high: Int) {
   require @accounts_for(@sales.fewest, @sales.most, open)
-  require @largest.sum.value() <= high, every span in open { span.high.value() <= high }
-  claim is_between(@prizes, @risk, @sales, @largest.sum.value(), high)
+  require @peak.sum.value() <= high, every span in open { span.high.value() <= high }
+  claim is_between(@prizes, @risk, @sales, @peak.sum.value(), high)
 
   prove every entries in @sales.fewest..@sales.most + 1 {
     is_enough(@prizes, @risk, entries, high)
@@ -91,14 +91,16 @@ proof fn Search.is_bounded(self, open: [Span], high: Int) {
   }
 }
 
-proof fn Held.chance_decides(self, prizes: Prizes, risk: Fraction, sales: Sales) {
-  spec exact = prizes.short_chance(sales.most, @reserve.value())
-  spec is_safe = covers(prizes, risk, sales.fewest, sales.most, @reserve.value())
+proof fn Reserve.chance_decides(self, prizes: Prizes, risk: Fraction, sales: Sales) {
+  spec exact = prizes.short_chance(sales.most, @sum.value())
+  spec is_safe = covers(prizes, risk, sales.fewest, sales.most, @sum.value())
 
-  require @chance.hold(exact)
+  require @short_chance.hold(exact)
 
-  claim if not @chance.low.value().at_most(risk.value()) { not is_safe }
-  claim if @chance.high.value().at_most(risk.value()) and sales.fewest == sales.most { is_safe }
+  claim if not @short_chance.low.value().at_most(risk.value()) { not is_safe }
+  claim if @short_chance.high.value().at_most(risk.value()) and sales.fewest == sales.most {
+    is_safe
+  }
 
-  prove is_enough(prizes, risk, sales.most, @reserve.value()) == exact.at_most(risk.value())
+  prove is_enough(prizes, risk, sales.most, @sum.value()) == exact.at_most(risk.value())
 }
