@@ -16,9 +16,9 @@ import ./budget { EntryCount }
 import ./counting { one, zero }
 import ./effort { Effort }
 import ./estimate { Count, Estimate }
+import ./fixed_prizes { Lowered }
 import ./paying
 import ./prizes { Pot, Prizes, WinCount, whole_pennies, worth_of }
-import ./shortfall
 import ./totals { Payout, Reach, Table }
 import ./ways
 
@@ -142,28 +142,20 @@ fn Counter.count_fixed(self, missed: [Size], edit effort: Effort) -> Fixed {
   // Setting a table up takes two powers, and its payouts are kept with it.
   effort.spend(handled: 50 + @prizes.wins.size, kept: 0, bits: @bits)
   unsorted = @prizes.payouts_missing(missed)
-  payouts = shortfall.merged(unsorted)
-  for _ in 0..payouts.size + 3 { effort.keep(@bits) }
+  lowered = Lowered.new(unsorted)
+  for _ in 0..lowered.payouts.size + 3 { effort.keep(@bits) }
 
   if unsorted.is_empty() { return Fixed { least: zero, table: none } }
 
-  each_least = payouts[0].pennies
-  least = each_least.mul_int(@entries)
-  lowered = payouts.map(payout => Payout { ..payout, pennies: payout.pennies.sub(each_least) })
+  least = lowered.least.mul_int(@entries)
   reach = Reach {
     first: at_least_zero(@first.sub(least)),
     last: at_least_zero(@last.sub(least)),
     negligible: @negligible,
   }
 
-  fixed = Fixed { least, table: Table.new(lowered, @entries, reach, @bits, edit effort) }
-  proof fixed.counts_lowered(
-    paying.avoiding(@prizes.wins, missed),
-    @entries,
-    unsorted,
-    payouts,
-    each_least.value(),
-  )
+  fixed = Fixed { least, table: Table.new(lowered.payouts, @entries, reach, @bits, edit effort) }
+  proof fixed.counts_lowered(paying.avoiding(@prizes.wins, missed), @entries, unsorted, lowered)
   fixed
 }
 

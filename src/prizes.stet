@@ -7,6 +7,7 @@ import ./budget { EntryCount }
 import ./counting { zero }
 import ./entry { Entry, Outcome }
 import ./estimate { Count, Estimate }
+import ./fixed_prizes
 import ./fraction { divided }
 import ./game { Amount, Game }
 import ./groups { Group }
@@ -14,7 +15,6 @@ import ./listing { Fate, Numbers }
 import ./paying
 import ./ratio { Ratio }
 import ./running_short
-import ./shortfall
 import ./totals { Payout }
 
 // A percentage has four decimal places, so a share of the takings is a whole number of parts.
@@ -83,7 +83,7 @@ fn win_of(game: Game, outcome: Outcome) -> Win {
     }
   }
 
-  Win { pennies: shortfall.fixed_prizes(game, outcome), shared }
+  Win { pennies: fixed_prizes.won_in(game, outcome), shared }
 }
 
 // Lists each win once.

@@ -11,11 +11,11 @@ import ./budget { EntryCount }
 import ./counter { Counter }
 import ./counting { zero }
 import ./effort { Effort }
+import ./fixed_prizes
 import ./fraction { Fraction, divided }
 import ./gauge { Finding, Gauge, Method, covers, is_enough, least_funds }
 import ./prizes { Prizes, parts_per_penny, worth_of }
 import ./ratio
-import ./shortfall
 
 pub data Sales { fewest: EntryCount, most: EntryCount } where fewest <= most
 
@@ -298,7 +298,7 @@ fn Search.avoid_count(edit self, span: Span, edit effort: Effort) -> List<Span>?
   }
 
   funds = @prizes.price.mul_int(span.last).add(span.high)
-  units = shortfall.coarse_units(@prizes.payouts_missing([]), funds)
+  units = fixed_prizes.coarse_units(@prizes.payouts_missing([]), funds)
   at = try units.find_where(unit => span.is_untried(unit))
 
   var share = effort.share()

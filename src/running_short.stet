@@ -6,13 +6,13 @@ import ./budget { EntryCount }
 import ./counter { Counter }
 import ./effort { Effort }
 import ./extremes
+import ./fixed_prizes
 import ./game { Game }
 import ./listing { Fate }
 import ./paying
 import ./prizes { Prizes, whole_pennies }
 import ./ratio { Ratio }
 import ./rough
-import ./shortfall
 
 // What the shared prizes among the first `tiers` of the tiers cost, in millionths of a penny. Each
 // of `played` is the draw as one entry with these numbers meets it, and the takings are in pennies.
@@ -54,7 +54,7 @@ pub spec fn ways_within(
       .sum(draw => ways_within(game, numbers, entries - 1, played + [draw], takings, funds))
   }
 
-  fixed = played.sum(draw => shortfall.paid_in(game, numbers, draw, game.tiers.size))
+  fixed = played.sum(draw => fixed_prizes.paid_in(game, numbers, draw, game.tiers.size))
   shared = shared_in(game, numbers, played, takings, game.tiers.size)
   if 1_000_000 * fixed + shared <= funds { 1 } else { 0 }
 }
@@ -95,7 +95,7 @@ pub fn chance(
   var known = rough.chance_above(prizes, entries, entries, funds, edit effort)
 
   // Prizes that are multiples of a large unit have far fewer totals to count.
-  for unit in shortfall.coarse_units(prizes.payouts_missing([]), whole_pennies(funds)) {
+  for unit in fixed_prizes.coarse_units(prizes.payouts_missing([]), whole_pennies(funds)) {
     if is_close_enough(known) or effort.is_spent() { return :bounded(known) }
     known = known.narrowed(counted_in_units(prizes, entries, funds, unit, edit effort))
   }

@@ -4,13 +4,13 @@ part proofs/shortfall
 import big { Integer, power }
 import ./bounds { Bounds }
 import ./budget { EntryCount }
-import ./counting { zero }
 import ./effort { Effort }
 import ./entry { Entry, Outcome }
-import ./fraction { Fraction, divided }
+import ./estimate { Count }
+import ./fixed_prizes { Lowered, are_rising, paid_for, paid_in }
+import ./fraction { divided }
 import ./game { Game }
-import ./groups { Group }
-import ./listing { Fate, Numbers }
+import ./listing { Numbers }
 import ./ratio { Ratio }
 import ./shortcut
 import ./totals { Payout }
@@ -21,17 +21,6 @@ import ./ways
 pub type Stakes { price: Integer, payouts: List<Payout>, entries: EntryCount }
 
 pub type Risk = impossible | certain | possible(Stakes)
-
-// What an entry with these numbers is paid in one draw, in pennies, by the fixed prizes among the
-// first `tiers` of the tiers.
-pub spec fn paid_in(game: Game, numbers: [List<Bool>], draw: [List<Fate>], tiers: Int) -> Int {
-  decreases tiers
-
-  if tiers <= 0 or tiers > game.tiers.size { return 0 }
-  earlier = paid_in(game, numbers, draw, tiers - 1)
-  :fixed(prize) = game.tiers[tiers - 1].prize else return earlier
-  earlier + prize.units * listing.lines_won(game, numbers, draw, Size(tiers - 1))
-}
 
 pub spec fn paid_in_each_draw(game: Game, numbers: [List<Bool>]) -> [Int] {
   listing.draws(game.pools).map(draw => paid_in(game, numbers, draw, game.tiers.size))
@@ -79,7 +68,7 @@ pub fn risk(game: Game, entry: Entry, entries: EntryCount) -> Risk {
 
   price = entry.lines.mul_int(game.price.units)
   payouts = entry.outcomes.map(outcome => {
-    Payout { pennies: fixed_prizes(game, outcome), draws: outcome.draws }
+    Payout { pennies: fixed_prizes.won_in(game, outcome), draws: outcome.draws }
   })
 
   prove every numbers: Numbers {
@@ -96,52 +85,16 @@ pub fn risk(game: Game, entry: Entry, entries: EntryCount) -> Risk {
 fn risk_of(unsorted: [Payout], price: Integer, entries: EntryCount) -> Risk {
   claim result.has_chance(shortfall_with(unsorted, entries, price.value()))
 
-  payouts = merged(unsorted)
-  least = payouts[0].pennies
+  lowered = Lowered.new(unsorted)
+  proof lowered.counts_alike(unsorted, entries, Count { value: price.value() * entries })
+  stakes = Stakes { price: price.sub(lowered.least), payouts: lowered.payouts, entries }
+  (least, most) = (stakes.payouts[0].pennies, stakes.payouts[stakes.payouts.size - 1].pennies)
 
   // Any number of entries can hold the same numbers, so they can all win the most or the least.
-  proof merging_keeps_ways(payouts, unsorted, entries, price.value() * entries)
-  proof extremes_decide(payouts, entries, price.value())
-  if payouts[payouts.size - 1].pennies.compare(price) <= 0 { return :impossible }
-  if least.compare(price) > 0 { return :certain }
-
-  lowered = payouts.map(payout => Payout { ..payout, pennies: payout.pennies.sub(least) })
-  proof lowering_keeps_chance(lowered, payouts, least.value(), entries, price.value())
-  :possible(Stakes { price: price.sub(least), payouts: lowered, entries })
-}
-
-// Lists each sum of money once, in rising order.
-pub fn merged(payouts: [Payout]) -> List<Payout> {
-  claim pay_alike(result, payouts) and are_rising(result)
-
-  var draws_by_sum = Map<Integer, Integer>()
-  for at, payout in payouts {
-    invariant every sum: Integer {
-      draws_by_sum.entry_list().sum(item => if item.key == sum { item.value.value() } else { 0 })
-        == draws_paying(payouts[..at], sum)
-    }
-
-    edit draws = draws_by_sum.get_or_insert(payout.pennies, zero)
-    draws = draws.add(payout.draws)
-  }
-
-  var sums = draws_by_sum.map((pennies, draws) => Payout { pennies, draws })
-  prove pay_alike(sums, payouts)
-  sums.sort_with((a, b) => a.pennies.compare(b.pennies) < 0)
-  sums
-}
-
-pub fn fixed_prizes(game: Game, outcome: Outcome) -> Integer {
-  claim result.value() == paid_for(game, outcome, game.tiers.size)
-
-  var pennies = zero
-  for position, tier in game.tiers {
-    if tier.prize is :fixed(prize) {
-      pennies = pennies.add(outcome.lines.by_tier[position].mul_int(prize.units))
-    }
-  }
-
-  pennies
+  proof extremes_decide(stakes.payouts, entries, stakes.price.value())
+  if most.compare(stakes.price) <= 0 { return :impossible }
+  if least.compare(stakes.price) > 0 { return :certain }
+  :possible(stakes)
 }
 
 fn Stakes.takings(self) -> Integer { @price.mul_int(@entries) }
@@ -152,7 +105,7 @@ pub fn Stakes.narrow(self, edit effort: Effort, is_close_enough: fn(Bounds) -> B
   claim result.hold(@chance())
 
   var known = shortcut.shortfall_bounds(@payouts, @price, @entries)
-  for unit in coarse_units(@payouts, @takings()) {
+  for unit in fixed_prizes.coarse_units(@payouts, @takings()) {
     if is_close_enough(known) or effort.is_spent() { return known }
     known = known.narrowed(@chance_in_units(unit, edit effort))
   }
@@ -190,12 +143,12 @@ fn Stakes.chance_with_rounded(self, unit: Integer, rounding: Round, edit effort:
     Payout { ..payout, pennies: divided(payout.pennies, unit, rounding).mul(unit) }
   })
 
-  payouts = merged(rounded)
+  payouts = fixed_prizes.merged(rounded)
   chance = @chance_with(payouts, bounds.first_bits, edit effort)
 
   spec takings = @price.value() * @entries
   proof {
-    merging_keeps_ways(payouts, rounded, @entries, takings)
+    fixed_prizes.merging_keeps_ways(payouts, rounded, @entries, takings)
     ways.same_draws(rounded, @payouts)
     if rounding == :floor {
       ways.larger_payouts_fit_less(@payouts, rounded, 0, @entries, takings)
@@ -205,20 +158,4 @@ fn Stakes.chance_with_rounded(self, unit: Integer, rounding: Round, edit effort:
   }
 
   chance
-}
-
-// The units that are worth trying, largest first. Each is a tenth of the work of the next, or of
-// the exact count. One that cuts the limit into fewer than 1,000 parts would save too little.
-pub fn coarse_units(payouts: [Payout], limit: Integer) -> List<Integer> {
-  var common = zero.magnitude
-  for payout in payouts { common = common.gcd(payout.pennies.magnitude) }
-  if common.is_zero() { return [] }
-
-  var units = List<Integer>(), unit = common.to_integer().mul_int(10)
-  while unit.mul_int(1000).compare(limit) <= 0 {
-    units.push(copy unit)
-    unit = unit.mul_int(10)
-  }
-
-  units.reversed()
 }

@@ -1,3 +1,5 @@
+import ./counting { zero }
+import ./fraction { Fraction }
 import ./model { GameSeed }
 
 fn exact_chance(stakes: Stakes) -> Fraction? {
@@ -40,7 +42,7 @@ test "bounds from rounded prizes hold the exact chance" (
   }
 
   entries = 1 + Int(more_entries) % 20
-  stakes = Stakes { price: Integer.from_int(price), payouts: merged(payouts), entries }
+  stakes = Stakes { price: Integer.from_int(price), payouts: fixed_prizes.merged(payouts), entries }
   var effort = Effort.new(60)
   exact = stakes.chance_with(stakes.payouts, 4096, edit effort)
   rough = stakes.chance_in_units(Integer.from_int(Int(unit) + 1), edit effort)

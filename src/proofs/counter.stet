@@ -23,29 +23,19 @@ proof fn Fixed.counts_at(self, wins: [WinCount], entries: Int, limit: Count) {
 proof fn Fixed.counts_lowered(
   self,
   wins: [WinCount],
-  entries: Int,
+  entries: EntryCount,
   unsorted: [Payout],
-  payouts: [Payout],
-  by: Int,
+  lowered: Lowered,
 ) {
-  require entries >= 0,
-    paying.are_fixed_prizes(unsorted, wins, 1),
-    shortfall.pay_alike(payouts, unsorted)
-  require @least.value() == by * entries
-  require @table is some(table)
-    and table.entries == entries
-    and ways.pay_more(payouts, table.payouts, by)
-    and ways.pay_more(table.payouts, payouts, -by)
+  require paying.are_fixed_prizes(unsorted, wins, 1), lowered.stands_for(unsorted)
+  require @least.value() == lowered.least.value() * entries
+  require @table is some(table) and table.entries == entries and table.payouts == lowered.payouts
   claim @counts(wins, entries)
 
-  if @table is some(counted) {
-    prove every limit: Count {
-      @within(limit.value) == paying.within(wins, entries, [], [], 0, limit.value)
-    } by {
-      pennies = limit.value.floor_div(1_000_000)
-      paying.fixed_prizes_alone(unsorted, wins, 1, entries, [], 0, limit.value)
-      shortfall.merging_keeps_ways(payouts, unsorted, entries, pennies)
-      ways.larger_payouts_fit_less(counted.payouts, payouts, -by, entries, pennies)
-    }
+  prove every limit: Count {
+    @within(limit.value) == paying.within(wins, entries, [], [], 0, limit.value)
+  } by {
+    paying.fixed_prizes_alone(unsorted, wins, 1, entries, [], 0, limit.value)
+    lowered.counts_alike(unsorted, entries, Count { value: limit.value.floor_div(1_000_000) })
   }
 }

@@ -63,9 +63,10 @@ spec fn is_shared(game: Game, tier: Size) -> Bool {
 }
 
 spec fn is_win_of(win: Win, game: Game, outcome: Outcome) -> Bool {
-  win.pennies.value() == shortfall.paid_for(game, outcome, game.tiers.size) and every tier: Size {
-    win.shared.has(tier) == (is_shared(game, tier) and outcome.lines.of(tier) > 0)
-  }
+  win.pennies.value() == fixed_prizes.paid_for(game, outcome, game.tiers.size)
+    and every tier: Size {
+      win.shared.has(tier) == (is_shared(game, tier) and outcome.lines.of(tier) > 0)
+    }
 }
 
 spec fn are_wins_of(wins: [WinCount], game: Game, entry: Entry) -> Bool {
@@ -100,7 +101,8 @@ spec fn have_won(
   numbers: [List<Bool>],
   played: [List<List<Fate>>],
 ) -> Bool {
-  paying.fixed(wins) == played.sum(draw => shortfall.paid_in(game, numbers, draw, game.tiers.size))
+  paying.fixed(wins)
+      == played.sum(draw => fixed_prizes.paid_in(game, numbers, draw, game.tiers.size))
     and every tier: Size {
       if is_shared(game, tier) {
         paying.has_winner(wins, tier)
@@ -146,7 +148,7 @@ proof fn one_more_entry(
     outcome.tallies(game, numbers, draw)
   claim have_won(wins + [win], game, numbers, played + [draw])
 
-  shortfall.paid_alike(game, numbers, outcome, draw, game.tiers.size)
+  fixed_prizes.paid_alike(game, numbers, outcome, draw, game.tiers.size)
 }
 
 // What the ways are being counted for.

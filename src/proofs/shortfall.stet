@@ -1,29 +1,6 @@
 // Why the stakes have the same chance of a shortfall as the listed draws.
 part of shortfall
 
-pub spec fn paid_for(game: Game, outcome: Outcome, tiers: Int) -> Int {
-  decreases tiers
-
-  if tiers <= 0 or tiers > game.tiers.size { return 0 }
-  earlier = paid_for(game, outcome, tiers - 1)
-  :fixed(prize) = game.tiers[tiers - 1].prize else return earlier
-  earlier + prize.units * outcome.lines.of(Size(tiers - 1))
-}
-
-pub proof fn paid_alike(
-  game: Game,
-  numbers: [List<Bool>],
-  outcome: Outcome,
-  draw: [List<Fate>],
-  tiers: Int,
-) {
-  require outcome.tallies(game, numbers, draw), tiers <= game.tiers.size
-  decreases tiers
-  claim paid_for(game, outcome, tiers) == paid_in(game, numbers, draw, tiers)
-
-  if tiers > 0 { paid_alike(game, numbers, outcome, draw, tiers - 1) }
-}
-
 spec fn are_payouts_of(payouts: [Payout], entry: Entry, game: Game) -> Bool {
   payouts.size == entry.outcomes.size and every at, outcome in entry.outcomes {
     payouts[at].draws.value() == outcome.draws.value()
@@ -77,7 +54,7 @@ proof fn ways_match_listing(
       }
     } by {
       if outcome.tallies(game, numbers, draw) {
-        paid_alike(game, numbers, outcome, draw, game.tiers.size)
+        fixed_prizes.paid_alike(game, numbers, outcome, draw, game.tiers.size)
         ways_match_listing(
           entry,
           game,
@@ -119,74 +96,6 @@ proof fn sums_agree(
   if payouts.size > 0 {
     sums_agree(payouts[..payouts.size - 1], f, outcomes[..payouts.size - 1], g)
   }
-}
-
-spec fn draws_paying(payouts: [Payout], sum: Integer) -> Int {
-  payouts.sum(payout => if payout.pennies == sum { payout.draws.value() } else { 0 })
-}
-
-pub spec fn pay_alike(a: [Payout], b: [Payout]) -> Bool {
-  every sum: Integer { draws_paying(a, sum) == draws_paying(b, sum) }
-}
-
-pub spec fn are_rising(payouts: [Payout]) -> Bool {
-  every at, payout in payouts {
-    every later in at..payouts.size { payout.pennies.value() <= payouts[later].pennies.value() }
-  }
-}
-
-pub proof fn merging_keeps_ways(a: [Payout], b: [Payout], entries: Int, limit: Int) {
-  require pay_alike(a, b)
-  decreases entries
-  claim ways.within(a, entries, limit) == ways.within(b, entries, limit)
-    and ways.all(a) == ways.all(b)
-
-  merging_keeps_sum(a, _ => 1, b, _ => 1)
-  if entries > 0 {
-    others = entries - 1
-    prove every payout in a {
-      ways.within(a, others, limit - payout.pennies.value())
-        == ways.within(b, others, limit - payout.pennies.value())
-    } by {
-      merging_keeps_ways(a, b, others, limit - payout.pennies.value())
-    }
-
-    merging_keeps_sum(
-      a,
-      pennies => ways.within(a, others, limit - pennies),
-      b,
-      pennies => ways.within(b, others, limit - pennies),
-    )
-  }
-}
-
-proof fn merging_keeps_sum(a: [Payout], f: fn(Int) -> Int, b: [Payout], g: fn(Int) -> Int) {
-  require pay_alike(a, b),
-    every payout in a { f(payout.pennies.value()) == g(payout.pennies.value()) }
-  claim a.sum(payout => payout.draws.value() * f(payout.pennies.value()))
-    == b.sum(payout => payout.draws.value() * g(payout.pennies.value()))
-
-  a_groups = a.map(payout => group_of(payout, f(payout.pennies.value())))
-  b_groups = b.map(payout => group_of(payout, g(payout.pennies.value())))
-  groups.regrouping(a_groups, b_groups)
-  prove groups.worth(a_groups) == a.sum(payout => payout.draws.value() * f(payout.pennies.value()))
-}
-
-spec fn group_of(payout: Payout, value: Int) -> Group<Integer> {
-  Group { key: payout.pennies, size: payout.draws.value(), value }
-}
-
-proof fn lowering_keeps_chance(
-  lowered: [Payout],
-  payouts: [Payout],
-  by: Int,
-  entries: Int,
-  price: Int,
-) {
-  require entries >= 0, ways.pay_more(payouts, lowered, by), ways.pay_more(lowered, payouts, -by)
-  claim shortfall_with(lowered, entries, price - by) == shortfall_with(payouts, entries, price)
-
-  ways.larger_payouts_fit_less(payouts, lowered, by, entries, (price - by) * entries)
 }
 
 proof fn extremes_decide(payouts: [Payout], entries: Int, price: Int) {
