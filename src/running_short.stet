@@ -3,6 +3,7 @@
 import big { Integer }
 import ./bounds { Bounds }
 import ./budget { EntryCount }
+import ./chances
 import ./counter { Counter }
 import ./effort { Effort }
 import ./extremes
@@ -92,20 +93,20 @@ pub fn chance(
   if extremes.must_exceed(prizes, entries, funds) { return :certain }
   if not extremes.may_exceed(prizes, entries, entries, funds, edit effort) { return :impossible }
 
-  var known = rough.chance_above(prizes, entries, entries, funds, edit effort)
+  quick = rough.chance_above(prizes, entries, entries, funds, edit effort)
+  units = fixed_prizes.coarse_units(prizes.payouts_missing([]), whole_pennies(funds))
+  known = chances.narrow(
+    quick,
+    units,
+    edit effort,
+    is_close_enough,
+    (pass, edit left) => match pass {
+      :rounded(unit) => counted_in_units(prizes, entries, funds, unit, edit left)
+      :exact(bits) => counted(prizes, entries, funds, bits, edit left)
+    },
+  )
 
-  // Prizes that are multiples of a large unit have far fewer totals to count.
-  for unit in fixed_prizes.coarse_units(prizes.payouts_missing([]), whole_pennies(funds)) {
-    if is_close_enough(known) or effort.is_spent() { return :bounded(known) }
-    known = known.narrowed(counted_in_units(prizes, entries, funds, unit, edit effort))
-  }
-
-  var bits: Size = bounds.first_bits
-  loop {
-    if is_close_enough(known) or effort.is_spent() { return :bounded(known) }
-    known = known.narrowed(counted(prizes, entries, funds, bits, edit effort))
-    bits *= 2
-  }
+  :bounded(known)
 }
 
 fn counted(

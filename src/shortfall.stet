@@ -4,6 +4,7 @@ part proofs/shortfall
 import big { Integer, power }
 import ./bounds { Bounds }
 import ./budget { EntryCount }
+import ./chances
 import ./effort { Effort }
 import ./entry { Entry, Outcome }
 import ./estimate { Count }
@@ -100,22 +101,16 @@ fn risk_of(unsorted: [Payout], price: Integer, entries: EntryCount) -> Risk {
 fn Stakes.takings(self) -> Integer { @price.mul_int(@entries) }
 
 // Narrows the bounds on the chance of a shortfall until they're close enough, or the effort is
-// spent. It tries the cheapest bounds first.
+// spent.
 pub fn Stakes.narrow(self, edit effort: Effort, is_close_enough: fn(Bounds) -> Bool) -> Bounds {
   claim result.hold(@chance())
 
-  var known = shortcut.shortfall_bounds(@payouts, @price, @entries)
-  for unit in fixed_prizes.coarse_units(@payouts, @takings()) {
-    if is_close_enough(known) or effort.is_spent() { return known }
-    known = known.narrowed(@chance_in_units(unit, edit effort))
-  }
-
-  var bits: Size = bounds.first_bits
-  loop {
-    if is_close_enough(known) or effort.is_spent() { return known }
-    known = known.narrowed(@chance_with(@payouts, bits, edit effort))
-    bits *= 2
-  }
+  quick = shortcut.shortfall_bounds(@payouts, @price, @entries)
+  units = fixed_prizes.coarse_units(@payouts, @takings())
+  chances.narrow(quick, units, edit effort, is_close_enough, (pass, edit left) => match pass {
+    :rounded(unit) => @chance_in_units(unit, edit left)
+    :exact(bits) => @chance_with(@payouts, bits, edit left)
+  })
 }
 
 fn Stakes.chance_with(self, payouts: [Payout], bits: Size, edit effort: Effort) -> Bounds {
@@ -124,8 +119,7 @@ fn Stakes.chance_with(self, payouts: [Payout], bits: Size, edit effort: Effort) 
   totals.chance_within(payouts, @entries, @takings(), bits, edit effort).complement()
 }
 
-// Smaller prizes can only make a shortfall less likely, and larger ones more. Prizes that are
-// multiples of a large unit have far fewer totals to count.
+// Smaller prizes can only make a shortfall less likely, and larger ones more.
 fn Stakes.chance_in_units(self, unit: Integer, edit effort: Effort) -> Bounds {
   claim result.hold(@chance())
 
