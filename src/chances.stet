@@ -1,8 +1,32 @@
-// What the chance of a shortfall and the chance of running short have in common: the order in which
-// their bounds are narrowed.
+// What the chance of a shortfall and the chance of running short have in common: the form of the
+// answer, and the order in which their bounds are narrowed.
 import big { Integer }
 import ./bounds { Bounds }
 import ./effort { Effort }
+import ./fraction { Fraction }
+import ./ratio { Ratio }
+
+// What has been found out about a chance.
+pub type Chance = impossible | certain | possible(Bounds)
+
+// Whether the exact chance could be this one.
+pub spec fn Chance.allows(self, exact: Ratio) -> Bool {
+  exact.bottom > 0 and match self {
+    :impossible => exact.top == 0
+    :certain => exact.top == exact.bottom
+    :possible(known) => known.hold(exact)
+  }
+}
+
+pub fn Chance.bounds(self) -> Bounds {
+  claim every exact: Ratio { result.hold(exact) == @allows(exact) }
+
+  match self {
+    :impossible => Bounds.exact(Fraction.of_ints(0, 1))
+    :certain => Bounds.exact(Fraction.of_ints(1, 1))
+    :possible(known) => known
+  }
+}
 
 // One count of a chance. Prizes that are rounded to a large unit have far fewer totals to count.
 // The exact prizes give the exact chance, once the count keeps enough bits.

@@ -122,7 +122,7 @@ fn ChanceFigure.of(chance: Fraction) -> ChanceFigure {
 }
 
 // Returns none unless the bounds are close enough to tell.
-pub fn ChanceFigure.agreed(close: Bounds) -> ChanceFigure? {
+fn ChanceFigure.agreed(close: Bounds) -> ChanceFigure? {
   claim every chance: Ratio {
     if result is some(figure) and close.hold(chance) { figure.describes(chance) }
   } by {
@@ -140,7 +140,7 @@ pub spec fn ChanceRange.holds(self, chance: Ratio) -> Bool {
   @low.value().at_most(percent) and percent.at_most(@high.value())
 }
 
-pub fn ChanceRange.of(close: Bounds) -> ChanceRange {
+fn ChanceRange.of(close: Bounds) -> ChanceRange {
   claim every chance: Ratio {
     if close.hold(chance) and 0 <= chance.top <= chance.bottom { result.holds(chance) }
   }
@@ -165,6 +165,33 @@ pub fn ChanceFigure.text(self) -> Text {
     :about(percent, one_in) => "{percent.short_text()}% (1 in {one_in.short_text()})"
   }
 }
+
+// How a chance that's known by its bounds is shown.
+pub type RoundedChance = figure(ChanceFigure) | range(ChanceRange)
+
+pub spec fn RoundedChance.describes(self, chance: Ratio) -> Bool {
+  match self {
+    :figure(figure) => figure.describes(chance)
+    :range(range) => range.holds(chance)
+  }
+}
+
+pub fn RoundedChance.of(close: Bounds) -> RoundedChance {
+  // It rules out no chance that the bounds allow. So it's true of the exact chance, and if it's
+  // surely on one side of the risk, the bounds are too.
+  claim every chance: Ratio {
+    if close.hold(chance) and 0 <= chance.top <= chance.bottom { result.describes(chance) }
+  }
+
+  if ChanceFigure.agreed(close) is some(figure) {
+    :figure(figure)
+  } else {
+    :range(ChanceRange.of(close))
+  }
+}
+
+// Whether the bounds are close enough to be shown as one figure.
+pub fn give_one_figure(close: Bounds) -> Bool { ChanceFigure.agreed(close) is not none }
 
 // Odds are rounded against the player: a win never looks likelier than it is, nor a loss rarer.
 pub fn winning_odds(chance: Fraction) -> Text { odds(wins_one_in(chance, 2)) }

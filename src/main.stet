@@ -17,6 +17,7 @@ import ./odds
 import ./prizes { Prizes }
 import ./report
 import ./reserve { Reserve, Sales }
+import ./running_short
 import ./shortfall
 
 // Works out the exact odds of each prize tier in a number-drawing game, and checks the prizes
@@ -129,11 +130,11 @@ fn print_report(options: Options) -> u8 {
   print("\n" + report.budget_verdict(forecast, is_within_budget))
 
   // This can take far longer than the rest, which has all been printed by now.
-  risk = shortfall.risk(game, entry, entries)
-  print(report.shortfall_chance(risk, options.effort_level()))
+  var effort = Effort.new(options.effort_level())
+  print(report.shortfall_chance(shortfall.chance(game, entry, entries, edit effort)))
 
-  has_enough = if game.risk is some(limit) {
-    check_reserve(game, entry, entries, limit, options)
+  has_enough = if game.risk is some(risk) {
+    check_reserve(game, entry, entries, risk, options)
   } else {
     true
   }
@@ -150,14 +151,15 @@ fn check_reserve(
   options: Options,
 ) -> Bool {
   prizes = Prizes.new(game, entry)
-  level = options.effort_level()
-  (chance_line, chance) = report.running_short_chance(prizes, entries, game.reserve, level)
-  print("\n" + chance_line)
+  sum = Integer.from_int(game.reserve.units)
+  var chance_effort = Effort.new(options.effort_level())
+  chance = running_short.chance(prizes, entries, sum, edit chance_effort)
+  print("\n" + report.running_short_chance(chance, game.reserve))
 
   sales = Sales { fewest: options.fewest else entries, most: entries }
-  set_aside = Reserve { sum: Integer.from_int(game.reserve.units), short_chance: chance }
-  var effort = Effort.new(level)
-  needed = reserve.needed(prizes, risk.chance(), sales, set_aside, edit effort)
+  set_aside = Reserve { sum, short_chance: chance.bounds() }
+  var search_effort = Effort.new(options.effort_level())
+  needed = reserve.needed(prizes, risk.chance(), sales, set_aside, edit search_effort)
   print(report.reserve_needed(needed, risk, if options.fewest is none { none } else { sales }))
 
   verdict = needed.verdict(set_aside.sum)

@@ -1,19 +1,15 @@
-// Lays out the results as text.
+// Lays out the results as text, for the report and the poster.
 import big { Integer }
 import unicode
 import ./bounds { Bounds }
-import ./budget { Cost, EntryCount, Forecast }
-import ./effort { Effort, Level }
+import ./budget { Cost, Forecast }
+import ./chances { Chance }
 import ./entry { Entry }
-import ./figures { Figure, ChanceFigure, ChanceRange }
+import ./figures { Figure, RoundedChance }
 import ./fraction { Fraction }
 import ./game { Amount, Condition, Game, Hits, Money, Pool, Prize, RiskLimit, Tier }
 import ./odds { LineOdds, Misorder, Unwinnable }
-import ./prizes { Prizes }
-import ./ratio { Ratio }
 import ./reserve { Needed, Sales, Verdict }
-import ./running_short
-import ./shortfall { Risk, Stakes }
 
 fn money(sum: Money) -> Text { sum.text().with_commas() }
 
@@ -293,108 +289,30 @@ fn excess(forecast: Forecast) -> Figure {
   figures.settled(bits => forecast.payout(bits).minus(forecast.budget), :ceiling)
 }
 
-pub fn shortfall_chance(risk: Risk, level: Level) -> Text {
-  var effort = Effort.new(level)
-  chance: Text = match risk {
+pub fn shortfall_chance(chance: Chance) -> Text {
+  shown: Text = match chance {
     :impossible => "none, since no entry can win more in fixed prizes than it costs"
     :certain => "100%, since every entry wins more in fixed prizes than it costs"
-    :possible(stakes) => chance_answer(stakes, edit effort).text()
+    :possible(known) => rounded_chance(known)
   }
 
-  "Chance that fixed prizes exceed the takings: {chance}.\n"
+  "Chance that fixed prizes exceed the takings: {shown}.\n"
 }
 
-type ChanceAnswer = settled(ChanceFigure) | unsettled(ChanceRange)
-
-fn chance_answer(stakes: Stakes, edit effort: Effort) -> ChanceAnswer {
-  claim if result is :settled(figure) { figure.describes(stakes.chance()) }
-  claim if result is :unsettled(range) and 0 <= stakes.chance().top <= stakes.chance().bottom {
-    range.holds(stakes.chance())
-  }
-
-  // A range is never given while there's effort left to narrow it.
-  claim if result is :unsettled(_) { effort.is_spent() }
-
-  ChanceAnswer.of(stakes.narrow(edit effort, known => ChanceFigure.agreed(known) is not none))
-}
-
-fn ChanceAnswer.of(close: Bounds) -> ChanceAnswer {
-  if ChanceFigure.agreed(close) is some(figure) {
-    :settled(figure)
-  } else {
-    :unsettled(ChanceRange.of(close))
-  }
-}
-
-fn ChanceAnswer.text(self) -> Text {
-  match self {
-    :settled(figure) => figure.text()
-    :unsettled(range) => "{range.text()} (a higher --effort may narrow that)"
-  }
-}
-
-// Returns the line, and the bounds that its chance is rounded from.
-pub fn running_short_chance(
-  prizes: Prizes,
-  entries: EntryCount,
-  reserve: Money,
-  level: Level,
-) -> (Text, Bounds) {
-  claim result.1.hold(prizes.short_chance(entries, reserve.units))
-
-  var effort = Effort.new(level)
-  (shown, known) = short_answer(prizes, entries, reserve, edit effort)
-  chance: Text = match shown {
+pub fn running_short_chance(chance: Chance, reserve: Money) -> Text {
+  shown: Text = match chance {
     :impossible => "none"
     :certain => "100%"
-    :possible(answer) => answer.text()
+    :possible(known) => rounded_chance(known)
   }
 
-  label = "Chance that all prizes exceed the takings plus the reserve of {money(reserve)}"
-  ("{label}: {chance}.\n", known)
+  "Chance that all prizes exceed the takings plus the reserve of {money(reserve)}: {shown}.\n"
 }
 
-type ShortAnswer = impossible | certain | possible(ChanceAnswer)
-
-spec fn ShortAnswer.describes(self, chance: Ratio) -> Bool {
-  match self {
-    :impossible => chance.top == 0
-    :certain => chance.top == chance.bottom
-    :possible(:settled(figure)) => figure.describes(chance)
-    :possible(:unsettled(range)) => range.holds(chance)
-  }
-}
-
-fn short_answer(
-  prizes: Prizes,
-  entries: EntryCount,
-  reserve: Money,
-  edit effort: Effort,
-) -> (ShortAnswer, Bounds) {
-  spec exact = prizes.short_chance(entries, reserve.units)
-  claim result.0.describes(exact) and result.1.hold(exact)
-  claim if result.0 is :possible(:unsettled(_)) { effort.is_spent() }
-
-  // "100%" is given whenever it's so, and so is "none" unless the effort runs out.
-  claim if result.0 is :possible(_) {
-    exact.top < exact.bottom and (exact.top > 0 or effort.is_spent())
-  }
-
-  // The answer rules out no chance that the bounds allow. So if it's surely on one side of the
-  // risk, they are too.
-  claim every allowed: Ratio {
-    if result.1.hold(allowed) and 0 <= allowed.top <= allowed.bottom { result.0.describes(allowed) }
-  }
-
-  pennies = Integer.from_int(reserve.units)
-  chance = running_short.chance(prizes, entries, pennies, edit effort, known => {
-    ChanceFigure.agreed(known) is not none
-  })
-
-  match chance {
-    :impossible => (:impossible, Bounds.exact(Fraction.of_ints(0, 1)))
-    :certain => (:certain, Bounds.exact(Fraction.of_ints(1, 1)))
-    :bounded(close) => (:possible(ChanceAnswer.of(close)), close)
+fn rounded_chance(known: Bounds) -> Text {
+  match RoundedChance.of(known) {
+    :figure(figure) => figure.text()
+    :range(range) => "{range.text()} (a higher --effort may narrow that)"
   }
 }
 

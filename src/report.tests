@@ -414,48 +414,6 @@ fn winners_in_each_draw(game: Game, held: [Int]) -> List<List<Int>> {
   model.all_draws(game).map(draw => model.winners_by_tier(game, lines, draw))
 }
 
-test "the chance of a shortfall comes to an end, whatever the prizes and the number of entries" (
-  seed: GameSeed,
-  extra: u8,
-  entries: budget.EntryCount,
-) {
-  game = seed.game(max_balls: 12)
-  entry = Entry.new(game, model.held_numbers(game, extra))
-  :possible(stakes) = shortfall.risk(game, entry, entries) else return
-  var effort = Effort.of_words(work: 20_000, memory: 20_000)
-  _ = chance_answer(stakes, edit effort)
-}
-
-// Eleven entries win more than they paid just when most of them win, which is half the time.
-test "a chance is given as a range when the work or the memory runs out" {
-  game = game_file.parse("price: 1\nbudget: 1\npool main: pick 1 of 2\ntier Win: 1 main pays 2")
-  :possible(stakes) = shortfall.risk(game, Entry.new(game, [1]), 11) else panic("it's possible")
-  (work, memory) = each((1, 10_000), (10_000, 1))
-  var little = Effort.of_words(work, memory), enough = Effort.of_words(10_000, 10_000)
-  expect chance_answer(stakes, edit little) is :unsettled(range)
-    and range.text() == "between 0% and 100%"
-  expect chance_answer(stakes, edit enough) is :settled(figure) and figure.text() == "50% (1 in 2)"
-}
-
-test "the reserve's figures come to an end, whatever the sums and the number of entries" (
-  seed: GameSeed,
-  extra: u8,
-  sums: (Money, Money, Prize),
-  risk: RiskLimit,
-  ends: (EntryCount, EntryCount),
-) {
-  var game = Game { ..seed.game(max_balls: 12), price: sums.0 }
-  if not game.tiers.is_empty() { game.tiers[0].prize = sums.2 }
-  prizes = Prizes.new(game, Entry.new(game, model.held_numbers(game, extra)))
-  sales = Sales { fewest: min(ends.0, ends.1), most: max(ends.0, ends.1) }
-  var for_chance = Effort.of_words(work: 300_000, memory: 20_000)
-  var for_reserve = Effort.of_words(work: 300_000, memory: 20_000)
-  (_, chance) = short_answer(prizes, sales.most, sums.1, edit for_chance)
-  set_aside = reserve.Reserve { sum: Integer.from_int(sums.1.units), short_chance: chance }
-  needed = reserve.needed(prizes, risk.chance(), sales, set_aside, edit for_reserve)
-  _ = reserve_needed(needed, risk, sales)
-}
-
 test "a reserve that isn't settled is a range, with no number of entries" {
   needed = Needed.between(Integer.from_int(120_000), Integer.from_int(150_000))
   expect reserve_needed(needed, :percent(1), Sales { fewest: 100, most: 1000 })

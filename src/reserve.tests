@@ -1,7 +1,9 @@
 import ./entry { Entry }
-import ./game { FourPlaces, Game, RiskLimit, TwoPlaces }
+import ./game { FourPlaces, Game, Money, Prize, RiskLimit, TwoPlaces }
 import ./game_file
 import ./model { GameSeed }
+import ./report
+import ./running_short
 
 // Round risks often equal a small game's chances exactly.
 type RiskSeed = none_at_all | percent(u8) | one_in(u8) | rare(u16)
@@ -177,4 +179,25 @@ test "a small draw's need is found, whichever of its prizes have odd pennies" {
   unknown = Reserve { sum: zero, short_chance: Bounds.any_chance() }
   var effort = Effort.new(4)
   expect needed(prizes, risk, sales, unknown, edit effort) is :exactly(_, _)
+}
+
+test "the reserve's figures come to an end, whatever the sums and the number of entries" (
+  seed: GameSeed,
+  extra: u8,
+  sums: (Money, Money, Prize),
+  risk: RiskLimit,
+  ends: (EntryCount, EntryCount),
+) {
+  var game = Game { ..seed.game(max_balls: 12), price: sums.0 }
+  if not game.tiers.is_empty() { game.tiers[0].prize = sums.2 }
+  prizes = Prizes.new(game, Entry.new(game, model.held_numbers(game, extra)))
+  sales = Sales { fewest: min(ends.0, ends.1), most: max(ends.0, ends.1) }
+  var for_chance = Effort.of_words(work: 300_000, memory: 20_000)
+  var for_reserve = Effort.of_words(work: 300_000, memory: 20_000)
+  sum = Integer.from_int(sums.1.units)
+  chance = running_short.chance(prizes, sales.most, sum, edit for_chance)
+  _ = report.running_short_chance(chance, sums.1)
+  set_aside = Reserve { sum, short_chance: chance.bounds() }
+  found = needed(prizes, risk.chance(), sales, set_aside, edit for_reserve)
+  _ = report.reserve_needed(found, risk, sales)
 }

@@ -3,10 +3,11 @@
 import big { Integer }
 import ./bounds { Bounds }
 import ./budget { EntryCount }
-import ./chances
+import ./chances { Chance }
 import ./counter { Counter }
 import ./effort { Effort }
 import ./extremes
+import ./figures { RoundedChance }
 import ./fixed_prizes
 import ./game { Game }
 import ./listing { Fate }
@@ -68,25 +69,23 @@ pub spec fn chance_of(game: Game, numbers: [List<Bool>], entries: Int, reserve: 
   Ratio { top: within, bottom: big.power(listing.draws(game.pools).size, entries) }.from_one()
 }
 
-pub type Chance = impossible | certain | bounded(Bounds)
-
-// Narrows the bounds on the chance until they're close enough, or the effort is spent.
+// The reserve is in pennies.
 pub fn chance(
   prizes: Prizes,
   entries: EntryCount,
   reserve: Integer,
   edit effort: Effort,
-  is_close_enough: fn(Bounds) -> Bool,
 ) -> Chance {
   spec exact = prizes.short_chance(entries, reserve.value())
-  claim match result {
-    :impossible => exact.top == 0
-    :certain => exact.top == exact.bottom
-    :bounded(known) => known.hold(exact) and 0 <= exact.top < exact.bottom
+  claim result.allows(exact)
+
+  // A certainty is always found. So is an impossibility, unless the effort runs out.
+  claim if result is :possible(_) {
+    0 <= exact.top < exact.bottom and (exact.top > 0 or effort.is_spent())
   }
 
-  // It takes effort to tell that there's no chance at all.
-  claim if result is :bounded(_) { exact.top > 0 or effort.is_spent() }
+  // A range is never given while there's effort left to narrow it.
+  claim if result is :possible(known) and RoundedChance.of(known) is :range(_) { effort.is_spent() }
 
   funds = prizes.funds(entries, reserve)
   proof paying.within_is_a_share(prizes.wins, entries, [], prizes.pots, entries, funds.value())
@@ -95,18 +94,14 @@ pub fn chance(
 
   quick = rough.chance_above(prizes, entries, entries, funds, edit effort)
   units = fixed_prizes.coarse_units(prizes.payouts_missing([]), whole_pennies(funds))
-  known = chances.narrow(
-    quick,
-    units,
-    edit effort,
-    is_close_enough,
-    (pass, edit left) => match pass {
+  known = chances.narrow(quick, units, edit effort, figures.give_one_figure, (pass, edit left) => {
+    match pass {
       :rounded(unit) => counted_in_units(prizes, entries, funds, unit, edit left)
       :exact(bits) => counted(prizes, entries, funds, bits, edit left)
-    },
-  )
+    }
+  })
 
-  :bounded(known)
+  :possible(known)
 }
 
 fn counted(

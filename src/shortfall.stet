@@ -4,10 +4,11 @@ part proofs/shortfall
 import big { Integer, power }
 import ./bounds { Bounds }
 import ./budget { EntryCount }
-import ./chances
+import ./chances { Chance }
 import ./effort { Effort }
 import ./entry { Entry, Outcome }
 import ./estimate { Count }
+import ./figures { RoundedChance }
 import ./fixed_prizes { Lowered, are_rising, paid_for, paid_in }
 import ./fraction { divided }
 import ./game { Game }
@@ -16,12 +17,6 @@ import ./ratio { Ratio }
 import ./shortcut
 import ./totals { Payout }
 import ./ways
-
-// What one entry pays, and what it may be paid, in pennies. The smallest possible payout has been
-// taken off them all, so the first of the payouts is 0. They are in rising order.
-pub type Stakes { price: Integer, payouts: List<Payout>, entries: EntryCount }
-
-pub type Risk = impossible | certain | possible(Stakes)
 
 pub spec fn paid_in_each_draw(game: Game, numbers: [List<Bool>]) -> [Int] {
   listing.draws(game.pools).map(draw => paid_in(game, numbers, draw, game.tiers.size))
@@ -45,25 +40,39 @@ pub spec fn chance_of(game: Game, numbers: [List<Bool>], entries: Int) -> Ratio 
   Ratio { top: ways_within(paid, entries, takings), bottom: power(paid.size, entries) }.from_one()
 }
 
-pub spec fn Stakes.chance(self) -> Ratio { shortfall_with(@payouts, @entries, @price.value()) }
+pub fn chance(game: Game, entry: Entry, entries: EntryCount, edit effort: Effort) -> Chance {
+  claim every numbers: Numbers {
+    if entry.counts(game, numbers.by_pool) {
+      is_right(result, chance_of(game, numbers.by_pool, entries))
+    }
+  }
+
+  // A range is never given while there's effort left to narrow it.
+  claim if result is :possible(known) and RoundedChance.of(known) is :range(_) { effort.is_spent() }
+
+  Stakes.new(game, entry, entries).narrow(edit effort, figures.give_one_figure)
+}
+
+// A shortfall is called impossible or certain only if it's exactly so, and possible only if not.
+pub spec fn is_right(found: Chance, exact: Ratio) -> Bool {
+  found.allows(exact) and (found is :possible(_)) == (0 < exact.top < exact.bottom)
+}
+
+// What one entry pays, and what it may be paid, in pennies. The smallest possible payout has been
+// taken off them all, so the first of the payouts is 0.
+type Stakes { price: Integer, payouts: List<Payout>, entries: EntryCount }
+  claim are_rising(@payouts)
+
+spec fn Stakes.chance(self) -> Ratio { shortfall_with(@payouts, @entries, @price.value()) }
 
 spec fn shortfall_with(payouts: [Payout], entries: Int, price: Int) -> Ratio {
   ways.chance_within(payouts, entries, price * entries).from_one()
 }
 
-// A shortfall is called impossible or certain only if it's exactly so, and possible only if not.
-pub spec fn Risk.has_chance(self, chance: Ratio) -> Bool {
-  match self {
-    :impossible => chance.top == 0
-    :certain => chance.top == chance.bottom
-    :possible(stakes) => stakes.chance() == chance and 0 < chance.top < chance.bottom
-  }
-}
-
-pub fn risk(game: Game, entry: Entry, entries: EntryCount) -> Risk {
+fn Stakes.new(game: Game, entry: Entry, entries: EntryCount) -> Stakes {
   claim every numbers: Numbers {
     if entry.counts(game, numbers.by_pool) {
-      result.has_chance(chance_of(game, numbers.by_pool, entries))
+      result.chance() == chance_of(game, numbers.by_pool, entries)
     }
   }
 
@@ -80,37 +89,39 @@ pub fn risk(game: Game, entry: Entry, entries: EntryCount) -> Risk {
     chance_matches_listing(entry, game, numbers.by_pool, payouts, entries)
   }
 
-  risk_of(payouts, price, entries)
+  Stakes.of_payouts(payouts, price, entries)
 }
 
-fn risk_of(unsorted: [Payout], price: Integer, entries: EntryCount) -> Risk {
-  claim result.has_chance(shortfall_with(unsorted, entries, price.value()))
+fn Stakes.of_payouts(unsorted: [Payout], price: Integer, entries: EntryCount) -> Stakes {
+  claim result.chance() == shortfall_with(unsorted, entries, price.value())
 
   lowered = Lowered.new(unsorted)
   proof lowered.counts_alike(unsorted, entries, Count { value: price.value() * entries })
-  stakes = Stakes { price: price.sub(lowered.least), payouts: lowered.payouts, entries }
-  (least, most) = (stakes.payouts[0].pennies, stakes.payouts[stakes.payouts.size - 1].pennies)
-
-  // Any number of entries can hold the same numbers, so they can all win the most or the least.
-  proof extremes_decide(stakes.payouts, entries, stakes.price.value())
-  if most.compare(stakes.price) <= 0 { return :impossible }
-  if least.compare(stakes.price) > 0 { return :certain }
-  :possible(stakes)
+  Stakes { price: price.sub(lowered.least), payouts: lowered.payouts, entries }
 }
 
 fn Stakes.takings(self) -> Integer { @price.mul_int(@entries) }
 
-// Narrows the bounds on the chance of a shortfall until they're close enough, or the effort is
-// spent.
-pub fn Stakes.narrow(self, edit effort: Effort, is_close_enough: fn(Bounds) -> Bool) -> Bounds {
-  claim result.hold(@chance())
+// Narrows the bounds on the chance until they're close enough, or the effort is spent.
+fn Stakes.narrow(self, edit effort: Effort, is_close_enough: fn(Bounds) -> Bool) -> Chance {
+  claim is_right(result, @chance())
+
+  // Any number of entries can hold the same numbers, so they can all win the most or the least.
+  (least, most) = (@payouts[0].pennies, @payouts[@payouts.size - 1].pennies)
+  proof extremes_decide(@payouts, @entries, @price.value())
+  if most.compare(@price) <= 0 { return :impossible }
+  if least.compare(@price) > 0 { return :certain }
 
   quick = shortcut.shortfall_bounds(@payouts, @price, @entries)
   units = fixed_prizes.coarse_units(@payouts, @takings())
-  chances.narrow(quick, units, edit effort, is_close_enough, (pass, edit left) => match pass {
-    :rounded(unit) => @chance_in_units(unit, edit left)
-    :exact(bits) => @chance_with(@payouts, bits, edit left)
+  known = chances.narrow(quick, units, edit effort, is_close_enough, (pass, edit left) => {
+    match pass {
+      :rounded(unit) => @chance_in_units(unit, edit left)
+      :exact(bits) => @chance_with(@payouts, bits, edit left)
+    }
   })
+
+  :possible(known)
 }
 
 fn Stakes.chance_with(self, payouts: [Payout], bits: Size, edit effort: Effort) -> Bounds {

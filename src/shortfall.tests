@@ -1,11 +1,14 @@
 import ./counting { zero }
 import ./fraction { Fraction }
+import ./game_file
 import ./model { GameSeed }
+import ./report
 
 fn exact_chance(stakes: Stakes) -> Fraction? {
   var effort = Effort.new(60)
-  close = stakes.narrow(edit effort, known => known.high.is_at_most(known.low))
-  close.agreed(chance => chance.in_lowest_terms())
+  :possible(close) =
+    stakes.narrow(edit effort, known => known.high.is_at_most(known.low)) else return none
+  close.agreed(end => end.in_lowest_terms())
 }
 
 test "the chance of a shortfall is its share of every draw and every set of entries" (
@@ -20,11 +23,14 @@ test "the chance of a shortfall is its share of every draw and every set of entr
   takings = model.takings_in_pennies(game, held, entries)
   short = payouts.count(payout => payout.fixed > takings)
 
-  match risk(game, Entry.new(game, held), entries) {
+  entry = Entry.new(game, held)
+  var effort = Effort.new(60)
+  match chance(game, entry, entries, edit effort) {
     :impossible => expect short == 0
     :certain => expect short == payouts.size
-    :possible(stakes) => {
+    :possible(_) => {
       expect 0 < short < payouts.size
+      stakes = Stakes.new(game, entry, entries)
       expect exact_chance(stakes) == Fraction.of_ints(short, payouts.size).in_lowest_terms()
     }
   }
@@ -69,6 +75,29 @@ test "the chance is found for prizes of odd pennies" (
 
   payouts =
     paid.map(pennies => Payout { pennies: Integer.from_int(pennies), draws: zero.add_int(1) })
-  :possible(stakes) = risk_of(payouts, Integer.from_int(price), entries) else panic("it's possible")
+  stakes = Stakes.of_payouts(payouts, Integer.from_int(price), entries)
   expect exact_chance(stakes) == Fraction.of_ints(short, all_totals.size).in_lowest_terms()
+}
+
+test "the chance of a shortfall comes to an end, whatever the prizes and the number of entries" (
+  seed: GameSeed,
+  extra: u8,
+  entries: EntryCount,
+) {
+  game = seed.game(max_balls: 12)
+  entry = Entry.new(game, model.held_numbers(game, extra))
+  var effort = Effort.of_words(work: 20_000, memory: 20_000)
+  _ = report.shortfall_chance(chance(game, entry, entries, edit effort))
+}
+
+// Eleven entries win more than they paid just when most of them win, which is half the time.
+test "a chance is given as a range when the work or the memory runs out" {
+  game = game_file.parse("price: 1\nbudget: 1\npool main: pick 1 of 2\ntier Win: 1 main pays 2")
+  entry = Entry.new(game, [1])
+  (work, memory) = each((1, 10_000), (10_000, 1))
+  var little = Effort.of_words(work, memory), enough = Effort.of_words(10_000, 10_000)
+  expect report.shortfall_chance(chance(game, entry, 11, edit little))
+    .ends_with(": between 0% and 100% (a higher --effort may narrow that).\n")
+  expect report.shortfall_chance(chance(game, entry, 11, edit enough))
+    .ends_with(": 50% (1 in 2).\n")
 }
