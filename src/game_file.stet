@@ -5,6 +5,7 @@ import ./game {
   Amount, Ball, Condition, FourPlaces, Game, HitCount, Money, Pool, Prize, RiskLimit, RiskOdds,
   RiskPercent, Tier, TwoPlaces,
 }
+import ./summary_rows { SummaryRow }
 
 // `line` is none if something is missing from the file as a whole.
 pub data Mistake { line: Int?, message: Text }
@@ -94,7 +95,7 @@ fn Draft.add_line(edit self, line: Str, number: Int) {
     ["tier", _, ..] => {
       name = words[1..].join(" ")
       seen = as_seen(name)
-      if summary_labels.any(summary => unicode.equals_no_case(summary, seen)) {
+      if SummaryRow.all.any(row => unicode.equals_no_case(row.label, seen)) {
         fail bad_line("a tier can't be named '{name}', like one of the report's summary rows")
       }
 
@@ -108,8 +109,6 @@ fn Draft.add_line(edit self, line: Str, number: Int) {
     )
   }
 }
-
-const summary_labels: List<Text> = ["Any prize", "Any cash prize", "No prize", "All draws", "Total"]
 
 // How the name looks in print, where any kind of space parts two words and some characters don't
 // show at all.

@@ -10,6 +10,7 @@ import ./fraction { Fraction }
 import ./game { Amount, Condition, Game, Hits, Money, Pool, Prize, RiskLimit, Tier }
 import ./odds { LineOdds, Misorder, Unwinnable }
 import ./reserve { Needed, Sales, Verdict }
+import ./summary_rows { SummaryRow }
 
 fn money(sum: Money) -> Text { sum.text().with_commas() }
 
@@ -78,13 +79,18 @@ pub fn summary(game: Game) -> Text {
   heading(game, terms) + "\n" + unicode.format_table(rows, [])
 }
 
-// A row that sums up the tiers, and the number of draws in which a line wins what it names.
-data Overall { label: Text, draws: Integer }
+// A row that sums up the tiers, and the number of draws that win what it names.
+data Overall { row: SummaryRow, draws: Integer }
 
-fn overall_wins(game: Game, line: LineOdds) -> List<Overall> {
-  any_prize = Overall { label: "Any prize", draws: line.possible_draws.sub(line.draws.losing) }
+// "Any cash prize" is only shown, and only counted, if some tier pays no money.
+fn overall_wins(game: Game, take winning: Integer, count_cash: fn() -> Integer) -> List<Overall> {
+  any_prize = Overall { row: :any_prize, draws: winning }
   if not game.has_cashless_tier() { return [any_prize] }
-  [any_prize, Overall { label: "Any cash prize", draws: line.draws.with_cash(game) }]
+  [any_prize, Overall { row: :any_cash_prize, draws: count_cash() }]
+}
+
+fn overall_line_wins(game: Game, line: LineOdds) -> List<Overall> {
+  overall_wins(game, line.possible_draws.sub(line.draws.losing), () => line.draws.with_cash(game))
 }
 
 fn odds_row(
@@ -104,12 +110,12 @@ pub fn line_odds(game: Game, line: LineOdds) -> Text {
     rows.push(odds_row(tier.name, line.draws.by_tier[position], possible, figures.winning_odds))
   }
 
-  for overall in overall_wins(game, line) {
-    rows.push(odds_row(overall.label, overall.draws, possible, figures.winning_odds))
+  for overall in overall_line_wins(game, line) {
+    rows.push(odds_row(overall.row.label, overall.draws, possible, figures.winning_odds))
   }
 
-  rows.push(odds_row("No prize", line.draws.losing, possible, figures.losing_odds))
-  rows.push(["All draws", figures.count(possible)])
+  rows.push(odds_row(SummaryRow.no_prize.label, line.draws.losing, possible, figures.losing_odds))
+  rows.push([SummaryRow.all_draws.label, figures.count(possible)])
   "Odds for one line, which wins only its highest tier (rounded against the player)\n"
     + figure_table(rows)
 }
@@ -123,8 +129,8 @@ pub fn poster(game: Game, line: LineOdds) -> Text {
     rows.push([tier.name, rule_text(tier, game.pools), paid, tier_odds])
   }
 
-  for overall in overall_wins(game, line) {
-    rows.push([overall.label, "", "", poster_odds(overall.draws, line)])
+  for overall in overall_line_wins(game, line) {
+    rows.push([overall.row.label, "", "", poster_odds(overall.draws, line)])
   }
 
   heading(game, "A line costs {money(game.price)}.")
@@ -182,17 +188,17 @@ pub fn entry_odds(game: Game, entry: Entry) -> Text {
     )
   }
 
-  rows.push(["Any prize"] + count_and_odds(entry.possible_draws.sub(best.losing), entry))
-  if game.has_cashless_tier() {
-    rows.push(["Any cash prize"] + count_and_odds(entry.draws_winning_cash(game), entry))
+  winning = entry.possible_draws.sub(best.losing)
+  for overall in overall_wins(game, winning, () => entry.draws_winning_cash(game)) {
+    rows.push([copy overall.row.label] + count_and_odds(overall.draws, entry))
   }
 
   rows.push([
-    "No prize",
+    SummaryRow.no_prize.label,
     figures.count(best.losing),
     figures.losing_odds(entry.per_draw(best.losing)),
   ])
-  rows.push(["All draws", figures.count(entry.possible_draws)])
+  rows.push([SummaryRow.all_draws.label, figures.count(entry.possible_draws)])
 
   held = List.filled_by(game.pools.size, at => "{entry.held[at]} {game.pools[at].name}")
   title = "Odds for an entry of {held.join(" and ")} numbers, "
@@ -235,7 +241,7 @@ pub fn payouts(game: Game, entry: Entry, forecast: Forecast) -> Text {
     rows.push([tier.name, winners] + payout_cells([forecast.costs[position]], forecast))
   }
 
-  rows.push(["Total", ""] + payout_cells(forecast.costs, forecast))
+  rows.push([copy SummaryRow.total.label, ""] + payout_cells(forecast.costs, forecast))
   entries = forecast.entries.with_noun("random entry", "random entries")
   takings = figures.exact_money(forecast.takings)
   "Expected from {entries}, with takings of {takings} (payouts are rounded up)\n"
