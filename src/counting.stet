@@ -1,4 +1,5 @@
-// Exact counts of the ways to choose balls. They soon outgrow an Int, so they're big integers.
+// Exact counts of the ways to choose balls. They soon outgrow an Int, so they're big integers, and
+// a few helpers for those are here too.
 import big { Integer }
 
 pub const zero: Integer = Integer.from_int(0)
@@ -93,6 +94,14 @@ proof fn one_more_in_first_group(a: Int, b: Int, k: Int, limit: Int) {
     == split_choices(a - 1, b, k, limit) + split_choices(a - 1, b, k - 1, limit - 1)
 
   if limit > 0 { one_more_in_first_group(a, b, k, limit - 1) }
+}
+
+pub fn lesser(a: Integer, b: Integer) -> Integer {
+  if a.compare(b) <= 0 { a } else { b }
+}
+
+pub fn greater(a: Integer, b: Integer) -> Integer {
+  if a.compare(b) >= 0 { a } else { b }
 }
 
 expect "{binomial(49, 6)}" == "13983816"

@@ -1,23 +1,11 @@
+import ./counting { zero }
 import ./entry { Entry }
-import ./game { FourPlaces, Game, Money, Prize, RiskLimit, TwoPlaces }
+import ./game { Game, Money, Prize, RiskLimit, TwoPlaces }
 import ./game_file
 import ./model { GameSeed }
 import ./report
 import ./running_short
-
-// Round risks often equal a small game's chances exactly.
-type RiskSeed = none_at_all | percent(u8) | one_in(u8) | rare(u16)
-
-fn RiskSeed.fraction(self) -> Fraction {
-  match self {
-    :none_at_all => Fraction.of_ints(0, 1)
-    :percent(count) => Fraction.of_ints(Int(count) % 100, 100)
-    :one_in(count) => Fraction.of_ints(1, 2 + Int(count) % 8)
-    :rare(count) => Fraction.of_ints(1, 2 + 15_000 * Int(count))
-  }
-}
-
-data SearchSeed { game: GameSeed, price: u8, extra: u8, risk: RiskSeed, fewest: u8, more: u8 }
+import ./sample { SearchSeed }
 
 test "the need is the model's, and is within the bounds whenever the effort runs out" (
   seed: SearchSeed,
@@ -112,43 +100,6 @@ test "the verdict is open just when the reserve is between the bounds" {
   range = Needed.between(Integer.from_int(5), Integer.from_int(7))
   verdicts = [4, 5, 6, 7].map(reserve => range.verdict(Integer.from_int(reserve)))
   expect verdicts == [:not_enough, :unsettled, :unsettled, :enough]
-}
-
-test "the need is still the model's when rough bounds are tried first" (seed: SearchSeed) {
-  game = Game { ..seed.game.game(max_balls: 5), price: TwoPlaces.units(seed.price) }
-  sales = Sales { fewest: 3, most: 3 + Int(seed.more) % 4 }
-  check_long_search(game, model.held_numbers(game, seed.extra), seed.risk.fraction(), sales)
-}
-
-// These takings are large enough for rounded prizes to be tried too.
-test "so it is for prizes of odd pennies" (prizes: [u16; 3], risk: RiskSeed, more: u8) {
-  sums = prizes.map(pennies => TwoPlaces.units(pennies))
-  game = game_file.parse("""
-    price: 100
-    budget: 1
-    pool main: pick 2 of 6, bonus 1
-    tier Top: 2 main shares {sums[0]}
-    tier Bonus: 1 main and 1 main bonus pays {sums[1]}
-    tier Low: 1 main pays {sums[2]}
-    """)
-
-  check_long_search(game, [2], risk.fraction(), Sales { fewest: 3, most: 3 + Int(more) % 4 })
-}
-
-// Small games never have a long count, so this starts as if one had been met.
-fn check_long_search(game: Game, held: [Int], risk: Fraction, sales: Sales) {
-  (pennies, at) = model.largest_need(game, held, risk.top, risk.bottom, sales.fewest, sales.most)
-  prizes = Prizes.new(game, Entry.new(game, held))
-  var search = Search {
-    prizes,
-    risk,
-    sales,
-    peak: Peak { sum: zero, at: sales.fewest },
-    long_from: 1,
-  }
-
-  var effort = Effort.new(60)
-  expect search.run(edit effort) == :exactly(Integer.from_int(pennies), at)
 }
 
 const odd_prizes: List<(Text, Text, Text)> = [

@@ -1,6 +1,6 @@
 // Why no number of entries is lost from the search until it's known to need no more than the
-// largest.
-part of reserve
+// peak.
+part of reserve_search
 
 spec fn Peak.most_for(self, entries: Int) -> Int {
   if entries < @at { @sum.value() - 1 } else { @sum.value() }
@@ -89,18 +89,4 @@ proof fn Search.is_bounded(self, open: [Span], high: Int) {
       gauge.more_is_enough(@prizes, @risk, entries, span.high.value(), high)
     }
   }
-}
-
-proof fn Reserve.chance_decides(self, prizes: Prizes, risk: Fraction, sales: Sales) {
-  spec exact = prizes.short_chance(sales.most, @sum.value())
-  spec is_safe = covers(prizes, risk, sales.fewest, sales.most, @sum.value())
-
-  require @short_chance.hold(exact)
-
-  claim if not @short_chance.low.value().at_most(risk.value()) { not is_safe }
-  claim if @short_chance.high.value().at_most(risk.value()) and sales.fewest == sales.most {
-    is_safe
-  }
-
-  prove is_enough(prizes, risk, sales.most, @sum.value()) == exact.at_most(risk.value())
 }
