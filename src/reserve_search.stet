@@ -1,8 +1,19 @@
 // Searches a range of sales for the number of entries that needs the largest reserve.
 //
 // The need isn't smooth, so no sample of the range would do. The search keeps the largest need that
-// it has shown, and the spans of the range that may still need more. It examines the span with the
-// highest bound, which leaves shorter spans with lower bounds, until none is left.
+// it has shown, which is its *peak*, and the spans of the range that may still need more. It
+// examines the span with the highest bound, which leaves shorter spans with lower bounds, until
+// none is left. Each time, the span meets the first of these stages that applies to it:
+//
+// 1. A span whose entries more than double is cut. So the small numbers are counted first, and what
+//    they need can rule out the large ones.
+// 2. With a risk of 0, the worst case settles it, and nothing is counted.
+// 3. An exact count is tried briefly, unless one has proved long with so many entries or fewer.
+// 4. Rough bounds drop or halve the span, if they can.
+// 5. Rough bounds tighten its bound, once. They're the answer if the effort runs out in a count.
+// 6. It's counted with rounded prizes, in each unit from the largest down. Those have far fewer
+//    totals, and leave only the numbers of entries that come close to the peak.
+// 7. It's counted exactly, with all the effort that's left.
 part proofs/reserve_search
 
 import big { Integer }
@@ -16,22 +27,7 @@ import ./fraction { Fraction, divided }
 import ./gauge { Finding, Gauge, Method, covers, is_enough, least_funds }
 import ./prizes { Prizes, parts_per_penny, worth_of }
 import ./reserve { Needed, Sales, is_between, is_needed_at }
-
-// `high` is enough for every number of entries from the first to the last. Prizes that are rounded
-// to `tried_unit`, or to a larger one, have nothing more to tell of them.
-type Span {
-  first: EntryCount,
-  last: EntryCount,
-  high: Integer,
-  has_rough_bound: Bool = false,
-  tried_unit: Integer? = none,
-} where first <= last
-
-// On a tie the fewer entries go first, since they're quicker to count, and win a tie in the end.
-fn goes_first(a: Span, b: Span) -> Bool {
-  order = a.high.compare(b.high)
-  order > 0 or (order == 0 and a.first < b.first)
-}
+import ./span { Progress, Span, goes_first }
 
 // The largest need that has been shown: so many entries need at least this sum.
 type Peak { sum: Integer, at: EntryCount }
@@ -43,17 +39,21 @@ fn Peak.allows(self, entries: EntryCount) -> Integer {
 
 fn Peak.outranks(self, span: Span) -> Bool { span.high.compare(@allows(span.first)) <= 0 }
 
-// `long_from` is the fewest entries whose count has turned out to be long. `bits` is the precision
-// of an exact count, and of one in the finest unit, which is a cheap way to find what it needs.
-// Coarser counts have their own, since they go much further past the need, and so may take more.
 type Search {
   prizes: Prizes,
   risk: Fraction,
   sales: Sales,
   peak: Peak,
-  bits: Size = bounds.first_bits,
+
+  // The fewest entries whose exact count has turned out to be long.
+  long_counts_from: EntryCount = Int.max_value(),
+
+  // The precision of an exact count. A count in the finest unit shares it, since that's a cheap way
+  // to find how many bits the exact one will take.
+  fine_bits: Size = bounds.first_bits,
+
+  // Coarser counts have their own, since they go much further past the need, and may take more.
   coarse_bits: Size = bounds.first_bits,
-  long_from: EntryCount = Int.max_value(),
 }
   claim @risk.top.value() >= 0 and @sales.fewest <= @peak.at <= @sales.most
   claim if @peak.sum.value() == 0 {
@@ -131,39 +131,51 @@ fn Search.worst_loss(self, top_prize: Integer, entries: EntryCount) -> Integer {
   top_prize.sub(@prizes.price).mul_int(entries).add(pots)
 }
 
-// Returns the parts of the span that may still need more than the largest need.
+// Takes the span through its next stage, and returns the parts of it that may still need more than
+// the peak. The numbers are those of the stages at the top of this file.
 fn Search.examine(edit self, span: Span, edit effort: Effort) -> List<Span> {
   proved require @holds(span)
   claim @follows(old self) and @accounts_for(span.first, span.last, result)
 
-  // This has the small numbers counted first, so that what they need can rule out the large ones.
-  if span.last / 2 > span.first { return span.cut_after(2 * span.first) }
+  if span.last / 2 > span.first { return span.cut_after(2 * span.first) }          // 1
+  if @risk.top.is_zero() { return @settle_by_worst_case(span, edit effort) }       // 2
+  if span.last < @long_counts_from { return @try_short_count(span, edit effort) }  // 3
+  if @rule_out_roughly(span, edit effort) is some(pieces) { return pieces }        // 4
+  if span.progress is :not_started { return [@bound_roughly(span, edit effort)] }  // 5
 
-  if @risk.top.is_zero() {
-    var gauge = @gauge(span, :extremes)
-    return @sift(span, span.high, edit gauge, edit effort) else [span]
+  var share = effort.share()
+  pieces = match @next_rounding(span) {
+    some(rounding) => @count_rounded(span, rounding, edit share)  // 6
+    none => @count_exactly(span, edit share)                      // 7
   }
 
-  is_long = span.last >= @long_from
-  if is_long and @avoid_count(span, edit effort) is some(pieces) { return pieces }
-
-  var share = if is_long { effort.share() } else { effort.trial() }
-  pieces = @count(span, edit share)
   effort.pay_for(share)
-  if share.is_spent() { @long_from = min(@long_from, span.last) }
   pieces
 }
 
-fn Search.gauge(self, span: Span, take method: Method) -> Gauge {
-  proved require method.suits(@prizes, @risk, span.last)
+fn Search.settle_by_worst_case(edit self, span: Span, edit effort: Effort) -> List<Span> {
+  proved require @holds(span), @risk.top.value() == 0
+  claim @follows(old self) and @accounts_for(span.first, span.last, result)
 
-  Gauge.new(@prizes, @risk, span.last, method)
+  var gauge = @gauge(span, :extremes)
+  @settle_last(span, span.high, edit gauge, edit effort) else [span]
 }
 
-// Returns none if rough bounds and rounded prizes have nothing more to tell.
-fn Search.avoid_count(edit self, span: Span, edit effort: Effort) -> List<Span>? {
+fn Search.try_short_count(edit self, span: Span, edit effort: Effort) -> List<Span> {
   proved require @holds(span)
-  claim @follows(old self)
+  claim @follows(old self) and @accounts_for(span.first, span.last, result)
+
+  var trial = effort.trial()
+  pieces = @count_exactly(span, edit trial)
+  effort.pay_for(trial)
+  if trial.is_spent() { @long_counts_from = span.last }
+  pieces
+}
+
+// Drops the span if rough bounds rule it all out, and halves it if they rule out its last number of
+// entries. Otherwise it returns none.
+fn Search.rule_out_roughly(self, span: Span, edit effort: Effort) -> List<Span>? {
+  proved require @holds(span)
   claim if result is some(pieces) { @accounts_for(span.first, span.last, pieces) }
 
   var gauge = @gauge(span, :rough)
@@ -173,94 +185,76 @@ fn Search.avoid_count(edit self, span: Span, edit effort: Effort) -> List<Span>?
     return span.cut_after(span.middle())
   }
 
-  // These bounds are the answer if the effort runs out in the count.
-  if not span.has_rough_bound {
-    bounded = @narrowed(span, span.high, edit gauge, edit effort)
-    @raise(bounded, edit gauge, edit effort)
-    return [Span { ..bounded, has_rough_bound: true }]
-  }
+  none
+}
 
+fn Search.bound_roughly(edit self, span: Span, edit effort: Effort) -> Span {
+  proved require @holds(span)
+  claim @follows(old self) and @accounts_for(span.first, span.last, [result])
+
+  var gauge = @gauge(span, :rough)
+  bounded = @with_tighter_bound(span, span.high, edit gauge, edit effort)
+  @raise_peak(bounded, edit gauge, edit effort)
+  Span { ..bounded, progress: :bounded_roughly }
+}
+
+data Rounding { unit: Integer, is_finest: Bool }
+
+// The largest unit that's worth trying, and that the span hasn't been through.
+fn Search.next_rounding(self, span: Span) -> Rounding? {
   funds = @prizes.price.mul_int(span.last).add(span.high)
   units = fixed_prizes.coarse_units(@prizes.payouts_missing([]), funds)
-  at = try units.find_where(unit => span.is_untried(unit))
-
-  var share = effort.share()
-  pieces = @count_rounded(span, units[at], is_finest: at == units.size - 1, edit share)
-  effort.pay_for(share)
-  pieces
+  at = try units.find_where(unit => not span.has_tried(unit))
+  Rounding { unit: units[at], is_finest: at == units.size - 1 }
 }
 
-fn Span.is_untried(self, unit: Integer) -> Bool {
-  tried = @tried_unit else return true
-  unit.compare(tried) < 0
-}
-
-// Prizes that are rounded to the unit have far fewer totals to count. They rule out most numbers of
-// entries, so that only those that come close to the largest need are left for a finer count.
 fn Search.count_rounded(
   edit self,
   span: Span,
-  unit: Integer,
-  is_finest: Bool,
+  rounding: Rounding,
   edit effort: Effort,
 ) -> List<Span> {
   proved require @holds(span)
   claim @follows(old self) and @accounts_for(span.first, span.last, result)
 
-  bits = if is_finest { @bits } else { @coarse_bits }
-  smaller = @counter(@prizes.rounded(unit, :floor), span, span.high, bits)
-  larger = @counter(@prizes.rounded(unit, :ceiling), span, span.high, bits)
+  bits = if rounding.is_finest { @fine_bits } else { @coarse_bits }
+  smaller = @counter(@prizes.rounded(rounding.unit, :floor), span, span.high, bits)
+  larger = @counter(@prizes.rounded(rounding.unit, :ceiling), span, span.high, bits)
   var gauge = @gauge(span, :rounded(smaller, larger))
-  whole = @narrowed(span, span.high, edit gauge, edit effort)
-  last = @narrowed(Span { ..whole, first: span.last }, span.high, edit gauge, edit effort)
-  @raise(last, edit gauge, edit effort)
+  whole = @with_tighter_bound(span, span.high, edit gauge, edit effort)
+  last = @with_tighter_bound(whole.last_alone(), span.high, edit gauge, edit effort)
+  @raise_peak(last, edit gauge, edit effort)
+
+  // The span comes back to this unit with more bits.
   if gauge.was_vague and not effort.is_spent() {
-    if is_finest { @bits *= 2 } else { @coarse_bits *= 2 }
+    if rounding.is_finest { @fine_bits *= 2 } else { @coarse_bits *= 2 }
     return [whole]
   }
 
   // Cutting the span is no help once the rounding hides more than its takings vary.
-  if @spread(span).compare(last.high.sub(@peak.sum)) <= 0 {
-    return [Span { ..whole, tried_unit: unit }]
-  }
-
-  @before_last(whole, span.high, edit gauge, edit effort) + [Span { ..last, tried_unit: unit }]
+  progress = Progress.rounded_to(rounding.unit)
+  if @spread(span).compare(last.high.sub(@peak.sum)) <= 0 { return [Span { ..whole, progress }] }
+  @bound_all_but_last(whole, span.high, edit gauge, edit effort) + [Span { ..last, progress }]
 }
 
-// How much the takings vary in the span.
-fn Search.spread(self, span: Span) -> Integer { @prizes.price.mul_int(span.last - span.first) }
-
-// A counter for the span, and for reserves from the largest need up to `reach`.
-fn Search.counter(self, prizes: Prizes, span: Span, reach: Integer, bits: Size) -> Counter {
-  first = least_funds(prizes, span.first, span.last, @peak.sum.sub_int(1))
-  Counter.new(prizes, span.last, first, prizes.funds(span.last, reach), bits)
-}
-
-fn Span.middle(self) -> EntryCount { @first + (@last - @first) / 2 }
-
-fn Span.cut_after(self, entries: EntryCount) -> List<Span> {
-  [Span { ..self, last: entries }, Span { ..self, first: entries + 1 }]
-}
-
-fn Search.count(edit self, span: Span, edit effort: Effort) -> List<Span> {
+fn Search.count_exactly(edit self, span: Span, edit effort: Effort) -> List<Span> {
   proved require @holds(span)
   claim @follows(old self) and @accounts_for(span.first, span.last, result)
 
-  // The span's bound may be far above its need, so the count goes only some way past what's known.
-  known = @peak.sum
-  reach = lesser(span.high, known.shl(1).add(@prizes.price.mul_int(span.last).shr(2)))
+  // The span's bound may be far above its need, so the count goes only some way past the peak.
+  reach = lesser(span.high, @peak.sum.shl(1).add(@prizes.price.mul_int(span.last).shr(2)))
 
-  var gauge = @gauge(span, :counting(@counter(@prizes, span, reach, @bits)))
-  if @sift(span, reach, edit gauge, edit effort) is some(pieces) { return pieces }
+  var gauge = @gauge(span, :counting(@counter(@prizes, span, reach, @fine_bits)))
+  if @settle_last(span, reach, edit gauge, edit effort) is some(pieces) { return pieces }
 
   // The count either stopped short of the need, or was too rough to find it.
-  if @peak.sum.compare(reach) <= 0 and not effort.is_spent() { @bits *= 2 }
+  if @peak.sum.compare(reach) <= 0 and not effort.is_spent() { @fine_bits *= 2 }
   [span]
 }
 
-// Settles the span's last number of entries, and bounds the others. Returns none if the gauge can't
-// settle it.
-fn Search.sift(
+// Shows that the span's last number of entries needs no more than the peak, which it raises if it
+// has to, and returns pieces for the others. Returns none if the gauge can't show that.
+fn Search.settle_last(
   edit self,
   span: Span,
   reach: Integer,
@@ -271,16 +265,16 @@ fn Search.sift(
   claim @follows(old self)
   claim if result is some(pieces) { @accounts_for(span.first, span.last, pieces) }
 
-  last = @narrowed(Span { ..span, first: span.last }, reach, edit gauge, edit effort)
-  @raise(last, edit gauge, edit effort)
+  last = @with_tighter_bound(span.last_alone(), reach, edit gauge, edit effort)
+  @raise_peak(last, edit gauge, edit effort)
   if not @peak.outranks(last) { return none }
 
   proof @settles(last.first, last.last, last.high.value())
-  @before_last(span, reach, edit gauge, edit effort)
+  @bound_all_but_last(span, reach, edit gauge, edit effort)
 }
 
 // Bounds all but the span's last number of entries, in pieces that get shorter toward it.
-fn Search.before_last(
+fn Search.bound_all_but_last(
   self,
   span: Span,
   reach: Integer,
@@ -294,7 +288,7 @@ fn Search.before_last(
   while first < span.last {
     invariant @accounts_for(span.first, first - 1, pieces)
 
-    rest = @narrowed(Span { ..span, first }, reach, edit gauge, edit effort)
+    rest = @with_tighter_bound(Span { ..span, first }, reach, edit gauge, edit effort)
     proof @settles(rest.first, rest.last, rest.high.value())
     if @peak.outranks(rest) { break }
     pieces.push(Span { ..rest, last: rest.middle() })
@@ -304,9 +298,9 @@ fn Search.before_last(
   pieces
 }
 
-// Lowers the span's bound. The gauge is close for reserves up to `reach` at the span's last number
-// of entries, and may be no use above that, so the search starts there.
-fn Search.narrowed(
+// The same span, with as low a bound as the gauge can show. The gauge is close for reserves up to
+// `reach` at the span's last number of entries, and may be no use above that, so it starts there.
+fn Search.with_tighter_bound(
   self,
   span: Span,
   reach: Integer,
@@ -328,8 +322,8 @@ fn Search.narrowed(
   Span { ..span, high: gauge.nearest(finding, start, @peak.allows(span.first), slack, edit effort) }
 }
 
-// Makes the span's last number of entries the largest need, if the gauge shows that it should be.
-fn Search.raise(edit self, span: Span, edit gauge: Gauge, edit effort: Effort) {
+// Makes the span's last number of entries the peak, if the gauge shows that it should be.
+fn Search.raise_peak(edit self, span: Span, edit gauge: Gauge, edit effort: Effort) {
   proved require @holds(span), @suits(gauge, span)
   claim @follows(old self) and gauge.is_like(old gauge)
 
@@ -338,3 +332,18 @@ fn Search.raise(edit self, span: Span, edit gauge: Gauge, edit effort: Effort) {
   short = gauge.nearest(:too_small, allowed.sub_int(1), span.high.sub_int(1), zero, edit effort)
   if short.compare(allowed) >= 0 { @peak = Peak { sum: short.add_int(1), at: span.last } }
 }
+
+fn Search.gauge(self, span: Span, take method: Method) -> Gauge {
+  proved require method.suits(@prizes, @risk, span.last)
+
+  Gauge.new(@prizes, @risk, span.last, method)
+}
+
+// A counter for the span, and for reserves from the peak up to `reach`.
+fn Search.counter(self, prizes: Prizes, span: Span, reach: Integer, bits: Size) -> Counter {
+  first = least_funds(prizes, span.first, span.last, @peak.sum.sub_int(1))
+  Counter.new(prizes, span.last, first, prizes.funds(span.last, reach), bits)
+}
+
+// How much the takings vary in the span.
+fn Search.spread(self, span: Span) -> Integer { @prizes.price.mul_int(span.last - span.first) }

@@ -34,7 +34,7 @@ fn check_long_search(game: Game, held: [Int], risk: Fraction, sales: Sales) {
     risk,
     sales,
     peak: Peak { sum: zero, at: sales.fewest },
-    long_from: 1,
+    long_counts_from: 1,
   }
 
   var effort = Effort.new(60)
