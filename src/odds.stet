@@ -335,88 +335,55 @@ pub data LineOdds {
 pub fn of_line(game: Game) -> LineOdds {
   // The tiers' counts and the losing draws add up to all the possible draws.
   claim result.draws.total() == result.possible_draws.value() == draws_of_game(game.pools)
-
   claim result.possible_draws.value() == listing.draws(game.pools).size
 
-  // Whichever numbers a line picks, a tier's count is the number of draws in which that's the
-  // highest tier that the line qualifies for. The losing draws are those in which there's none.
+  // The odds and the warnings are right, whichever numbers a line picks.
   claim every line: Numbers {
-    if listing.is_line(line.by_pool, game.pools) {
-      every tier: Size? {
-        result.draws.of(tier) == listing.draws_won(game, line.by_pool, tier)
-      }
-    }
+    if listing.is_line(line.by_pool, game.pools) { result.are_right_for(game, line.by_pool) }
   }
 
-  // The tiers that pay money count just the draws in which a line wins money. If every tier pays,
-  // those are all the draws that don't lose.
-  claim every line: Numbers {
-    if listing.is_line(line.by_pool, game.pools) {
-      paid = listing.draws_won_cash(game, line.by_pool)
-      winning = result.possible_draws.value() - result.draws.losing.value()
-      result.draws.cash(game, game.tiers.size) == paid
-        and (game.has_cashless_tier() or winning == paid)
-    }
-  } by {
-    if listing.is_line(line.by_pool, game.pools) {
-      line_cash_matches_listing(game, result.draws, line.by_pool)
-    }
-  }
-
-  // Whichever numbers it picks, a line wins a flagged tier in no draw, and any other in some draw.
-  claim every line: Numbers {
-    if listing.is_line(line.by_pool, game.pools) {
-      every tier in 0..game.tiers.size {
-        result.unwinnable.any(flagged => flagged.tier == tier)
-          == (listing.draws_won(game, line.by_pool, tier) == 0)
-      }
-    }
-  }
-
-  // A tier is flagged if it's won in no draw, and only then.
-  claim every tier in 0..game.tiers.size {
-    result.unwinnable.any(flagged => flagged.tier == tier)
-      == (result.draws.by_tier[tier].value() == 0)
-  }
-
-  // Whichever numbers it picks, a pair of tiers is flagged just if some draw gives a line the
-  // smaller prize when it qualifies for the larger, and some draw gives it the larger.
-  claim every line: Numbers {
-    if listing.is_line(line.by_pool, game.pools) {
-      every pair: Misorder {
-        result.misordered.has(pair)
-          == listing.is_misordered(game, line.by_pool, pair.tier, pair.later)
-      }
-    }
-  }
-
-  picks = game.pools.map(pool => pool.picks)
-  matches = draws_by_hits(game.pools, picks)
+  matches = draws_by_hits(game.pools, game.pools.map(pool => pool.picks))
   draws = tally_by_tier(game, matches)
-  proof formulas.total_matches_listing(game.pools)
-  prove every line: Numbers {
-    if listing.is_line(line.by_pool, game.pools) {
-      every tier: Size? {
-        draws.of(tier) == listing.draws_won(game, line.by_pool, tier)
-      }
-    }
-  } by {
-    line_matches_listing(game, matches, line.by_pool)
-  }
-
   unwinnable = unwinnable_tiers(game, matches, draws)
   misordered = misordered_tiers(game, matches, draws)
-  prove every line: Numbers {
-    if listing.is_line(line.by_pool, game.pools) {
-      every pair: Misorder {
-        misordered.has(pair) == listing.is_misordered(game, line.by_pool, pair.tier, pair.later)
-      }
-    }
-  } by {
-    if listing.is_line(line.by_pool, game.pools) {
-      misorders_match_listing(game, matches, draws, line.by_pool)
-    }
-  }
+  found = LineOdds { possible_draws: possible_draws(game.pools), draws, unwinnable, misordered }
+  proof formulas.total_matches_listing(game.pools)
+  proof found.match_listing(game, matches)
+  found
+}
 
-  LineOdds { possible_draws: possible_draws(game.pools), draws, unwinnable, misordered }
+pub spec fn LineOdds.are_right_for(self, game: Game, line: [List<Bool>]) -> Bool {
+  @count_each_tier(game, line)
+    and @count_cash(game, line)
+    and @flag_unwinnable(game, line)
+    and @flag_misordered(game, line)
+}
+
+// A tier's count is the number of draws in which that's the highest tier that the line qualifies
+// for. The losing draws are those in which there's none.
+pub spec fn LineOdds.count_each_tier(self, game: Game, line: [List<Bool>]) -> Bool {
+  every tier: Size? { @draws.of(tier) == listing.draws_won(game, line, tier) }
+}
+
+// The tiers that pay money count just the draws in which the line wins money. If every tier pays,
+// those are all the draws that don't lose.
+pub spec fn LineOdds.count_cash(self, game: Game, line: [List<Bool>]) -> Bool {
+  paid = listing.draws_won_cash(game, line)
+  winning = @possible_draws.value() - @draws.losing.value()
+  @draws.cash(game, game.tiers.size) == paid and (game.has_cashless_tier() or winning == paid)
+}
+
+// The line wins a flagged tier in no draw, and any other in some draw.
+pub spec fn LineOdds.flag_unwinnable(self, game: Game, line: [List<Bool>]) -> Bool {
+  every tier in 0..game.tiers.size {
+    @unwinnable.any(flagged => flagged.tier == tier) == (listing.draws_won(game, line, tier) == 0)
+  }
+}
+
+// A pair of tiers is flagged just if some draw gives the line the smaller prize when it qualifies
+// for the larger, and some draw gives it the larger.
+pub spec fn LineOdds.flag_misordered(self, game: Game, line: [List<Bool>]) -> Bool {
+  every pair: Misorder {
+    @misordered.has(pair) == listing.is_misordered(game, line, pair.tier, pair.later)
+  }
 }

@@ -1,6 +1,36 @@
 // Why the counts by hits are those of the listed draws.
 part of odds
 
+// Odds that are right for the matches are right for every line.
+proof fn LineOdds.match_listing(self, game: Game, matches: [Match]) {
+  spec picks = game.pools.map(pool => pool.picks)
+
+  require every hits: AllMatched {
+    ways_with(matches, hits.by_pool) == formulas.draws_with(game.pools, picks, hits.by_pool)
+  }
+
+  require @possible_draws.value() == listing.draws(game.pools).size
+  require every tier: Size? { @draws.of(tier) == ways_winning(game, matches, tier) }
+  require every tier in 0..game.tiers.size {
+    @unwinnable.any(item => item.tier == tier) == (@draws.of(tier) == 0)
+  }
+
+  require every pair: Misorder {
+    @misordered.has(pair)
+      == matches.any(item => is_misordered(game, @draws, values_of(item.hits), pair))
+  }
+
+  claim every line: Numbers {
+    if listing.is_line(line.by_pool, game.pools) { @are_right_for(game, line.by_pool) }
+  } by {
+    if listing.is_line(line.by_pool, game.pools) {
+      line_matches_listing(game, matches, line.by_pool)
+      line_cash_matches_listing(game, @draws, line.by_pool)
+      misorders_match_listing(game, matches, @draws, line.by_pool)
+    }
+  }
+}
+
 // If the matches count a list of hits, they also count those of them that win each tier.
 pub proof fn ways_match_listing(
   game: Game,
