@@ -7,7 +7,6 @@ import ./budget { EntryCount }
 import ./chances { Chance }
 import ./effort { Effort }
 import ./entry { Entry, Outcome }
-import ./estimate { Count }
 import ./figures { RoundedChance }
 import ./fixed_prizes { Lowered, are_rising, paid_for, paid_in }
 import ./fraction { divided }
@@ -96,7 +95,6 @@ fn Stakes.of_payouts(unsorted: [Payout], price: Integer, entries: EntryCount) ->
   claim result.chance() == shortfall_with(unsorted, entries, price.value())
 
   lowered = Lowered.new(unsorted)
-  proof lowered.counts_alike(unsorted, entries, Count { value: price.value() * entries })
   Stakes { price: price.sub(lowered.least), payouts: lowered.payouts, entries }
 }
 

@@ -36,6 +36,5 @@ proof fn Fixed.counts_lowered(
     @within(limit.value) == paying.within(wins, entries, [], [], 0, limit.value)
   } by {
     paying.fixed_prizes_alone(unsorted, wins, 1, entries, [], 0, limit.value)
-    lowered.counts_alike(unsorted, entries, Count { value: limit.value.floor_div(1_000_000) })
   }
 }

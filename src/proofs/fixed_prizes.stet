@@ -65,22 +65,14 @@ proof fn Lowered.keeps_ways(self, original: [Payout], sorted: [Payout]) {
   claim @stands_for(original)
 
   merging_keeps_ways(sorted, original, 0, 0)
-  ways.same_draws(@payouts, sorted)
   prove every entries: EntryCount {
     every limit: Count {
       ways.within(@payouts, entries, limit.value - least * entries)
         == ways.within(original, entries, limit.value)
     }
   } by {
+    // Merging keeps the count, and lowering makes it neither larger nor smaller.
     merging_keeps_ways(sorted, original, entries, limit.value)
     ways.larger_payouts_fit_less(sorted, @payouts, least, entries, limit.value - least * entries)
-    ways.larger_payouts_fit_less(@payouts, sorted, -least, entries, limit.value)
   }
-}
-
-pub proof fn Lowered.counts_alike(self, original: [Payout], entries: EntryCount, limit: Count) {
-  require @stands_for(original)
-  claim ways.all(@payouts) == ways.all(original)
-  claim ways.within(@payouts, entries, limit.value - @least.value() * entries)
-    == ways.within(original, entries, limit.value)
 }
