@@ -1,5 +1,5 @@
 // Reads each figure back from what the command prints, and compares it with the model's exact
-// count.
+// count: first the report, then its warnings and its lines about the reserve, and last the poster.
 import server/scenarios { run_command, write_file }
 import ./command/helpers { with_game }
 import ./command/printed {
@@ -12,6 +12,36 @@ import ./model { GameSeed }
 
 // A small game, and how it's played.
 data RunSeed { game: GameSeed, price: u8, budget: u8, is_percent: Bool, extra: u8, two: Bool }
+
+const prize_kinds: List<Text> = [
+  "pays 0", "pays 0.01", "shares 0", "shares 0.01", "shares 0%", "shares 1%",
+]
+
+fn winners_in_each_draw(game: Game, held: [Int]) -> List<List<Int>> {
+  lines = model.lines_of(game, held.map(count => model.numbers_up_to(count)))
+  model.all_draws(game).map(draw => model.winners_by_tier(game, lines, draw))
+}
+
+// "Any cash prize" is there just when some tier would pay its winner nothing.
+fn winning_labels(game: Game) -> List<Text> {
+  var expected = game.tiers.map(tier => tier.name) + ["Any prize"]
+  if game.tiers.any(tier => pays_nothing(game, tier)) { expected.push("Any cash prize") }
+  expected
+}
+
+fn pays_nothing(game: Game, tier: Tier) -> Bool {
+  not model.is_paid(Game { ..game, tiers: [tier] }, [1], game.price.units)
+}
+
+// The row that a player would take for the odds of winning money.
+fn cash_row(rows: Map<Text, List<Text>>) -> List<Text> {
+  rows.get("Any cash prize") else rows["Any prize"]
+}
+
+// The takings are at least the price of the line that won.
+fn paid_draws(game: Game, wins: [List<Int>]) -> Int {
+  wins.count(won => model.is_paid(game, won, game.price.units))
+}
 
 test "every printed figure is the model's, rounded the unflattering way" (seed: RunSeed)
     with scenarios {
@@ -41,10 +71,6 @@ test "so is every figure of a game whose odds need rounding in each kind of row"
 
   check_report(game, [each(3, 4)], 1)
 }
-
-const prize_kinds: List<Text> = [
-  "pays 0", "pays 0.01", "shares 0", "shares 0.01", "shares 0%", "shares 1%",
-]
 
 // An entry of three numbers that wins Top also wins Low, so either may be the one that pays it.
 test "so is every figure for each kind of prize, with or without money in it" with scenarios {
@@ -104,31 +130,6 @@ fn check_line_odds(output: Str, game: Game) -> Bool {
   not output.contains("can never be won")
 }
 
-// The warnings end with one for each pair of tiers in which a line wins the smaller fixed prize.
-fn check_order_warnings(output: Str, game: Game) {
-  line = game.pools.map(pool => model.numbers_up_to(pool.picks))
-  draws = model.all_draws(game)
-  var expected = List<Text>()
-  for first_at, first in game.tiers {
-    :fixed(paid) = first.prize else continue
-    taken = draws.filter(draw => model.tier_won(game, line, draw) == first_at)
-    for later_at, later in game.tiers {
-      :fixed(missed) = later.prize else continue
-      if 0 < paid < missed
-          and taken.any(draw => model.qualifies(later, line, draw))
-          and draws.any(draw => model.tier_won(game, line, draw) == later_at) {
-        expected.push(
-          "WARNING: '{first.name}' pays {paid}, but takes lines that qualify for '{later.name}', "
-            + "which pays {missed}."
-        )
-      }
-    }
-  }
-
-  printed: List<Text> = output.lines().filter(row => row.starts_with("WARNING")).map(row => "{row}")
-  expect printed[printed.count(row => row.contains("can never be won"))..] == expected
-}
-
 fn check_entry_odds(output: Str, game: Game, held: [Int]) {
   is_plain = held == game.pools.map(pool => pool.picks)
   expect output.contains("Odds for an entry") == not is_plain
@@ -153,27 +154,6 @@ fn check_entry_odds(output: Str, game: Game, held: [Int]) {
   cash = cash_row(rows)
   check_odds(cash[0], cash[1], paid_draws(game, wins), wins.size, :up)
   check_entry_winnings(output, game, held)
-}
-
-// "Any cash prize" is there just when some tier would pay its winner nothing.
-fn winning_labels(game: Game) -> List<Text> {
-  var expected = game.tiers.map(tier => tier.name) + ["Any prize"]
-  if game.tiers.any(tier => pays_nothing(game, tier)) { expected.push("Any cash prize") }
-  expected
-}
-
-fn pays_nothing(game: Game, tier: Tier) -> Bool {
-  not model.is_paid(Game { ..game, tiers: [tier] }, [1], game.price.units)
-}
-
-// The row that a player would take for the odds of winning money.
-fn cash_row(rows: Map<Text, List<Text>>) -> List<Text> {
-  rows.get("Any cash prize") else rows["Any prize"]
-}
-
-// The takings are at least the price of the line that won.
-fn paid_draws(game: Game, wins: [List<Int>]) -> Int {
-  wins.count(won => model.is_paid(game, won, game.price.units))
 }
 
 // Each draw that wins something is counted in the row that's labeled with its matches.
@@ -272,6 +252,64 @@ fn check_chance(output: Str, label: Str, short: Int, all: Int) {
   }
 }
 
+const overlapping_rules: List<Text> = [
+  "1 main bonus",
+  "3 main",
+  "2 main",
+  "exactly 2 main",
+  "1 main",
+  "exactly 0 main",
+  "1 main and 1 main bonus",
+]
+
+const ranked_prizes: List<Text> = [
+  "pays 0", "pays 0.01", "pays 2", "pays 2.01", "pays 25", "shares 1", "shares 30", "shares 50%",
+]
+
+// Few generated games have several fixed prizes whose rules overlap.
+test "every pair of tiers that's out of order is flagged, and no other" (seeds: [(u8, u8); 5])
+    with scenarios {
+  set_time_limit(120s)
+  var text = "price: 1\nbudget: 100\npool main: pick 3 of 7, bonus 1\n"
+  for at, (rule, paid) in seeds {
+    text.add("tier T{at}: {overlapping_rules[Int(rule) % overlapping_rules.size]} ")
+    text.add("{ranked_prizes[Int(paid) % ranked_prizes.size]}\n")
+  }
+
+  game = game_file.parse(text)
+  with_game(text, () => {
+    (full, for_players) = (run_command("game -n 1"), run_command("game --poster"))
+    exit_code = if check_line_odds(full.stdout, game) { 0 } else { 1 }
+    check_order_warnings(for_players.stderr, game)
+    expect full.exit_code == exit_code and for_players.exit_code == exit_code
+  })
+}
+
+// The warnings end with one for each pair of tiers in which a line wins the smaller fixed prize.
+fn check_order_warnings(output: Str, game: Game) {
+  line = game.pools.map(pool => model.numbers_up_to(pool.picks))
+  draws = model.all_draws(game)
+  var expected = List<Text>()
+  for first_at, first in game.tiers {
+    :fixed(paid) = first.prize else continue
+    taken = draws.filter(draw => model.tier_won(game, line, draw) == first_at)
+    for later_at, later in game.tiers {
+      :fixed(missed) = later.prize else continue
+      if 0 < paid < missed
+          and taken.any(draw => model.qualifies(later, line, draw))
+          and draws.any(draw => model.tier_won(game, line, draw) == later_at) {
+        expected.push(
+          "WARNING: '{first.name}' pays {paid}, but takes lines that qualify for '{later.name}', "
+            + "which pays {missed}."
+        )
+      }
+    }
+  }
+
+  printed: List<Text> = output.lines().filter(row => row.starts_with("WARNING")).map(row => "{row}")
+  expect printed[printed.count(row => row.contains("can never be won"))..] == expected
+}
+
 test "a risk leaves the report as it was, and adds the model's figures" (seed: RunSeed, reserve: u8)
     with scenarios {
   set_time_limit(120s)
@@ -318,6 +356,13 @@ fn check_running_short(line: Str, game: Game, held: [Int], entries: Int) {
   }
 }
 
+test "a reserve that isn't settled is a range, with no number of entries" {
+  needed = Needed.between(Integer.from_int(120_000), Integer.from_int(150_000))
+  expect reserve_needed(needed, :percent(1), Sales { fewest: 100, most: 1000 })
+    == "Reserve needed for a risk of at most 1% with 100 to 1,000 entries: "
+      + "between 1,200.00 and 1,500.00.\n"
+}
+
 test "a poster has the model's odds, rounded up to whole numbers" (seed: GameSeed, is_free: Bool)
     with scenarios {
   set_time_limit(120s)
@@ -342,37 +387,8 @@ test "a poster has the model's odds, rounded up to whole numbers" (seed: GameSee
   })
 }
 
-const overlapping_rules: List<Text> = [
-  "1 main bonus",
-  "3 main",
-  "2 main",
-  "exactly 2 main",
-  "1 main",
-  "exactly 0 main",
-  "1 main and 1 main bonus",
-]
-
-const ranked_prizes: List<Text> = [
-  "pays 0", "pays 0.01", "pays 2", "pays 2.01", "pays 25", "shares 1", "shares 30", "shares 50%",
-]
-
-// Few generated games have several fixed prizes whose rules overlap.
-test "every pair of tiers that's out of order is flagged, and no other" (seeds: [(u8, u8); 5])
-    with scenarios {
-  set_time_limit(120s)
-  var text = "price: 1\nbudget: 100\npool main: pick 3 of 7, bonus 1\n"
-  for at, (rule, paid) in seeds {
-    text.add("tier T{at}: {overlapping_rules[Int(rule) % overlapping_rules.size]} ")
-    text.add("{ranked_prizes[Int(paid) % ranked_prizes.size]}\n")
-  }
-
-  game = game_file.parse(text)
-  with_game(text, () => {
-    (full, for_players) = (run_command("game -n 1"), run_command("game --poster"))
-    exit_code = if check_line_odds(full.stdout, game) { 0 } else { 1 }
-    check_order_warnings(for_players.stderr, game)
-    expect full.exit_code == exit_code and for_players.exit_code == exit_code
-  })
+fn whole_odds(draws: Int, all: Int) -> Text {
+  if draws == 0 { "never" } else { "1 in {all.ceil_div(draws).with_commas()}" }
 }
 
 test "a poster says 'no cash' just when a prize has no money in it, and else what the report does" {
@@ -389,10 +405,6 @@ test "a poster says 'no cash' just when a prize has no money in it, and else wha
   expect shown == if pays_nothing(game, game.tiers[0]) { "no cash" } else { reported }
 }
 
-fn whole_odds(draws: Int, all: Int) -> Text {
-  if draws == 0 { "never" } else { "1 in {all.ceil_div(draws).with_commas()}" }
-}
-
 test "the budget, the risk and the reserve make no difference to a poster or its exit code" (
   seed: GameSeed,
   budget: Amount,
@@ -407,16 +419,4 @@ test "the budget, the risk and the reserve make no difference to a poster or its
     write_file("game", model.file_text(Game { ..plain, budget, risk, reserve }))
     expect before.exit_code <= 1 and run_command("game --poster") == before
   })
-}
-
-fn winners_in_each_draw(game: Game, held: [Int]) -> List<List<Int>> {
-  lines = model.lines_of(game, held.map(count => model.numbers_up_to(count)))
-  model.all_draws(game).map(draw => model.winners_by_tier(game, lines, draw))
-}
-
-test "a reserve that isn't settled is a range, with no number of entries" {
-  needed = Needed.between(Integer.from_int(120_000), Integer.from_int(150_000))
-  expect reserve_needed(needed, :percent(1), Sales { fewest: 100, most: 1000 })
-    == "Reserve needed for a risk of at most 1% with 100 to 1,000 entries: "
-      + "between 1,200.00 and 1,500.00.\n"
 }
