@@ -25,30 +25,23 @@ None.
 9. The poster shows nothing of the budget, the risk or the reserve.
 
 ## Other rules that a user would notice
-### The game's file
-- The highest tier is the one that's listed first, whatever it pays.
-- A `reserve` line needs a `risk` line even if it's 0.
-- Money has at most two decimal places, and a percentage four. Commas may only separate thousands,
-  so 1,50 and 1.000 are refused. A price or a prize may be 0, and a percentage may be above 100.
-- A bare `0 main` is refused, since it could mean exactly 0 or at least 0.
-- A rule that asks for more matches than there can be is flagged as never won, and isn't refused.
-- Two pools can't have the same name. A comment is a whole line that begins with #.
+### The file and the options
 - When a tier's name is compared with another's or a summary row's, any Unicode space parts two words,
   and invisible characters are ignored. "Noprize" is another word, and is allowed, as "Match3" is
   beside "Match 3". A # that stands alone in the game's name is found in the same way.
-- Lines end with LF or CR LF. Any other line break inside one is refused, even in a comment.
-
-### The options
 - `--fewest` that equals `--entries` asks about only one number of entries.
-- `--poster` refuses the report's options even with their usual values, as in `--effort 60`. The
-  message names each one that was given, before the game's file is read.
+- When `--poster` refuses options, it names each one that was given, before the game's file is read.
 
 ### The odds and the payout
 - Every draw is equally likely. Each random entry picks its numbers evenly, and independently of
   the others, so two entries may hold the same numbers.
 - Two draws differ if their main balls or their bonus balls do. So 6 of 49 with a bonus ball has
   43 times 13,983,816 draws, and the exact chances are the familiar ones.
-- Warnings about the tiers' order are sorted by the first tier, and then by the later one.
+- "Any cash prize" follows "Any prize" if any tier pays no money, even one that can never be won. For
+  an entry, it counts the draws in which any line wins money, whatever the entry's best tier is.
+- A tier that can never be won has odds of "never", and the report or the poster is still printed.
+  Its warning comes before those about the tiers' order, which are sorted by the first tier and then
+  by the later one.
 - The budget is checked against the expected payout of all the entries, fixed and shared prizes
   together, and not against the worst case. A payout that equals the budget is within it.
 - A shared prize is paid once, unrounded, if any line wins it. Otherwise it isn't paid, and doesn't

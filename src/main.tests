@@ -1,7 +1,7 @@
 // The report as a whole, and mistakes in how the command is run. The tests of each subject are in
 // command/.
-import server/scenarios { CommandResult, run_command }
-import ./command/games { four_of_twenty, hall, lotto, village }
+import server/scenarios { CommandResult, run_command, write_file }
+import ./command/games { club, four_of_twenty, hall, lotto, village }
 import ./command/helpers { expect_report, has_row, with_game }
 
 const village_report = """
@@ -126,5 +126,27 @@ test "a mistake in a cover or in a rule is refused before anything is printed" w
   with_game("{four_of_twenty}\ntier Four: 4 main pays 500.00\n{tier}", () => {
     run = run_command("game --entries 10 {options}")
     expect run.exit_code == 2 and run.stdout == "" and run.stderr.contains(message)
+  })
+}
+
+const readme: [u8] = embed "../README.md"
+
+// Whether README.md has these lines as an indented block.
+fn is_in_readme(lines: [Str]) -> Bool {
+  block = lines.map(line => "    {line}".trim_end() + "\n").join("")
+  readme.utf8_lossy().contains("\n\n{block}\n")
+}
+
+test "README.md's examples run as they're shown" with scenarios {
+  game = village.utf8_lossy()
+  expect is_in_readme(game.lines())
+  with_game(game, () => {
+    expect is_in_readme(run_command("game --entries 1000").stdout.lines())
+    expect is_in_readme(run_command("game --poster").stdout.lines())
+
+    write_file("game", club)
+    expect is_in_readme(
+      run_command("game --entries 1000 --fewest 100").stdout.lines().last_items(3)
+    )
   })
 }
